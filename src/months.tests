@@ -1,0 +1,38 @@
+import test_tabs { css }
+import server/scenarios { anonymous }
+import ./account { joined }
+import ./fixtures { april, bookkeeper, february, january, march, viewer }
+import ./main { play }
+
+test "a month is started once, and not before it has begun" with scenarios {
+  play(() => {
+    bea = bookkeeper()
+    bea.send(Server.months.start(march))
+    expect bea.send(Server.months.start(march)) fails e
+      and e.message == "March 2027 has already been started."
+    expect bea.send(Server.months.start(april)) fails e
+      and e.message == "April 2027 hasn't begun yet."
+  })
+}
+
+test "only those who have been let in see the months" with scenarios {
+  play(() => {
+    bookkeeper().send(Server.months.start(february))
+    expect viewer().send(Server.months.list()).size == 1
+    expect joined("mal").send(Server.months.list()) fails e and e.kind is :forbidden
+    expect anonymous().send(Server.months.list()) fails e and e.kind is :signed_out
+  })
+}
+
+test "the form offers last month, and the list has the newest first" with scenarios, test_tabs {
+  play(() => {
+    bea = bookkeeper()
+    tab = bea.open_tab("/")
+    expect tab.is_visible("No months yet")
+    tab.click("Start month")
+    bea.send(Server.months.start(january))
+    tab.visit("/")
+    expect tab.texts(css(".months h2")) == ["February 2027", "January 2027"]
+    expect not viewer().open_tab("/").is_visible("Start month")
+  })
+}
