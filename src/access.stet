@@ -3,7 +3,7 @@
 import calls
 import server/backend { User }
 import server/private_rows
-import ../share/periods { Period }
+import ../share/periods { Period, title }
 import ./month { Month }
 import ./roles { Role }
 import ./state { company, State }
@@ -37,6 +37,15 @@ pub fn find_month(db: State, user: User, period: Period) -> Month? {
   permit(user, :read)
   stored = try db.months.get(period)
   stored.read(private_rows.read_as(company))
+}
+
+pub fn month(db: State, user: User, period: Period) -> Month {
+  find_month(db, user, period) else fail calls.not_found("{title(period)} hasn't been started.")
+}
+
+pub fn month_to_change(db: State, user: User, period: Period, action: Action) -> Month {
+  permit(user, action)
+  month(db, user, period)
 }
 
 // Gives the oldest first.

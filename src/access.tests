@@ -1,11 +1,14 @@
+import calls { Edit }
 import server/access_test { Customer }
-import server/scenarios { anonymous }
+import server/scenarios { TestClient, anonymous }
 import server/two_worlds
+import ../share/periods { Period }
 import ./account { joined, signed_in }
-import ./fixtures { january, march }
+import ./fixtures { details, january, lines_of, march }
 import ./main { play }
 import ./people { invited }
 import ./months
+import ./lines
 
 // Everyone who has been let in works on the same books, so this tests the roles. It finds each
 // export by itself, and fails if someone can use one that their role shouldn't.
@@ -34,7 +37,7 @@ const own_account =
   "/_calls/account/* /_calls/reset/* /_calls/session /_calls/sign_out /_calls/months/may_start"
 
 const not_while_waiting = "/_calls/* except {own_account}"
-const not_for_viewers = "{not_while_waiting} /_calls/months/list"
+const not_for_viewers = "{not_while_waiting} /_calls/months/list /_calls/months/sheet"
 const not_for_bookkeepers = "/_calls/people/*"
 
 // This is called twice on one server, with different names.
@@ -45,7 +48,7 @@ fn set_up_users(name: Str) -> Customer {
   (leaver, leaver_id) = invited("left-{name}", :founder)
   admin.send(Server.people.set_disabled(leaver_id, true))
   period = if name == access_test.names[0] { january } else { march }
-  keeper.send(Server.months.start(period))
+  work_through(period, keeper)
   Customer {
     people: [copy keeper],
     staff: [admin],
@@ -58,4 +61,14 @@ fn set_up_users(name: Str) -> Customer {
       (keeper, not_for_bookkeepers),
     ],
   }
+}
+
+// Sends each export a request that works, for the test to copy.
+fn work_through(period: Period, keeper: TestClient) {
+  day = "{Int(period.month).zero_pad(2)}-01"
+  keeper.send(Server.months.start(period))
+  keeper.send(Server.lines.add(period, :bank, [details("{day} Fee -1"), details("{day} Fee -2")]))
+  line = copy lines_of(keeper, period)[0]
+  _ = keeper.send(Server.lines.change(period, line.id, Edit.of(line.details(), line.details())))
+  keeper.send(Server.lines.remove(period, [line]))
 }

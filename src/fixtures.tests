@@ -1,8 +1,12 @@
 // What the tests share. A scene starts on March 1, 2027, so February has just ended.
+import time
 import server/scenarios { TestClient }
+import ../share/ledger { Description, Details, Line }
+import ../share/money { Amount, Money }
 import ../share/periods { Period }
 import ./account { signed_in }
 import ./people { invited }
+import ./months
 
 pub const january = Period { year: 2027, month: 1 }
 pub const february = Period { year: 2027, month: 2 }
@@ -12,3 +16,28 @@ pub const april = Period { year: 2027, month: 4 }
 pub fn founder() -> TestClient { signed_in("admin") }
 pub fn bookkeeper(name: Str = "bea") -> TestClient { invited(name, :bookkeeper).0 }
 pub fn viewer() -> TestClient { invited("vic", :viewer).0 }
+
+// Has the person start February.
+pub fn started(take person: TestClient) -> TestClient {
+  person.send(Server.months.start(february))
+  person
+}
+
+pub fn lines_of(person: TestClient, period: Period = february) -> List<Line> {
+  person.send(Server.months.sheet(period)).lines
+}
+
+// Reads a line of 2027 that's written as "02-03 Office rent -900.50".
+pub fn details(written: Str) -> Details {
+  read_details(written) else panic("a test's line is wrong")
+}
+
+fn read_details(written: Str) -> Details? {
+  (day, rest) = written.cut(' ')
+  (description, amount) = (try rest).cut_last(' ')
+  Details {
+    date: try time.Date.parse("2027-{day}"),
+    description: try Description.of(description),
+    amount: try Amount.of(try Money.read(try amount)),
+  }
+}

@@ -1,9 +1,64 @@
-// One month's reconciliation.
+// One month's reconciliation. Other modules can only change it through the methods here, and each
+// of those is proved to keep the claims on the type.
+import calls
 import server/store
-import ../share/periods { Period }
+import ../share/ledger { Details, Line, Side }
+import ../share/periods { Period, title }
 
-pub type Month { pub readonly period: Period }
+// Each change saves the whole month, and the guide searches all of it.
+const max_lines = 2_000
+
+pub type Month {
+  pub readonly period: Period,
+  pub readonly lines: Map<Int, Line> = Map(),  // by id
+  next_id: Int = 1,
+}
+  claim every id, line in @lines { line.id == id and id < @next_id }
 
 pub Month is store.Row
 
 pub fn Month.new(period: Period) -> Month { Month { period } }
+
+pub fn Month.line(self, id: Int) -> Line {
+  @lines.get(id) else fail calls.not_found("Someone has just deleted that line.")
+}
+
+pub fn Month.lines_by_date(self) -> List<Line> {
+  @lines.values().sorted_by(line => (line.date, line.id))
+}
+
+pub fn Month.add_line(edit self, side: Side, details: Details) {
+  if @lines.size >= max_lines {
+    fail calls.invalid("{title(@period)} can't hold more than {max_lines.with_commas()} lines.")
+  }
+
+  @check_date(side, details)
+  @lines[@next_id] = Line(@next_id, side, details)
+  @next_id += 1
+}
+
+pub fn Month.change_line(edit self, id: Int, details: Details) {
+  side = @line(id).side
+  @check_date(side, details)
+  @lines[id] = Line(id, side, details)
+}
+
+pub fn Month.remove_line(edit self, seen: Line) {
+  @check_unchanged(seen)
+  _ = @lines.swap_remove(seen.id)
+}
+
+fn Month.check_date(self, side: Side, details: Details) {
+  if periods.date_problem(@period, side, details.date) is some(problem) {
+    fail calls.invalid(problem)
+  }
+}
+
+// A screen may be out of date, so a decision comes with each line as the person saw it.
+fn Month.check_unchanged(self, seen: Line) {
+  if @lines.get(seen.id) != seen {
+    fail calls.invalid(
+      "Someone has just changed or deleted “{seen.description}”. Have another look."
+    )
+  }
+}

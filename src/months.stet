@@ -1,7 +1,8 @@
-// Listing the months, and starting one.
+// Listing the months, reading one, and starting one.
 import calls
 import time
 import server/backend { Now, User }
+import ../share/ledger { Line }
 import ../share/periods { Period, title }
 import ./access
 import ./month { Month }
@@ -12,6 +13,14 @@ pub data Summary { key period: Period }
 // Gives the newest first.
 export query list(user: User, db: State) -> List<Summary> {
   access.all_months(db, user).map(month => Summary { period: month.period }).reversed()
+}
+
+// Everything that a month's screens show.
+pub data Sheet { period: Period, lines: List<Line>, may_reconcile: Bool }
+
+export query sheet(user: User, db: State, period: Period) -> Sheet {
+  month = access.month(db, user, period)
+  Sheet { period, lines: month.lines_by_date(), may_reconcile: access.may(user, :reconcile) }
 }
 
 export query may_start(user: User) -> Bool { access.may(user, :reconcile) }

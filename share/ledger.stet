@@ -1,0 +1,29 @@
+// The lines of a bank statement, and the entries in the books. Both are called lines here.
+import time
+import ./money { Amount, Money }
+
+pub type Side = bank | books
+
+pub type Description = Text
+  where not it.is_blank() and it.char_count() <= 200, "Enter a description of up to 200 characters."
+
+// What a person types for a line.
+pub data Details { date: time.Date, description: Description, amount: Amount }
+
+// No two lines of a month ever have the same id, even if one has been deleted.
+pub data Line { key id: Int, side: Side, date: time.Date, description: Description, amount: Amount }
+
+pub fn Line.new(id: Int, side: Side, details: Details) -> Line {
+  Details { date, description, amount } = details
+  Line { id, side, date, description, amount }
+}
+
+pub fn Line.details(self) -> Details {
+  Details { date: @date, description: @description, amount: @amount }
+}
+
+pub fn on_side(lines: [Line], side: Side) -> List<Line> { lines.filter(line => line.side == side) }
+
+pub fn total(lines: [Line], side: Side) -> Money {
+  lines.sum(line => if line.side == side { line.amount } else { 0 })
+}

@@ -1,0 +1,34 @@
+// Entering the statement and the books.
+import calls { Edit }
+import server/backend { User }
+import ../share/ledger { Details, Line, Side }
+import ../share/periods { Period }
+import ./access
+import ./state { State }
+
+// Adds all of the lines, or none of them.
+export mutation add(user: User, edit db: State, period: Period, side: Side, typed: List<Details>) {
+  var month = access.month_to_change(db, user, period, :reconcile)
+  for details in typed { month.add_line(side, details) }
+  db.save(month)
+}
+
+export mutation change(
+  user: User,
+  edit db: State,
+  period: Period,
+  id: Int,
+  typed: Edit<Details>,
+) -> Details {
+  var month = access.month_to_change(db, user, period, :reconcile)
+  details = typed.over(month.line(id).details())
+  month.change_line(id, details)
+  db.save(month)
+  details
+}
+
+export mutation remove(user: User, edit db: State, period: Period, seen: List<Line>) {
+  var month = access.month_to_change(db, user, period, :reconcile)
+  for line in seen { month.remove_line(line) }
+  db.save(month)
+}
