@@ -1,8 +1,12 @@
 // The lines of a bank statement, and the entries in the books. Both are called lines here.
+import fields
 import time
 import ./money { Amount, Money }
 
-pub type Side = bank | books
+pub table Side | label: Str       | noun: Str | plural: Str {
+  bank         | "Bank statement" | "line"    | "lines"
+  books        | "Books"          | "entry"   | "entries"
+}
 
 pub type Description = Text
   where not it.is_blank() and it.char_count() <= 200, "Enter a description of up to 200 characters."
@@ -12,6 +16,8 @@ pub data Details { date: time.Date, description: Description, amount: Amount }
 
 // No two lines of a month ever have the same id, even if one has been deleted.
 pub data Line { key id: Int, side: Side, date: time.Date, description: Description, amount: Amount }
+
+pub Line is fields.Fields
 
 pub fn Line.new(id: Int, side: Side, details: Details) -> Line {
   Details { date, description, amount } = details

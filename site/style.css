@@ -22,6 +22,22 @@
   line-height: 1;
 }
 
+/* The statement and the books, side by side */
+.sides { display: grid; grid-template-columns: repeat(auto-fit, minmax(min(100%, 30rem), 1fr)); gap: 1rem; align-items: start }
+.pane { min-width: 0 }
+.pane-total strong { color: var(--foreground) }
+.new-line { display: grid; grid-template-columns: 1fr 8.75rem 7rem auto; gap: 0.5rem; align-items: start; max-width: none }
+.new-line input { width: 100%; min-width: 0 }
+.new-line > button { margin-top: 1.65rem }
+.new-line > .form-error { grid-column: 1 / -1 }
+
+@media screen { .lines { max-height: 60vh } }
+
+@media (max-width: 40rem) {
+  .new-line { grid-template-columns: 8.75rem 1fr auto }
+  .new-line > :first-child { grid-column: 1 / -1 }
+}
+
 /* Signing in */
 .lobby { max-width: 28rem; padding-top: 10vh }
 .lobby .brand { display: flex; align-items: center; justify-content: center; gap: 0.6rem; color: inherit; font-size: 1.5rem; font-weight: 600; text-decoration: none }

@@ -1,5 +1,6 @@
+import test_tabs { BrowserTab, css }
 import server/scenarios { kill, start }
-import ./fixtures { bookkeeper, details, february, lines_of, started }
+import ./fixtures { bookkeeper, details, february, lines_of, started, viewer }
 import ./main { play }
 
 test "a statement line has to be in its month, and an entry may be earlier" with scenarios {
@@ -52,5 +53,58 @@ test "a line is added once, even if it's sent again after a restart" with scenar
     start([])
     same_call.send(adding)
     expect lines_of(bea).size == 1
+  })
+}
+
+// ## Through the page
+
+fn type_line(tab: BrowserTab, side: Side, day: Str, description: Str, amount: Str) {
+  tab.type(css("[data-side={side.name}] [name=date]"), "2027-{day}")
+  tab.type(css("[data-side={side.name}] [name=description]"), description)
+  tab.type(css("[data-side={side.name}] [name=amount]"), amount)
+  tab.click("Add {side.noun}")
+}
+
+test "each side lists its own lines by date, and totals them" with scenarios, test_tabs {
+  play(() => {
+    tab = started(bookkeeper()).open_tab("/months/2027-02/lines")
+    type_line(tab, :bank, "02-09", "DEPOSIT", "1,250.5")
+    expect tab.value(css("[data-side=bank] [name=date]")) == "2027-02-09"
+    type_line(tab, :bank, "02-03", "RENT", "-900")
+    type_line(tab, :books, "02-01", "Office rent", "-900")
+    expect tab.texts(css("[data-side=bank] tbody tr"))
+      == ["RENT Feb 3 −$900.00", "DEPOSIT Feb 9 $1,250.50"]
+    expect tab.texts(css(".pane-total"))
+      == ["2 lines, totaling $350.50", "1 entry, totaling −$900.00"]
+  })
+}
+
+test "a mistake is explained, and what was typed stays" with scenarios, test_tabs {
+  play(() => {
+    tab = started(bookkeeper()).open_tab("/months/2027-02/lines")
+    type_line(tab, :bank, "02-09", "FEE", "0")
+    expect tab.has_text(css("[data-side=bank]"), "Enter an amount other than zero")
+    type_line(tab, :bank, "03-09", "FEE", "-5")
+    expect tab.is_visible("A statement line has to be dated in February 2027.")
+    expect tab.value(css("#description-bank")) == "FEE"
+  })
+}
+
+test "a bookkeeper edits and deletes a line, and a viewer can only look" with scenarios, test_tabs {
+  play(() => {
+    tab = started(bookkeeper()).open_tab("/months/2027-02/lines")
+    type_line(tab, :books, "02-01", "Rent", "-900")
+    tab.click("Edit Rent")
+    tab.type(css("dialog div:nth-of-type(3) input"), "-950")
+    tab.click("Save")
+
+    onlooker = viewer().open_tab("/months/2027-02/lines")
+    expect onlooker.is_visible("1 entry, totaling −$950.00")
+    expect not onlooker.is_visible("Add entry") and not onlooker.is_visible("Edit Rent")
+
+    tab.click("Select Rent")
+    tab.click("Delete 1 selected")
+    tab.click("Delete")
+    expect tab.is_visible("No entries yet.")
   })
 }

@@ -1,4 +1,5 @@
 // The first screen lists every month, and lets a bookkeeper start another.
+import router
 import time
 import ../../share/periods { Period, title }
 import ../../src/months { Summary }
@@ -31,7 +32,9 @@ view MonthsScreen() at "/" in Shell {
 }
 
 view MonthCard(summary: Summary) {
-  <li class="card"><h2>{title(summary.period)}</h2></li>
+  <li>
+    <a class="card" href="/months/{summary.period}/lines"><h2>{title(summary.period)}</h2></a>
+  </li>
 }
 
 // Books are usually kept for seven years.
@@ -47,8 +50,13 @@ view StartForm(started: List<Period>) {
   live last_month = @this_month.plus_months(-1) else @this_month
   live suggested = if @choices.has(@last_month) { some(@last_month) } else { @choices.first() }
 
+  fn start(period: Period) {
+    await Server.months.start(period)
+    router.push("/months/{period}/lines")
+  }
+
   // allow(unchecked-edit): this only suggests a month, and replaces nothing.
-  <form class="row" on.submit={await Server.months.start(form)}>
+  <form class="row" on.submit={await start(form)}>
     <select name="period" aria-label="Month to start" value="{@suggested else @this_month}">
       for period in @choices key period { <option value="{period}">{title(period)}</option> }
     </select>
