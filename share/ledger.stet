@@ -28,6 +28,11 @@ pub fn Line.details(self) -> Details {
   Details { date: @date, description: @description, amount: @amount }
 }
 
+pub fn Line.reads_like(self, other: Line) -> Bool {
+  (@side, @date, @amount) == (other.side, other.date, other.amount)
+    and @description == other.description
+}
+
 pub fn on_side(lines: [Line], side: Side) -> List<Line> { lines.filter(line => line.side == side) }
 
 pub fn total(lines: [Line], side: Side) -> Money {

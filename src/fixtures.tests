@@ -6,6 +6,8 @@ import ../share/money { Amount, Money }
 import ../share/periods { Period }
 import ./account { signed_in }
 import ./people { invited }
+import ./decisions { Decision }
+import ./month { Month }
 import ./months
 
 pub const january = Period { year: 2027, month: 1 }
@@ -25,6 +27,16 @@ pub fn started(take person: TestClient) -> TestClient {
 
 pub fn lines_of(person: TestClient, period: Period = february) -> List<Line> {
   person.send(Server.months.sheet(period)).lines
+}
+
+pub const decided = Decision { user_id: "bea", at: Moment.epoch() }
+
+// A February with nothing matched. Its ids count from 1, through the statement and then the books.
+pub fn month_of(bank: [Str], books: [Str]) -> Month {
+  var month = Month(february)
+  for written in bank { month.add_line(:bank, details(written)) }
+  for written in books { month.add_line(:books, details(written)) }
+  month
 }
 
 // Reads a line of 2027 that's written as "02-03 Office rent -900.50".

@@ -18,7 +18,7 @@ import ./routes
 import ./state { database }
 
 // Only these can look inside a saved month.
-claim never uses private_rows.read_as except [access.find_month]
+claim never uses private_rows.read_as except [access.find_month, state.State.rules]
 
 fn main() {
   system.private_file_modes()  // so that this machine's other users can't read what it saves

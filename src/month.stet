@@ -1,9 +1,14 @@
 // One month's reconciliation. Other modules can only change it through the methods here, and each
 // of those is proved to keep the claims on the type.
+part month_matches
+
 import calls
 import server/store
+import ../share/explanations { Explanation }
 import ../share/ledger { Details, Line, Side }
+import ../share/money { Money }
 import ../share/periods { Period, title }
+import ./decisions { Decision, Match, Rejection }
 
 // Each change saves the whole month, and the guide searches all of it.
 const max_lines = 2_000
@@ -11,9 +16,18 @@ const max_lines = 2_000
 pub type Month {
   pub readonly period: Period,
   pub readonly lines: Map<Int, Line> = Map(),  // by id
+  pub readonly matches: List<Match> = [],
+  pub readonly rejections: List<Rejection> = [],
   next_id: Int = 1,
 }
   claim every id, line in @lines { line.id == id and id < @next_id }
+  // A match's lines are the month's own, as they are now, so it stays balanced.
+  claim every made in @matches {
+    every line in made.explanation.lines { @lines.get(line.id) == line }
+  }
+  // No line is in two matches.
+  // allow(slow-guard): a month has at most max_lines, and is only read from the server's own disk.
+  claim every id, _ in @lines { @matches.count(made => made.explanation.has(id)) <= 1 }
 
 pub Month is store.Row
 
@@ -38,13 +52,15 @@ pub fn Month.add_line(edit self, side: Side, details: Details) {
 }
 
 pub fn Month.change_line(edit self, id: Int, details: Details) {
-  side = @line(id).side
-  @check_date(side, details)
-  @lines[id] = Line(id, side, details)
+  line = @line(id)
+  @check_date(line.side, details)
+  @release(line)
+  @lines[id] = Line(id, line.side, details)
 }
 
 pub fn Month.remove_line(edit self, seen: Line) {
   @check_unchanged(seen)
+  @release(seen)
   _ = @lines.swap_remove(seen.id)
 }
 

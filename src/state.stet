@@ -1,6 +1,6 @@
 // What the server saves, and the rules that every change has to follow.
 import server/members
-import server/private_rows { Private }
+import server/private_rows { Private, Reader }
 import server/saved_state
 import server/store
 import ../share/periods { Period }
@@ -56,5 +56,25 @@ pub State is saved_state.Stored {
     kept_by_bookkeeper =
       tx.keeps_rule("only a bookkeeper or a founder changes a month", by_bookkeeper)
     proved require kept_by_bookkeeper
+
+    reader = private_rows.read_as(company)
+    remembers = months.all_changes(before.months, (_, was, now) => {
+      keeps_rejections(opened(was, reader), opened(now, reader))
+    })
+
+    tx.guard_rule("a rejection is never forgotten", remembers)
   }
+}
+
+fn opened(row: Private<Month>?, reader: Reader) -> read Month? {
+  from row
+
+  (try row).read(reader)
+}
+
+fn keeps_rejections(was: Month?, now: Month?) -> Bool {
+  earlier = was else return true
+  later = now else return earlier.rejections.is_empty()
+  count = earlier.rejections.size
+  count <= later.rejections.size and later.rejections[..count] == earlier.rejections
 }

@@ -1,6 +1,7 @@
 // These tests break each rule in `State.rules` on purpose. The mutations never do, so nothing else
 // would notice if a rule were weakened or removed.
-import ./fixtures { february }
+import ../share/explanations { Explanation }
+import ./fixtures { decided, february, month_of }
 
 // Returns whether the rules let Ann, in this role, make the edit.
 fn is_allowed(role: Role, before: State, make_edit: fn(edit State)) -> Bool {
@@ -19,4 +20,19 @@ test "only a founder can set someone else's name" {
 test "only a bookkeeper or a founder changes a month" {
   expect is_allowed(each(:bookkeeper, :founder), State {}, db => db.save(Month(february)))
   expect not is_allowed(each(:waiting, :viewer), State {}, db => db.save(Month(february)))
+}
+
+fn holding(month: Month) -> State {
+  var db = State {}
+  db.save(month)
+  db
+}
+
+test "a rejection is never forgotten" {
+  fresh = month_of(["02-03 FEE -5"], [])
+  var rejected = copy fresh
+  rejected.reject(Explanation(:unrecorded, [fresh.line(1)]), decided)
+  expect is_allowed(:bookkeeper, holding(fresh), db => db.save(rejected))
+  expect not is_allowed(:founder, holding(rejected), db => db.save(fresh))
+  expect not is_allowed(:founder, holding(rejected), db => db.months.remove(february))
 }

@@ -1,0 +1,51 @@
+// An explanation says why some lines belong together, and what makes them balance.
+import ./ledger { Line, total }
+import ./money { Money }
+
+pub table Kind     | title: Str {
+  same_amount      | "Same amount"
+  swapped_digits   | "Swapped digits"
+  reversed_sign    | "Reversed sign"
+  slipped_decimal  | "Slipped decimal point"
+  combined         | "Banked together"
+  small_difference | "Fee or rounding"
+  duplicate        | "Entered twice"
+  unrecorded       | "Missing from the books"
+  outstanding      | "Not cleared yet"
+  by_hand          | "Matched by hand"
+}
+
+// One that doesn't balance to the cent can't be made, sent or saved. Its lines are in the order of
+// their ids, so none counts twice.
+pub data Explanation { kind: Kind, lines: List<Line>, correction: Money }
+  where not lines.is_empty()
+    and (every i in 1..lines.size { lines[i - 1].id < lines[i].id })
+    and total(lines, :bank) - total(lines, :books) == correction
+
+pub fn Explanation.new(kind: Kind, chosen: [Line]) -> Explanation {
+  lines = chosen.sorted_by(line => line.id)
+  Explanation { kind, correction: total(lines, :bank) - total(lines, :books), lines }
+}
+
+pub fn Explanation.has(self, line_id: Int) -> Bool { @lines.any(line => line.id == line_id) }
+
+// No line is in two matches or two proposals, so this tells either kind apart.
+pub fn Explanation.id(self) -> Int { @lines[0].id }
+
+// How far the unexplained amount falls when this is accepted.
+pub fn Explanation.explains(self) -> Money { @lines.sum(line => line.amount.abs()) }
+
+// Whether a person would call the two the same explanation. Editing a line doesn't make a new one,
+// and nor does deleting the line and typing it again.
+pub fn Explanation.repeats(self, other: Explanation) -> Bool {
+  claim if self == other { result }
+
+  @kind == other.kind
+    and @lines.size == other.lines.size
+    and all_among(@lines, other.lines)
+    and all_among(other.lines, @lines)
+}
+
+fn all_among(lines: [Line], others: [Line]) -> Bool {
+  lines.all(line => others.any(other => line.id == other.id or line.reads_like(other)))
+}

@@ -1,0 +1,58 @@
+// A month's matches and rejections.
+part of month
+
+pub fn Month.is_matched(self, line_id: Int) -> Bool {
+  @matches.any(made => made.explanation.has(line_id))
+}
+
+pub fn Month.unmatched(self) -> List<Line> {
+  @lines_by_date().filter(line => not @is_matched(line.id))
+}
+
+// Signs are ignored, so that two mistakes can't hide each other.
+pub fn Month.unexplained(self) -> Money {
+  claim result >= 0
+  claim (result == 0) == (every id, _ in @lines { @is_matched(id) })
+
+  @lines.values().sum(line => if @is_matched(line.id) { 0 } else { line.amount.abs() })
+}
+
+pub fn Month.has_rejected(self, explanation: Explanation) -> Bool {
+  @rejections.any(rejection => explanation.repeats(rejection.explanation))
+}
+
+pub fn Month.accept(edit self, explanation: Explanation, decision: Decision?) {
+  spec was_free = every line in explanation.lines {
+    (old @lines).get(line.id) == line and not (old self).is_matched(line.id)
+  }
+
+  claim succeeds == was_free
+  claim if succeeds { @unexplained() < (old self).unexplained() }
+
+  @check_free(explanation.lines)
+  @matches.push(Match { explanation, decision })
+}
+
+pub fn Month.reject(edit self, explanation: Explanation, decision: Decision) {
+  claim if succeeds { @has_rejected(explanation) }
+
+  @check_free(explanation.lines)
+  @rejections.push(Rejection { explanation, decision })
+}
+
+// Fails unless each line is as the person saw it, and is in no match.
+pub fn Month.check_free(self, seen: [Line]) {
+  for line in seen {
+    @check_unchanged(line)
+    if @is_matched(line.id) {
+      fail calls.invalid("“{line.description}” has just been matched, so this wasn't saved.")
+    }
+  }
+}
+
+// Gets a line ready to be changed or deleted.
+fn Month.release(edit self, line: Line) {
+  if @is_matched(line.id) {
+    fail calls.invalid("“{line.description}” is in a match. Undo that first.")
+  }
+}
