@@ -33,6 +33,8 @@ pub fn Line.reads_like(self, other: Line) -> Bool {
     and @description == other.description
 }
 
+pub fn Line.days_from(self, other: Line) -> Int { time.days_between(@date, other.date).abs() }
+
 pub fn on_side(lines: [Line], side: Side) -> List<Line> { lines.filter(line => line.side == side) }
 
 pub fn total(lines: [Line], side: Side) -> Money {

@@ -10,6 +10,7 @@ import ./state { State }
 export mutation add(user: User, edit db: State, period: Period, side: Side, typed: List<Details>) {
   var month = access.month_to_change(db, user, period, :reconcile)
   for details in typed { month.add_line(side, details) }
+  month.pair_obvious()
   db.save(month)
 }
 
@@ -23,6 +24,7 @@ export mutation change(
   var month = access.month_to_change(db, user, period, :reconcile)
   details = typed.over(month.line(id).details())
   month.change_line(id, details)
+  month.pair_obvious()
   db.save(month)
   details
 }
@@ -30,5 +32,6 @@ export mutation change(
 export mutation remove(user: User, edit db: State, period: Period, seen: List<Line>) {
   var month = access.month_to_change(db, user, period, :reconcile)
   for line in seen { month.remove_line(line) }
+  month.pair_obvious()
   db.save(month)
 }

@@ -9,6 +9,7 @@ import ../share/ledger { Details, Line, Side }
 import ../share/money { Money }
 import ../share/periods { Period, title }
 import ./decisions { Decision, Match, Rejection }
+import ./obvious
 
 // Each change saves the whole month, and the guide searches all of it.
 const max_lines = 2_000

@@ -50,9 +50,26 @@ pub fn Month.check_free(self, seen: [Line]) {
   }
 }
 
-// Gets a line ready to be changed or deleted.
+// The pairs are all made afresh, so they don't depend on the order in which lines were typed.
+pub fn Month.pair_obvious(edit self) {
+  claim if succeeds {
+    every made in @matches {
+      made.decision is not none or not @has_rejected(made.explanation)
+    }
+  }
+
+  @matches.retain(made => made.decision is not none)
+  for pair in obvious.pairs(@unmatched()) {
+    if not @has_rejected(pair) { @accept(pair, none) }
+  }
+}
+
+// Gets a line ready to be changed or deleted. That may part an obvious pair, but not a match that
+// a person chose.
 fn Month.release(edit self, line: Line) {
-  if @is_matched(line.id) {
+  if @matches.any(made => made.explanation.has(line.id) and made.decision is not none) {
     fail calls.invalid("“{line.description}” is in a match. Undo that first.")
   }
+
+  @matches.retain(made => not made.explanation.has(line.id))
 }

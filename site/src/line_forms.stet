@@ -15,6 +15,7 @@ pub view NewLineForm(period: Period, side: Side) {
     @last_date = details.date
   }
 
+  // allow(unchecked-edit): this only suggests a date, and replaces nothing.
   <form
     class="new-line"
     on.submit={
