@@ -1,0 +1,63 @@
+// Signs that a statement line and an entry are the same payment.
+import unicode
+import ../share/explanations { Kind }
+import ../share/money { Amount }
+
+// Names the slip of the hand that would turn one amount into the other, if there is one.
+pub fn slip(bank: Amount, books: Amount) -> Kind? {
+  if bank == -books { return :reversed_sign }
+  if has_slipped_decimal(bank, books) or has_slipped_decimal(books, bank) {
+    return :slipped_decimal
+  }
+
+  if has_swapped_digits(bank, books) { return :swapped_digits }
+  none
+}
+
+fn has_slipped_decimal(smaller: Amount, larger: Amount) -> Bool {
+  smaller * 10 == larger or smaller * 100 == larger
+}
+
+fn has_swapped_digits(a: Amount, b: Amount) -> Bool {
+  // Swapping two digits always changes a number by a multiple of nine.
+  if (a < 0) != (b < 0) or (a.units - b.units) % 9 != 0 { return false }
+
+  (first, second) = ("{a.abs()}", "{b.abs()}")
+  if first.size != second.size { return false }
+  var differing = List<(u8, u8)>()
+  for i in 0..first.size {
+    if first[i] != second[i] { differing.push((first[i], second[i])) }
+  }
+
+  differing is [(x, y), other] and other == (y, x)
+}
+
+// Whether the difference could be rounding, at up to a dollar, or a fee, at up to 5% of the entry.
+// A fee always leaves less in the bank.
+pub fn is_small_difference(bank: Amount, books: Amount) -> Bool {
+  if bank == books or (bank < 0) != (books < 0) { return false }
+  difference = (bank - books).abs()
+  difference <= 1 or (bank < books and difference * 20 <= books.abs())
+}
+
+// Whether two descriptions share a name or a number, as "ACH GUSTO 8841" and "Gusto payroll" do.
+pub fn share_a_name(a: Str, b: Str) -> Bool {
+  names = telling_words(a)
+  a == b or telling_words(b).any(word => names.has(word))
+}
+
+const filler: [Str] = [
+  "ach", "and", "card", "check", "com", "corp", "credit", "debit", "deposit", "for", "from", "inc",
+  "inv", "invoice", "llc", "ltd", "online", "payment", "pos", "purchase", "the", "transfer", "wire",
+]
+
+fn telling_words(description: Str) -> List<Text> {
+  spaced = unicode.lower(description).bytes.map(byte => if is_in_word(byte) { byte } else { ' ' })
+  words = spaced.utf8_lossy()
+  words.split(' ')
+    .list()
+    .filter(word => word.size >= 3 and not filler.has(word))
+    .map(word => Text(word))
+}
+
+fn is_in_word(byte: u8) -> Bool { byte is 'a'..='z' | '0'..='9' or byte >= 0x80 }

@@ -1,0 +1,38 @@
+test "each slip is named" {
+  expect slip(-1254, -1245) == :swapped_digits and slip(10.25, 12.05) == :swapped_digits
+  expect slip(123, 321) == :swapped_digits and slip(0.45, 4.05) == :swapped_digits
+  expect slip(64.2, -64.2) == :reversed_sign
+  expect slip(-45, -450) == :slipped_decimal and slip(1999, 19.99) == :slipped_decimal
+}
+
+test "a difference that only looks like a slip isn't one" {
+  expect slip(12, 12) is none
+  expect slip(100, 109) is none    // a multiple of nine
+  expect slip(123, 231) is none    // three digits moved
+  expect slip(1212, 2121) is none  // two swaps
+  expect slip(-54, 45) is none and slip(-45, 450) is none and slip(4, 4000) is none
+}
+
+type Place = Int where 0 <= it < 5
+type FiveDigits = Int where 10_000 <= it <= 99_999
+
+test "swapping any two unequal digits is noticed" (cents: FiveDigits, i: Place, j: Place) {
+  var digits = "{cents}".into_bytes()
+  digits.swap(i, j)
+  swapped = digits.utf8_lossy().to_int() else panic("those are digits")
+  if swapped == cents or swapped < 10_000 { return }
+  expect slip(money.Money.units(cents), money.Money.units(swapped)) == :swapped_digits
+}
+
+test "a small difference is up to a dollar either way, or up to 5% against the company" {
+  expect is_small_difference(11, 10) and not is_small_difference(11.01, 10)
+  expect is_small_difference(950, 1000) and not is_small_difference(949.99, 1000)
+  expect is_small_difference(-1025, -1000) and not is_small_difference(1025, 1000)
+  expect not is_small_difference(0.4, -0.4) and not is_small_difference(5, 5)
+}
+
+test "descriptions share a name whatever its case, but not by a bank's usual words" {
+  expect share_a_name("ACH*GUSTO-8841", "Gusto payroll") and share_a_name("CAFÉ LUZ", "Café")
+  expect share_a_name("CHECK 1042", "Lawyer, check #1042") and share_a_name("HP", "HP")
+  expect not share_a_name("ACH PAYMENT TO ACME INC", "Payment to Birch Inc")
+}
