@@ -1,0 +1,154 @@
+// The ways in which the guide tries to explain one line.
+import ../share/explanations { Explanation, Kind }
+import ../share/ledger { Line, Side }
+import ./clues
+import ./month { Month }
+
+// These are in order of likelihood, and `side` is where each starts. A "named" hunch needs the two
+// descriptions to share a name.
+pub table Hunch    | side: Side {
+  named_amount     | :bank
+  named_slip       | :bank
+  amount           | :bank
+  combined         | :bank
+  slip             | :bank
+  named_difference | :bank
+  duplicate        | :books
+  unrecorded       | :bank
+  outstanding      | :books
+}
+
+// Amounts that differ are only compared within this many days. Equal ones may be any time apart.
+const max_days_apart = 14
+const max_days_between_duplicates = 5
+
+// Among more entries than this, some three would add up to almost anything by chance.
+const max_entries_to_combine = 40
+
+// Returns the best explanation of this sort that hasn't been rejected. `free` has the lines that
+// are in no match, and in nothing that's been `proposed`.
+pub fn Hunch.follow(
+  self,
+  line: Line,
+  free: [Line],
+  month: Month,
+  proposed: [Explanation],
+) -> Explanation? {
+  claim if result is some(found) { not month.has_rejected(found) }
+
+  match self {
+    :combined => combination(line, free, month)
+    :duplicate => if is_duplicate(line, free, month, proposed) {
+      offer(:duplicate, [line], month)
+    } else {
+      none
+    }
+    :unrecorded => offer(:unrecorded, [line], month)
+    :outstanding => offer(:outstanding, [line], month)
+    else => @pair(line, free, month)
+  }
+}
+
+fn offer(kind: Kind, lines: [Line], month: Month) -> Explanation? {
+  explanation = Explanation(kind, lines)
+  if month.has_rejected(explanation) { none } else { explanation }
+}
+
+fn nearest_entries(line: Line, free: [Line], fits: fn(Line) -> Bool) -> List<Line> {
+  free
+    .filter(entry => entry.side == :books and fits(entry))
+    .sorted_by(entry => line.days_from(entry))
+}
+
+// ## One line and one entry
+
+fn Hunch.pair(self, line: Line, free: [Line], month: Month) -> Explanation? {
+  needs_name = self is :named_amount | :named_slip | :named_difference
+  for entry in nearest_entries(line, free, entry => @kind_of_pair(line, entry) is not none) {
+    if needs_name and not clues.share_a_name(line.description, entry.description) { continue }
+    kind = @kind_of_pair(line, entry) else continue
+    if offer(kind, [line, entry], month) is some(found) { return found }
+  }
+
+  none
+}
+
+// A pair has one kind at most, so a rejected correction can't come back under another name.
+fn Hunch.kind_of_pair(self, line: Line, entry: Line) -> Kind? {
+  (bank, books) = (line.amount, entry.amount)
+  if self is :named_amount | :amount {
+    return if bank == books { :same_amount } else { none }
+  }
+
+  if line.days_from(entry) > max_days_apart { return none }
+  if self is :named_slip | :slip { return clues.slip(bank, books) }
+  if clues.is_small_difference(bank, books) and clues.slip(bank, books) is none {
+    :small_difference
+  } else {
+    none
+  }
+}
+
+// ## One line, and two or three entries
+
+fn combination(line: Line, free: [Line], month: Month) -> Explanation? {
+  var parts = nearest_entries(line, free, entry => could_be_part(entry, line))
+  parts.truncate(max_entries_to_combine)
+  sum_of_two(line, parts, month) else sum_of_three(line, parts, month)
+}
+
+fn could_be_part(entry: Line, whole: Line) -> Bool {
+  (entry.amount < 0) == (whole.amount < 0)
+    and entry.amount.abs() < whole.amount.abs()
+    and whole.days_from(entry) <= max_days_apart
+}
+
+fn sum_of_two(line: Line, parts: [Line], month: Month) -> Explanation? {
+  for i, a in parts {
+    for b in parts[..i] {
+      if a.amount + b.amount != line.amount { continue }
+      if offer(:combined, [line, a, b], month) is some(found) { return found }
+    }
+  }
+
+  none
+}
+
+fn sum_of_three(line: Line, parts: [Line], month: Month) -> Explanation? {
+  for i, a in parts {
+    for j, b in parts[..i] {
+      for c in parts[..j] {
+        if a.amount + b.amount + c.amount != line.amount { continue }
+        if offer(:combined, [line, a, b, c], month) is some(found) { return found }
+      }
+    }
+  }
+
+  none
+}
+
+// ## An entry by itself
+
+// An entry is only a duplicate of one that stays in the books, or both might be struck out. Of two
+// that are both free, the later is taken for the copy.
+fn is_duplicate(entry: Line, free: [Line], month: Month, proposed: [Explanation]) -> Bool {
+  month.lines.any((id, original) => {
+    looks_alike(entry, original)
+      and ((original.date, id) < (entry.date, entry.id) or not free.has(original))
+      and not proposed.any(proposal => strikes_out(proposal, id))
+      and not month.matches.any(made => strikes_out(made.explanation, id))
+  })
+}
+
+fn looks_alike(entry: Line, other: Line) -> Bool {
+  (other.side, other.amount) == (entry.side, entry.amount)
+    and other.id != entry.id
+    and entry.days_from(other) <= max_days_between_duplicates
+    and clues.share_a_name(entry.description, other.description)
+}
+
+fn strikes_out(explanation: Explanation, entry_id: Int) -> Bool {
+  explanation.has(entry_id)
+    and explanation.kind != :outstanding
+    and explanation.lines.all(line => line.side == :books)
+}

@@ -1,0 +1,22 @@
+// Works out what the guide proposes. It follows its hunches from the likeliest to the least likely,
+// and each takes its lines away from those that come after.
+import ../share/explanations { Explanation }
+import ../share/ledger { on_side }
+import ./hunches { Hunch }
+import ./month { Month }
+
+// Gives the likeliest first. No two share a line, so accepting one never spoils another.
+pub fn for_month(month: Month) -> List<Explanation> {
+  claim every proposal in result { not month.has_rejected(proposal) }
+
+  var free = month.unmatched(), proposals = List<Explanation>()
+  for hunch in Hunch.all {
+    for line in on_side(free, hunch.side) {
+      proposal = hunch.follow(line, free, month, proposals) else continue
+      free.retain(other => not proposal.has(other.id))
+      proposals.push(proposal)
+    }
+  }
+
+  proposals
+}

@@ -1,0 +1,127 @@
+import ../share/ledger { Side }
+import ./fixtures { decided, details, month_of }
+
+// Writes each proposal as its kind, its lines' ids and its correction.
+fn offered(month: Month) -> List<Text> {
+  for_month(month)
+    .map(it => "{it.kind.name} {it.lines.map(line => "{line.id}").join("+")} {it.correction}")
+}
+
+test "slips come with the corrections that mend them" {
+  month = month_of(
+    ["02-03 AWS -1254", "02-04 DELTA 64.20", "02-05 ZOOM -14.99", "02-06 WIRE KITE 4775"],
+    ["02-02 AWS -1245", "02-04 Delta -64.20", "02-05 Zoom -149.90", "02-05 Kite 4800"],
+  )
+  expect offered(month) == [
+    "swapped_digits 1+5 -9.00",
+    "reversed_sign 2+6 128.40",
+    "slipped_decimal 3+7 134.91",
+    "small_difference 4+8 -25.00",
+  ]
+}
+
+test "two or three entries may be deposited together, but not four" {
+  books: [Str] = ["02-08 Ash 100", "02-08 Birch 220", "02-09 Cedar 470", "02-09 Dogwood 990"]
+  expect offered(month_of(["02-10 DEPOSIT 320"], books))[0] == "combined 1+2+3 0.00"
+  expect offered(month_of(["02-10 DEPOSIT 1680"], books))[0] == "combined 1+3+4+5 0.00"
+  expect offered(month_of(["02-10 DEPOSIT 1780"], books))[0] == "unrecorded 1 1780.00"
+}
+
+test "a deposit isn't made up with a payment, or with an entry from weeks away" {
+  expect offered(month_of(["02-20 DEPOSIT 70"], ["02-20 Ash 100", "02-20 Birch -30"]))[0]
+    == "unrecorded 1 70.00"
+  expect offered(month_of(["02-20 DEPOSIT 70"], ["02-20 Ash 40", "02-05 Birch 30"]))[0]
+    == "unrecorded 1 70.00"
+  expect offered(month_of(["02-20 DEPOSIT 70"], ["02-20 Ash 40", "02-06 Birch 30"]))
+    == ["combined 1+2+3 0.00"]
+}
+
+test "between equal amounts, a shared name counts for more than a nearer date" {
+  month =
+    month_of(["02-10 POS 4471 -45", "02-11 FIGMA -45"], ["02-10 Figma -45", "02-11 Notion -45"])
+  expect offered(month) == ["same_amount 2+3 0.00", "same_amount 1+4 0.00"]
+}
+
+test "each rejection brings the next likeliest explanation, until there are none" {
+  var month = month_of(["02-10 ACME 540"], ["02-09 Acme 450", "02-09 Birch 90"])
+  var seen = List<Text>()
+  while for_month(month).first() is some(proposal) {
+    seen.push(offered(month)[0])
+    month.reject(proposal, decided)
+  }
+
+  expect seen == [
+    "swapped_digits 1+2 90.00",
+    "combined 1+2+3 0.00",
+    "unrecorded 1 540.00",
+    "outstanding 2 -450.00",
+    "outstanding 3 -90.00",
+  ]
+}
+
+test "rejected swapped digits don't come back as a small difference" {
+  var month = month_of(["02-03 AWS -1254"], ["02-02 AWS -1245"])
+  month.reject(for_month(month)[0], decided)
+  expect offered(month) == ["unrecorded 1 -1254.00", "outstanding 2 1245.00"]
+}
+
+test "of two like entries, only one is ever struck out" {
+  var month = month_of([], ["02-25 Slack -87", "02-26 Slack plan -87"])
+  expect offered(month) == ["duplicate 2 87.00", "outstanding 1 87.00"]
+  month.accept(for_month(month)[0], decided)
+  expect offered(month) == ["outstanding 1 87.00"]
+}
+
+test "an entry is a duplicate of a later one that the bank has" {
+  month = month_of(["02-26 SLACK -87"], ["02-25 Slack -87", "02-26 Slack -87"])
+  expect offered(month) == ["same_amount 1+3 0.00", "duplicate 2 87.00"]
+}
+
+// ## Generated months
+
+// These few values make twins, slips and sums common.
+const amounts: [Str] = ["12", "21", "-12", "120", "9", "33", "42", "11.50"]
+const names: [Str] = ["Acme", "Birch"]
+
+type Pick = Int where 0 <= it < 8
+
+type Step =
+  | add(side: Side, day: Pick, name: Pick, amount: Pick)
+  | accept(Pick)
+  | reject(Pick)
+  | retype(Pick)
+
+test "whatever is decided, proposals are fresh and apart, and can all be accepted" (
+  steps: List<Step>,
+) {
+  var month = month_of(["02-05 Acme 33", "02-09 Birch 21"], ["02-04 Acme 12", "02-03 Birch 9"])
+  var rejected = List<Text>()
+  for step in steps {
+    proposals = for_month(month)
+    match step {
+      :add(side, day, name, amount) =>
+        month.add_line(side, details("02-1{day} {names[name % 2]} {amounts[amount]}"))
+      :accept(pick) => if proposals.get(pick) is some(proposal) { month.accept(proposal, decided) }
+      :reject(pick) => if proposals.get(pick) is some(proposal) {
+        month.reject(proposal, decided)
+        rejected.push(as_read(proposal))
+      }
+      :retype(pick) => if month.unmatched().get(pick) is some(line) {
+        month.remove_line(line)
+        month.add_line(line.side, line.details())
+      }
+    }
+
+    month.pair_obvious()
+    expect for_month(month).all(proposal => not rejected.has(as_read(proposal)))
+  }
+
+  for proposal in for_month(month) { month.accept(proposal, decided) }
+  expect month.unexplained() == 0 or not rejected.is_empty()
+}
+
+// An explanation as a person would read it, without the ids.
+fn as_read(explanation: Explanation) -> Text {
+  lines = explanation.lines.map(it => "{it.side.name} {it.date} {it.description} {it.amount}")
+  "{explanation.kind.name} {lines.sorted().join(", ")}"
+}
