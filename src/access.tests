@@ -4,7 +4,7 @@ import server/scenarios { TestClient, anonymous }
 import server/two_worlds
 import ../share/periods { Period }
 import ./account { joined, signed_in }
-import ./fixtures { details, january, lines_of, march }
+import ./fixtures { accepting, details, january, lines_of, march, proposals_for, rejecting }
 import ./main { play }
 import ./people { invited }
 import ./months
@@ -37,7 +37,10 @@ const own_account =
   "/_calls/account/* /_calls/reset/* /_calls/session /_calls/sign_out /_calls/months/may_start"
 
 const not_while_waiting = "/_calls/* except {own_account}"
-const not_for_viewers = "{not_while_waiting} /_calls/months/list /_calls/months/sheet"
+
+const not_for_viewers =
+  "{not_while_waiting} /_calls/months/list /_calls/months/sheet /_calls/guide/proposed"
+
 const not_for_bookkeepers = "/_calls/people/*"
 
 // This is called twice on one server, with different names.
@@ -67,8 +70,12 @@ fn set_up_users(name: Str) -> Customer {
 fn work_through(period: Period, keeper: TestClient) {
   day = "{Int(period.month).zero_pad(2)}-01"
   keeper.send(Server.months.start(period))
-  keeper.send(Server.lines.add(period, :bank, [details("{day} Fee -1"), details("{day} Fee -2")]))
+  keeper.send(
+    Server.lines.add(period, :bank, List.filled_by(3, i => details("{day} Fee -{i + 1}")))
+  )
   line = copy lines_of(keeper, period)[0]
   _ = keeper.send(Server.lines.change(period, line.id, Edit.of(line.details(), line.details())))
   keeper.send(Server.lines.remove(period, [line]))
+  keeper.send(rejecting(proposals_for(keeper, period)[0], period))
+  keeper.send(accepting(proposals_for(keeper, period)[0], period))
 }

@@ -1,6 +1,8 @@
 // What the tests share. A scene starts on March 1, 2027, so February has just ended.
+import calls { ExportCall, Seen }
 import time
 import server/scenarios { TestClient }
+import ../share/explanations { Explanation }
 import ../share/ledger { Description, Details, Line }
 import ../share/money { Amount, Money }
 import ../share/periods { Period }
@@ -9,6 +11,8 @@ import ./people { invited }
 import ./decisions { Decision }
 import ./month { Month }
 import ./months
+import ./lines
+import ./guide
 
 pub const january = Period { year: 2027, month: 1 }
 pub const february = Period { year: 2027, month: 2 }
@@ -23,6 +27,26 @@ pub fn viewer() -> TestClient { invited("vic", :viewer).0 }
 pub fn started(take person: TestClient) -> TestClient {
   person.send(Server.months.start(february))
   person
+}
+
+// Has the person start February, and enter these lines.
+pub fn entered(take person: TestClient, bank: [Str], books: [Str]) -> TestClient {
+  person.send(Server.months.start(february))
+  person.send(Server.lines.add(february, :bank, bank.map(details)))
+  person.send(Server.lines.add(february, :books, books.map(details)))
+  person
+}
+
+pub fn proposals_for(person: TestClient, period: Period = february) -> List<Explanation> {
+  person.send(Server.guide.proposed(period))
+}
+
+pub fn accepting(explanation: Explanation, period: Period = february) -> ExportCall<()> {
+  Server.guide.accept(period, Seen.of(explanation))
+}
+
+pub fn rejecting(explanation: Explanation, period: Period = february) -> ExportCall<()> {
+  Server.guide.reject(period, Seen.of(explanation))
 }
 
 pub fn lines_of(person: TestClient, period: Period = february) -> List<Line> {

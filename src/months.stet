@@ -2,25 +2,86 @@
 import calls
 import time
 import server/backend { Now, User }
+import ../share/explanations { Explanation }
 import ../share/ledger { Line }
+import ../share/money { Money }
 import ../share/periods { Period, title }
 import ./access
+import ./account
+import ./decisions { Decision }
 import ./month { Month }
 import ./state { State }
 
-pub data Summary { key period: Period }
+// Every line's amount, without its sign, is in just one of the three sums.
+pub data Summary {
+  key period: Period,
+  paired: Money,
+  explained: Money,
+  unexplained: Money,
+  line_count: Int,
+  unmatched_count: Int,
+}
+
+fn Summary.new(month: Month) -> Summary {
+  Summary {
+    period: month.period,
+    paired: month.matches.sum(made => if made.decision is none {
+      made.explanation.explains()
+    } else {
+      0
+    }),
+    explained: month.matches.sum(made => if made.decision is none {
+      0
+    } else {
+      made.explanation.explains()
+    }),
+    unexplained: month.unexplained(),
+    line_count: month.lines.size,
+    unmatched_count: month.unmatched().size,
+  }
+}
 
 // Gives the newest first.
 export query list(user: User, db: State) -> List<Summary> {
-  access.all_months(db, user).map(month => Summary { period: month.period }).reversed()
+  access.all_months(db, user).map(month => Summary(month)).reversed()
 }
 
-// Everything that a month's screens show.
-pub data Sheet { period: Period, lines: List<Line>, may_reconcile: Bool }
+// Who decided something, when and why.
+pub data Signature { name: Text, at: Moment, note: Text }
+
+fn Signature.new(db: State, decision: Decision) -> Signature {
+  Signature { name: account.name_of(db, decision.user_id), at: decision.at, note: decision.note }
+}
+
+// A match or a rejection. Nobody has signed an obvious pair.
+pub data Verdict { explanation: Explanation, signature: Signature? }
+
+// Everything that a month's screens show, but for the proposals.
+pub data Sheet {
+  period: Period,
+  summary: Summary,
+  lines: List<Line>,
+  matches: List<Verdict>,
+  rejections: List<Verdict>,
+  may_reconcile: Bool,
+}
 
 export query sheet(user: User, db: State, period: Period) -> Sheet {
   month = access.month(db, user, period)
-  Sheet { period, lines: month.lines_by_date(), may_reconcile: access.may(user, :reconcile) }
+  Sheet {
+    period,
+    summary: Summary(month),
+    lines: month.lines_by_date(),
+    matches: month.matches.map(made => Verdict {
+      explanation: made.explanation,
+      signature: made.decision.map(decision => Signature(db, decision)),
+    }),
+    rejections: month.rejections.map(rejection => Verdict {
+      explanation: rejection.explanation,
+      signature: Signature(db, rejection.decision),
+    }),
+    may_reconcile: access.may(user, :reconcile),
+  }
 }
 
 export query may_start(user: User) -> Bool { access.may(user, :reconcile) }

@@ -3,6 +3,7 @@ import server/backend
 import server/http
 import ./account
 import ./account_mail
+import ./guide
 import ./lines
 import ./months
 import ./people
@@ -19,6 +20,7 @@ pub fn config() -> http.Config {
 // A file's add_routes serves its queries and mutations.
 pub fn add(edit router: backend.Router) {
   account.add_routes(edit router)
+  guide.add_routes(edit router)
   lines.add_routes(edit router)
   months.add_routes(edit router)
   people.add_routes(edit router)
