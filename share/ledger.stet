@@ -15,13 +15,20 @@ pub type Description = Text
 pub data Details { date: time.Date, description: Description, amount: Amount }
 
 // No two lines of a month ever have the same id, even if one has been deleted.
-pub data Line { key id: Int, side: Side, date: time.Date, description: Description, amount: Amount }
+pub data Line {
+  key id: Int,
+  side: Side,
+  date: time.Date,
+  description: Description,
+  amount: Amount,
+  carried_from: Int? = none,  // its id in the month before, if it was outstanding there
+}
 
 pub Line is fields.Fields
 
-pub fn Line.new(id: Int, side: Side, details: Details) -> Line {
+pub fn Line.new(id: Int, side: Side, details: Details, carried_from: Int? = none) -> Line {
   Details { date, description, amount } = details
-  Line { id, side, date, description, amount }
+  Line { id, side, date, description, amount, carried_from }
 }
 
 pub fn Line.details(self) -> Details {

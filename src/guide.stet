@@ -4,6 +4,7 @@ import server/backend { Now, User }
 import ../share/explanations { Explanation }
 import ../share/periods { Period }
 import ./access
+import ./carrying
 import ./decisions { Decision }
 import ./month { Month }
 import ./proposals
@@ -25,6 +26,7 @@ export mutation accept(
   check_still_proposed(month, seen.value)
   month.accept(seen.value, Decision { user_id: user.id, at: now })
   db.save(month)
+  carrying.carry_forward(edit db, user, period, seen.value)
 }
 
 export mutation reject(

@@ -42,13 +42,13 @@ pub fn Month.lines_by_date(self) -> List<Line> {
   @lines.values().sorted_by(line => (line.date, line.id))
 }
 
-pub fn Month.add_line(edit self, side: Side, details: Details) {
+pub fn Month.add_line(edit self, side: Side, details: Details, carried_from: Int? = none) {
   if @lines.size >= max_lines {
     fail calls.invalid("{title(@period)} can't hold more than {max_lines.with_commas()} lines.")
   }
 
   @check_date(side, details)
-  @lines[@next_id] = Line(@next_id, side, details)
+  @lines[@next_id] = Line(@next_id, side, details, carried_from)
   @next_id += 1
 }
 

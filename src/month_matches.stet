@@ -64,9 +64,19 @@ pub fn Month.pair_obvious(edit self) {
   }
 }
 
-// Gets a line ready to be changed or deleted. That may part an obvious pair, but not a match that
-// a person chose.
+// Gets a line ready to be changed or deleted.
 fn Month.release(edit self, line: Line) {
+  if line.carried_from is not none {
+    fail calls.invalid(
+      "“{line.description}” was carried from the month before. Undo that there first."
+    )
+  }
+
+  @unpair(line)
+}
+
+// This parts an obvious pair, but not a match that a person chose.
+fn Month.unpair(edit self, line: Line) {
   if @matches.any(made => made.explanation.has(line.id) and made.decision is not none) {
     fail calls.invalid("“{line.description}” is in a match. Undo that first.")
   }

@@ -40,7 +40,7 @@ pub view LinesPane(sheet: Sheet, side: Side) {
       view cell(line, field) {
         if field != "actions" {
           <LineCell line={line} field={field}/>
-        } else if sheet.may_reconcile {
+        } else if sheet.may_reconcile and line.carried_from is none {
           <button
             class="ghost icon small"
             aria-label="Edit {line.description}"
@@ -87,6 +87,9 @@ pub view LineCell(line: Line, field: Str) {
   match field {
     "date" => "{locale.date(line.date, :month_and_day)}"
     "amount" => "{dollars(line.amount)}"
-    else => "{line.description}"
+    else => {
+      "{line.description}"
+      if line.carried_from is not none { " " <span class="badge">"Carried over"</span> }
+    }
   }
 }
