@@ -3,7 +3,11 @@
 /* The colors are those of a copper cent on ledger paper. */
 @palette { color: #a8501f; gray: warm }
 
-:root { --font-heading: "Iowan Old Style", "Palatino Linotype", Charter, Georgia, serif }
+:root {
+  --font-heading: "Iowan Old Style", "Palatino Linotype", Charter, Georgia, serif;
+  --settled: light-dark(#26704c, #6cc79a);
+  --settled-soft: light-dark(#a9cdb9, #35604a);
+}
 
 .brand { font-family: var(--font-heading) }
 .account { color: inherit; text-decoration: none }

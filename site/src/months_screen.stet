@@ -1,9 +1,11 @@
 // The first screen lists every month, and lets a bookkeeper start another.
 import router
 import time
+import ../../share/money { dollars }
 import ../../share/periods { Period, title }
 import ../../src/months { Summary }
 import ./layout { Shell }
+import ./meter { Meter }
 
 view MonthsScreen() at "/" in Shell {
   live summaries = await Server.months.list()
@@ -32,8 +34,27 @@ view MonthsScreen() at "/" in Shell {
 }
 
 view MonthCard(summary: Summary) {
+  live matched_count = summary.line_count - summary.unmatched_count
+
   <li>
-    <a class="card" href="/months/{summary.period}/lines"><h2>{title(summary.period)}</h2></a>
+    <a class="card" href="/months/{summary.period}/lines">
+      <div>
+        <h2>{title(summary.period)}</h2>
+        <small class="muted">
+          "{@matched_count} of {summary.line_count.with_noun("line", "lines")} matched"
+        </small>
+      </div>
+      <Meter summary={summary}/>
+      <p class="standing">
+        if summary.line_count == 0 {
+          <span class="badge">"Nothing entered"</span>
+        } else if summary.unexplained == 0 {
+          <span class="badge success">"All explained"</span>
+        } else {
+          <strong>{dollars(summary.unexplained)}</strong>" unexplained"
+        }
+      </p>
+    </a>
   </li>
 }
 
