@@ -4,6 +4,7 @@ import calls { CallError }
 import site
 import ./layout { Lobby }
 import ./account_screen
+import ./guide_screen
 import ./lines_screen
 import ./months_screen
 import ./people_screen

@@ -8,6 +8,7 @@ import ./meter { Legend, Meter }
 // Each one's name ends its screen's address.
 table Step | label: Str {
   lines    | "Enter"
+  guide    | "Explain"
 }
 
 pub view MonthHeader(sheet: Sheet) {

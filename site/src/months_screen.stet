@@ -34,10 +34,11 @@ view MonthsScreen() at "/" in Shell {
 }
 
 view MonthCard(summary: Summary) {
+  live step = if summary.line_count == 0 { "lines" } else { "guide" }
   live matched_count = summary.line_count - summary.unmatched_count
 
   <li>
-    <a class="card" href="/months/{summary.period}/lines">
+    <a class="card" href="/months/{summary.period}/{@step}">
       <div>
         <h2>{title(summary.period)}</h2>
         <small class="muted">

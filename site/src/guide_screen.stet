@@ -1,0 +1,60 @@
+// The guide, which proposes one explanation at a time.
+import ../../share/ledger { Side, on_side }
+import ../../share/money { dollars }
+import ../../share/periods { Period }
+import ../../src/guide
+import ../../src/months { Sheet }
+import ./layout { Shell }
+import ./month_header { MonthHeader }
+import ./proposal_card { ProposalCard }
+
+view GuideScreen(period: Period) at "/months/{period}/guide" in Shell {
+  live sheet = await Server.months.sheet(period)
+  live proposals = await Server.guide.proposed(period)
+  var skipped = 0
+  live position = if @skipped < @proposals.size { @skipped } else { 0 }
+
+  <MonthHeader sheet={@sheet}/>
+  <div class="stack guide">
+    if @proposals.get(@position) is some(proposal) {
+      <EmptySideWarning sheet={@sheet}/>
+      <ProposalCard
+        sheet={@sheet}
+        proposal={proposal}
+        place="{@position + 1} of {@proposals.size}"
+        on.skip={@skipped = (@position + 1) % @proposals.size}
+      />
+    } else {
+      <NothingToPropose sheet={@sheet}/>
+    }
+  </div>
+}
+
+view EmptySideWarning(sheet: Sheet) {
+  for side in Side.all if on_side(sheet.lines, side).is_empty() {
+    <p class="alert warning">
+      "Nothing has been entered from the {side.label.lower_ascii()} yet, so nothing can be matched."
+    </p>
+  }
+}
+
+view NothingToPropose(sheet: Sheet) {
+  <div class="card ending">
+    if sheet.lines.is_empty() {
+      <h2>"There's nothing to explain yet"</h2>
+      <p>"The guide begins once the statement and the books are in."</p>
+      if sheet.may_reconcile {
+        <a class="button primary" href="/months/{sheet.period}/lines">"Enter the lines"</a>
+      }
+    } else if sheet.summary.unexplained > 0 {
+      <h2>"The guide is out of ideas"</h2>
+      <p>
+        "Its explanations for the last {dollars(sheet.summary.unexplained)} have all been rejected."
+      </p>
+    } else {
+      <span class="coin" aria-hidden="true">"¢"</span>
+      <h2>"That was the last cent"</h2>
+      <p>"Every line on the statement and in the books is accounted for."</p>
+    }
+  </div>
+}
