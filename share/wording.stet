@@ -3,6 +3,13 @@ import ./explanations { Explanation }
 import ./ledger { on_side, total }
 import ./money { dollars, signed_dollars }
 
+// What an explanation is about. An entry's description is usually clearer than the bank's.
+pub fn subject(explanation: Explanation) -> Text {
+  entries = on_side(explanation.lines, :books)
+  named = if entries.is_empty() { explanation.lines } else { entries }
+  named.map(line => line.description).join(" + ")
+}
+
 // Why the guide believes it.
 pub fn reasoning(explanation: Explanation) -> Text {
   lines = explanation.lines

@@ -42,6 +42,11 @@
   .new-line > :first-child { grid-column: 1 / -1 }
 }
 
+/* Matches and rejections */
+.verdicts .row-link { font-weight: 500; text-align: start }
+.verdicts small { display: block; color: var(--muted-foreground) }
+dialog.roomy { width: 46rem }
+
 /* Signing in */
 .lobby { max-width: 28rem; padding-top: 10vh }
 .lobby .brand { display: flex; align-items: center; justify-content: center; gap: 0.6rem; color: inherit; font-size: 1.5rem; font-weight: 600; text-decoration: none }

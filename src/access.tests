@@ -9,6 +9,7 @@ import ./main { play }
 import ./people { invited }
 import ./months
 import ./lines
+import ./matching
 
 // Everyone who has been let in works on the same books, so this tests the roles. It finds each
 // export by itself, and fails if someone can use one that their role shouldn't.
@@ -77,5 +78,8 @@ fn work_through(period: Period, keeper: TestClient) {
   _ = keeper.send(Server.lines.change(period, line.id, Edit.of(line.details(), line.details())))
   keeper.send(Server.lines.remove(period, [line]))
   keeper.send(rejecting(proposals_for(keeper, period)[0], period))
-  keeper.send(accepting(proposals_for(keeper, period)[0], period))
+  proposal = copy proposals_for(keeper, period)[0]
+  keeper.send(accepting(proposal, period))
+  keeper.send(Server.matching.undo(period, proposal))
+  keeper.send(accepting(proposal, period))
 }

@@ -23,6 +23,16 @@ pub fn carry_forward(edit db: State, user: User, period: Period, accepted: Expla
   db.save(next)
 }
 
+// Reverses `carry_forward`. It fails if someone has matched the entry in the next month.
+pub fn take_back(edit db: State, user: User, period: Period, undone: Explanation) {
+  if undone.kind != :outstanding { return }
+
+  var next = access.month_to_change(db, user, after(period), :reconcile)
+  for entry in undone.lines { next.remove_carried(entry.id) }
+  next.pair_obvious()
+  db.save(next)
+}
+
 fn after(period: Period) -> Period {
   period.plus_months(1) else fail calls.invalid("There's no month after that one.")
 }

@@ -65,6 +65,13 @@ pub fn Month.remove_line(edit self, seen: Line) {
   _ = @lines.swap_remove(seen.id)
 }
 
+// Removes the copy of an entry that's no longer outstanding in the month before.
+pub fn Month.remove_carried(edit self, original_id: Int) {
+  carried = copy (@lines.values().first_where(line => line.carried_from == original_id) else return)
+  @unpair(carried)
+  _ = @lines.swap_remove(carried.id)
+}
+
 fn Month.check_date(self, side: Side, details: Details) {
   if periods.date_problem(@period, side, details.date) is some(problem) {
     fail calls.invalid(problem)

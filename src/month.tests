@@ -18,7 +18,7 @@ test "a line that's in a match can't be matched again, changed or deleted" {
   expect month.accept(explain(month, [2, 3]), decided) fails e
     and e.message == "“Rent” has just been matched, so this wasn't saved."
   expect month.change_line(3, details("02-01 Rent -1")) fails e
-    and e.message == "“Rent” is in a match. Undo that first."
+    and e.message == "“Rent” is in a match in February 2027. Undo that first."
   expect month.remove_line(month.line(1)) fails _
 }
 

@@ -40,6 +40,13 @@ pub fn Month.reject(edit self, explanation: Explanation, decision: Decision) {
   @rejections.push(Rejection { explanation, decision })
 }
 
+// Frees a match's lines, and returns the match.
+pub fn Month.undo(edit self, seen: Explanation) -> Match {
+  position = @matches.find_where(made => made.explanation == seen)
+    else fail calls.invalid("That match has just been undone.")
+  @matches.remove(position)
+}
+
 // Fails unless each line is as the person saw it, and is in no match.
 pub fn Month.check_free(self, seen: [Line]) {
   for line in seen {
@@ -78,7 +85,7 @@ fn Month.release(edit self, line: Line) {
 // This parts an obvious pair, but not a match that a person chose.
 fn Month.unpair(edit self, line: Line) {
   if @matches.any(made => made.explanation.has(line.id) and made.decision is not none) {
-    fail calls.invalid("“{line.description}” is in a match. Undo that first.")
+    fail calls.invalid("“{line.description}” is in a match in {title(@period)}. Undo that first.")
   }
 
   @matches.retain(made => not made.explanation.has(line.id))

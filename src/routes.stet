@@ -5,6 +5,7 @@ import ./account
 import ./account_mail
 import ./guide
 import ./lines
+import ./matching
 import ./months
 import ./people
 import ./reset
@@ -22,6 +23,7 @@ pub fn add(edit router: backend.Router) {
   account.add_routes(edit router)
   guide.add_routes(edit router)
   lines.add_routes(edit router)
+  matching.add_routes(edit router)
   months.add_routes(edit router)
   people.add_routes(edit router)
   reset.add_routes(edit router)

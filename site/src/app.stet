@@ -6,6 +6,7 @@ import ./layout { Lobby }
 import ./account_screen
 import ./guide_screen
 import ./lines_screen
+import ./matches_screen
 import ./months_screen
 import ./people_screen
 import ./reset_screens

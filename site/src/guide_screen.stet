@@ -7,6 +7,7 @@ import ../../src/months { Sheet }
 import ./layout { Shell }
 import ./month_header { MonthHeader }
 import ./proposal_card { ProposalCard }
+import ./recent_matches { RecentMatches }
 
 view GuideScreen(period: Period) at "/months/{period}/guide" in Shell {
   live sheet = await Server.months.sheet(period)
@@ -27,6 +28,7 @@ view GuideScreen(period: Period) at "/months/{period}/guide" in Shell {
     } else {
       <NothingToPropose sheet={@sheet}/>
     }
+    <RecentMatches sheet={@sheet}/>
   </div>
 }
 

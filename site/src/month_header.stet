@@ -9,6 +9,7 @@ import ./meter { Legend, Meter }
 table Step | label: Str {
   lines    | "Enter"
   guide    | "Explain"
+  matches  | "Check"
 }
 
 pub view MonthHeader(sheet: Sheet) {

@@ -42,11 +42,10 @@ pub view ProposalCard(sheet: Sheet, proposal: Explanation, place: Str, on.skip) 
     </p>
     <div class="row">
       for choice in Choice.all if sheet.may_reconcile or choice == :put_off {
-        // A double click's second half would decide the next proposal unread.
         <button
           class.primary={choice == :accept}
           class.ghost={choice == :put_off}
-          on.click={if event.click_count <= 1 { choose(choice) }}
+          on.click={choose(choice)}
         >
           {choice.label}
         </button>
