@@ -30,6 +30,8 @@
 .sides { display: grid; grid-template-columns: repeat(auto-fit, minmax(min(100%, 30rem), 1fr)); gap: 1rem; align-items: start }
 .pane { min-width: 0 }
 .pane-total strong { color: var(--foreground) }
+.tick { margin-inline-start: 0.4rem; color: var(--settled) }
+form.full-width { max-width: none }
 .new-line { display: grid; grid-template-columns: 1fr 8.75rem 7rem auto; gap: 0.5rem; align-items: start; max-width: none }
 .new-line input { width: 100%; min-width: 0 }
 .new-line > button { margin-top: 1.65rem }

@@ -2,6 +2,7 @@ import calls { Edit }
 import server/access_test { Customer }
 import server/scenarios { TestClient, anonymous }
 import server/two_worlds
+import ../share/explanations { Explanation }
 import ../share/periods { Period }
 import ./account { joined, signed_in }
 import ./fixtures { accepting, details, january, lines_of, march, proposals_for, rejecting }
@@ -81,5 +82,6 @@ fn work_through(period: Period, keeper: TestClient) {
   proposal = copy proposals_for(keeper, period)[0]
   keeper.send(accepting(proposal, period))
   keeper.send(Server.matching.undo(period, proposal))
-  keeper.send(accepting(proposal, period))
+  rest = Explanation(:by_hand, lines_of(keeper, period))
+  keeper.send(Server.matching.by_hand(period, rest, "Fees"))
 }

@@ -1,8 +1,13 @@
+import tasks
 import test_tabs { css }
 import server/scenarios
-import ./fixtures { accepting, bookkeeper, details, entered, february, proposals_for, viewer }
+import ./fixtures {
+  accepting, bookkeeper, details, entered, february, lines_of, march, proposals_for, rejecting,
+  viewer,
+}
 import ./main { play }
 import ./lines
+import ./months
 
 test "an undone match is offered again, and can't be undone twice" with scenarios {
   play(() => {
@@ -48,5 +53,69 @@ test "an obvious pair that's undone is listed as rejected, and stays apart"
     expect tab.is_visible("Matched (1)")
     tab.click("Rejected (1)")
     expect tab.texts(css("tbody tr")) == ["Notion Same amount bea −$45.00 −$45.00 $0.00"]
+  })
+}
+
+// ## By hand
+
+test "a match by hand needs a reason for its correction" with scenarios, test_tabs {
+  play(() => {
+    bea = entered(
+      bookkeeper(),
+      ["02-10 PAYOUT 800"],
+      ["02-08 Ash 600", "02-09 Birch 350", "02-09 Cedar 7"],
+    )
+    tab = bea.open_tab("/months/2027-02/guide")
+    tab.click("Match by hand")
+    for name in ["PAYOUT", "Ash", "Birch"] { tab.click("Select {name}") }
+    expect tab.texts(css(".equation dd")) == ["$800.00", "$950.00", "−$150.00"]
+    expect tab.is_visible("Adjust these entries by −$150.00.")
+    tab.click("Make this match")
+    expect tab.is_visible("Say why the books need this correction.")
+    tab.type("Reason, for the founder", "A chargeback")
+    tab.click("Make this match")
+    expect tab.is_visible("$7.00 unexplained")
+
+    tab.click("Enter")
+    expect tab.texts(css("td:has(.tick)")) == ["PAYOUT", "Ash", "Birch"]
+  })
+}
+
+test "an entry can be carried by hand after that was rejected by mistake"
+    with scenarios, test_tabs {
+  play(() => {
+    bea = entered(bookkeeper(), [], ["02-26 Check -700"])
+    bea.send(rejecting(proposals_for(bea)[0]))
+    tab = bea.open_tab("/months/2027-02/guide/by-hand")
+    tab.click("Select Check")
+    tab.click("The books are right, and this will clear later")
+    tab.click("Make this match")
+    expect tab.is_visible("That was the last cent") and lines_of(bea, march).size == 1
+  })
+}
+
+test "a match by hand can't pass for the guide's, or carry a statement line" with scenarios {
+  play(() => {
+    bea = entered(bookkeeper(), ["02-03 ATM -900"], ["02-02 Stamps -5"])
+    disguised = Explanation(each(:swapped_digits, :outstanding), lines_of(bea))
+    expect bea.send(Server.matching.by_hand(february, disguised, "Trust me")) fails e
+      and e.message == "That kind of match can't be made by hand."
+  })
+}
+
+test "of two people who give one entry to different lines at once, one succeeds" with scenarios {
+  play(() => {
+    simulate(only: [], () => {
+      bea = entered(bookkeeper(), ["02-03 RENT -900", "02-04 RENT -900"], ["02-05 Rent -900"])
+      (people, seen) = ([copy bea, bookkeeper("cal")], lines_of(bea))
+      replies = tasks.map_index(2, i => {
+        people[i].post_call(
+          Server.matching.by_hand(february, Explanation(:by_hand, [seen[i], seen[2]]), "")
+        )
+      })
+
+      expect replies.count(reply => reply.contains("has just been matched")) == 1
+      expect bea.send(Server.months.sheet(february)).matches.size == 1
+    })
   })
 }

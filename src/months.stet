@@ -61,6 +61,7 @@ pub data Sheet {
   period: Period,
   summary: Summary,
   lines: List<Line>,
+  unmatched_ids: Set<Int>,
   matches: List<Verdict>,
   rejections: List<Verdict>,
   may_reconcile: Bool,
@@ -72,6 +73,7 @@ export query sheet(user: User, db: State, period: Period) -> Sheet {
     period,
     summary: Summary(month),
     lines: month.lines_by_date(),
+    unmatched_ids: Set.of(month.unmatched().map(line => line.id)),
     matches: month.matches.map(made => Verdict {
       explanation: made.explanation,
       signature: made.decision.map(decision => Signature(db, decision)),

@@ -4,6 +4,7 @@ import calls { CallError }
 import site
 import ./layout { Lobby }
 import ./account_screen
+import ./by_hand_screen
 import ./guide_screen
 import ./lines_screen
 import ./matches_screen

@@ -25,6 +25,12 @@ view GuideScreen(period: Period) at "/months/{period}/guide" in Shell {
         place="{@position + 1} of {@proposals.size}"
         on.skip={@skipped = (@position + 1) % @proposals.size}
       />
+      if @sheet.may_reconcile {
+        <p class="muted">
+          "Know better than the guide? "
+          <a href="/months/{period}/guide/by-hand">"Match by hand"</a>
+        </p>
+      }
     } else {
       <NothingToPropose sheet={@sheet}/>
     }
@@ -53,6 +59,9 @@ view NothingToPropose(sheet: Sheet) {
       <p>
         "Its explanations for the last {dollars(sheet.summary.unexplained)} have all been rejected."
       </p>
+      if sheet.may_reconcile {
+        <a class="button primary" href="/months/{sheet.period}/guide/by-hand">"Match by hand"</a>
+      }
     } else {
       <span class="coin" aria-hidden="true">"¢"</span>
       <h2>"That was the last cent"</h2>

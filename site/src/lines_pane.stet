@@ -40,6 +40,9 @@ pub view LinesPane(sheet: Sheet, side: Side) {
       view cell(line, field) {
         if field != "actions" {
           <LineCell line={line} field={field}/>
+          if field == "description" and not sheet.unmatched_ids.has(line.id) {
+            <span class="tick" role="img" aria-label="Matched"><Icon name={icons.check}/></span>
+          }
         } else if sheet.may_reconcile and line.carried_from is none {
           <button
             class="ghost icon small"

@@ -5,7 +5,7 @@ import ../../share/periods { Period, title }
 import ../../src/months { Sheet }
 import ./meter { Legend, Meter }
 
-// Each one's name ends its screen's address.
+// In an address, a step's name follows the month.
 table Step | label: Str {
   lines    | "Enter"
   guide    | "Explain"
@@ -34,7 +34,7 @@ view Steps(period: Period) {
     for step in Step.all {
       <a
         href="/months/{period}/{step.name}"
-        aria-current={if router.segments().last() == step.name { "page" }}
+        aria-current={if router.segments().get(2) == step.name { "page" }}
       >
         {step.label}
       </a>
