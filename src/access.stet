@@ -36,7 +36,9 @@ pub fn find_month(db: State, user: User, period: Period) -> Month? {
 
   permit(user, :read)
   stored = try db.months.get(period)
-  stored.read(private_rows.read_as(company))
+  found = try stored.read(private_rows.read_as(company))
+  if found.period != period { panic("a month is saved under its own period") }
+  found
 }
 
 pub fn month(db: State, user: User, period: Period) -> Month {
@@ -44,8 +46,19 @@ pub fn month(db: State, user: User, period: Period) -> Month {
 }
 
 pub fn month_to_change(db: State, user: User, period: Period, action: Action) -> Month {
+  claim if succeeds {
+    may(user, action) and result.period == period and not result.is_closed()
+  }
+
+  claim if succeeds { db.saved(period) is some(saved) and identical(saved, result) }
+
   permit(user, action)
-  month(db, user, period)
+  found = month(db, user, period)
+  if found.is_closed() {
+    fail calls.invalid("{title(period)} is closed, so it can't be changed.")
+  }
+
+  found
 }
 
 // Gives the oldest first.

@@ -5,12 +5,15 @@ import server/two_worlds
 import ../share/explanations { Explanation }
 import ../share/periods { Period }
 import ./account { joined, signed_in }
-import ./fixtures { accepting, details, january, lines_of, march, proposals_for, rejecting }
+import ./fixtures {
+  accepting, closing, details, january, lines_of, march, proposals_for, rejecting,
+}
 import ./main { play }
 import ./people { invited }
 import ./months
 import ./lines
 import ./matching
+import ./review
 
 // Everyone who has been let in works on the same books, so this tests the roles. It finds each
 // export by itself, and fails if someone can use one that their role shouldn't.
@@ -40,8 +43,7 @@ const own_account =
 
 const not_while_waiting = "/_calls/* except {own_account}"
 
-const not_for_viewers =
-  "{not_while_waiting} /_calls/months/list /_calls/months/sheet /_calls/guide/proposed"
+const not_for_viewers = "{not_while_waiting} /_calls/months/list /_calls/months/sheet /_calls/guide/proposed /_calls/review/obstacles"
 
 const not_for_bookkeepers = "/_calls/people/*"
 
@@ -53,7 +55,7 @@ fn set_up_users(name: Str) -> Customer {
   (leaver, leaver_id) = invited("left-{name}", :founder)
   admin.send(Server.people.set_disabled(leaver_id, true))
   period = if name == access_test.names[0] { january } else { march }
-  work_through(period, keeper)
+  work_through(period, keeper, admin)
   Customer {
     people: [copy keeper],
     staff: [admin],
@@ -69,7 +71,7 @@ fn set_up_users(name: Str) -> Customer {
 }
 
 // Sends each export a request that works, for the test to copy.
-fn work_through(period: Period, keeper: TestClient) {
+fn work_through(period: Period, keeper: TestClient, admin: TestClient) {
   day = "{Int(period.month).zero_pad(2)}-01"
   keeper.send(Server.months.start(period))
   keeper.send(
@@ -84,4 +86,7 @@ fn work_through(period: Period, keeper: TestClient) {
   keeper.send(Server.matching.undo(period, proposal))
   rest = Explanation(:by_hand, lines_of(keeper, period))
   keeper.send(Server.matching.by_hand(period, rest, "Fees"))
+  admin.send(Server.review.send_back(period, rest, "Which fees?"))
+  keeper.send(Server.matching.by_hand(period, rest, "Wire fees"))
+  admin.send(closing(admin, period))
 }

@@ -28,11 +28,13 @@ pub fn take_back(edit db: State, user: User, period: Period, undone: Explanation
   if undone.kind != :outstanding { return }
 
   var next = access.month_to_change(db, user, after(period), :reconcile)
-  for entry in undone.lines { next.remove_carried(entry.id) }
+  next.remove_carried(undone)
   next.pair_obvious()
   db.save(next)
 }
 
 fn after(period: Period) -> Period {
+  claim if succeeds { result != period }
+
   period.plus_months(1) else fail calls.invalid("There's no month after that one.")
 }

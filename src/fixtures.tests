@@ -13,6 +13,7 @@ import ./month { Month }
 import ./months
 import ./lines
 import ./guide
+import ./review
 
 pub const january = Period { year: 2027, month: 1 }
 pub const february = Period { year: 2027, month: 2 }
@@ -47,6 +48,11 @@ pub fn accepting(explanation: Explanation, period: Period = february) -> ExportC
 
 pub fn rejecting(explanation: Explanation, period: Period = february) -> ExportCall<()> {
   Server.guide.reject(period, Seen.of(explanation))
+}
+
+// The call that would close the month as the person sees it now.
+pub fn closing(person: TestClient, period: Period = february) -> ExportCall<()> {
+  Server.review.close(period, Seen.of(person.send(Server.months.sheet(period)).revision))
 }
 
 pub fn lines_of(person: TestClient, period: Period = february) -> List<Line> {

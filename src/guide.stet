@@ -25,8 +25,8 @@ export mutation accept(
   var month = access.month_to_change(db, user, period, :reconcile)
   check_still_proposed(month, seen.value)
   month.accept(seen.value, Decision { user_id: user.id, at: now })
-  db.save(month)
   carrying.carry_forward(edit db, user, period, seen.value)
+  db.save(month)
 }
 
 export mutation reject(

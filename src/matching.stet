@@ -21,8 +21,8 @@ export mutation by_hand(
   var month = access.month_to_change(db, user, period, :reconcile)
   check_may_be_chosen(chosen, note)
   month.accept(chosen, Decision { user_id: user.id, at: now, note })
-  db.save(month)
   carrying.carry_forward(edit db, user, period, chosen)
+  db.save(month)
 }
 
 fn check_may_be_chosen(chosen: Explanation, note: Note) {
@@ -44,6 +44,6 @@ export mutation undo(user: User, now: Now, edit db: State, period: Period, seen:
   var month = access.month_to_change(db, user, period, :reconcile)
   undone = month.undo(seen)
   if undone.decision is none { month.reject(seen, Decision { user_id: user.id, at: now }) }
-  db.save(month)
   carrying.take_back(edit db, user, period, seen)
+  db.save(month)
 }

@@ -1,12 +1,13 @@
 // One month's reconciliation. Other modules can only change it through the methods here, and each
 // of those is proved to keep the claims on the type.
+part month_closing
 part month_matches
 
 import calls
 import server/store
 import ../share/explanations { Explanation }
 import ../share/ledger { Details, Line, Side }
-import ../share/money { Money }
+import ../share/money { Money, dollars }
 import ../share/periods { Period, title }
 import ./decisions { Decision, Match, Rejection }
 import ./obvious
@@ -19,6 +20,8 @@ pub type Month {
   pub readonly lines: Map<Int, Line> = Map(),  // by id
   pub readonly matches: List<Match> = [],
   pub readonly rejections: List<Rejection> = [],
+  pub readonly closing: Decision? = none,
+  pub readonly revision: Int = 0,  // This goes up each time that the month is saved.
   next_id: Int = 1,
 }
   claim every id, line in @lines { line.id == id and id < @next_id }
@@ -33,6 +36,12 @@ pub type Month {
 pub Month is store.Row
 
 pub fn Month.new(period: Period) -> Month { Month { period } }
+
+pub fn Month.count_revision(edit self) { @revision += 1 }
+
+pub spec fn Month.is_revision_of(self, earlier: Month) -> Bool {
+  identical(self, Month { ..earlier, revision: @revision })
+}
 
 pub fn Month.line(self, id: Int) -> Line {
   @lines.get(id) else fail calls.not_found("Someone has just deleted that line.")
@@ -65,11 +74,16 @@ pub fn Month.remove_line(edit self, seen: Line) {
   _ = @lines.swap_remove(seen.id)
 }
 
-// Removes the copy of an entry that's no longer outstanding in the month before.
-pub fn Month.remove_carried(edit self, original_id: Int) {
-  carried = copy (@lines.values().first_where(line => line.carried_from == original_id) else return)
-  @unpair(carried)
-  _ = @lines.swap_remove(carried.id)
+// Removes the copies of entries that are no longer outstanding in the month before.
+pub fn Month.remove_carried(edit self, undone: Explanation) {
+  claim identical(self, Month { ..old self, lines: @lines, matches: @matches })
+
+  for line in @lines.values() {
+    if line.carried_from is some(original_id) and undone.has(original_id) {
+      @unpair(line)
+      _ = @lines.swap_remove(line.id)
+    }
+  }
 }
 
 fn Month.check_date(self, side: Side, details: Details) {

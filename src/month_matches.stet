@@ -35,6 +35,7 @@ pub fn Month.accept(edit self, explanation: Explanation, decision: Decision?) {
 
 pub fn Month.reject(edit self, explanation: Explanation, decision: Decision) {
   claim if succeeds { @has_rejected(explanation) }
+  claim identical(self, Month { ..old self, rejections: @rejections })
 
   @check_free(explanation.lines)
   @rejections.push(Rejection { explanation, decision })
@@ -42,6 +43,8 @@ pub fn Month.reject(edit self, explanation: Explanation, decision: Decision) {
 
 // Frees a match's lines, and returns the match.
 pub fn Month.undo(edit self, seen: Explanation) -> Match {
+  claim identical(self, Month { ..old self, matches: @matches })
+
   position = @matches.find_where(made => made.explanation == seen)
     else fail calls.invalid("That match has just been undone.")
   @matches.remove(position)
@@ -59,6 +62,7 @@ pub fn Month.check_free(self, seen: [Line]) {
 
 // The pairs are all made afresh, so they don't depend on the order in which lines were typed.
 pub fn Month.pair_obvious(edit self) {
+  claim identical(self, Month { ..old self, matches: @matches })
   claim if succeeds {
     every made in @matches {
       made.decision is not none or not @has_rejected(made.explanation)
@@ -84,6 +88,9 @@ fn Month.release(edit self, line: Line) {
 
 // This parts an obvious pair, but not a match that a person chose.
 fn Month.unpair(edit self, line: Line) {
+  claim identical(self, Month { ..old self, matches: @matches })
+  claim if succeeds { not @is_matched(line.id) }
+
   if @matches.any(made => made.explanation.has(line.id) and made.decision is not none) {
     fail calls.invalid("“{line.description}” is in a match in {title(@period)}. Undo that first.")
   }

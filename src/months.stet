@@ -20,6 +20,7 @@ pub data Summary {
   unexplained: Money,
   line_count: Int,
   unmatched_count: Int,
+  is_closed: Bool,
 }
 
 fn Summary.new(month: Month) -> Summary {
@@ -38,6 +39,7 @@ fn Summary.new(month: Month) -> Summary {
     unexplained: month.unexplained(),
     line_count: month.lines.size,
     unmatched_count: month.unmatched().size,
+    is_closed: month.is_closed(),
   }
 }
 
@@ -59,18 +61,22 @@ pub data Verdict { explanation: Explanation, signature: Signature? }
 // Everything that a month's screens show, but for the proposals.
 pub data Sheet {
   period: Period,
+  revision: Int,
   summary: Summary,
   lines: List<Line>,
   unmatched_ids: Set<Int>,
   matches: List<Verdict>,
   rejections: List<Verdict>,
+  closed_by: Signature?,
   may_reconcile: Bool,
+  may_sign_off: Bool,
 }
 
 export query sheet(user: User, db: State, period: Period) -> Sheet {
   month = access.month(db, user, period)
   Sheet {
     period,
+    revision: month.revision,
     summary: Summary(month),
     lines: month.lines_by_date(),
     unmatched_ids: Set.of(month.unmatched().map(line => line.id)),
@@ -82,7 +88,9 @@ export query sheet(user: User, db: State, period: Period) -> Sheet {
       explanation: rejection.explanation,
       signature: Signature(db, rejection.decision),
     }),
-    may_reconcile: access.may(user, :reconcile),
+    closed_by: month.closing.map(decision => Signature(db, decision)),
+    may_reconcile: not month.is_closed() and access.may(user, :reconcile),
+    may_sign_off: not month.is_closed() and access.may(user, :sign_off),
   }
 }
 

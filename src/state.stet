@@ -22,7 +22,17 @@ pub type State {
 
 pub State is store.Tables
 
-pub fn State.save(edit self, month: Month) { @months.put(month.period, Private(company, month)) }
+pub fn State.save(edit self, take month: Month) {
+  claim @months.differs_only_at(old @months, old month.period)
+  claim @saved(old month.period) is some(now) and now.is_revision_of(old month)
+
+  month.count_revision()
+  @months.put(month.period, Private(company, month))
+}
+
+pub spec fn State.saved(self, period: Period) -> Month? {
+  (try @months.row(period)).read(private_rows.read_as(company))
+}
 
 pub const database = saved_state.Database<State>.new()
 
@@ -62,7 +72,21 @@ pub State is saved_state.Stored {
       keeps_rejections(opened(was, reader), opened(now, reader))
     })
 
-    tx.guard_rule("a rejection is never forgotten", remembers)
+    kept_remembers = tx.keeps_rule("a rejection is never forgotten", remembers)
+    proved require kept_remembers
+
+    was_open = months.all_old_rows(before.months, row => row.read(reader)?.closing is none)
+    kept_was_open = tx.keeps_rule("a closed month never changes", was_open)
+    proved require kept_was_open
+
+    closes_fairly = months.all_changes(before.months, (_, _, now) => {
+      month = opened(now, reader) else return true
+      month.closing is none or (tx.role >= Role.founder.rank() and is_all_matched(month))
+    })
+
+    kept_closes_fairly =
+      tx.keeps_rule("only a founder closes a month, with nothing left over", closes_fairly)
+    proved require kept_closes_fairly
   }
 }
 
@@ -78,3 +102,5 @@ fn keeps_rejections(was: Month?, now: Month?) -> Bool {
   count = earlier.rejections.size
   count <= later.rejections.size and later.rejections[..count] == earlier.rejections
 }
+
+fn is_all_matched(month: Month) -> Bool { month.lines.all((id, _) => month.is_matched(id)) }

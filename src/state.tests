@@ -1,7 +1,7 @@
 // These tests break each rule in `State.rules` on purpose. The mutations never do, so nothing else
 // would notice if a rule were weakened or removed.
 import ../share/explanations { Explanation }
-import ./fixtures { decided, february, month_of }
+import ./fixtures { decided, details, february, month_of }
 
 // Returns whether the rules let Ann, in this role, make the edit.
 fn is_allowed(role: Role, before: State, make_edit: fn(edit State)) -> Bool {
@@ -35,4 +35,30 @@ test "a rejection is never forgotten" {
   expect is_allowed(:bookkeeper, holding(fresh), db => db.save(rejected))
   expect not is_allowed(:founder, holding(rejected), db => db.save(fresh))
   expect not is_allowed(:founder, holding(rejected), db => db.months.remove(february))
+}
+
+fn settled_month() -> Month {
+  var month = month_of(["02-03 RENT -900"], ["02-03 Rent -900"])
+  month.pair_obvious()
+  month
+}
+
+fn closed_month() -> Month {
+  var month = settled_month()
+  month.close(decided)
+  month
+}
+
+test "a closed month never changes" {
+  expect not is_allowed(:founder, holding(closed_month()), db => db.save(settled_month()))
+  expect not is_allowed(:founder, holding(closed_month()), db => db.months.remove(february))
+}
+
+test "only a founder closes a month, with nothing left over" {
+  expect is_allowed(:founder, holding(settled_month()), db => db.save(closed_month()))
+  expect not is_allowed(:bookkeeper, holding(settled_month()), db => db.save(closed_month()))
+
+  var unfinished = closed_month()
+  unfinished.add_line(:bank, details("02-28 FEE -5"))
+  expect not is_allowed(:founder, holding(settled_month()), db => db.save(unfinished))
 }

@@ -72,6 +72,7 @@ view MatchForm(period: Period, chosen: List<Line>) {
   live explanation =
     Explanation(if @may_carry and @is_outstanding { :outstanding } else { :by_hand }, chosen)
 
+  // allow(unchecked-edit): this adds a match, and the server checks that its lines are unchanged.
   <form
     class="card full-width"
     on.submit={

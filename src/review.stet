@@ -1,0 +1,65 @@
+// What a founder does: send a correction back, or close the month.
+import calls { Seen }
+import time
+import server/backend { Now, User }
+import ../share/explanations { Explanation }
+import ../share/periods { Period, title }
+import ./access
+import ./carrying
+import ./decisions { Decision, Note }
+import ./month { Month }
+import ./state { State }
+
+// Undoes a match and rejects its explanation, with a note for the bookkeeper.
+export mutation send_back(
+  user: User,
+  now: Now,
+  edit db: State,
+  period: Period,
+  seen: Explanation,
+  note: Note,
+) {
+  var month = access.month_to_change(db, user, period, :sign_off)
+  if note.is_blank() {
+    fail calls.invalid("Tell the bookkeeper what's wrong.", field: "note")
+  }
+
+  _ = month.undo(seen)
+  month.reject(seen, Decision { user_id: user.id, at: now, note })
+  carrying.take_back(edit db, user, period, seen)
+  db.save(month)
+}
+
+// Says why the month can't be closed yet. It's empty if it can be.
+export query obstacles(user: User, now: Now, db: State, period: Period) -> List<Text> {
+  find_obstacles(db, user, access.month(db, user, period), now)
+}
+
+// `revision` is the one that the founder was shown, so they can't sign for a correction unread.
+export mutation close(user: User, now: Now, edit db: State, period: Period, revision: Seen<Int>) {
+  var month = access.month_to_change(db, user, period, :sign_off)
+  revision.check_unchanged(
+    month.revision,
+    "The month has changed since you reviewed it. Have another look.",
+  )
+  if find_obstacles(db, user, month, now).first() is some(obstacle) { fail calls.invalid(obstacle) }
+
+  month.close(Decision { user_id: user.id, at: now })
+  db.save(month)
+}
+
+fn find_obstacles(db: State, user: User, month: Month, now: Moment) -> List<Text> {
+  var found = month.loose_ends()
+  if month.period.first_day() > time.date(now) {
+    found.push("{title(month.period)} hasn't begun yet.")
+  }
+
+  // An earlier month may yet carry an entry into this one.
+  for other in access.all_months(db, user) {
+    if other.period < month.period and not other.is_closed() and not other.lines.is_empty() {
+      found.push("{title(other.period)} has to be closed first.")
+    }
+  }
+
+  found
+}
