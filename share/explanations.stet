@@ -35,6 +35,12 @@ pub fn Explanation.id(self) -> Int { @lines[0].id }
 // How far the unexplained amount falls when this is accepted.
 pub fn Explanation.explains(self) -> Money { @lines.sum(line => line.amount.abs()) }
 
+// An outstanding entry is right as it stands, and only has to wait.
+pub fn Explanation.corrects_books(self) -> Bool { @correction != 0 and @kind != :outstanding }
+
+// A match by hand could hide something even with no correction, so a founder is shown those too.
+pub fn Explanation.needs_review(self) -> Bool { @corrects_books() or @kind == :by_hand }
+
 // Whether a person would call the two the same explanation. Editing a line doesn't make a new one,
 // and nor does deleting the line and typing it again.
 pub fn Explanation.repeats(self, other: Explanation) -> Bool {

@@ -1,6 +1,7 @@
 import calls { Edit, ExportCall }
 import tasks
-import server/scenarios { TestClient, kill, start }
+import test_tabs { css }
+import server/scenarios { TestClient, becomes_true, kill, start }
 import ./fixtures {
   accepting, april, bookkeeper, closing, details, entered, february, founder, january, lines_of,
   march, proposals_for, rejecting, started,
@@ -114,5 +115,75 @@ test "a carry that's sent back leaves the next month, and isn't offered again" w
     expect boss.send(Server.review.send_back(february, carry, " ")) fails e and e.field == "note"
     boss.send(Server.review.send_back(february, carry, "We voided that."))
     expect proposals_for(boss).is_empty() and lines_of(boss, march).is_empty()
+  })
+}
+
+// ## Through the page
+
+const address = "/months/2027-02/review"
+
+fn typical_month() -> TestClient {
+  entered(
+    bookkeeper(),
+    ["02-01 RENT -900", "02-03 AWS -1254", "02-10 DEPOSIT 350", "02-28 INTEREST 2.50"],
+    ["02-01 Rent -900", "02-02 AWS -1245", "02-09 Ash 100", "02-09 Birch 250", "02-26 Check -700"],
+  )
+}
+
+test "the review leads from the books to the bank, before and after the work"
+    with scenarios, test_tabs {
+  play(() => {
+    bea = typical_month()
+    tab = bea.open_tab(address)
+    expect tab.texts(css(".bridge dd"))
+      == ["−$2,495.00", "$0.00", "$0.00", "+$693.50", "−$1,801.50"]
+    expect tab.texts(css(".closing li")) == ["$3,901.50 is still unexplained."]
+
+    accept_all(bea)
+    tab.reload()
+    expect tab.texts(css(".bridge dd")) == ["−$2,495.00", "−$6.50", "+$700.00", "−$1,801.50"]
+    expect tab.is_visible("2 corrections")
+    expect tab.texts(css(".corrections tbody tr")) == [
+      "AWS Change the entry from −$1,245.00 to −$1,254.00. Swapped digits bea −$1,254.00 −$1,245.00 −$9.00",
+      "INTEREST Add $2.50 to the books. Missing from the books bea $2.50 $0.00 +$2.50",
+    ]
+    expect tab.texts(css(".outstanding small")) == ["Carry −$700.00 into next month."]
+    expect tab.is_visible("Waiting for a founder") and not tab.is_visible("Close February 2027")
+  })
+}
+
+test "the bookkeeper is told why a correction was sent back" with scenarios, test_tabs {
+  play(() => {
+    bea = typical_month()
+    accept_all(bea)
+    tab = founder().open_tab(address)
+    tab.click("AWS")
+    tab.type("If this is wrong, say why", "The invoice says 1,245.")
+    tab.click("Send back")
+    expect tab.is_visible("$2,499.00 is still unexplained.")
+    expect bea.open_tab("/months/2027-02/guide")
+      .is_visible("Founder sent back AWS: “The invoice says 1,245.”")
+  })
+}
+
+test "a founder is stopped once by a late correction, and then closes the month"
+    with scenarios, test_tabs {
+  play(() => {
+    bea = typical_month()
+    accept_all(bea)
+    tab = founder().open_tab(address)
+    bea.send(Server.lines.add(february, :bank, [details("02-14 ATM -8000")]))
+    accept_all(bea)
+    expect becomes_true(15s, () => tab.is_visible("3 corrections"))
+    for expected in ["has changed since", "Founder closed this month on March 1, 2027."] {
+      tab.click("Close February 2027")
+      tab.click("Close for good")
+      expect tab.has_text(css("body"), expected)
+    }
+
+    tab.click("Enter")
+    expect not tab.is_visible("Add line")
+    tab.click("Months")
+    expect tab.texts(css(".standing")) == ["$700.00 unexplained", "Closed"]
   })
 }

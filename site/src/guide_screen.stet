@@ -2,6 +2,7 @@
 import ../../share/ledger { Side, on_side }
 import ../../share/money { dollars }
 import ../../share/periods { Period }
+import ../../share/wording
 import ../../src/guide
 import ../../src/months { Sheet }
 import ./layout { Shell }
@@ -17,6 +18,7 @@ view GuideScreen(period: Period) at "/months/{period}/guide" in Shell {
 
   <MonthHeader sheet={@sheet}/>
   <div class="stack guide">
+    <SentBack sheet={@sheet}/>
     if @proposals.get(@position) is some(proposal) {
       <EmptySideWarning sheet={@sheet}/>
       <ProposalCard
@@ -36,6 +38,19 @@ view GuideScreen(period: Period) at "/months/{period}/guide" in Shell {
     }
     <RecentMatches sheet={@sheet}/>
   </div>
+}
+
+// Only a founder's rejection has a note. It's shown until its lines have been explained again.
+view SentBack(sheet: Sheet) {
+  for i, rejection in sheet.rejections key i {
+    signature = rejection.signature else continue
+    is_open = rejection.explanation.lines.any(line => sheet.unmatched_ids.has(line.id))
+    if is_open and not signature.note.is_blank() {
+      <p class="alert warning">
+        "{signature.name} sent back {wording.subject(rejection.explanation)}: “{signature.note}”"
+      </p>
+    }
+  }
 }
 
 view EmptySideWarning(sheet: Sheet) {
@@ -66,6 +81,7 @@ view NothingToPropose(sheet: Sheet) {
       <span class="coin" aria-hidden="true">"¢"</span>
       <h2>"That was the last cent"</h2>
       <p>"Every line on the statement and in the books is accounted for."</p>
+      <a class="button primary" href="/months/{sheet.period}/review">"See the corrections"</a>
     }
   </div>
 }

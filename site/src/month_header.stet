@@ -10,6 +10,7 @@ table Step | label: Str {
   lines    | "Enter"
   guide    | "Explain"
   matches  | "Check"
+  review   | "Review"
 }
 
 pub view MonthHeader(sheet: Sheet) {

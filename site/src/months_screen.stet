@@ -34,7 +34,14 @@ view MonthsScreen() at "/" in Shell {
 }
 
 view MonthCard(summary: Summary) {
-  live step = if summary.line_count == 0 { "lines" } else { "guide" }
+  live step = if summary.line_count == 0 {
+    "lines"
+  } else if summary.unexplained > 0 {
+    "guide"
+  } else {
+    "review"
+  }
+
   live matched_count = summary.line_count - summary.unmatched_count
 
   <li>
@@ -47,10 +54,12 @@ view MonthCard(summary: Summary) {
       </div>
       <Meter summary={summary}/>
       <p class="standing">
-        if summary.line_count == 0 {
+        if summary.is_closed {
+          <span class="badge success">"Closed"</span>
+        } else if summary.line_count == 0 {
           <span class="badge">"Nothing entered"</span>
         } else if summary.unexplained == 0 {
-          <span class="badge success">"All explained"</span>
+          <span class="badge warning">"Waiting for review"</span>
         } else {
           <strong>{dollars(summary.unexplained)}</strong>" unexplained"
         }
