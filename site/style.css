@@ -31,6 +31,7 @@
 .pane { min-width: 0 }
 .pane-total strong { color: var(--foreground) }
 .tick { margin-inline-start: 0.4rem; color: var(--settled) }
+.pasted { min-height: 6rem; max-height: 9rem; font-family: ui-monospace, monospace; font-size: 0.85rem }
 form.full-width { max-width: none }
 .new-line { display: grid; grid-template-columns: 1fr 8.75rem 7rem auto; gap: 0.5rem; align-items: start; max-width: none }
 .new-line input { width: 100%; min-width: 0 }

@@ -108,3 +108,22 @@ test "a bookkeeper edits and deletes a line, and a viewer can only look" with sc
     expect tab.is_visible("No entries yet.")
   })
 }
+
+test "pasted rows are added once all can be read, with a warning of repeats"
+    with scenarios, test_tabs {
+  play(() => {
+    tab = started(bookkeeper()).open_tab("/months/2027-02/lines")
+    tab.click("Paste entries")
+    tab.type("Rows", "2/1/27,Rent,-900\n2/2/27,Sale,lots")
+    expect tab.is_visible("Row 2: Give one amount other than zero, such as -89.50.")
+    expect tab.is_disabled("Add 1 entry")
+    tab.type("Rows", "2/1/27,Rent,-900\n2/2/27,Sale,150")
+    expect tab.is_visible("These total −$750.00.")
+    tab.click("Add 2 entries")
+    expect tab.is_visible("2 entries, totaling −$750.00")
+
+    tab.click("Paste entries")
+    tab.type("Rows", "2/1/27,Rent,-900\n2/3/27,Sale,150")
+    expect tab.is_visible("This month already has 1 of these, which would be added again.")
+  })
+}

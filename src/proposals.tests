@@ -1,4 +1,6 @@
 import ../share/ledger { Side }
+import ../share/pasted
+import ../share/periods { Period }
 import ./fixtures { decided, details, month_of }
 
 // Writes each proposal as its kind, its lines' ids and its correction.
@@ -75,6 +77,28 @@ test "of two like entries, only one is ever struck out" {
 test "an entry is a duplicate of a later one that the bank has" {
   month = month_of(["02-26 SLACK -87"], ["02-25 Slack -87", "02-26 Slack -87"])
   expect offered(month) == ["same_amount 1+3 0.00", "duplicate 2 87.00"]
+}
+
+const sample_statement: [u8] = embed "../samples/statement.csv"
+const sample_books: [u8] = embed "../samples/books.csv"
+
+test "the sample month has every kind of explanation" {
+  var month = Month(Period { year: 2026, month: 12 })
+  for side in Side.all {
+    file = if side == :bank { sample_statement } else { sample_books }
+    for line in pasted.read(file.utf8_lossy(), month.period, side).lines {
+      month.add_line(side, line)
+    }
+  }
+
+  month.pair_obvious()
+  expect month.matches.size == 7
+  expect offered(month) == [
+    "same_amount 5+22 0.00", "same_amount 6+23 0.00", "same_amount 13+32 0.00",
+    "swapped_digits 3+20 -9.00", "slipped_decimal 8+27 134.91", "reversed_sign 9+28 824.80",
+    "combined 7+24+25+26 0.00", "small_difference 12+31 -25.00", "duplicate 33 87.50",
+    "unrecorded 16 -15.00", "unrecorded 17 0.01", "outstanding 36 2750.00",
+  ]
 }
 
 // ## Generated months

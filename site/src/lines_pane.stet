@@ -8,6 +8,7 @@ import ../../share/money { dollars }
 import ../../src/lines
 import ../../src/months { Sheet }
 import ./line_forms { LineEditor, NewLineForm }
+import ./paste_dialog { PasteDialog }
 
 pub view LinesPane(sheet: Sheet, side: Side) {
   live shown = on_side(sheet.lines, side)
@@ -20,6 +21,7 @@ pub view LinesPane(sheet: Sheet, side: Side) {
     selectable: sheet.may_reconcile,
   )
   var edited_id: Int? = none
+  var is_pasting = false
 
   <section class="card stack pane" aria-label={side.label} data-side={side.name}>
     <header class="row">
@@ -28,6 +30,11 @@ pub view LinesPane(sheet: Sheet, side: Side) {
         "{@shown.size.with_noun(side.noun, side.plural)}, totaling "
         <strong class="number">{dollars(total(@shown, side))}</strong>
       </p>
+      if sheet.may_reconcile {
+        <button class="small" aria-label="Paste {side.plural}" on.click={@is_pasting = true}>
+          <Icon name={icons.clipboard_paste}/>"Paste"
+        </button>
+      }
     </header>
     if sheet.may_reconcile { <NewLineForm period={sheet.period} side={side}/> }
     <data_table.Table
@@ -74,6 +81,9 @@ pub view LinesPane(sheet: Sheet, side: Side) {
     </div>
     if @shown.first_where(line => line.id == @edited_id) is some(line) {
       <LineEditor period={sheet.period} line={line} on.close={@edited_id = none}/>
+    }
+    if @is_pasting {
+      <PasteDialog sheet={sheet} side={side} on.close={@is_pasting = false}/>
     }
   </section>
 }

@@ -1,0 +1,46 @@
+const february = Period { year: 2027, month: 2 }
+
+fn lines_in(text: Str, side: Side = :bank) -> List<Text> {
+  reading = read(text, february, side)
+  reading.lines.map(it => "{it.date} {it.description} {it.amount}") + reading.problems
+}
+
+test "rows from a spreadsheet need no header" {
+  expect lines_in("2/3/27\tAcme, Inc.\t$1,250.00\n\t\t\n2027-02-04\t27\" monitor\t(389)\n")
+    == ["2027-02-03 Acme, Inc. 1250.00", "2027-02-04 27\" monitor -389.00"]
+  expect lines_in("").is_empty()
+}
+
+test "a header may put the columns in any order, among others" {
+  expect lines_in("Balance,Amount,Posting Date,Description\n900,-45.5,02/03/2027,ZOOM")
+    == ["2027-02-03 ZOOM -45.50"]
+}
+
+test "a debit is money out at the bank, and money in on the books" {
+  text = "Date,Memo,Debit amount,Credit amount\n2/3/27,A,10,\n2/4/27,B,,20"
+  expect lines_in(text, :bank) == ["2027-02-03 A -10.00", "2027-02-04 B 20.00"]
+  expect lines_in(text, :books) == ["2027-02-03 A 10.00", "2027-02-04 B -20.00"]
+}
+
+test "an amount isn't guessed at when its sign may be in another column" {
+  text = each("Date,Name,Amount,Debit/Credit\n2/3/27,A,10,DR", "2/3/27,A,10,")
+  expect read(text, february, :bank).lines.is_empty()
+}
+
+test "each row that can't be read is named, with the reason" {
+  expect lines_in("2/3/27,A,1\nsoon,B,1\n3/1/27,C,1\n2/3/27,,1\n2/3/27,E,0") == [
+    "2027-02-03 A 1.00",
+    "Row 2: Write the date as 2027-02-28 or 2/28/2027.",
+    "Row 3: A statement line has to be dated in February 2027.",
+    "Row 4: Give a description of up to 200 characters.",
+    "Row 5: Give one amount other than zero, such as -89.50.",
+  ]
+}
+
+test "no cell makes the reader panic" (date: Text, amount: Text) {
+  _ = lines_in("{date},A,1\n2/3/27,B,{amount}")
+}
+
+test "an amount reads back as it's shown" (amount: Amount) {
+  expect written.amount(money.dollars(amount)) == amount
+}
