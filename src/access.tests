@@ -2,6 +2,7 @@ import calls { Edit }
 import server/access_test { Customer }
 import server/scenarios { TestClient, anonymous }
 import server/two_worlds
+import ../share/balances { Balances }
 import ../share/explanations { Explanation }
 import ../share/periods { Period }
 import ./account { joined, signed_in }
@@ -79,6 +80,7 @@ fn work_through(period: Period, keeper: TestClient, admin: TestClient) {
   )
   line = copy lines_of(keeper, period)[0]
   _ = keeper.send(Server.lines.change(period, line.id, Edit.of(line.details(), line.details())))
+  _ = keeper.send(Server.lines.set_balances(period, Edit<Balances?>.of(none, none)))
   keeper.send(Server.lines.remove(period, [line]))
   keeper.send(rejecting(proposals_for(keeper, period)[0], period))
   proposal = copy proposals_for(keeper, period)[0]

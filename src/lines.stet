@@ -1,6 +1,7 @@
 // Entering the statement and the books.
 import calls { Edit }
 import server/backend { User }
+import ../share/balances { Balances }
 import ../share/ledger { Details, Line, Side }
 import ../share/periods { Period }
 import ./access
@@ -34,4 +35,17 @@ export mutation remove(user: User, edit db: State, period: Period, seen: List<Li
   for line in seen { month.remove_line(line) }
   month.pair_obvious()
   db.save(month)
+}
+
+export mutation set_balances(
+  user: User,
+  edit db: State,
+  period: Period,
+  typed: Edit<Balances?>,
+) -> Balances? {
+  var month = access.month_to_change(db, user, period, :reconcile)
+  printed = typed.over(month.balances)
+  month.set_balances(printed)
+  db.save(month)
+  printed
 }

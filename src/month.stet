@@ -5,6 +5,7 @@ part month_matches
 
 import calls
 import server/store
+import ../share/balances { Balances }
 import ../share/explanations { Explanation }
 import ../share/ledger { Details, Line, Side }
 import ../share/money { Money, dollars }
@@ -18,6 +19,7 @@ const max_lines = 2_000
 pub type Month {
   pub readonly period: Period,
   pub readonly lines: Map<Int, Line> = Map(),  // by id
+  pub readonly balances: Balances? = none,
   pub readonly matches: List<Match> = [],
   pub readonly rejections: List<Rejection> = [],
   pub readonly closing: Decision? = none,
@@ -50,6 +52,8 @@ pub fn Month.line(self, id: Int) -> Line {
 pub fn Month.lines_by_date(self) -> List<Line> {
   @lines.values().sorted_by(line => (line.date, line.id))
 }
+
+pub fn Month.set_balances(edit self, printed: Balances?) { @balances = printed }
 
 pub fn Month.add_line(edit self, side: Side, details: Details, carried_from: Int? = none) {
   if @lines.size >= max_lines {

@@ -8,11 +8,12 @@ pub fn Month.loose_ends(self) -> List<Text> {
   claim if result.is_empty() { @unexplained() == 0 }
 
   var found = List<Text>()
-  if @lines.is_empty() { found.push("Nothing has been entered yet.") }
+  if @lines.is_empty() and @balances is none { found.push("Nothing has been entered yet.") }
   if @unexplained() > 0 {
     found.push("{dollars(@unexplained())} is still unexplained.")
   }
 
+  if @balances?.problem(@lines.values()) is some(problem) { found.push(problem) }
   found
 }
 

@@ -2,6 +2,7 @@
 import calls
 import time
 import server/backend { Now, User }
+import ../share/balances { Balances }
 import ../share/explanations { Explanation }
 import ../share/ledger { Line }
 import ../share/money { Money }
@@ -63,6 +64,7 @@ pub data Sheet {
   period: Period,
   revision: Int,
   summary: Summary,
+  balances: Balances?,
   lines: List<Line>,
   unmatched_ids: Set<Int>,
   matches: List<Verdict>,
@@ -78,6 +80,7 @@ export query sheet(user: User, db: State, period: Period) -> Sheet {
     period,
     revision: month.revision,
     summary: Summary(month),
+    balances: month.balances,
     lines: month.lines_by_date(),
     unmatched_ids: Set.of(month.unmatched().map(line => line.id)),
     matches: month.matches.map(made => Verdict {

@@ -2,6 +2,7 @@ import calls { Edit, ExportCall }
 import tasks
 import test_tabs { css }
 import server/scenarios { TestClient, becomes_true, kill, start }
+import ../share/balances { Balances }
 import ./fixtures {
   accepting, april, bookkeeper, closing, details, entered, february, founder, january, lines_of,
   march, proposals_for, rejecting, started,
@@ -62,6 +63,8 @@ test "every change to a closed month is refused, even after a restart" with scen
     retyping = Edit.of(rent.details(), details("02-03 RENT -1"))
     expect boss.send(Server.lines.change(february, rent.id, retyping)) fails e
       and e.message == refusal
+    printed = Edit<Balances?>.of(none, Balances { opening: 905, closing: 0 })
+    expect boss.send(Server.lines.set_balances(february, printed)) fails e and e.message == refusal
     expect boss.send(Server.months.start(february)) fails e and e.kind is :invalid
 
     boss.send(Server.months.start(january))
@@ -185,5 +188,27 @@ test "a founder is stopped once by a late correction, and then closes the month"
     expect not tab.is_visible("Add line")
     tab.click("Months")
     expect tab.texts(css(".standing")) == ["$700.00 unexplained", "Closed"]
+  })
+}
+
+test "a month can't close while its statement is a cent off its balances"
+    with scenarios, test_tabs {
+  play(() => {
+    (bea, boss) = (typical_month(), founder())
+    accept_all(bea)
+    tab = bea.open_tab("/months/2027-02/lines")
+    tab.click("Set balances")
+    tab.type("Opening balance", "5,000")
+    tab.type("Closing balance", "3198.51")
+    tab.click("Save")
+    problem = "The statement's lines lead to $3,198.50, which is $0.01 off its closing balance."
+    expect tab.is_visible(problem)
+    expect boss.send(closing(boss)) fails e and e.message == problem
+
+    tab.click("Set balances")
+    tab.type("Closing balance", "3198.50")
+    tab.click("Save")
+    expect tab.is_visible("The statement adds up, from $5,000.00 to $3,198.50.")
+    boss.send(closing(boss))
   })
 }

@@ -2,6 +2,7 @@
 import ../../share/ledger { total }
 import ../../share/money { dollars, signed_dollars }
 import ../../src/months { Sheet }
+import ./balances_bar { BalancesBar }
 
 pub view Bridge(sheet: Sheet) {
   live accepted = sheet.matches.map(made => made.explanation)
@@ -26,6 +27,7 @@ pub view Bridge(sheet: Sheet) {
       }
       <Term label="The bank statement" value={dollars(total(sheet.lines, :bank))}/>
     </dl>
+    <BalancesBar sheet={sheet}/>
   </div>
 }
 

@@ -1,0 +1,57 @@
+// The statement's opening and closing balances, and whether its lines agree with them.
+import editing { Draft }
+import widgets/dialog
+import ../../share/money { dollars }
+import ../../src/lines
+import ../../src/months { Sheet }
+import ./layout { Field }
+
+pub view BalancesBar(sheet: Sheet) {
+  var is_editing = false
+
+  <div class="row balances">
+    if sheet.balances is some(balances) {
+      if balances.problem(sheet.lines) is some(problem) {
+        <p class="danger">{problem}</p>
+      } else {
+        <p class="success">
+          "The statement adds up, from {dollars(balances.opening)} to {dollars(balances.closing)}."
+        </p>
+      }
+    } else {
+      <p class="muted">"The statement's lines haven't been checked against its balances."</p>
+    }
+    if sheet.may_reconcile {
+      <button class="small" on.click={@is_editing = true}>"Set balances"</button>
+      if @is_editing {
+        <BalancesEditor sheet={sheet} on.close={@is_editing = false}/>
+      }
+    }
+  </div>
+}
+
+view BalancesEditor(sheet: Sheet, on.close) {
+  var draft = Draft.of(sheet.balances)
+
+  <dialog.Dialog aria-label="Statement balances" on.close={on.close()}>
+    <form
+      edits={edit @draft}
+      key={sheet.period}
+      on.submit={
+        await Server.lines.set_balances(sheet.period, form)
+        on.close()
+      }
+    >
+      <h2>"Statement balances"</h2>
+      <p class="muted">
+        "Copy these from the statement, and they'll catch a line that was missed or mistyped."
+      </p>
+      <Field label="Opening balance" value={edit @draft.opening} required autofocus/>
+      <Field label="Closing balance" value={edit @draft.closing} required/>
+      <footer>
+        <button type="button" on.click={on.close()}>"Cancel"</button>
+        <button class="primary">"Save"</button>
+      </footer>
+    </form>
+  </dialog.Dialog>
+}
