@@ -1,11 +1,12 @@
 import calls { Edit, ExportCall }
+import csv
 import tasks
 import test_tabs { css }
 import server/scenarios { TestClient, becomes_true, kill, start }
 import ../share/balances { Balances }
 import ./fixtures {
   accepting, april, bookkeeper, closing, details, entered, february, founder, january, lines_of,
-  march, proposals_for, rejecting, started,
+  march, proposals_for, rejecting, started, viewer,
 }
 import ./lines
 import ./main { play }
@@ -210,5 +211,18 @@ test "a month can't close while its statement is a cent off its balances"
     tab.click("Save")
     expect tab.is_visible("The statement adds up, from $5,000.00 to $3,198.50.")
     boss.send(closing(boss))
+  })
+}
+
+test "the spreadsheet has just what must be posted" with scenarios, test_tabs {
+  play(() => {
+    accept_all(typical_month())
+    tab = viewer().open_tab(address)
+    tab.click("Download CSV")
+    rows = csv.rows(tab.downloads()[0].text(), ',')
+    expect rows[1..].map(cells => cells.join(",")) == [
+      "2027-02-03,AWS,Swapped digits,-1254.00,-1245.00,-9.00,bea,",
+      "2027-02-28,INTEREST,Missing from the books,2.50,0.00,2.50,bea,",
+    ]
   })
 }

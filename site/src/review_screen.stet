@@ -1,10 +1,12 @@
 // Where a founder reads the corrections and closes the month. Printed, it's the month's report.
+import icons { Icon }
 import ../../share/explanations { Explanation }
 import ../../share/periods { Period }
 import ../../src/months { Sheet, Verdict }
 import ../../src/review
 import ./bridge { Bridge }
 import ./closing_card { ClosingCard }
+import ./corrections_file
 import ./layout { Field, Shell }
 import ./month_header { MonthHeader }
 import ./verdict_table { VerdictTable }
@@ -21,7 +23,13 @@ view ReviewScreen(period: Period) at "/months/{period}/review" in Shell {
     <ClosingCard sheet={@sheet} obstacles={@obstacles}/>
   </div>
   <div class="stack corrections">
-    <h2>"Corrections to the books"</h2>
+    <div class="row">
+      <h2>"Corrections to the books"</h2>
+      <button class="ghost end" on.click={corrections_file.download(@sheet)}>
+        <Icon name={icons.download}/>"Download CSV"
+      </button>
+      <button class="ghost" on.click={Window.print()}><Icon name={icons.printer}/>"Print"</button>
+    </div>
     <ReviewedTable
       sheet={@sheet}
       verdicts={@corrections}

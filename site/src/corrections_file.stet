@@ -1,0 +1,35 @@
+// The corrections as a spreadsheet, for the bookkeeper to post in her own books.
+import csv
+import ../../share/ledger { on_side, total }
+import ../../share/wording
+import ../../src/months { Sheet, Verdict }
+
+pub fn download(sheet: Sheet) {
+  var writer = csv.Writer.for_people(',', [:general, :words])
+  writer.write_row([
+    "Date", "What", "Explanation", "Bank", "Books", "Correction", "Decided by", "Note",
+  ])
+  for made in sheet.matches {
+    if made.explanation.corrects_books() { writer.write_row(cells(made)) }
+  }
+
+  // Excel needs the byte-order mark to read the file as UTF-8.
+  text = "\u{feff}{writer.take_text()}"
+  Files.download(Files.from_bytes("corrections-{sheet.period}.csv", "text/csv", text))
+}
+
+// A correction takes the bank's date, if it has one.
+fn cells(made: Verdict) -> List<Text> {
+  explanation = made.explanation
+  dated = on_side(explanation.lines, :bank).first() else explanation.lines[0]
+  [
+    "{dated.date}",
+    wording.subject(explanation),
+    explanation.kind.title,
+    "{total(explanation.lines, :bank)}",
+    "{total(explanation.lines, :books)}",
+    "{explanation.correction}",
+    made.signature?.name else "",
+    made.signature?.note else "",
+  ]
+}
