@@ -1,5 +1,5 @@
 // Joining, signing in, and a user's own account.
-import calls
+import calls { Edit }
 import server/backend { Password, Session, User }
 import ../share/joining { anyone_may_join }
 import ./account_mail
@@ -11,6 +11,13 @@ pub type UserName = state.UserName
 pub fn name_of(db: State, user_id: Str) -> Text { db.names.get(user_id) else "" }
 
 export query my_name(user: User, db: State) -> Text { name_of(db, user.id) }
+
+export mutation rename(user: User, edit db: State, typed: Edit<Text>) -> Text {
+  name = UserName.of(typed.over(name_of(db, user.id)))
+    else fail calls.invalid("Enter a name of up to 100 characters.")
+  db.names.put(user.id, name)
+  name
+}
 
 export query is_founder(user: User) -> Bool { user.role >= Role.founder.rank() }
 

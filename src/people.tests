@@ -31,9 +31,11 @@ test "a founder invites another, demotes them, and disables them" with scenarios
 
     ann = signed_in("ann")
     expect ann.send(Server.people.list()).size == 2
-    office.click("Make ann@example.com bookkeeper")
+    office.click("Change ann@example.com")
+    office.click("Make bookkeeper")
     expect ann.send(Server.people.list()) fails e and e.kind is :forbidden
-    office.click("Disable ann@example.com")
+    office.click("Change ann@example.com")
+    office.click("Disable")
     expect ann.send(Server.people.list()) fails e and e.kind is :signed_out
   })
 }
@@ -64,7 +66,9 @@ test "someone who joins waits until a founder lets them in" with scenarios, test
     tab = open_tab("/")
     join_by_form(tab, "ann")
     expect tab.is_visible("A founder has to let you in before you can see the books.")
-    signed_in("admin").open_tab("/people").click("Make ann@example.com bookkeeper")
+    office = signed_in("admin").open_tab("/people")
+    office.click("Change ann@example.com")
+    office.click("Make bookkeeper")
     tab.reload()
     expect tab.is_visible("Start month")
   })

@@ -1,18 +1,34 @@
 // A founder's list of accounts. For anyone else the query is refused, and they get the error page.
-import ../../src/account
+import avatar { Avatar }
+import icons { Icon }
+import widgets/menus { Menu, MenuItem }
 import ../../src/people { Person }
 import ../../src/roles { Role }
 import ./layout { Field, Shell }
+
+const roles_to_give: [Role] = [:bookkeeper, :viewer, :founder]
 
 view PeopleScreen() at "/people" in Shell {
   live everyone = await Server.people.list()
 
   <title>"People"</title>
-  <h1>"People"</h1>
-  <ul class="list">
-    for person in @everyone { <PersonRow person={person}/> }
-  </ul>
-  <h2>"Invite someone"</h2>
+  <header>
+    <hgroup>
+      <h1>"People"</h1>
+      <p>"Someone who creates their own account sees nothing until you give them a role."</p>
+    </hgroup>
+  </header>
+  <div class="with-aside">
+    <div class="card">
+      <ul class="list">
+        for person in @everyone { <PersonRow person={person}/> }
+      </ul>
+    </div>
+    <InviteForm/>
+  </div>
+}
+
+view InviteForm() {
   <form
     class="card"
     on.submit={
@@ -20,54 +36,51 @@ view PeopleScreen() at "/people" in Shell {
       form.reset()
     }
   >
+    <h2>"Invite someone"</h2>
     <Field label="Their name" name="name" required autocomplete="off"/>
     <Field label="Their email" name="email" type="email" required autocomplete="off"/>
     <label>
       "Their role"
-      <select name="role" value="bookkeeper">
-        for role in Role.all.filter(it => it is not :waiting) key role {
-          <option value={role}>{role.name}</option>
-        }
+      <select name="role">
+        for role in roles_to_give key role { <option value={role}>{role.name}</option> }
       </select>
     </label>
-    <p class="muted">"A founder can demote or disable any other founder, including you."</p>
+    <small class="muted">
+      "A viewer reads the months, and a bookkeeper also explains them. "
+      "A founder also closes them, and can demote or disable anyone else, including you."
+    </small>
     <button class="primary">"Invite"</button>
   </form>
 }
 
 view PersonRow(person: Person) {
   <li tabindex="-1">
-    <div>
-      "{person.name} ({person.email})"
-      <small>
-        {person.role.name}
-        if person.is_invited { ", invited" }
-      </small>
-    </div>
+    <Avatar name={person.name}/>
+    <div>{person.name}<small>{person.email}</small></div>
+    if person.is_invited { <span class="badge">"invited"</span> }
+    if person.is_disabled { <span class="badge danger">"disabled"</span> }
+    <span class="badge" class.warning={person.role is :waiting}>{person.role.name}</span>
     if person.may_change {
-      for role in Role.all.filter(it => it is not :waiting and it != person.role) key role {
-        <button
-          aria-label="Make {person.email} {role.name}"
-          on.click={await Server.people.set_role(person.id, role)}
-        >
-          "Make {role.name}"
-        </button>
-      }
-      verb = if person.is_disabled { "Enable" } else { "Disable" }
-      <button
-        aria-label="{verb} {person.email}"
-        on.click={await Server.people.set_disabled(person.id, not person.is_disabled)}
-      >
-        {verb}
-      </button>
-      if person.is_invited {
-        <button
-          aria-label="Delete {person.email}"
-          on.click={await Server.people.withdraw(person.id)}
-        >
-          "Delete"
-        </button>
-      }
+      <PersonMenu person={person}/>
+    } else {
+      <small class="muted">"You"</small>
     }
   </li>
+}
+
+view PersonMenu(person: Person) {
+  <Menu class="ghost icon" aria-label="Change {person.email}">
+    view label() { <Icon name={icons.ellipsis}/> }
+    for role in roles_to_give.filter(it => it != person.role) key role {
+      <MenuItem on.click={await Server.people.set_role(person.id, role)}>
+        "Make {role.name}"
+      </MenuItem>
+    }
+    <MenuItem on.click={await Server.people.set_disabled(person.id, not person.is_disabled)}>
+      if person.is_disabled { "Enable" } else { "Disable" }
+    </MenuItem>
+    if person.is_invited {
+      <MenuItem on.click={await Server.people.withdraw(person.id)}>"Withdraw invitation"</MenuItem>
+    }
+  </Menu>
 }
