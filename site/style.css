@@ -26,6 +26,10 @@
   line-height: 1;
 }
 
+.with-aside { display: grid; grid-template-columns: minmax(0, 1fr) 19rem; gap: 2rem; align-items: start }
+
+@media (max-width: 60rem) { .with-aside { grid-template-columns: minmax(0, 1fr) } }
+
 /* The statement and the books, side by side */
 .sides { display: grid; grid-template-columns: repeat(auto-fit, minmax(min(100%, 30rem), 1fr)); gap: 1rem; align-items: start }
 .pane { min-width: 0 }
@@ -35,7 +39,7 @@
 form.full-width { max-width: none }
 .new-line { display: grid; grid-template-columns: 1fr 8.75rem 7rem auto; gap: 0.5rem; align-items: start; max-width: none }
 .new-line input { width: 100%; min-width: 0 }
-.new-line > button { margin-top: 1.65rem }
+.new-line > button { margin-top: 1.6rem }
 .new-line > .form-error { grid-column: 1 / -1 }
 
 @media screen { .lines { max-height: 60vh } }
@@ -48,7 +52,13 @@ form.full-width { max-width: none }
 /* Matches and rejections */
 .verdicts .row-link { font-weight: 500; text-align: start }
 .verdicts small { display: block; color: var(--muted-foreground) }
+.verdicts td { padding-block: 0.5rem }
+.corrections, .outstanding { --gap: 0.25rem; margin-top: 1rem }
+[role=tablist] { border: 0; box-shadow: none }
+[role=tabpanel] { margin-top: 0; padding-top: 0 }
 dialog.roomy { width: 46rem }
+
+@media print { main button:not(.row-link), .shell > header > .row { display: none } }
 
 /* Signing in */
 .lobby { max-width: 28rem; padding-top: 10vh }

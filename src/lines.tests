@@ -73,7 +73,7 @@ test "each side lists its own lines by date, and totals them" with scenarios, te
     type_line(tab, :bank, "02-03", "RENT", "-900")
     type_line(tab, :books, "02-01", "Office rent", "-900")
     expect tab.texts(css("[data-side=bank] tbody tr"))
-      == ["RENT Feb 3 −$900.00", "DEPOSIT Feb 9 $1,250.50"]
+      == ["RENT 2/3/27 −$900.00", "DEPOSIT 2/9/27 $1,250.50"]
     expect tab.texts(css(".pane-total"))
       == ["2 lines, totaling $350.50", "1 entry, totaling −$900.00"]
   })

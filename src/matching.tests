@@ -26,7 +26,7 @@ test "the guide's Undo puts the amount back" with scenarios, test_tabs {
     tab = entered(bookkeeper(), ["02-03 AWS -54"], ["02-02 Hosting -45"])
       .open_tab("/months/2027-02/guide")
     tab.click("Accept")
-    expect tab.texts(css(".recent small")) == ["Swapped digits · $99.00 explained by bea"]
+    expect tab.texts(css(".recent small")) == ["Swapped digits · bea"]
     tab.click("Undo Hosting")
     expect tab.is_visible("$99.00 unexplained") and tab.is_visible("Swapped digits?")
   })
@@ -76,7 +76,7 @@ test "a match by hand needs a reason for its correction" with scenarios, test_ta
     tab.click("Make this match")
     expect tab.is_visible("$7.00 unexplained")
 
-    tab.click("Enter")
+    tab.click("Lines")
     expect tab.texts(css("td:has(.tick)")) == ["PAYOUT", "Ash", "Birch"]
   })
 }

@@ -185,7 +185,7 @@ test "a founder is stopped once by a late correction, and then closes the month"
       expect tab.has_text(css("body"), expected)
     }
 
-    tab.click("Enter")
+    tab.click("Lines")
     expect not tab.is_visible("Add line")
     tab.click("Months")
     expect tab.texts(css(".standing")) == ["$700.00 unexplained", "Closed"]

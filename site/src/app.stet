@@ -2,7 +2,7 @@
 // import that file here.
 import calls { CallError }
 import site
-import ./layout { Lobby }
+import ./layout { Entrance, Layout }
 import ./account_screen
 import ./by_hand_screen
 import ./guide_screen
@@ -19,19 +19,14 @@ const config = site.Config {}
 
 // This takes a screen's place if there's no such address, or if a query that the screen awaits is
 // refused.
-view ErrorPage(error: CallError) at else in Lobby {
+view ErrorPage(error: CallError) at else in Layout {
   // If a session has just ended, the layout is already offering a sign-in.
   if error.kind is :signed_out and not Server.session_ended {
-    <SignInForm/>
+    <Entrance><SignInForm/></Entrance>
   } else {
-    <div class="card stack">
+    <div class="empty">
       <h2>{error.message}</h2>
-      <div class="row">
-        <a class="button" href="/" rel="external">"Go to the months"</a>
-        if error.kind is :forbidden {
-          <button class="ghost" on.click={Server.sign_out("/")}>"Sign out"</button>
-        }
-      </div>
+      <a class="button" href="/" rel="external">"Go to the months"</a>
     </div>
   }
 }

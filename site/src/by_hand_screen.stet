@@ -58,7 +58,6 @@ view Picker(table: data_table.table<Line>, side: Side) {
       table={table}
       label={side.label}
       empty="No {side.plural} are left."
-      cards={false}
       class="lines"
     >
       view cell(line, field) { <LineCell line={line} field={field}/> }

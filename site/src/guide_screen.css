@@ -1,6 +1,8 @@
-.guide { width: 100%; max-width: 54rem; margin-inline: auto }
+aside { display: grid; gap: 1.75rem; padding-top: 0.5rem }
+aside h3 { margin-bottom: 0.4rem }
+
 .ending { display: grid; justify-items: center; gap: 0.75rem; padding: 3.5rem 1.5rem; text-align: center }
-.ending h2 { font-size: 1.6rem }
+.ending h2 { margin: 0; font: 700 1.75rem var(--font-heading) }
 .ending p { color: var(--muted-foreground) }
 .ending .coin { font-size: 3rem }
 

@@ -17,26 +17,30 @@ view GuideScreen(period: Period) at "/months/{period}/guide" in Shell {
   live position = if @skipped < @proposals.size { @skipped } else { 0 }
 
   <MonthHeader sheet={@sheet}/>
-  <div class="stack guide">
-    <SentBack sheet={@sheet}/>
-    if @proposals.get(@position) is some(proposal) {
-      <EmptySideWarning sheet={@sheet}/>
-      <ProposalCard
-        sheet={@sheet}
-        proposal={proposal}
-        place="{@position + 1} of {@proposals.size}"
-        on.skip={@skipped = (@position + 1) % @proposals.size}
-      />
-      if @sheet.may_reconcile {
-        <p class="muted">
-          "Know better than the guide? "
-          <a href="/months/{period}/guide/by-hand">"Match by hand"</a>
-        </p>
+  <div class="with-aside">
+    <div class="stack">
+      <SentBack sheet={@sheet}/>
+      if @proposals.get(@position) is some(proposal) {
+        <EmptySideWarning sheet={@sheet}/>
+        <ProposalCard
+          sheet={@sheet}
+          proposal={proposal}
+          place="{@position + 1} of {@proposals.size}"
+          on.skip={@skipped = (@position + 1) % @proposals.size}
+        />
+      } else {
+        <NothingToPropose sheet={@sheet}/>
       }
-    } else {
-      <NothingToPropose sheet={@sheet}/>
-    }
-    <RecentMatches sheet={@sheet}/>
+    </div>
+    <aside>
+      if @sheet.may_reconcile and not @proposals.is_empty() {
+        <div>
+          <h3>"Know better than the guide?"</h3>
+          <a href="/months/{period}/guide/by-hand">"Match by hand"</a>
+        </div>
+      }
+      <div><RecentMatches sheet={@sheet}/></div>
+    </aside>
   </div>
 }
 

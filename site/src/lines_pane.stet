@@ -12,7 +12,7 @@ import ./paste_dialog { PasteDialog }
 
 pub view LinesPane(sheet: Sheet, side: Side) {
   live shown = on_side(sheet.lines, side)
-  live columns = line_columns() + [data_table.actions_column("Actions")]
+  live columns = line_columns() + [data_table.actions_column("Actions", width: 48)]
   live table = data_table.table(
     @shown,
     line => "{line.id}",
@@ -24,7 +24,7 @@ pub view LinesPane(sheet: Sheet, side: Side) {
   var is_pasting = false
 
   <section class="card stack pane" aria-label={side.label} data-side={side.name}>
-    <header class="row">
+    <div class="row">
       <h2>{side.label}</h2>
       <p class="end muted pane-total">
         "{@shown.size.with_noun(side.noun, side.plural)}, totaling "
@@ -35,15 +35,9 @@ pub view LinesPane(sheet: Sheet, side: Side) {
           <Icon name={icons.clipboard_paste}/>"Paste"
         </button>
       }
-    </header>
+    </div>
     if sheet.may_reconcile { <NewLineForm period={sheet.period} side={side}/> }
-    <data_table.Table
-      table={@table}
-      label={side.label}
-      empty="No {side.plural} yet."
-      cards={false}
-      class="lines"
-    >
+    <data_table.Table table={@table} label={side.label} empty="No {side.plural} yet." class="lines">
       view cell(line, field) {
         if field != "actions" {
           <LineCell line={line} field={field}/>
@@ -62,7 +56,9 @@ pub view LinesPane(sheet: Sheet, side: Side) {
       }
     </data_table.Table>
     <div class="row">
-      <data_table.Search table={@table} label="Search {side.plural}"/>
+      if not @shown.is_empty() {
+        <data_table.Search table={@table} label="Search {side.plural}"/>
+      }
       if not @table.selected.is_empty() {
         <button
           class="danger end"
@@ -91,14 +87,14 @@ pub view LinesPane(sheet: Sheet, side: Side) {
 pub fn line_columns() -> List<data_table.Column> {
   [
     data_table.column("description", "Description", cell_class: "wrap"),
-    data_table.column("date", "Date"),
-    data_table.column("amount", "Amount"),
+    data_table.column("date", "Date", width: 88),
+    data_table.column("amount", "Amount", width: 132),
   ]
 }
 
 pub view LineCell(line: Line, field: Str) {
   match field {
-    "date" => "{locale.date(line.date, :month_and_day)}"
+    "date" => "{locale.date(line.date, :short)}"
     "amount" => "{dollars(line.amount)}"
     else => {
       "{line.description}"

@@ -19,7 +19,6 @@ view MatchesScreen(
   <tabs.Tabs
     id="verdicts"
     aria-label="Decisions"
-    class="segmented"
     items={Shown.all}
     selected={@show}
     on.select={@show = value}

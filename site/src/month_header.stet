@@ -7,9 +7,9 @@ import ./meter { Legend, Meter }
 
 // In an address, a step's name follows the month.
 table Step | label: Str {
-  lines    | "Enter"
-  guide    | "Explain"
-  matches  | "Check"
+  lines    | "Lines"
+  guide    | "Guide"
+  matches  | "Matches"
   review   | "Review"
 }
 
@@ -20,12 +20,20 @@ pub view MonthHeader(sheet: Sheet) {
   <div class="month-header">
     <div class="headline">
       <h1>{title(sheet.period)}</h1>
-      <p class="unexplained" class.done={@summary.unexplained == 0} role="status">
+      if @summary.is_closed { <span class="badge success">"Closed"</span> }
+      <p
+        class="unexplained"
+        class.done={@summary.unexplained == 0 and @summary.line_count > 0}
+        role="status"
+      >
         <strong>{dollars(@summary.unexplained)}</strong>" unexplained"
       </p>
     </div>
     <Meter summary={@summary}/>
-    <Legend summary={@summary}/>
+    <div class="row">
+      <Legend summary={@summary}/>
+      <small class="muted end wide-only">"These count both sides, and ignore signs."</small>
+    </div>
     <Steps period={sheet.period}/>
   </div>
 }

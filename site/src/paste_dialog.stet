@@ -87,7 +87,7 @@ view Preview(sheet: Sheet, side: Side, found: List<Line>) {
   live table = data_table.table(found, line => "{line.id}", @columns, is_paged: false)
   live repeated = found.count(line => sheet.lines.any(saved => saved.reads_like(line)))
 
-  <data_table.Table table={@table} label="Preview" cards={false} style.max-height="14rem">
+  <data_table.Table table={@table} label="Preview" style.max-height="14rem">
     view cell(line, field) { <LineCell line={line} field={field}/> }
   </data_table.Table>
   <p>"These total {dollars(total(found, side))}."</p>

@@ -28,7 +28,9 @@ view ReviewScreen(period: Period) at "/months/{period}/review" in Shell {
       <button class="ghost end" on.click={corrections_file.download(@sheet)}>
         <Icon name={icons.download}/>"Download CSV"
       </button>
-      <button class="ghost" on.click={Window.print()}><Icon name={icons.printer}/>"Print"</button>
+      <button class="ghost wide-only" on.click={Window.print()}>
+        <Icon name={icons.printer}/>"Print"
+      </button>
     </div>
     <ReviewedTable
       sheet={@sheet}

@@ -44,11 +44,11 @@ pub view VerdictTable(verdicts: List<Verdict>, label: Str, empty: Str, actions: 
   live by_id = Map.of(verdicts, verdict => (id_of(verdict), verdict))
   live columns = [
     data_table.column("subject", "What", cell_class: "wrap"),
-    data_table.column("kind", "Explanation"),
-    data_table.column("by", "Decided by"),
-    data_table.column("bank", "Bank"),
-    data_table.column("books", "Books"),
-    data_table.column("correction", "Correction"),
+    data_table.column("kind", "Explanation", width: 200),
+    data_table.column("by", "Decided by", width: 150),
+    data_table.column("bank", "Bank", width: 132, cell_class: "wide-only"),
+    data_table.column("books", "Books", width: 132, cell_class: "wide-only"),
+    data_table.column("correction", "Correction", width: 132),
   ]
   live table = data_table.table(verdicts.map(Row.new), row => row.id, @columns)
   var open_id = ""
@@ -99,7 +99,7 @@ view VerdictDialog(verdict: Verdict, children: view(), on.close) {
     <div class="stack">
       <div class="row">
         <h2>{@explanation.kind.title}</h2>
-        <button class="ghost end" on.click={on.close()}>"Close"</button>
+        <button class="ghost end" on.click={on.close()}>"Done"</button>
       </div>
       <Comparison explanation={@explanation}/>
       <p>
