@@ -59,7 +59,7 @@ pub fn lines_of(person: TestClient, period: Period = february) -> List<Line> {
   person.send(Server.months.sheet(period)).lines
 }
 
-pub const decided = Decision { user_id: "bea", at: Moment.epoch() }
+pub const decided = Decision { user_id: "bea", name: "Bea", at: Moment.epoch() }
 
 // A February with nothing matched. Its ids count from 1, through the statement and then the books.
 pub fn month_of(bank: [Str], books: [Str]) -> Month {

@@ -24,7 +24,7 @@ export mutation accept(
 ) {
   var month = access.month_to_change(db, user, period, :reconcile)
   check_still_proposed(month, seen.value)
-  month.accept(seen.value, Decision { user_id: user.id, at: now })
+  month.accept(seen.value, Decision(db, user, now))
   carrying.carry_forward(edit db, user, period, seen.value)
   db.save(month)
 }
@@ -38,7 +38,7 @@ export mutation reject(
 ) {
   var month = access.month_to_change(db, user, period, :reconcile)
   check_still_proposed(month, seen.value)
-  month.reject(seen.value, Decision { user_id: user.id, at: now })
+  month.reject(seen.value, Decision(db, user, now))
   db.save(month)
 }
 

@@ -20,7 +20,7 @@ export mutation by_hand(
 ) {
   var month = access.month_to_change(db, user, period, :reconcile)
   check_may_be_chosen(chosen, note)
-  month.accept(chosen, Decision { user_id: user.id, at: now, note })
+  month.accept(chosen, Decision(db, user, now, note))
   carrying.carry_forward(edit db, user, period, chosen)
   db.save(month)
 }
@@ -43,7 +43,7 @@ fn check_may_be_chosen(chosen: Explanation, note: Note) {
 export mutation undo(user: User, now: Now, edit db: State, period: Period, seen: Explanation) {
   var month = access.month_to_change(db, user, period, :reconcile)
   undone = month.undo(seen)
-  if undone.decision is none { month.reject(seen, Decision { user_id: user.id, at: now }) }
+  if undone.decision is none { month.reject(seen, Decision(db, user, now)) }
   carrying.take_back(edit db, user, period, seen)
   db.save(month)
 }

@@ -8,7 +8,6 @@ import ../share/ledger { Line }
 import ../share/money { Money }
 import ../share/periods { Period, title }
 import ./access
-import ./account
 import ./decisions { Decision }
 import ./month { Month }
 import ./state { State }
@@ -52,8 +51,8 @@ export query list(user: User, db: State) -> List<Summary> {
 // Who decided something, when and why.
 pub data Signature { name: Text, at: Moment, note: Text }
 
-fn Signature.new(db: State, decision: Decision) -> Signature {
-  Signature { name: account.name_of(db, decision.user_id), at: decision.at, note: decision.note }
+fn Signature.new(decision: Decision) -> Signature {
+  Signature { name: decision.name, at: decision.at, note: decision.note }
 }
 
 // A match or a rejection. Nobody has signed an obvious pair.
@@ -85,13 +84,13 @@ export query sheet(user: User, db: State, period: Period) -> Sheet {
     unmatched_ids: Set.of(month.unmatched().map(line => line.id)),
     matches: month.matches.map(made => Verdict {
       explanation: made.explanation,
-      signature: made.decision.map(decision => Signature(db, decision)),
+      signature: made.decision.map(decision => Signature(decision)),
     }),
     rejections: month.rejections.map(rejection => Verdict {
       explanation: rejection.explanation,
-      signature: Signature(db, rejection.decision),
+      signature: Signature(rejection.decision),
     }),
-    closed_by: month.closing.map(decision => Signature(db, decision)),
+    closed_by: month.closing.map(decision => Signature(decision)),
     may_reconcile: not month.is_closed() and access.may(user, :reconcile),
     may_sign_off: not month.is_closed() and access.may(user, :sign_off),
   }

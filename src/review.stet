@@ -25,7 +25,7 @@ export mutation send_back(
   }
 
   _ = month.undo(seen)
-  month.reject(seen, Decision { user_id: user.id, at: now, note })
+  month.reject(seen, Decision(db, user, now, note))
   carrying.take_back(edit db, user, period, seen)
   db.save(month)
 }
@@ -44,7 +44,7 @@ export mutation close(user: User, now: Now, edit db: State, period: Period, revi
   )
   if find_obstacles(db, user, month, now).first() is some(obstacle) { fail calls.invalid(obstacle) }
 
-  month.close(Decision { user_id: user.id, at: now })
+  month.close(Decision(db, user, now))
   db.save(month)
 }
 

@@ -12,6 +12,7 @@ import ./lines
 import ./main { play }
 import ./matching
 import ./months
+import ./account
 
 fn accept_all(person: TestClient, period: Period = february) {
   for proposal in proposals_for(person, period) { person.send(accepting(proposal, period)) }
@@ -71,6 +72,7 @@ test "every change to a closed month is refused, even after a restart" with scen
     boss.send(Server.months.start(january))
     boss.send(Server.lines.add(january, :books, [details("01-30 Check -70")]))
     expect accept_all(boss, january) fails e and e.message == refusal
+    _ = boss.send(Server.account.rename(Edit.of("Founder", "Someone else")))
     expect boss.send(Server.months.sheet(february)) == as_closed
   })
 }
