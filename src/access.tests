@@ -1,4 +1,4 @@
-import calls { Edit }
+import calls { Edit, Seen }
 import server/access_test { Customer }
 import server/scenarios { TestClient, anonymous }
 import server/two_worlds
@@ -87,8 +87,8 @@ fn work_through(period: Period, keeper: TestClient, admin: TestClient) {
   keeper.send(accepting(proposal, period))
   keeper.send(Server.matching.undo(period, proposal))
   rest = Explanation(:by_hand, lines_of(keeper, period))
-  keeper.send(Server.matching.by_hand(period, rest, "Fees"))
+  keeper.send(Server.matching.by_hand(period, Seen.of(rest), "Fees"))
   admin.send(Server.review.send_back(period, rest, "Which fees?"))
-  keeper.send(Server.matching.by_hand(period, rest, "Wire fees"))
+  keeper.send(Server.matching.by_hand(period, Seen.of(rest), "Wire fees"))
   admin.send(closing(admin, period))
 }

@@ -1,5 +1,5 @@
 // What people do to matches without the guide.
-import calls
+import calls { Seen }
 import server/backend { Now, User }
 import ../share/explanations { Explanation }
 import ../share/periods { Period }
@@ -8,17 +8,18 @@ import ./carrying
 import ./decisions { Decision, Note }
 import ./state { State }
 
-// The person states the correction, as part of `chosen`. This may repeat what was rejected, since
+// The person states the correction, as part of `seen`. This may repeat what was rejected, since
 // nobody is being offered it, and it's the only way back from a rejection that was a mistake.
 export mutation by_hand(
   user: User,
   now: Now,
   edit db: State,
   period: Period,
-  chosen: Explanation,
+  seen: Seen<Explanation>,
   note: Note,
 ) {
   var month = access.month_to_change(db, user, period, :reconcile)
+  chosen = seen.value
   check_may_be_chosen(chosen, note)
   month.accept(chosen, Decision(db, user, now, note))
   carrying.carry_forward(edit db, user, period, chosen)

@@ -98,7 +98,7 @@ test "a match by hand can't pass for the guide's, or carry a statement line" wit
   play(() => {
     bea = entered(bookkeeper(), ["02-03 ATM -900"], ["02-02 Stamps -5"])
     disguised = Explanation(each(:swapped_digits, :outstanding), lines_of(bea))
-    expect bea.send(Server.matching.by_hand(february, disguised, "Trust me")) fails e
+    expect bea.send(Server.matching.by_hand(february, Seen.of(disguised), "Trust me")) fails e
       and e.message == "That kind of match can't be made by hand."
   })
 }
@@ -110,12 +110,25 @@ test "of two people who give one entry to different lines at once, one succeeds"
       (people, seen) = ([copy bea, bookkeeper("cal")], lines_of(bea))
       replies = tasks.map_index(2, i => {
         people[i].post_call(
-          Server.matching.by_hand(february, Explanation(:by_hand, [seen[i], seen[2]]), "")
+          Server.matching.by_hand(february, Seen.of(Explanation(:by_hand, [seen[i], seen[2]])), "")
         )
       })
 
       expect replies.count(reply => reply.contains("has just been matched")) == 1
       expect bea.send(Server.months.sheet(february)).matches.size == 1
     })
+  })
+}
+
+test "a match by hand is stopped if someone has taken one of its lines" with scenarios, test_tabs {
+  play(() => {
+    bea = entered(bookkeeper(), ["02-10 PAYOUT 800"], ["02-08 Ash 600"])
+    tab = bookkeeper("cal").open_tab("/months/2027-02/guide/by-hand")
+    for name in ["PAYOUT", "Ash"] { tab.click("Select {name}") }
+    tab.type("Reason, for the founder", "A tip")
+    bea.send(accepting(proposals_for(bea)[0]))
+    expect scenarios.becomes_true(15s, () => tab.is_visible("$600.00 unexplained"))
+    tab.click("Make this match")
+    expect tab.has_text(css("body"), "has changed since") and proposals_for(bea).size == 1
   })
 }

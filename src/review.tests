@@ -55,7 +55,7 @@ test "every change to a closed month is refused, even after a restart" with scen
       Server.lines.remove(february, [rent]),
       accepting(fee),
       rejecting(fee),
-      Server.matching.by_hand(february, Explanation(:by_hand, [rent]), "Why not"),
+      Server.matching.by_hand(february, Seen.of(Explanation(:by_hand, [rent])), "Why not"),
       Server.matching.undo(february, fee),
       Server.review.send_back(february, fee, "No"),
       closing(boss),

@@ -1,4 +1,5 @@
 // Matching lines that the guide hasn't explained.
+import calls
 import router
 import extra/data_table
 import ../../share/explanations { Explanation }
@@ -70,12 +71,13 @@ view MatchForm(period: Period, chosen: List<Line>) {
   live may_carry = chosen.all(line => line.side == :books)
   live explanation =
     Explanation(if @may_carry and @is_outstanding { :outstanding } else { :by_hand }, chosen)
+  live decision = calls.deciding_on(@explanation)
 
   // allow(unchecked-edit): this adds a match, and the server checks that its lines are unchanged.
   <form
     class="card full-width"
     on.submit={
-      await Server.matching.by_hand(period, @explanation, form)
+      await Server.matching.by_hand(period, @decision.seen, form)
       router.push("/months/{period}/guide")
     }
   >
