@@ -42,10 +42,14 @@ form.full-width { max-width: none }
 .new-line > button { margin-top: 1.6rem }
 .new-line > .form-error { grid-column: 1 / -1 }
 
-@media screen { .lines { max-height: 60vh } }
+@media screen {
+  .lines { max-height: 60vh }
+  .verdicts { max-height: 80vh }
+}
 
 @media (max-width: 40rem) {
   .new-line { grid-template-columns: 8.75rem 1fr auto }
+  .lines td.wrap { max-width: 13rem }
   .new-line > :first-child { grid-column: 1 / -1 }
 }
 

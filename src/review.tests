@@ -228,3 +228,21 @@ test "the spreadsheet has just what must be posted" with scenarios, test_tabs {
     ]
   })
 }
+
+test "a match by hand is reviewed even with no correction, each time it's made"
+    with scenarios, test_tabs {
+  play(() => {
+    bea = entered(bookkeeper(), ["02-03 ATM -40", "02-20 REFUND 40"], [])
+    tab = founder().open_tab(address)
+    for note in ["Who took this?", "Still unclear."] {
+      bea.send(Server.matching.by_hand(february, Seen.of(Explanation(:by_hand, lines_of(bea))), ""))
+      tab.reload()
+      tab.click("ATM + REFUND")
+      tab.type("If this is wrong, say why", note)
+      tab.click("Send back")
+    }
+
+    tab.visit("/months/2027-02/matches?show=rejected")
+    expect tab.texts(css("tbody small")) == ["“Still unclear.”", "“Who took this?”"]
+  })
+}

@@ -34,9 +34,11 @@ fn Row.new(verdict: Verdict) -> Row {
   }
 }
 
+// A match by hand can be sent back more than once, so its lines alone don't tell it apart.
 fn id_of(verdict: Verdict) -> Text {
   line_ids = verdict.explanation.lines.map(line => "{line.id}")
-  "{verdict.explanation.kind.name} {line_ids.join(" ")}"
+  decided_at = verdict.signature?.at else Moment.epoch()
+  "{verdict.explanation.kind.name} {line_ids.join(" ")} {decided_at}"
 }
 
 // `actions` draws what can be done with the row that's open.
@@ -50,10 +52,10 @@ pub view VerdictTable(verdicts: List<Verdict>, label: Str, empty: Str, actions: 
     data_table.column("books", "Books", width: 132, cell_class: "wide-only"),
     data_table.column("correction", "Correction", width: 132),
   ]
-  live table = data_table.table(verdicts.map(Row.new), row => row.id, @columns)
+  live table = data_table.table(verdicts.map(Row.new), row => row.id, @columns, is_paged: false)
   var open_id = ""
 
-  if verdicts.size > (@table.page_size else 0) { <data_table.Search table={@table}/> }
+  if verdicts.size > 10 or @table.total != verdicts.size { <data_table.Search table={@table}/> }
   <data_table.Table table={@table} label={label} empty={empty} class="verdicts">
     view cell(row, field) {
       match field {
@@ -70,7 +72,6 @@ pub view VerdictTable(verdicts: List<Verdict>, label: Str, empty: Str, actions: 
       }
     }
   </data_table.Table>
-  if @table.page_count > 1 { <data_table.Footer table={@table}/> }
   if @by_id.get(@open_id) is some(verdict) {
     <VerdictDialog verdict={verdict} on.close={@open_id = ""}>actions(verdict)</VerdictDialog>
   }
