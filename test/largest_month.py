@@ -1,0 +1,69 @@
+#!/usr/bin/env python3
+"""Puts months of the largest size through the built server, and then restarts it."""
+import contextlib, http.cookiejar, json, os, subprocess, time, urllib.error, urllib.request, uuid
+
+URL = os.environ["URL"]
+LOGIN = {"email": "founder@example.com", "password": "a-long-password"}
+LINES_A_SIDE = 1000
+browser = urllib.request.build_opener(
+    urllib.request.ProxyHandler({}), urllib.request.HTTPCookieProcessor(http.cookiejar.CookieJar()))
+
+
+def call(export, **arguments):
+    headers = {"content-type": "application/json", "origin": URL, "idempotency-key": str(uuid.uuid4())}
+    request = urllib.request.Request(f"{URL}/_calls/{export}", json.dumps(arguments).encode(), headers)
+    began = time.monotonic()
+    reply = browser.open(request, timeout=60).read()
+    print(f"{export} {arguments.get('period', '')}: {time.monotonic() - began:.2f} s")
+    return json.loads(reply or "null")
+
+
+@contextlib.contextmanager
+def server():
+    settings = {"ADMIN_EMAIL": LOGIN["email"], "ADMIN_PASSWORD": LOGIN["password"]}
+    process = subprocess.Popen([os.environ["PROGRAM"]], env=os.environ | settings)
+    try:
+        for _ in range(300):
+            with contextlib.suppress(OSError):
+                browser.open(f"{URL}/healthz")
+                break
+            time.sleep(0.1)
+        call("account/sign_in", **LOGIN)
+        yield
+    finally:
+        process.kill()
+        process.wait()
+
+
+def add_lines(period, side, cents_of, count=LINES_A_SIDE):
+    typed = [
+        {"date": f"{period}-{i % 28 + 1:02}", "description": f"{side}{i} {side} ".ljust(200, side[1]),
+         "amount": cents_of(i) / 100}
+        for i in range(count)
+    ]
+    call("lines/add", period=period, side=side, typed=typed)
+
+
+def check_month(period, bank_cents, books_cents, unmatched):
+    call("months/start", period=period)
+    add_lines(period, "bank", bank_cents)
+    add_lines(period, "books", books_cents)
+    proposed = [line["id"] for proposal in call("guide/proposed", period=period) for line in proposal["lines"]]
+    assert len(proposed) == len(set(proposed)) == unmatched
+
+
+with server():
+    check_month("2020-01", lambda i: 500 + i, lambda i: 500 + i, unmatched=0)
+
+    # The guide has most to do when every line could go with every entry, or when none adds up.
+    check_month("2020-02", lambda i: 999, lambda i: 999, unmatched=2000)
+    check_month("2020-03", lambda i: 9_000_001 + 2 * i, lambda i: 1000 + 2 * i, unmatched=2000)
+
+    try:
+        add_lines("2020-01", "bank", lambda i: 1, count=1)
+        raise AssertionError("a full month took another line")
+    except urllib.error.HTTPError as refusal:
+        assert b"more than 2,000 lines" in refusal.read()
+
+with server():
+    assert [month["unmatched_count"] for month in call("months/list")] == [2000, 2000, 0]
