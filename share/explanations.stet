@@ -22,12 +22,17 @@ pub data Explanation { kind: Kind, lines: List<Line>, correction: Money }
     and (every i in 1..lines.size { lines[i - 1].id < lines[i].id })
     and total(lines, :bank) - total(lines, :books) == correction
 
+// No line may be chosen twice.
 pub fn Explanation.new(kind: Kind, chosen: [Line]) -> Explanation {
   lines = chosen.sorted_by(line => line.id)
   Explanation { kind, correction: total(lines, :bank) - total(lines, :books), lines }
 }
 
-pub fn Explanation.has(self, line_id: Int) -> Bool { @lines.any(line => line.id == line_id) }
+pub fn Explanation.has(self, line_id: Int) -> Bool {
+  claim result == (any line in @lines { line.id == line_id })
+
+  @lines.any(line => line.id == line_id)
+}
 
 // No line is in two matches or two proposals, so this tells either kind apart.
 pub fn Explanation.id(self) -> Int { @lines[0].id }

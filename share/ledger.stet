@@ -45,5 +45,7 @@ pub fn Line.days_from(self, other: Line) -> Int { time.days_between(@date, other
 pub fn on_side(lines: [Line], side: Side) -> List<Line> { lines.filter(line => line.side == side) }
 
 pub fn total(lines: [Line], side: Side) -> Money {
+  claim result == lines.filter(line => line.side == side).sum(line => line.amount)
+
   lines.sum(line => if line.side == side { line.amount } else { 0 })
 }

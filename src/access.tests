@@ -4,6 +4,7 @@ import server/scenarios { TestClient, anonymous }
 import server/two_worlds
 import ../share/balances { Balances }
 import ../share/explanations { Explanation }
+import ../share/ledger { Line }
 import ../share/periods { Period }
 import ./account { joined, signed_in }
 import ./fixtures {
@@ -15,6 +16,7 @@ import ./months
 import ./lines
 import ./matching
 import ./review
+import ./guide
 
 // Everyone who has been let in works on the same books, so this tests the roles. It finds each
 // export by itself, and fails if someone can use one that their role shouldn't.
@@ -35,7 +37,41 @@ test "only a founder can tell what a member's email address is" with scenarios {
       () => admin.post_call(Server.people.invite("Ann", "ann@example.com", :viewer)),
       () => admin.post_call(Server.people.invite("Ann", "amy@example.com", :viewer)),
     )
+    for outsider in [copy bo, anonymous()] { try_every_export(outsider) }
   })
+}
+
+test "someone who hasn't been let in can't tell what's in the books" with scenarios {
+  set_time_limit(5m)
+  two_worlds.run(play, worlds => {
+    (admin, stranger) = (signed_in("admin"), joined("mal"))
+    _ = worlds.secretly(owner: admin, outsiders: [stranger, anonymous()], () => {
+      admin.send(Server.months.start(january))
+      admin.post_call(Server.lines.add(january, :bank, [details("01-15 PAYROLL -9000")]))
+    })
+
+    for outsider in [copy stranger, anonymous()] { try_every_export(outsider) }
+  })
+}
+
+// two_worlds can't make up a period, so this names one in each call.
+fn try_every_export(outsider: TestClient) {
+  line = Line(1, :bank, details("01-15 PAYROLL -9000"))
+  guess = Explanation(:unrecorded, [line])
+  _ = outsider.post_call(Server.months.sheet(january))
+  _ = outsider.post_call(Server.guide.proposed(january))
+  _ = outsider.post_call(Server.review.obstacles(january))
+  _ = outsider.post_call(Server.months.start(january))
+  _ = outsider.post_call(Server.lines.add(january, :bank, [line.details()]))
+  _ = outsider.post_call(Server.lines.change(january, 1, Edit.of(line.details(), line.details())))
+  _ = outsider.post_call(Server.lines.remove(january, [line]))
+  _ = outsider.post_call(Server.lines.set_balances(january, Edit<Balances?>.of(none, none)))
+  _ = outsider.post_call(accepting(guess, january))
+  _ = outsider.post_call(rejecting(guess, january))
+  _ = outsider.post_call(Server.matching.by_hand(january, Seen.of(guess), "A guess"))
+  _ = outsider.post_call(Server.matching.undo(january, guess))
+  _ = outsider.post_call(Server.review.send_back(january, guess, "A guess"))
+  _ = outsider.post_call(Server.review.close(january, Seen.of(2)))
 }
 
 // Each of these lists what a role may use after `except`, so a route that's added later is refused.
@@ -46,7 +82,7 @@ const not_while_waiting = "/_calls/* except {own_account}"
 
 const not_for_viewers = "{not_while_waiting} /_calls/months/list /_calls/months/sheet /_calls/guide/proposed /_calls/review/obstacles"
 
-const not_for_bookkeepers = "/_calls/people/*"
+const not_for_bookkeepers = "/_calls/people/* /_calls/review/* except /_calls/review/obstacles"
 
 // This is called twice on one server, with different names.
 fn set_up_users(name: Str) -> Customer {

@@ -9,6 +9,9 @@ import ./month { Month }
 pub fn for_month(month: Month) -> List<Explanation> {
   claim every proposal in result { not month.has_rejected(proposal) }
 
+  // This would notice a mistake in `has_rejected`, which the claim above shares with the code.
+  claim every rejection in month.rejections { not result.has(rejection.explanation) }
+
   var free = month.unmatched(), proposals = List<Explanation>()
   for hunch in Hunch.all {
     for line in on_side(free, hunch.side) {
