@@ -18,3 +18,8 @@ pub fn date_problem(period: Period, side: Side, date: time.Date) -> Text? {
     else => none
   }
 }
+
+// Says that the period is still to come, if it is. This goes by UTC.
+pub fn not_begun(period: Period, now: Moment) -> Text? {
+  if period.first_day() > time.date(now) { "{title(period)} hasn't begun yet." } else { none }
+}

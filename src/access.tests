@@ -17,6 +17,7 @@ import ./lines
 import ./matching
 import ./review
 import ./guide
+import ./reset
 
 // Everyone who has been let in works on the same books, so this tests the roles. It finds each
 // export by itself, and fails if someone can use one that their role shouldn't.
@@ -54,7 +55,7 @@ test "someone who hasn't been let in can't tell what's in the books" with scenar
   })
 }
 
-// two_worlds can't make up a period, so this names one in each call.
+// two_worlds can't make up a period or a mailed code, so this sends the calls that need one.
 fn try_every_export(outsider: TestClient) {
   line = Line(1, :bank, details("01-15 PAYROLL -9000"))
   guess = Explanation(:unrecorded, [line])
@@ -72,6 +73,7 @@ fn try_every_export(outsider: TestClient) {
   _ = outsider.post_call(Server.matching.undo(january, guess))
   _ = outsider.post_call(Server.review.send_back(january, guess, "A guess"))
   _ = outsider.post_call(Server.review.close(january, Seen.of(2)))
+  _ = outsider.post_call(Server.reset.set_password("a-guess", "a-password"))
 }
 
 // Each of these lists what a role may use after `except`, so a route that's added later is refused.

@@ -15,10 +15,7 @@ pub fn carry_forward(edit db: State, user: User, period: Period, accepted: Expla
   following = after(period)
   if not db.months.has(following) { db.save(Month(following)) }
   var next = access.month_to_change(db, user, following, :reconcile)
-  for entry in accepted.lines {
-    next.add_line(:books, entry.details(), carried_from: entry.id)
-  }
-
+  next.add_carried(accepted)
   next.pair_obvious()
   db.save(next)
 }

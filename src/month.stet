@@ -56,6 +56,8 @@ pub fn Month.lines_by_date(self) -> List<Line> {
 pub fn Month.set_balances(edit self, printed: Balances?) { @balances = printed }
 
 pub fn Month.add_line(edit self, side: Side, details: Details, carried_from: Int? = none) {
+  claim identical(self, Month { ..old self, lines: @lines, next_id: @next_id })
+
   if @lines.size >= max_lines {
     fail calls.invalid("{title(@period)} can't hold more than {max_lines.with_commas()} lines.")
   }
@@ -76,6 +78,13 @@ pub fn Month.remove_line(edit self, seen: Line) {
   @check_unchanged(seen)
   @release(seen)
   _ = @lines.swap_remove(seen.id)
+}
+
+// Adds copies of entries that are outstanding in the month before.
+pub fn Month.add_carried(edit self, outstanding: Explanation) {
+  claim identical(self, Month { ..old self, lines: @lines, next_id: @next_id })
+
+  for entry in outstanding.lines { @add_line(:books, entry.details(), carried_from: entry.id) }
 }
 
 // Removes the copies of entries that are no longer outstanding in the month before.

@@ -27,6 +27,8 @@ pub fn Month.accept(edit self, explanation: Explanation, decision: Decision?) {
   }
 
   claim succeeds == was_free
+  claim if succeeds { @matches == old @matches + [Match { explanation, decision }] }
+  claim identical(self, Month { ..old self, matches: @matches })
   claim if succeeds { @unexplained() < (old self).unexplained() }
 
   @check_free(explanation.lines)

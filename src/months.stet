@@ -1,6 +1,5 @@
 // Listing the months, reading one, and starting one.
 import calls
-import time
 import server/backend { Now, User }
 import ../share/balances { Balances }
 import ../share/explanations { Explanation }
@@ -104,10 +103,6 @@ export mutation start(user: User, now: Now, edit db: State, period: Period) {
     fail calls.invalid("{title(period)} has already been started.")
   }
 
-  check_has_begun(period, now)
+  if periods.not_begun(period, now) is some(problem) { fail calls.invalid(problem) }
   db.save(Month(period))
-}
-
-pub fn check_has_begun(period: Period, now: Moment) {
-  if period.first_day() > time.date(now) { fail calls.invalid("{title(period)} hasn't begun yet.") }
 }

@@ -1,6 +1,5 @@
 // What a founder does: send a correction back, or close the month.
 import calls { Seen }
-import time
 import server/backend { Now, User }
 import ../share/explanations { Explanation }
 import ../share/periods { Period, title }
@@ -50,9 +49,7 @@ export mutation close(user: User, now: Now, edit db: State, period: Period, revi
 
 fn find_obstacles(db: State, user: User, month: Month, now: Moment) -> List<Text> {
   var found = month.loose_ends()
-  if month.period.first_day() > time.date(now) {
-    found.push("{title(month.period)} hasn't begun yet.")
-  }
+  if periods.not_begun(month.period, now) is some(problem) { found.push(problem) }
 
   // An earlier month may yet carry an entry into this one.
   for other in access.all_months(db, user) {
