@@ -23,3 +23,32 @@
 | A viewer, such as an outside accountant | Read every month, and download its corrections |
 | A bookkeeper | Also start months, enter lines, accept and reject explanations, match by hand and undo matches |
 | A founder | Also send corrections back, close months, and invite, let in or disable people |
+
+## Other rules
+Months
+- A month can't be started or closed before its first day, in UTC. It can be closed before its last, with a warning.
+- A month can't be closed while an earlier one that has lines is open, or while it has neither lines nor balances.
+- A statement's opening and closing balances are optional. Once they're given, the month can't close until its lines lead from one to the other.
+- Closing approves all of a month's corrections. Months are never deleted or reopened.
+
+Lines
+- Money in is positive, and money out is negative. A line is never for zero, or for ten billion dollars or more.
+- A statement line is dated in its month. An entry may be earlier, but not later.
+- A month holds up to 2,000 lines, counting both sides.
+- A line can't be edited or deleted while it's in a match that a person made, or if it was carried over.
+- Pasted rows are all added, or none is. Their dates are written as 2027-02-28, or with the month first. A "Debit" column is money out on the statement, and money in on the books.
+
+The guide
+- A pair is obvious if the amounts are equal, the dates are within five days, and neither line has another such partner. These pairs are made afresh whenever the lines change.
+- Equal amounts are proposed however far apart their dates are. Other matches have to be within 14 days, and a duplicate within five.
+- Entries that are banked together have the line's sign, and are sought among the 40 nearest in date.
+- A fee is up to 5% of the entry, and rounding is up to a dollar. Both need the descriptions to share a name.
+- A correction is recorded beside its entry, which stays as it was typed. The bookkeeper posts it in her own books.
+
+Decisions
+- A rejection also covers the same explanation of lines that have been edited since, or that read exactly the same.
+- A match by hand may have any number of lines, and needs a reason if it corrects the books. A founder's review lists it even if it doesn't.
+- An undone match may be offered again. Undoing an obvious pair rejects it, and so does a founder's sending a correction back, which needs a note.
+- Carrying an entry starts the next month if need be, and is refused if that month is closed. Undoing it takes the copy back, and is refused if a person has matched that copy.
+- A decision keeps the name that its maker had at the time.
+- Any founder can demote or disable any other, but not themselves.
