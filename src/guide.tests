@@ -10,28 +10,24 @@ import ./lines
 
 test "of three people who accept at once, one makes the match" with scenarios {
   play(() => {
-    simulate(only: [], () => {
-      bea = entered(bookkeeper(), ["02-03 AWS -1254"], ["02-02 AWS -1245"])
-      people = [copy bea, bookkeeper("cal"), bookkeeper("dee")]
-      call = accepting(proposals_for(bea)[0])
-      replies = tasks.map_index(people.size, i => people[i].post_call(call))
-      expect replies.count(reply => reply.contains("has just been matched")) == 2
-      expect bea.send(Server.months.sheet(february)).matches.size == 1
-    })
+    bea = entered(bookkeeper(), ["02-03 AWS -1254"], ["02-02 AWS -1245"])
+    people = [copy bea, bookkeeper("cal"), bookkeeper("dee")]
+    call = accepting(proposals_for(bea)[0])
+    replies = simulate(only: [], () => tasks.map_index(people.size, i => people[i].post_call(call)))
+    expect replies.count(reply => reply.contains("has just been matched")) == 2
+    expect bea.send(Server.months.sheet(february)).matches.size == 1
   })
 }
 
 test "two people who were shown different matches for an entry can't both have it" with scenarios {
   play(() => {
-    simulate(only: [], () => {
-      bea = entered(bookkeeper(), ["02-03 AWS -1254"], ["02-02 AWS -1245"])
-      older = accepting(proposals_for(bea)[0])
-      bea.send(Server.lines.add(february, :bank, [details("02-20 AWS -1245")]))
-      both = [(bookkeeper("cal"), older), (copy bea, accepting(proposals_for(bea)[0]))]
-      _ = tasks.map_index(2, i => both[i].0.post_call(both[i].1))
-      matches = bea.send(Server.months.sheet(february)).matches
-      expect matches.map(made => made.explanation.kind) == [:same_amount]
-    })
+    bea = entered(bookkeeper(), ["02-03 AWS -1254"], ["02-02 AWS -1245"])
+    older = accepting(proposals_for(bea)[0])
+    bea.send(Server.lines.add(february, :bank, [details("02-20 AWS -1245")]))
+    both = [(bookkeeper("cal"), older), (copy bea, accepting(proposals_for(bea)[0]))]
+    _ = simulate(only: [], () => tasks.map_index(2, i => both[i].0.post_call(both[i].1)))
+    matches = bea.send(Server.months.sheet(february)).matches
+    expect matches.map(made => made.explanation.kind) == [:same_amount]
   })
 }
 

@@ -105,18 +105,16 @@ test "a match by hand can't pass for the guide's, or carry a statement line" wit
 
 test "of two people who give one entry to different lines at once, one succeeds" with scenarios {
   play(() => {
-    simulate(only: [], () => {
-      bea = entered(bookkeeper(), ["02-03 RENT -900", "02-04 RENT -900"], ["02-05 Rent -900"])
-      (people, seen) = ([copy bea, bookkeeper("cal")], lines_of(bea))
-      replies = tasks.map_index(2, i => {
-        people[i].post_call(
-          Server.matching.by_hand(february, Seen.of(Explanation(:by_hand, [seen[i], seen[2]])), "")
-        )
-      })
+    bea = entered(bookkeeper(), ["02-03 RENT -900", "02-04 RENT -900"], ["02-05 Rent -900"])
+    (people, seen) = ([copy bea, bookkeeper("cal")], lines_of(bea))
+    replies = simulate(only: [], () => tasks.map_index(2, i => {
+      people[i].post_call(
+        Server.matching.by_hand(february, Seen.of(Explanation(:by_hand, [seen[i], seen[2]])), "")
+      )
+    }))
 
-      expect replies.count(reply => reply.contains("has just been matched")) == 1
-      expect bea.send(Server.months.sheet(february)).matches.size == 1
-    })
+    expect replies.count(reply => reply.contains("has just been matched")) == 1
+    expect bea.send(Server.months.sheet(february)).matches.size == 1
   })
 }
 

@@ -89,16 +89,14 @@ test "a founder can't close a month that has changed since they reviewed it" wit
 
 test "of a close and an undo at the same moment, just one happens" with scenarios {
   play(() => {
-    simulate(only: [], () => {
-      (bea, boss) = (entered(bookkeeper(), ["02-28 FEE -5"], []), founder())
-      undoing = Server.matching.undo(february, proposals_for(bea)[0])
-      accept_all(bea)
-      both = [(copy boss, closing(boss)), (copy bea, undoing)]
-      replies = tasks.map_index(2, i => both[i].0.post_call(both[i].1))
-      expect replies.count(reply => reply.status() == 200) == 1
-      summary = bea.send(Server.months.sheet(february)).summary
-      expect summary.is_closed == (summary.unexplained == 0)
-    })
+    (bea, boss) = (entered(bookkeeper(), ["02-28 FEE -5"], []), founder())
+    undoing = Server.matching.undo(february, proposals_for(bea)[0])
+    accept_all(bea)
+    both = [(copy boss, closing(boss)), (copy bea, undoing)]
+    replies = simulate(only: [], () => tasks.map_index(2, i => both[i].0.post_call(both[i].1)))
+    expect replies.count(reply => reply.status() == 200) == 1
+    summary = bea.send(Server.months.sheet(february)).summary
+    expect summary.is_closed == (summary.unexplained == 0)
   })
 }
 
