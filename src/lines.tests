@@ -127,3 +127,13 @@ test "pasted rows are added once all can be read, with a warning of repeats"
     expect tab.is_visible("This month already has 1 of these, which would be added again.")
   })
 }
+
+test "a CSV file can be dropped in place of pasting" with scenarios, test_tabs {
+  play(() => {
+    tab = started(bookkeeper()).open_tab("/months/2027-02/lines")
+    tab.click("Paste lines")
+    tab.add_file("bank.csv", "text/csv", "\u{feff}Date,Description,Amount\r\n2/1/27,RENT,-900\r\n")
+    tab.drop_files("Rows", ["bank.csv"])
+    expect scenarios.becomes_true(5s, () => tab.is_visible("These total −$900.00."))
+  })
+}

@@ -153,6 +153,8 @@ test "the review leads from the books to the bank, before and after the work"
     ]
     expect tab.texts(css(".outstanding small")) == ["Carry −$700.00 into next month."]
     expect tab.is_visible("Waiting for a founder") and not tab.is_visible("Close February 2027")
+    tab.click("AWS")
+    expect tab.is_visible("Done") and not tab.is_visible("Send back")
   })
 }
 
@@ -165,8 +167,12 @@ test "the bookkeeper is told why a correction was sent back" with scenarios, tes
     tab.type("If this is wrong, say why", "The invoice says 1,245.")
     tab.click("Send back")
     expect tab.is_visible("$2,499.00 is still unexplained.")
-    expect bea.open_tab("/months/2027-02/guide")
-      .is_visible("Founder sent back AWS: “The invoice says 1,245.”")
+
+    guide_tab = bea.open_tab("/months/2027-02/guide")
+    notice = "Founder sent back AWS: “The invoice says 1,245.”"
+    expect guide_tab.is_visible(notice)
+    accept_all(bea)
+    expect becomes_true(15s, () => not guide_tab.is_visible(notice))
   })
 }
 
