@@ -5,6 +5,7 @@ import ../../share/money { dollars }
 import ../../src/lines
 import ../../src/months { Sheet }
 import ./layout { Field }
+import ./sentence { Sentence }
 
 pub view BalancesBar(sheet: Sheet) {
   var is_editing = false
@@ -12,10 +13,10 @@ pub view BalancesBar(sheet: Sheet) {
   <div class="row balances">
     if sheet.balances is some(balances) {
       if balances.problem(sheet.lines) is some(problem) {
-        <p class="danger">{problem}</p>
+        <p class="danger"><Sentence text={problem}/></p>
       } else {
         <p class="success">
-          "The statement adds up, from {dollars(balances.opening)} to {dollars(balances.closing)}."
+          <Sentence text="The statement adds up, from {dollars(balances.opening)} to {dollars(balances.closing)}."/>
         </p>
       }
     } else {

@@ -12,6 +12,7 @@ import ./comparison { Comparison }
 import ./layout { Field, Shell }
 import ./lines_pane { LineCell, line_columns }
 import ./month_header { MonthHeader }
+import ./sentence { Sentence }
 
 view ByHandScreen(period: Period) at "/months/{period}/guide/by-hand" in Shell {
   live sheet = await Server.months.sheet(period)
@@ -88,7 +89,7 @@ view MatchForm(period: Period, chosen: List<Line>) {
         "The books are right, and this will clear later"
       </label>
     }
-    <p class="outcome"><strong>{wording.correction(@explanation)}</strong></p>
+    <p class="outcome"><strong><Sentence text={wording.correction(@explanation)}/></strong></p>
     <Field label="Reason, for the founder" name="note" autocomplete="off"/>
     <footer><button class="primary">"Make this match"</button></footer>
   </form>

@@ -7,6 +7,7 @@ import ../../share/wording
 import ../../src/guide
 import ../../src/months { Sheet }
 import ./comparison { Comparison }
+import ./sentence { Sentence }
 
 table Choice | label: Str {
   accept     | "Accept"
@@ -37,7 +38,7 @@ pub view ProposalCard(sheet: Sheet, proposal: Explanation, place: Str, on.skip) 
     <Comparison explanation={proposal}/>
     <Lookalikes sheet={sheet} proposal={proposal}/>
     <p class="outcome">
-      <strong>{wording.correction(proposal)}</strong>
+      <strong><Sentence text={wording.correction(proposal)}/></strong>
       " Accepting leaves {dollars(sheet.summary.unexplained - proposal.explains())} unexplained."
     </p>
     <div class="row">

@@ -8,6 +8,7 @@ import ../../share/money { Money, dollars, signed_dollars }
 import ../../share/wording
 import ../../src/months { Verdict }
 import ./comparison { Comparison }
+import ./sentence { Sentence }
 
 data Row {
   id: Text,
@@ -86,7 +87,7 @@ pub view VerdictTable(verdicts: List<Verdict>, label: Str, empty: Str, actions: 
 
 view Remarks(verdict: Verdict) {
   if verdict.explanation.correction != 0 {
-    <small>{wording.correction(verdict.explanation)}</small>
+    <small><Sentence text={wording.correction(verdict.explanation)}/></small>
   }
   if verdict.signature is some(signature) and not signature.note.is_blank() {
     <small>"“{signature.note}”"</small>
@@ -104,7 +105,7 @@ view VerdictDialog(verdict: Verdict, children: view(), on.close) {
       </div>
       <Comparison explanation={@explanation}/>
       <p>
-        <strong>{wording.correction(@explanation)}</strong>
+        <strong><Sentence text={wording.correction(@explanation)}/></strong>
         if verdict.signature is some(signature) {
           " Decided by {signature.name}, " <RelativeTime at={signature.at} is_past={true}/> "."
           if not signature.note.is_blank() { " “{signature.note}”" }
