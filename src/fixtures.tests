@@ -15,6 +15,9 @@ import ./lines
 import ./guide
 import ./review
 
+pub const october = Period { year: 2026, month: 10 }
+pub const november = Period { year: 2026, month: 11 }
+pub const december = Period { year: 2026, month: 12 }
 pub const january = Period { year: 2027, month: 1 }
 pub const february = Period { year: 2027, month: 2 }
 pub const march = Period { year: 2027, month: 3 }
@@ -69,7 +72,7 @@ pub fn month_of(bank: [Str], books: [Str]) -> Month {
   month
 }
 
-// Reads a line of 2027 that's written as "02-03 Office rent -900.50".
+// Reads a line that's written as "02-03 Office rent -900.50". With no year, it's of 2027.
 pub fn details(written: Str) -> Details {
   read_details(written) else panic("a test's line is wrong")
 }
@@ -78,7 +81,7 @@ fn read_details(written: Str) -> Details? {
   (day, rest) = written.cut(' ')
   (description, amount) = (try rest).cut_last(' ')
   Details {
-    date: try time.Date.parse("2027-{day}"),
+    date: try (time.Date.parse(day) else time.Date.parse("2027-{day}")),
     description: try Description.of(description),
     amount: try Amount.of(try Money.read(try amount)),
   }

@@ -1,0 +1,165 @@
+// What's rejected about an entry stays rejected wherever the entry is carried.
+import calls { Edit, Seen }
+import test_tabs { css }
+import server/scenarios { kill, start, TestClient }
+import ../share/explanations { Explanation, Kind }
+import ../share/ledger { Line }
+import ../share/periods { Period }
+import ./fixtures {
+  accepting, closing, december, details, founder, lines_of, november, october, proposals_for,
+  rejecting,
+}
+import ./main { play }
+import ./lines
+import ./matching
+import ./months
+import ./review
+
+const design = "2026-10-30 Check 1051 design contractor -2000"
+const support = "2026-10-30 Check 1052 support contractor -2000"
+const both_waiting: List<Text> = ["Not cleared yet: 1051", "Not cleared yet: 1052"]
+
+// Gives a founder who has typed these entries into October.
+fn with_entries(books: [Str]) -> TestClient {
+  fay = founder()
+  fay.send(Server.months.start(october))
+  fay.send(Server.lines.add(october, :books, books.map(details)))
+  fay
+}
+
+// These tests know a line by its check number, which is its second word.
+fn number_of(line: Line) -> Text { line.description.split(' ').list()[1] }
+
+fn as_read(explanation: Explanation) -> Text {
+  "{explanation.kind.title}: {explanation.lines.map(number_of).sorted().join(" and ")}"
+}
+
+fn offered(person: TestClient, period: Period) -> List<Text> {
+  proposals_for(person, period).map(as_read)
+}
+
+fn entry(person: TestClient, period: Period, number: Str) -> Line {
+  lines_of(person, period).last_where(line => line.side == :books and number_of(line) == number)
+    else panic("the month has no such check")
+}
+
+fn about(person: TestClient, period: Period, kind: Kind, number: Str) -> Explanation {
+  Explanation(kind, [entry(person, period, number)])
+}
+
+fn reject(person: TestClient, period: Period, kind: Kind, number: Str) {
+  person.send(rejecting(about(person, period, kind, number), period))
+}
+
+fn carry(person: TestClient, period: Period, numbers: [Str]) {
+  for number in numbers {
+    person.send(accepting(about(person, period, :outstanding, number), period))
+  }
+}
+
+fn carry_by_hand(person: TestClient, period: Period, numbers: [Str]) {
+  for number in numbers {
+    chosen = about(person, period, :outstanding, number)
+    person.send(Server.matching.by_hand(period, Seen.of(chosen), ""))
+  }
+}
+
+fn undo_carry(person: TestClient, period: Period, number: Str) {
+  person.send(Server.matching.undo(period, about(person, period, :outstanding, number)))
+}
+
+// Edits the entry in October, so that it no longer reads as it did.
+fn reword(person: TestClient, number: Str) {
+  line = entry(person, october, number)
+  change = Edit.of(line.details(), details("{line.date} {line.description} again {line.amount}"))
+  _ = person.send(Server.lines.change(october, line.id, change))
+}
+
+fn rejected_in_closed_october() -> TestClient {
+  fay = with_entries([design, support])
+  reject(fay, october, :duplicate, "1052")
+  carry(fay, october, ["1051", "1052"])
+  fay.send(closing(fay, october))
+  fay
+}
+
+test "what October rejected isn't offered in November" with scenarios, test_tabs {
+  play(() => {
+    fay = rejected_in_closed_october()
+    expect offered(fay, november) == both_waiting
+    expect fay.send(accepting(about(fay, november, :duplicate, "1052"), november)) fails e
+      and e.message == "Someone has just rejected that explanation."
+
+    tab = fay.open_tab("/months/2026-11/guide")
+    expect tab.is_visible("Not cleared yet?")
+    expect tab.texts(css(".unexplained strong")) == ["$4,000.00"]
+  })
+}
+
+test "it isn't offered when the other check clears" with scenarios {
+  play(() => {
+    fay = rejected_in_closed_october()
+    fay.send(Server.lines.add(november, :bank, [details("2026-11-09 CHECK 1051 -2000")]))
+    expect offered(fay, november) == ["Same amount: 1051 and 1051", "Not cleared yet: 1052"]
+  })
+}
+
+test "it outlasts a second carry and a restart, and October stays as it was" with scenarios {
+  play(() => {
+    fay = rejected_in_closed_october()
+    closed = fay.send(Server.months.sheet(october))
+    carry(fay, november, ["1051", "1052"])
+    kill()
+    start([])
+    expect offered(fay, december) == both_waiting
+    expect fay.send(Server.months.sheet(october)) == closed
+  })
+}
+
+test "what a founder sent back isn't offered in the next month" with scenarios {
+  play(() => {
+    fay = with_entries([design, support])
+    twice = about(fay, october, :duplicate, "1052")
+    fay.send(accepting(twice, october))
+    fay.send(Server.review.send_back(october, twice, "These are two contractors."))
+    carry(fay, october, ["1051", "1052"])
+    expect offered(fay, november) == both_waiting
+  })
+}
+
+test "what November rejected outlasts undoing the carry and making it again" with scenarios {
+  play(() => {
+    fay = with_entries([design, support])
+    carry_by_hand(fay, october, ["1051", "1052"])
+    expect offered(fay, november) == ["Entered twice: 1052", "Not cleared yet: 1051"]
+
+    reject(fay, november, :duplicate, "1052")
+    undo_carry(fay, october, "1052")
+    expect offered(fay, october) == ["Not cleared yet: 1052"]
+    carry(fay, october, ["1052"])
+    expect offered(fay, november) == both_waiting
+  })
+}
+
+test "“Not cleared yet” is a new explanation in each month" with scenarios {
+  play(() => {
+    fay = with_entries([design])
+    reject(fay, october, :outstanding, "1051")
+    carry_by_hand(fay, october, ["1051"])
+    expect offered(fay, november) == ["Not cleared yet: 1051"]
+  })
+}
+
+test "the app doesn't remake a rejected pair whose entry was edited between carries"
+    with scenarios {
+  play(() => {
+    fay = with_entries([design])
+    carry(fay, october, ["1051"])
+    fay.send(Server.lines.add(november, :bank, [details("2026-11-02 CHECK 1049 -2000")]))
+    fay.send(Server.matching.undo(november, Explanation(:same_amount, lines_of(fay, november))))
+    undo_carry(fay, october, "1051")
+    reword(fay, "1051")
+    carry(fay, october, ["1051"])
+    expect offered(fay, november) == ["Missing from the books: 1049", "Not cleared yet: 1051"]
+  })
+}
