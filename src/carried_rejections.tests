@@ -3,7 +3,7 @@ import calls { Edit, Seen }
 import test_tabs { css }
 import server/scenarios { kill, start, TestClient }
 import ../share/explanations { Explanation, Kind }
-import ../share/ledger { Line }
+import ../share/ledger { Line, on_side }
 import ../share/periods { Period }
 import ./fixtures {
   accepting, closing, december, details, founder, lines_of, november, october, proposals_for,
@@ -161,5 +161,98 @@ test "the app doesn't remake a rejected pair whose entry was edited between carr
     reword(fay, "1051")
     carry(fay, october, ["1051"])
     expect offered(fay, november) == ["Missing from the books: 1049", "Not cleared yet: 1051"]
+  })
+}
+
+// ## Generated histories
+// Three checks look alike, and each month's statement has a line that could be any of them.
+
+const checks: [Str] = ["1051", "1052", "1053"]
+const quarter: [Period] = [october, november, december]
+
+type Pick = Int where 0 <= it < 3
+type Action = reject | send_back | reword
+
+// A step takes a check to a month, and then acts on it there.
+data Step { check: Pick, month: Pick, action: Action }
+type Steps = List<Step> where 6 <= it.size <= 12
+
+// Carries the check, or undoes its carries, until it's unmatched in `goal`.
+fn bring(person: TestClient, number: Str, goal: Period) {
+  holding = quarter.filter(it => lines_of(person, it).any(line => number_of(line) == number))
+  for period in reverse holding[..holding.size - 1] {
+    if period >= goal { undo_carry(person, period, number) }
+  }
+
+  for period in quarter[holding.size - 1..] {
+    if period < goal { carry_by_hand(person, period, [number]) }
+  }
+}
+
+// Two explanations have the same name if a bookkeeper would call them the same.
+fn name_of(explanation: Explanation, period: Period) -> Text {
+  as_read(explanation) + if explanation.kind == :outstanding { " in {period}" } else { "" }
+}
+
+// All that the guide could say of the month's unmatched lines, if nothing had been rejected.
+fn conceivable(person: TestClient, period: Period) -> List<Text> {
+  sheet = person.send(Server.months.sheet(period))
+  (line, entries) = (on_side(sheet.lines, :bank)[0], on_side(sheet.lines, :books))
+  var found: List<Explanation> = [Explanation(:unrecorded, [line])]
+  for position, check in entries {
+    if not sheet.unmatched_ids.has(check.id) { continue }
+    found += [Explanation(:same_amount, [line, check]), Explanation(:outstanding, [check])]
+    if position > 0 { found.push(Explanation(:duplicate, [check])) }
+  }
+
+  found.map(explanation => name_of(explanation, period))
+}
+
+test "wherever entries go, the guide offers just what nobody has rejected" (steps: Steps)
+    with scenarios {
+  set_time_limit(120s)
+  play(() => {
+    fay = with_entries([design, support, "2026-10-30 Check 1053 legal contractor -2000"])
+    for period in quarter {
+      if period != october { fay.send(Server.months.start(period)) }
+      fay.send(Server.lines.add(period, :bank, [details("{period}-15 CHECK {period} -2000")]))
+    }
+
+    var rejected = List<Text>()
+    for step in steps {
+      (number, period) = (checks[step.check], quarter[step.month])
+      if step.action == :reword {
+        bring(fay, number, october)
+        reword(fay, number)
+      }
+
+      bring(fay, number, period)
+      proposals = proposals_for(fay, period)
+      expect proposals.map(it => name_of(it, period)).filter(name => rejected.has(name)) == []
+
+      id = entry(fay, period, number).id
+      proposal = proposals.first_where(it => it.has(id)) else continue
+      match step.action {
+        :reword => continue
+        :reject => fay.send(rejecting(proposal, period))
+        :send_back => {
+          fay.send(accepting(proposal, period))
+          fay.send(Server.review.send_back(period, proposal, "That's not it."))
+        }
+      }
+
+      rejected.push(name_of(proposal, period))
+    }
+
+    // Rejecting all that's offered shows everything that the guide has left to say.
+    for period in quarter {
+      while proposals_for(fay, period).first() is some(proposal) {
+        expect not rejected.has(name_of(proposal, period))
+        fay.send(rejecting(proposal, period))
+        rejected.push(name_of(proposal, period))
+      }
+
+      expect conceivable(fay, period).filter(name => not rejected.has(name)) == []
+    }
   })
 }
