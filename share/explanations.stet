@@ -46,17 +46,16 @@ pub fn Explanation.corrects_books(self) -> Bool { @correction != 0 and @kind != 
 // A match by hand could hide something even with no correction, so a founder is shown those too.
 pub fn Explanation.needs_review(self) -> Bool { @corrects_books() or @kind == :by_hand }
 
-// Whether a person would call the two the same explanation. Editing a line doesn't make a new one,
-// and nor does deleting the line and typing it again.
-pub fn Explanation.repeats(self, other: Explanation) -> Bool {
-  claim if self == other { result }
-
-  @kind == other.kind
-    and @lines.size == other.lines.size
-    and all_among(@lines, other.lines)
-    and all_among(other.lines, @lines)
+// Such an explanation belongs to one month. Any other is about entries, wherever they're carried.
+pub fn Explanation.speaks_of_statement(self) -> Bool {
+  @kind == :outstanding or @lines.any(line => line.side == :bank)
 }
 
-fn all_among(lines: [Line], others: [Line]) -> Bool {
-  lines.all(line => others.any(other => line.id == other.id or line.reads_like(other)))
+// Whether the two say the same of the same lines. `is_same` is given one of this explanation's
+// lines, and then one of the other's.
+pub fn Explanation.repeats(self, other: Explanation, is_same: fn(Line, Line) -> Bool) -> Bool {
+  @kind == other.kind
+    and @lines.size == other.lines.size
+    and @lines.all(ours => other.lines.any(theirs => is_same(ours, theirs)))
+    and other.lines.all(theirs => @lines.any(ours => is_same(ours, theirs)))
 }

@@ -61,6 +61,14 @@ pub fn month_to_change(db: State, user: User, period: Period, action: Action) ->
   found
 }
 
+// The other months that this one's entries may have been in. An entry is never in a month before
+// its own date, and may have been taken back from any later one.
+pub fn months_around(db: State, user: User, month: Month) -> List<Month> {
+  first = month.lines.map((_, line) => line.date.year_month()).min() else return []
+  others = db.months.all().from(first).keys().filter(period => period != month.period)
+  others.filter_map(period => find_month(db, user, period))
+}
+
 // Gives the oldest first.
 pub fn all_months(db: State, user: User) -> List<Month> {
   permit(user, :read)

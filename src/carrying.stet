@@ -16,7 +16,7 @@ pub fn carry_forward(edit db: State, user: User, period: Period, accepted: Expla
   if not db.months.has(following) { db.save(Month(following)) }
   var next = access.month_to_change(db, user, following, :reconcile)
   next.add_carried(accepted)
-  next.pair_obvious()
+  next.pair_obvious(access.months_around(db, user, next))
   db.save(next)
 }
 
@@ -26,7 +26,7 @@ pub fn take_back(edit db: State, user: User, period: Period, undone: Explanation
 
   var next = access.month_to_change(db, user, after(period), :reconcile)
   next.remove_carried(undone)
-  next.pair_obvious()
+  next.pair_obvious(access.months_around(db, user, next))
   db.save(next)
 }
 

@@ -6,12 +6,14 @@ import ../share/periods { Period }
 import ./access
 import ./carrying
 import ./decisions { Decision }
+import ./history { History }
 import ./month { Month }
 import ./proposals
 import ./state { State }
 
 export query proposed(user: User, db: State, period: Period) -> List<Explanation> {
-  proposals.for_month(access.month(db, user, period))
+  month = access.month(db, user, period)
+  proposals.for_month(History(month, access.months_around(db, user, month)))
 }
 
 // Mutations run one at a time. So if two people accept at once, the second finds the lines taken.
@@ -23,7 +25,7 @@ export mutation accept(
   seen: Seen<Explanation>,
 ) {
   var month = access.month_to_change(db, user, period, :reconcile)
-  check_still_proposed(month, seen.value)
+  check_still_proposed(db, user, month, seen.value)
   month.accept(seen.value, Decision(db, user, now))
   carrying.carry_forward(edit db, user, period, seen.value)
   db.save(month)
@@ -37,19 +39,21 @@ export mutation reject(
   seen: Seen<Explanation>,
 ) {
   var month = access.month_to_change(db, user, period, :reconcile)
-  check_still_proposed(month, seen.value)
+  check_still_proposed(db, user, month, seen.value)
   month.reject(seen.value, Decision(db, user, now))
   db.save(month)
 }
 
 // The explanation comes from the browser, so it may be out of date, or made up.
-fn check_still_proposed(month: Month, explanation: Explanation) {
+fn check_still_proposed(db: State, user: User, month: Month, explanation: Explanation) {
   month.check_free(explanation.lines)
-  if month.has_rejected(explanation) {
+  others = access.months_around(db, user, month)
+  history = History(month, others)
+  if history.has_rejected(explanation) {
     fail calls.invalid("Someone has just rejected that explanation.")
   }
 
-  if not proposals.for_month(month).has(explanation) {
+  if not proposals.for_month(history).has(explanation) {
     fail calls.invalid("The month has changed, and the guide no longer proposes that.")
   }
 }

@@ -2,7 +2,7 @@
 import ../share/explanations { Explanation, Kind }
 import ../share/ledger { Line, Side }
 import ./clues
-import ./month { Month }
+import ./history { History }
 
 // These are in order of likelihood, and `side` is where each starts. A "named" hunch needs the two
 // descriptions to share a name.
@@ -31,27 +31,27 @@ pub fn Hunch.follow(
   self,
   line: Line,
   free: [Line],
-  month: Month,
+  history: History,
   proposed: [Explanation],
 ) -> Explanation? {
-  claim if result is some(found) { not month.has_rejected(found) }
+  claim if result is some(found) { not history.has_rejected(found) }
 
   match self {
-    :combined => combination(line, free, month)
-    :duplicate => if is_duplicate(line, free, month, proposed) {
-      offer(:duplicate, [line], month)
+    :combined => combination(line, free, history)
+    :duplicate => if is_duplicate(line, free, history, proposed) {
+      offer(:duplicate, [line], history)
     } else {
       none
     }
-    :unrecorded => offer(:unrecorded, [line], month)
-    :outstanding => offer(:outstanding, [line], month)
-    else => @pair(line, free, month)
+    :unrecorded => offer(:unrecorded, [line], history)
+    :outstanding => offer(:outstanding, [line], history)
+    else => @pair(line, free, history)
   }
 }
 
-fn offer(kind: Kind, lines: [Line], month: Month) -> Explanation? {
+fn offer(kind: Kind, lines: [Line], history: History) -> Explanation? {
   explanation = Explanation(kind, lines)
-  if month.has_rejected(explanation) { none } else { explanation }
+  if history.has_rejected(explanation) { none } else { explanation }
 }
 
 fn nearest_entries(line: Line, free: [Line], fits: fn(Line) -> Bool) -> List<Line> {
@@ -62,12 +62,12 @@ fn nearest_entries(line: Line, free: [Line], fits: fn(Line) -> Bool) -> List<Lin
 
 // ## One line and one entry
 
-fn Hunch.pair(self, line: Line, free: [Line], month: Month) -> Explanation? {
+fn Hunch.pair(self, line: Line, free: [Line], history: History) -> Explanation? {
   needs_name = self is :named_amount | :named_slip | :named_difference
   for entry in nearest_entries(line, free, entry => @kind_of_pair(line, entry) is not none) {
     if needs_name and not clues.share_a_name(line.description, entry.description) { continue }
     kind = @kind_of_pair(line, entry) else continue
-    if offer(kind, [line, entry], month) is some(found) { return found }
+    if offer(kind, [line, entry], history) is some(found) { return found }
   }
 
   none
@@ -91,10 +91,10 @@ fn Hunch.kind_of_pair(self, line: Line, entry: Line) -> Kind? {
 
 // ## One line, and two or three entries
 
-fn combination(line: Line, free: [Line], month: Month) -> Explanation? {
+fn combination(line: Line, free: [Line], history: History) -> Explanation? {
   var parts = nearest_entries(line, free, entry => could_be_part(entry, line))
   parts.truncate(max_entries_to_combine)
-  sum_of_two(line, parts, month) else sum_of_three(line, parts, month)
+  sum_of_two(line, parts, history) else sum_of_three(line, parts, history)
 }
 
 fn could_be_part(entry: Line, whole: Line) -> Bool {
@@ -103,23 +103,23 @@ fn could_be_part(entry: Line, whole: Line) -> Bool {
     and whole.days_from(entry) <= max_days_apart
 }
 
-fn sum_of_two(line: Line, parts: [Line], month: Month) -> Explanation? {
+fn sum_of_two(line: Line, parts: [Line], history: History) -> Explanation? {
   for i, a in parts {
     for b in parts[..i] {
       if a.amount + b.amount != line.amount { continue }
-      if offer(:combined, [line, a, b], month) is some(found) { return found }
+      if offer(:combined, [line, a, b], history) is some(found) { return found }
     }
   }
 
   none
 }
 
-fn sum_of_three(line: Line, parts: [Line], month: Month) -> Explanation? {
+fn sum_of_three(line: Line, parts: [Line], history: History) -> Explanation? {
   for i, a in parts {
     for j, b in parts[..i] {
       for c in parts[..j] {
         if a.amount + b.amount + c.amount != line.amount { continue }
-        if offer(:combined, [line, a, b, c], month) is some(found) { return found }
+        if offer(:combined, [line, a, b, c], history) is some(found) { return found }
       }
     }
   }
@@ -131,12 +131,12 @@ fn sum_of_three(line: Line, parts: [Line], month: Month) -> Explanation? {
 
 // An entry is only a duplicate of one that stays in the books, or both might be struck out. Of two
 // that are both free, the later is taken for the copy.
-fn is_duplicate(entry: Line, free: [Line], month: Month, proposed: [Explanation]) -> Bool {
-  month.lines.any((id, original) => {
+fn is_duplicate(entry: Line, free: [Line], history: History, proposed: [Explanation]) -> Bool {
+  history.month.lines.any((id, original) => {
     looks_alike(entry, original)
       and ((original.date, id) < (entry.date, entry.id) or not free.has(original))
       and not proposed.any(proposal => strikes_out(proposal, id))
-      and not month.matches.any(made => strikes_out(made.explanation, id))
+      and not history.month.matches.any(made => strikes_out(made.explanation, id))
   })
 }
 

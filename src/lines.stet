@@ -11,7 +11,7 @@ import ./state { State }
 export mutation add(user: User, edit db: State, period: Period, side: Side, typed: List<Details>) {
   var month = access.month_to_change(db, user, period, :reconcile)
   for details in typed { month.add_line(side, details) }
-  month.pair_obvious()
+  month.pair_obvious(access.months_around(db, user, month))
   db.save(month)
 }
 
@@ -25,7 +25,7 @@ export mutation change(
   var month = access.month_to_change(db, user, period, :reconcile)
   details = typed.over(month.line(id).details())
   month.change_line(id, details)
-  month.pair_obvious()
+  month.pair_obvious(access.months_around(db, user, month))
   db.save(month)
   details
 }
@@ -33,7 +33,7 @@ export mutation change(
 export mutation remove(user: User, edit db: State, period: Period, seen: List<Line>) {
   var month = access.month_to_change(db, user, period, :reconcile)
   for line in seen { month.remove_line(line) }
-  month.pair_obvious()
+  month.pair_obvious(access.months_around(db, user, month))
   db.save(month)
 }
 

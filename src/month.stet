@@ -11,6 +11,7 @@ import ../share/ledger { Details, Line, Side }
 import ../share/money { Money, dollars }
 import ../share/periods { Period, title }
 import ./decisions { Decision, Match, Rejection }
+import ./history { History }
 import ./obvious
 
 // Each change saves the whole month, and the guide searches all of it.
@@ -25,6 +26,7 @@ pub type Month {
   pub readonly closing: Decision? = none,
   pub readonly revision: Int = 0,  // This goes up each time that the month is saved.
   next_id: Int = 1,
+  taken_back: Map<Int, Int> = Map(),  // By id, the `carried_from` of each copy that was removed.
 }
   claim every id, line in @lines { line.id == id and id < @next_id }
   // A match's lines are the month's own, as they are now, so it stays balanced.
@@ -89,14 +91,30 @@ pub fn Month.add_carried(edit self, outstanding: Explanation) {
 
 // Removes the copies of entries that are no longer outstanding in the month before.
 pub fn Month.remove_carried(edit self, undone: Explanation) {
-  claim identical(self, Month { ..old self, lines: @lines, matches: @matches })
+  claim identical(self, Month {
+    ..old self,
+    lines: @lines,
+    matches: @matches,
+    taken_back: @taken_back,
+  })
 
   for line in @lines.values() {
     if line.carried_from is some(original_id) and undone.has(original_id) {
       @unpair(line)
       _ = @lines.swap_remove(line.id)
+      @taken_back[line.id] = original_id
     }
   }
+}
+
+// For the id of each copy that has ever been carried here, its id in the month before.
+pub fn Month.carried_ids(self) -> Map<Int, Int> {
+  var found = @taken_back
+  for id, line in @lines {
+    if line.carried_from is some(original_id) { found[id] = original_id }
+  }
+
+  found
 }
 
 fn Month.check_date(self, side: Side, details: Details) {

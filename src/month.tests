@@ -35,7 +35,8 @@ test "a rejection outlasts editing a line, or typing it again" {
   month.change_line(1, details("02-04 LANDLORD -950"))
   month.remove_line(month.line(2))
   month.add_line(:books, details("02-01 Rent -590"))
-  expect month.has_rejected(explain(month, [1, 4]))
-  expect not month.has_rejected(explain(month, [1, 3]))
-  expect not month.has_rejected(explain(month, [1]))
+  history = History(month, [])
+  expect history.has_rejected(explain(month, [1, 4]))
+  expect not history.has_rejected(explain(month, [1, 3]))
+  expect not history.has_rejected(explain(month, [1]))
 }

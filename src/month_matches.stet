@@ -17,10 +17,6 @@ pub fn Month.unexplained(self) -> Money {
   @lines.values().sum(line => if @is_matched(line.id) { 0 } else { line.amount.abs() })
 }
 
-pub fn Month.has_rejected(self, explanation: Explanation) -> Bool {
-  @rejections.any(rejection => explanation.repeats(rejection.explanation))
-}
-
 pub fn Month.accept(edit self, explanation: Explanation, decision: Decision?) {
   spec was_free = every line in explanation.lines {
     (old @lines).get(line.id) == line and not (old self).is_matched(line.id)
@@ -36,7 +32,10 @@ pub fn Month.accept(edit self, explanation: Explanation, decision: Decision?) {
 }
 
 pub fn Month.reject(edit self, explanation: Explanation, decision: Decision) {
-  claim if succeeds { @has_rejected(explanation) }
+  claim if succeeds {
+    @rejections == old @rejections + [Rejection { explanation, decision }]
+  }
+
   claim identical(self, Month { ..old self, rejections: @rejections })
 
   @check_free(explanation.lines)
@@ -63,18 +62,18 @@ pub fn Month.check_free(self, seen: [Line]) {
 }
 
 // The pairs are all made afresh, so they don't depend on the order in which lines were typed.
-pub fn Month.pair_obvious(edit self) {
+pub fn Month.pair_obvious(edit self, others: [Month]) {
   claim identical(self, Month { ..old self, matches: @matches })
   claim if succeeds {
     every made in @matches {
-      made.decision is not none or not @has_rejected(made.explanation)
+      made.decision is not none or not History(self, others).has_rejected(made.explanation)
     }
   }
 
   @matches.retain(made => made.decision is not none)
-  for pair in obvious.pairs(@unmatched()) {
-    if not @has_rejected(pair) { @accept(pair, none) }
-  }
+  history = History(self, others)
+  pairs = obvious.pairs(@unmatched()).filter(pair => not history.has_rejected(pair))
+  for pair in pairs { @accept(pair, none) }
 }
 
 // Gets a line ready to be changed or deleted.

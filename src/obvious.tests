@@ -2,7 +2,7 @@ import ./fixtures { decided, details, month_of }
 import ./month { Month }
 
 fn paired_ids(edit month: Month) -> List<List<Int>> {
-  month.pair_obvious()
+  month.pair_obvious([])
   month.matches.map(made => made.explanation.lines.map(line => line.id))
 }
 
@@ -23,7 +23,7 @@ test "a pair stops being obvious when a rival is entered on either side" {
 
 test "a paired line can still be mended, which parts the pair" {
   var month = month_of(["02-10 FIGMA -45"], ["02-09 Figma -45"])
-  month.pair_obvious()
+  month.pair_obvious([])
   month.change_line(2, details("02-09 Figma -54"))
   expect paired_ids(edit month).is_empty()
 }

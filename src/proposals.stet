@@ -2,20 +2,20 @@
 // and each takes its lines away from those that come after.
 import ../share/explanations { Explanation }
 import ../share/ledger { on_side }
+import ./history { History }
 import ./hunches { Hunch }
-import ./month { Month }
 
 // Gives the likeliest first. No two share a line, so accepting one never spoils another.
-pub fn for_month(month: Month) -> List<Explanation> {
-  claim every proposal in result { not month.has_rejected(proposal) }
+pub fn for_month(history: History) -> List<Explanation> {
+  claim every proposal in result { not history.has_rejected(proposal) }
 
   // This would notice a mistake in `has_rejected`, which the claim above shares with the code.
-  claim every rejection in month.rejections { not result.has(rejection.explanation) }
+  claim every rejection in history.month.rejections { not result.has(rejection.explanation) }
 
-  var free = month.unmatched(), proposals = List<Explanation>()
+  var free = history.month.unmatched(), proposals = List<Explanation>()
   for hunch in Hunch.all {
     for line in on_side(free, hunch.side) {
-      proposal = hunch.follow(line, free, month, proposals) else continue
+      proposal = hunch.follow(line, free, history, proposals) else continue
       free.retain(other => not proposal.has(other.id))
       proposals.push(proposal)
     }

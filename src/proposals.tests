@@ -2,10 +2,13 @@ import ../share/ledger { Side }
 import ../share/pasted
 import ../share/periods { Period }
 import ./fixtures { decided, details, month_of }
+import ./month { Month }
+
+fn proposed(month: Month) -> List<Explanation> { for_month(History(month, [])) }
 
 // Writes each proposal as its kind, its lines' ids and its correction.
 fn offered(month: Month) -> List<Text> {
-  for_month(month)
+  proposed(month)
     .map(it => "{it.kind.name} {it.lines.map(line => "{line.id}").join("+")} {it.correction}")
 }
 
@@ -47,7 +50,7 @@ test "between equal amounts, a shared name counts for more than a nearer date" {
 test "each rejection brings the next likeliest explanation, until there are none" {
   var month = month_of(["02-10 ACME 540"], ["02-09 Acme 450", "02-09 Birch 90"])
   var seen = List<Text>()
-  while for_month(month).first() is some(proposal) {
+  while proposed(month).first() is some(proposal) {
     seen.push(offered(month)[0])
     month.reject(proposal, decided)
   }
@@ -63,14 +66,14 @@ test "each rejection brings the next likeliest explanation, until there are none
 
 test "rejected swapped digits don't come back as a small difference" {
   var month = month_of(["02-03 AWS -1254"], ["02-02 AWS -1245"])
-  month.reject(for_month(month)[0], decided)
+  month.reject(proposed(month)[0], decided)
   expect offered(month) == ["unrecorded 1 -1254.00", "outstanding 2 1245.00"]
 }
 
 test "of two like entries, only one is ever struck out" {
   var month = month_of([], ["02-25 Slack -87", "02-26 Slack plan -87"])
   expect offered(month) == ["duplicate 2 87.00", "outstanding 1 87.00"]
-  month.accept(for_month(month)[0], decided)
+  month.accept(proposed(month)[0], decided)
   expect offered(month) == ["outstanding 1 87.00"]
 }
 
@@ -91,7 +94,7 @@ test "the sample month has every kind of explanation" {
     }
   }
 
-  month.pair_obvious()
+  month.pair_obvious([])
   expect month.matches.size == 7
   expect offered(month) == [
     "same_amount 5+22 0.00", "same_amount 6+23 0.00", "same_amount 13+32 0.00",
@@ -121,7 +124,7 @@ test "whatever is decided, proposals are fresh and apart, and can all be accepte
   var month = month_of(["02-05 Acme 33", "02-09 Birch 21"], ["02-04 Acme 12", "02-03 Birch 9"])
   var rejected = List<Text>()
   for step in steps {
-    proposals = for_month(month)
+    proposals = proposed(month)
     match step {
       :add(side, day, name, amount) =>
         month.add_line(side, details("02-1{day} {names[name % 2]} {amounts[amount]}"))
@@ -136,11 +139,11 @@ test "whatever is decided, proposals are fresh and apart, and can all be accepte
       }
     }
 
-    month.pair_obvious()
-    expect for_month(month).all(proposal => not rejected.has(as_read(proposal)))
+    month.pair_obvious([])
+    expect proposed(month).all(proposal => not rejected.has(as_read(proposal)))
   }
 
-  for proposal in for_month(month) { month.accept(proposal, decided) }
+  for proposal in proposed(month) { month.accept(proposal, decided) }
   expect month.unexplained() == 0 or not rejected.is_empty()
 }
 

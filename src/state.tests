@@ -39,7 +39,7 @@ test "a rejection is never forgotten" {
 
 fn settled_month() -> Month {
   var month = month_of(["02-03 RENT -900"], ["02-03 Rent -900"])
-  month.pair_obvious()
+  month.pair_obvious([])
   month
 }
 

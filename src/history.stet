@@ -1,0 +1,67 @@
+// Says whether an explanation has been rejected, in any month. A rejection is saved where it was
+// made, and an entry gets a new id each time that it's carried. So the two are compared by where
+// the entry was first typed.
+import ../share/explanations { Explanation }
+import ../share/ledger { Line }
+import ../share/periods { Period }
+import ./month { Month }
+
+data Place { period: Period, id: Int }
+data Carry { from: Place, to: Place }
+
+// A month, with the others that its entries may have been in.
+pub type History {
+  pub readonly month: read Month,
+  pub readonly others: [Month],
+  origins: Map<Place, Place>,    // For each copy that a carry has made, where its entry was typed.
+  visits: Set<(Place, Period)>,  // Each of those origins, with each month that it has reached.
+}
+
+pub fn History.new(month: Month, others: [Month]) -> History {
+  carries = carries_into(month) + others.flat_map(carries_into)
+  var origins = Map<Place, Place>(), visits = Set<(Place, Period)>()
+  for carry in carries.sorted_by(it => it.to.period) {
+    origin = origins.get(carry.from) else carry.from
+    origins[carry.to] = origin
+    visits.add((origin, carry.to.period))
+  }
+
+  History { month, others, origins, visits }
+}
+
+fn carries_into(month: Month) -> List<Carry> {
+  before = month.period.plus_months(-1) else return []
+  month.carried_ids().map((id, original_id) => Carry {
+    from: Place { period: before, id: original_id },
+    to: Place { period: month.period, id },
+  })
+}
+
+// `explanation` is of the month's own lines.
+pub fn History.has_rejected(self, explanation: Explanation) -> Bool {
+  @was_rejected_in(@month, explanation)
+    or (not explanation.speaks_of_statement()
+      and @others.any(other => @was_rejected_in(other, explanation)))
+}
+
+fn History.was_rejected_in(self, month: Month, explanation: Explanation) -> Bool {
+  month.rejections.any(rejection => {
+    explanation.repeats(
+      rejection.explanation,
+      (line, rejected) => @covers(month.period, rejected, line),
+    )
+  })
+}
+
+// Whether what was said of `rejected` in `period` goes for `line` too. Editing a line doesn't make
+// a new one, and nor does deleting the line and typing it again.
+fn History.covers(self, period: Period, rejected: Line, line: Line) -> Bool {
+  ours = @origin(@month.period, line)
+  ours == @origin(period, rejected)
+    or (line.reads_like(rejected) and (ours.period == period or @visits.has((ours, period))))
+}
+
+fn History.origin(self, period: Period, line: Line) -> Place {
+  place = Place { period, id: line.id }
+  @origins.get(place) else place
+}
