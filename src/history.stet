@@ -56,9 +56,27 @@ fn History.was_rejected_in(self, month: Month, explanation: Explanation) -> Bool
 // Whether what was said of `rejected` in `period` goes for `line` too. Editing a line doesn't make
 // a new one, and nor does deleting the line and typing it again.
 fn History.covers(self, period: Period, rejected: Line, line: Line) -> Bool {
-  ours = @origin(@month.period, line)
-  ours == @origin(period, rejected)
-    or (line.reads_like(rejected) and (ours.period == period or @visits.has((ours, period))))
+  (ours, theirs) = (@origin(@month.period, line), @origin(period, rejected))
+  if ours == theirs { return true }
+
+  is_alike = line.reads_like(rejected)
+  if is_alike and (ours.period == period or @visits.has((ours, period))) { return true }
+  if ours.period == theirs.period { return is_alike and @is_gone(theirs) }
+
+  // A month that was saved without `taken_back` breaks the trail, which then ends at a copy that's
+  // gone. Its entry was typed in an earlier month, and can only be known by how it read.
+  ours.period < theirs.period < period
+    and @is_gone(theirs)
+    and (is_alike or @month_of(ours)?.once_read_like(ours.id, rejected) == true)
+}
+
+fn History.is_gone(self, place: Place) -> Bool {
+  @month_of(place) is some(month) and not month.lines.has(place.id)
+}
+
+fn History.month_of(self, place: Place) -> read Month? {
+  if place.period == @month.period { return @month }
+  @others.first_where(other => other.period == place.period)
 }
 
 fn History.origin(self, period: Period, line: Line) -> Place {

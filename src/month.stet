@@ -4,6 +4,7 @@ part month_closing
 part month_matches
 
 import calls
+import time
 import server/store
 import ../share/balances { Balances }
 import ../share/explanations { Explanation }
@@ -17,6 +18,13 @@ import ./obvious
 // Each change saves the whole month, and the guide searches all of it.
 const max_lines = 2_000
 
+// How an entry read at some time.
+data Reading { entry_id: Int, date: time.Date, description: Text, amount: Money }
+
+fn Reading.new(entry_id: Int, line: Line) -> Reading {
+  Reading { entry_id, date: line.date, description: line.description, amount: line.amount }
+}
+
 pub type Month {
   pub readonly period: Period,
   pub readonly lines: Map<Int, Line> = Map(),  // by id
@@ -27,6 +35,7 @@ pub type Month {
   pub readonly revision: Int = 0,  // This goes up each time that the month is saved.
   next_id: Int = 1,
   taken_back: Map<Int, Int> = Map(),  // By id, the `carried_from` of each copy that was removed.
+  before_edits: Set<Reading> = Set(),  // For a rejection that knows its entry only by how it read.
 }
   claim every id, line in @lines { line.id == id and id < @next_id }
   // A match's lines are the month's own, as they are now, so it stays balanced.
@@ -74,6 +83,11 @@ pub fn Month.change_line(edit self, id: Int, details: Details) {
   @check_date(line.side, details)
   @release(line)
   @lines[id] = Line(id, line.side, details)
+  if line.side == :books { @before_edits.add(Reading(id, line)) }
+}
+
+pub fn Month.once_read_like(self, entry_id: Int, other: Line) -> Bool {
+  @before_edits.has(Reading(entry_id, other))
 }
 
 pub fn Month.remove_line(edit self, seen: Line) {
@@ -112,6 +126,13 @@ pub fn Month.carried_ids(self) -> Map<Int, Int> {
   var found = @taken_back
   for id, line in @lines {
     if line.carried_from is some(original_id) { found[id] = original_id }
+  }
+
+  // In a month that was saved without `taken_back`, a rejection may be all that's left of a copy.
+  for rejection in @rejections {
+    for line in rejection.explanation.lines {
+      if line.carried_from is some(original_id) { found[line.id] = original_id }
+    }
   }
 
   found

@@ -4,6 +4,11 @@ fn explain(month: Month, ids: [Int]) -> Explanation {
   Explanation(:by_hand, ids.map(id => month.line(id)))
 }
 
+// The month as it would have been saved before it had these two fields.
+pub fn as_first_saved(month: Month) -> Month {
+  Month { ..month, taken_back: Map(), before_edits: Set() }
+}
+
 test "the unexplained amount counts both sides, and ignores signs" {
   var month =
     month_of(["02-03 RENT -950", "02-04 SALE 40"], ["02-01 Rent -590", "02-04 Refund -40"])
