@@ -52,6 +52,25 @@ def check_month(period, bank_cents, books_cents, unmatched):
     assert len(proposed) == len(set(proposed)) == unmatched
 
 
+def carry_through_year(year):
+    """Rejects "Entered twice" in a month that's full of entries, and carries them all to December."""
+    periods = [f"{year}-{month:02}" for month in range(1, 13)]
+    call("months/start", period=periods[0])
+    add_lines(periods[0], "books", lambda i: 500 + i // 2, count=2 * LINES_A_SIDE)
+    rejected = duplicates(periods[0])[:5]
+    for proposal in rejected:
+        call("guide/reject", period=periods[0], seen=proposal)
+    for period in periods[:-1]:
+        lines = sorted(call("months/sheet", period=period)["lines"], key=lambda line: line["id"])
+        carry = {"kind": "outstanding", "lines": lines, "correction": -round(sum(line["amount"] for line in lines), 2)}
+        call("matching/by_hand", period=period, seen=carry, note="")
+    return {proposal["lines"][0]["description"] for proposal in rejected}
+
+
+def duplicates(period):
+    return [proposal for proposal in call("guide/proposed", period=period) if proposal["kind"] == "duplicate"]
+
+
 with server():
     check_month("2020-01", lambda i: 500 + i, lambda i: 500 + i, unmatched=0)
 
@@ -67,3 +86,8 @@ with server():
 
 with server():
     assert [month["unmatched_count"] for month in call("months/list")] == [2000, 2000, 0]
+    kept = carry_through_year(2021)
+
+with server():
+    struck = {proposal["lines"][0]["description"] for proposal in duplicates("2021-12")}
+    assert len(struck) == LINES_A_SIDE - 5 and not struck & kept
