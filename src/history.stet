@@ -39,12 +39,34 @@ fn carries_into(month: Month) -> List<Carry> {
 
 // `explanation` is of the month's own lines.
 pub fn History.has_rejected(self, explanation: Explanation) -> Bool {
+  claim every rejection in @month.rejections {
+    if explanation == rejection.explanation { result }
+  }
+
+  claim every other in @others {
+    if @strikes_out_kept(other, explanation) { result }
+  }
+
   @was_rejected_in(@month, explanation)
     or (not explanation.speaks_of_statement()
       and @others.any(other => @was_rejected_in(other, explanation)))
 }
 
+// Whether this says "Entered twice" of an entry, though `month` rejected that of the same entry.
+pub spec fn History.strikes_out_kept(self, month: Month, explanation: Explanation) -> Bool {
+  any rejection in month.rejections {
+    explanation.kind == :duplicate
+      and rejection.explanation.kind == :duplicate
+      and explanation.lines is [entry]
+      and rejection.explanation.lines is [kept]
+      and entry.side == :books
+      and @origin(@month.period, entry) == @origin(month.period, kept)
+  }
+}
+
 fn History.was_rejected_in(self, month: Month, explanation: Explanation) -> Bool {
+  claim if @strikes_out_kept(month, explanation) { result }
+
   month.rejections.any(rejection => {
     explanation.repeats(
       rejection.explanation,

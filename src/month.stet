@@ -34,7 +34,7 @@ pub type Month {
   pub readonly closing: Decision? = none,
   pub readonly revision: Int = 0,  // This goes up each time that the month is saved.
   next_id: Int = 1,
-  taken_back: Map<Int, Int> = Map(),  // By id, the `carried_from` of each copy that was removed.
+  taken_back: Map<Int, Int> = Map(),   // By id, the `carried_from` of each copy that was removed.
   before_edits: Set<Reading> = Set(),  // For a rejection that knows its entry only by how it read.
 }
   claim every id, line in @lines { line.id == id and id < @next_id }

@@ -66,14 +66,16 @@ pub fn Month.pair_obvious(edit self, others: [Month]) {
   claim identical(self, Month { ..old self, matches: @matches })
   claim if succeeds {
     every made in @matches {
-      made.decision is not none or not History(self, others).has_rejected(made.explanation)
+      made.decision is not none or not History(old self, others).has_rejected(made.explanation)
     }
   }
 
+  before = copy self
+  history = History(before, others)
   @matches.retain(made => made.decision is not none)
-  history = History(self, others)
-  pairs = obvious.pairs(@unmatched()).filter(pair => not history.has_rejected(pair))
-  for pair in pairs { @accept(pair, none) }
+  for pair in obvious.pairs(@unmatched()) {
+    if not history.has_rejected(pair) { @accept(pair, none) }
+  }
 }
 
 // Gets a line ready to be changed or deleted.

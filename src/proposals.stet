@@ -9,8 +9,11 @@ import ./hunches { Hunch }
 pub fn for_month(history: History) -> List<Explanation> {
   claim every proposal in result { not history.has_rejected(proposal) }
 
-  // This would notice a mistake in `has_rejected`, which the claim above shares with the code.
+  // These would notice a mistake in `has_rejected`, which the claim above shares with the code.
   claim every rejection in history.month.rejections { not result.has(rejection.explanation) }
+  claim every proposal in result {
+    every other in history.others { not history.strikes_out_kept(other, proposal) }
+  }
 
   var free = history.month.unmatched(), proposals = List<Explanation>()
   for hunch in Hunch.all {
