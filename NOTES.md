@@ -1,11 +1,7 @@
 # Notes
 
 ## Open questions
-- **Is one bank account enough?** The brief speaks of one statement a month, so a server holds one company's books for one account, in dollars.
-- **What is "the unexplained amount"?** Here it's the sum of every line that's in no match, on both sides, ignoring signs. The plain difference between the bank and the books can grow when a true explanation is accepted, and can be zero while two mistakes hide each other.
-- **May a founder close a month in which they accepted corrections themselves?** Yes, since a small company may have nobody else. The review says who accepted each.
-- **What if an explanation is rejected by mistake?** It's never offered again, but the same lines can still be matched by hand.
-- **Is a check that hasn't cleared "left over"?** Not once someone accepts that it's outstanding. Its stated correction is then to carry it forward, and the next month gets a copy to match with the bank.
+None.
 
 ## Rules that must always hold
 1. Every match balances to the cent: its statement lines add up to its entries plus its stated correction.
@@ -26,9 +22,11 @@
 
 ## Other rules
 Months
+- A server holds one company's books for one bank account, in dollars.
 - A month can't be started or closed before its first day, in UTC. It can be closed before its last, with a warning.
 - A month can't be closed while an earlier one that has lines is open, or while it has neither lines nor balances.
 - A statement's opening and closing balances are optional. Once they're given, the month can't close until its lines lead from one to the other.
+- A founder may close a month in which they accepted corrections themselves. The review says who accepted each.
 - Closing approves all of a month's corrections. Months are never deleted or reopened.
 
 Lines
@@ -39,6 +37,7 @@ Lines
 - Pasted rows are all added, or none is. Their dates are written as 2027-02-28, or with the month first. A "Debit" column is money out on the statement, and money in on the books.
 
 The guide
+- The unexplained amount is the sum of every line that's in no match, on both sides, ignoring signs.
 - A pair is obvious if the amounts are equal, the dates are within five days, and neither line has another such partner. These pairs are made afresh whenever the lines change.
 - Equal amounts are proposed however far apart their dates are. Other matches have to be within 14 days, and a duplicate within five.
 - Entries that are banked together have the line's sign, and are sought among the 40 nearest in date.
@@ -47,8 +46,10 @@ The guide
 
 Decisions
 - A rejection also covers the same explanation of lines that have been edited since, or that read exactly the same.
+- Lines can still be matched by hand after any rejection.
 - A match by hand may have any number of lines, and needs a reason if it corrects the books. A founder's review lists it even if it doesn't.
 - An undone match may be offered again. Undoing an obvious pair rejects it, and so does a founder's sending a correction back, which needs a note.
+- An entry that hasn't cleared isn't left over once someone accepts that it's outstanding. Its stated correction is to carry it forward, and the next month gets a copy to match with the bank.
 - Carrying an entry starts the next month if need be, and is refused if that month is closed. Undoing it takes the copy back, and is refused if a person has matched that copy.
 - A decision keeps the name that its maker had at the time.
 - Any founder can demote or disable any other, but not themselves.
