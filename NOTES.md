@@ -5,7 +5,7 @@ None.
 
 ## Rules that must always hold
 1. Every match balances to the cent: its statement lines add up to its entries plus its stated correction.
-2. A rejected explanation is never offered again, and the app never pairs it by itself.
+2. A rejected explanation is never offered again, in any month, and the app never pairs it by itself.
 3. No entry or statement line is in two matches, even when two people accept at once.
 4. A month that a founder has closed never changes.
 5. Only a founder closes a month, only when nothing is left over, and only as they saw it.
@@ -45,7 +45,10 @@ The guide
 - A correction is recorded beside its entry, which stays as it was typed. The bookkeeper posts it in her own books.
 
 Decisions
-- A rejection also covers the same explanation of lines that have been edited since, or that read exactly the same.
+- A carried entry is still the same entry. What's rejected or sent back about it in one month stays rejected in every other, also when a carry is undone or made again. A rejection is listed only in the month where it was made.
+- "Not cleared yet" is a new explanation in each month.
+- A rejection also covers the same explanation of lines that have been edited since, or deleted and typed again in their own month. It covers other lines that read exactly the same if they've been in the month where it was made.
+- If a carry was undone before the app kept track of undone carries, a rejection that was made beyond it covers any entry from an earlier month that reads, or is known to have read, exactly as the rejected one did.
 - Lines can still be matched by hand after any rejection.
 - A match by hand may have any number of lines, and needs a reason if it corrects the books. A founder's review lists it even if it doesn't.
 - An undone match may be offered again. Undoing an obvious pair rejects it, and so does a founder's sending a correction back, which needs a note.

@@ -18,7 +18,7 @@ To try the guide, start December 2026, and paste in samples/statement.csv and sa
 |-|-|
 | Every match balances to the cent with its stated correction | Checked whenever one is made, received or read from disk. It's proved that a match's lines are always the month's own, as they stand |
 | No line of a month is in two matches | Proved for every change to a month. The store makes changes one at a time, and tests have several people accept at once |
-| A rejected explanation is never offered again | It's proved that the guide never proposes one, that the app never pairs one, and that no change forgets a rejection. Recognizing one after its line has been edited or typed again is only tested |
+| A rejected explanation is never offered again, in any month | It's proved that no change forgets a rejection, and that the app never proposes or pairs what it recognizes as rejected. That includes each of the month's own rejections, and "Entered twice" for an entry that it has traced to a rejection in another month. Choosing the months to look in, tracing an entry through its carries, and recognizing a line that's been edited or typed again are only tested |
 | A closed month never changes | Proved for every mutation |
 | Only a founder closes a month, and only when all its lines are matched | Proved for every mutation. That it's unchanged since their review, agrees with the statement's balances and closes in order is only tested |
 | Accepting shrinks the unexplained amount, which is zero only when every line is matched | Proved |
@@ -29,7 +29,7 @@ Which explanations the guide finds, carrying entries between months, reading pas
 
 ## Reading the code
 - share/ has what the server and the page both use. Begin with ledger.stet and explanations.stet.
-- src/ is the server. month.stet is a month and its claims, state.stet has the rules for every change, access.stet says who may do what, and hunches.stet is how the guide thinks.
+- src/ is the server. month.stet is a month and its claims, state.stet has the rules for every change, access.stet says who may do what, hunches.stet is how the guide thinks, and history.stet says what's been rejected.
 - site/ is the page, which starts in site/src/app.stet.
 
 The page uses Stet's look, data tables, dialogs, tabs, menus, uploads and icons. It leaves these parts out:
