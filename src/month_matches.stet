@@ -70,12 +70,15 @@ pub fn Month.pair_obvious(edit self, others: [Month]) {
     }
   }
 
-  before = copy self
-  history = History(before, others)
+  history = History(self, others)
+  undecided = @lines_by_date().filter(line => not @is_matched_by_person(line.id))
+  pairs = obvious.pairs(undecided).filter(pair => not history.has_rejected(pair))
   @matches.retain(made => made.decision is not none)
-  for pair in obvious.pairs(@unmatched()) {
-    if not history.has_rejected(pair) { @accept(pair, none) }
-  }
+  for pair in pairs { @accept(pair, none) }
+}
+
+fn Month.is_matched_by_person(self, line_id: Int) -> Bool {
+  @matches.any(made => made.decision is not none and made.explanation.has(line_id))
 }
 
 // Gets a line ready to be changed or deleted.
@@ -94,7 +97,7 @@ fn Month.unpair(edit self, line: Line) {
   claim identical(self, Month { ..old self, matches: @matches })
   claim if succeeds { not @is_matched(line.id) }
 
-  if @matches.any(made => made.explanation.has(line.id) and made.decision is not none) {
+  if @is_matched_by_person(line.id) {
     fail calls.invalid("“{line.description}” is in a match in {title(@period)}. Undo that first.")
   }
 
