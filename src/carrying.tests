@@ -1,6 +1,7 @@
 import server/scenarios
 import ./fixtures {
-  accepting, bookkeeper, details, entered, february, lines_of, march, proposals_for,
+  accepting, at_once, bookkeeper, details, entered, february, founder, lines_of, march,
+  proposals_for,
 }
 import ./main { play }
 import ./lines
@@ -46,5 +47,33 @@ test "undoing a carry takes the copy back, unless someone has matched it" with s
     bea.send(Server.matching.undo(march, cleared))
     bea.send(Server.matching.undo(february, carries[1]))
     expect lines_of(bea, march).map(line => line.description) == ["Check 1041", "CHECK 1042"]
+  })
+}
+
+test "of undoing a carry and matching its copy at the same moment, just one happens"
+    with scenarios {
+  play(() => {
+    (bea, boss) = (entered(bookkeeper(), [], ["02-26 Check 1042 -700"]), founder())
+    carry = copy proposals_for(bea)[0]
+    bea.send(accepting(carry))
+    bea.send(Server.lines.add(march, :bank, [details("03-20 CHECK 1042 -700")]))
+    clearing = accepting(proposals_for(bea, march)[0], march)
+    replies = at_once([(copy bea, clearing), (boss, Server.matching.undo(february, carry))])
+    expect replies.map(reply => reply.status()).sorted() == [200, 400]
+
+    // These are March's lines and unmatched lines, and then February's.
+    counts = bea.send(Server.months.list()).map(it => (it.line_count, it.unmatched_count))
+    expect counts == if replies[0].status() == 200 { [(2, 0), (1, 0)] } else { [(1, 1), (1, 1)] }
+  })
+}
+
+test "of three people who carry two entries at once, each entry gets one copy" with scenarios {
+  play(() => {
+    bea = entered(bookkeeper(), [], ["02-25 Check 1041 -30", "02-26 Check 1042 -700"])
+    carries = proposals_for(bea).map(proposal => accepting(proposal))
+    replies =
+      at_once([(copy bea, carries[0]), (founder(), carries[1]), (bookkeeper("cal"), carries[0])])
+    expect replies.map(reply => reply.status()).sorted() == [200, 200, 400]
+    expect lines_of(bea, march).map(line => line.description) == ["Check 1041", "Check 1042"]
   })
 }

@@ -1,7 +1,8 @@
 // What the tests share. A scene starts on March 1, 2027, so February has just ended.
 import calls { ExportCall, Seen }
+import tasks
 import time
-import server/scenarios { TestClient }
+import server/scenarios { Reply, TestClient, wait }
 import ../share/explanations { Explanation }
 import ../share/ledger { Description, Details, Line }
 import ../share/money { Amount, Money }
@@ -60,6 +61,18 @@ pub fn closing(person: TestClient, period: Period = february) -> ExportCall<()> 
 
 pub fn lines_of(person: TestClient, period: Period = february) -> List<Line> {
   person.send(Server.months.sheet(period)).lines
+}
+
+// Has each person send their call at about the same moment, and gives the replies. A simulation of
+// the whole server only tries a dozen orders. So this runs one for each head start, from the first
+// caller's being well ahead to the last's.
+pub fn at_once(sent: [(TestClient, ExportCall<()>)]) -> List<Reply> {
+  head_start_ms = each(-6..=6)
+  leader = if head_start_ms >= 0 { 0 } else { sent.size - 1 }
+  simulate(only: [], () => tasks.map_index(sent.size, i => {
+    wait(1ms * (head_start_ms * (i - leader)))
+    sent[i].0.post_call(sent[i].1)
+  }))
 }
 
 pub const decided = Decision { user_id: "bea", name: "Bea", at: Moment.epoch() }

@@ -1,8 +1,7 @@
-import tasks
 import test_tabs { BrowserTab, css }
 import server/scenarios { becomes_true, kill, start, wait }
 import ./fixtures {
-  accepting, bookkeeper, details, entered, february, proposals_for, rejecting, viewer,
+  accepting, at_once, bookkeeper, details, entered, february, proposals_for, rejecting, viewer,
 }
 import ./main { play }
 import ./months
@@ -13,7 +12,7 @@ test "of three people who accept at once, one makes the match" with scenarios {
     bea = entered(bookkeeper(), ["02-03 AWS -1254"], ["02-02 AWS -1245"])
     people = [copy bea, bookkeeper("cal"), bookkeeper("dee")]
     call = accepting(proposals_for(bea)[0])
-    replies = simulate(only: [], () => tasks.map_index(people.size, i => people[i].post_call(call)))
+    replies = at_once(people.map(person => (copy person, copy call)))
     expect replies.count(reply => reply.contains("has just been matched")) == 2
     expect bea.send(Server.months.sheet(february)).matches.size == 1
   })
@@ -25,7 +24,7 @@ test "two people who were shown different matches for an entry can't both have i
     older = accepting(proposals_for(bea)[0])
     bea.send(Server.lines.add(february, :bank, [details("02-20 AWS -1245")]))
     both = [(bookkeeper("cal"), older), (copy bea, accepting(proposals_for(bea)[0]))]
-    _ = simulate(only: [], () => tasks.map_index(2, i => both[i].0.post_call(both[i].1)))
+    _ = at_once(both)
     matches = bea.send(Server.months.sheet(february)).matches
     expect matches.map(made => made.explanation.kind) == [:same_amount]
   })

@@ -1,9 +1,8 @@
-import tasks
 import test_tabs { css }
 import server/scenarios
 import ./fixtures {
-  accepting, bookkeeper, details, entered, february, lines_of, march, proposals_for, rejecting,
-  viewer,
+  accepting, at_once, bookkeeper, details, entered, february, lines_of, march, proposals_for,
+  rejecting, viewer,
 }
 import ./main { play }
 import ./lines
@@ -107,10 +106,9 @@ test "of two people who give one entry to different lines at once, one succeeds"
   play(() => {
     bea = entered(bookkeeper(), ["02-03 RENT -900", "02-04 RENT -900"], ["02-05 Rent -900"])
     (people, seen) = ([copy bea, bookkeeper("cal")], lines_of(bea))
-    replies = simulate(only: [], () => tasks.map_index(2, i => {
-      people[i].post_call(
-        Server.matching.by_hand(february, Seen.of(Explanation(:by_hand, [seen[i], seen[2]])), "")
-      )
+    replies = at_once(List.filled_by(2, i => {
+      chosen = Explanation(:by_hand, [seen[i], seen[2]])
+      (copy people[i], Server.matching.by_hand(february, Seen.of(chosen), ""))
     }))
 
     expect replies.count(reply => reply.contains("has just been matched")) == 1

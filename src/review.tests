@@ -1,12 +1,11 @@
 import calls { Edit, ExportCall }
 import csv
-import tasks
 import test_tabs { css }
 import server/scenarios { TestClient, becomes_true, kill, start }
 import ../share/balances { Balances }
 import ./fixtures {
-  accepting, april, bookkeeper, closing, details, entered, february, founder, january, lines_of,
-  march, proposals_for, rejecting, started, viewer,
+  accepting, april, at_once, bookkeeper, closing, details, entered, february, founder, january,
+  lines_of, march, proposals_for, rejecting, started, viewer,
 }
 import ./lines
 import ./main { play }
@@ -93,7 +92,7 @@ test "of a close and an undo at the same moment, just one happens" with scenario
     undoing = Server.matching.undo(february, proposals_for(bea)[0])
     accept_all(bea)
     both = [(copy boss, closing(boss)), (copy bea, undoing)]
-    replies = simulate(only: [], () => tasks.map_index(2, i => both[i].0.post_call(both[i].1)))
+    replies = at_once(both)
     expect replies.count(reply => reply.status() == 200) == 1
     summary = bea.send(Server.months.sheet(february)).summary
     expect summary.is_closed == (summary.unexplained == 0)
