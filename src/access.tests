@@ -1,12 +1,12 @@
 import calls { Edit, Seen }
 import server/access_test { Customer }
-import server/scenarios { TestClient, anonymous }
+import server/scenarios { TestClient, anonymous, checkpoint }
 import server/two_worlds
 import ../share/balances { Balances }
 import ../share/explanations { Explanation }
 import ../share/ledger { Line }
 import ../share/periods { Period }
-import ./account { joined, signed_in }
+import ./account { joined, mailed_code, signed_in }
 import ./fixtures {
   accepting, closing, details, january, lines_of, march, proposals_for, rejecting,
 }
@@ -39,6 +39,8 @@ test "only a founder can tell what a member's email address is" with scenarios {
       () => admin.post_call(Server.people.invite("Ann", "amy@example.com", :viewer)),
     )
     for outsider in [copy bo, anonymous()] { try_every_export(outsider) }
+    bo.send(Server.reset.send_link("ann@example.com"))
+    reset_password(bo)
   })
 }
 
@@ -52,7 +54,21 @@ test "someone who hasn't been let in can't tell what's in the books" with scenar
     })
 
     for outsider in [copy stranger, anonymous()] { try_every_export(outsider) }
+    reset_password(stranger)
   })
+}
+
+// Sends a wrong code, then one that works, and then that one again. A reset signs its account out,
+// so the outsider makes a second one for this.
+fn reset_password(outsider: TestClient) {
+  _ = joined("max")
+  since = checkpoint()
+  outsider.send(Server.reset.send_link("max@example.com"))
+  code = mailed_code("max", since)
+  expect outsider.send(Server.reset.set_password("a-guess", "a-new-password")) fails _
+  outsider.send(Server.reset.set_password(code, "a-new-password"))
+  expect outsider.send(Server.reset.set_password(code, "a-third-password")) fails _
+  expect outsider.send(Server.account.my_name()) succeeds
 }
 
 // two_worlds can't make up a period or a mailed code, so this sends the calls that need one.
