@@ -33,6 +33,8 @@ pub fn permit(user: User, action: Action) {
 // one.
 pub fn find_month(db: State, user: User, period: Period) -> Month? {
   claim succeeds == (user.role > Role.waiting.rank())
+  claim if succeeds { identical(result, db.saved(period)) }
+  claim if succeeds and result is some(found) { found.period == period }
 
   permit(user, :read)
   stored = try db.months.get(period)
@@ -66,11 +68,58 @@ pub fn month_to_change(db: State, user: User, period: Period, action: Action) ->
 pub fn months_around(db: State, user: User, month: Month) -> List<Month> {
   first = month.lines.map((_, line) => line.date.year_month()).min() else return []
   others = db.months.all().from(first).keys().filter(period => period != month.period)
-  others.filter_map(period => find_month(db, user, period))
+  find_months(db, user, others)
 }
 
 // Gives the oldest first.
 pub fn all_months(db: State, user: User) -> List<Month> {
+  claim succeeds == may(user, :read)
+  claim if succeeds {
+    every found in result { db.holds(found) }
+  }
+
+  claim if succeeds {
+    every period: Period {
+      if db.saved(period) is not none {
+        any found in result { found.period == period }
+      }
+    }
+  }
+
   permit(user, :read)
-  db.months.all().keys().filter_map(period => find_month(db, user, period))
+  started = db.months.all().keys()
+  prove every period: Period {
+    if db.saved(period) is not none { started.has(period) }
+  }
+
+  find_months(db, user, started)
+}
+
+fn find_months(db: State, user: User, wanted: [Period]) -> List<Month> {
+  claim if may(user, :read) { succeeds }
+  claim if succeeds {
+    every found in result { db.holds(found) and wanted.has(found.period) }
+  }
+
+  claim if succeeds {
+    every period in wanted {
+      if db.saved(period) is not none {
+        any found in result { found.period == period }
+      }
+    }
+  }
+
+  var months = List<Month>()
+  for at, period in wanted {
+    invariant every found in months { db.holds(found) and wanted.has(found.period) }
+    invariant every done in wanted[..at] {
+      if db.saved(done) is not none {
+        any found in months { found.period == done }
+      }
+    }
+
+    if find_month(db, user, period) is some(found) { months.push(found) }
+  }
+
+  months
 }

@@ -13,12 +13,17 @@ import server/http
 import server/private_rows
 import server/saved_state
 import ./access
+import ./month
 import ./people
+import ./review
 import ./routes
 import ./state { database }
 
 // Only these can look inside a saved month.
 claim never uses private_rows.read_as except [access.find_month, state.State.rules]
+
+// Only this closes a month, and it checks that the founder saw the latest revision.
+claim never uses month.Month.close except [review.close]
 
 fn main() {
   system.private_file_modes()  // so that this machine's other users can't read what it saves

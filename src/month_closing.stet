@@ -3,9 +3,25 @@ part of month
 
 pub fn Month.is_closed(self) -> Bool { @closing is not none }
 
+// Whether this is `earlier` with nothing changed but its closing and its revision.
+pub fn Month.only_closes(self, earlier: Month) -> Bool {
+  self == Month { ..earlier, closing: @closing, revision: @revision }
+}
+
+// Every line is matched, and the statement's lines lead from one balance to the other. A month that
+// has no balances needs some lines.
+pub spec fn Month.is_finished(self) -> Bool {
+  moved = @lines.values().filter(line => line.side == :bank).sum(line => line.amount)
+  (every id, _ in @lines { @is_matched(id) }) and match @balances {
+    some(printed) => printed.opening + moved == printed.closing
+    none => @lines.size > 0
+  }
+}
+
 // Says what has to be done in the month before it can be closed.
 pub fn Month.loose_ends(self) -> List<Text> {
   claim if result.is_empty() { @unexplained() == 0 }
+  claim result.is_empty() == @is_finished()
 
   var found = List<Text>()
   if @lines.is_empty() and @balances is none { found.push("Nothing has been entered yet.") }

@@ -3,6 +3,7 @@ import server/members
 import server/private_rows { Private, Reader }
 import server/saved_state
 import server/store
+import ../share/ledger { total }
 import ../share/periods { Period }
 import ./month { Month }
 import ./roles { Role }
@@ -25,6 +26,7 @@ pub State is store.Tables
 pub fn State.save(edit self, take month: Month) {
   claim @months.differs_only_at(old @months, old month.period)
   claim @saved(old month.period) is some(now) and now.is_revision_of(old month)
+  claim @saved(old month.period)?.revision == old month.revision + 1
 
   month.count_revision()
   @months.put(month.period, Private(company, month))
@@ -32,6 +34,10 @@ pub fn State.save(edit self, take month: Month) {
 
 pub spec fn State.saved(self, period: Period) -> Month? {
   (try @months.row(period)).read(private_rows.read_as(company))
+}
+
+pub spec fn State.holds(self, month: Month) -> Bool {
+  @saved(month.period) is some(saved) and identical(saved, month)
 }
 
 pub const database = saved_state.Database<State>.new()
@@ -87,6 +93,40 @@ pub State is saved_state.Stored {
     kept_closes_fairly =
       tx.keeps_rule("only a founder closes a month, with nothing left over", closes_fairly)
     proved require kept_closes_fairly
+
+    // By these two rules, the revision that a founder closes stands for just what they reviewed.
+    counts_up = months.all_changes(before.months, (_, was, now) => {
+      earlier = opened(was, reader) else return true
+      opened(now, reader) is some(later) and later.revision > earlier.revision
+    })
+
+    kept_counts_up =
+      tx.keeps_rule("a month is never deleted, and each change raises its revision", counts_up)
+    proved require kept_counts_up
+
+    closes_as_is = months.all_changes(before.months, (_, was, now) => {
+      month = opened(now, reader) else return true
+      month.closing is none or (opened(was, reader) is some(earlier) and month.only_closes(earlier))
+    })
+
+    kept_closes_as_is = tx.keeps_rule("closing a month changes nothing else in it", closes_as_is)
+    proved require kept_closes_as_is
+
+    closes_in_balance = months.all_changes(before.months, (_, _, now) => {
+      month = opened(now, reader) else return true
+      month.closing is none or agrees_with_statement(month)
+    })
+
+    kept_closes_in_balance =
+      tx.keeps_rule("a month closes in agreement with its balances", closes_in_balance)
+    proved require kept_closes_in_balance
+
+    closes_in_order = months.all_changes(before.months, (period, _, now) => {
+      opened(now, reader)?.closing is none or is_settled_before(before, period, reader)
+    })
+
+    kept_closes_in_order = tx.keeps_rule("months close in order", closes_in_order)
+    proved require kept_closes_in_order
   }
 }
 
@@ -104,3 +144,19 @@ fn keeps_rejections(was: Month?, now: Month?) -> Bool {
 }
 
 fn is_all_matched(month: Month) -> Bool { month.lines.all((id, _) => month.is_matched(id)) }
+
+// A month that has no balances needs some lines.
+fn agrees_with_statement(month: Month) -> Bool {
+  printed = month.balances else return not month.lines.is_empty()
+  printed.opening + total(month.lines.values(), :bank) == printed.closing
+}
+
+// Whether each earlier month is closed, or has no lines.
+fn is_settled_before(db: State, period: Period, reader: Reader) -> Bool {
+  db.months.all().keys().all(earlier => {
+    if earlier >= period { return true }
+    row = db.months.get(earlier)
+    month = opened(row, reader) else return true
+    month.closing is not none or month.lines.is_empty()
+  })
+}

@@ -1,14 +1,20 @@
 // These tests break each rule in `State.rules` on purpose. The mutations never do, so nothing else
 // would notice if a rule were weakened or removed.
+import ../share/balances { Balances }
 import ../share/explanations { Explanation }
-import ./fixtures { decided, details, february, month_of }
+import ./fixtures { decided, details, february, january, march, month_of }
 
 // Returns whether the rules let Ann, in this role, make the edit.
 fn is_allowed(role: Role, before: State, make_edit: fn(edit State)) -> Bool {
+  broken_rule(role, before, make_edit) is none
+}
+
+// Names the first rule that refuses the edit, so that a later one can't stand in for it.
+fn broken_rule(role: Role, before: State, make_edit: fn(edit State)) -> Text? {
   var after = copy before, tx = saved_state.fake_tx("ann", Moment.epoch(), role.rank())
   make_edit(edit after)
   saved_state.run_rules(before, after, edit tx)
-  tx.broken_rule is none
+  tx.broken_rule.map(rule => "{rule}")
 }
 
 test "only a founder can set someone else's name" {
@@ -24,7 +30,7 @@ test "only a bookkeeper or a founder changes a month" {
 
 fn holding(month: Month) -> State {
   var db = State {}
-  db.save(month)
+  db.months.put(month.period, Private(company, month))
   db
 }
 
@@ -33,8 +39,9 @@ test "a rejection is never forgotten" {
   var rejected = copy fresh
   rejected.reject(Explanation(:unrecorded, [fresh.line(1)]), decided)
   expect is_allowed(:bookkeeper, holding(fresh), db => db.save(rejected))
-  expect not is_allowed(:founder, holding(rejected), db => db.save(fresh))
-  expect not is_allowed(:founder, holding(rejected), db => db.months.remove(february))
+  rule = "a rejection is never forgotten"
+  expect broken_rule(:founder, holding(rejected), db => db.save(fresh)) == rule
+  expect broken_rule(:founder, holding(rejected), db => db.months.remove(february)) == rule
 }
 
 fn settled_month() -> Month {
@@ -50,8 +57,9 @@ fn closed_month() -> Month {
 }
 
 test "a closed month never changes" {
-  expect not is_allowed(:founder, holding(closed_month()), db => db.save(settled_month()))
-  expect not is_allowed(:founder, holding(closed_month()), db => db.months.remove(february))
+  rule = "a closed month never changes"
+  expect broken_rule(:founder, holding(closed_month()), db => db.save(settled_month())) == rule
+  expect broken_rule(:founder, holding(closed_month()), db => db.months.remove(february)) == rule
 }
 
 test "only a founder closes a month, with nothing left over" {
@@ -60,5 +68,49 @@ test "only a founder closes a month, with nothing left over" {
 
   var unfinished = closed_month()
   unfinished.add_line(:bank, details("02-28 FEE -5"))
-  expect not is_allowed(:founder, holding(settled_month()), db => db.save(unfinished))
+  expect broken_rule(:founder, holding(settled_month()), db => db.save(unfinished))
+    == "only a founder closes a month, with nothing left over"
+}
+
+test "a month is never deleted, and each change raises its revision" {
+  (before, rule) =
+    (holding(Month(february)), "a month is never deleted, and each change raises its revision")
+  uncounted = Private(company, settled_month())
+  expect broken_rule(:founder, before, db => db.months.put(february, uncounted)) == rule
+  expect broken_rule(:founder, before, db => db.months.remove(february)) == rule
+}
+
+test "closing a month changes nothing else in it" {
+  before = each(State {}, holding(month_of(["02-03 RENT -900"], ["02-03 Rent -900"])))
+  expect broken_rule(:founder, before, db => db.save(closed_month()))
+    == "closing a month changes nothing else in it"
+}
+
+// `Month.close` has checks of its own, so this closes the month with balances that agree with it,
+// and then puts these in their place.
+fn rule_against_closing(take month: Month, agreeing: Balances, printed: Balances?) -> Text? {
+  var closed = copy month
+  closed.set_balances(agreeing)
+  closed.close(decided)
+  closed.set_balances(printed)
+  month.set_balances(printed)
+  broken_rule(:founder, holding(month), db => db.save(closed))
+}
+
+test "a month closes in agreement with its balances" {
+  rule = "a month closes in agreement with its balances"
+  (paid, idle) = (Balances { opening: 1000, closing: 100 }, Balances { opening: 7, closing: 7 })
+  expect rule_against_closing(settled_month(), paid, paid) is none
+  expect rule_against_closing(settled_month(), paid, Balances { ..paid, closing: 100.01 }) == rule
+  expect rule_against_closing(Month(february), idle, idle) is none
+  expect rule_against_closing(Month(february), idle, none) == rule
+}
+
+test "months close in order" {
+  (period, has_lines) = (each(january, march), each(true, false))
+  var other = Month(period), before = holding(settled_month())
+  if has_lines { other.add_line(:books, details("01-30 Check -70")) }
+  before.save(other)
+  expect broken_rule(:founder, before, db => db.save(closed_month()))
+    == if period == january and has_lines { "months close in order" } else { none }
 }
