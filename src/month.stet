@@ -45,6 +45,9 @@ pub type Month {
   // No line is in two matches.
   // allow(slow-guard): a month has at most max_lines, and is only read from the server's own disk.
   claim every id, _ in @lines { @matches.count(made => made.explanation.has(id)) <= 1 }
+  // Editing lines, carrying them and making the obvious pairs afresh never add, alter or drop a
+  // match that a person made.
+  claim every method except [accept, undo] { @made_by_people() == (old self).made_by_people() }
 
 pub Month is store.Row
 

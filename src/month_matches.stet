@@ -5,6 +5,10 @@ pub fn Month.is_matched(self, line_id: Int) -> Bool {
   @matches.any(made => made.explanation.has(line_id))
 }
 
+pub spec fn Month.made_by_people(self) -> [Match] {
+  @matches.filter(made => made.decision is not none)
+}
+
 pub fn Month.unmatched(self) -> List<Line> {
   @lines_by_date().filter(line => not @is_matched(line.id))
 }
@@ -45,6 +49,11 @@ pub fn Month.reject(edit self, explanation: Explanation, decision: Decision) {
 // Frees a match's lines, and returns the match.
 pub fn Month.undo(edit self, seen: Explanation) -> Match {
   claim identical(self, Month { ..old self, matches: @matches })
+  claim succeeds == (any made in old @matches { made.explanation == seen })
+  claim if succeeds {
+    result.explanation == seen
+      and any i, made in old @matches { made == result and @matches == (old @matches).without(i) }
+  }
 
   position = @matches.find_where(made => made.explanation == seen)
     else fail calls.invalid("That match has just been undone.")
@@ -101,5 +110,16 @@ fn Month.unpair(edit self, line: Line) {
     fail calls.invalid("“{line.description}” is in a match in {title(@period)}. Undo that first.")
   }
 
+  proof parts_only_pairs(@matches, line.id)
   @matches.retain(made => not made.explanation.has(line.id))
+}
+
+proof fn parts_only_pairs(matches: [Match], line_id: Int) {
+  require every made in matches { made.decision is none or not made.explanation.has(line_id) }
+
+  spec left = matches.filter(made => not made.explanation.has(line_id))
+  claim left.filter(made => made.decision is not none)
+    == matches.filter(made => made.decision is not none)
+
+  if matches.size > 0 { parts_only_pairs(matches[..matches.size - 1], line_id) }
 }
