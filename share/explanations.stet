@@ -43,6 +43,10 @@ pub fn Explanation.explains(self) -> Money { @lines.sum(line => line.amount.abs(
 // An outstanding entry is right as it stands, and only has to wait.
 pub fn Explanation.corrects_books(self) -> Bool { @correction != 0 and @kind != :outstanding }
 
+pub spec fn Explanation.carries_only_entries(self) -> Bool {
+  @kind != :outstanding or every line in @lines { line.side == :books }
+}
+
 // A match by hand could hide something even with no correction, so a founder is shown those too.
 pub fn Explanation.needs_review(self) -> Bool { @corrects_books() or @kind == :by_hand }
 

@@ -35,6 +35,12 @@ pub fn Hunch.follow(
   proposed: [Explanation],
 ) -> Explanation? {
   claim if result is some(found) { not history.has_rejected(found) }
+  claim if result is some(found) {
+    every part in found.lines {
+      part == line or (@side == :bank and part.side == :books and free.has(part))
+    }
+  }
+  claim if result?.kind == :outstanding { @side == :books }
 
   match self {
     :combined => combination(line, free, history)
@@ -50,6 +56,10 @@ pub fn Hunch.follow(
 }
 
 fn offer(kind: Kind, lines: [Line], history: History) -> Explanation? {
+  claim if result is some(found) {
+    not history.has_rejected(found) and found.kind == kind and every part in found.lines { lines.has(part) }
+  }
+
   explanation = Explanation(kind, lines)
   if history.has_rejected(explanation) { none } else { explanation }
 }

@@ -9,7 +9,15 @@ pub spec fn Month.made_by_people(self) -> [Match] {
   @matches.filter(made => made.decision is not none)
 }
 
+// The line is the month's own, as it stands, and is in no match.
+pub spec fn Month.is_free(self, line: Line) -> Bool {
+  @lines.get(line.id) == line and not @is_matched(line.id)
+}
+
 pub fn Month.unmatched(self) -> List<Line> {
+  claim every line in result { @is_free(line) }
+  claim every j in 0..result.size { every i in 0..j { result[i].id != result[j].id } }
+
   @lines_by_date().filter(line => not @is_matched(line.id))
 }
 

@@ -1,9 +1,10 @@
 // Works out what the guide proposes. It follows its hunches from the likeliest to the least likely,
 // and each takes its lines away from those that come after.
 import ../share/explanations { Explanation }
-import ../share/ledger { on_side }
+import ../share/ledger { Line, on_side }
 import ./history { History }
 import ./hunches { Hunch }
+import ./month { Month }
 
 // Gives the likeliest first. No two share a line, so accepting one never spoils another.
 pub fn for_month(history: History) -> List<Explanation> {
@@ -15,9 +16,23 @@ pub fn for_month(history: History) -> List<Explanation> {
     every other in history.others { not history.strikes_out_kept(other, proposal) }
   }
 
+  // Each can be accepted, and no two share a line.
+  claim are_free(result, history.month) and are_apart(result)
+
+  // Only an entry is ever said to be outstanding.
+  claim every proposal in result { proposal.carries_only_entries() }
+
   var free = history.month.unmatched(), proposals = List<Explanation>()
   for hunch in Hunch.all {
-    for line in on_side(free, hunch.side) {
+    invariant are_free(proposals, history.month) and are_apart(proposals)
+    invariant is_left(free, proposals, history.month)
+
+    starts = on_side(free, hunch.side)
+    for at, line in starts {
+      invariant are_free(proposals, history.month) and are_apart(proposals)
+      invariant is_left(free, proposals, history.month)
+      invariant every i in at..starts.size { free.has(starts[i]) }
+
       proposal = hunch.follow(line, free, history, proposals) else continue
       free.retain(other => not proposal.has(other.id))
       proposals.push(proposal)
@@ -25,4 +40,28 @@ pub fn for_month(history: History) -> List<Explanation> {
   }
 
   proposals
+}
+
+spec fn are_free(proposals: [Explanation], month: Month) -> Bool {
+  every proposal in proposals {
+    every line in proposal.lines { month.is_free(line) }
+  }
+}
+
+spec fn are_apart(proposals: [Explanation]) -> Bool {
+  every j in 0..proposals.size {
+    every i in 0..j {
+      every line in proposals[j].lines { not proposals[i].has(line.id) }
+    }
+  }
+}
+
+// No line is in `free` twice, or is also in a match or a proposal.
+spec fn is_left(free: [Line], proposals: [Explanation], month: Month) -> Bool {
+  (every j in 0..free.size {
+    every i in 0..j { free[i].id != free[j].id }
+  })
+    and every line in free {
+      month.is_free(line) and every proposal in proposals { not proposal.has(line.id) }
+    }
 }
