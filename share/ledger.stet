@@ -40,6 +40,10 @@ pub fn Line.reads_like(self, other: Line) -> Bool {
     and @description == other.description
 }
 
+pub fn Line.is_copy_of(self, entry: Line) -> Bool {
+  @carried_from == entry.id and @side == :books and @details() == entry.details()
+}
+
 pub fn Line.days_from(self, other: Line) -> Int { time.days_between(@date, other.date).abs() }
 
 pub fn on_side(lines: [Line], side: Side) -> List<Line> { lines.filter(line => line.side == side) }

@@ -40,6 +40,7 @@ pub fn Hunch.follow(
       part == line or (@side == :bank and part.side == :books and free.has(part))
     }
   }
+
   claim if result?.kind == :outstanding { @side == :books }
 
   match self {
@@ -57,7 +58,9 @@ pub fn Hunch.follow(
 
 fn offer(kind: Kind, lines: [Line], history: History) -> Explanation? {
   claim if result is some(found) {
-    not history.has_rejected(found) and found.kind == kind and every part in found.lines { lines.has(part) }
+    not history.has_rejected(found)
+      and found.kind == kind
+      and every part in found.lines { lines.has(part) }
   }
 
   explanation = Explanation(kind, lines)

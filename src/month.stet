@@ -1,5 +1,6 @@
 // One month's reconciliation. Other modules can only change it through the methods here, and each
 // of those is proved to keep the claims on the type.
+part month_carries
 part month_closing
 part month_matches
 
@@ -48,6 +49,13 @@ pub type Month {
   // Editing lines, carrying them and making the obvious pairs afresh never add, alter or drop a
   // match that a person made.
   claim every method except [accept, undo] { @made_by_people() == (old self).made_by_people() }
+  // Nothing but a carry, or undoing one, touches an outstanding entry or a copy.
+  claim every method except [accept, undo] {
+    every id: Int { @outstanding(id) == (old self).outstanding(id) }
+  }
+  claim every method except [add_carried, insert_line, remove_carried] {
+    every id: Int { @carried(id) == (old self).carried(id) }
+  }
 
 pub Month is store.Row
 
@@ -69,8 +77,22 @@ pub fn Month.lines_by_date(self) -> List<Line> {
 
 pub fn Month.set_balances(edit self, printed: Balances?) { @balances = printed }
 
-pub fn Month.add_line(edit self, side: Side, details: Details, carried_from: Int? = none) {
+pub fn Month.add_line(edit self, side: Side, details: Details) {
   claim identical(self, Month { ..old self, lines: @lines, next_id: @next_id })
+
+  @insert_line(side, details, none)
+}
+
+fn Month.insert_line(edit self, side: Side, details: Details, carried_from: Int?) {
+  claim identical(self, Month { ..old self, lines: @lines, next_id: @next_id })
+  claim if fails {
+    identical(self, old self)
+  } else {
+    @lines.get(old @next_id) == Line(old @next_id, side, details, carried_from)
+      and @next_id == old @next_id + 1
+  }
+
+  claim every id: Int { id == old @next_id or @lines.get(id) == (old @lines).get(id) }
 
   if @lines.size >= max_lines {
     fail calls.invalid("{title(@period)} can't hold more than {max_lines.with_commas()} lines.")
@@ -97,48 +119,6 @@ pub fn Month.remove_line(edit self, seen: Line) {
   @check_unchanged(seen)
   @release(seen)
   _ = @lines.swap_remove(seen.id)
-}
-
-// Adds copies of entries that are outstanding in the month before.
-pub fn Month.add_carried(edit self, outstanding: Explanation) {
-  claim identical(self, Month { ..old self, lines: @lines, next_id: @next_id })
-
-  for entry in outstanding.lines { @add_line(:books, entry.details(), carried_from: entry.id) }
-}
-
-// Removes the copies of entries that are no longer outstanding in the month before.
-pub fn Month.remove_carried(edit self, undone: Explanation) {
-  claim identical(self, Month {
-    ..old self,
-    lines: @lines,
-    matches: @matches,
-    taken_back: @taken_back,
-  })
-
-  for line in @lines.values() {
-    if line.carried_from is some(original_id) and undone.has(original_id) {
-      @unpair(line)
-      _ = @lines.swap_remove(line.id)
-      @taken_back[line.id] = original_id
-    }
-  }
-}
-
-// For the id of each copy that has ever been carried here, its id in the month before.
-pub fn Month.carried_ids(self) -> Map<Int, Int> {
-  var found = @taken_back
-  for id, line in @lines {
-    if line.carried_from is some(original_id) { found[id] = original_id }
-  }
-
-  // In a month that was saved without `taken_back`, a rejection may be all that's left of a copy.
-  for rejection in @rejections {
-    for line in rejection.explanation.lines {
-      if line.carried_from is some(original_id) { found[line.id] = original_id }
-    }
-  }
-
-  found
 }
 
 fn Month.check_date(self, side: Side, details: Details) {

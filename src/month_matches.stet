@@ -16,7 +16,9 @@ pub spec fn Month.is_free(self, line: Line) -> Bool {
 
 pub fn Month.unmatched(self) -> List<Line> {
   claim every line in result { @is_free(line) }
-  claim every j in 0..result.size { every i in 0..j { result[i].id != result[j].id } }
+  claim every j in 0..result.size {
+    every i in 0..j { result[i].id != result[j].id }
+  }
 
   @lines_by_date().filter(line => not @is_matched(line.id))
 }
@@ -30,6 +32,7 @@ pub fn Month.unexplained(self) -> Money {
 }
 
 pub fn Month.accept(edit self, explanation: Explanation, decision: Decision?) {
+  proved require decision is not none or explanation.kind == :same_amount
   spec was_free = every line in explanation.lines {
     (old @lines).get(line.id) == line and not (old self).is_matched(line.id)
   }
@@ -38,6 +41,10 @@ pub fn Month.accept(edit self, explanation: Explanation, decision: Decision?) {
   claim if succeeds { @matches == old @matches + [Match { explanation, decision }] }
   claim identical(self, Month { ..old self, matches: @matches })
   claim if succeeds { @unexplained() < (old self).unexplained() }
+  claim every id: Int {
+    is_carried = succeeds and explanation.kind == :outstanding and explanation.has(id)
+    @outstanding(id) == if is_carried { @lines.get(id) } else { (old self).outstanding(id) }
+  }
 
   @check_free(explanation.lines)
   @matches.push(Match { explanation, decision })
@@ -63,8 +70,24 @@ pub fn Month.undo(edit self, seen: Explanation) -> Match {
       and any i, made in old @matches { made == result and @matches == (old @matches).without(i) }
   }
 
+  claim every id: Int {
+    @outstanding(id)
+      == if succeeds and seen.kind == :outstanding and seen.has(id) {
+        none
+      } else {
+        (old self).outstanding(id)
+      }
+  }
+
   position = @matches.find_where(made => made.explanation == seen)
     else fail calls.invalid("That match has just been undone.")
+  spec rest = @matches.without(position)
+  prove every line in seen.lines {
+    every made in rest { not made.explanation.has(line.id) }
+  } by {
+    is_only_match(@matches, position, line.id)
+  }
+
   @matches.remove(position)
 }
 
@@ -130,4 +153,12 @@ proof fn parts_only_pairs(matches: [Match], line_id: Int) {
     == matches.filter(made => made.decision is not none)
 
   if matches.size > 0 { parts_only_pairs(matches[..matches.size - 1], line_id) }
+}
+
+proof fn is_only_match(matches: [Match], position: Int, line_id: Int) {
+  require 0 <= position < matches.size and matches[position].explanation.has(line_id)
+  require matches.count(made => made.explanation.has(line_id)) <= 1
+  claim every made in matches.without(position) { not made.explanation.has(line_id) }
+
+  prove matches.without(position).count(made => made.explanation.has(line_id)) == 0
 }
