@@ -5,33 +5,95 @@ import server/backend { User }
 import ../share/explanations { Explanation }
 import ../share/periods { Period }
 import ./access
+import ./links
 import ./month { Month }
 import ./state { State }
 
-// Does nothing for any other kind of explanation.
-pub fn carry_forward(edit db: State, user: User, period: Period, accepted: Explanation) {
-  if accepted.kind != :outstanding { return }
+// Saves a month that has just accepted an explanation, and carries any outstanding entries forward.
+pub fn save_accepted(edit db: State, user: User, month: Month, accepted: Explanation) {
+  proved require db.saved(month.period) is some(was)
+    and links.have_same_copies(was, month)
+    and if accepted.kind == :outstanding {
+      links.adds_outstanding(accepted, was, month)
+    } else {
+      links.have_same_outstanding(was, month)
+    }
 
-  following = after(period)
+  claim if succeeds and (old db).is_valid() { db.is_valid() }
+
+  if accepted.kind != :outstanding { return db.save(month) }
+
+  following = after(month.period)
   if not db.months.has(following) { db.save(Month(following)) }
   var next = access.month_to_change(db, user, following, :reconcile)
+  spec before = db
   next.add_carried(accepted)
   next.pair_obvious(access.months_around(db, user, next))
+  db.save(month)
   db.save(next)
+  proof carry_keeps_valid(accepted, before, db, month.period, following)
 }
 
-// Reverses `carry_forward`. It fails if someone has matched the entry in the next month.
-pub fn take_back(edit db: State, user: User, period: Period, undone: Explanation) {
-  if undone.kind != :outstanding { return }
+// Reverses `save_accepted`. It fails if someone has matched a carried entry in the next month.
+pub fn save_undone(edit db: State, user: User, month: Month, undone: Explanation) {
+  proved require db.saved(month.period) is some(was)
+    and links.have_same_copies(was, month)
+    and if undone.kind == :outstanding {
+      links.drops_outstanding(undone, was, month)
+    } else {
+      links.have_same_outstanding(was, month)
+    }
 
-  var next = access.month_to_change(db, user, after(period), :reconcile)
+  claim if succeeds and (old db).is_valid() { db.is_valid() }
+
+  if undone.kind != :outstanding { return db.save(month) }
+
+  following = after(month.period)
+  var next = access.month_to_change(db, user, following, :reconcile)
   next.remove_carried(undone)
   next.pair_obvious(access.months_around(db, user, next))
+  db.save(month)
   db.save(next)
+  proof carry_keeps_valid(undone, old db, db, month.period, following)
 }
 
 fn after(period: Period) -> Period {
-  claim if succeeds { result != period }
+  claim if succeeds { result != period and period.plus_months(1) == result }
 
   period.plus_months(1) else fail calls.invalid("There's no month after that one.")
+}
+
+proof fn carry_keeps_valid(
+  carry: Explanation,
+  was: State,
+  now: State,
+  period: Period,
+  next: Period,
+) {
+  require period.plus_months(1) == next
+  require every other: Period {
+    other == period or other == next or identical(now.saved(other), was.saved(other))
+  }
+
+  require links.have_same_copies(was.saved(period), now.saved(period))
+  require links.have_same_outstanding(was.saved(next), now.saved(next))
+  require (was.saved(period), was.saved(next), now.saved(period), now.saved(next))
+      is (some(earlier), some(later), some(new_earlier), some(new_later))
+    and ((links.adds_outstanding(carry, earlier, new_earlier)
+        and new_later.has_gained(later, carry.lines))
+      or (links.drops_outstanding(carry, earlier, new_earlier)
+        and new_later.has_lost(later, carry)))
+  claim if was.is_valid() { now.is_valid() }
+
+  if not was.is_valid() { return }
+  (some(earlier), some(later)) = (was.saved(period), was.saved(next)) else return
+  (some(new_earlier), some(new_later)) = (now.saved(period), now.saved(next)) else return
+  if links.adds_outstanding(carry, earlier, new_earlier)
+      and new_later.has_gained(later, carry.lines) {
+    links.carry_links(carry, earlier, later, new_earlier, new_later)
+  } else {
+    links.undo_links(carry, earlier, later, new_earlier, new_later)
+  }
+
+  state.untouched_links_last(was, now)
 }

@@ -16,4 +16,6 @@ pub fn Decision.new(db: State, user: User, at: Moment, note: Note = "") -> Decis
 // An obvious pair has no decision, since the app made it.
 pub data Match { explanation: Explanation, decision: Decision? }
 
+pub fn Match.is_carry(self) -> Bool { @decision is not none and @explanation.kind == :outstanding }
+
 pub data Rejection { explanation: Explanation, decision: Decision }

@@ -27,8 +27,7 @@ export mutation accept(
   var month = access.month_to_change(db, user, period, :reconcile)
   check_still_proposed(db, user, month, seen.value)
   month.accept(seen.value, Decision(db, user, now))
-  carrying.carry_forward(edit db, user, period, seen.value)
-  db.save(month)
+  carrying.save_accepted(edit db, user, month, seen.value)
 }
 
 export mutation reject(

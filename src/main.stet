@@ -20,7 +20,11 @@ import ./routes
 import ./state { database }
 
 // Only these can look inside a saved month.
-claim never uses private_rows.read_as except [access.find_month, state.State.rules]
+claim never uses private_rows.read_as except [
+  access.find_month,
+  state.State.rules,
+  state.State.check_link,
+]
 
 // Only this closes a month, and it checks that the founder saw the latest revision.
 claim never uses month.Month.close except [review.close]

@@ -22,8 +22,7 @@ export mutation by_hand(
   chosen = seen.value
   check_may_be_chosen(chosen, note)
   month.accept(chosen, Decision(db, user, now, note))
-  carrying.carry_forward(edit db, user, period, chosen)
-  db.save(month)
+  carrying.save_accepted(edit db, user, month, chosen)
 }
 
 fn check_may_be_chosen(chosen: Explanation, note: Note) {
@@ -45,6 +44,5 @@ export mutation undo(user: User, now: Now, edit db: State, period: Period, seen:
   var month = access.month_to_change(db, user, period, :reconcile)
   undone = month.undo(seen)
   if undone.decision is none { month.reject(seen, Decision(db, user, now)) }
-  carrying.take_back(edit db, user, period, seen)
-  db.save(month)
+  carrying.save_undone(edit db, user, month, seen)
 }

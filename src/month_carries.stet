@@ -3,10 +3,7 @@ part of month
 
 // The entry with this id, if someone has accepted that it's outstanding.
 pub spec fn Month.outstanding(self, id: Int) -> Line? {
-  is_waiting = any made in @matches {
-    made.decision is not none and made.explanation.kind == :outstanding and made.explanation.has(id)
-  }
-
+  is_waiting = any made in @matches { made.is_carry() and made.explanation.has(id) }
   if is_waiting { @lines.get(id) } else { none }
 }
 

@@ -27,8 +27,7 @@ export mutation send_back(
 
   _ = month.undo(seen)
   month.reject(seen, Decision(db, user, now, note))
-  carrying.take_back(edit db, user, period, seen)
-  db.save(month)
+  carrying.save_undone(edit db, user, month, seen)
 }
 
 // Says why the month can't be closed yet. It's empty if it can be.

@@ -1,10 +1,13 @@
 // What the server saves, and the rules that every change has to follow.
+part state_valid
+
 import server/members
 import server/private_rows { Private, Reader }
 import server/saved_state
 import server/store
 import ../share/ledger { total }
 import ../share/periods { Period }
+import ./links
 import ./month { Month }
 import ./roles { Role }
 
@@ -27,9 +30,11 @@ pub fn State.save(edit self, take month: Month) {
   claim @months.differs_only_at(old @months, old month.period)
   claim @saved(old month.period) is some(now) and now.is_revision_of(old month)
   claim @saved(old month.period)?.revision == old month.revision + 1
+  claim if (old self).is_valid() and (old self).carries_as(old month) { @is_valid() }
 
   month.count_revision()
   @months.put(month.period, Private(company, month))
+  proof untouched_links_last(old self, self)
 }
 
 pub spec fn State.saved(self, period: Period) -> Month? {
@@ -127,6 +132,21 @@ pub State is saved_state.Stored {
 
     kept_closes_in_order = tx.keeps_rule("months close in order", closes_in_order)
     proved require kept_closes_in_order
+
+    if not tx.skips_proof {
+      proved require if before.is_valid() { after.is_valid() }
+    }
+  }
+
+  // A new build runs this on all the saved months, with an empty `before`, and doesn't start unless
+  // they're valid. Later changes needn't pay for the check, since they're proved to keep them so.
+  fn invariants(before: State, after: State, edit checks: saved_state.Checks) {
+    if before.months.size() > 0 { return }
+
+    checks.guard_rule(
+      "outstanding entries and their copies go one to one",
+      after.check_all_months(),
+    )
   }
 }
 

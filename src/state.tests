@@ -2,7 +2,8 @@
 // would notice if a rule were weakened or removed.
 import ../share/balances { Balances }
 import ../share/explanations { Explanation }
-import ./fixtures { decided, details, february, january, march, month_of }
+import ../share/ledger { Line }
+import ./fixtures { april, decided, details, february, january, march, month_of }
 
 // Returns whether the rules let Ann, in this role, make the edit.
 fn is_allowed(role: Role, before: State, make_edit: fn(edit State)) -> Bool {
@@ -113,4 +114,44 @@ test "months close in order" {
   before.save(other)
   expect broken_rule(:founder, before, db => db.save(closed_month()))
     == if period == january and has_lines { "months close in order" } else { none }
+}
+
+// February's first entry, which has a twin, is outstanding, and March has no copy of it yet.
+fn before_copying() -> (Month, Explanation) {
+  var month = month_of(["02-26 Check -700"], ["02-26 Check -700", "02-26 Check -700"])
+  carry = Explanation(:outstanding, [month.line(2)])
+  month.accept(carry, decided)
+  (month, carry)
+}
+
+// Whether a new build would start on these months.
+fn may_start_on(months: [Month]) -> Bool {
+  is_allowed(:founder, State {}, db => for month in months { db.save(month) })
+}
+
+fn with_copies(period: Period, entries: [Line]) -> Month {
+  var month = Month(period)
+  for entry in entries { month.add_carried(Explanation(:outstanding, [entry])) }
+  month
+}
+
+test "an outstanding entry needs one true copy, in the next month" {
+  (month, carry) = before_copying()
+  entry = carry.lines[0]
+  expect may_start_on([month, with_copies(march, [entry])])
+  expect not may_start_on([month])
+  expect not may_start_on([month, with_copies(march, [])])
+  expect not may_start_on([month, with_copies(april, [entry])])
+  expect not may_start_on([month, with_copies(march, [entry, entry])])
+  expect not may_start_on([month, with_copies(march, [Line { ..entry, amount: -700.01 }])])
+}
+
+test "a copy needs an outstanding entry, in the month before" {
+  (month, carry) = before_copying()
+  expect not may_start_on([with_copies(march, carry.lines)])
+  expect not may_start_on([month, with_copies(march, [month.line(2), month.line(3)])])
+
+  var with_bank_line = copy month
+  with_bank_line.accept(Explanation(:outstanding, [month.line(1)]), decided)
+  expect not may_start_on([with_bank_line, with_copies(march, [month.line(1), month.line(2)])])
 }

@@ -1,0 +1,77 @@
+// What's true of the saved months taken together.
+part of state
+
+pub spec fn State.is_valid(self) -> Bool {
+  opaque
+
+  every period: Period { @links_on(period) }
+}
+
+pub proof fn new_state_is_valid() { claim State {}.is_valid() }
+
+// Whether the month is linked to the one after it.
+pub spec fn State.links_on(self, period: Period) -> Bool {
+  if period.plus_months(1) is some(next) { links.are_linked(@saved(period), @saved(next)) }
+}
+
+// Whether the saved month has the same outstanding entries and copies as this one.
+pub spec fn State.carries_as(self, month: Month) -> Bool {
+  links.have_same_outstanding(@saved(month.period), month)
+    and links.have_same_copies(@saved(month.period), month)
+}
+
+fn State.check_all_months(self) -> Bool {
+  claim result == @is_valid()
+
+  started = @months.all().keys()
+  for at, period in started {
+    invariant every done in started[..at] { @fits_in(done) }
+
+    if period.plus_months(-1) is some(previous) and not @check_link(previous) { return false }
+    if not @check_link(period) { return false }
+  }
+
+  proof started_months_suffice(self)
+  true
+}
+
+// Whether the month is linked to those on either side.
+spec fn State.fits_in(self, period: Period) -> Bool {
+  @links_on(period) and if period.plus_months(-1) is some(previous) { @links_on(previous) }
+}
+
+proof fn started_months_suffice(db: State) {
+  require every period: Period { db.saved(period) is none or db.fits_in(period) }
+  claim db.is_valid()
+
+  prove every period: Period {
+    if period.plus_months(1) is some(next) { next.plus_months(-1) == period }
+  }
+}
+
+fn State.check_link(self, period: Period) -> Bool {
+  claim result == @links_on(period)
+
+  next = period.plus_months(1) else return true
+  (earlier, later) = (@months.get(period), @months.get(next))
+  reader = private_rows.read_as(company)
+  links.check_links(opened(earlier, reader), opened(later, reader))
+}
+
+// A link lasts unless its outstanding entries or its copies change.
+pub proof fn untouched_links_last(was: State, now: State) {
+  claim every period: Period {
+    if was.links_on(period) and is_untouched(was, now, period) { now.links_on(period) }
+  } by {
+    if period.plus_months(1) is some(next) {
+      links.stay_linked(was.saved(period), was.saved(next), now.saved(period), now.saved(next))
+    }
+  }
+}
+
+pub spec fn is_untouched(was: State, now: State, period: Period) -> Bool {
+  links.have_same_outstanding(was.saved(period), now.saved(period))
+    and if period.plus_months(1) is some(next) {
+      links.have_same_copies(was.saved(next), now.saved(next))
+    }
+}
