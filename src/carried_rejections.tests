@@ -75,6 +75,12 @@ fn reword(person: TestClient, number: Str) {
   _ = person.send(Server.lines.change(october, line.id, change))
 }
 
+fn retype(person: TestClient, number: Str) {
+  line = entry(person, october, number)
+  person.send(Server.lines.remove(october, [line]))
+  person.send(Server.lines.add(october, :books, [line.details()]))
+}
+
 fn rejected_in_closed_october() -> TestClient {
   fay = with_entries([design, support])
   reject(fay, october, :duplicate, "1052")
@@ -171,7 +177,7 @@ const checks: [Str] = ["1051", "1052", "1053"]
 const quarter: [Period] = [october, november, december]
 
 type Pick = Int where 0 <= it < 3
-type Action = reject | send_back | reword
+type Action = reject | send_back | reword | retype
 
 // A step takes a check to a month, and then acts on it there.
 data Step { check: Pick, month: Pick, action: Action }
@@ -221,9 +227,9 @@ test "wherever entries go, the guide offers just what nobody has rejected" (step
     var rejected = List<Text>()
     for step in steps {
       (number, period) = (checks[step.check], quarter[step.month])
-      if step.action == :reword {
+      if step.action is :reword | :retype {
         bring(fay, number, october)
-        reword(fay, number)
+        if step.action == :reword { reword(fay, number) } else { retype(fay, number) }
       }
 
       bring(fay, number, period)
@@ -233,7 +239,7 @@ test "wherever entries go, the guide offers just what nobody has rejected" (step
       id = entry(fay, period, number).id
       proposal = proposals.first_where(it => it.has(id)) else continue
       match step.action {
-        :reword => continue
+        :reword | :retype => continue
         :reject => fay.send(rejecting(proposal, period))
         :send_back => {
           fay.send(accepting(proposal, period))

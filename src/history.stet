@@ -83,7 +83,11 @@ fn History.covers(self, period: Period, rejected: Line, line: Line) -> Bool {
 
   is_alike = line.reads_like(rejected)
   if is_alike and (ours.period == period or @visits.has((ours, period))) { return true }
-  if ours.period == theirs.period { return is_alike and @is_gone(theirs) }
+  if ours.period == theirs.period {
+    typed_in = @month_of(ours) else return false
+    return typed_in.first_id(ours.id) == typed_in.first_id(theirs.id)
+      or (is_alike and @is_gone(theirs))
+  }
 
   // A month that was saved without `taken_back` breaks the trail, which then ends at a copy that's
   // gone. Its entry was typed in an earlier month, and can only be known by how it read.

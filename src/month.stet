@@ -3,9 +3,11 @@
 part month_carries
 part month_closing
 part month_matches
+part month_retyping
 
 import calls
 import time
+import xxh
 import server/store
 import ../share/balances { Balances }
 import ../share/explanations { Explanation }
@@ -35,8 +37,10 @@ pub type Month {
   pub readonly closing: Decision? = none,
   pub readonly revision: Int = 0,  // This goes up each time that the month is saved.
   next_id: Int = 1,
-  taken_back: Map<Int, Int> = Map(),   // By id, the `carried_from` of each copy that was removed.
-  before_edits: Set<Reading> = Set(),  // For a rejection that knows its entry only by how it read.
+  taken_back: Map<Int, Int> = Map(),      // By id, each removed copy's `carried_from`.
+  before_edits: Set<Reading> = Set(),     // For a rejection that has lost its entry's trail.
+  deletions: Map<Int, Deletion> = Map(),  // By first id, the lines that haven't been typed again.
+  first_ids: Map<Int, Int> = Map(),       // By id, for the lines that have.
 }
   claim every id, line in @lines { line.id == id and id < @next_id }
   // A match's lines are the month's own, as they are now, so it stays balanced.
@@ -78,9 +82,25 @@ pub fn Month.lines_by_date(self) -> List<Line> {
 pub fn Month.set_balances(edit self, printed: Balances?) { @balances = printed }
 
 pub fn Month.add_line(edit self, side: Side, details: Details) {
-  claim identical(self, Month { ..old self, lines: @lines, next_id: @next_id })
+  claim identical(self, Month {
+    ..old self,
+    lines: @lines,
+    next_id: @next_id,
+    deletions: @deletions,
+    first_ids: @first_ids,
+  })
 
+  // A line that reads like a deleted one takes its place.
+  claim if succeeds and (any first_id: Int { (old self).was_deleted(first_id, side, details) }) {
+    (old self).was_deleted(@first_id(old @next_id), side, details)
+  }
+
+  (id, replaced) = (@next_id, @find_deleted(side, details))
   @insert_line(side, details, none)
+  if replaced is some(first_id) {
+    _ = @deletions.swap_remove(first_id)
+    @first_ids[id] = first_id
+  }
 }
 
 fn Month.insert_line(edit self, side: Side, details: Details, carried_from: Int?) {
@@ -108,17 +128,24 @@ pub fn Month.change_line(edit self, id: Int, details: Details) {
   @check_date(line.side, details)
   @release(line)
   @lines[id] = Line(id, line.side, details)
-  if line.side == :books { @before_edits.add(Reading(id, line)) }
+  if line.side == :books { @before_edits.add(Reading(@first_id(id), line)) }
 }
 
 pub fn Month.once_read_like(self, entry_id: Int, other: Line) -> Bool {
-  @before_edits.has(Reading(entry_id, other))
+  @before_edits.has(Reading(@first_id(entry_id), other))
 }
 
 pub fn Month.remove_line(edit self, seen: Line) {
+  claim if succeeds { @was_deleted(@first_id(seen.id), seen.side, seen.details()) }
+
   @check_unchanged(seen)
   @release(seen)
   _ = @lines.swap_remove(seen.id)
+  first_id = @first_id(seen.id)
+  @deletions[first_id] = Deletion {
+    fingerprint: fingerprint(seen.side, seen.details()),
+    revision: @revision,
+  }
 }
 
 fn Month.check_date(self, side: Side, details: Details) {

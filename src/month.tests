@@ -4,9 +4,9 @@ fn explain(month: Month, ids: [Int]) -> Explanation {
   Explanation(:by_hand, ids.map(id => month.line(id)))
 }
 
-// The month as it would have been saved before it had these two fields.
+// The month as it would have been saved before it had these fields.
 pub fn as_first_saved(month: Month) -> Month {
-  Month { ..month, taken_back: Map(), before_edits: Set() }
+  Month { ..month, taken_back: Map(), before_edits: Set(), deletions: Map(), first_ids: Map() }
 }
 
 test "the unexplained amount counts both sides, and ignores signs" {
@@ -44,4 +44,90 @@ test "a rejection outlasts editing a line, or typing it again" {
   expect history.has_rejected(explain(month, [1, 4]))
   expect not history.has_rejected(explain(month, [1, 3]))
   expect not history.has_rejected(explain(month, [1]))
+}
+
+type Mend = reword | retype
+
+// Mends the line as a bookkeeper would, and gives the id that it then has.
+fn mend(edit month: Month, id: Int, how: Mend) -> Int {
+  line = month.line(id)
+  month.count_revision()
+  if how == :reword {
+    month.change_line(id, details("{line.date} Wording {month.revision} {line.amount}"))
+    return id
+  }
+
+  month.remove_line(line)
+  month.add_line(line.side, line.details())
+  month.next_id - 1
+}
+
+test "a rejection outlasts editing a line and typing it again, in either order" {
+  var month = month_of(["02-03 RENT -950"], ["02-01 Rent -590"]), ids = [1, 2]
+  month.reject(explain(month, ids), decided)
+  at = each(0, 1)
+  for how in each([Mend.reword, :retype], [Mend.retype, :reword]) {
+    ids[at] = mend(edit month, ids[at], how)
+  }
+
+  expect History(month, []).has_rejected(explain(month, ids))
+}
+
+type Pick = Int where 0 <= it < 3
+
+test "however lines are mended, a rejection covers just its own" (steps: List<(Pick, Mend)>) {
+  var month = month_of(["02-03 RENT -950"], ["02-01 Rent -590", "02-02 Lease -590"])
+  var ids = [1, 2, 3]
+  month.reject(explain(month, [1, 2]), decided)
+  for (at, how) in steps {
+    ids[at] = mend(edit month, ids[at], how)
+    history = History(month, [])
+    expect history.has_rejected(explain(month, [ids[0], ids[1]]))
+    expect not history.has_rejected(explain(month, [ids[0], ids[2]]))
+  }
+}
+
+// The month has twin entries, and the second has been rejected as a duplicate, and then edited.
+fn with_edited_twins() -> Month {
+  var month = month_of([], ["02-01 Rent -590", "02-01 Rnet -590"])
+  month.reject(explain(month, [2]), decided)
+  month.change_line(2, details("02-01 Rent -590"))
+  month
+}
+
+fn covered_ids(month: Month) -> List<Int> {
+  month.lines.keys().filter(id => History(month, []).has_rejected(explain(month, [id]))).sorted()
+}
+
+test "twins that are deleted together come back in their old order" {
+  var month = with_edited_twins()
+  for id in each([1, 2], [2, 1]) { month.remove_line(month.line(id)) }
+  for _ in 0..3 { month.add_line(:books, details("02-01 Rent -590")) }
+  expect covered_ids(month) == [4]
+}
+
+test "a line that's typed again isn't taken for a twin that was deleted long before" {
+  var month = with_edited_twins()
+  (dropped, kept) = each((1, 2), (2, 1))
+  month.remove_line(month.line(dropped))
+  id = mend(edit month, kept, :retype)
+  expect covered_ids(month) == if kept == 2 { [id] } else { [] }
+}
+
+test "a line that was deleted before the month kept track is known by how it read" {
+  var month = month_of([], ["02-01 Rent -590"])
+  month.reject(explain(month, [1]), decided)
+  id = mend(edit month, 1, :retype)
+  expect covered_ids(as_first_saved(month)) == [id]
+}
+
+test "a line that differs in any way from a deleted one is new" {
+  var month = with_edited_twins()
+  month.remove_line(month.line(2))
+  month.add_line(:bank, details("02-01 Rent -590"))
+  for written in ["02-02 Rent -590", "02-01 Rents -590", "02-01 Rent 590"] {
+    month.add_line(:books, details(written))
+  }
+
+  expect covered_ids(month) == []
 }
