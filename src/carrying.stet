@@ -19,7 +19,8 @@ pub fn save_accepted(edit db: State, user: User, month: Month, accepted: Explana
       links.have_same_outstanding(was, month)
     }
 
-  claim if succeeds and (old db).is_valid() { db.is_valid() }
+  claim if succeeds and (old db).is_linked() { db.is_linked() }
+  claim if succeeds and (old db).is_sound() and month.is_sound() { db.is_sound() }
 
   if accepted.kind != :outstanding { return db.save(month) }
 
@@ -44,7 +45,8 @@ pub fn save_undone(edit db: State, user: User, month: Month, undone: Explanation
       links.have_same_outstanding(was, month)
     }
 
-  claim if succeeds and (old db).is_valid() { db.is_valid() }
+  claim if succeeds and (old db).is_linked() { db.is_linked() }
+  claim if succeeds and (old db).is_sound() and month.is_sound() { db.is_sound() }
 
   if undone.kind != :outstanding { return db.save(month) }
 
@@ -83,9 +85,9 @@ proof fn carry_keeps_valid(
         and new_later.has_gained(later, carry.lines))
       or (links.drops_outstanding(carry, earlier, new_earlier)
         and new_later.has_lost(later, carry)))
-  claim if was.is_valid() { now.is_valid() }
+  claim if was.is_linked() { now.is_linked() }
 
-  if not was.is_valid() { return }
+  if not was.is_linked() { return }
   (some(earlier), some(later)) = (was.saved(period), was.saved(next)) else return
   (some(new_earlier), some(new_later)) = (now.saved(period), now.saved(next)) else return
   if links.adds_outstanding(carry, earlier, new_earlier)

@@ -24,6 +24,7 @@ claim never uses private_rows.read_as except [
   access.find_month,
   state.State.rules,
   state.State.check_link,
+  state.State.check_all_sound,
 ]
 
 // Only this closes a month, and it checks that the founder saw the latest revision.

@@ -4,6 +4,7 @@ part month_carries
 part month_closing
 part month_matches
 part month_retyping
+part month_trail
 
 import calls
 import time
@@ -59,6 +60,11 @@ pub type Month {
   }
   claim every method except [add_carried, insert_line, remove_carried] {
     every id: Int { @carried(id) == (old self).carried(id) }
+  }
+  // A month never forgets where a line came from.
+  claim every method { @remembers(old self) }
+  claim every method {
+    if (old self).is_sound() { @is_sound() }
   }
 
 pub Month is store.Row
@@ -124,6 +130,11 @@ fn Month.insert_line(edit self, side: Side, details: Details, carried_from: Int?
 }
 
 pub fn Month.change_line(edit self, id: Int, details: Details) {
+  // An edited line keeps its id, and so its rejections.
+  claim if succeeds {
+    (old @lines).get(id) is some(was) and @lines.get(id) == Line(id, was.side, details)
+  }
+
   line = @line(id)
   @check_date(line.side, details)
   @release(line)

@@ -1,4 +1,4 @@
-import ./fixtures { decided, details, month_of }
+import ./fixtures { decided, details, january, month_of }
 
 fn explain(month: Month, ids: [Int]) -> Explanation {
   Explanation(:by_hand, ids.map(id => month.line(id)))
@@ -7,6 +7,17 @@ fn explain(month: Month, ids: [Int]) -> Explanation {
 // The month as it would have been saved before it had these fields.
 pub fn as_first_saved(month: Month) -> Month {
   Month { ..month, taken_back: Map(), before_edits: Set(), deletions: Map(), first_ids: Map() }
+}
+
+// No method could make these. In turn, an entry is dated after its month, one that was typed leads
+// back to the month before, and so does an id that's still to be given out.
+pub fn untraceable_months() -> List<Month> {
+  month = month_of([], ["02-01 Rent -590"])
+  [
+    Month { ..month, period: january },
+    Month { ..month, taken_back: Map.of([1], id => (id, 7)) },
+    Month { ..month, taken_back: Map.of([2], id => (id, 7)) },
+  ]
 }
 
 test "the unexplained amount counts both sides, and ignores signs" {

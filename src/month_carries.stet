@@ -91,20 +91,3 @@ pub spec fn Month.has_lost(self, earlier: Month, undone: Explanation) -> Bool {
 pub spec fn Month.is_copy_from(self, id: Int, carry: Explanation) -> Bool {
   @carried(id)?.carried_from is some(original_id) and carry.has(original_id)
 }
-
-// For the id of each copy that has ever been carried here, its id in the month before.
-pub fn Month.carried_ids(self) -> Map<Int, Int> {
-  var found = @taken_back
-  for id, line in @lines {
-    if line.carried_from is some(original_id) { found[id] = original_id }
-  }
-
-  // In a month that was saved without `taken_back`, a rejection may be all that's left of a copy.
-  for rejection in @rejections {
-    for line in rejection.explanation.lines {
-      if line.carried_from is some(original_id) { found[line.id] = original_id }
-    }
-  }
-
-  found
-}

@@ -30,7 +30,8 @@ pub fn State.save(edit self, take month: Month) {
   claim @months.differs_only_at(old @months, old month.period)
   claim @saved(old month.period) is some(now) and now.is_revision_of(old month)
   claim @saved(old month.period)?.revision == old month.revision + 1
-  claim if (old self).is_valid() and (old self).carries_as(old month) { @is_valid() }
+  claim if (old self).is_linked() and (old self).carries_as(old month) { @is_linked() }
+  claim if (old self).is_sound() and (old month).is_sound() { @is_sound() }
 
   month.count_revision()
   @months.put(month.period, Private(company, month))
@@ -134,7 +135,9 @@ pub State is saved_state.Stored {
     proved require kept_closes_in_order
 
     if not tx.skips_proof {
-      proved require if before.is_valid() { after.is_valid() }
+      proved require if before.is_linked() { after.is_linked() }
+      proved require if before.is_sound() { after.is_sound() }
+      proved require after.remembers(before)
     }
   }
 
@@ -143,10 +146,8 @@ pub State is saved_state.Stored {
   fn invariants(before: State, after: State, edit checks: saved_state.Checks) {
     if before.months.size() > 0 { return }
 
-    checks.guard_rule(
-      "outstanding entries and their copies go one to one",
-      after.check_all_months(),
-    )
+    checks.guard_rule("each month's lines can be traced", after.check_all_sound())
+    checks.guard_rule("outstanding entries and their copies go one to one", after.check_all_links())
   }
 }
 

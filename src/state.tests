@@ -4,6 +4,7 @@ import ../share/balances { Balances }
 import ../share/explanations { Explanation }
 import ../share/ledger { Line }
 import ./fixtures { april, decided, details, february, january, march, month_of }
+import ./month { untraceable_months }
 
 // Returns whether the rules let Ann, in this role, make the edit.
 fn is_allowed(role: Role, before: State, make_edit: fn(edit State)) -> Bool {
@@ -154,4 +155,13 @@ test "a copy needs an outstanding entry, in the month before" {
   var with_bank_line = copy month
   with_bank_line.accept(Explanation(:outstanding, [month.line(1)]), decided)
   expect not may_start_on([with_bank_line, with_copies(march, [month.line(1), month.line(2)])])
+}
+
+test "a build doesn't start on a month whose lines can't be traced" {
+  expect not is_allowed(
+    :founder,
+    State {},
+    db => db.months.put(march, Private(company, Month(february))),
+  )
+  for month in untraceable_months() { expect not may_start_on([month]) }
 }

@@ -1,13 +1,40 @@
 // What's true of the saved months taken together.
 part of state
 
-pub spec fn State.is_valid(self) -> Bool {
+pub spec fn State.is_valid(self) -> Bool { @is_sound() and @is_linked() }
+
+pub proof fn new_state_is_valid() { claim State {}.is_valid() }
+
+pub spec fn State.is_sound(self) -> Bool {
+  every period: Period {
+    if @saved(period) is some(month) { month.period == period and month.is_sound() }
+  }
+}
+
+spec fn State.remembers(self, earlier: State) -> Bool {
+  every period: Period {
+    if earlier.saved(period) is some(was) { @saved(period) is some(now) and now.remembers(was) }
+  }
+}
+
+fn State.check_all_sound(self) -> Bool {
+  claim result == @is_sound()
+
+  reader = private_rows.read_as(company)
+  for period in @months.all().keys() {
+    row = @months.get(period)
+    month = opened(row, reader) else continue
+    if month.period != period or not month.check_sound() { return false }
+  }
+
+  true
+}
+
+pub spec fn State.is_linked(self) -> Bool {
   opaque
 
   every period: Period { @links_on(period) }
 }
-
-pub proof fn new_state_is_valid() { claim State {}.is_valid() }
 
 // Whether the month is linked to the one after it.
 pub spec fn State.links_on(self, period: Period) -> Bool {
@@ -20,8 +47,8 @@ pub spec fn State.carries_as(self, month: Month) -> Bool {
     and links.have_same_copies(@saved(month.period), month)
 }
 
-fn State.check_all_months(self) -> Bool {
-  claim result == @is_valid()
+fn State.check_all_links(self) -> Bool {
+  claim result == @is_linked()
 
   started = @months.all().keys()
   for at, period in started {
@@ -42,7 +69,7 @@ spec fn State.fits_in(self, period: Period) -> Bool {
 
 proof fn started_months_suffice(db: State) {
   require every period: Period { db.saved(period) is none or db.fits_in(period) }
-  claim db.is_valid()
+  claim db.is_linked()
 
   prove every period: Period {
     if period.plus_months(1) is some(next) { next.plus_months(-1) == period }
