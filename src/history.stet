@@ -5,9 +5,7 @@ import ../share/explanations { Explanation }
 import ../share/ledger { Line }
 import ../share/periods { Period }
 import ./month { Month }
-
-data Place { period: Period, id: Int }
-data Carry { from: Place, to: Place }
+import ./origins { Place, are_distinct, are_traced, trace_all }
 
 // A month, with the others that its entries may have been in.
 pub type History {
@@ -16,25 +14,13 @@ pub type History {
   origins: Map<Place, Place>,    // For each copy that a carry has made, where its entry was typed.
   visits: Set<(Place, Period)>,  // Each of those origins, with each month that it has reached.
 }
+  claim if are_distinct(@month, @others) { are_traced(@origins, @month, @others) }
 
 pub fn History.new(month: Month, others: [Month]) -> History {
-  carries = carries_into(month) + others.flat_map(carries_into)
-  var origins = Map<Place, Place>(), visits = Set<(Place, Period)>()
-  for carry in carries.sorted_by(it => it.to.period) {
-    origin = origins.get(carry.from) else carry.from
-    origins[carry.to] = origin
-    visits.add((origin, carry.to.period))
-  }
-
+  origins = trace_all(month, others)
+  var visits = Set<(Place, Period)>()
+  for place, origin in origins { visits.add((origin, place.period)) }
   History { month, others, origins, visits }
-}
-
-fn carries_into(month: Month) -> List<Carry> {
-  before = month.period.plus_months(-1) else return []
-  month.carried_ids().map((id, original_id) => Carry {
-    from: Place { period: before, id: original_id },
-    to: Place { period: month.period, id },
-  })
 }
 
 // `explanation` is of the month's own lines.
