@@ -66,9 +66,26 @@ pub fn month_to_change(db: State, user: User, period: Period, action: Action) ->
 // The other months that this one's entries may have been in. An entry is never in a month before
 // its own date, and may have been taken back from any later one.
 pub fn months_around(db: State, user: User, month: Month) -> List<Month> {
+  claim if succeeds { are_around(db, month, result) }
+
   first = month.lines.map((_, line) => line.date.year_month()).min() else return []
   others = db.months.all().from(first).keys().filter(period => period != month.period)
   find_months(db, user, others)
+}
+
+// Whether `others` are saved months besides this one, and include each from its oldest line's
+// onward.
+pub spec fn are_around(db: State, month: Month, others: [Month]) -> Bool {
+  (every other in others { db.holds(other) and other.period != month.period })
+    and every _, line in month.lines {
+      every period: Period {
+        if line.date.year_month() <= period
+            and period != month.period
+            and db.saved(period) is not none {
+          any other in others { other.period == period }
+        }
+      }
+    }
 }
 
 // Gives the oldest first.

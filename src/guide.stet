@@ -6,14 +6,29 @@ import ../share/periods { Period }
 import ./access
 import ./carrying
 import ./decisions { Decision }
-import ./history { History }
+import ./history { History, knows_rejection }
 import ./month { Month }
 import ./proposals
+import ./repeating { was_rejected }
 import ./state { State }
 
 export query proposed(user: User, db: State, period: Period) -> List<Explanation> {
+  // A rejected explanation is never offered again, in any month.
+  claim if succeeds and db.is_valid() {
+    every proposal in result { not was_rejected(db, period, proposal) }
+  }
+
   month = access.month(db, user, period)
-  proposals.for_month(History(month, access.months_around(db, user, month)))
+  others = access.months_around(db, user, month)
+  history = History(month, others)
+  found = proposals.for_month(history)
+  prove every proposal in found {
+    if db.is_valid() { not was_rejected(db, period, proposal) }
+  } by {
+    knows_rejection(db, history, proposal)
+  }
+
+  found
 }
 
 // Mutations run one at a time. So if two people accept at once, the second finds the lines taken.

@@ -1,11 +1,17 @@
 // Says whether an explanation has been rejected, in any month. A rejection is saved where it was
 // made, and an entry gets a new id each time that it's carried. So the two are compared by where
 // the entry was first typed.
+part history_proofs
+
 import ../share/explanations { Explanation }
 import ../share/ledger { Line }
 import ../share/periods { Period }
+import ./access
+import ./links
 import ./month { Month }
-import ./origins { Place, are_distinct, are_traced, trace_all }
+import ./origins { Place, are_distinct, are_traced, source, trace_all }
+import ./repeating { is_same_line, month_number, origin, says_the_same, was_rejected }
+import ./state { State }
 
 // A month, with the others that its entries may have been in.
 pub type History {
@@ -19,7 +25,7 @@ pub type History {
 pub fn History.new(month: Month, others: [Month]) -> History {
   origins = trace_all(month, others)
   var visits = Set<(Place, Period)>()
-  for place, origin in origins { visits.add((origin, place.period)) }
+  for place, typed in origins { visits.add((typed, place.period)) }
   History { month, others, origins, visits }
 }
 
@@ -70,7 +76,7 @@ fn History.covers(self, period: Period, rejected: Line, line: Line) -> Bool {
   is_alike = line.reads_like(rejected)
   if is_alike and (ours.period == period or @visits.has((ours, period))) { return true }
   if ours.period == theirs.period {
-    typed_in = @month_of(ours) else return false
+    typed_in = @month_of(ours.period) else return false
     return typed_in.first_id(ours.id) == typed_in.first_id(theirs.id)
       or (is_alike and @is_gone(theirs))
   }
@@ -79,16 +85,16 @@ fn History.covers(self, period: Period, rejected: Line, line: Line) -> Bool {
   // gone. Its entry was typed in an earlier month, and can only be known by how it read.
   ours.period < theirs.period < period
     and @is_gone(theirs)
-    and (is_alike or @month_of(ours)?.once_read_like(ours.id, rejected) == true)
+    and (is_alike or @month_of(ours.period)?.once_read_like(ours.id, rejected) == true)
 }
 
 fn History.is_gone(self, place: Place) -> Bool {
-  @month_of(place) is some(month) and not month.lines.has(place.id)
+  @month_of(place.period) is some(month) and not month.lines.has(place.id)
 }
 
-fn History.month_of(self, place: Place) -> read Month? {
-  if place.period == @month.period { return @month }
-  @others.first_where(other => other.period == place.period)
+fn History.month_of(self, period: Period) -> read Month? {
+  if period == @month.period { return @month }
+  @others.first_where(other => other.period == period)
 }
 
 fn History.origin(self, period: Period, line: Line) -> Place {

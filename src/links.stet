@@ -53,6 +53,13 @@ pub spec fn drops_outstanding(carry: Explanation, was: Month, now: Month) -> Boo
   }
 }
 
+pub proof fn has_original(earlier: Month?, later: Month?, id: Int) {
+  require are_linked(earlier, later)
+  claim if later?.carried(id) is some(line) and line.carried_from is some(original_id) {
+    earlier?.outstanding(original_id) is some(entry) and line.is_copy_of(entry)
+  }
+}
+
 pub proof fn stay_linked(earlier: Month?, later: Month?, new_earlier: Month?, new_later: Month?) {
   require are_linked(earlier, later)
   require have_same_outstanding(earlier, new_earlier) and have_same_copies(later, new_later)

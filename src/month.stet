@@ -77,6 +77,10 @@ pub spec fn Month.is_revision_of(self, earlier: Month) -> Bool {
   identical(self, Month { ..earlier, revision: @revision })
 }
 
+pub spec fn Month.is_rematch_of(self, other: Month) -> Bool {
+  identical(self, Month { ..other, matches: @matches, revision: @revision })
+}
+
 pub fn Month.line(self, id: Int) -> Line {
   @lines.get(id) else fail calls.not_found("Someone has just deleted that line.")
 }

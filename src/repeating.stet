@@ -1,0 +1,72 @@
+// What "a rejected explanation is never offered again, in any month" means. This looks at every
+// saved month, and never runs. history.stet is proved to refuse all that it does.
+import ../share/explanations { Explanation }
+import ../share/ledger { Line }
+import ../share/periods { Period }
+import ./origins { Place }
+import ./state { State }
+
+// Whether an explanation of lines in `period` repeats a rejection in any month.
+pub spec fn was_rejected(db: State, period: Period, explanation: Explanation) -> Bool {
+  opaque
+
+  any when: Period {
+    db.saved(when) is some(month) and any rejection in month.rejections {
+      says_the_same(db, period, explanation, when, rejection.explanation)
+    }
+  }
+}
+
+// "Not cleared yet" is new in each month, and a statement line never leaves its own.
+pub spec fn says_the_same(
+  db: State,
+  period: Period,
+  ours: Explanation,
+  when: Period,
+  theirs: Explanation,
+) -> Bool {
+  (period == when
+      or (ours.kind != :outstanding and every line in ours.lines { line.side == :books }))
+    and ours.kind == theirs.kind
+    and ours.lines.size == theirs.lines.size
+    and (every a in ours.lines {
+      any b in theirs.lines { is_same_line(db, period, a, when, b) }
+    })
+    and every b in theirs.lines {
+      any a in ours.lines { is_same_line(db, period, a, when, b) }
+    }
+}
+
+// The two were first typed as one line, however it has since been carried, edited or typed again.
+// Or the rejected one has been deleted, and the other was typed in its month and reads the same.
+pub spec fn is_same_line(
+  db: State,
+  period: Period,
+  line: Line,
+  when: Period,
+  rejected: Line,
+) -> Bool {
+  opaque
+
+  ours = origin(db, Place { period, id: line.id })
+  theirs = origin(db, Place { period: when, id: rejected.id })
+  if ours.period != theirs.period { return false }
+
+  typed_in = db.saved(ours.period) else return false
+  typed_in.first_id(ours.id) == typed_in.first_id(theirs.id)
+    or (not typed_in.lines.has(theirs.id)
+      and line.side == rejected.side
+      and line.details() == rejected.details())
+}
+
+// Follows a line back through its carries, to where it was typed.
+pub spec fn origin(db: State, place: Place) -> Place {
+  decreases month_number(place.period)
+  claim result.period <= place.period
+
+  id = db.saved(place.period)?.came_from(place.id) else return place
+  period = place.period.plus_months(-1) else return place
+  origin(db, Place { period, id })
+}
+
+pub spec fn month_number(period: Period) -> Int { period.year * 12 + period.month }
