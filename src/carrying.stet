@@ -7,6 +7,7 @@ import ../share/periods { Period }
 import ./access
 import ./links
 import ./month { Month }
+import ./pairing { save_paired }
 import ./state { State }
 
 // Saves a month that has just accepted an explanation, and carries any outstanding entries forward.
@@ -29,9 +30,8 @@ pub fn save_accepted(edit db: State, user: User, month: Month, accepted: Explana
   var next = access.month_to_change(db, user, following, :reconcile)
   spec before = db
   next.add_carried(accepted)
-  next.pair_obvious(access.months_around(db, user, next))
   db.save(month)
-  db.save(next)
+  save_paired(edit db, user, next)
   proof carry_keeps_valid(accepted, before, db, month.period, following)
 }
 
@@ -53,9 +53,8 @@ pub fn save_undone(edit db: State, user: User, month: Month, undone: Explanation
   following = after(month.period)
   var next = access.month_to_change(db, user, following, :reconcile)
   next.remove_carried(undone)
-  next.pair_obvious(access.months_around(db, user, next))
   db.save(month)
-  db.save(next)
+  save_paired(edit db, user, next)
   proof carry_keeps_valid(undone, old db, db, month.period, following)
 }
 

@@ -60,9 +60,13 @@ export mutation reject(
 
 // The explanation comes from the browser, so it may be out of date, or made up.
 fn check_still_proposed(db: State, user: User, month: Month, explanation: Explanation) {
+  proved require db.holds(month)
+  claim if succeeds and db.is_valid() { not was_rejected(db, month.period, explanation) }
+
   month.check_free(explanation.lines)
   others = access.months_around(db, user, month)
   history = History(month, others)
+  proof if db.is_valid() { knows_rejection(db, history, explanation) }
   if history.has_rejected(explanation) {
     fail calls.invalid("Someone has just rejected that explanation.")
   }

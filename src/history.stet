@@ -23,6 +23,8 @@ pub type History {
   claim if are_distinct(@month, @others) { are_traced(@origins, @month, @others) }
 
 pub fn History.new(month: Month, others: [Month]) -> History {
+  claim identical(result.month, month) and identical(result.others, others)
+
   origins = trace_all(month, others)
   var visits = Set<(Place, Period)>()
   for place, typed in origins { visits.add((typed, place.period)) }

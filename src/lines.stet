@@ -5,14 +5,14 @@ import ../share/balances { Balances }
 import ../share/ledger { Details, Line, Side }
 import ../share/periods { Period }
 import ./access
+import ./pairing { save_paired }
 import ./state { State }
 
 // Adds all of the lines, or none of them.
 export mutation add(user: User, edit db: State, period: Period, side: Side, typed: List<Details>) {
   var month = access.month_to_change(db, user, period, :reconcile)
   for details in typed { month.add_line(side, details) }
-  month.pair_obvious(access.months_around(db, user, month))
-  db.save(month)
+  save_paired(edit db, user, month)
 }
 
 export mutation change(
@@ -25,16 +25,14 @@ export mutation change(
   var month = access.month_to_change(db, user, period, :reconcile)
   details = typed.over(month.line(id).details())
   month.change_line(id, details)
-  month.pair_obvious(access.months_around(db, user, month))
-  db.save(month)
+  save_paired(edit db, user, month)
   details
 }
 
 export mutation remove(user: User, edit db: State, period: Period, seen: List<Line>) {
   var month = access.month_to_change(db, user, period, :reconcile)
   for line in seen { month.remove_line(line) }
-  month.pair_obvious(access.months_around(db, user, month))
-  db.save(month)
+  save_paired(edit db, user, month)
 }
 
 export mutation set_balances(

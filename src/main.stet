@@ -13,8 +13,11 @@ import server/http
 import server/private_rows
 import server/saved_state
 import ./access
+import ./guide
 import ./month
+import ./pairing
 import ./people
+import ./proposals
 import ./review
 import ./routes
 import ./state { database }
@@ -29,6 +32,10 @@ claim never uses private_rows.read_as except [
 
 // Only this closes a month, and it checks that the founder saw the latest revision.
 claim never uses month.Month.close except [review.close]
+
+// Only these propose or pair lines, and each is proved to repeat no rejection.
+claim never uses proposals.for_month except [guide.proposed, guide.check_still_proposed]
+claim never uses month.Month.pair_obvious except [pairing.save_paired]
 
 fn main() {
   system.private_file_modes()  // so that this machine's other users can't read what it saves

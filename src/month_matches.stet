@@ -93,6 +93,8 @@ pub fn Month.undo(edit self, seen: Explanation) -> Match {
 
 // Fails unless each line is as the person saw it, and is in no match.
 pub fn Month.check_free(self, seen: [Line]) {
+  claim succeeds == (every line in seen { @is_free(line) })
+
   for line in seen {
     @check_unchanged(line)
     if @is_matched(line.id) {
