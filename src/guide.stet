@@ -9,7 +9,7 @@ import ./decisions { Decision }
 import ./history { History, knows_rejection }
 import ./month { Month }
 import ./proposals
-import ./repeating { was_rejected }
+import ./repeating { has_recorded, was_rejected }
 import ./state { State }
 
 export query proposed(user: User, db: State, period: Period) -> List<Explanation> {
@@ -52,6 +52,8 @@ export mutation reject(
   period: Period,
   seen: Seen<Explanation>,
 ) {
+  claim if succeeds { has_recorded(db, period, seen.value) }
+
   var month = access.month_to_change(db, user, period, :reconcile)
   check_still_proposed(db, user, month, seen.value)
   month.reject(seen.value, Decision(db, user, now))

@@ -75,7 +75,7 @@ proof fn knows_line(db: State, history: History, line: Line, when: Period, rejec
 }
 
 // This is why the months before a line's date can be left out.
-proof fn is_typed_after_its_date(db: State, period: Period, line: Line) {
+pub proof fn is_typed_after_its_date(db: State, period: Period, line: Line) {
   require db.is_valid() and db.saved(period)?.lines.get(line.id) == line
   decreases month_number(period)
 

@@ -2,7 +2,7 @@
 // A month that hasn't been started is none.
 import ../share/explanations { Explanation }
 import ../share/ledger { Line }
-import ./month { Month }
+import ./month { Month, is_only_match }
 
 // Each outstanding entry has exactly one copy, with the same date, description and amount, and each
 // copy has an outstanding original.
@@ -50,6 +50,28 @@ pub spec fn adds_outstanding(carry: Explanation, was: Month, now: Month) -> Bool
 pub spec fn drops_outstanding(carry: Explanation, was: Month, now: Month) -> Bool {
   every id: Int {
     now.outstanding(id) == if carry.has(id) { none } else { was.outstanding(id) }
+  }
+}
+
+// However a copy is matched, no entry counts against two months' statements: the original is in no
+// match but its carry, and that has no statement line.
+pub proof fn is_never_matched_twice(earlier: Month, later: Month, line: Line, original_id: Int) {
+  require are_linked(earlier, later)
+  require later.lines.get(line.id) == line and line.carried_from == original_id
+  claim every made in earlier.matches {
+    if made.explanation.has(original_id) {
+      made.explanation.kind == :outstanding
+        and every part in made.explanation.lines { part.side == :books }
+    }
+  }
+
+  has_original(earlier, later, line.id)
+  position = earlier.matches.find_where(
+    made => made.is_carry() and made.explanation.has(original_id)
+  ) else return
+  is_only_match(earlier.matches, position, original_id)
+  prove every part in earlier.matches[position].explanation.lines {
+    earlier.outstanding(part.id) == part
   }
 }
 

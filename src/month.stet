@@ -63,6 +63,7 @@ pub type Month {
   }
   // A month never forgets where a line came from.
   claim every method { @remembers(old self) }
+  claim every method except [add_line, remove_line] { identical(@deletions, old @deletions) }
   claim every method {
     if (old self).is_sound() { @is_sound() }
   }
@@ -103,6 +104,11 @@ pub fn Month.add_line(edit self, side: Side, details: Details) {
   // A line that reads like a deleted one takes its place.
   claim if succeeds and (any first_id: Int { (old self).was_deleted(first_id, side, details) }) {
     (old self).was_deleted(@first_id(old @next_id), side, details)
+  }
+
+  claim every first_id: Int {
+    first_id == @first_id(old @next_id)
+      or @deletions.get(first_id) == (old @deletions).get(first_id)
   }
 
   (id, replaced) = (@next_id, @find_deleted(side, details))
@@ -152,12 +158,15 @@ pub fn Month.once_read_like(self, entry_id: Int, other: Line) -> Bool {
 
 pub fn Month.remove_line(edit self, seen: Line) {
   claim if succeeds { @was_deleted(@first_id(seen.id), seen.side, seen.details()) }
+  claim every first_id: Int {
+    first_id == @first_id(seen.id) or @deletions.get(first_id) == (old @deletions).get(first_id)
+  }
 
   @check_unchanged(seen)
   @release(seen)
   _ = @lines.swap_remove(seen.id)
-  first_id = @first_id(seen.id)
-  @deletions[first_id] = Deletion {
+  id = @first_id(seen.id)
+  @deletions[id] = Deletion {
     fingerprint: fingerprint(seen.side, seen.details()),
     revision: @revision,
   }

@@ -157,7 +157,7 @@ proof fn parts_only_pairs(matches: [Match], line_id: Int) {
   if matches.size > 0 { parts_only_pairs(matches[..matches.size - 1], line_id) }
 }
 
-proof fn is_only_match(matches: [Match], position: Int, line_id: Int) {
+pub proof fn is_only_match(matches: [Match], position: Int, line_id: Int) {
   require 0 <= position < matches.size and matches[position].explanation.has(line_id)
   require matches.count(made => made.explanation.has(line_id)) <= 1
   claim every made in matches.without(position) { not made.explanation.has(line_id) }

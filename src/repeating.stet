@@ -3,6 +3,7 @@
 import ../share/explanations { Explanation }
 import ../share/ledger { Line }
 import ../share/periods { Period }
+import ./history { is_typed_after_its_date }
 import ./origins { Place }
 import ./state { State }
 
@@ -15,6 +16,24 @@ pub spec fn was_rejected(db: State, period: Period, explanation: Explanation) ->
       says_the_same(db, period, explanation, when, rejection.explanation)
     }
   }
+}
+
+pub spec fn has_recorded(db: State, period: Period, explanation: Explanation) -> Bool {
+  db.saved(period) is some(month)
+    and any rejection in month.rejections { rejection.explanation == explanation }
+}
+
+// A `was_rejected` that was never true would pass every other claim.
+pub proof fn recorded_is_rejected(db: State, period: Period, explanation: Explanation) {
+  require db.is_valid() and has_recorded(db, period, explanation)
+  require every line in explanation.lines { db.saved(period)?.lines.get(line.id) == line }
+  claim was_rejected(db, period, explanation)
+
+  prove every line in explanation.lines { is_same_line(db, period, line, period, line) } by {
+    is_typed_after_its_date(db, period, line)
+  }
+
+  prove says_the_same(db, period, explanation, period, explanation)
 }
 
 // "Not cleared yet" is new in each month, and a statement line never leaves its own.

@@ -8,6 +8,7 @@ import ./access
 import ./carrying
 import ./decisions { Decision, Note }
 import ./month { Month }
+import ./repeating { has_recorded }
 import ./roles { Role }
 import ./state { State }
 
@@ -20,6 +21,10 @@ export mutation send_back(
   seen: Explanation,
   note: Note,
 ) {
+  claim if succeeds {
+    user.role >= Role.founder.rank() and has_recorded(db, period, seen)
+  }
+
   var month = access.month_to_change(db, user, period, :sign_off)
   if note.is_blank() {
     fail calls.invalid("Tell the bookkeeper what's wrong.", field: "note")
