@@ -78,6 +78,11 @@ with server():
     check_month("2020-02", lambda i: 999, lambda i: 999, unmatched=2000)
     check_month("2020-03", lambda i: 9_000_001 + 2 * i, lambda i: 1000 + 2 * i, unmatched=2000)
 
+    # Each line that's typed again is sought among all those that were deleted.
+    call("lines/remove", period="2020-01", seen=call("months/sheet", period="2020-01")["lines"])
+    for side in ["bank", "books"]:
+        add_lines("2020-01", side, lambda i: 500 + i)
+
     try:
         add_lines("2020-01", "bank", lambda i: 1, count=1)
         raise AssertionError("a full month took another line")
