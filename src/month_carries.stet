@@ -34,6 +34,9 @@ pub fn Month.add_carried(edit self, accepted: Explanation) {
   for at, entry in accepted.lines {
     invariant @has_gained(old self, accepted.lines[..at])
 
+    // No entry is in an explanation twice, so this loop hasn't copied this one yet.
+    prove every done in accepted.lines[..at] { done.id < entry.id }
+    prove if @has_copy_of(entry.id) { (old self).has_copy_of(entry.id) }
     @insert_line(:books, entry.details(), entry.id)
   }
 }

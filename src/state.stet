@@ -141,8 +141,9 @@ pub State is saved_state.Stored {
     }
   }
 
-  // A new build runs this on all the saved months, with an empty `before`, and doesn't start unless
-  // they're valid. Later changes needn't pay for the check, since they're proved to keep them so.
+  // If a build without this check may have saved the months, a start runs it with an empty
+  // `before`, and stops unless they're valid. Changes skip it, since they're proved to keep them
+  // so.
   fn invariants(before: State, after: State, edit checks: saved_state.Checks) {
     if before.months.size() > 0 { return }
 
