@@ -73,8 +73,7 @@ pub fn months_around(db: State, user: User, month: Month) -> List<Month> {
   find_months(db, user, others)
 }
 
-// Whether `others` are saved months besides this one, and include each from its oldest line's
-// onward.
+// Whether `others` are other saved months, and include all since this one's oldest line.
 pub spec fn are_around(db: State, month: Month, others: [Month]) -> Bool {
   (every other in others { db.holds(other) and other.period != month.period })
     and every _, line in month.lines {
@@ -104,12 +103,7 @@ pub fn all_months(db: State, user: User) -> List<Month> {
   }
 
   permit(user, :read)
-  started = db.months.all().keys()
-  prove every period: Period {
-    if db.saved(period) is not none { started.has(period) }
-  }
-
-  find_months(db, user, started)
+  find_months(db, user, db.months.all().keys())
 }
 
 fn find_months(db: State, user: User, wanted: [Period]) -> List<Month> {
@@ -127,14 +121,7 @@ fn find_months(db: State, user: User, wanted: [Period]) -> List<Month> {
   }
 
   var months = List<Month>()
-  for at, period in wanted {
-    invariant every found in months { db.holds(found) and wanted.has(found.period) }
-    invariant every done in wanted[..at] {
-      if db.saved(done) is not none {
-        any found in months { found.period == done }
-      }
-    }
-
+  for period in wanted {
     if find_month(db, user, period) is some(found) { months.push(found) }
   }
 

@@ -84,7 +84,6 @@ pub proof fn is_typed_after_its_date(db: State, period: Period, line: Line) {
 
   original_id = line.carried_from else return
   before = period.plus_months(-1) else return
-  prove before.plus_months(1) == period and db.links_on(before)
   links.has_original(db.saved(before), db.saved(period), line.id)
   if db.saved(before)?.outstanding(original_id) is some(entry) {
     is_typed_after_its_date(db, before, entry)

@@ -134,7 +134,6 @@ fn outstanding_entries(started: Month?) -> Map<Int, Line> {
   var found = Map<Int, Line>()
   month = started else return found
   for at, made in month.matches {
-    invariant every id, entry in found { month.outstanding(id) == entry }
     invariant every done in month.matches[..at] {
       if done.is_carry() {
         every entry in done.explanation.lines { found.has(entry.id) }

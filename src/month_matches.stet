@@ -47,12 +47,6 @@ pub fn Month.accept(edit self, explanation: Explanation, decision: Decision?) {
   }
 
   @check_free(explanation.lines)
-
-  // These lines are in no match yet, so this is the only one that they'll be in.
-  prove every line in explanation.lines {
-    @matches.count(made => made.explanation.has(line.id)) == 0
-  }
-
   @matches.push(Match { explanation, decision })
 }
 

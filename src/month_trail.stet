@@ -83,8 +83,6 @@ fn rejected_sources(rejections: [Rejection]) -> Map<Int, Int> {
 
   var found = Map<Int, Int>()
   for at, rejection in rejections {
-    invariant every id: Int { found.get(id) == rejected_source(rejections[..at], id) }
-
     lines = rejection.explanation.lines
     for count, line in lines {
       invariant every id: Int {

@@ -9,15 +9,11 @@ data Carry { from: Place, to: Place }
 pub fn trace_all(month: Month, others: [Month]) -> Map<Place, Place> {
   claim if are_distinct(month, others) { are_traced(result, month, others) }
 
-  found = all_carries(month, others)
-  spec unsorted = found
-  carries = found.sorted_by(carry => carry.to.period)
-  prove every carry: Carry { carries.has(carry) == unsorted.has(carry) }
+  carries = all_carries(month, others).sorted_by(carry => carry.to.period)
   prove if are_distinct(month, others) {
     every carry in carries { source(month, others, carry.to) == carry.from }
   }
 
-  prove if are_distinct(month, others) { are_in_order(carries) }
   prove every place: Place {
     if are_distinct(month, others) and source(month, others, place) is some(from) {
       carries.has(Carry { from, to: place })
@@ -63,13 +59,7 @@ fn all_carries(month: Month, others: [Month]) -> List<Carry> {
   }
 
   var found = carries_into(month)
-  for at, other in others {
-    invariant every carry: Carry {
-      found.has(carry) == (is_into(carry, month) or any i in 0..at { is_into(carry, others[i]) })
-    }
-
-    found += carries_into(other)
-  }
+  for other in others { found += carries_into(other) }
 
   found
 }

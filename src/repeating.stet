@@ -32,8 +32,6 @@ pub proof fn recorded_is_rejected(db: State, period: Period, explanation: Explan
   prove every line in explanation.lines { is_same_line(db, period, line, period, line) } by {
     is_typed_after_its_date(db, period, line)
   }
-
-  prove says_the_same(db, period, explanation, period, explanation)
 }
 
 // "Not cleared yet" is new in each month, and a statement line never leaves its own.

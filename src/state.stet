@@ -134,6 +134,7 @@ pub State is saved_state.Stored {
     kept_closes_in_order = tx.keeps_rule("months close in order", closes_in_order)
     proved require kept_closes_in_order
 
+    // These never run. state_valid.stet says what they mean.
     if not tx.skips_proof {
       proved require if before.is_linked() { after.is_linked() }
       proved require if before.is_sound() { after.is_sound() }
@@ -142,8 +143,7 @@ pub State is saved_state.Stored {
   }
 
   // If a build without this check may have saved the months, a start runs it with an empty
-  // `before`, and stops unless they're valid. Changes skip it, since they're proved to keep them
-  // so.
+  // `before`, and stops unless they're valid. Changes are proved to keep them so.
   fn invariants(before: State, after: State, edit checks: saved_state.Checks) {
     if before.months.size() > 0 { return }
 

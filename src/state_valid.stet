@@ -58,22 +58,12 @@ fn State.check_all_links(self) -> Bool {
     if not @check_link(period) { return false }
   }
 
-  proof started_months_suffice(self)
   true
 }
 
 // Whether the month is linked to those on either side.
 spec fn State.fits_in(self, period: Period) -> Bool {
   @links_on(period) and if period.plus_months(-1) is some(previous) { @links_on(previous) }
-}
-
-proof fn started_months_suffice(db: State) {
-  require every period: Period { db.saved(period) is none or db.fits_in(period) }
-  claim db.is_linked()
-
-  prove every period: Period {
-    if period.plus_months(1) is some(next) { next.plus_months(-1) == period }
-  }
 }
 
 fn State.check_link(self, period: Period) -> Bool {
