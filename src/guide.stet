@@ -18,6 +18,13 @@ export query proposed(user: User, db: State, period: Period) -> List<Explanation
     every proposal in result { not was_rejected(db, period, proposal) }
   }
 
+  // Until something in the month is rejected, each unmatched line has a proposal.
+  claim if succeeds and db.saved(period) is some(saved) and saved.rejections.is_empty() {
+    every id, _ in saved.lines {
+      saved.is_matched(id) or any proposal in result { proposal.has(id) }
+    }
+  }
+
   month = access.month(db, user, period)
   others = access.months_around(db, user, month)
   history = History(month, others)

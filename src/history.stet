@@ -3,7 +3,7 @@
 // the entry was first typed.
 part history_proofs
 
-import ../share/explanations { Explanation }
+import ../share/explanations { Explanation, Kind }
 import ../share/ledger { Line }
 import ../share/periods { Period }
 import ./access
@@ -41,9 +41,20 @@ pub fn History.has_rejected(self, explanation: Explanation) -> Bool {
     if @strikes_out_kept(other, explanation) { result }
   }
 
+  // With no rejection of that kind, nothing is held back.
+  claim if result {
+    has_rejected_a(@month, explanation.kind)
+      or (not explanation.speaks_of_statement()
+        and any other in @others { has_rejected_a(other, explanation.kind) })
+  }
+
   @was_rejected_in(@month, explanation)
     or (not explanation.speaks_of_statement()
       and @others.any(other => @was_rejected_in(other, explanation)))
+}
+
+spec fn has_rejected_a(month: Month, kind: Kind) -> Bool {
+  any rejection in month.rejections { rejection.explanation.kind == kind }
 }
 
 // Whether this says "Entered twice" of an entry, though `month` rejected that of the same entry.

@@ -3,6 +3,7 @@ import ../share/explanations { Explanation, Kind }
 import ../share/ledger { Line, Side }
 import ./clues
 import ./history { History }
+import ./month { Month }
 
 // These are in order of likelihood, and `side` is where each starts. A "named" hunch needs the two
 // descriptions to share a name.
@@ -42,6 +43,9 @@ pub fn Hunch.follow(
   }
 
   claim if result?.kind == :outstanding { @side == :books }
+  claim if @takes_any_line(history.month) and line.side == @side {
+    result is some(found) and found.has(line.id)
+  }
 
   match self {
     :combined => combination(line, free, history)
@@ -56,11 +60,22 @@ pub fn Hunch.follow(
   }
 }
 
+// The last hunch for each side explains whatever is left, unless someone has rejected that.
+pub spec fn Hunch.takes_any_line(self, month: Month) -> Bool {
+  self is :unrecorded | :outstanding and month.rejections.is_empty()
+}
+
 fn offer(kind: Kind, lines: [Line], history: History) -> Explanation? {
   claim if result is some(found) {
     not history.has_rejected(found)
       and found.kind == kind
       and every part in found.lines { lines.has(part) }
+  }
+
+  claim if history.month.rejections.is_empty()
+      and lines is [line]
+      and (kind == :outstanding or line.side == :bank) {
+    result is some(found) and found.has(line.id)
   }
 
   explanation = Explanation(kind, lines)

@@ -16,6 +16,7 @@ pub spec fn Month.is_free(self, line: Line) -> Bool {
 
 pub fn Month.unmatched(self) -> List<Line> {
   claim every line in result { @is_free(line) }
+  claim every id, line in @lines { @is_matched(id) or result.has(line) }
   claim every j in 0..result.size {
     every i in 0..j { result[i].id != result[j].id }
   }

@@ -22,16 +22,32 @@ pub fn for_month(history: History) -> List<Explanation> {
   // Only an entry is ever said to be outstanding.
   claim every proposal in result { proposal.carries_only_entries() }
 
+  // A guide that proposed nothing would keep all of those.
+  claim if history.month.rejections.is_empty() { account_for(history.month, result, []) }
+
   var free = history.month.unmatched(), proposals = List<Explanation>()
-  for hunch in Hunch.all {
+  for followed, hunch in Hunch.all {
+    invariant account_for(history.month, proposals, free)
+    invariant every done in Hunch.all[..followed] {
+      if done.takes_any_line(history.month) {
+        every line in free { line.side != done.side }
+      }
+    }
+
     invariant are_free(proposals, history.month) and are_apart(proposals)
     invariant is_left(free, proposals, history.month)
 
+    spec was_free = free
     starts = on_side(free, hunch.side)
     for at, line in starts {
       invariant are_free(proposals, history.month) and are_apart(proposals)
       invariant is_left(free, proposals, history.month)
       invariant every i in at..starts.size { free.has(starts[i]) }
+      invariant account_for(history.month, proposals, free)
+      invariant every left in free { was_free.has(left) }
+      invariant if hunch.takes_any_line(history.month) {
+        every i in 0..at { not free.has(starts[i]) }
+      }
 
       proposal = hunch.follow(line, free, history, proposals) else continue
       free.retain(other => not proposal.has(other.id))
@@ -40,6 +56,13 @@ pub fn for_month(history: History) -> List<Explanation> {
   }
 
   proposals
+}
+
+// Each of the month's lines is in a match, in a proposal or in `free`.
+spec fn account_for(month: Month, proposals: [Explanation], free: [Line]) -> Bool {
+  every id, line in month.lines {
+    month.is_matched(id) or free.has(line) or any proposal in proposals { proposal.has(id) }
+  }
 }
 
 spec fn are_free(proposals: [Explanation], month: Month) -> Bool {
