@@ -11,6 +11,9 @@ None.
 5. Only a founder closes a month, only when nothing is left over, and only as they saw it.
 6. Accepting an explanation always shrinks the unexplained amount, which is zero only when every line is matched.
 7. Nobody sees the books until a founder has let them in.
+8. Each outstanding entry has exactly one copy in the next month, for the same amount, and each copy has an outstanding original.
+9. A match that a person made stays until a person undoes it or sends it back.
+10. No two of the guide's proposals share a line.
 
 | Who | May |
 |-|-|
@@ -47,7 +50,9 @@ The guide
 Decisions
 - A carried entry is still the same entry. What's rejected or sent back about it in one month stays rejected in every other, also when a carry is undone or made again. A rejection is listed only in the month where it was made.
 - "Not cleared yet" is a new explanation in each month.
-- A rejection also covers the same explanation of lines that have been edited since, or deleted and typed again in their own month. It covers other lines that read exactly the same if they've been in the month where it was made.
+- A rejection also covers the same explanation of lines that have been edited since, or deleted and typed again in their own month, or both, in any order. It covers other lines that read exactly the same if they've been in the month where it was made.
+- A line is typed again if it reads exactly as a deleted one last did. Of several such, it replaces the latest to be deleted, and lines that were deleted together come back in their old order.
+- If a line was deleted before the app kept track of deletions, its rejections cover the line that's typed again only while that reads exactly as the rejected one did.
 - If a carry was undone before the app kept track of undone carries, a rejection that was made beyond it covers any entry from an earlier month that reads, or is known to have read, exactly as the rejected one did.
 - Lines can still be matched by hand after any rejection.
 - A match by hand may have any number of lines, and needs a reason if it corrects the books. A founder's review lists it even if it doesn't.

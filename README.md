@@ -17,19 +17,29 @@ To try the guide, start December 2026, and paste in samples/statement.csv and sa
 | Rule | How sure it is |
 |-|-|
 | Every match balances to the cent with its stated correction | Checked whenever one is made, received or read from disk. It's proved that a match's lines are always the month's own, as they stand |
-| No line of a month is in two matches | Proved for every change to a month. The store makes changes one at a time, and tests have several people accept at once |
-| A rejected explanation is never offered again, in any month | It's proved that no change forgets a rejection, and that the app never proposes or pairs what it recognizes as rejected. That includes each of the month's own rejections, and "Entered twice" for an entry that it has traced to a rejection in another month. Choosing the months to look in, tracing an entry through its carries, and recognizing a line that's been edited or typed again are only tested |
+| No entry is in two matches | Proved for every change to a month. It's also proved that the original of a carried entry is in no match but its carry, which has no statement line. The store makes changes one at a time, and six tests race people against each other, each at 13 head starts, with about ten orders for each |
+| A carried entry is never lost or doubled | Proved for every mutation: each outstanding entry has exactly one copy in the next month, with the same date, description and amount, and each copy has an outstanding original |
+| A match that a person made stays until it's undone | It's proved that editing lines, carrying them and making the obvious pairs afresh all leave it alone. Which pairs are obvious is only tested |
+| A rejected explanation is never offered again, in any month | It's proved that nothing the guide proposes or accepts, and no pair at the time that the app makes it, repeats a rejection in any saved month. That follows a line through its carries, undone carries, edits and retypings, as src/repeating.stet defines. It's proved that rejecting or sending back saves the rejection, and that no mutation forgets one, or where a line came from. The limits are below |
+| The guide's proposals don't clash | It's proved that they share no line, and have only unmatched lines. Until something in a month is rejected, it's proved that each unmatched line has a proposal. After that, it's only tested that the guide holds back no more than it should |
 | A closed month never changes | Proved for every mutation |
-| Only a founder closes a month, and only when all its lines are matched | Proved for every mutation. That it's unchanged since their review, agrees with the statement's balances and closes in order is only tested |
+| Only a founder closes a month, with every line matched, in agreement with its balances and in order | Proved for every mutation. It's also proved that a founder's close is accepted if it meets those, has the latest revision, and the month has begun |
+| A month closes only as the founder saw it | It's proved that a close has to name the month's latest revision, that every change raises the revision, and that closing changes nothing else. That the page sends the revision which it showed is only tested |
 | Accepting shrinks the unexplained amount, which is zero only when every line is matched | Proved |
 | Only a bookkeeper or a founder changes a month | Proved for every mutation |
-| Nobody sees the books until they're let in | It's proved that the one function through which exports read a month refuses them. That no reply hints at one is only tested |
+| Nobody sees the books until they're let in | It's proved that the one function through which exports read a month refuses them. That no reply hints at one, even to a password reset, is only tested |
 
-Which explanations the guide finds, carrying entries between months, reading pasted rows, and all that the page shows are only tested. The proofs take Stet's store and sign-in on trust.
+Where the proofs stop:
+- It's proved that a line which is typed again takes the place of a deleted one that read the same, going by a 64-bit hash. If several did, which one it replaces is only tested.
+- It's only tested that a rejection covers another line that reads exactly the same, that it finds an entry whose undone carries an early build didn't record, and that undoing an obvious pair saves a rejection.
+- The proofs about carries, and about rejections across months, start from valid months, as src/state_valid.stet defines them. It's proved that an empty server's are, and that every mutation keeps them so. Months that an earlier build saved are checked when the server starts.
+- They take Stet's store and sign-in on trust.
+
+Which explanations the guide finds, reading pasted rows, and all that the page shows are only tested.
 
 ## Reading the code
 - share/ has what the server and the page both use. Begin with ledger.stet and explanations.stet.
-- src/ is the server. month.stet is a month and its claims, state.stet has the rules for every change, access.stet says who may do what, hunches.stet is how the guide thinks, and history.stet says what's been rejected.
+- src/ is the server. month.stet is a month and its claims, state.stet has the rules for every change, access.stet says who may do what, hunches.stet is how the guide thinks, history.stet says what's been rejected, and links.stet ties each month to the next.
 - site/ is the page, which starts in site/src/app.stet.
 
 The page uses Stet's look, data tables, dialogs, tabs, menus, uploads and icons. It leaves these parts out:
