@@ -1,9 +1,12 @@
+import calls { Edit }
 import test_tabs { BrowserTab, css }
 import server/scenarios { becomes_true, kill, start, wait }
 import ./fixtures {
-  accepting, at_once, bookkeeper, details, entered, february, proposals_for, rejecting, viewer,
+  accepting, at_once, bookkeeper, details, entered, february, lines_of, proposals_for, rejecting,
+  viewer,
 }
 import ./main { play }
+import ./matching
 import ./months
 import ./lines
 
@@ -41,6 +44,32 @@ test "a rejected explanation isn't offered or accepted, even after a restart" wi
     expect proposals_for(cal).map(proposal => proposal.kind) == [:unrecorded, :outstanding]
     expect cal.send(accepting(swap)) fails e
       and e.message == "Someone has just rejected that explanation."
+  })
+}
+
+test "a rejection outlasts pasting the books again and mending the same typo again" with scenarios {
+  play(() => {
+    (pasted, mended) = ("02-02 AWS hsting -1245", details("02-02 AWS hosting -1245"))
+    bea = entered(bookkeeper(), ["02-03 AWS -1254"], [pasted])
+    bea.send(rejecting(proposals_for(bea)[0]))
+    _ = bea.send(Server.lines.change(february, 2, Edit.of(details(pasted), mended)))
+    bea.send(Server.lines.remove(february, lines_of(bea).filter(line => line.id == 2)))
+    bea.send(Server.lines.add(february, :books, [details(pasted)]))
+    _ = bea.send(Server.lines.change(february, 3, Edit.of(details(pasted), mended)))
+    expect proposals_for(bea).map(proposal => proposal.kind) == [:unrecorded, :outstanding]
+  })
+}
+
+test "a rejected pair isn't remade from what's left of a line that was pasted twice"
+    with scenarios {
+  play(() => {
+    (pasted, mended) = ("02-03 FIGMA -45", details("02-04 FIGMA -45"))
+    bea = entered(bookkeeper(), [pasted], ["02-02 Notion -45"])
+    bea.send(Server.matching.undo(february, Explanation(:same_amount, lines_of(bea))))
+    bea.send(Server.lines.add(february, :bank, [details(pasted)]))
+    bea.send(Server.lines.remove(february, lines_of(bea).filter(line => line.id == 1)))
+    _ = bea.send(Server.lines.change(february, 3, Edit.of(details(pasted), mended)))
+    expect proposals_for(bea).map(proposal => proposal.kind) == [:unrecorded, :outstanding]
   })
 }
 
