@@ -63,6 +63,9 @@ pub type Month {
   }
   // A month never forgets where a line came from.
   claim every method { @remembers(old self) }
+  claim every method {
+    every reading in old @before_edits { @before_edits.has(reading) }
+  }
   claim every method except [add_line, remove_line] { identical(@deletions, old @deletions) }
   claim every method {
     if (old self).is_sound() { @is_sound() }
@@ -143,6 +146,11 @@ pub fn Month.change_line(edit self, id: Int, details: Details) {
   // An edited line keeps its id, and so its rejections.
   claim if succeeds {
     (old @lines).get(id) is some(was) and @lines.get(id) == Line(id, was.side, details)
+  }
+
+  // It also keeps any that it had by reading like a deleted line.
+  claim if succeeds {
+    (old @lines).get(id) is some(was) and @once_read_like(id, was)
   }
 
   line = @line(id)

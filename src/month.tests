@@ -57,10 +57,12 @@ test "a rejection outlasts editing a line, or typing it again" {
   expect not history.has_rejected(explain(month, [1]))
 }
 
-type Mend = reword | retype
+// The last two go back to how the line read at first, as pasting the same file does. `paste_twice`
+// deletes the old line afterward, and `paste_again` beforehand.
+type Mend = reword | retype | paste_again | paste_twice
 
 // Mends the line as a bookkeeper would, and gives the id that it then has.
-fn mend(edit month: Month, id: Int, how: Mend) -> Int {
+fn mend(edit month: Month, id: Int, how: Mend, at_first: Details? = none) -> Int {
   line = month.line(id)
   month.count_revision()
   if how == :reword {
@@ -68,8 +70,10 @@ fn mend(edit month: Month, id: Int, how: Mend) -> Int {
     return id
   }
 
-  month.remove_line(line)
-  month.add_line(line.side, line.details())
+  typed = if how != :retype and at_first is some(pasted) { pasted } else { line.details() }
+  if how != :paste_twice { month.remove_line(line) }
+  month.add_line(line.side, typed)
+  if how == :paste_twice { month.remove_line(line) }
   month.next_id - 1
 }
 
@@ -89,9 +93,10 @@ type Pick = Int where 0 <= it < 3
 test "however lines are mended, a rejection covers just its own" (steps: List<(Pick, Mend)>) {
   var month = month_of(["02-03 RENT -950"], ["02-01 Rent -590", "02-02 Lease -590"])
   var ids = [1, 2, 3]
+  at_first = ids.map(id => month.line(id).details())
   month.reject(explain(month, [1, 2]), decided)
   for (at, how) in steps {
-    ids[at] = mend(edit month, ids[at], how)
+    ids[at] = mend(edit month, ids[at], how, at_first[at])
     history = History(month, [])
     expect history.has_rejected(explain(month, [ids[0], ids[1]]))
     expect not history.has_rejected(explain(month, [ids[0], ids[2]]))

@@ -56,6 +56,7 @@ pub spec fn says_the_same(
 
 // The two were first typed as one line, however it has since been carried, edited or typed again.
 // Or the rejected one has been deleted, and the other was typed in its month and reads the same.
+// If nothing has taken the rejected one's place, it's enough that the other read so before an edit.
 pub spec fn is_same_line(
   db: State,
   period: Period,
@@ -70,10 +71,12 @@ pub spec fn is_same_line(
   if ours.period != theirs.period { return false }
 
   typed_in = db.saved(ours.period) else return false
-  typed_in.first_id(ours.id) == typed_in.first_id(theirs.id)
-    or (not typed_in.lines.has(theirs.id)
-      and line.side == rejected.side
-      and line.details() == rejected.details())
+  if typed_in.first_id(ours.id) == typed_in.first_id(theirs.id) { return true }
+  if line.side != rejected.side or typed_in.lines.has(theirs.id) { return false }
+
+  is_replaced = any id, _ in typed_in.lines { typed_in.first_id(id) == typed_in.first_id(theirs.id) }
+  line.details() == rejected.details()
+    or (not is_replaced and typed_in.once_read_like(ours.id, rejected))
 }
 
 // Follows a line back through its carries, to where it was typed.
