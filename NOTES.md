@@ -52,7 +52,8 @@ Decisions
 - "Not cleared yet" is a new explanation in each month.
 - A rejection also covers the same explanation of lines that have been edited since, or deleted and typed again in their own month, or both, in any order. It covers other lines that read exactly the same if they've been in the month where it was made.
 - A line is typed again if it reads exactly as a deleted one last did. Of several such, it replaces the latest to be deleted, and lines that were deleted together come back in their old order.
-- If a line was deleted before the app kept track of deletions, its rejections cover the line that's typed again only while that reads exactly as the rejected one did.
+- A line that's covered by reading as a rejected one did stays covered when it's edited, if the rejected one has been deleted and no other has replaced it.
+- If a line was deleted before the app kept track of deletions, its rejections cover the line that's typed again only if that reads, or is known to have read, exactly as the rejected one did.
 - If a carry was undone before the app kept track of undone carries, a rejection that was made beyond it covers any entry from an earlier month that reads, or is known to have read, exactly as the rejected one did.
 - Lines can still be matched by hand after any rejection.
 - A match by hand may have any number of lines, and needs a reason if it corrects the books. A founder's review lists it even if it doesn't.

@@ -86,7 +86,11 @@ fn History.covers(self, period: Period, rejected: Line, line: Line) -> Bool {
   (ours, theirs) = (@origin(@month.period, line), @origin(period, rejected))
   if ours == theirs { return true }
 
+  // A line that has been edited is another line, unless it's all that's left of the rejected one.
+  was_alike =
+    line.side == rejected.side and @month_of(ours.period)?.once_read_like(ours.id, rejected) == true
   is_alike = line.reads_like(rejected)
+    or (was_alike and @month_of(theirs.period)?.still_has(theirs.id) != true)
   if is_alike and (ours.period == period or @visits.has((ours, period))) { return true }
   if ours.period == theirs.period {
     typed_in = @month_of(ours.period) else return false
@@ -96,9 +100,7 @@ fn History.covers(self, period: Period, rejected: Line, line: Line) -> Bool {
 
   // A month that was saved without `taken_back` breaks the trail, which then ends at a copy that's
   // gone. Its entry was typed in an earlier month, and can only be known by how it read.
-  ours.period < theirs.period < period
-    and @is_gone(theirs)
-    and (is_alike or @month_of(ours.period)?.once_read_like(ours.id, rejected) == true)
+  ours.period < theirs.period < period and @is_gone(theirs) and (is_alike or was_alike)
 }
 
 fn History.is_gone(self, place: Place) -> Bool {

@@ -80,6 +80,18 @@ test "a later month's rejection outlasts deleting the entry and typing it again"
   expect covered(months, at: 0) == [3]
 }
 
+test "a rejection outlasts editing an entry that was typed again where its copy had been" {
+  var months = three_months([check])
+  carry(edit months, at: 0, id: 1)
+  reject(edit months, at: 1, id: 1)
+  undo_carry(edit months, at: 0, id: 1)
+  deleted = months[0].line(1)
+  months[0].remove_line(deleted)
+  months[1].add_line(:books, details(check))
+  months[1].change_line(2, details("03-01 Check 1052 -2000"))
+  expect covered(months, at: 1) == [2]
+}
+
 test "a rejection whose trail wasn't saved finds its entry, even once that's edited and carried" {
   var months = back_from_april(["02-26 Check 1051 -2000", check]).map(as_first_saved)
   expect covered(months, at: 0) == [2]

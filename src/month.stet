@@ -22,7 +22,7 @@ import ./obvious
 // Each change saves the whole month, and the guide searches all of it.
 const max_lines = 2_000
 
-// How an entry read at some time.
+// How a line read at some time.
 data Reading { entry_id: Int, date: time.Date, description: Text, amount: Money }
 
 fn Reading.new(entry_id: Int, line: Line) -> Reading {
@@ -39,7 +39,7 @@ pub type Month {
   pub readonly revision: Int = 0,  // This goes up each time that the month is saved.
   next_id: Int = 1,
   taken_back: Map<Int, Int> = Map(),      // By id, each removed copy's `carried_from`.
-  before_edits: Set<Reading> = Set(),     // For a rejection that has lost its entry's trail.
+  before_edits: Set<Reading> = Set(),     // For a rejection whose own line can't be found.
   deletions: Map<Int, Deletion> = Map(),  // By first id, the lines that haven't been typed again.
   first_ids: Map<Int, Int> = Map(),       // By id, for the lines that have.
 }
@@ -157,11 +157,12 @@ pub fn Month.change_line(edit self, id: Int, details: Details) {
   @check_date(line.side, details)
   @release(line)
   @lines[id] = Line(id, line.side, details)
-  if line.side == :books { @before_edits.add(Reading(@first_id(id), line)) }
+  @before_edits.add(Reading(@first_id(id), line))
 }
 
-pub fn Month.once_read_like(self, entry_id: Int, other: Line) -> Bool {
-  @before_edits.has(Reading(@first_id(entry_id), other))
+// Whether the line had the other's date, description and amount before some edit.
+pub fn Month.once_read_like(self, id: Int, other: Line) -> Bool {
+  @before_edits.has(Reading(@first_id(id), other))
 }
 
 pub fn Month.remove_line(edit self, seen: Line) {

@@ -134,7 +134,26 @@ test "a line that was deleted before the month kept track is known by how it rea
   var month = month_of([], ["02-01 Rent -590"])
   month.reject(explain(month, [1]), decided)
   id = mend(edit month, 1, :retype)
-  expect covered_ids(as_first_saved(month)) == [id]
+  month = as_first_saved(month)
+  expect covered_ids(month) == [id]
+  _ = mend(edit month, id, :reword)
+  expect covered_ids(month) == [id]
+}
+
+test "a twin that's edited isn't covered while the rejected line is there, even if it's retyped" {
+  var month = month_of([], ["02-01 Rent -590", "02-01 Rent -590"]), id = 1
+  month.reject(explain(month, [id]), decided)
+  _ = mend(edit month, 2, :reword)
+  if each(true, false) { id = mend(edit month, id, :retype) }
+  expect covered_ids(month) == [id]
+}
+
+test "a statement line that once read like a deleted entry isn't covered" {
+  var month = month_of(["02-01 Rent -590"], ["02-01 Rent -590"])
+  month.reject(explain(month, [2]), decided)
+  month.remove_line(month.line(2))
+  _ = mend(edit month, 1, :reword)
+  expect covered_ids(month) == []
 }
 
 test "a line that differs in any way from a deleted one is new" {

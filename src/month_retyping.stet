@@ -12,6 +12,11 @@ fn fingerprint(side: Side, details: Details) -> u64 {
 // The id that the line had when it was first typed.
 pub fn Month.first_id(self, id: Int) -> Int { @first_ids.get(id) else id }
 
+// Whether the line that had this id is here, even if it has been typed again.
+pub fn Month.still_has(self, id: Int) -> Bool {
+  @lines.any((other, _) => @first_id(other) == @first_id(id))
+}
+
 // Whether the line that first had this id read like this when it was deleted, and hasn't been typed
 // again since.
 pub spec fn Month.was_deleted(self, first_id: Int, side: Side, details: Details) -> Bool {
