@@ -44,3 +44,26 @@ test "no cell makes the reader panic" (date: Text, amount: Text) {
 test "an amount reads back as it's shown" (amount: Amount) {
   expect written.amount(money.dollars(amount)) == amount
 }
+
+// ## Rows that don't line up
+
+test "a comma in a cell isn't taken for the end of it" {
+  row = each("2/3/27, Office rent, -3,200.00", "2/3/27,Invoices 2041, 2044,4350.00")
+  expect lines_in("Date,Description,Amount\n{row}")
+    == ["Row 2: This has more cells than the header. Put quotes around any that has a comma."]
+}
+
+test "a bank may end every row with a comma" {
+  expect lines_in("Date,Description,Amount,Check\n2/3/27,A,-5.00,,\n2/4/27,B,-6.00,1042,")
+    == ["2027-02-03 A -5.00", "2027-02-04 B -6.00"]
+}
+
+test "two ditto marks don't make one row out of two" {
+  expect lines_in("2/3/27\t\"\t-5\n2/4/27\t\"\t-6")
+    == ["Row 1: A quote here runs on into the next row. Take it out, or close it."]
+}
+
+test "a description may have several lines" {
+  expect lines_in("2/3/27,\"Acme, Inc.\nBoston, MA\",-5")
+    == ["2027-02-03 Acme, Inc.\nBoston, MA -5.00"]
+}
