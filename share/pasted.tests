@@ -67,3 +67,57 @@ test "a description may have several lines" {
   expect lines_in("2/3/27,\"Acme, Inc.\nBoston, MA\",-5")
     == ["2027-02-03 Acme, Inc.\nBoston, MA -5.00"]
 }
+
+// ## Generated sheets
+
+const descriptions: [Str] = [
+  "Rent",
+  "Acme, Inc.",
+  "Invoices 2041, 2044",
+  "\"",
+  "27\" monitor",
+  "Monitor 27\"",
+]
+
+type Pick = Int where 0 <= it < 6
+data Payment { description: Pick, amount: Amount }
+type Payments = List<Payment> where 1 <= it.size <= 4
+
+type Column = date | description | amount | balance
+
+// How a sheet is written. It has the columns in `first`, and then any others that it needs.
+data Layout { first: List<Column>, has_tabs: Bool, has_quotes: Bool }
+
+fn Layout.columns(self) -> List<Column> {
+  var all = List<Column>()
+  for column in @first + [Column.date, :description, :amount] {
+    if not all.has(column) { all.push(column) }
+  }
+
+  all
+}
+
+fn Layout.row(self, cell_of: fn(Column) -> Text) -> Text {
+  cells = @columns().map(column => cell_of(column))
+  quoted = cells.map(text => if @has_quotes { "\"{text.replace("\"", "\"\"")}\"" } else { text })
+  quoted.join(if @has_tabs { "\t" } else { "," })
+}
+
+fn Payment.cell(self, column: Column) -> Text {
+  match column {
+    :date => "2/3/27"
+    :description => descriptions[@description]
+    :amount => money.dollars(@amount)
+    :balance => "900.00"
+  }
+}
+
+test "a sheet is read as it was meant, or else it's refused" (layout: Layout, payments: Payments) {
+  header = layout.row(column => column.name)
+  rows = payments.map(payment => layout.row(column => payment.cell(column)))
+  text = "{header}\n{rows.join("\n")}"
+  if not layout.has_quotes and not read(text, february, :bank).problems.is_empty() { return }
+
+  expect lines_in(text)
+    == payments.map(it => "2027-02-03 {descriptions[it.description]} {it.amount}")
+}
