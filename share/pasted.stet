@@ -21,11 +21,15 @@ pub fn read(text: Str, period: Period, side: Side) -> Reading {
   }
 
   header = find_columns(rows.first() else [], side)
+  width = if header is none { none } else { some(width_of(rows)) }
 
   var reading = Reading {}
   for i, row in rows {
-    if (i == 0 and header is not none) or row.all(cell => cell.is_blank()) { continue }
-    details = read_row(row, header, period, side) catch e {
+    if (i == 0 and header is not none) or is_blank(row) { continue }
+    details = {
+      check_cells(row, width, separator)
+      read_row(row, header else Columns {}, period, side)
+    } catch e {
       reading.problems.push("Row {i + 1}: {e.why}")
       continue
     }
@@ -61,15 +65,45 @@ fn find_column(names: [Text], words: [Str]) -> Int? {
   words.filter_map(word => names.find_where(name => name.contains(word))).first()
 }
 
-fn read_row(row: [Text], header: Columns?, period: Period, side: Side) -> Details {
+// The most cells that a row may have under the header. Some banks end every row with a comma.
+fn width_of(rows: [List<Text>]) -> Int {
+  named = rows[0].size
+  has_spare = rows[1..].all(row => is_blank(row) or row.get(named)?.is_blank() == true)
+  if has_spare { named + 1 } else { named }
+}
+
+fn is_blank(row: [Text]) -> Bool { row.all(text => text.is_blank()) }
+
+// A stray comma or quote moves cells into the wrong columns, where they may still be readable.
+// `width` is none if there's no header.
+fn check_cells(row: [Text], width: Int?, separator: csv.Separator) {
+  if row.any(text => has_swallowed_row(text, separator)) {
+    fail Unreadable { why: "A quote here runs on into the next row. Take it out, or close it." }
+  }
+
   // Without a header, there's no telling whether a fourth column is for deposits or a balance.
-  if header is none and row.size != 3 {
+  if width is none and row.size != 3 {
     fail Unreadable {
       why: "Give a date, a description and an amount, or a header that names them.",
     }
   }
 
-  columns = header else Columns {}
+  if width is some(most) and row.size > most {
+    fail Unreadable {
+      why: "This has more cells than the header. Put quotes around any that has a comma.",
+    }
+  }
+}
+
+fn has_swallowed_row(text: Str, separator: csv.Separator) -> Bool {
+  text.has('\n')
+    and text.has(separator)
+    and text.lines().any(line => line.split(separator).list().any(is_date))
+}
+
+fn is_date(text: Str) -> Bool { written.date(text.trim()) is not none }
+
+fn read_row(row: [Text], columns: Columns, period: Period, side: Side) -> Details {
   date = written.date(cell(row, columns.date))
     else fail Unreadable { why: "Write the date as 2027-02-28 or 2/28/2027." }
   if periods.date_problem(period, side, date) is some(why) { fail Unreadable { why } }

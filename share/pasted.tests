@@ -54,7 +54,7 @@ test "a comma in a cell isn't taken for the end of it" {
 }
 
 test "a bank may end every row with a comma" {
-  expect lines_in("Date,Description,Amount,Check\n2/3/27,A,-5.00,,\n2/4/27,B,-6.00,1042,")
+  expect lines_in("Date,Description,Amount,Check\n2/3/27,A,-5.00,,\n2/4/27,B,-6.00,1042,\n,")
     == ["2027-02-03 A -5.00", "2027-02-04 B -6.00"]
 }
 
