@@ -68,6 +68,33 @@ test "a description may have several lines" {
     == ["2027-02-03 Acme, Inc.\nBoston, MA -5.00"]
 }
 
+// ## Columns that are named alike
+
+const unclear = "Row 1: It isn't clear which columns have the amounts. Keep just one, named “Amount”, or two, named “Deposit” and “Withdrawal”."
+
+test "a column that's named plainly is taken before one that only has the word" {
+  expect lines_in(
+    "Due date,Date,Account name,Name,Orig amount,Amount\n2/27/27,2/3/27,Main,Acme,100,-108"
+  ) == ["2027-02-03 Acme -108.00"]
+  expect lines_in("Date,Memo,Deposit ID,Debit,Credit\n2/3/27,Acme,4411,,50")
+    == ["2027-02-03 Acme 50.00"]
+}
+
+test "a balance or an account's number isn't taken for the amount" {
+  expect lines_in("Date,Memo,Balance amount,Transaction amount\n2/3/27,Rent,9000,-3200")
+    == ["2027-02-03 Rent -3200.00"]
+  expect lines_in("Date,Memo,Debit account,Credit account,Amount\n2/3/27,Rent,6100,,50", :books)
+    == [unclear]
+}
+
+test "a paste is refused if either of two columns could be the amount" {
+  expect lines_in("Date,Memo,Foreign amount,Local amount\n2/3/27,Acme,-100,-108") == [unclear]
+}
+
+test "a first row isn't taken for a header because of its description" {
+  expect lines_in("2/3/27,Update payee amount,-5") == ["2027-02-03 Update payee amount -5.00"]
+}
+
 // ## Generated sheets
 
 const descriptions: [Str] = [
