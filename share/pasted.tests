@@ -110,7 +110,16 @@ type Pick = Int where 0 <= it < 6
 data Payment { description: Pick, amount: Amount }
 type Payments = List<Payment> where 1 <= it.size <= 4
 
-type Column = date | description | amount | balance
+// A sheet needs the first three. The others are named like those, and hold something else.
+table Column  | title: Str {
+  date        | "Date"
+  description | "Description"
+  amount      | "Amount"
+  due_date    | "Due date"
+  category    | "Category description"
+  foreign     | "Orig amount"
+  balance     | "Balance amount"
+}
 
 // How a sheet is written. It has the columns in `first`, and then any others that it needs.
 data Layout { first: List<Column>, has_tabs: Bool, has_quotes: Bool }
@@ -135,12 +144,14 @@ fn Payment.cell(self, column: Column) -> Text {
     :date => "2/3/27"
     :description => descriptions[@description]
     :amount => money.dollars(@amount)
-    :balance => "900.00"
+    :due_date => "2/27/27"
+    :category => "Office"
+    :foreign | :balance => "900.00"
   }
 }
 
 test "a sheet is read as it was meant, or else it's refused" (layout: Layout, payments: Payments) {
-  header = layout.row(column => column.name)
+  header = layout.row(column => column.title)
   rows = payments.map(payment => layout.row(column => payment.cell(column)))
   text = "{header}\n{rows.join("\n")}"
   if not layout.has_quotes and not read(text, february, :bank).problems.is_empty() { return }
