@@ -20,7 +20,10 @@ pub fn read(text: Str, period: Period, side: Side) -> Reading {
     return Reading { problems: ["Row {e.line} can't be read."] }
   }
 
-  header = find_columns(rows.first() else [], side)
+  header = find_columns(rows.first() else [], side) catch e {
+    return Reading { problems: ["Row 1: {e.why}"] }
+  }
+
   width = if header is none { none } else { some(width_of(rows)) }
 
   var reading = Reading {}
@@ -40,29 +43,61 @@ pub fn read(text: Str, period: Period, side: Side) -> Reading {
   reading
 }
 
-fn find_columns(header: [Text], side: Side) -> Columns? {
-  names = header.map(name => name.lower_ascii())
+// Returns none if the row isn't a header.
+fn find_columns(row: [Text], side: Side) -> Columns? {
+  if row.any(is_date) { return none }
+
+  names = row.map(name => name.trim().lower_ascii())
   Columns {
     date: try find_column(names, ["date"]),
     description: try find_column(names, ["description", "payee", "name", "memo"]),
-    amount: try find_amount_columns(names, side),
-  }
-}
-
-// A debit is money out on a bank's statement, but money in on the company's own cash account.
-fn find_amount_columns(names: [Text], side: Side) -> AmountColumns? {
-  (inward, outward) = if side == :bank { ("credit", "debit") } else { ("debit", "credit") }
-  money_in = find_column(names, ["deposit", "money in", inward])
-  money_out = find_column(names, ["withdrawal", "money out", outward])
-  match (money_in, money_out) {
-    (none, none) => :signed(try find_column(names, ["amount"]))
-    (some(first), some(second)) if first != second => :apart(first, second)
-    else => none
+    amount: find_amount_columns(names, side) else fail Unreadable {
+      why: "It isn't clear which columns have the amounts. Keep just one, named “Amount”, or two, named “Deposit” and “Withdrawal”.",
+    },
   }
 }
 
 fn find_column(names: [Text], words: [Str]) -> Int? {
-  words.filter_map(word => names.find_where(name => name.contains(word))).first()
+  words.filter_map(word => candidates(names, [word]).first()).first()
+}
+
+// A debit is money out on a bank's statement, but money in on the company's own cash account.
+fn find_amount_columns(all_names: [Text], side: Side) -> AmountColumns? {
+  names = all_names.map(name => if name.contains("balance") { Text("") } else { copy name })
+  (inward, outward) = if side == :bank { ("credit", "debit") } else { ("debit", "credit") }
+  (in_words, out_words) = (["deposit", "money in", inward], ["withdrawal", "money out", outward])
+  signed = candidates(names, ["amount"])
+  match (candidates(names, in_words), candidates(names, out_words)) {
+    ([], []) => if signed is [at] { :signed(at) } else { none }
+    ([in_at], [out_at]) if in_at != out_at => {
+      // Beside an "Amount", such a name as "Debit account" isn't likely to hold money.
+      is_plain = is_named(names[in_at], in_words) and is_named(names[out_at], out_words)
+      has_rival = signed.any(at => at != in_at and at != out_at)
+      if has_rival and not is_plain { none } else { :apart(in_at, out_at) }
+    }
+    else => none
+  }
+}
+
+// The columns that are plainly named by the first word that any is, or else those whose names have
+// the first word that any has.
+fn candidates(names: [Text], words: [Str]) -> List<Int> {
+  for must_be_plain in [true, false] {
+    for word in words {
+      var found = List<Int>()
+      for at, name in names {
+        if is_named(name, [word]) or (not must_be_plain and name.contains(word)) { found.push(at) }
+      }
+
+      if not found.is_empty() { return found }
+    }
+  }
+
+  []
+}
+
+fn is_named(name: Str, words: [Str]) -> Bool {
+  words.any(word => name == word or name == "{word}s" or name == "{word} amount")
 }
 
 // The most cells that a row may have under the header. Some banks end every row with a comma.

@@ -80,6 +80,11 @@ test "a column that's named plainly is taken before one that only has the word" 
     == ["2027-02-03 Acme 50.00"]
 }
 
+test "a description is taken before a memo, however it's named" {
+  expect lines_in("Date,Memo,Transaction description,Amount\n2/3/27,,Acme,-5")
+    == ["2027-02-03 Acme -5.00"]
+}
+
 test "a balance or an account's number isn't taken for the amount" {
   expect lines_in("Date,Memo,Balance amount,Transaction amount\n2/3/27,Rent,9000,-3200")
     == ["2027-02-03 Rent -3200.00"]
