@@ -100,6 +100,33 @@ test "a first row isn't taken for a header because of its description" {
   expect lines_in("2/3/27,Update payee amount,-5") == ["2027-02-03 Update payee amount -5.00"]
 }
 
+// ## Signs
+
+test "money out isn't read as money in because only another column says which it is" {
+  text = "Date,Description,Type,Amount\n2/3/27,Rent,Debit,3200.00\n2/4/27,Stripe,CR,500.00"
+  advice = "but no amount has a minus sign. Give one to each that's money out."
+  expect read(text, february, :bank).problems == ["Row 2: This is marked “Debit”, {advice}"]
+  expect read(text, february, :books).problems == ["Row 3: This is marked “CR”, {advice}"]
+}
+
+test "where amounts have signs, a refund may be marked as a debit" {
+  expect lines_in("Details,Date,Description,Amount\nDEBIT,2/3/27,Delta,-40\nDEBIT,2/4/27,Delta,40")
+    == ["2027-02-03 Delta -40.00", "2027-02-04 Delta 40.00"]
+}
+
+test "a withdrawal that's reversed isn't read as a second one" {
+  expect lines_in("Date,Memo,Withdrawal,Deposit\n2/3/27,Fee,25.00,\n2/4/27,Fee reversed,(25.00),")
+    == [
+      "2027-02-03 Fee -25.00",
+      "Row 3: Only some withdrawals are negative. If this one was reversed, give it as a deposit, and otherwise drop its sign.",
+    ]
+}
+
+test "a bank may give every withdrawal a minus sign" {
+  expect lines_in("Date,Memo,Withdrawal,Deposit\n2/3/27,Fee,-25,\n2/4/27,Sale,0.00,9")
+    == ["2027-02-03 Fee -25.00", "2027-02-04 Sale 9.00"]
+}
+
 // ## Generated sheets
 
 const descriptions: [Str] = [
