@@ -118,7 +118,7 @@ test "a withdrawal that's reversed isn't read as a second one" {
   expect lines_in("Date,Memo,Withdrawal,Deposit\n2/3/27,Fee,25.00,\n2/4/27,Fee reversed,(25.00),")
     == [
       "2027-02-03 Fee -25.00",
-      "Row 3: Only some withdrawals are negative. If this one was reversed, give it as a deposit, and otherwise drop its sign.",
+      "Row 3: Only some withdrawals are negative. Give any that was reversed as a deposit.",
     ]
 }
 
@@ -190,4 +190,41 @@ test "a sheet is read as it was meant, or else it's refused" (layout: Layout, pa
 
   expect lines_in(text)
     == payments.map(it => "2027-02-03 {descriptions[it.description]} {it.amount}")
+}
+
+// The ways in which a sheet says which way money went.
+table Notation | header: Str {
+  signed       | "Amount,Type"
+  marked       | "Amount,Type"
+  apart        | "Deposit,Withdrawal"
+  apart_signed | "Deposit,Withdrawal"
+}
+
+// A reversal is written in the other column, with the other sign.
+data Movement { amount: Amount, is_reversal: Bool }
+
+fn Movement.cells(self, notation: Notation, side: Side) -> Text {
+  mark = if (@amount < 0) == (side == :bank) { "Debit" } else { "Credit" }
+  match notation {
+    :signed => "{@amount},{mark}"
+    :marked => "{@amount.abs()},{mark}"
+    :apart | :apart_signed if (@amount > 0) != @is_reversal => "{@amount},"
+    :apart => ",{-@amount}"
+    :apart_signed => ",{@amount}"
+  }
+}
+
+test "money is read as going the way that it went, or else it's refused" (
+  notation: Notation,
+  side: Side,
+  others: List<Movement>,
+) {
+  // Without one ordinary payment, nobody could tell how the sheet writes them.
+  movements = [Movement { amount: -900, is_reversal: false }] + others
+  rows = movements.map(movement => "2/3/27,Acme,{movement.cells(notation, side)}")
+  reading = read("Date,Memo,{notation.header}\n{rows.join("\n")}", february, side)
+  may_be_refused = notation == :marked or (notation != :signed and others.any(it => it.is_reversal))
+  if may_be_refused and not reading.problems.is_empty() { return }
+
+  expect reading.lines.map(line => line.amount) == movements.map(movement => movement.amount)
 }
