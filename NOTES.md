@@ -39,6 +39,7 @@ Lines
 - A line can't be edited or deleted while it's in a match that a person made, or if it was carried over.
 - Pasted rows are all added, or none is. Their dates are written as 2027-02-28, or with the month first. A "Debit" column is money out on the statement, and money in on the books.
 - A pasted column that's named just "Date" is taken before a "Due date", and likewise for the other parts. Of several dates or descriptions that are named no more plainly, the first is taken. If that leaves a choice of amounts, the paste is refused.
+- A paste is refused if only some of its withdrawals are negative, or if no amount is negative though a row is marked as money out. The marks are "Withdrawal", and "Debit" or "DR" on the statement, and "Credit" or "CR" on the books.
 - A pasted row is refused if it has more cells than its header, unless every row ends in a spare comma, or if a quote in it runs on into the next row.
 
 The guide

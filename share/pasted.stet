@@ -24,14 +24,17 @@ pub fn read(text: Str, period: Period, side: Side) -> Reading {
     return Reading { problems: ["Row 1: {e.why}"] }
   }
 
+  columns = header else Columns {}
   width = if header is none { none } else { some(width_of(rows)) }
+  has_payments = rows.any(row => is_plain_payment(row, columns.amount))
 
   var reading = Reading {}
   for i, row in rows {
     if (i == 0 and header is not none) or is_blank(row) { continue }
     details = {
       check_cells(row, width, separator)
-      read_row(row, header else Columns {}, period, side)
+      check_sign(row, columns, side, has_payments)
+      read_row(row, columns, period, side)
     } catch e {
       reading.problems.push("Row {i + 1}: {e.why}")
       continue
@@ -137,6 +140,42 @@ fn has_swallowed_row(text: Str, separator: csv.Separator) -> Bool {
 }
 
 fn is_date(text: Str) -> Bool { written.date(text.trim()) is not none }
+
+// Whether the row has money going out as it's usually written, as a negative amount or a positive
+// withdrawal.
+fn is_plain_payment(row: [Text], columns: AmountColumns) -> Bool {
+  match columns {
+    :signed(at) => is_negative(cell(row, at))
+    :apart(_, out_at) => written.amount(cell(row, out_at)) is some(amount) and amount > 0
+  }
+}
+
+fn is_negative(text: Str) -> Bool { written.amount(text) is some(amount) and amount < 0 }
+
+// What a sign means, or the lack of one, depends on whether the sheet has any plain payments.
+fn check_sign(row: [Text], columns: Columns, side: Side, has_payments: Bool) {
+  match columns.amount {
+    :signed(_) if not has_payments => if outward_mark(row, columns, side) is some(mark) {
+      fail Unreadable {
+        why: "This is marked “{mark}”, but no amount has a minus sign. Give one to each that's money out.",
+      }
+    }
+    :apart(_, out_at) if has_payments and is_negative(cell(row, out_at)) => fail Unreadable {
+      why: "Only some withdrawals are negative. Give any that was reversed as a deposit.",
+    }
+    else => {}
+  }
+}
+
+// Finds a cell which says that the row is money out.
+fn outward_mark(row: [Text], columns: Columns, side: Side) -> Text? {
+  marks = if side == :bank { ["withdrawal", "debit", "dr"] } else { ["withdrawal", "credit", "cr"] }
+  for at in 0..row.size {
+    if at != columns.description and marks.has(cell(row, at).lower_ascii()) { return cell(row, at) }
+  }
+
+  none
+}
 
 fn read_row(row: [Text], columns: Columns, period: Period, side: Side) -> Details {
   date = written.date(cell(row, columns.date))
