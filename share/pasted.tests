@@ -37,6 +37,10 @@ test "each row that can't be read is named, with the reason" {
   ]
 }
 
+test "a row's number counts the blank rows above it" {
+  expect lines_in("2/3/27,A,1\n\n\n2/3/27,,1")[1].starts_with("Row 4: ")
+}
+
 test "no cell makes the reader panic" (date: Text, amount: Text) {
   _ = lines_in("{date},A,1\n2/3/27,B,{amount}")
 }
