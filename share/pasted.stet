@@ -7,6 +7,9 @@ import ./written
 
 pub data Reading { lines: List<Details> = [], problems: List<Text> = [] }
 
+// `number` is the one that a spreadsheet shows beside it.
+data Row { number: Int, cells: List<Text> }
+
 // Where each part of a line is. These are the places in a table that has no header.
 data Columns { date: Int = 0, description: Int = 1, amount: AmountColumns = :signed(2) }
 
@@ -15,28 +18,28 @@ type Unreadable { why: Text }
 
 pub fn read(text: Str, period: Period, side: Side) -> Reading {
   separator = csv.guess_separator(text)
-  repaired = csv.repair(text, separator, csv.Leniency { quotes: :allow_bare })
-  rows = csv.rows(repaired, separator) catch e {
+  rows = filled_rows(text, separator) catch e {
     return Reading { problems: ["Row {e.line} can't be read."] }
   }
 
-  header = find_columns(rows.first() else [], side) catch e {
-    return Reading { problems: ["Row 1: {e.why}"] }
+  if rows.is_empty() { return Reading {} }
+  header = find_columns(rows[0].cells, side) catch e {
+    return Reading { problems: ["Row {rows[0].number}: {e.why}"] }
   }
 
   columns = header else Columns {}
-  width = if header is none { none } else { some(width_of(rows)) }
-  has_payments = rows.any(row => is_plain_payment(row, columns.amount))
+  body = if header is none { rows[..] } else { rows[1..] }
+  width = if header is none { none } else { some(width_under(rows[0], body)) }
+  has_payments = body.any(row => is_plain_payment(row.cells, columns.amount))
 
   var reading = Reading {}
-  for i, row in rows {
-    if (i == 0 and header is not none) or is_blank(row) { continue }
+  for row in body {
     details = {
-      check_cells(row, width, separator)
-      check_sign(row, columns, side, has_payments)
-      read_row(row, columns, period, side)
+      check_cells(row.cells, width, separator)
+      check_sign(row.cells, columns, side, has_payments)
+      read_row(row.cells, columns, period, side)
     } catch e {
-      reading.problems.push("Row {i + 1}: {e.why}")
+      reading.problems.push("Row {row.number}: {e.why}")
       continue
     }
 
@@ -45,6 +48,19 @@ pub fn read(text: Str, period: Period, side: Side) -> Reading {
 
   reading
 }
+
+fn filled_rows(text: Str, separator: csv.Separator) -> List<Row> {
+  repaired = csv.repair(text, separator, csv.Leniency { quotes: :allow_bare })
+  var reader = csv.reader(repaired, separator), rows = List<Row>()
+  while reader.next() {
+    if reader.row.all(cell => cell.is_blank()) { continue }
+    rows.push(Row { number: reader.row_number, cells: reader.row })
+  }
+
+  rows
+}
+
+// ## The header
 
 // Returns none if the row isn't a header.
 fn find_columns(row: [Text], side: Side) -> Columns? {
@@ -103,14 +119,13 @@ fn is_named(name: Str, words: [Str]) -> Bool {
   words.any(word => name == word or name == "{word}s" or name == "{word} amount")
 }
 
-// The most cells that a row may have under the header. Some banks end every row with a comma.
-fn width_of(rows: [List<Text>]) -> Int {
-  named = rows[0].size
-  has_spare = rows[1..].all(row => is_blank(row) or row.get(named)?.is_blank() == true)
-  if has_spare { named + 1 } else { named }
+// The most cells that a row may have. Some banks end every row with a comma.
+fn width_under(header: Row, body: [Row]) -> Int {
+  named = header.cells.size
+  if body.all(row => row.cells.get(named)?.is_blank() == true) { named + 1 } else { named }
 }
 
-fn is_blank(row: [Text]) -> Bool { row.all(text => text.is_blank()) }
+// ## A row
 
 // A stray comma or quote moves cells into the wrong columns, where they may still be readable.
 // `width` is none if there's no header.
