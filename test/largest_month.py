@@ -67,6 +67,11 @@ def carry_through_year(year):
     return {proposal["lines"][0]["description"] for proposal in rejected}
 
 
+def check_can_be_worked(period):
+    """The server refuses a change that takes it over ten seconds, and takes no other meanwhile."""
+    call("guide/accept", period=period, seen=call("guide/proposed", period=period)[0])
+
+
 def duplicates(period):
     return [proposal for proposal in call("guide/proposed", period=period) if proposal["kind"] == "duplicate"]
 
@@ -96,3 +101,11 @@ with server():
 with server():
     struck = {proposal["lines"][0]["description"] for proposal in duplicates("2021-12")}
     assert len(struck) == LINES_A_SIDE - 5 and not struck & kept
+
+    # Every entry has the same date and amount, and a long description that shares no name.
+    call("months/start", period="2022-01")
+    call("lines/add", period="2022-01", side="books", typed=[
+        {"date": "2022-01-01", "description": " ".join(f"{i:04}{word:02}" for word in range(28)), "amount": 49}
+        for i in range(2 * LINES_A_SIDE)
+    ])
+    check_can_be_worked("2022-01")
