@@ -1,6 +1,6 @@
 #!/usr/bin/env python3
 """Puts months of the largest size through the built server, and then restarts it."""
-import contextlib, http.cookiejar, json, os, subprocess, time, urllib.error, urllib.request, uuid
+import contextlib, http.cookiejar, itertools, json, os, subprocess, time, urllib.error, urllib.request, uuid
 
 URL = os.environ["URL"]
 LOGIN = {"email": "founder@example.com", "password": "a-long-password"}
@@ -67,9 +67,31 @@ def carry_through_year(year):
     return {proposal["lines"][0]["description"] for proposal in rejected}
 
 
-def check_can_be_worked(period):
+def words(numbers):
+    return " ".join(f"{number:05x}" for number in numbers)
+
+
+# Each of these gives a part of a month's line number i.
+DAYS = {"one": lambda i: 1, "falling": lambda i: 28 - i * 28 // (2 * LINES_A_SIDE)}
+AMOUNTS = {"equal": lambda i: 4900, "near": lambda i: 4900 + (i >= LINES_A_SIDE)}
+DESCRIPTIONS = {
+    "strangers": lambda i: words(range(33 * i, 33 * (i + 1))),
+    "namesakes": lambda i: words(range(32 * i, 32 * (i + 1))) + " plan",
+    "twins": lambda i: words(range(33)),
+}
+
+
+def check_can_be_worked(period, bank_count, day_of, cents_of, description_of):
     """The server refuses a change that takes it over ten seconds, and takes no other meanwhile."""
-    call("guide/accept", period=period, seen=call("guide/proposed", period=period)[0])
+    typed = [
+        {"date": f"{period}-{day_of(i):02}", "description": description_of(i), "amount": cents_of(i) / 100}
+        for i in range(2 * LINES_A_SIDE)
+    ]
+    call("months/start", period=period)
+    call("lines/add", period=period, side="bank", typed=typed[:bank_count])
+    call("lines/add", period=period, side="books", typed=typed[bank_count:])
+    for decision in ["reject", "accept"]:
+        call(f"guide/{decision}", period=period, seen=call("guide/proposed", period=period)[0])
 
 
 def duplicates(period):
@@ -103,9 +125,9 @@ with server():
     assert len(struck) == LINES_A_SIDE - 5 and not struck & kept
 
     # Every entry has the same date and amount, and a long description that shares no name.
-    call("months/start", period="2022-01")
-    call("lines/add", period="2022-01", side="books", typed=[
-        {"date": "2022-01-01", "description": " ".join(f"{i:04}{word:02}" for word in range(28)), "amount": 49}
-        for i in range(2 * LINES_A_SIDE)
-    ])
-    check_can_be_worked("2022-01")
+    check_can_be_worked("2022-01", 0, DAYS["one"], AMOUNTS["equal"], DESCRIPTIONS["strangers"])
+
+    # The guide compares lines by their dates, amounts and names, so this tries each mix of those.
+    shapes = itertools.product([0, LINES_A_SIDE], DAYS.values(), AMOUNTS.values(), DESCRIPTIONS.values())
+    for count, shape in enumerate(shapes):
+        check_can_be_worked(f"{2023 + count // 12}-{count % 12 + 1:02}", *shape)
