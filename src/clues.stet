@@ -1,6 +1,7 @@
 // Signs that a statement line and an entry are the same payment.
 import unicode
 import ../share/explanations { Kind }
+import ../share/ledger { Line }
 import ../share/money { Amount }
 
 // Names the slip of the hand that would turn one amount into the other, if there is one.
@@ -40,10 +41,36 @@ pub fn is_small_difference(bank: Amount, books: Amount) -> Bool {
   difference <= 1 or (bank < books and difference * 20 <= books.abs())
 }
 
-// Whether two descriptions share a name or a number, as "ACH GUSTO 8841" and "Gusto payroll" do.
-pub fn share_a_name(a: Str, b: Str) -> Bool {
-  names = telling_words(a)
-  a == b or telling_words(b).any(word => names.has(word))
+// The names in a month's descriptions. The guide may compare every line with every other, so each
+// description is only read once.
+pub type Names { by_line: Map<Int, List<Int>> }  // Each name has a number, and these are sorted.
+
+pub fn Names.new(lines: [Line]) -> Names {
+  var numbers = Map<Text, Int>(), by_line = Map<Int, List<Int>>()
+  for line in lines {
+    // A whole description counts too, so that "HP" shares a name with "HP". No word has a space.
+    var found = List<Int>()
+    for name in telling_words(line.description) + [Text(" {line.description}")] {
+      found.push(numbers.get_or_insert(name, numbers.size))
+    }
+
+    by_line[line.id] = found.sorted()
+  }
+
+  Names { by_line }
+}
+
+// Whether two lines share a name or a number, as "ACH GUSTO 8841" and "Gusto payroll" do.
+pub fn Names.are_shared(self, a: Line, b: Line) -> Bool {
+  ours = @by_line.get(a.id) else panic("the line is one of the month's")
+  theirs = @by_line.get(b.id) else panic("the line is one of the month's")
+  var i = 0, j = 0
+  while i < ours.size and j < theirs.size {
+    if ours[i] == theirs[j] { return true }
+    if ours[i] < theirs[j] { i += 1 } else { j += 1 }
+  }
+
+  false
 }
 
 const filler: [Str] = [

@@ -1,3 +1,5 @@
+import ./fixtures { details }
+
 test "each slip is named" {
   expect slip(-1254, -1245) == :swapped_digits and slip(10.25, 12.05) == :swapped_digits
   expect slip(123, 321) == :swapped_digits and slip(0.45, 4.05) == :swapped_digits
@@ -31,8 +33,33 @@ test "a small difference is up to a dollar either way, or up to 5% against the c
   expect not is_small_difference(0.4, -0.4) and not is_small_difference(5, 5)
 }
 
+fn lines_for(descriptions: [Text]) -> List<Line> {
+  List.filled_by(descriptions.size, i => Line(i, :bank, details("02-01 {descriptions[i]} 1")))
+}
+
+fn share_a_name(a: Str, b: Str) -> Bool {
+  lines = lines_for([a, b])
+  Names(lines).are_shared(lines[0], lines[1])
+}
+
 test "descriptions share a name whatever its case, but not by a bank's usual words" {
   expect share_a_name("ACH*GUSTO-8841", "Gusto payroll") and share_a_name("CAFÉ LUZ", "Café")
   expect share_a_name("CHECK 1042", "Lawyer, check #1042") and share_a_name("HP", "HP")
   expect not share_a_name("ACH PAYMENT TO ACME INC", "Payment to Birch Inc")
+}
+
+type Word = acme | birch | cedar | dogwood | inc | hp
+type Words = List<Word> where 1 <= it.size <= 4
+
+test "two lines share a name if they read the same, or both have a telling word" (
+  all: List<Words>,
+) {
+  lines = lines_for(all.map(words => words.map(word => word.name).join(" ")))
+  names = Names(lines)
+  for i, a in all {
+    for j, b in all {
+      has_common = a.any(word => word is not :inc | :hp and b.has(word))
+      expect names.are_shared(lines[i], lines[j]) == (a == b or has_common)
+    }
+  }
 }

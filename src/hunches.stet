@@ -1,7 +1,7 @@
 // The ways in which the guide tries to explain one line.
 import ../share/explanations { Explanation, Kind }
 import ../share/ledger { Line, Side }
-import ./clues
+import ./clues { Names }
 import ./history { History }
 import ./month { Month }
 
@@ -33,6 +33,7 @@ pub fn Hunch.follow(
   line: Line,
   free: [Line],
   history: History,
+  names: Names,
   proposed: [Explanation],
 ) -> Explanation? {
   claim if result is some(found) { not history.has_rejected(found) }
@@ -49,14 +50,14 @@ pub fn Hunch.follow(
 
   match self {
     :combined => combination(line, free, history)
-    :duplicate => if is_duplicate(line, free, history, proposed) {
+    :duplicate => if is_duplicate(line, free, history.month, names, proposed) {
       offer(:duplicate, [line], history)
     } else {
       none
     }
     :unrecorded => offer(:unrecorded, [line], history)
     :outstanding => offer(:outstanding, [line], history)
-    else => @pair(line, free, history)
+    else => @pair(line, free, history, names)
   }
 }
 
@@ -90,10 +91,13 @@ fn nearest_entries(line: Line, free: [Line], fits: fn(Line) -> Bool) -> List<Lin
 
 // ## One line and one entry
 
-fn Hunch.pair(self, line: Line, free: [Line], history: History) -> Explanation? {
+fn Hunch.pair(self, line: Line, free: [Line], history: History, names: Names) -> Explanation? {
   needs_name = self is :named_amount | :named_slip | :named_difference
-  for entry in nearest_entries(line, free, entry => @kind_of_pair(line, entry) is not none) {
-    if needs_name and not clues.share_a_name(line.description, entry.description) { continue }
+  candidates = nearest_entries(line, free, entry => {
+    @kind_of_pair(line, entry) is not none and (not needs_name or names.are_shared(line, entry))
+  })
+
+  for entry in candidates {
     kind = @kind_of_pair(line, entry) else continue
     if offer(kind, [line, entry], history) is some(found) { return found }
   }
@@ -159,24 +163,29 @@ fn sum_of_three(line: Line, parts: [Line], history: History) -> Explanation? {
 
 // An entry is only a duplicate of one that stays in the books, or both might be struck out. Of two
 // that are both free, the later is taken for the copy.
-fn is_duplicate(entry: Line, free: [Line], history: History, proposed: [Explanation]) -> Bool {
-  history.month.lines.any((id, original) => {
-    looks_alike(entry, original)
-      and ((original.date, id) < (entry.date, entry.id) or not free.has(original))
-      and not proposed.any(proposal => strikes_out(proposal, id))
-      and not history.month.matches.any(made => strikes_out(made.explanation, id))
+fn is_duplicate(entry: Line, free: [Line], month: Month, names: Names, proposed: [Explanation]) -> Bool {
+  if not month.lines.any((_, other) => looks_alike(entry, other, names)) { return false }
+
+  free_ids = Set.of(free.map(line => line.id))
+  var struck = Set<Int>()
+  for proposal in proposed { add_struck(edit struck, proposal) }
+  for made in month.matches { add_struck(edit struck, made.explanation) }
+  month.lines.any((id, original) => {
+    not struck.has(id)
+      and ((original.date, id) < (entry.date, entry.id) or not free_ids.has(id))
+      and looks_alike(entry, original, names)
   })
 }
 
-fn looks_alike(entry: Line, other: Line) -> Bool {
+fn looks_alike(entry: Line, other: Line, names: Names) -> Bool {
   (other.side, other.amount) == (entry.side, entry.amount)
     and other.id != entry.id
     and entry.days_from(other) <= max_days_between_duplicates
-    and clues.share_a_name(entry.description, other.description)
+    and names.are_shared(entry, other)
 }
 
-fn strikes_out(explanation: Explanation, entry_id: Int) -> Bool {
-  explanation.has(entry_id)
-    and explanation.kind != :outstanding
-    and explanation.lines.all(line => line.side == :books)
+// Adds the ids of any entries that the explanation takes out of the books.
+fn add_struck(edit struck: Set<Int>, explanation: Explanation) {
+  if explanation.kind == :outstanding or explanation.lines.any(line => line.side == :bank) { return }
+  for line in explanation.lines { struck.add(line.id) }
 }

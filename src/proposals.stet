@@ -2,6 +2,7 @@
 // and each takes its lines away from those that come after.
 import ../share/explanations { Explanation }
 import ../share/ledger { Line, on_side }
+import ./clues { Names }
 import ./history { History }
 import ./hunches { Hunch }
 import ./month { Month }
@@ -25,6 +26,7 @@ pub fn for_month(history: History) -> List<Explanation> {
   // A guide that proposed nothing would keep all of those.
   claim if history.month.rejections.is_empty() { account_for(history.month, result, []) }
 
+  names = Names(history.month.lines.values())
   var free = history.month.unmatched(), proposals = List<Explanation>()
   for followed, hunch in Hunch.all {
     invariant account_for(history.month, proposals, free)
@@ -49,7 +51,7 @@ pub fn for_month(history: History) -> List<Explanation> {
         every i in 0..at { not free.has(starts[i]) }
       }
 
-      proposal = hunch.follow(line, free, history, proposals) else continue
+      proposal = hunch.follow(line, free, history, names, proposals) else continue
       free.retain(other => not proposal.has(other.id))
       proposals.push(proposal)
     }

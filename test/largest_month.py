@@ -124,10 +124,7 @@ with server():
     struck = {proposal["lines"][0]["description"] for proposal in duplicates("2021-12")}
     assert len(struck) == LINES_A_SIDE - 5 and not struck & kept
 
-    # Every entry has the same date and amount, and a long description that shares no name.
-    check_can_be_worked("2022-01", 0, DAYS["one"], AMOUNTS["equal"], DESCRIPTIONS["strangers"])
-
     # The guide compares lines by their dates, amounts and names, so this tries each mix of those.
     shapes = itertools.product([0, LINES_A_SIDE], DAYS.values(), AMOUNTS.values(), DESCRIPTIONS.values())
-    for count, shape in enumerate(shapes):
-        check_can_be_worked(f"{2023 + count // 12}-{count % 12 + 1:02}", *shape)
+    for year, shape in enumerate(shapes, start=1990):  # a year each, since a carry starts a month
+        check_can_be_worked(f"{year}-01", *shape)
