@@ -1,7 +1,16 @@
 # Notes
 
 ## Open questions
-None.
+Each says what the app does today.
+
+1. **Should a rejection follow an entry that's deleted and typed into a later month?** It doesn't. Reject "Entered twice" for check 1052 in February, delete it, and type it into March beside the carried check 1051, and the guide offers to strike it out again.
+2. **Should it follow a line that's typed again as it read before the rejection?** It doesn't. Mend a typo, reject an explanation, delete the line and paste the first file again, and that explanation is offered until the typo is mended again. Covering either case could hide an explanation of a different line.
+3. **Should "Entered twice" stand once the entry that it doubles is deleted or edited?** It does, by rule 9. The month can then close with a correction that strikes out the only copy of a real entry. The app could refuse that deletion, or the close.
+4. **Should the review identify people by more than a name that they chose?** It doesn't. A bookkeeper can take a founder's name, accept a correction, and change back, and the review shows the founder as deciding it for good. The account's id is saved, so its address could be shown.
+5. **Should a month's opening balance have to be the month before's closing one?** It needn't, and balances are optional. So January can close at $9,000 and February open at $1,001, with no warning. A founder also isn't shown which statement lines were edited or deleted.
+6. **Should disabling a founder end the invitations that they sent?** It doesn't, so someone they invited as a founder can still accept. People lists such an invitation, and any founder can withdraw it.
+7. **May a month be started once a later one is closed?** It may, but nothing can then be carried into the closed one. The guide still proposes "Not cleared yet", and accepting is refused, so that entry can only be written off by hand.
+8. **Should pasting look at a "Status" column?** It doesn't, so a row that a bank marks as failed or pending is added like any other.
 
 ## Rules that must always hold
 1. Every match balances to the cent: its statement lines add up to its entries plus its stated correction.
@@ -18,7 +27,7 @@ None.
 | Who | May |
 |-|-|
 | A visitor | Sign in, or create an account |
-| Someone who is waiting | Change their password, and nothing else |
+| Someone who is waiting | Change their own name and password, and nothing else |
 | A viewer, such as an outside accountant | Read every month, and download its corrections |
 | A bookkeeper | Also start months, enter lines, accept and reject explanations, match by hand and undo matches |
 | A founder | Also send corrections back, close months, and invite, let in or disable people |

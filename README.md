@@ -23,19 +23,22 @@ To try the guide, start December 2026, and paste in samples/statement.csv and sa
 | A rejected explanation is never offered again, in any month | It's proved that nothing the guide proposes or accepts, and no pair at the time that the app makes it, repeats a rejection in any saved month. That follows a line through its carries, undone carries, edits and retypings, as src/repeating.stet defines. It's proved that rejecting or sending back saves the rejection, and that no mutation forgets one, or where a line came from. The limits are below |
 | The guide's proposals don't clash | It's proved that they share no line, and have only unmatched lines. Until something in a month is rejected, it's proved that each unmatched line has a proposal. After that, it's only tested that the guide holds back no more than it should |
 | A closed month never changes | Proved for every mutation |
-| Only a founder closes a month, with every line matched, in agreement with its balances and in order | Proved for every mutation. It's also proved that a founder's close is accepted if it meets those, has the latest revision, and the month has begun |
+| Only a founder closes a month, with every line matched, in agreement with its balances and in order | Proved for every mutation. "In order" means that each earlier month is closed or has no lines at the time. It's also proved that a founder's close is accepted if it meets those, has the latest revision, and the month has begun |
 | A month closes only as the founder saw it | It's proved that a close has to name the month's latest revision, that every change raises the revision, and that closing changes nothing else. That the page sends the revision which it showed is only tested |
 | Accepting shrinks the unexplained amount, which is zero only when every line is matched | Proved |
 | Only a bookkeeper or a founder changes a month | Proved for every mutation |
 | Nobody sees the books until they're let in | It's proved that the one function through which exports read a month refuses them. That no reply hints at one, even to a password reset, is only tested |
 
 Where the proofs stop:
-- It's proved that a line which is typed again takes the place of a deleted one that read the same, going by a 64-bit hash. If several did, which one it replaces is only tested.
-- It's only tested that a rejection covers another line that reads exactly the same, that it finds an entry whose undone carries an early build didn't record, and that undoing an obvious pair saves a rejection.
+- It's proved that a line which is typed again takes the place of a deleted one that last read the same in that month, going by a 64-bit hash. If several did, which one it replaces is only tested.
+- So a rejected explanation can come back if its line is deleted, and then typed into another month, or typed as it read before the rejection. NOTES.md asks whether it should.
+- It's only tested that a rejection covers a twin of a line that's still there, that it finds an entry whose undone carries an early build didn't record, and that undoing an obvious pair saves a rejection.
 - The proofs about carries, and about rejections across months, start from valid months, as src/state_valid.stet defines them. It's proved that an empty server's are, and that every mutation keeps them so. Months that an earlier build saved are checked when the server starts.
 - They take Stet's store and sign-in on trust.
 
-Which explanations the guide finds, reading pasted rows, and all that the page shows are only tested.
+Which explanations the guide finds, reading pasted rows, and all that the page shows are only tested. Check a paste's preview and its total, since some mistakes can't be seen in the text. One is a comma in an unquoted amount, in a row that also leaves off its last cell.
+
+The guide takes up to about a second on a full month. It's slower if hundreds of identical statement lines could each be made up of identical entries, once one such explanation is rejected. At about 1,600 of those, the server refuses to accept or reject, and they have to be matched by hand.
 
 ## Reading the code
 - share/ has what the server and the page both use. Begin with ledger.stet and explanations.stet.

@@ -163,7 +163,13 @@ fn sum_of_three(line: Line, parts: [Line], history: History) -> Explanation? {
 
 // An entry is only a duplicate of one that stays in the books, or both might be struck out. Of two
 // that are both free, the later is taken for the copy.
-fn is_duplicate(entry: Line, free: [Line], month: Month, names: Names, proposed: [Explanation]) -> Bool {
+fn is_duplicate(
+  entry: Line,
+  free: [Line],
+  month: Month,
+  names: Names,
+  proposed: [Explanation],
+) -> Bool {
   if not month.lines.any((_, other) => looks_alike(entry, other, names)) { return false }
 
   free_ids = Set.of(free.map(line => line.id))
@@ -186,6 +192,9 @@ fn looks_alike(entry: Line, other: Line, names: Names) -> Bool {
 
 // Adds the ids of any entries that the explanation takes out of the books.
 fn add_struck(edit struck: Set<Int>, explanation: Explanation) {
-  if explanation.kind == :outstanding or explanation.lines.any(line => line.side == :bank) { return }
+  if explanation.kind == :outstanding or explanation.lines.any(line => line.side == :bank) {
+    return
+  }
+
   for line in explanation.lines { struck.add(line.id) }
 }

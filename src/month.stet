@@ -63,6 +63,7 @@ pub type Month {
   }
   // A month never forgets where a line came from.
   claim every method { @remembers(old self) }
+  // Nor does it forget how one used to read.
   claim every method {
     every reading in old @before_edits { @before_edits.has(reading) }
   }

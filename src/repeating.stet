@@ -74,7 +74,10 @@ pub spec fn is_same_line(
   if typed_in.first_id(ours.id) == typed_in.first_id(theirs.id) { return true }
   if line.side != rejected.side or typed_in.lines.has(theirs.id) { return false }
 
-  is_replaced = any id, _ in typed_in.lines { typed_in.first_id(id) == typed_in.first_id(theirs.id) }
+  is_replaced = any id, _ in typed_in.lines {
+    typed_in.first_id(id) == typed_in.first_id(theirs.id)
+  }
+
   line.details() == rejected.details()
     or (not is_replaced and typed_in.once_read_like(ours.id, rejected))
 }
