@@ -11,7 +11,6 @@ import ./lines
 import ./main { play }
 import ./matching
 import ./months
-import ./review
 
 const refusal = "“Okafor Law retainer” of 2026-11-28 no longer doubles an entry that stays in the books. Undo its “Entered twice” correction."
 

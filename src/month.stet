@@ -15,6 +15,7 @@ import ../share/explanations { Explanation }
 import ../share/ledger { Details, Line, Side }
 import ../share/money { Money, dollars }
 import ../share/periods { Period, title }
+import ./clues { Names }
 import ./decisions { Decision, Match, Rejection }
 import ./history { History }
 import ./obvious

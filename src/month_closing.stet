@@ -8,13 +8,33 @@ pub fn Month.only_closes(self, earlier: Month) -> Bool {
   self == Month { ..earlier, closing: @closing, revision: @revision }
 }
 
-// Every line is matched, and the statement's lines lead from one balance to the other. A month that
-// has no balances needs some lines.
+// Every line is matched, each duplicate has its original, and the statement's lines lead from one
+// balance to the other. A month that has no balances needs some lines.
 pub spec fn Month.is_finished(self) -> Bool {
   moved = @lines.values().filter(line => line.side == :bank).sum(line => line.amount)
-  (every id, _ in @lines { @is_matched(id) }) and match @balances {
+  (every id, _ in @lines { @is_matched(id) }) and @keeps_originals() and match @balances {
     some(printed) => printed.opening + moved == printed.closing
     none => @lines.size > 0
+  }
+}
+
+// Each entry that was accepted as "Entered twice" still doubles one that stays in the books.
+spec fn Month.keeps_originals(self) -> Bool {
+  every made in @matches {
+    made.explanation.kind != :duplicate
+      or every entry in made.explanation.lines { @has_original(entry) }
+  }
+}
+
+spec fn Month.has_original(self, entry: Line) -> Bool {
+  any id, other in @lines {
+    id != entry.id
+      and (other.side, other.amount) == (entry.side, entry.amount)
+      and entry.days_from(other) <= 5
+      and Names(@lines.values()).are_shared(entry, other)
+      and every made in @matches {
+        made.explanation.speaks_of_statement() or not made.explanation.has(id)
+      }
   }
 }
 

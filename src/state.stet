@@ -5,7 +5,8 @@ import server/members
 import server/private_rows { Private, Reader }
 import server/saved_state
 import server/store
-import ../share/ledger { total }
+import ../share/explanations { Explanation }
+import ../share/ledger { Line, total }
 import ../share/periods { Period }
 import ./links
 import ./month { Month }
@@ -127,6 +128,17 @@ pub State is saved_state.Stored {
       tx.keeps_rule("a month closes in agreement with its balances", closes_in_balance)
     proved require kept_closes_in_balance
 
+    closes_with_originals = months.all_changes(before.months, (_, _, now) => {
+      month = opened(now, reader) else return true
+      month.closing is none or strikes_no_only_copy(month)
+    })
+
+    kept_closes_with_originals = tx.keeps_rule(
+      "a month doesn't close with an entry's only copy struck out",
+      closes_with_originals,
+    )
+    proved require kept_closes_with_originals
+
     closes_in_order = months.all_changes(before.months, (period, _, now) => {
       opened(now, reader)?.closing is none or is_settled_before(before, period, reader)
     })
@@ -171,6 +183,23 @@ fn is_all_matched(month: Month) -> Bool { month.lines.all((id, _) => month.is_ma
 fn agrees_with_statement(month: Month) -> Bool {
   printed = month.balances else return not month.lines.is_empty()
   printed.opening + total(month.lines.values(), :bank) == printed.closing
+}
+
+// For each entry that's struck out as "Entered twice", another for that amount has reached the bank
+// or been carried. This doesn't rely on how the guide compares dates and names.
+fn strikes_no_only_copy(month: Month) -> Bool {
+  month.matches.all(made => {
+    made.explanation.kind != :duplicate or made.explanation.lines.all(entry => {
+      month.matches.any(kept => keeps_copy(kept.explanation, entry))
+    })
+  })
+}
+
+fn keeps_copy(kept: Explanation, entry: Line) -> Bool {
+  (kept.kind == :outstanding or kept.lines.any(line => line.side == :bank))
+    and kept.lines.any(
+      line => line.id != entry.id and (line.side, line.amount) == (entry.side, entry.amount)
+    )
 }
 
 // Whether each earlier month is closed, or has no lines.

@@ -1,8 +1,6 @@
 // These tests break each rule in `State.rules` on purpose. The mutations never do, so nothing else
 // would notice if a rule were weakened or removed.
 import ../share/balances { Balances }
-import ../share/explanations { Explanation }
-import ../share/ledger { Line }
 import ./fixtures { april, decided, details, february, january, march, month_of }
 import ./month { untraceable_months }
 
