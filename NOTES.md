@@ -5,7 +5,6 @@ Each says what the app does today.
 
 1. **Should a rejection follow an entry that's deleted and typed into a later month?** It doesn't. Reject "Entered twice" for check 1052 in February, delete it, and type it into March beside the carried check 1051, and the guide offers to strike it out again.
 2. **Should it follow a line that's typed again as it read before the rejection?** It doesn't. Mend a typo, reject an explanation, delete the line and paste the first file again, and that explanation is offered until the typo is mended again. Covering either case could hide an explanation of a different line.
-3. **Should "Entered twice" stand once the entry that it doubles is deleted or edited?** It does, by rule 9. The month can then close with a correction that strikes out the only copy of a real entry. The app could refuse that deletion, or the close.
 4. **Should the review identify people by more than a name that they chose?** It doesn't. A bookkeeper can take a founder's name, accept a correction, and change back, and the review shows the founder as deciding it for good. The account's id is saved, so its address could be shown.
 5. **Should a month's opening balance have to be the month before's closing one?** It needn't, and balances are optional. So January can close at $9,000 and February open at $1,001, with no warning. A founder also isn't shown which statement lines were edited or deleted.
 6. **Should disabling a founder end the invitations that they sent?** It doesn't, so someone they invited as a founder can still accept. People lists such an invitation, and any founder can withdraw it.
@@ -23,6 +22,7 @@ Each says what the app does today.
 8. Each outstanding entry has exactly one copy in the next month, for the same amount, and each copy has an outstanding original.
 9. A match that a person made stays until a person undoes it or sends it back.
 10. No two of the guide's proposals share a line.
+11. No month closes with an "Entered twice" that takes out the only copy.
 
 | Who | May |
 |-|-|
@@ -38,6 +38,8 @@ Months
 - A month can't be started or closed before its first day, in UTC. It can be closed before its last, with a warning.
 - A month can't be closed while an earlier one that has lines is open, or while it has neither lines nor balances.
 - A statement's opening and closing balances are optional. Once they're given, the month can't close until its lines lead from one to the other.
+- A month can't close while an accepted "Entered twice" has no original. That's another entry in the month, with the same amount, within five days and sharing a name, which isn't itself taken out of the books. The review names the entry and says to undo the correction, which the app never does by itself.
+- An entry is taken out of the books if it's in a match that has no statement line and isn't a carry. That includes one that's matched by hand with its own reversal.
 - A founder may close a month in which they accepted corrections themselves. The review says who accepted each.
 - Closing approves all of a month's corrections. Months are never deleted or reopened.
 

@@ -23,7 +23,8 @@ To try the guide, start December 2026, and paste in samples/statement.csv and sa
 | A rejected explanation is never offered again, in any month | It's proved that nothing the guide proposes or accepts, and no pair at the time that the app makes it, repeats a rejection in any saved month. That follows a line through its carries, undone carries, edits and retypings, as src/repeating.stet defines. It's proved that rejecting or sending back saves the rejection, and that no mutation forgets one, or where a line came from. The limits are below |
 | The guide's proposals don't clash | It's proved that they share no line, and have only unmatched lines. Until something in a month is rejected, it's proved that each unmatched line has a proposal. After that, it's only tested that the guide holds back no more than it should |
 | A closed month never changes | Proved for every mutation |
-| Only a founder closes a month, with every line matched, in agreement with its balances and in order | Proved for every mutation. "In order" means that each earlier month is closed or has no lines at the time. It's also proved that a founder's close is accepted if it meets those, has the latest revision, and the month has begun |
+| Only a founder closes a month, with every line matched, in agreement with its balances and in order | Proved for every mutation. "In order" means that each earlier month is closed or has no lines at the time. It's also proved that a founder's close is accepted if it meets those and the next rule, has the latest revision, and the month has begun |
+| No month closes with an "Entered twice" that takes out the only copy | It's proved for every mutation that another entry for that amount is matched with the bank, or carried. It's also proved that a close needs one that's within five days and shares a name. Which descriptions share a name, and which entry the review names, are only tested. A month that an earlier build closed stays as it was |
 | A month closes only as the founder saw it | It's proved that a close has to name the month's latest revision, that every change raises the revision, and that closing changes nothing else. That the page sends the revision which it showed is only tested |
 | Accepting shrinks the unexplained amount, which is zero only when every line is matched | Proved |
 | Only a bookkeeper or a founder changes a month | Proved for every mutation |

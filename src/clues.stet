@@ -1,6 +1,6 @@
-// Signs that a statement line and an entry are the same payment.
+// Signs that two lines are the same payment.
 import unicode
-import ../share/explanations { Kind }
+import ../share/explanations { Explanation, Kind }
 import ../share/ledger { Line }
 import ../share/money { Amount }
 
@@ -88,3 +88,25 @@ fn telling_words(description: Str) -> List<Text> {
 }
 
 fn is_in_word(byte: u8) -> Bool { byte is 'a'..='z' | '0'..='9' or byte >= 0x80 }
+
+// ## Duplicates
+
+const max_days_between_duplicates = 5
+
+pub fn looks_alike(entry: Line, other: Line, names: Names) -> Bool {
+  (other.side, other.amount) == (entry.side, entry.amount)
+    and other.id != entry.id
+    and entry.days_from(other) <= max_days_between_duplicates
+    and names.are_shared(entry, other)
+}
+
+// Adds the ids of any entries that the explanation takes out of the books.
+pub fn add_struck(edit struck: Set<Int>, explanation: Explanation) {
+  claim every id: Int {
+    struck.has(id)
+      == ((old struck).has(id) or (explanation.has(id) and not explanation.speaks_of_statement()))
+  }
+
+  if explanation.speaks_of_statement() { return }
+  for line in explanation.lines { struck.add(line.id) }
+}

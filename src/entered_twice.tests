@@ -3,13 +3,15 @@ import calls { Edit, Seen }
 import test_tabs { css }
 import server/scenarios { TestClient }
 import ../share/explanations { Explanation, Kind }
-import ../share/ledger { Line }
+import ../share/ledger { Line, Side }
 import ./fixtures {
-  accepting, closing, december, details, founder, lines_of, november, proposals_for,
+  accepting, closing, december, decided, entered, february, month_of, details, founder, lines_of,
+  november, proposals_for,
 }
 import ./lines
 import ./main { play }
 import ./matching
+import ./month { Month }
 import ./months
 
 const refusal = "“Okafor Law retainer” of 2026-11-28 no longer doubles an entry that stays in the books. Undo its “Entered twice” correction."
@@ -96,5 +98,60 @@ test "an original that's typed again and paired with the bank will do" with scen
     boss.send(closing(boss, november))
     matches = boss.send(Server.months.sheet(november)).matches
     expect matches.map(made => made.explanation.correction) == [2750, 0]
+  })
+}
+
+// ## What counts as an original
+
+// The second entry is accepted as a duplicate, whatever the others are.
+fn beside(other: Str, bank: [Str] = []) -> Month {
+  var month = month_of([], [other, "02-10 Okafor Law retainer -2750"])
+  for written in bank { month.add_line(:bank, details(written)) }
+  month.accept(Explanation(:duplicate, [month.line(2)]), decided)
+  month
+}
+
+fn undo_count(month: Month) -> Int { month.loose_ends().count(it => it.contains("Undo")) }
+
+test "an original has the amount and a name, and is within five days either way" {
+  expect undo_count(beside(each("02-05 Okafor -2750", "02-15 RETAINER -2750"))) == 0
+  unlike = each(
+    "02-04 Okafor Law -2750",
+    "02-16 Okafor Law -2750",
+    "02-10 Okafor Law -2750.01",
+    "02-10 Okafor Law 2750",
+    "02-10 Harbor rent -2750",
+  )
+  expect undo_count(beside(unlike)) == 1
+}
+
+test "a statement line isn't an original" {
+  expect undo_count(beside("02-01 Rent -900", bank: ["02-10 Okafor Law retainer -2750"])) == 1
+}
+
+test "two duplicates need an original, and aren't each other's" {
+  var month = beside("02-09 Okafor Law -2750")
+  month.accept(Explanation(:duplicate, [month.line(1)]), decided)
+  expect undo_count(month) == 2
+  month.add_line(:books, details("02-11 Okafor -2750"))
+  expect undo_count(month) == 0
+}
+
+test "an original that's matched by hand will do only if that's with the bank" {
+  var month = beside("02-09 Okafor Law -2750")
+  (side, amount) = each((Side.bank, -2000), (Side.books, 2750))
+  month.add_line(side, details("02-20 Other {amount}"))
+  month.accept(Explanation(:by_hand, [month.line(1), month.line(3)]), decided)
+  expect undo_count(month) == if side == :bank { 0 } else { 1 }
+}
+
+test "the review lists each duplicate of nothing, even if they read the same"
+    with scenarios, test_tabs {
+  play(() => {
+    boss = entered(founder(), [], List.filled(3, "02-10 Figma -45"))
+    for proposal in proposals_for(boss)[..2] { boss.send(accepting(proposal)) }
+    boss.send(Server.lines.remove(february, lines_of(boss)[..1]))
+    listed = boss.open_tab("/months/2027-02/review").texts(css(".closing li"))
+    expect listed.size == 2 and listed.all(it => it.starts_with("“Figma” of 2027-02-10 no longer"))
   })
 }

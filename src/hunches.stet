@@ -1,7 +1,7 @@
 // The ways in which the guide tries to explain one line.
 import ../share/explanations { Explanation, Kind }
 import ../share/ledger { Line, Side }
-import ./clues { Names }
+import ./clues { Names, add_struck, looks_alike }
 import ./history { History }
 import ./month { Month }
 
@@ -21,7 +21,6 @@ pub table Hunch    | side: Side {
 
 // Amounts that differ are only compared within this many days. Equal ones may be any time apart.
 const max_days_apart = 14
-const max_days_between_duplicates = 5
 
 // Among more entries than this, some three would add up to almost anything by chance.
 const max_entries_to_combine = 40
@@ -173,28 +172,11 @@ fn is_duplicate(
   if not month.lines.any((_, other) => looks_alike(entry, other, names)) { return false }
 
   free_ids = Set.of(free.map(line => line.id))
-  var struck = Set<Int>()
+  var struck = month.struck_ids()
   for proposal in proposed { add_struck(edit struck, proposal) }
-  for made in month.matches { add_struck(edit struck, made.explanation) }
   month.lines.any((id, original) => {
     not struck.has(id)
       and ((original.date, id) < (entry.date, entry.id) or not free_ids.has(id))
       and looks_alike(entry, original, names)
   })
-}
-
-fn looks_alike(entry: Line, other: Line, names: Names) -> Bool {
-  (other.side, other.amount) == (entry.side, entry.amount)
-    and other.id != entry.id
-    and entry.days_from(other) <= max_days_between_duplicates
-    and names.are_shared(entry, other)
-}
-
-// Adds the ids of any entries that the explanation takes out of the books.
-fn add_struck(edit struck: Set<Int>, explanation: Explanation) {
-  if explanation.kind == :outstanding or explanation.lines.any(line => line.side == :bank) {
-    return
-  }
-
-  for line in explanation.lines { struck.add(line.id) }
 }

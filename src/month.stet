@@ -11,14 +11,15 @@ import time
 import xxh
 import server/store
 import ../share/balances { Balances }
-import ../share/explanations { Explanation }
+import ../share/explanations { Explanation, Kind }
 import ../share/ledger { Details, Line, Side }
 import ../share/money { Money, dollars }
 import ../share/periods { Period, title }
-import ./clues { Names }
+import ./clues { Names, add_struck, looks_alike }
 import ./decisions { Decision, Match, Rejection }
 import ./history { History }
 import ./obvious
+import ./state
 
 // Each change saves the whole month, and the guide searches all of it.
 const max_lines = 2_000

@@ -24,6 +24,30 @@ pub fn Month.unmatched(self) -> List<Line> {
   @lines_by_date().filter(line => not @is_matched(line.id))
 }
 
+// Whether a correction takes the entry out of the books, be it the guide's or one made by hand.
+spec fn Month.is_struck(self, id: Int) -> Bool {
+  any made in @matches {
+    made.explanation.has(id) and not made.explanation.speaks_of_statement()
+  }
+}
+
+pub fn Month.struck_ids(self) -> Set<Int> {
+  claim every id: Int { result.has(id) == @is_struck(id) }
+
+  var struck = Set<Int>()
+  for at, made in @matches {
+    invariant every id: Int {
+      struck.has(id) == (any done in @matches[..at] {
+        done.explanation.has(id) and not done.explanation.speaks_of_statement()
+      })
+    }
+
+    add_struck(edit struck, made.explanation)
+  }
+
+  struck
+}
+
 // Signs are ignored, so that two mistakes can't hide each other.
 pub fn Month.unexplained(self) -> Money {
   claim result >= 0

@@ -8,6 +8,7 @@ import server/store
 import ../share/explanations { Explanation }
 import ../share/ledger { Line, total }
 import ../share/periods { Period }
+import ./decisions { Match }
 import ./links
 import ./month { Month }
 import ./roles { Role }
@@ -130,7 +131,7 @@ pub State is saved_state.Stored {
 
     closes_with_originals = months.all_changes(before.months, (_, _, now) => {
       month = opened(now, reader) else return true
-      month.closing is none or strikes_no_only_copy(month)
+      month.closing is none or strikes_no_only_copy(month.matches)
     })
 
     kept_closes_with_originals = tx.keeps_rule(
@@ -187,10 +188,10 @@ fn agrees_with_statement(month: Month) -> Bool {
 
 // For each entry that's struck out as "Entered twice", another for that amount has reached the bank
 // or been carried. This doesn't rely on how the guide compares dates and names.
-fn strikes_no_only_copy(month: Month) -> Bool {
-  month.matches.all(made => {
+pub fn strikes_no_only_copy(matches: [Match]) -> Bool {
+  matches.all(made => {
     made.explanation.kind != :duplicate or made.explanation.lines.all(entry => {
-      month.matches.any(kept => keeps_copy(kept.explanation, entry))
+      matches.any(kept => keeps_copy(kept.explanation, entry))
     })
   })
 }

@@ -106,6 +106,27 @@ test "a month closes in agreement with its balances" {
   expect rule_against_closing(Month(february), idle, none) == rule
 }
 
+// `Month.close` has checks of its own, so this undoes the original's match once it has passed them.
+test "a month doesn't close with an entry's only copy struck out" {
+  var month = month_of(["02-03 RENT -900"], ["02-03 Rent -900", "02-04 Rent -900"])
+  pair = Explanation(:same_amount, [month.line(1), month.line(2)])
+  month.accept(Explanation(:duplicate, [month.line(3)]), decided)
+  month.accept(pair, decided)
+  var closed = copy month
+  closed.close(decided)
+  expect is_allowed(:founder, holding(month), db => db.save(closed))
+
+  expect broken_rule(:founder, holding(parted(month, pair)), db => db.save(parted(closed, pair)))
+    == "a month doesn't close with an entry's only copy struck out"
+}
+
+// Undoes a match, and explains each of its lines by itself.
+fn parted(take month: Month, matched: Explanation) -> Month {
+  _ = month.undo(matched)
+  for line in matched.lines { month.accept(Explanation(:by_hand, [line]), decided) }
+  month
+}
+
 test "months close in order" {
   (period, has_lines) = (each(january, march), each(true, false))
   var other = Month(period), before = holding(settled_month())

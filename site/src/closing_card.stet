@@ -19,7 +19,7 @@ pub view ClosingCard(sheet: Sheet, obstacles: List<Text>) {
     } else if not obstacles.is_empty() {
       <h2>"Not ready to close"</h2>
       <ul>
-        for obstacle in obstacles { <li>{obstacle}</li> }
+        for i, obstacle in obstacles key i { <li>{obstacle}</li> }
       </ul>
     } else if not sheet.may_sign_off {
       <h2>"Waiting for a founder"</h2>
