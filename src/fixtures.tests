@@ -9,7 +9,7 @@ import ../share/money { Amount, Money }
 import ../share/periods { Period }
 import ./account { signed_in }
 import ./people { invited }
-import ./decisions { Decision }
+import ./decisions
 import ./month { Month }
 import ./months
 import ./lines
@@ -75,7 +75,7 @@ pub fn at_once(sent: [(TestClient, ExportCall<()>)]) -> List<Reply> {
   }))
 }
 
-pub const decided = Decision { user_id: "bea", name: "Bea", at: Moment.epoch() }
+pub const decided = decisions.by_bea
 
 // A February with nothing matched. Its ids count from 1, through the statement and then the books.
 pub fn month_of(bank: [Str], books: [Str]) -> Month {

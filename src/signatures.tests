@@ -1,14 +1,20 @@
 // People choose their own names, so each decision also shows the address of its maker's account.
-import calls { Edit }
+import calls { Edit, Seen }
 import csv
-import test_tabs { css }
+import test_tabs { BrowserTab, css }
 import server/scenarios { TestClient }
+import ../share/explanations { Explanation }
 import ./account
-import ./fixtures { accepting, closing, details, founder, november, proposals_for, viewer }
+import ./fixtures {
+  accepting, closing, details, entered, february, founder, lines_of, november, proposals_for,
+  rejecting, viewer,
+}
 import ./lines
 import ./main { play }
+import ./matching
 import ./months
 import ./people { invited }
+import ./review
 
 fn rename(person: TestClient, name: Str) {
   _ = person.send(Server.account.rename(Edit.of(person.send(Server.account.my_name()), name)))
@@ -36,5 +42,57 @@ test "a bookkeeper who borrows a founder's name is known by her address" with sc
     rows = csv.rows(tab.downloads()[0].text(), ',')
     expect rows.map(cells => cells[6..].join(","))
       == ["Decided by,Note,Account", "Founder,,bea@example.com"]
+  })
+}
+
+// Leaves one of each kind of decision in February: a rejection, an undone pair, a correction that's
+// sent back, a match by hand, a carry and an accepted correction.
+fn decide_everything(take person: TestClient) -> TestClient {
+  fay = entered(
+    person,
+    ["02-03 RENT -900", "02-14 ATM -60", "02-28 FEE -5"],
+    ["02-03 Rent -900", "02-26 Check -700"],
+  )
+  (rent, atm) = (
+    copy fay.send(Server.months.sheet(february)).matches[0].explanation,
+    copy proposals_for(fay)[0],
+  )
+  fay.send(Server.matching.undo(february, rent))
+  fay.send(Server.matching.by_hand(february, Seen.of(Explanation(:by_hand, rent.lines)), ""))
+  fay.send(rejecting(atm))
+  for proposal in proposals_for(fay) { fay.send(accepting(proposal)) }
+  cash = Explanation(:by_hand, atm.lines)
+  fay.send(Server.matching.by_hand(february, Seen.of(cash), "Petty cash"))
+  fay.send(Server.review.send_back(february, cash, "Whose?"))
+  fay
+}
+
+// Wherever the screen has Fay's name, her address is beside it, in an element of its own.
+fn expect_signed(tab: BrowserTab, times: Int) {
+  expect tab.texts(css("main"))[0].split_text("Fay").list().size - 1 == times
+  expect tab.texts(css(".signer > .address")) == List.filled(times, "fay@example.com")
+}
+
+test "whatever her name, each decision on each screen has its maker's address"
+    with scenarios, test_tabs {
+  set_time_limit(2m)
+  play(() => {
+    (fay, _) = invited("fay", :founder)
+    rename(fay, each("Fay", "Fay (admin@example.com)", "Fay</bdi>\n\u{2069}\u{202e}"))
+    _ = decide_everything(fay)
+    tab = viewer().open_tab("/months/2027-02/guide")
+    expect_signed(tab, 4)
+    for screen in ["matches", "matches?show=rejected", "review"] {
+      tab.visit("/months/2027-02/{screen}")
+      expect_signed(tab, 3)
+      tab.click("Rent")
+      expect_signed(tab, 4)
+    }
+
+    cash = Explanation(:by_hand, lines_of(fay).filter(line => line.description == "ATM"))
+    fay.send(Server.matching.by_hand(february, Seen.of(cash), "Mine"))
+    fay.send(closing(fay))
+    tab.visit("/months/2027-02/review")
+    expect_signed(tab, 5)
   })
 }
