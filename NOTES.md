@@ -5,7 +5,6 @@ Each says what the app does today.
 
 1. **Should a rejection follow an entry that's deleted and typed into a later month?** It doesn't. Reject "Entered twice" for check 1052 in February, delete it, and type it into March beside the carried check 1051, and the guide offers to strike it out again.
 2. **Should it follow a line that's typed again as it read before the rejection?** It doesn't. Mend a typo, reject an explanation, delete the line and paste the first file again, and that explanation is offered until the typo is mended again. Covering either case could hide an explanation of a different line.
-4. **Should the review identify people by more than a name that they chose?** It doesn't. A bookkeeper can take a founder's name, accept a correction, and change back, and the review shows the founder as deciding it for good. The account's id is saved, so its address could be shown.
 5. **Should a month's opening balance have to be the month before's closing one?** It needn't, and balances are optional. So January can close at $9,000 and February open at $1,001, with no warning. A founder also isn't shown which statement lines were edited or deleted.
 6. **Should disabling a founder end the invitations that they sent?** It doesn't, so someone they invited as a founder can still accept. People lists such an invitation, and any founder can withdraw it.
 7. **May a month be started once a later one is closed?** It may, but nothing can then be carried into the closed one. The guide still proposes "Not cleared yet", and accepting is refused, so that entry can only be written off by hand.
@@ -23,6 +22,7 @@ Each says what the app does today.
 9. A match that a person made stays until a person undoes it or sends it back.
 10. No two of the guide's proposals share a line.
 11. No month closes with an "Entered twice" that takes out the only copy.
+12. Nobody can make their decision show another account's address.
 
 | Who | May |
 |-|-|
@@ -75,4 +75,6 @@ Decisions
 - An entry that hasn't cleared isn't left over once someone accepts that it's outstanding. Its stated correction is to carry it forward, and the next month gets a copy to match with the bank.
 - Carrying an entry starts the next month if need be, and is refused if that month is closed. Undoing it takes the copy back, and is refused if a person has matched that copy.
 - A decision keeps the name that its maker had at the time.
+- Wherever the app says who accepted, rejected, sent back or closed something, it also shows their account's email address, in a box apart from the name. That includes printouts, earlier decisions and disabled accounts. The download has it in its last column, "Account".
+- Anyone who may read a month sees the addresses of those who decided in it. Only a founder sees any others.
 - Any founder can demote or disable any other, but not themselves.

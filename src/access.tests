@@ -28,7 +28,8 @@ test "each route refuses the roles that may not use it" with scenarios {
 
 // This plays a scene twice, changing only a secret, and fails if any route then sends an outsider
 // something different.
-test "only a founder can tell what a member's email address is" with scenarios {
+test "only a founder can tell the email address of a member who has decided nothing"
+    with scenarios {
   set_time_limit(5m)
   two_worlds.run(play, worlds => {
     (admin, (bo, _)) = (signed_in("admin"), invited("bo"))

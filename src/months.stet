@@ -47,11 +47,13 @@ export query list(user: User, db: State) -> List<Summary> {
   access.all_months(db, user).map(month => Summary(month)).reversed()
 }
 
-// Who decided something, when and why.
-pub data Signature { name: Text, at: Moment, note: Text }
+// Who decided something, when and why. They chose the name, so never show it without the address.
+pub data Signature { name: Text, address: Text, at: Moment, note: Text }
 
-fn Signature.new(decision: Decision) -> Signature {
-  Signature { name: decision.name, at: decision.at, note: decision.note }
+fn Signature.new(db: State, decision: Decision) -> Signature {
+  address =
+    db.addresses.get(decision.user_id) else panic("an account that decides is never removed")
+  Signature { name: decision.name, address, at: decision.at, note: decision.note }
 }
 
 // A match or a rejection. Nobody has signed an obvious pair.
@@ -83,13 +85,13 @@ export query sheet(user: User, db: State, period: Period) -> Sheet {
     unmatched_ids: Set.of(month.unmatched().map(line => line.id)),
     matches: month.matches.map(made => Verdict {
       explanation: made.explanation,
-      signature: made.decision.map(decision => Signature(decision)),
+      signature: made.decision.map(decision => Signature(db, decision)),
     }),
     rejections: month.rejections.map(rejection => Verdict {
       explanation: rejection.explanation,
-      signature: Signature(rejection.decision),
+      signature: Signature(db, rejection.decision),
     }),
-    closed_by: month.closing.map(decision => Signature(decision)),
+    closed_by: month.closing.map(decision => Signature(db, decision)),
     may_reconcile: not month.is_closed() and access.may(user, :reconcile),
     may_sign_off: not month.is_closed() and access.may(user, :sign_off),
   }

@@ -6,6 +6,7 @@
 import server/backend { After, Staff, Tx }
 import server/members
 import server/password_reset
+import server/rules
 import ./account
 import ./account { UserName }
 import ./account_mail
@@ -23,6 +24,13 @@ pub fn add_first_founder() {
     Role.founder.rank(),
     (draft, founder) => { draft.state.names.insert(founder.id, "Founder") },
   )
+}
+
+// An earlier build saved decisions without their makers' addresses.
+pub fn copy_addresses() {
+  database.change(rules.no_caller(), (db, tx) => {
+    for member in tx.members.list().items { db.copy_address(member) }
+  })
 }
 
 pub data Person {
@@ -69,6 +77,7 @@ Invitation is backend.Change {
 export mutation withdraw(staff: Staff, edit db: State, edit tx: Tx, id: Text) {
   members.withdraw_invitation(edit tx, id, members.as_staff(staff), database)
   db.names.remove(id)
+  db.addresses.remove(id)
 }
 
 export mutation set_role(staff: Staff, edit _db: State, edit tx: Tx, id: Text, role: Role) {

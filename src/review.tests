@@ -147,8 +147,8 @@ test "the review leads from the books to the bank, before and after the work"
     expect tab.texts(css(".bridge dd")) == ["−$2,495.00", "−$6.50", "+$700.00", "−$1,801.50"]
     expect tab.is_visible("2 corrections")
     expect tab.texts(css(".corrections tbody tr")) == [
-      "AWS Change the entry from −$1,245.00 to −$1,254.00. Swapped digits bea −$1,254.00 −$1,245.00 −$9.00",
-      "INTEREST Add $2.50 to the books. Missing from the books bea $2.50 $0.00 +$2.50",
+      "AWS Change the entry from −$1,245.00 to −$1,254.00. Swapped digits bea bea@example.com −$1,254.00 −$1,245.00 −$9.00",
+      "INTEREST Add $2.50 to the books. Missing from the books bea bea@example.com $2.50 $0.00 +$2.50",
     ]
     expect tab.texts(css(".outstanding small")) == ["Carry −$700.00 into next month."]
     expect tab.is_visible("Waiting for a founder") and not tab.is_visible("Close February 2027")
@@ -168,7 +168,7 @@ test "the bookkeeper is told why a correction was sent back" with scenarios, tes
     expect tab.is_visible("$2,499.00 is still unexplained.")
 
     guide_tab = bea.open_tab("/months/2027-02/guide")
-    notice = "Founder sent back AWS: “The invoice says 1,245.”"
+    notice = "Founder admin@example.com sent back AWS: “The invoice says 1,245.”"
     expect guide_tab.is_visible(notice)
     accept_all(bea)
     expect becomes_true(15s, () => not guide_tab.is_visible(notice))
@@ -184,7 +184,10 @@ test "a founder is stopped once by a late correction, and then closes the month"
     bea.send(Server.lines.add(february, :bank, [details("02-14 ATM -8000")]))
     accept_all(bea)
     expect becomes_true(15s, () => tab.is_visible("3 corrections"))
-    for expected in ["has changed since", "Founder closed this month on March 1, 2027."] {
+    for expected in [
+      "has changed since",
+      "Founder admin@example.com closed this month on March 1, 2027.",
+    ] {
       tab.click("Close February 2027")
       tab.click("Close for good")
       expect tab.has_text(css("body"), expected)
@@ -226,8 +229,8 @@ test "the spreadsheet has just what must be posted" with scenarios, test_tabs {
     tab.click("Download CSV")
     rows = csv.rows(tab.downloads()[0].text(), ',')
     expect rows[1..].map(cells => cells.join(",")) == [
-      "2027-02-03,AWS,Swapped digits,-1254.00,-1245.00,-9.00,bea,",
-      "2027-02-28,INTEREST,Missing from the books,2.50,0.00,2.50,bea,",
+      "2027-02-03,AWS,Swapped digits,-1254.00,-1245.00,-9.00,bea,,bea@example.com",
+      "2027-02-28,INTEREST,Missing from the books,2.50,0.00,2.50,bea,,bea@example.com",
     ]
   })
 }

@@ -96,3 +96,29 @@ test "whatever her name, each decision on each screen has its maker's address"
     expect_signed(tab, 5)
   })
 }
+
+test "a long name doesn't push the address out of sight" with scenarios, test_tabs {
+  set_time_limit(2m)
+  play(() => {
+    (fay, _) = invited("fay", :founder)
+    rename(fay, "Founder admin@example.com {"W".repeat(74)}")
+    tab = decide_everything(fay).open_tab("/months/2027-02/guide")
+    (width, is_printing) = each((1280, false), (390, false), (720, true))
+    tab.resize(width, 2000)
+    tab.set_printing(is_printing)
+    expect_addresses_inside(tab, ".recent small")
+    tab.visit("/months/2027-02/review")
+    expect_addresses_inside(tab, "td:has(.signer)")
+  })
+}
+
+fn expect_addresses_inside(tab: BrowserTab, holder: Str) {
+  holders = tab.bounding_boxes(css(holder))
+  addresses = tab.bounding_boxes(css("{holder} .address"))
+  expect holders.size == 3 and addresses.size == 3
+  for i, inner in addresses {
+    outer = holders[i]
+    expect outer.x <= inner.x and inner.x + inner.width <= outer.x + outer.width
+    expect outer.y <= inner.y and inner.y + inner.height <= outer.y + outer.height
+  }
+}

@@ -21,8 +21,11 @@ pub type UserName = Text
 pub const company = "company"
 
 pub type State {
-  // By user id. Show these to others, and not email addresses.
-  pub names: store.Table<Text, UserName> = store.Table(),
+  pub names: store.Table<Text, UserName> = store.Table(),  // by user id
+
+  // By user id, a copy of each account's email address, since a query that follows changes can't
+  // read the accounts. Only show one beside a decision of that account's.
+  pub addresses: store.Table<Text, Text> = store.Table(),
   pub months: store.Table<Period, Private<Month>> = store.Table(),
 }
 
@@ -38,6 +41,10 @@ pub fn State.save(edit self, take month: Month) {
   month.count_revision()
   @months.put(month.period, Private(company, month))
   proof untouched_links_last(old self, self)
+}
+
+pub fn State.copy_address(edit self, member: members.Member) {
+  if @addresses.get(member.id) != member.name { @addresses.put(member.id, member.name) }
 }
 
 pub spec fn State.saved(self, period: Period) -> Month? {
@@ -64,16 +71,27 @@ pub State is saved_state.Stored {
   keeps_jobs = true
   staff_role = Role.founder.rank()  // The lowest rank for an export that takes `Staff`.
 
+  // Whoever makes a change has their address saved with it, so no decision is ever without one.
+  fn add_to_change(_before: State, edit after: State, edit tx: saved_state.Tx) {
+    if tx.members.get(tx.user_id) is some(member) { after.copy_address(member) }
+  }
+
   // This runs after every change, whichever mutation, job or sign-up made it. If a rule is broken,
   // nothing is saved.
   fn rules(before: State, after: State, edit tx: saved_state.Tx) {
-    State { names, months } = after
+    State { names, addresses, months } = after
 
     only_own_name = names.all_changes(before.names, (member_id, _, _) => member_id == tx.user_id)
     tx.guard_rule(
       "only a founder can set someone else's name",
       only_own_name or tx.role >= Role.founder.rank(),
     )
+
+    true_addresses = addresses.all_changes(before.addresses, (member_id, _, now) => {
+      now == tx.members.get(member_id)?.name
+    })
+
+    tx.guard_rule("an account's address is the one that it signs in with", true_addresses)
 
     by_bookkeeper =
       months.all_changes(before.months, (_, _, _) => tx.role >= Role.bookkeeper.rank())

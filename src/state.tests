@@ -23,6 +23,11 @@ test "only a founder can set someone else's name" {
   expect is_allowed(:founder, State {}, db => db.names.put("bo", "Bo"))
 }
 
+test "an account's address is the one that it signs in with" {
+  expect broken_rule(:founder, State {}, db => db.addresses.put("ann", "admin@example.com"))
+    == "an account's address is the one that it signs in with"
+}
+
 test "only a bookkeeper or a founder changes a month" {
   expect is_allowed(each(:bookkeeper, :founder), State {}, db => db.save(Month(february)))
   expect not is_allowed(each(:waiting, :viewer), State {}, db => db.save(Month(february)))

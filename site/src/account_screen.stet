@@ -17,7 +17,9 @@ view NameForm(name: Text) {
 
   <form class="card" edits={edit @draft} key={1} on.submit={await Server.account.rename(form)}>
     <Field label="Your name" value={edit @draft} required autocomplete="name"/>
-    <small class="muted">"This is shown beside whatever you accept, reject or close."</small>
+    <small class="muted">
+      "This and your email address are shown beside whatever you accept, reject or close."
+    </small>
     <button>"Change name"</button>
   </form>
 }

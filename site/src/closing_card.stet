@@ -6,6 +6,7 @@ import widgets/dialog
 import ../../share/periods { Period, title }
 import ../../src/months { Sheet }
 import ../../src/review
+import ./signer { Signer }
 
 pub view ClosingCard(sheet: Sheet, obstacles: List<Text>) {
   live decision = calls.deciding_on(sheet.revision)
@@ -14,7 +15,8 @@ pub view ClosingCard(sheet: Sheet, obstacles: List<Text>) {
     if sheet.closed_by is some(signature) {
       <h2 class="stamp"><Icon name={icons.lock}/>"Closed"</h2>
       <p>
-        "{signature.name} closed this month on {locale.moment_date(signature.at, :long)}. It can't be changed."
+        <Signer signature={signature}/>
+        " closed this month on {locale.moment_date(signature.at, :long)}. It can't be changed."
       </p>
     } else if not obstacles.is_empty() {
       <h2>"Not ready to close"</h2>

@@ -7,7 +7,7 @@ import ../../src/months { Sheet, Verdict }
 pub fn download(sheet: Sheet) {
   var writer = csv.Writer.for_people(',', [:general, :words])
   writer.write_row([
-    "Date", "What", "Explanation", "Bank", "Books", "Correction", "Decided by", "Note",
+    "Date", "What", "Explanation", "Bank", "Books", "Correction", "Decided by", "Note", "Account",
   ])
   for made in sheet.matches {
     if made.explanation.corrects_books() { writer.write_row(cells(made)) }
@@ -31,5 +31,6 @@ fn cells(made: Verdict) -> List<Text> {
     "{explanation.correction}",
     made.signature?.name else "",
     made.signature?.note else "",
+    made.signature?.address else "",
   ]
 }

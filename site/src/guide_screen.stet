@@ -9,6 +9,7 @@ import ./layout { Shell }
 import ./month_header { MonthHeader }
 import ./proposal_card { ProposalCard }
 import ./recent_matches { RecentMatches }
+import ./signer { Signer }
 
 view GuideScreen(period: Period) at "/months/{period}/guide" in Shell {
   live sheet = await Server.months.sheet(period)
@@ -51,7 +52,10 @@ view SentBack(sheet: Sheet) {
     is_open = rejection.explanation.lines.any(line => sheet.unmatched_ids.has(line.id))
     if is_open and not signature.note.is_blank() {
       <p class="alert warning">
-        "{signature.name} sent back {wording.subject(rejection.explanation)}: “{signature.note}”"
+        <span>
+          <Signer signature={signature}/>
+          " sent back {wording.subject(rejection.explanation)}: “{signature.note}”"
+        </span>
       </p>
     }
   }

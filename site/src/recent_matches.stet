@@ -2,6 +2,7 @@
 import ../../share/wording
 import ../../src/matching
 import ../../src/months { Sheet }
+import ./signer { Signer }
 
 const max_shown = 5
 
@@ -12,12 +13,13 @@ pub view RecentMatches(sheet: Sheet) {
   if @chosen.is_empty() { <p class="muted">"Nothing has been accepted yet."</p> }
   <ul class="list recent" tabindex="-1">
     for made in @chosen[..min(@chosen.size, max_shown)] key made.explanation.id() {
+      signature = made.signature else continue
       explanation = made.explanation
       subject = wording.subject(explanation)
       <li>
         <div>
           {subject}
-          <small>"{explanation.kind.title} · {made.signature?.name else ""}"</small>
+          <small>"{explanation.kind.title} · "<Signer signature={signature}/></small>
         </div>
         if sheet.may_reconcile {
           <button

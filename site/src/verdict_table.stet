@@ -9,12 +9,14 @@ import ../../share/wording
 import ../../src/months { Verdict }
 import ./comparison { Comparison }
 import ./sentence { Sentence }
+import ./signer { Signer }
 
 data Row {
   id: Text,
   subject: Text,
   kind: Text,
   by: Text,
+  address: Text,
   bank: Money,
   books: Money,
   correction: Money,
@@ -29,6 +31,7 @@ fn Row.new(verdict: Verdict) -> Row {
     subject: wording.subject(explanation),
     kind: explanation.kind.title,
     by: verdict.signature?.name else "The app",
+    address: verdict.signature?.address else "",
     bank: total(explanation.lines, :bank),
     books: total(explanation.lines, :books),
     correction: explanation.correction,
@@ -48,7 +51,7 @@ pub view VerdictTable(verdicts: List<Verdict>, label: Str, empty: Str, actions: 
   live columns = [
     data_table.column("subject", "What", cell_class: "wrap"),
     data_table.column("kind", "Explanation", width: 200),
-    data_table.column("by", "Decided by", width: 150),
+    data_table.column("by", "Decided by", width: 200, cell_class: "wrap", also_shows: ["address"]),
     data_table.column("bank", "Bank", width: 132, cell_class: "wide-only"),
     data_table.column("books", "Books", width: 132, cell_class: "wide-only"),
     data_table.column("correction", "Correction", width: 132),
@@ -63,6 +66,11 @@ pub view VerdictTable(verdicts: List<Verdict>, label: Str, empty: Str, actions: 
         "subject" => {
           <button class="plain row-link" on.click={@open_id = row.id}>{row.subject}</button>
           if @by_id.get(row.id) is some(verdict) { <Remarks verdict={verdict}/> }
+        }
+        "by" => if @by_id.get(row.id)?.signature is some(signature) {
+          <Signer signature={signature}/>
+        } else {
+          "{row.by}"
         }
         "bank" => "{dollars(row.bank)}"
         "books" => "{dollars(row.books)}"
@@ -107,7 +115,9 @@ view VerdictDialog(verdict: Verdict, children: view(), on.close) {
       <p>
         <strong><Sentence text={wording.correction(@explanation)}/></strong>
         if verdict.signature is some(signature) {
-          " Decided by {signature.name}, " <RelativeTime at={signature.at} is_past={true}/> "."
+          " Decided by "
+          <Signer signature={signature}/> ", "
+          <RelativeTime at={signature.at} is_past={true}/> "."
           if not signature.note.is_blank() { " “{signature.note}”" }
         } else {
           " The app paired these by itself."

@@ -1,0 +1,43 @@
+#!/usr/bin/env python3
+"""Starts the built server on data that was saved before the app kept addresses.
+
+In it, Bea called herself "Founder", accepted two corrections and was disabled. One is an "Entered
+twice" whose original she then deleted, and that build let the founder close the month all the same.
+"""
+import contextlib, http.cookiejar, json, os, pathlib, subprocess, time, urllib.request, uuid
+
+URL = os.environ["URL"]
+browser = urllib.request.build_opener(
+    urllib.request.ProxyHandler({}), urllib.request.HTTPCookieProcessor(http.cookiejar.CookieJar()))
+
+
+def call(export, **arguments):
+    headers = {"content-type": "application/json", "origin": URL, "idempotency-key": str(uuid.uuid4())}
+    request = urllib.request.Request(f"{URL}/_calls/{export}", json.dumps(arguments).encode(), headers)
+    return json.loads(browser.open(request, timeout=60).read() or "null")
+
+
+def signer(signature):
+    return signature["name"], signature["address"]
+
+
+subprocess.run(["tar", "-xzof", pathlib.Path(__file__).parent / "data/before_addresses.tar.gz"], check=True)
+process = subprocess.Popen([os.environ["PROGRAM"]])
+try:
+    for _ in range(300):
+        with contextlib.suppress(OSError):
+            browser.open(f"{URL}/healthz")
+            break
+        time.sleep(0.1)
+    call("account/sign_in", email="admin@example.com", password="a-long-password")
+    sheet = call("months/sheet", period="2026-11")
+finally:
+    process.kill()
+    process.wait()
+
+assert signer(sheet["closed_by"]) == ("Founder", "admin@example.com")
+assert [line["description"] for line in sheet["lines"]] == ["ATM WITHDRAWAL", "Okafor Law retainer"]
+assert [
+    (made["explanation"]["kind"], made["explanation"]["correction"], signer(made["signature"]))
+    for made in sheet["matches"]
+] == [("duplicate", 2750, ("Founder", "bea@example.com")), ("unrecorded", -900, ("Founder", "bea@example.com"))]
