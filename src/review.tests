@@ -157,6 +157,16 @@ test "the review leads from the books to the bank, before and after the work"
   })
 }
 
+test "the printed review says what each column is" with scenarios, test_tabs {
+  play(() => {
+    accept_all(typical_month())
+    tab = viewer().open_tab(address)
+    tab.set_printing(true)
+    expect tab.texts(css(".corrections th"))
+      == ["What", "Explanation", "Decided by", "Bank", "Books", "Correction"]
+  })
+}
+
 test "the bookkeeper is told why a correction was sent back" with scenarios, test_tabs {
   play(() => {
     bea = typical_month()
