@@ -62,7 +62,7 @@ form.full-width { max-width: none }
 [role=tabpanel] { margin-top: 0; padding-top: 0 }
 dialog.roomy { width: 46rem }
 
-@media print { main button:not(.row-link), .shell > header > .row { display: none } }
+@media print { main button:not(.row-link, th button), .shell > header > .row { display: none } }
 
 /* Signing in */
 .lobby { max-width: 28rem; padding-top: 10vh }
