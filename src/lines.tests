@@ -1,7 +1,8 @@
 import test_tabs { BrowserTab, css }
 import server/scenarios { kill, start }
-import ./fixtures { bookkeeper, details, february, lines_of, started, viewer }
+import ./fixtures { bookkeeper, details, february, lines_of, november, started, viewer }
 import ./main { play }
+import ./months
 
 test "a statement line has to be in its month, and an entry may be earlier" with scenarios {
   play(() => {
@@ -135,5 +136,35 @@ test "a CSV file can be dropped in place of pasting" with scenarios, test_tabs {
     tab.add_file("bank.csv", "text/csv", "\u{feff}Date,Description,Amount\r\n2/1/27,RENT,-900\r\n")
     tab.drop_files("Rows", ["bank.csv"])
     expect scenarios.becomes_true(5s, () => tab.is_visible("These total −$900.00."))
+  })
+}
+
+test "a payment that failed or is pending can't be pasted into the statement, but can into the books"
+    with scenarios, test_tabs {
+  play(() => {
+    bea = bookkeeper()
+    bea.send(Server.months.start(november))
+    rows = [
+      "Date,Description,Amount,Status",
+      "11/03/2026,Harbor rent,-3200.00,Failed",
+      "11/04/2026,Harbor rent,-3200.00,Sent",
+      "11/30/2026,Figma,-45.00,PENDING",
+    ]
+    tab = bea.open_tab("/months/2026-11/lines")
+    tab.click("Paste lines")
+    tab.type("Rows", rows.join("\n"))
+    expect tab.texts(css(".problems p")) == [
+      "Row 2: Its status is “Failed”, so it isn't on the statement. Take it out.",
+      "Row 4: Its status is “PENDING”, so it isn't on the statement. Take it out.",
+    ]
+    expect tab.is_disabled("Add 1 line") and lines_of(bea, november).is_empty()
+    tab.type("Rows", "{rows[0]}\n{rows[2]}")
+    tab.click("Add 1 line")
+
+    tab.click("Paste entries")
+    tab.type("Rows", rows.join("\n"))
+    tab.click("Add 3 entries")
+    expect tab.texts(css(".pane-total"))
+      == ["1 line, totaling −$3,200.00", "3 entries, totaling −$6,445.00"]
   })
 }
