@@ -232,3 +232,68 @@ test "money is read as going the way that it went, or else it's refused" (
 
   expect reading.lines.map(line => line.amount) == movements.map(movement => movement.amount)
 }
+
+// ## Statuses
+
+table Status | word: Str        | is_refused: Bool {
+  failed     | "Failed"         | true
+  pending    | "Pending"        | true
+  declined   | "Declined"       | true
+  canceled   | "Canceled"       | true
+  cancelled  | "Cancelled"      | true
+  sent       | "Sent"           | false
+  blank      | ""               | false
+  other      | "Pending review" | false
+}
+
+type Spelling = plain | upper | lower | spaced | hard_spaced
+
+fn Spelling.of(self, word: Str) -> Text {
+  match self {
+    :plain => word
+    :upper => word.upper_ascii()
+    :lower => word.lower_ascii()
+    :spaced => "  {word} "
+    :hard_spaced => "\u{a0}{word}\u{a0}"
+  }
+}
+
+type Place = Int where 0 <= it <= 3
+
+fn row_with(cells: [Str], status: Str, at: Place) -> Text {
+  var all = cells.map(text => Text(text))
+  all.insert(at, status)
+  all.join(",")
+}
+
+test "just the rows that didn't go through are refused, and only on the statement" (
+  side: Side,
+  at: Place,
+  heading: Spelling,
+  statuses: List<(Status, Spelling)>,
+) {
+  var text = row_with(["Date", "Description", "Amount"], heading.of("Status"), at)
+  var refusals = List<Text>()
+  for i, (status, spelling) in statuses {
+    text.add("\n{row_with(["2/3/27", "Pending", "-5"], spelling.of(status.word), at)}")
+    if status.is_refused and side == :bank {
+      refusals.push("row {i + 2}: its status is “{status.name}”")
+    }
+  }
+
+  reading = read(text, february, side)
+  expect reading.problems.map(problem => problem.cut(',').0.lower_ascii()) == refusals
+  expect reading.lines.size == statuses.size - refusals.size
+}
+
+test "only a column that's named just Status is looked at, and each that is" {
+  expect lines_in("Date,Memo,Amount,{each("Receipt status", "Statuses")}\n2/3/27,A,-5,Pending")
+    == ["2027-02-03 A -5.00"]
+  expect read("Date,Memo,Amount,Status,Status\n2/3/27,A,-5,,Failed", february, :bank).lines
+    .is_empty()
+}
+
+test "a pending row is to be taken out, and not mended, if it has no date or amount yet" {
+  expect lines_in("Date,Memo,Amount,Status\n,Figma,,Pending")
+    == ["Row 2: Its status is “Pending”, so it isn't on the statement. Take it out."]
+}
