@@ -8,7 +8,6 @@ Each says what the app does today.
 5. **Should a month's opening balance have to be the month before's closing one?** It needn't, and balances are optional. So January can close at $9,000 and February open at $1,001, with no warning. A founder also isn't shown which statement lines were edited or deleted.
 6. **Should disabling a founder end the invitations that they sent?** It doesn't, so someone they invited as a founder can still accept. People lists such an invitation, and any founder can withdraw it.
 7. **May a month be started once a later one is closed?** It may, but nothing can then be carried into the closed one. The guide still proposes "Not cleared yet", and accepting is refused, so that entry can only be written off by hand.
-8. **Should pasting look at a "Status" column?** It doesn't, so a row that a bank marks as failed or pending is added like any other.
 
 ## Rules that must always hold
 1. Every match balances to the cent: its statement lines add up to its entries plus its stated correction.
@@ -52,6 +51,7 @@ Lines
 - A pasted column that's named just "Date" is taken before a "Due date", and likewise for the other parts. Of several dates or descriptions that are named no more plainly, the first is taken. If that leaves a choice of amounts, the paste is refused.
 - A paste is refused if only some of its withdrawals are negative, or if no amount is negative though a row is marked as money out. The marks are "Withdrawal", and "Debit" or "DR" on the statement, and "Credit" or "CR" on the books.
 - A pasted row is refused if it has more cells than its header, unless every row ends in a spare comma, or if a quote in it runs on into the next row.
+- A row that's pasted into the statement is refused if a column that's named just "Status" says Failed, Pending, Declined, Canceled or Cancelled, whatever its letter case or surrounding spaces. The message gives the row and its status, and says to take it out. A paste into the books ignores that column.
 
 The guide
 - The unexplained amount is the sum of every line that's in no match, on both sides, ignoring signs.

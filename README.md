@@ -40,6 +40,8 @@ Where the proofs stop:
 
 Which explanations the guide finds, reading pasted rows, and all that the page shows are only tested. Check a paste's preview and its total, since some mistakes can't be seen in the text. One is a comma in an unquoted amount, in a row that also leaves off its last cell.
 
+A statement's row is refused if its "Status" is Failed, Pending, Declined, Canceled or Cancelled. Any other status, such as "Returned", or a blank, is read as a real payment, and so is a row whose status is in a column with another name. Take those out yourself.
+
 The guide takes up to about a second on a full month. It's slower if hundreds of identical statement lines could each be made up of identical entries, once one such explanation is rejected. At about 1,600 of those, the server refuses to accept or reject, and they have to be matched by hand.
 
 ## Reading the code

@@ -1,5 +1,6 @@
 // Reads lines that were pasted from a spreadsheet, or exported by a bank as CSV.
 import csv
+import unicode
 import ./ledger { Description, Details, Side }
 import ./money { Amount, Money }
 import ./periods { Period }
@@ -11,7 +12,12 @@ pub data Reading { lines: List<Details> = [], problems: List<Text> = [] }
 data Row { number: Int, cells: List<Text> }
 
 // Where each part of a line is. These are the places in a table that has no header.
-data Columns { date: Int = 0, description: Int = 1, amount: AmountColumns = :signed(2) }
+data Columns {
+  date: Int = 0,
+  description: Int = 1,
+  amount: AmountColumns = :signed(2),
+  statuses: List<Int> = [],
+}
 
 type AmountColumns = signed(Int) | apart(money_in: Int, money_out: Int)
 type Unreadable { why: Text }
@@ -36,6 +42,7 @@ pub fn read(text: Str, period: Period, side: Side) -> Reading {
   for row in body {
     details = {
       check_cells(row.cells, width, separator)
+      if side == :bank { check_status(row.cells, columns) }
       check_sign(row.cells, columns, side, has_payments)
       read_row(row.cells, columns, period, side)
     } catch e {
@@ -73,7 +80,17 @@ fn find_columns(row: [Text], side: Side) -> Columns? {
     amount: find_amount_columns(names, side) else fail Unreadable {
       why: "It isn't clear which columns have the amounts. Keep just one, named “Amount”, or two, named “Deposit” and “Withdrawal”.",
     },
+    statuses: find_status_columns(names),
   }
+}
+
+fn find_status_columns(names: [Text]) -> List<Int> {
+  var found = List<Int>()
+  for at, name in names {
+    if unicode.trim(name) == "status" { found.push(at) }
+  }
+
+  found
 }
 
 fn find_column(names: [Text], words: [Str]) -> Int? {
@@ -155,6 +172,20 @@ fn has_swallowed_row(text: Str, separator: csv.Separator) -> Bool {
 }
 
 fn is_date(text: Str) -> Bool { written.date(text.trim()) is not none }
+
+const unsettled: [Str] = ["failed", "pending", "declined", "canceled", "cancelled"]
+
+// A bank's export may list payments that moved no money. In the books, a pending entry is real.
+fn check_status(row: [Text], columns: Columns) {
+  for at in columns.statuses {
+    status = Text(unicode.trim(cell(row, at)))
+    if unsettled.has(status.lower_ascii()) {
+      fail Unreadable {
+        why: "Its status is “{status}”, so it isn't on the statement. Take it out.",
+      }
+    }
+  }
+}
 
 // Whether the row has money going out as it's usually written, as a negative amount or a positive
 // withdrawal.
