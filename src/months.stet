@@ -65,6 +65,7 @@ pub data Sheet {
   revision: Int,
   summary: Summary,
   balances: Balances?,
+  opening_warning: Text?,
   lines: List<Line>,
   unmatched_ids: Set<Int>,
   matches: List<Verdict>,
@@ -75,12 +76,17 @@ pub data Sheet {
 }
 
 export query sheet(user: User, db: State, period: Period) -> Sheet {
+  claim if succeeds {
+    (result.opening_warning is not none) == opens_elsewhere(db, period)
+  }
+
   month = access.month(db, user, period)
   Sheet {
     period,
     revision: month.revision,
     summary: Summary(month),
     balances: month.balances,
+    opening_warning: none,
     lines: month.lines_by_date(),
     unmatched_ids: Set.of(month.unmatched().map(line => line.id)),
     matches: month.matches.map(made => Verdict {
@@ -95,6 +101,16 @@ export query sheet(user: User, db: State, period: Period) -> Sheet {
     may_reconcile: not month.is_closed() and access.may(user, :reconcile),
     may_sign_off: not month.is_closed() and access.may(user, :sign_off),
   }
+}
+
+// The month is open, and doesn't begin at the balance that the calendar month before ended at.
+spec fn opens_elsewhere(db: State, period: Period) -> Bool {
+  db.saved(period) is some(month)
+    and month.closing is none
+    and month.balances is some(own)
+    and period.plus_months(-1) is some(previous)
+    and db.saved(previous)?.balances is some(earlier)
+    and own.opening != earlier.closing
 }
 
 export query may_start(user: User) -> Bool { access.may(user, :reconcile) }
