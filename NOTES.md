@@ -5,7 +5,7 @@ Each says what the app does today.
 
 1. **Should a rejection follow an entry that's deleted and typed into a later month?** It doesn't. Reject "Entered twice" for check 1052 in February, delete it, and type it into March beside the carried check 1051, and the guide offers to strike it out again.
 2. **Should it follow a line that's typed again as it read before the rejection?** It doesn't. Mend a typo, reject an explanation, delete the line and paste the first file again, and that explanation is offered until the typo is mended again. Covering either case could hide an explanation of a different line.
-5. **Should a month's opening balance have to be the month before's closing one?** It needn't, and balances are optional. So January can close at $9,000 and February open at $1,001, with no warning. A founder also isn't shown which statement lines were edited or deleted.
+5. **Should a founder be shown which statement lines were edited or deleted?** They aren't.
 6. **Should disabling a founder end the invitations that they sent?** It doesn't, so someone they invited as a founder can still accept. People lists such an invitation, and any founder can withdraw it.
 7. **May a month be started once a later one is closed?** It may, but nothing can then be carried into the closed one. The guide still proposes "Not cleared yet", and accepting is refused, so that entry can only be written off by hand.
 
@@ -37,6 +37,8 @@ Months
 - A month can't be started or closed before its first day, in UTC. It can be closed before its last, with a warning.
 - A month can't be closed while an earlier one that has lines is open, or while it has neither lines nor balances.
 - A statement's opening and closing balances are optional. Once they're given, the month can't close until its lines lead from one to the other.
+- If an open month and the calendar month before both have balances, and this opening isn't that closing, the app warns with both figures and their difference. It does so wherever the month's balances are shown, and when a founder confirms the close. The month can still close.
+- If that warning appears or changes while a founder is confirming, they're stopped once, and asked to look again.
 - A month can't close while an accepted "Entered twice" has no original. That's another entry in the month, with the same amount, within five days and sharing a name, which isn't itself taken out of the books. The review names the entry and says to undo the correction, which the app never does by itself.
 - An entry is taken out of the books if it's in a match that has no statement line and isn't a carry. That includes one that's matched by hand with its own reversal.
 - A founder may close a month in which they accepted corrections themselves. The review says who accepted each.

@@ -26,6 +26,7 @@ To try the guide, start December 2026, and paste in samples/statement.csv and sa
 | Only a founder closes a month, with every line matched, in agreement with its balances and in order | Proved for every mutation. "In order" means that each earlier month is closed or has no lines at the time. It's also proved that a founder's close is accepted if it meets those and the next rule, has the latest revision, and the month has begun |
 | No month closes with an "Entered twice" that takes out the only copy | It's proved for every mutation that another entry for that amount is matched with the bank, or carried. It's also proved that a close needs one that's within five days and shares a name. Which descriptions share a name, and which entry the review names, are only tested. A month that an earlier build closed stays as it was |
 | A month closes only as the founder saw it | It's proved that a close has to name the month's latest revision, that every change raises the revision, and that closing changes nothing else. That the page sends the revision which it showed is only tested |
+| A founder is warned if a month doesn't open at the last one's closing balance | It's proved that the server sends a warning just when the month is open, and it and the calendar month before have balances that don't meet. Its figures, and that the page shows it, are only tested. The page looks again once the founder has confirmed, so only a change to the earlier month in the instant after that goes unwarned |
 | Nobody can make their decision show another account's address | It's proved that the one function which makes a decision gives it the account of the user that it's passed. That a saved address is the account's own is checked on every change. That each screen, the printout and the download show it is only tested. A name can be any text, even an address, so go by the address in the box |
 | Accepting shrinks the unexplained amount, which is zero only when every line is matched | Proved |
 | Only a bookkeeper or a founder changes a month | Proved for every mutation |

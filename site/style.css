@@ -32,6 +32,7 @@
 
 /* The statement and the books, side by side */
 .sides { display: grid; grid-template-columns: repeat(auto-fit, minmax(min(100%, 30rem), 1fr)); gap: 1rem; align-items: start }
+.opening-warning { flex-basis: 100% }
 .pane { min-width: 0 }
 .pane-total strong { color: var(--foreground) }
 .tick { margin-inline-start: 0.4rem; color: var(--settled) }

@@ -4,7 +4,7 @@ import server/backend { Now, User }
 import ../share/balances { Balances }
 import ../share/explanations { Explanation }
 import ../share/ledger { Line }
-import ../share/money { Money }
+import ../share/money { Money, dollars }
 import ../share/periods { Period, title }
 import ./access
 import ./decisions { Decision }
@@ -86,7 +86,7 @@ export query sheet(user: User, db: State, period: Period) -> Sheet {
     revision: month.revision,
     summary: Summary(month),
     balances: month.balances,
-    opening_warning: none,
+    opening_warning: opening_warning(db, user, month),
     lines: month.lines_by_date(),
     unmatched_ids: Set.of(month.unmatched().map(line => line.id)),
     matches: month.matches.map(made => Verdict {
@@ -111,6 +111,19 @@ spec fn opens_elsewhere(db: State, period: Period) -> Bool {
     and period.plus_months(-1) is some(previous)
     and db.saved(previous)?.balances is some(earlier)
     and own.opening != earlier.closing
+}
+
+// This doesn't stop a close, since the earlier month may be the wrong one, and closed already.
+fn opening_warning(db: State, user: User, month: Month) -> Text? {
+  if month.is_closed() { return none }
+
+  opening = (try month.balances).opening
+  previous = try month.period.plus_months(-1)
+  closing = (try access.find_month(db, user, previous)?.balances).closing
+  if opening == closing { return none }
+
+  gap = dollars((opening - closing).abs())
+  "This month opens at {dollars(opening)}, but {title(previous)}'s closing balance is {dollars(closing)}. They're {gap} apart."
 }
 
 export query may_start(user: User) -> Bool { access.may(user, :reconcile) }

@@ -1,10 +1,12 @@
 // A month should open at the balance that the one before closed at.
 import calls { Edit }
 import test_tabs { css }
-import server/scenarios { TestClient }
+import server/scenarios { TestClient, becomes_true }
 import ../share/balances { Balance, Balances }
 import ../share/periods { Period }
-import ./fixtures { accepting, closing, december, details, founder, november, proposals_for }
+import ./fixtures {
+  accepting, bookkeeper, closing, january, december, details, founder, november, proposals_for,
+}
 import ./lines
 import ./main { play }
 import ./months
@@ -54,5 +56,45 @@ test "there's no warning if the balances meet, or the last month has none"
     tab = boss.open_tab("/months/2026-12/review")
     tab.click("Close December 2026")
     expect tab.is_visible("Close for good") and not tab.has_text(css("body"), "November")
+  })
+}
+
+test "the warning is of the calendar month before, even if that's open or in another year"
+    with scenarios {
+  play(() => {
+    boss = founder()
+    for period in [november, january] { boss.send(Server.months.start(period)) }
+    set_balances(boss, november, 5, 5)
+    set_balances(boss, january, 0.01, 7)
+    expect boss.send(Server.months.sheet(january)).opening_warning is none
+
+    boss.send(Server.months.start(december))
+    set_balances(boss, december, 5, -20)
+    expect boss.send(Server.months.sheet(january)).opening_warning
+      == "This month opens at $0.01, but December 2026's closing balance is −$20.00. They're $20.01 apart."
+  })
+}
+
+test "a founder is stopped once if the month before changes while they're confirming"
+    with scenarios, test_tabs {
+  play(() => {
+    (bea, boss) = (bookkeeper(), founder())
+    for period in [november, december] {
+      bea.send(Server.months.start(period))
+      set_balances(bea, period, 1001, 1001)
+    }
+
+    tab = boss.open_tab("/months/2026-12/review")
+    tab.click("Close December 2026")
+    set_balances(bea, november, 9000, 9000)
+    expect becomes_true(15s, () => tab.has_text(css(".balances"), warning))
+    tab.click("Close for good")
+    expect tab.has_text(css("body"), "A balance has changed since you reviewed it.")
+    expect not boss.send(Server.months.sheet(december)).summary.is_closed
+
+    tab.click("Close December 2026")
+    expect tab.has_text(css("dialog[open]"), warning)
+    tab.click("Close for good")
+    expect tab.has_text(css(".closing"), "closed this month")
   })
 }

@@ -210,6 +210,22 @@ test "a founder is stopped once by a late correction, and then closes the month"
   })
 }
 
+test "a correction that comes while the founder is confirming stops the close"
+    with scenarios, test_tabs {
+  play(() => {
+    bea = typical_month()
+    accept_all(bea)
+    tab = founder().open_tab(address)
+    tab.click("Close February 2027")
+    bea.send(Server.lines.add(february, :bank, [details("02-14 ATM -8000")]))
+    accept_all(bea)
+    expect becomes_true(15s, () => tab.has_text(css(".bridge"), "3 corrections"))
+    tab.click("Close for good")
+    expect tab.has_text(css("body"), "has changed since")
+    expect not bea.send(Server.months.sheet(february)).summary.is_closed
+  })
+}
+
 test "a month can't close while its statement is a cent off its balances"
     with scenarios, test_tabs {
   play(() => {

@@ -1,4 +1,4 @@
-// The statement's opening and closing balances, and whether its lines agree with them.
+// The statement's opening and closing balances, and whether its lines and the month before agree with them.
 import editing { Draft }
 import widgets/dialog
 import ../../share/money { dollars }
@@ -28,7 +28,16 @@ pub view BalancesBar(sheet: Sheet) {
         <BalancesEditor sheet={sheet} on.close={@is_editing = false}/>
       }
     }
+    <OpeningWarning sheet={sheet}/>
   </div>
+}
+
+view OpeningWarning(sheet: Sheet) {
+  if sheet.opening_warning is some(warning) {
+    <div class="opening-warning">
+      <p class="alert warning"><span><Sentence text={warning}/></span></p>
+    </div>
+  }
 }
 
 view BalancesEditor(sheet: Sheet, on.close) {
@@ -47,6 +56,7 @@ view BalancesEditor(sheet: Sheet, on.close) {
       <p class="muted">
         "Copy these from the statement, and they'll catch a line that was missed or mistyped."
       </p>
+      <OpeningWarning sheet={sheet}/>
       <Field label="Opening balance" value={edit @draft.opening} required autofocus/>
       <Field label="Closing balance" value={edit @draft.closing} required/>
       <footer>

@@ -11,6 +11,19 @@ import ./signer { Signer }
 pub view ClosingCard(sheet: Sheet, obstacles: List<Text>) {
   live decision = calls.deciding_on(sheet.revision)
 
+  fn close() {
+    if not await confirm_closing(sheet.period, sheet.opening_warning) { return }
+
+    // The month before can change without changing this one's revision.
+    latest = await Server.months.sheet(sheet.period)
+    if latest.opening_warning is some(warning) and sheet.opening_warning != warning {
+      Server.refresh()
+      fail calls.invalid("A balance has changed since you reviewed it. Have another look.")
+    }
+
+    await Server.review.close(sheet.period, @decision.seen)
+  }
+
   <div class="card stack closing">
     if sheet.closed_by is some(signature) {
       <h2 class="stamp"><Icon name={icons.lock}/>"Closed"</h2>
@@ -31,26 +44,20 @@ pub view ClosingCard(sheet: Sheet, obstacles: List<Text>) {
       <p>
         "Nothing is left over. Read the corrections below, and open any that you doubt to send it back."
       </p>
-      <button
-        class="primary"
-        on.click={
-          if await confirm_closing(sheet.period) {
-            await Server.review.close(sheet.period, @decision.seen)
-          }
-        }
-      >
+      <button class="primary" on.click={await close()}>
         <Icon name={icons.lock}/>"Close {title(sheet.period)}"
       </button>
     }
   </div>
 }
 
-fn confirm_closing(period: Period) -> Bool {
+fn confirm_closing(period: Period, opening_warning: Text?) -> Bool {
   has_ended = locale.local_date(Clock.now()) is some(today) and today > period.last_day()
-  warning = if has_ended { "" } else { "This month hasn't ended yet. " }
+  too_early = if has_ended { "" } else { "This month hasn't ended yet. " }
+  gap = opening_warning.map(warning => "{warning} ") else ""
   await dialog.confirm(
     "Close {title(period)}?",
-    detail: "{warning}Closing approves its corrections. Nobody can change it or reopen it afterward.",
+    detail: "{gap}{too_early}Closing approves its corrections. Nobody can change it or reopen it afterward.",
     accept: "Close for good",
   )
 }
