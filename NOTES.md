@@ -3,11 +3,7 @@
 ## Open questions
 Each says what the app does today.
 
-1. **Should a rejection follow an entry that's deleted and typed into a later month?** It doesn't. Reject "Entered twice" for check 1052 in February, delete it, and type it into March beside the carried check 1051, and the guide offers to strike it out again.
-2. **Should it follow a line that's typed again as it read before the rejection?** It doesn't. Mend a typo, reject an explanation, delete the line and paste the first file again, and that explanation is offered until the typo is mended again. Covering either case could hide an explanation of a different line.
-5. **Should a founder be shown which statement lines were edited or deleted?** They aren't.
-6. **Should disabling a founder end the invitations that they sent?** It doesn't, so someone they invited as a founder can still accept. People lists such an invitation, and any founder can withdraw it.
-7. **May a month be started once a later one is closed?** It may, but nothing can then be carried into the closed one. The guide still proposes "Not cleared yet", and accepting is refused, so that entry can only be written off by hand.
+1. **Should a name be allowed to contain an email address?** It is. A bookkeeper who calls herself "Founder admin@example.com" is shown under that name, with her own address in a box beside it, and in the download's "Account". A hasty reader could still take the name for the address.
 
 ## Rules that must always hold
 1. Every match balances to the cent: its statement lines add up to its entries plus its stated correction.
@@ -35,6 +31,7 @@ Each says what the app does today.
 Months
 - A server holds one company's books for one bank account, in dollars.
 - A month can't be started or closed before its first day, in UTC. It can be closed before its last, with a warning.
+- A month may be started once a later one is closed, but nothing is carried into a closed one. The guide still proposes "Not cleared yet" there, and accepting is refused, so such an entry can only be taken out by hand.
 - A month can't be closed while an earlier one that has lines is open, or while it has neither lines nor balances.
 - A statement's opening and closing balances are optional. Once they're given, the month can't close until its lines lead from one to the other.
 - If an open month and the calendar month before both have balances, and this opening isn't that closing, the app warns with both figures and their difference. It does so wherever the month's balances are shown, and when a founder confirms the close. The month can still close.
@@ -49,6 +46,7 @@ Lines
 - A statement line is dated in its month. An entry may be earlier, but not later.
 - A month holds up to 2,000 lines, counting both sides.
 - A line can't be edited or deleted while it's in a match that a person made, or if it was carried over.
+- Edits to statement lines, and their deletions, aren't listed for a founder. The balances are the check.
 - Pasted rows are all added, or none is. Their dates are written as 2027-02-28, or with the month first. A "Debit" column is money out on the statement, and money in on the books.
 - A pasted column that's named just "Date" is taken before a "Due date", and likewise for the other parts. Of several dates or descriptions that are named no more plainly, the first is taken. If that leaves a choice of amounts, the paste is refused.
 - A paste is refused if only some of its withdrawals are negative, or if no amount is negative though a row is marked as money out. The marks are "Withdrawal", and "Debit" or "DR" on the statement, and "Credit" or "CR" on the books.
@@ -68,6 +66,7 @@ Decisions
 - "Not cleared yet" is a new explanation in each month.
 - A rejection also covers the same explanation of lines that have been edited since, or deleted and typed again in their own month, or both, in any order. It covers other lines that read exactly the same if they've been in the month where it was made.
 - A line is typed again if it reads exactly as a deleted one last did. Of several such, it replaces the latest to be deleted, and lines that were deleted together come back in their old order.
+- A line that's typed into another month, or as it read before the rejection, is a new line, which the rejection doesn't follow.
 - A line that's covered by reading as a rejected one did stays covered when it's edited, if the rejected one has been deleted and no other has replaced it.
 - If a line was deleted before the app kept track of deletions, its rejections cover the line that's typed again only if that reads, or is known to have read, exactly as the rejected one did.
 - If a carry was undone before the app kept track of undone carries, a rejection that was made beyond it covers any entry from an earlier month that reads, or is known to have read, exactly as the rejected one did.
@@ -80,3 +79,4 @@ Decisions
 - Wherever the app says who accepted, rejected, sent back or closed something, it also shows their account's email address, in a box apart from the name. That includes printouts, earlier decisions and disabled accounts. The download has it in its last column, "Account".
 - Anyone who may read a month sees the addresses of those who decided in it. Only a founder sees any others.
 - Any founder can demote or disable any other, but not themselves.
+- An invitation outlives its sender's access. People lists it, and any founder can withdraw it.

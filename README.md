@@ -9,6 +9,8 @@ It's written in Stet. Its tests and `stet run --watch` need Node 22.15 or later,
 
 Open http://127.0.0.1:8081 and sign in with those, as the first founder. Invite the others under People. `stet run` prints the mail that it would send them.
 
+When you disable a founder, look through the invitations under People, and withdraw any that you don't want. Those that they sent still work, even one to be a founder.
+
 To try the guide, start December 2026, and paste in samples/statement.csv and samples/books.csv. Don't do that on the server that has your real books, since a closed month is there for good.
 
 ## What's proved, and what's tested
@@ -34,7 +36,7 @@ To try the guide, start December 2026, and paste in samples/statement.csv and sa
 
 Where the proofs stop:
 - It's proved that a line which is typed again takes the place of a deleted one that last read the same in that month, going by a 64-bit hash. If several did, which one it replaces is only tested.
-- So a rejected explanation can come back if its line is deleted, and then typed into another month, or typed as it read before the rejection. NOTES.md asks whether it should.
+- So a rejected explanation can come back if its line is deleted, and then typed into another month, or typed as it read before the rejection. That's a new line.
 - It's only tested that a rejection covers a twin of a line that's still there, that it finds an entry whose undone carries an early build didn't record, and that undoing an obvious pair saves a rejection.
 - The proofs about carries, and about rejections across months, start from valid months, as src/state_valid.stet defines them. It's proved that an empty server's are, and that every mutation keeps them so. Months that an earlier build saved are checked when the server starts.
 - They take Stet's store and sign-in on trust.
