@@ -98,6 +98,28 @@ def duplicates(period):
     return [proposal for proposal in call("guide/proposed", period=period) if proposal["kind"] == "duplicate"]
 
 
+def check_closes_among_duplicates(period, struck):
+    """Each entry that's struck out is compared with the rest of a full month, to find its original."""
+    def add(descriptions):
+        typed = [{"date": f"{period}-01", "description": text, "amount": -49} for text in descriptions]
+        call("lines/add", period=period, side="books", typed=typed)
+
+    twin = DESCRIPTIONS["twins"](0)
+    call("months/start", period=period)
+    add([twin] * (struck + 1))
+    for proposal in duplicates(period):
+        call("guide/accept", period=period, seen=proposal)
+    call("lines/remove", period=period, seen=call("months/sheet", period=period)["lines"][:1])
+    add(DESCRIPTIONS["strangers"](i) for i in range(1, 2 * LINES_A_SIDE - struck))
+    assert sum("Undo" in obstacle for obstacle in call("review/obstacles", period=period)) == struck
+
+    add([twin])
+    rest = call("months/sheet", period=period)["lines"][struck:]
+    carry = {"kind": "outstanding", "lines": rest, "correction": 49 * len(rest)}
+    call("matching/by_hand", period=period, seen=carry, note="")
+    call("review/close", period=period, revision=call("months/sheet", period=period)["revision"])
+
+
 with server():
     check_month("2020-01", lambda i: 500 + i, lambda i: 500 + i, unmatched=0)
 
@@ -128,3 +150,5 @@ with server():
     shapes = itertools.product([0, LINES_A_SIDE], DAYS.values(), AMOUNTS.values(), DESCRIPTIONS.values())
     for year, shape in enumerate(shapes, start=1990):  # a year each, since a carry starts a month
         check_can_be_worked(f"{year}-01", *shape)
+
+    check_closes_among_duplicates("1980-01", struck=200)
