@@ -31,7 +31,13 @@ export mutation change(
 
 export mutation remove(user: User, edit db: State, period: Period, seen: List<Line>) {
   var month = access.month_to_change(db, user, period, :reconcile)
-  for line in seen { month.remove_line(line) }
+  spec was = month
+  for line in seen {
+    invariant month.remembers(was) and db.carries_as(month)
+
+    month.remove_line(line)
+  }
+
   save_paired(edit db, user, month)
 }
 

@@ -1,4 +1,4 @@
-// The statement's opening and closing balances, and whether its lines and the month before agree with them.
+// The statement's opening and closing balances, and whether its lines and the last month agree.
 import editing { Draft }
 import widgets/dialog
 import ../../share/money { dollars }
