@@ -3,7 +3,7 @@
 ## Open questions
 Each says what the app does today.
 
-1. **Should a name be allowed to contain an email address?** It is. A bookkeeper who calls herself "Founder admin@example.com" is shown under that name, with her own address in a box beside it, and in the download's "Account". A hasty reader could still take the name for the address.
+1. **Should a payout be accepted if its processor's terms have changed, but happen to give the same fees?** It isn't, since the match would keep terms that nobody was shown. The guide proposes it again with the new terms, and that can be accepted. The same goes for a change of name.
 
 ## Rules that must always hold
 1. Every match balances to the cent: its statement lines add up to its entries plus its stated correction.
@@ -18,13 +18,16 @@ Each says what the app does today.
 10. No two of the guide's proposals share a line.
 11. No month closes with an "Entered twice" that takes out the only copy.
 12. Nobody can make their decision show another account's address.
+13. A payout's correction is, to the cent, the fees that the terms shown with it give for its entries.
+14. Changing or removing a processor never changes an accepted match or a closed month.
+15. No change of processors brings back a rejected explanation.
 
 | Who | May |
 |-|-|
 | A visitor | Sign in, or create an account |
 | Someone who is waiting | Change their own name and password, and nothing else |
-| A viewer, such as an outside accountant | Read every month, and download its corrections |
-| A bookkeeper | Also start months, enter lines, accept and reject explanations, match by hand and undo matches |
+| A viewer, such as an outside accountant | Read every month and the processors, and download a month's corrections |
+| A bookkeeper | Also start months, enter lines, accept and reject explanations, match by hand, undo matches, and add, change or remove processors |
 | A founder | Also send corrections back, close months, and invite, let in or disable people |
 
 ## Other rules
@@ -53,15 +56,36 @@ Lines
 - A pasted row is refused if it has more cells than its header, unless every row ends in a spare comma, or if a quote in it runs on into the next row.
 - A row that's pasted into the statement is refused if a column that's named just "Status" says Failed, Pending, Declined, Canceled or Cancelled, whatever its letter case or surrounding spaces. The message gives the row and its status, and says to take it out. A paste into the books ignores that column.
 
+Processors
+- A company has up to 20 payment processors. A name is one word of 2 to 30 letters or digits, in any script, and is unique ignoring case.
+- A description names a processor if it has that whole word, ignoring case. Anything but a letter or a digit ends a word.
+- The terms are 0 to 30 percent, with up to two decimals, plus $0.00 to $50.00, and aren't both zero.
+- A positive entry's fee is that percentage, rounded to the cent with halves up, plus the fixed amount. A negative entry is a refund, and has no fee.
+
 The guide
+- It proposes equal amounts that share a name, then payouts, then splits, and then the rest. Only a person makes a payout or a split into a match.
 - The unexplained amount is the sum of every line that's in no match, on both sides, ignoring signs.
 - A pair is obvious if the amounts are equal, the dates are within five days, and neither line has another such partner. These pairs are made afresh whenever the lines change.
 - Equal amounts are proposed however far apart their dates are. Other matches have to be within 14 days, and a duplicate within five.
 - Entries that are banked together have the line's sign, and are sought among the 40 nearest in date.
-- A fee is up to 5% of the entry, and rounding is up to a dollar. Both need the descriptions to share a name.
+- For "Fee or rounding", a fee is up to 5% of the entry, and rounding is up to a dollar. Both need the descriptions to share a name.
+- "Payout less fees" explains a deposit that names a processor, by entries that come to exactly that deposit once their fees are taken off. Its correction is to record the fees, and leaves the sales as they are.
+- A payout's candidates name the same processor, are dated on the deposit's day or up to 14 days before, and are in no match or earlier proposal. Carried entries count, and earlier deposits are served first.
+- For a payout, the guide first tries all the candidates in a run of days, preferring the run that starts earliest, and then the shortest. Then it tries any one, two or three of the 40 nearest in date, preferring fewer, and then older ones.
+- Which entries are older goes by the oldest of each choice, and then by the next oldest. Where dates don't settle that, or which are the 40 nearest, those that were typed first are taken.
+- If a deposit names several processors, each is tried in turn, in alphabetical order.
+- "Split by the bank" explains one entry by two or three statement lines that add up to it. Each has its sign, shares a name with it and is within 14 days, and they're sought among the 40 nearest such lines. Earlier entries are served first, and two lines are preferred to three, and then nearer ones.
+- Two entries whose descriptions differ, and share only the names of processors, aren't proposed as "Entered twice". For a close, such a name still counts as shared.
 - A correction is recorded beside its entry, which stays as it was typed. The bookkeeper posts it in her own books.
 
+The review
+- It totals the accepted fees for each processor, by the name that each payout kept, ignoring case.
+- Lists call a payout by its processor and its number of entries. Its row in the download also gives the terms. A payout is reviewed and downloaded even if its fees come to nothing.
+- A match or a correction is dated by its statement line, or by its entry if it has none. Of several, that's the one that was typed first.
+
 Decisions
+- An accepted payout keeps its processor's name and terms as they were then. Accepting is refused unless they're still the ones that were shown.
+- A deposit and entries that were rejected or sent back together, as any kind, aren't offered as a payout, and a rejected payout isn't offered as another kind. That holds whatever the processor, and follows lines as any rejection does.
 - A carried entry is still the same entry. What's rejected or sent back about it in one month stays rejected in every other, also when a carry is undone or made again. A rejection is listed only in the month where it was made.
 - "Not cleared yet" is a new explanation in each month.
 - A rejection also covers the same explanation of lines that have been edited since, or deleted and typed again in their own month, or both, in any order. It covers other lines that read exactly the same if they've been in the month where it was made.
@@ -75,7 +99,7 @@ Decisions
 - An undone match may be offered again. Undoing an obvious pair rejects it, and so does a founder's sending a correction back, which needs a note.
 - An entry that hasn't cleared isn't left over once someone accepts that it's outstanding. Its stated correction is to carry it forward, and the next month gets a copy to match with the bank.
 - Carrying an entry starts the next month if need be, and is refused if that month is closed. Undoing it takes the copy back, and is refused if a person has matched that copy.
-- A decision keeps the name that its maker had at the time.
+- A decision keeps the name that its maker had at the time. A person's name may contain an address.
 - Wherever the app says who accepted, rejected, sent back or closed something, it also shows their account's email address, in a box apart from the name. That includes printouts, earlier decisions and disabled accounts. The download has it in its last column, "Account".
 - Anyone who may read a month sees the addresses of those who decided in it. Only a founder sees any others.
 - Any founder can demote or disable any other, but not themselves.
