@@ -1,10 +1,11 @@
-// Who may do what. Queries and mutations get their months from these functions, and don't test the
-// user themselves.
+// Who may do what. Queries and mutations get their months and processors from these functions, and
+// don't test the user themselves.
 import calls
 import server/backend { User }
 import server/private_rows
 import ../share/periods { Period, title }
 import ./month { Month }
+import ./processors { Listed }
 import ./roles { Role }
 import ./state { company, State }
 
@@ -126,4 +127,22 @@ fn find_months(db: State, user: User, wanted: [Period]) -> List<Month> {
   }
 
   months
+}
+
+// Gives them in alphabetical order. This is the only way for an export to look inside one.
+pub fn processors(db: State, user: User) -> List<Listed> {
+  claim succeeds == (user.role > Role.waiting.rank())
+
+  permit(user, :read)
+  found = db.processors.all().keys().filter_map(id => {
+    stored = try db.processors.get(id)
+    Listed { id, processor: (try stored.read(private_rows.read_as(company))).processor }
+  })
+
+  found.sorted_by(listed => listed.processor.key())
+}
+
+pub fn processors_to_change(db: State, user: User) -> List<Listed> {
+  permit(user, :reconcile)
+  processors(db, user)
 }

@@ -9,6 +9,7 @@ import ../share/periods { Period }
 import ./account { joined, mailed_code, signed_in }
 import ./fixtures {
   accepting, closing, details, january, lines_of, march, proposals_for, rejecting,
+  removing_processor, stripe,
 }
 import ./main { play }
 import ./people { invited }
@@ -17,6 +18,7 @@ import ./lines
 import ./matching
 import ./review
 import ./guide
+import ./processors { Listed }
 import ./reset
 
 // Everyone who has been let in works on the same books, so this tests the roles. It finds each
@@ -51,6 +53,7 @@ test "someone who hasn't been let in can't tell what's in the books" with scenar
     (admin, stranger) = (signed_in("admin"), joined("mal"))
     _ = worlds.secretly(owner: admin, outsiders: [stranger, anonymous()], () => {
       admin.send(Server.months.start(january))
+      admin.send(Server.processors.add(stripe))
       admin.post_call(Server.lines.add(january, :bank, [details("01-15 PAYROLL -9000")]))
     })
 
@@ -90,16 +93,23 @@ fn try_every_export(outsider: TestClient) {
   _ = outsider.post_call(Server.matching.undo(january, guess))
   _ = outsider.post_call(Server.review.send_back(january, guess, "A guess"))
   _ = outsider.post_call(Server.review.close(january, Seen.of(2)))
+  _ = outsider.post_call(Server.processors.list())
+  _ = outsider.post_call(Server.processors.add(stripe))
+  _ = outsider.post_call(Server.processors.change("a-guess", Edit.of(stripe, stripe)))
+  _ = outsider.post_call(Server.processors.remove(Seen.of(Listed {
+    id: "a-guess",
+    processor: stripe,
+  })))
+
   _ = outsider.post_call(Server.reset.set_password("a-guess", "a-password"))
 }
 
 // Each of these lists what a role may use after `except`, so a route that's added later is refused.
-const own_account =
-  "/_calls/account/* /_calls/reset/* /_calls/session /_calls/sign_out /_calls/months/may_start"
+const own_account = "/_calls/account/* /_calls/reset/* /_calls/session /_calls/sign_out /_calls/months/may_start /_calls/processors/may_change"
 
 const not_while_waiting = "/_calls/* except {own_account}"
 
-const not_for_viewers = "{not_while_waiting} /_calls/months/list /_calls/months/sheet /_calls/guide/proposed /_calls/review/obstacles"
+const not_for_viewers = "{not_while_waiting} /_calls/months/list /_calls/months/sheet /_calls/guide/proposed /_calls/review/obstacles /_calls/processors/list"
 
 const not_for_bookkeepers = "/_calls/people/* /_calls/review/* except /_calls/review/obstacles"
 
@@ -129,6 +139,10 @@ fn set_up_users(name: Str) -> Customer {
 // Sends each export a request that works, for the test to copy.
 fn work_through(period: Period, keeper: TestClient, admin: TestClient) {
   day = "{Int(period.month).zero_pad(2)}-01"
+  keeper.send(Server.processors.add(stripe))
+  id = copy keeper.send(Server.processors.list())[0].id
+  _ = keeper.send(Server.processors.change(id, Edit.of(stripe, stripe)))
+  keeper.send(removing_processor(keeper))
   keeper.send(Server.months.start(period))
   keeper.send(
     Server.lines.add(period, :bank, List.filled_by(3, i => details("{day} Fee -{i + 1}")))

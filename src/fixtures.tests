@@ -7,6 +7,7 @@ import ../share/explanations { Explanation }
 import ../share/ledger { Description, Details, Line }
 import ../share/money { Amount, Money }
 import ../share/periods { Period }
+import ../share/processor { Processor }
 import ./account { signed_in }
 import ./people { invited }
 import ./decisions
@@ -14,6 +15,7 @@ import ./month { Month }
 import ./months
 import ./lines
 import ./guide
+import ./processors
 import ./review
 
 pub const october = Period { year: 2026, month: 10 }
@@ -23,6 +25,9 @@ pub const january = Period { year: 2027, month: 1 }
 pub const february = Period { year: 2027, month: 2 }
 pub const march = Period { year: 2027, month: 3 }
 pub const april = Period { year: 2027, month: 4 }
+
+pub const stripe = Processor { name: "Stripe", percent: 2.9, fixed: 0.30 }
+pub const square = Processor { name: "Square", percent: 2.6, fixed: 0.15 }
 
 pub fn founder() -> TestClient { signed_in("admin") }
 pub fn bookkeeper(name: Str = "bea") -> TestClient { invited(name, :bookkeeper).0 }
@@ -61,6 +66,11 @@ pub fn closing(person: TestClient, period: Period = february) -> ExportCall<()> 
 
 pub fn lines_of(person: TestClient, period: Period = february) -> List<Line> {
   person.send(Server.months.sheet(period)).lines
+}
+
+// The call that would remove the first processor, as the person sees it now.
+pub fn removing_processor(person: TestClient) -> ExportCall<()> {
+  Server.processors.remove(Seen.of(person.send(Server.processors.list())[0]))
 }
 
 // Has each person send their call at about the same moment, and gives the replies. A simulation of

@@ -22,9 +22,10 @@ import ./review
 import ./routes
 import ./state { database }
 
-// Only these can look inside a saved month.
+// Only these can look inside a saved month or processor.
 claim never uses private_rows.read_as except [
   access.find_month,
+  access.processors,
   state.State.rules,
   state.State.check_link,
   state.State.check_all_sound,

@@ -8,6 +8,7 @@ import ./lines
 import ./matching
 import ./months
 import ./people
+import ./processors
 import ./reset
 import ./review
 import ./state { database }
@@ -27,6 +28,7 @@ pub fn add(edit router: backend.Router) {
   matching.add_routes(edit router)
   months.add_routes(edit router)
   people.add_routes(edit router)
+  processors.add_routes(edit router)
   reset.add_routes(edit router)
   review.add_routes(edit router)
   backend.add_sign_out(edit router, database)

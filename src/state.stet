@@ -8,6 +8,7 @@ import server/store
 import ../share/explanations { Explanation }
 import ../share/ledger { Line, total }
 import ../share/periods { Period }
+import ../share/processor { Processor }
 import ./decisions { Match }
 import ./links
 import ./month { Month }
@@ -20,6 +21,8 @@ pub type UserName = Text
 // A server keeps one company's books, so this owns every private row.
 pub const company = "company"
 
+pub const max_processors = 20
+
 pub type State {
   pub names: store.Table<Text, UserName> = store.Table(),  // by user id
 
@@ -27,9 +30,12 @@ pub type State {
   // read the accounts. Only show one beside a decision of that account's.
   pub addresses: store.Table<Text, Text> = store.Table(),
   pub months: store.Table<Period, Private<Month>> = store.Table(),
+  pub processors: store.Table<Text, Private<SavedProcessor>> = store.Table(),  // by id
 }
 
 pub State is store.Tables
+
+pub data SavedProcessor { processor: Processor }
 
 pub fn State.save(edit self, take month: Month) {
   claim @months.differs_only_at(old @months, old month.period)
@@ -79,7 +85,7 @@ pub State is saved_state.Stored {
   // This runs after every change, whichever mutation, job or sign-up made it. If a rule is broken,
   // nothing is saved.
   fn rules(before: State, after: State, edit tx: saved_state.Tx) {
-    State { names, addresses, months } = after
+    State { names, addresses, months, processors } = after
 
     only_own_name = names.all_changes(before.names, (member_id, _, _) => member_id == tx.user_id)
     tx.guard_rule(
@@ -98,6 +104,20 @@ pub State is saved_state.Stored {
     kept_by_bookkeeper =
       tx.keeps_rule("only a bookkeeper or a founder changes a month", by_bookkeeper)
     proved require kept_by_bookkeeper
+
+    set_by_bookkeeper =
+      processors.all_changes(before.processors, (_, _, _) => tx.role >= Role.bookkeeper.rank())
+    kept_set_by_bookkeeper =
+      tx.keeps_rule("only a bookkeeper or a founder changes a processor", set_by_bookkeeper)
+    proved require kept_set_by_bookkeeper
+
+    // So it can't alter an accepted match, a closed month or a rejection.
+    leaves_months = processors.all_changes(before.processors, (_, _, _) => {
+      months.all_changes(before.months, (_, _, _) => false)
+    })
+
+    kept_leaves_months = tx.keeps_rule("a change of processors changes no month", leaves_months)
+    proved require kept_leaves_months
 
     reader = private_rows.read_as(company)
     remembers = months.all_changes(before.months, (_, was, now) => {

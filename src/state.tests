@@ -1,7 +1,7 @@
 // These tests break each rule in `State.rules` on purpose. The mutations never do, so nothing else
 // would notice if a rule were weakened or removed.
 import ../share/balances { Balances }
-import ./fixtures { april, decided, details, february, january, march, month_of }
+import ./fixtures { april, decided, details, february, january, march, month_of, stripe }
 import ./month { untraceable_months }
 
 // Returns whether the rules let Ann, in this role, make the edit.
@@ -31,6 +31,24 @@ test "an account's address is the one that it signs in with" {
 test "only a bookkeeper or a founder changes a month" {
   expect is_allowed(each(:bookkeeper, :founder), State {}, db => db.save(Month(february)))
   expect not is_allowed(each(:waiting, :viewer), State {}, db => db.save(Month(february)))
+}
+
+fn add_stripe(edit db: State) {
+  db.processors.put("1", Private(company, SavedProcessor { processor: stripe }))
+}
+
+test "only a bookkeeper or a founder changes a processor" {
+  expect is_allowed(each(:bookkeeper, :founder), State {}, add_stripe)
+  expect not is_allowed(each(:waiting, :viewer), State {}, add_stripe)
+}
+
+test "a change of processors changes no month" {
+  rule = broken_rule(:founder, State {}, db => {
+    add_stripe(edit db)
+    db.save(Month(february))
+  })
+
+  expect rule == "a change of processors changes no month"
 }
 
 fn holding(month: Month) -> State {
