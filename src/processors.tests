@@ -1,7 +1,9 @@
 import calls { ExportCall }
+import test_tabs { BrowserTab, css }
 import server/scenarios { TestClient }
 import ../share/processor { ProcessorName }
-import ./fixtures { at_once, bookkeeper, founder, removing_processor, square, stripe }
+import ./account { joined }
+import ./fixtures { at_once, bookkeeper, founder, removing_processor, square, stripe, viewer }
 import ./main { play }
 
 fn saved(person: TestClient) -> List<Processor> {
@@ -78,5 +80,73 @@ test "of two people who add a twentieth processor at once, one does" with scenar
     replies = at_once([(copy bea, adding("Stripe")), (founder(), adding("Square"))])
     expect replies.count(reply => reply.contains("more than 20 processors")) == 1
     expect saved(bea).size == 20
+  })
+}
+
+// ## Through the page
+
+fn listed(tab: BrowserTab) -> List<Text> { tab.texts(css("tbody tr")) }
+
+fn fill_in(tab: BrowserTab, name: Str, percent: Str, fixed: Str) {
+  tab.type("Name", name)
+  tab.type("Percentage", percent)
+  tab.type("Plus, in dollars", fixed)
+}
+
+test "each processor that's refused gets its reason" with scenarios, test_tabs {
+  play(() => {
+    bea = bookkeeper()
+    bea.send(Server.processors.add(stripe))
+    tab = bea.open_tab("/")
+    tab.click("Processors")
+    for (name, percent, fixed, reason) in [
+      ("stripe", "2.9", "0.30", "There's already a processor named Stripe."),
+      ("Pay Pal", "2.9", "0.30", "Enter one word of 2 to 30 letters or digits."),
+      ("Square", "30.01", "0.15", "Enter a percentage from 0 to 30, with up to two decimals."),
+      ("Square", "2.6", "50.01", "Enter an amount from 0.00 to 50.00."),
+      ("Square", "0", "0.00", "The percentage and the fixed amount can't both be zero."),
+    ] {
+      fill_in(tab, name, percent, fixed)
+      tab.click("Add")
+      expect tab.is_visible(reason) and saved(bea) == [stripe]
+    }
+
+    fill_in(tab, "Square", "2.6", "0.15")
+    tab.click("Add")
+    expect listed(tab) == ["Square 2.6% plus $0.15", "Stripe 2.9% plus $0.30"]
+  })
+}
+
+test "a bookkeeper changes a processor, and removes it" with scenarios, test_tabs {
+  play(() => {
+    bea = bookkeeper()
+    bea.send(Server.processors.add(stripe))
+    tab = bea.open_tab("/processors")
+    tab.click("Edit Stripe")
+    fill_in(tab, "Stripe", "0", "0")
+    tab.click("Save")
+    expect tab.is_visible("The percentage and the fixed amount can't both be zero.")
+    fill_in(tab, "Stripe", "3.4", "0")
+    tab.click("Save")
+    expect listed(tab) == ["Stripe 3.4% plus $0.00"]
+    tab.click("Remove Stripe")
+    tab.click("Remove")
+    expect tab.is_visible("No processors yet.") and saved(bea).is_empty()
+  })
+}
+
+test "a viewer only reads the processors, and someone who is waiting sees none"
+    with scenarios, test_tabs {
+  play(() => {
+    (bea, vic) = (bookkeeper(), viewer())
+    for processor in [stripe, square] { bea.send(Server.processors.add(processor)) }
+    tab = vic.open_tab("/processors")
+    expect listed(tab) == ["Square 2.6% plus $0.15", "Stripe 2.9% plus $0.30"]
+    for control in ["Add", "Edit Stripe", "Remove Stripe"] { expect not tab.is_visible(control) }
+    expect vic.send(removing_processor(vic)) fails e and e.kind is :forbidden
+
+    outside = joined("mal").open_tab("/processors")
+    expect outside.is_visible("A founder has to let you in before you can see the books.")
+    expect not outside.screen().contains("Stripe") and not outside.screen().contains("Square")
   })
 }

@@ -10,6 +10,7 @@ import ./lines_screen
 import ./matches_screen
 import ./months_screen
 import ./people_screen
+import ./processors_screen
 import ./reset_screens
 import ./review_screen
 import ./sign_in { SignInForm }

@@ -43,6 +43,9 @@ pub view Shell(children: view()) in Layout {
         <a href="/" aria-current={if @section == "months" { "page" }}>
           <Icon name={icons.book_open}/>"Months"
         </a>
+        <a href="/processors" aria-current={if @section == "processors" { "page" }}>
+          <Icon name={icons.credit_card}/>"Processors"
+        </a>
         if @is_founder {
           <a href="/people" aria-current={if @section == "people" { "page" }}>
             <Icon name={icons.users}/>"People"
