@@ -13,6 +13,7 @@ pub table Kind     | title: Str {
   unrecorded       | "Missing from the books"
   outstanding      | "Not cleared yet"
   by_hand          | "Matched by hand"
+  split            | "Split by the bank"
 }
 
 // One that doesn't balance to the cent can't be made, sent or saved. Its lines are in the order of

@@ -25,6 +25,8 @@ pub fn reasoning(explanation: Explanation) -> Text {
       "The bank has {bank} and the books have {books}. The decimal point seems to have moved."
     :combined =>
       "These {lines.size - 1} entries add up to exactly {bank}, which the bank shows as one line."
+    :split =>
+      "These {lines.size - 1} statement lines add up to exactly {books}, which the books show as one entry."
     :small_difference =>
       "The names agree, and the amounts are only {dollars(explanation.correction.abs())} apart."
     :duplicate => "The books have another entry for {books}, with much the same name and date."

@@ -47,6 +47,13 @@ pub fn entered(take person: TestClient, bank: [Str], books: [Str]) -> TestClient
   person
 }
 
+// Has the person start a month of 2026, and enter lines that are written without their year.
+pub fn enter_2026(person: TestClient, period: Period, bank: [Str], books: [Str]) {
+  _ = person.post_call(Server.months.start(period))  // A carry may have started it.
+  person.send(Server.lines.add(period, :books, books.map(line => details("2026-{line}"))))
+  person.send(Server.lines.add(period, :bank, bank.map(line => details("2026-{line}"))))
+}
+
 pub fn proposals_for(person: TestClient, period: Period = february) -> List<Explanation> {
   person.send(Server.guide.proposed(period))
 }

@@ -9,6 +9,7 @@ import ./month { Month }
 // descriptions to share a name.
 pub table Hunch    | side: Side {
   named_amount     | :bank
+  split            | :books
   named_slip       | :bank
   amount           | :bank
   combined         | :bank
@@ -22,8 +23,8 @@ pub table Hunch    | side: Side {
 // Amounts that differ are only compared within this many days. Equal ones may be any time apart.
 const max_days_apart = 14
 
-// Among more entries than this, some three would add up to almost anything by chance.
-const max_entries_to_combine = 40
+// Among more lines than this, some three would add up to almost anything by chance.
+const max_parts = 40
 
 // Returns the best explanation of this sort that hasn't been rejected. `free` has the lines that
 // are in no match, and in nothing that's been `proposed`.
@@ -38,7 +39,7 @@ pub fn Hunch.follow(
   claim if result is some(found) { not history.has_rejected(found) }
   claim if result is some(found) {
     every part in found.lines {
-      part == line or (@side == :bank and part.side == :books and free.has(part))
+      part == line or (found.kind != :outstanding and part.side != line.side and free.has(part))
     }
   }
 
@@ -48,7 +49,20 @@ pub fn Hunch.follow(
   }
 
   match self {
-    :combined => combination(line, free, history)
+    :combined => {
+      parts = nearest_opposites(line, free, entry => {
+        could_be_part(entry, line) and entry.amount.abs() < line.amount.abs()
+      })
+
+      combination(:combined, line, parts, history)
+    }
+    :split => {
+      parts = nearest_opposites(line, free, part => {
+        could_be_part(part, line) and names.are_shared(part, line)
+      })
+
+      combination(:split, line, parts, history)
+    }
     :duplicate => if is_duplicate(line, free, history.month, names, proposed) {
       offer(:duplicate, [line], history)
     } else {
@@ -82,17 +96,18 @@ fn offer(kind: Kind, lines: [Line], history: History) -> Explanation? {
   if history.has_rejected(explanation) { none } else { explanation }
 }
 
-fn nearest_entries(line: Line, free: [Line], fits: fn(Line) -> Bool) -> List<Line> {
+// The lines on the other side that fit, with the nearest in date first.
+fn nearest_opposites(line: Line, free: [Line], fits: fn(Line) -> Bool) -> List<Line> {
   free
-    .filter(entry => entry.side == :books and fits(entry))
-    .sorted_by(entry => line.days_from(entry))
+    .filter(other => other.side != line.side and fits(other))
+    .sorted_by(other => line.days_from(other))
 }
 
 // ## One line and one entry
 
 fn Hunch.pair(self, line: Line, free: [Line], history: History, names: Names) -> Explanation? {
   needs_name = self is :named_amount | :named_slip | :named_difference
-  candidates = nearest_entries(line, free, entry => {
+  candidates = nearest_opposites(line, free, entry => {
     @kind_of_pair(line, entry) is not none and (not needs_name or names.are_shared(line, entry))
   })
 
@@ -120,37 +135,34 @@ fn Hunch.kind_of_pair(self, line: Line, entry: Line) -> Kind? {
   }
 }
 
-// ## One line, and two or three entries
+// ## One line, and two or three on the other side
 
-fn combination(line: Line, free: [Line], history: History) -> Explanation? {
-  var parts = nearest_entries(line, free, entry => could_be_part(entry, line))
-  parts.truncate(max_entries_to_combine)
-  sum_of_two(line, parts, history) else sum_of_three(line, parts, history)
+fn combination(kind: Kind, line: Line, nearest: [Line], history: History) -> Explanation? {
+  parts = nearest[..min(nearest.size, max_parts)]
+  sum_of_two(kind, line, parts, history) else sum_of_three(kind, line, parts, history)
 }
 
-fn could_be_part(entry: Line, whole: Line) -> Bool {
-  (entry.amount < 0) == (whole.amount < 0)
-    and entry.amount.abs() < whole.amount.abs()
-    and whole.days_from(entry) <= max_days_apart
+fn could_be_part(part: Line, whole: Line) -> Bool {
+  (part.amount < 0) == (whole.amount < 0) and whole.days_from(part) <= max_days_apart
 }
 
-fn sum_of_two(line: Line, parts: [Line], history: History) -> Explanation? {
+fn sum_of_two(kind: Kind, line: Line, parts: [Line], history: History) -> Explanation? {
   for i, a in parts {
     for b in parts[..i] {
       if a.amount + b.amount != line.amount { continue }
-      if offer(:combined, [line, a, b], history) is some(found) { return found }
+      if offer(kind, [line, a, b], history) is some(found) { return found }
     }
   }
 
   none
 }
 
-fn sum_of_three(line: Line, parts: [Line], history: History) -> Explanation? {
+fn sum_of_three(kind: Kind, line: Line, parts: [Line], history: History) -> Explanation? {
   for i, a in parts {
     for j, b in parts[..i] {
       for c in parts[..j] {
         if a.amount + b.amount + c.amount != line.amount { continue }
-        if offer(:combined, [line, a, b, c], history) is some(found) { return found }
+        if offer(kind, [line, a, b, c], history) is some(found) { return found }
       }
     }
   }

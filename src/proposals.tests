@@ -4,10 +4,10 @@ import ../share/periods { Period }
 import ./fixtures { decided, details, month_of }
 import ./month { Month }
 
-fn proposed(month: Month) -> List<Explanation> { for_month(History(month, [])) }
+pub fn proposed(month: Month) -> List<Explanation> { for_month(History(month, [])) }
 
 // Writes each proposal as its kind, its lines' ids and its correction.
-fn offered(month: Month) -> List<Text> {
+pub fn offered(month: Month) -> List<Text> {
   proposed(month)
     .map(it => "{it.kind.name} {it.lines.map(line => "{line.id}").join("+")} {it.correction}")
 }
@@ -85,7 +85,7 @@ test "an entry is a duplicate of a later one that the bank has" {
 const sample_statement: [u8] = embed "../samples/statement.csv"
 const sample_books: [u8] = embed "../samples/books.csv"
 
-test "the sample month has every kind of explanation" {
+test "the sample month has every kind of explanation but a payout or a split" {
   var month = Month(Period { year: 2026, month: 12 })
   for side in Side.all {
     file = if side == :bank { sample_statement } else { sample_books }
