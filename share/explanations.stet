@@ -1,6 +1,7 @@
 // An explanation says why some lines belong together, and what makes them balance.
 import ./ledger { Line, total }
 import ./money { Money }
+import ./processor { Processor }
 
 pub table Kind     | title: Str {
   same_amount      | "Same amount"
@@ -14,19 +15,29 @@ pub table Kind     | title: Str {
   outstanding      | "Not cleared yet"
   by_hand          | "Matched by hand"
   split            | "Split by the bank"
+  payout           | "Payout less fees"
 }
 
 // One that doesn't balance to the cent can't be made, sent or saved. Its lines are in the order of
-// their ids, so none counts twice.
-pub data Explanation { kind: Kind, lines: List<Line>, correction: Money }
+// their ids, so none counts twice. Nor can a payout whose correction isn't its fees.
+pub data Explanation {
+  kind: Kind,
+  lines: List<Line>,
+  correction: Money,
+  processor: Processor? = none,  // A payout has its own copy, which no later change can reach.
+}
   where not lines.is_empty()
     and (every i in 1..lines.size { lines[i - 1].id < lines[i].id })
     and total(lines, :bank) - total(lines, :books) == correction
+    and match processor {
+      some(charging) => kind == :payout and correction == -charging.fees(lines)
+      none => kind != :payout
+    }
 
 // No line may be chosen twice.
-pub fn Explanation.new(kind: Kind, chosen: [Line]) -> Explanation {
+pub fn Explanation.new(kind: Kind, chosen: [Line], processor: Processor? = none) -> Explanation {
   lines = chosen.sorted_by(line => line.id)
-  Explanation { kind, correction: total(lines, :bank) - total(lines, :books), lines }
+  Explanation { kind, correction: total(lines, :bank) - total(lines, :books), lines, processor }
 }
 
 pub fn Explanation.has(self, line_id: Int) -> Bool {

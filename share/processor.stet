@@ -1,6 +1,7 @@
 // A payment processor, such as Stripe, pays out sales in batches, less its fees.
 import unicode
-import ./money { Money, dollars }
+import ./ledger { Line }
+import ./money { Amount, Money, dollars }
 
 pub type ProcessorName = Text
   where 2 <= it.char_count() <= 30 and is_one_word(it),
@@ -20,6 +21,29 @@ fn words_of(text: Str) -> List<Str> { unicode.split_where(text, c => not unicode
 
 // The name without its case.
 pub fn Processor.key(self) -> Text { unicode.name_key(@name) }
+
+// The words of a description, without their case. It names a processor if one of them is its key.
+pub fn keys_in(description: Str) -> List<Text> {
+  key = unicode.name_key(description)
+  words_of(key).filter(word => not word.is_empty()).map(word => Text(word))
+}
+
+// A negative amount is a refund, and has no fee.
+pub fn Processor.fee(self, amount: Amount) -> Money {
+  // The percentage is rounded to the nearest cent, with halves up. These are 10,000ths of a cent.
+  spec error = (result.units - @fixed.units) * 10_000 - amount.units * @percent.units
+  claim if amount < 0 { result == 0 } else { -5_000 < error <= 5_000 }
+
+  // A fee never adds money to the books, or takes more than the sale and the fixed amount.
+  claim 0 <= result <= amount.abs() + @fixed
+
+  if amount < 0 { return 0 }
+  Money.units((amount.units * @percent.units + 5_000) / 10_000) + @fixed
+}
+
+pub fn Processor.fees(self, lines: [Line]) -> Money {
+  lines.sum(line => if line.side == :books { @fee(line.amount) } else { 0 })
+}
 
 // Such as "2.9% plus $0.30".
 pub fn Processor.terms(self) -> Text {

@@ -27,6 +27,8 @@ pub fn reasoning(explanation: Explanation) -> Text {
       "These {lines.size - 1} entries add up to exactly {bank}, which the bank shows as one line."
     :split =>
       "These {lines.size - 1} statement lines add up to exactly {books}, which the books show as one entry."
+    :payout =>
+      "The books have {books} before fees. Less each entry's fee, that's exactly the {bank} that came in."
     :small_difference =>
       "The names agree, and the amounts are only {dollars(explanation.correction.abs())} apart."
     :duplicate => "The books have another entry for {books}, with much the same name and date."
@@ -43,6 +45,10 @@ pub fn correction(explanation: Explanation) -> Text {
   (bank, books) = (dollars(total(lines, :bank)), dollars(total(lines, :books)))
   if explanation.kind == :outstanding { return "Carry {books} into next month." }
   if explanation.correction == 0 { return "No correction is needed." }
+  if explanation.processor is some(processor) {
+    fees = dollars(-explanation.correction)
+    return "Record {fees} of {processor.name} fees, and leave the sales as they are."
+  }
 
   match (on_side(lines, :bank).size, on_side(lines, :books).size) {
     (_, 0) => "Add {bank} to the books."

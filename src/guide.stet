@@ -3,6 +3,7 @@ import calls { Seen }
 import server/backend { Now, User }
 import ../share/explanations { Explanation }
 import ../share/periods { Period }
+import ../share/processor { Processor }
 import ./access
 import ./carrying
 import ./decisions { Decision }
@@ -28,7 +29,7 @@ export query proposed(user: User, db: State, period: Period) -> List<Explanation
   month = access.month(db, user, period)
   others = access.months_around(db, user, month)
   history = History(month, others)
-  found = proposals.for_month(history)
+  found = proposals.for_month(history, processors(db, user))
   prove every proposal in found {
     if db.is_valid() { not was_rejected(db, period, proposal) }
   } by {
@@ -80,7 +81,16 @@ fn check_still_proposed(db: State, user: User, month: Month, explanation: Explan
     fail calls.invalid("Someone has just rejected that explanation.")
   }
 
-  if not proposals.for_month(history).has(explanation) {
+  current = processors(db, user)
+  if explanation.processor is some(shown) and not current.has(shown) {
+    fail calls.invalid("Someone has just changed or removed {shown.name}. Have another look.")
+  }
+
+  if not proposals.for_month(history, current).has(explanation) {
     fail calls.invalid("The month has changed, and the guide no longer proposes that.")
   }
+}
+
+fn processors(db: State, user: User) -> List<Processor> {
+  access.processors(db, user).map(listed => listed.processor)
 }

@@ -4,11 +4,13 @@ import ../share/ledger { Line, Side }
 import ./clues { Names, add_struck, looks_alike }
 import ./history { History }
 import ./month { Month }
+import ./payouts { Payer }
 
 // These are in order of likelihood, and `side` is where each starts. A "named" hunch needs the two
 // descriptions to share a name.
 pub table Hunch    | side: Side {
   named_amount     | :bank
+  payout           | :bank
   split            | :books
   named_slip       | :bank
   amount           | :bank
@@ -34,6 +36,7 @@ pub fn Hunch.follow(
   free: [Line],
   history: History,
   names: Names,
+  payers: [Payer],
   proposed: [Explanation],
 ) -> Explanation? {
   claim if result is some(found) { not history.has_rejected(found) }
@@ -49,6 +52,7 @@ pub fn Hunch.follow(
   }
 
   match self {
+    :payout => payouts.find(line, free, history, payers)
     :combined => {
       parts = nearest_opposites(line, free, entry => {
         could_be_part(entry, line) and entry.amount.abs() < line.amount.abs()

@@ -2,13 +2,15 @@
 // and each takes its lines away from those that come after.
 import ../share/explanations { Explanation }
 import ../share/ledger { Line, on_side }
+import ../share/processor { Processor }
 import ./clues { Names }
 import ./history { History }
 import ./hunches { Hunch }
 import ./month { Month }
+import ./payouts
 
 // Gives the likeliest first. No two share a line, so accepting one never spoils another.
-pub fn for_month(history: History) -> List<Explanation> {
+pub fn for_month(history: History, processors: [Processor]) -> List<Explanation> {
   claim every proposal in result { not history.has_rejected(proposal) }
 
   // These would notice a mistake in `has_rejected`, which the claim above shares with the code.
@@ -26,7 +28,8 @@ pub fn for_month(history: History) -> List<Explanation> {
   // A guide that proposed nothing would keep all of those.
   claim if history.month.rejections.is_empty() { account_for(history.month, result, []) }
 
-  names = Names(history.month.lines.values())
+  lines = history.month.lines.values()
+  (names, payers) = (Names(lines), payouts.payers(processors, lines))
   var free = history.month.unmatched(), proposals = List<Explanation>()
   for followed, hunch in Hunch.all {
     invariant account_for(history.month, proposals, free)
@@ -51,7 +54,7 @@ pub fn for_month(history: History) -> List<Explanation> {
         every i in 0..at { not free.has(starts[i]) }
       }
 
-      proposal = hunch.follow(line, free, history, names, proposals) else continue
+      proposal = hunch.follow(line, free, history, names, payers, proposals) else continue
       free.retain(other => not proposal.has(other.id))
       proposals.push(proposal)
     }

@@ -4,11 +4,13 @@ import ../share/periods { Period }
 import ./fixtures { decided, details, month_of }
 import ./month { Month }
 
-pub fn proposed(month: Month) -> List<Explanation> { for_month(History(month, [])) }
+pub fn proposed(month: Month, processors: [Processor] = []) -> List<Explanation> {
+  for_month(History(month, []), processors)
+}
 
 // Writes each proposal as its kind, its lines' ids and its correction.
-pub fn offered(month: Month) -> List<Text> {
-  proposed(month)
+pub fn offered(month: Month, processors: [Processor] = []) -> List<Text> {
+  proposed(month, processors)
     .map(it => "{it.kind.name} {it.lines.map(line => "{line.id}").join("+")} {it.correction}")
 }
 
