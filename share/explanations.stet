@@ -18,6 +18,10 @@ pub table Kind     | title: Str {
   payout           | "Payout less fees"
 }
 
+// Whether rejecting either kind rejects the other, for the same lines. If a payout were apart from
+// the rest, adding or removing a processor would bring a rejection back under another name.
+pub fn Kind.overlaps(self, other: Kind) -> Bool { self == other or self == :payout or other == :payout }
+
 // One that doesn't balance to the cent can't be made, sent or saved. Its lines are in the order of
 // their ids, so none counts twice. Nor can a payout whose correction isn't its fees.
 pub data Explanation {
@@ -70,7 +74,7 @@ pub fn Explanation.speaks_of_statement(self) -> Bool {
 // Whether the two say the same of the same lines. `is_same` is given one of this explanation's
 // lines, and then one of the other's.
 pub fn Explanation.repeats(self, other: Explanation, is_same: fn(Line, Line) -> Bool) -> Bool {
-  @kind == other.kind
+  @kind.overlaps(other.kind)
     and @lines.size == other.lines.size
     and @lines.all(ours => other.lines.any(theirs => is_same(ours, theirs)))
     and other.lines.all(theirs => @lines.any(ours => is_same(ours, theirs)))

@@ -54,6 +54,13 @@ pub fn enter_2026(person: TestClient, period: Period, bank: [Str], books: [Str])
   person.send(Server.lines.add(period, :bank, bank.map(line => details("2026-{line}"))))
 }
 
+// Has the person add Stripe, and enter November.
+pub fn with_stripe(take person: TestClient, bank: [Str], books: [Str]) -> TestClient {
+  person.send(Server.processors.add(stripe))
+  enter_2026(person, november, bank, books)
+  person
+}
+
 pub fn proposals_for(person: TestClient, period: Period = february) -> List<Explanation> {
   person.send(Server.guide.proposed(period))
 }

@@ -41,7 +41,7 @@ pub fn History.has_rejected(self, explanation: Explanation) -> Bool {
     if @strikes_out_kept(other, explanation) { result }
   }
 
-  // With no rejection of that kind, nothing is held back.
+  // With no rejection of a kind that overlaps this one, nothing is held back.
   claim if result {
     has_rejected_a(@month, explanation.kind)
       or (not explanation.speaks_of_statement()
@@ -54,7 +54,7 @@ pub fn History.has_rejected(self, explanation: Explanation) -> Bool {
 }
 
 spec fn has_rejected_a(month: Month, kind: Kind) -> Bool {
-  any rejection in month.rejections { rejection.explanation.kind == kind }
+  any rejection in month.rejections { rejection.explanation.kind.overlaps(kind) }
 }
 
 // Whether this says "Entered twice" of an entry, though `month` rejected that of the same entry.

@@ -34,7 +34,8 @@ pub proof fn recorded_is_rejected(db: State, period: Period, explanation: Explan
   }
 }
 
-// "Not cleared yet" is new in each month, and a statement line never leaves its own.
+// "Not cleared yet" is new in each month, and a statement line never leaves its own. A payout
+// says the same as any other kind of the same lines, whatever its processor.
 pub spec fn says_the_same(
   db: State,
   period: Period,
@@ -44,7 +45,7 @@ pub spec fn says_the_same(
 ) -> Bool {
   (period == when
       or (ours.kind != :outstanding and every line in ours.lines { line.side == :books }))
-    and ours.kind == theirs.kind
+    and (ours.kind == theirs.kind or ours.kind == :payout or theirs.kind == :payout)
     and ours.lines.size == theirs.lines.size
     and (every a in ours.lines {
       any b in theirs.lines { is_same_line(db, period, a, when, b) }

@@ -1,10 +1,6 @@
 #!/usr/bin/env python3
-"""Starts the built server on data that was saved before the app kept addresses.
-
-In it, Bea called herself "Founder", accepted two corrections and was disabled. One is an "Entered
-twice" whose original she then deleted, and that build let the founder close the month all the same.
-"""
-import contextlib, http.cookiejar, json, os, pathlib, subprocess, time, urllib.request, uuid
+"""Starts the built server on data that earlier builds saved."""
+import contextlib, http.cookiejar, json, os, pathlib, shutil, subprocess, time, urllib.request, uuid
 
 URL = os.environ["URL"]
 browser = urllib.request.build_opener(
@@ -21,19 +17,28 @@ def signer(signature):
     return signature["name"], signature["address"]
 
 
-subprocess.run(["tar", "-xzof", pathlib.Path(__file__).parent / "data/before_addresses.tar.gz"], check=True)
-process = subprocess.Popen([os.environ["PROGRAM"]])
-try:
-    for _ in range(300):
-        with contextlib.suppress(OSError):
-            browser.open(f"{URL}/healthz")
-            break
-        time.sleep(0.1)
-    call("account/sign_in", email="admin@example.com", password="a-long-password")
+@contextlib.contextmanager
+def server(saved):
+    subprocess.run(["tar", "-xzof", pathlib.Path(__file__).parent / f"data/{saved}.tar.gz"], check=True)
+    process = subprocess.Popen([os.environ["PROGRAM"]])
+    try:
+        for _ in range(300):
+            with contextlib.suppress(OSError):
+                browser.open(f"{URL}/healthz")
+                break
+            time.sleep(0.1)
+        call("account/sign_in", email="admin@example.com", password="a-long-password")
+        yield
+    finally:
+        process.kill()
+        process.wait()
+        shutil.rmtree("data")
+
+
+# Bea called herself "Founder", accepted two corrections and was disabled. One is an "Entered twice"
+# whose original she then deleted, and that build let the founder close the month all the same.
+with server("before_addresses"):
     sheet = call("months/sheet", period="2026-11")
-finally:
-    process.kill()
-    process.wait()
 
 assert signer(sheet["closed_by"]) == ("Founder", "admin@example.com")
 assert [line["description"] for line in sheet["lines"]] == ["ATM WITHDRAWAL", "Okafor Law retainer"]
@@ -41,3 +46,14 @@ assert [
     (made["explanation"]["kind"], made["explanation"]["correction"], signer(made["signature"]))
     for made in sheet["matches"]
 ] == [("duplicate", 2750, ("Founder", "bea@example.com")), ("unrecorded", -900, ("Founder", "bea@example.com"))]
+
+# Each of two sales has a Stripe payout of its own. "Fee or rounding" was rejected for the first.
+with server("before_processors"):
+    call("processors/add", processor={"name": "Stripe", "percent": 2.9, "fixed": 0.3})
+    proposals = call("guide/proposed", period="2026-11")
+
+assert [(proposal["kind"], [line["description"] for line in proposal["lines"]]) for proposal in proposals] == [
+    ("payout", ["Birchwood, Stripe", "STRIPE PAYOUT"]),
+    ("unrecorded", ["STRIPE PAYOUT"]),
+    ("outstanding", ["Alder, Stripe"]),
+]
