@@ -3,6 +3,7 @@ import unicode
 import ../share/explanations { Explanation, Kind }
 import ../share/ledger { Line }
 import ../share/money { Amount }
+import ../share/processor { Processor, keys_in }
 
 // Names the slip of the hand that would turn one amount into the other, if there is one.
 pub fn slip(bank: Amount, books: Amount) -> Kind? {
@@ -45,12 +46,13 @@ pub fn is_small_difference(bank: Amount, books: Amount) -> Bool {
 // description is only read once.
 pub type Names { by_line: Map<Int, List<Int>> }  // Each name has a number, and these are sorted.
 
-pub fn Names.new(lines: [Line]) -> Names {
+pub fn Names.new(lines: [Line], leaving_out: [Processor] = []) -> Names {
+  keys = leaving_out.map(processor => processor.key())
   var numbers = Map<Text, Int>(), by_line = Map<Int, List<Int>>()
   for line in lines {
     // A whole description counts too, so that "HP" shares a name with "HP". No word has a space.
     var found = List<Int>()
-    for name in telling_words(line.description) + [Text(" {line.description}")] {
+    for name in words_besides(keys, line.description) + [Text(" {line.description}")] {
       found.push(numbers.get_or_insert(name, numbers.size))
     }
 
@@ -85,6 +87,14 @@ fn telling_words(description: Str) -> List<Text> {
     .list()
     .filter(word => word.size >= 3 and not filler.has(word))
     .map(word => Text(word))
+}
+
+// The telling words, but for those that only name a processor. A curly quote or a long dash counts
+// as part of a word here, so this also drops “Stripe”, and the dash in "Alder — Stripe".
+fn words_besides(keys: [Text], description: Str) -> List<Text> {
+  words = telling_words(description)
+  if keys.is_empty() or not keys_in(description).any(key => keys.has(key)) { return words }
+  words.filter(word => not keys_in(word).all(key => keys.has(key)))
 }
 
 fn is_in_word(byte: u8) -> Bool { byte is 'a'..='z' | '0'..='9' or byte >= 0x80 }

@@ -4,15 +4,18 @@ import test_tabs { css }
 import server/scenarios { TestClient }
 import ../share/explanations { Explanation, Kind }
 import ../share/ledger { Line, Side }
+import ../share/processor { Processor }
 import ./fixtures {
-  accepting, closing, december, decided, entered, february, month_of, details, founder, lines_of,
-  november, proposals_for,
+  accepting, closing, december, decided, enter_2026, entered, february, month_of, details, founder,
+  lines_of, november, proposals_for, square, stripe,
 }
 import ./lines
 import ./main { play }
 import ./matching
 import ./month { Month }
 import ./months
+import ./processors
+import ./proposals { proposed }
 
 const refusal = "“Okafor Law retainer” of 2026-11-28 no longer doubles an entry that stays in the books. Undo its “Entered twice” correction."
 
@@ -65,6 +68,38 @@ test "a month can't close once the original has another amount" with scenarios {
     edit_to(boss, first, "2026-11-27 Okafor Law -900")
     _ = accept_next(boss, :outstanding)
     expect boss.send(closing(boss, november)) fails e and e.message == refusal
+  })
+}
+
+fn is_called_twice(first: Str, second: Str, processors: [Processor]) -> Bool {
+  month = month_of([], ["02-03 {first} 49", "02-04 {second} 49"])
+  proposed(month, processors).any(proposal => proposal.kind == :duplicate)
+}
+
+test "two entries that differ, and share only a processor's name, aren't called duplicates" {
+  (first, second) = each(
+    ("Alder, Stripe", "Birchwood, STRIPE"),
+    ("Stripe", "Stripe invoice"),
+    ("Alder — “Stripe”", "Birchwood — “Stripe”"),
+    ("Alder, Stripe or Square", "Birchwood, Stripe or Square"),
+  )
+  expect is_called_twice(first, second, []) and not is_called_twice(first, second, [square, stripe])
+}
+
+test "two entries that read the same, or share another name too, are still called duplicates" {
+  expect is_called_twice("Stripe", "Stripe", [stripe])
+  expect is_called_twice("Alder, Stripe", "Stripe sale to Alder", [stripe])
+  expect is_called_twice("Alder, Square", "Birchwood, Square", [stripe])
+}
+
+test "an original that shares only a processor's name will do for a close" with scenarios {
+  play(() => {
+    boss = founder()
+    enter_2026(boss, november, [], ["11-27 Alder, Stripe 49", "11-28 Birchwood, Stripe 49"])
+    _ = accept_next(boss, :duplicate)
+    boss.send(Server.processors.add(stripe))
+    _ = accept_next(boss, :outstanding)
+    boss.send(closing(boss, november))
   })
 }
 

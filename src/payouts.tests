@@ -1,4 +1,13 @@
-import ./fixtures { month_of, square, stripe }
+import calls { Edit }
+import server/scenarios { TestClient }
+import ./fixtures {
+  accepting, at_once, bookkeeper, enter_2026, founder, month_of, november, october, proposals_for,
+  removing_processor, square, stripe, with_stripe,
+}
+import ./main { play }
+import ./matching
+import ./months
+import ./processors
 import ./proposals { offered }
 
 fn payouts(bank: [Str], books: [Str], processors: [Processor] = [stripe]) -> List<Text> {
@@ -75,4 +84,75 @@ test "older entries go by their dates before the order in which they were typed"
     "02-03 Elm, Stripe 400",
   ]
   expect payouts(["02-05 STRIPE 484.90"], books) == ["payout 1+3+4 -15.10"]
+}
+
+// ## Through the server
+
+test "two like sales are both carried, and paid out in order" with scenarios {
+  play(() => {
+    bea = with_stripe(bookkeeper(), ["11-03 STRIPE PAYOUT 47.28", "11-02 STRIPE PAYOUT 47.28"], [])
+    enter_2026(bea, october, [], ["10-31 Birchwood, Stripe 49", "10-30 Alder, Stripe 49"])
+    carries = proposals_for(bea, october)
+    expect carries.map(carry => carry.kind) == [:outstanding, :outstanding]
+    for carry in carries { bea.send(accepting(carry, october)) }
+
+    read = proposals_for(bea, november).map(it => {
+      "{it.kind.name} {it.lines[0].date} {it.lines[1].description} {it.correction}"
+    })
+
+    expect read
+      == ["payout 2026-11-02 Alder, Stripe -1.72", "payout 2026-11-03 Birchwood, Stripe -1.72"]
+  })
+}
+
+// The call that would put this in Stripe's place.
+pub fn changing_stripe(person: TestClient, to: Processor) -> calls.ExportCall<Processor> {
+  listed = copy person.send(Server.processors.list())[0]
+  Server.processors.change(listed.id, Edit.of(listed.processor, to))
+}
+
+test "a payout is only accepted with the name and terms that were shown" with scenarios {
+  play(() => {
+    bea = with_stripe(bookkeeper(), ["11-05 STRIPE PAYOUT 96.80"], ["11-03 Alder, Stripe 100"])
+    shown = copy proposals_for(bea, november)[0]
+    same_fee = Processor { name: "Stripe", percent: 3.2, fixed: 0 }
+    refusal = "Someone has just changed or removed Stripe. Have another look."
+    made_up = Explanation(:payout, shown.lines, same_fee)
+    expect bea.send(accepting(made_up, november)) fails e and e.message == refusal
+    expect bea.send(Server.matching.by_hand(november, calls.Seen.of(made_up), "Fees")) fails e
+      and e.message == "That kind of match can't be made by hand."
+
+    _ = bea.send(changing_stripe(bea, same_fee))
+    expect bea.send(accepting(shown, november)) fails e and e.message == refusal
+    expect proposals_for(bea, november) == [made_up]
+  })
+}
+
+test "a payout is refused if its terms don't give its correction, and no other kind has terms"
+    with scenarios {
+  play(() => {
+    bea = with_stripe(bookkeeper(), ["11-05 STRIPE PAYOUT 96.80"], ["11-03 Alder, Stripe 100"])
+    var call =
+      Server.matching.by_hand(november, calls.Seen.of(proposals_for(bea, november)[0]), "Fees")
+    (good, bad) = each(("2.90", "2.91"), (`"payout"`, `"by_hand"`))
+    expect call.body.contains(good)
+    call.body = call.body.replace(good, bad)
+    expect bea.send(call) fails e and e.kind is :invalid and not e.message.contains("by hand")
+  })
+}
+
+test "if Stripe is removed as its payout is accepted, that keeps its terms or is refused"
+    with scenarios {
+  play(() => {
+    (bea, boss) = (
+      with_stripe(bookkeeper(), ["11-05 STRIPE PAYOUT 96.80"], ["11-03 Alder, Stripe 100"]),
+      founder(),
+    )
+    shown = copy proposals_for(bea, november)[0]
+    replies =
+      at_once([(copy bea, accepting(shown, november)), (copy boss, removing_processor(boss))])
+    expect replies[1].status() == 200
+    expect bea.send(Server.months.sheet(november)).matches.map(made => made.explanation)
+      == if replies[0].status() == 200 { [shown] } else { [] }
+  })
 }

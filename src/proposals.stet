@@ -30,6 +30,9 @@ pub fn for_month(history: History, processors: [Processor]) -> List<Explanation>
 
   lines = history.month.lines.values()
   (names, payers) = (Names(lines), payouts.payers(processors, lines))
+
+  // Every card sale names its processor, so that's no sign that one was entered twice.
+  own_names = if processors.is_empty() { copy names } else { Names(lines, leaving_out: processors) }
   var free = history.month.unmatched(), proposals = List<Explanation>()
   for followed, hunch in Hunch.all {
     invariant account_for(history.month, proposals, free)
@@ -54,7 +57,8 @@ pub fn for_month(history: History, processors: [Processor]) -> List<Explanation>
         every i in 0..at { not free.has(starts[i]) }
       }
 
-      proposal = hunch.follow(line, free, history, names, payers, proposals) else continue
+      compared = if hunch == :duplicate { own_names } else { names }
+      proposal = hunch.follow(line, free, history, compared, payers, proposals) else continue
       free.retain(other => not proposal.has(other.id))
       proposals.push(proposal)
     }
