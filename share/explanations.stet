@@ -1,4 +1,5 @@
 // An explanation says why some lines belong together, and what makes them balance.
+import time
 import ./ledger { Line, total }
 import ./money { Money }
 import ./processor { Processor }
@@ -52,6 +53,11 @@ pub fn Explanation.has(self, line_id: Int) -> Bool {
 
 // No line is in two matches or two proposals, so this tells either kind apart.
 pub fn Explanation.id(self) -> Int { @lines[0].id }
+
+// It takes the bank's date, if it has one.
+pub fn Explanation.date(self) -> time.Date {
+  @lines.first_where(line => line.side == :bank)?.date else @lines[0].date
+}
 
 // How far the unexplained amount falls when this is accepted.
 pub fn Explanation.explains(self) -> Money { @lines.sum(line => line.amount.abs()) }

@@ -25,7 +25,7 @@ test "the guide's Undo puts the amount back" with scenarios, test_tabs {
     tab = entered(bookkeeper(), ["02-03 AWS -54"], ["02-02 Hosting -45"])
       .open_tab("/months/2027-02/guide")
     tab.click("Accept")
-    expect tab.texts(css(".recent small")) == ["Swapped digits · bea bea@example.com"]
+    expect tab.texts(css(".recent small")) == ["2027-02-03 · Swapped digits · bea bea@example.com"]
     tab.click("Undo Hosting")
     expect tab.is_visible("$99.00 unexplained") and tab.is_visible("Swapped digits?")
   })
@@ -38,8 +38,8 @@ test "an obvious pair that's undone is listed as rejected, and stays apart"
     bea.send(accepting(proposals_for(bea)[0]))
     onlooker = viewer().open_tab("/months/2027-02/matches")
     expect onlooker.texts(css("tbody tr")) == [
-      "FEE Add −$5.00 to the books. Missing from the books bea bea@example.com −$5.00 $0.00 −$5.00",
-      "Notion Same amount The app −$45.00 −$45.00 $0.00",
+      "FEE Add −$5.00 to the books. 2027-02-28 Missing from the books bea bea@example.com −$5.00 $0.00 −$5.00",
+      "Notion 2027-02-03 Same amount The app −$45.00 −$45.00 $0.00",
     ]
     onlooker.click("Notion")
     expect not onlooker.is_visible("Undo this match")
@@ -52,7 +52,7 @@ test "an obvious pair that's undone is listed as rejected, and stays apart"
     expect tab.is_visible("Matched (1)")
     tab.click("Rejected (1)")
     expect tab.texts(css("tbody tr"))
-      == ["Notion Same amount bea bea@example.com −$45.00 −$45.00 $0.00"]
+      == ["Notion 2027-02-03 Same amount bea bea@example.com −$45.00 −$45.00 $0.00"]
   })
 }
 

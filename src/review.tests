@@ -147,8 +147,8 @@ test "the review leads from the books to the bank, before and after the work"
     expect tab.texts(css(".bridge dd")) == ["−$2,495.00", "−$6.50", "+$700.00", "−$1,801.50"]
     expect tab.is_visible("2 corrections")
     expect tab.texts(css(".corrections tbody tr")) == [
-      "AWS Change the entry from −$1,245.00 to −$1,254.00. Swapped digits bea bea@example.com −$1,254.00 −$1,245.00 −$9.00",
-      "INTEREST Add $2.50 to the books. Missing from the books bea bea@example.com $2.50 $0.00 +$2.50",
+      "AWS Change the entry from −$1,245.00 to −$1,254.00. 2027-02-03 Swapped digits bea bea@example.com −$1,254.00 −$1,245.00 −$9.00",
+      "INTEREST Add $2.50 to the books. 2027-02-28 Missing from the books bea bea@example.com $2.50 $0.00 +$2.50",
     ]
     expect tab.texts(css(".outstanding small")) == ["Carry −$700.00 into next month."]
     expect tab.is_visible("Waiting for a founder") and not tab.is_visible("Close February 2027")
@@ -163,7 +163,7 @@ test "the printed review says what each column is" with scenarios, test_tabs {
     tab = viewer().open_tab(address)
     tab.set_printing(true)
     expect tab.texts(css(".corrections th"))
-      == ["What", "Explanation", "Decided by", "Bank", "Books", "Correction"]
+      == ["What", "Date", "Explanation", "Decided by", "Bank", "Books", "Correction"]
   })
 }
 

@@ -1,6 +1,6 @@
 // The corrections as a spreadsheet, for the bookkeeper to post in her own books.
 import csv
-import ../../share/ledger { on_side, total }
+import ../../share/ledger { total }
 import ../../share/wording
 import ../../src/months { Sheet, Verdict }
 
@@ -18,12 +18,10 @@ pub fn download(sheet: Sheet) {
   Files.download(Files.from_bytes("corrections-{sheet.period}.csv", "text/csv", text))
 }
 
-// A correction takes the bank's date, if it has one.
 fn cells(made: Verdict) -> List<Text> {
   explanation = made.explanation
-  dated = on_side(explanation.lines, :bank).first() else explanation.lines[0]
   [
-    "{dated.date}",
+    "{explanation.date()}",
     wording.subject(explanation),
     explanation.kind.title,
     "{total(explanation.lines, :bank)}",

@@ -19,7 +19,7 @@ pub view RecentMatches(sheet: Sheet) {
       <li>
         <div>
           {subject}
-          <small>"{explanation.kind.title} · "<Signer signature={signature}/></small>
+          <small>"{explanation.date()} · {explanation.kind.title} · "<Signer signature={signature}/></small>
         </div>
         if sheet.may_reconcile {
           <button

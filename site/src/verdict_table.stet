@@ -1,5 +1,6 @@
 // A table of matches or rejections. A row opens to show its lines.
 import fields
+import time
 import extra/data_table
 import widgets/dialog
 import widgets/relative_time { RelativeTime }
@@ -14,6 +15,7 @@ import ./signer { Signer }
 data Row {
   id: Text,
   subject: Text,
+  date: time.Date,
   kind: Text,
   by: Text,
   address: Text,
@@ -29,6 +31,7 @@ fn Row.new(verdict: Verdict) -> Row {
   Row {
     id: id_of(verdict),
     subject: wording.subject(explanation),
+    date: explanation.date(),
     kind: explanation.kind.title,
     by: verdict.signature?.name else "The app",
     address: verdict.signature?.address else "",
@@ -50,6 +53,7 @@ pub view VerdictTable(verdicts: List<Verdict>, label: Str, empty: Str, actions: 
   live by_id = Map.of(verdicts, verdict => (id_of(verdict), verdict))
   live columns = [
     data_table.column("subject", "What", cell_class: "wrap"),
+    data_table.column("date", "Date", width: 112),
     data_table.column("kind", "Explanation", width: 200),
     data_table.column("by", "Decided by", width: 200, cell_class: "wrap", also_shows: ["address"]),
     data_table.column("bank", "Bank", width: 132, cell_class: "wide-only"),
@@ -67,6 +71,7 @@ pub view VerdictTable(verdicts: List<Verdict>, label: Str, empty: Str, actions: 
           <button class="plain row-link" on.click={@open_id = row.id}>{row.subject}</button>
           if @by_id.get(row.id) is some(verdict) { <Remarks verdict={verdict}/> }
         }
+        "date" => "{row.date}"
         "by" => if @by_id.get(row.id)?.signature is some(signature) {
           <Signer signature={signature}/>
         } else {
