@@ -69,8 +69,11 @@ pub spec fn Explanation.carries_only_entries(self) -> Bool {
   @kind != :outstanding or every line in @lines { line.side == :books }
 }
 
+// A payout counts even if its fees come to nothing.
+pub fn Explanation.needs_posting(self) -> Bool { @corrects_books() or @kind == :payout }
+
 // A match by hand could hide something even with no correction, so a founder is shown those too.
-pub fn Explanation.needs_review(self) -> Bool { @corrects_books() or @kind == :by_hand }
+pub fn Explanation.needs_review(self) -> Bool { @needs_posting() or @kind == :by_hand }
 
 // Such an explanation belongs to one month. Any other is about entries, wherever they're carried.
 pub fn Explanation.speaks_of_statement(self) -> Bool {

@@ -6,6 +6,10 @@ import ./money { dollars, signed_dollars }
 // What an explanation is about. An entry's description is usually clearer than the bank's.
 pub fn subject(explanation: Explanation) -> Text {
   entries = on_side(explanation.lines, :books)
+  if explanation.processor is some(processor) {
+    return "{processor.name} payout of {entries.size.with_noun("entry", "entries")}"
+  }
+
   named = if entries.is_empty() { explanation.lines } else { entries }
   named.map(line => line.description).join(" + ")
 }
@@ -27,8 +31,10 @@ pub fn reasoning(explanation: Explanation) -> Text {
       "These {lines.size - 1} entries add up to exactly {bank}, which the bank shows as one line."
     :split =>
       "These {lines.size - 1} statement lines add up to exactly {books}, which the books show as one entry."
-    :payout =>
-      "The books have {books} before fees. Less each entry's fee, that's exactly the {bank} that came in."
+    :payout => {
+      entries = (lines.size - 1).with_noun("entry", "entries")
+      "The books have {books} in {entries}. Less the fees, that's exactly the {bank} that came in."
+    }
     :small_difference =>
       "The names agree, and the amounts are only {dollars(explanation.correction.abs())} apart."
     :duplicate => "The books have another entry for {books}, with much the same name and date."

@@ -1,8 +1,10 @@
 import calls { Edit }
-import server/scenarios { TestClient }
+import csv
+import test_tabs { BrowserTab, css }
+import server/scenarios { TestClient, becomes_true }
 import ./fixtures {
-  accepting, at_once, bookkeeper, enter_2026, founder, month_of, november, october, proposals_for,
-  removing_processor, square, stripe, with_stripe,
+  accepting, at_once, bookkeeper, closing, enter_2026, founder, month_of, november, october,
+  proposals_for, removing_processor, square, stripe, with_stripe,
 }
 import ./main { play }
 import ./matching
@@ -154,5 +156,127 @@ test "if Stripe is removed as its payout is accepted, that keeps its terms or is
     expect replies[1].status() == 200
     expect bea.send(Server.months.sheet(november)).matches.map(made => made.explanation)
       == if replies[0].status() == 200 { [shown] } else { [] }
+  })
+}
+
+// ## Through the page
+
+const guide = "/months/2026-11/guide"
+const review = "/months/2026-11/review"
+const dearer = Processor { name: "Stripe", percent: 3.4, fixed: 0.30 }
+
+fn five_sales() -> TestClient {
+  in_november = sales.map(sale => sale.replace("02-0", "11-0"))
+  with_stripe(bookkeeper(), ["11-06 STRIPE PAYOUT 1468.70"], in_november.map(sale => sale[..]))
+}
+
+fn expect_five_fees(tab: BrowserTab) {
+  expect tab.texts(css(".fee")) == ["Fee $3.20", "Fee $7.55", "Fee $0.45", "Fee $35.10", "No fee"]
+  expect tab.texts(css(".terms")) == ["Stripe takes 2.9% plus $0.30 of each sale."]
+  expect tab.texts(css(".equation dd")) == ["$1,468.70", "$1,515.00", "−$46.30"]
+}
+
+fn downloaded(tab: BrowserTab) -> List<Text> {
+  tab.click("Download CSV")
+  file = tab.downloads().last() else panic("that downloads a file")
+  csv.rows(file.text(), ',')[1..].map(cells => cells.join(","))
+}
+
+test "a payout shows its fees, and is one row in the review and the download"
+    with scenarios, test_tabs {
+  play(() => {
+    tab = five_sales().open_tab(guide)
+    expect tab.is_visible("Payout less fees?") and tab.is_visible("$3,063.70 unexplained")
+    expect tab.has_text(css(".place"), "1 of 1")
+    expect tab.texts(css(".reasoning")) == [
+      "The books have $1,515.00 in 5 entries. Less the fees, that's exactly the $1,468.70 that came in.",
+    ]
+    expect_five_fees(tab)
+    expect tab.is_visible("Record $46.30 of Stripe fees, and leave the sales as they are.")
+    tab.click("Accept")
+    expect tab.is_visible("$0.00 unexplained") and tab.is_visible("Undo Stripe payout of 5 entries")
+
+    tab.click("Review")
+    expect tab.texts(css(".fees div")) == ["Stripe fees $46.30"]
+    expect tab.texts(css(".corrections tbody tr")) == [
+      "Stripe payout of 5 entries Record $46.30 of Stripe fees, and leave the sales as they are. 2026-11-06 Payout less fees bea bea@example.com $1,468.70 $1,515.00 −$46.30",
+    ]
+    expect downloaded(tab) == [
+      "2026-11-06,Stripe payout of 5 entries at 2.9% plus $0.30,Payout less fees,1468.70,1515.00,-46.30,bea,,bea@example.com",
+    ]
+  })
+}
+
+test "changed terms stop a payout that's on the screen, but not one that's accepted"
+    with scenarios, test_tabs {
+  play(() => {
+    (bea, boss) = (five_sales(), founder())
+    tab = bea.open_tab(guide)
+    tab.set_network(:late_request(2s))
+    tab.click("Accept")
+    _ = boss.send(changing_stripe(boss, dearer))
+    refusal = "Someone has just changed or removed Stripe. Have another look."
+    expect becomes_true(5s, () => tab.is_visible(refusal))
+    expect bea.send(Server.months.sheet(november)).matches.is_empty()
+
+    tab.set_network(:ok)
+    _ = boss.send(changing_stripe(boss, stripe))
+    tab.reload()
+    tab.click("Accept")
+    _ = boss.send(changing_stripe(boss, dearer))
+    tab.visit("/months/2026-11/matches")
+    tab.click("Stripe payout of 5 entries")
+    expect_five_fees(tab)
+
+    boss.send(closing(boss, november))
+    tab.visit(review)
+    before = (tab.screen(), downloaded(tab), bea.send(Server.months.sheet(november)))
+    boss.send(removing_processor(boss))
+    tab.reload()
+    expect (tab.screen(), downloaded(tab), bea.send(Server.months.sheet(november))) == before
+  })
+}
+
+test "the review totals each processor's accepted fees, whatever their terms and case"
+    with scenarios, test_tabs {
+  play(() => {
+    bea = with_stripe(
+      bookkeeper(),
+      ["11-05 STRIPE 96.80", "11-06 SQUARE 97.25", "11-07 STRIPE 192.90", "11-08 STRIPE 289.50"],
+      [
+        "11-01 Ash, Stripe 100",
+        "11-02 Birch, Square 100",
+        "11-03 Cedar, Stripe 200",
+        "11-04 Elm, Stripe 300",
+      ],
+    )
+    bea.send(accepting(proposals_for(bea, november)[0], november))
+    _ = bea.send(changing_stripe(bea, Processor { ..dearer, name: "STRIPE" }))
+    bea.send(Server.processors.add(square))
+    for payout in proposals_for(bea, november)[..2] { bea.send(accepting(payout, november)) }
+    expect bea.open_tab(review).texts(css(".fees div"))
+      == ["Square fees $2.75", "Stripe fees $10.30"]
+  })
+}
+
+test "a payout whose fees come to nothing is still downloaded, and can be sent back"
+    with scenarios, test_tabs {
+  play(() => {
+    boss = founder()
+    boss.send(Server.processors.add(Processor { ..stripe, fixed: 0 }))
+    enter_2026(
+      boss,
+      november,
+      ["11-05 STRIPE 0.22"],
+      ["11-03 Ash, Stripe 0.10", "11-03 Elm, Stripe 0.12"],
+    )
+    boss.send(accepting(proposals_for(boss, november)[0], november))
+    tab = boss.open_tab(review)
+    expect downloaded(tab).size == 1
+    tab.click("Stripe payout of 2 entries")
+    tab.type("If this is wrong, say why", "Those were tests.")
+    tab.click("Send back")
+    expect tab.count(css(".fees")) == 0
+    expect proposals_for(boss, november).map(it => it.kind) == [:small_difference, :outstanding]
   })
 }

@@ -4,6 +4,8 @@ h3, dt { color: var(--muted-foreground); font: 600 0.72rem var(--font-sans); let
 
 .line { display: flex; align-items: baseline; justify-content: space-between; gap: 1rem; overflow-wrap: anywhere }
 .line small { display: block; color: var(--muted-foreground) }
+.figures { flex: none; text-align: end }
+.terms { grid-column: 1 / -1; max-width: none; margin: 0; padding: 0.6rem 1rem; background: var(--card); text-align: center }
 .amount, dd { font-size: 1.15rem; font-weight: 600; font-variant-numeric: tabular-nums; white-space: nowrap }
 mark { padding: 0 1px; border-radius: 2px; background: light-dark(#ffdcb0, #7a4318); color: inherit }
 
@@ -14,6 +16,9 @@ mark { padding: 0 1px; border-radius: 2px; background: light-dark(#ffdcb0, #7a43
 .equation div:nth-child(2)::before { content: "=" }
 .equation div:nth-child(3)::before { content: "+" }
 .equation div:nth-child(3) dd { color: var(--primary-text) }
+
+/* A payout may have hundreds of entries, which would push its sum and its buttons far away. */
+@media screen { .comparison:has(.terms) .half { max-height: 25rem; overflow-y: auto } }
 
 @media (max-width: 40rem) {
   .comparison { grid-template-columns: 1fr }

@@ -7,6 +7,9 @@ import ../../share/money { dollars, signed_dollars }
 pub view Comparison(explanation: Explanation) {
   <div class="comparison">
     for side in Side.all { <Half explanation={explanation} side={side}/> }
+    if explanation.processor is some(processor) {
+      <p class="terms">"{processor.name} takes {processor.terms()} of each sale."</p>
+    }
     <dl class="equation">
       <div><dt>"Bank"</dt><dd>{dollars(total(explanation.lines, :bank))}</dd></div>
       <div><dt>"Books"</dt><dd>{dollars(total(explanation.lines, :books))}</dd></div>
@@ -29,7 +32,14 @@ view Half(explanation: Explanation, side: Side) {
     for line in @lines {
       <div class="line">
         <div>{line.description}<small>{locale.date(line.date)}</small></div>
-        <span class="amount"><MarkedAmount line={line} explanation={explanation}/></span>
+        <div class="figures">
+          <span class="amount"><MarkedAmount line={line} explanation={explanation}/></span>
+          if side == :books and explanation.processor is some(processor) {
+            <small class="fee">
+              if line.amount < 0 { "No fee" } else { "Fee {dollars(processor.fee(line.amount))}" }
+            </small>
+          }
+        </div>
       </div>
     }
   </div>

@@ -10,7 +10,7 @@ pub fn download(sheet: Sheet) {
     "Date", "What", "Explanation", "Bank", "Books", "Correction", "Decided by", "Note", "Account",
   ])
   for made in sheet.matches {
-    if made.explanation.corrects_books() { writer.write_row(cells(made)) }
+    if made.explanation.needs_posting() { writer.write_row(cells(made)) }
   }
 
   // Excel needs the byte-order mark to read the file as UTF-8.
@@ -20,9 +20,10 @@ pub fn download(sheet: Sheet) {
 
 fn cells(made: Verdict) -> List<Text> {
   explanation = made.explanation
+  terms = explanation.processor.map(processor => " at {processor.terms()}") else ""
   [
     "{explanation.date()}",
-    wording.subject(explanation),
+    wording.subject(explanation) + terms,
     explanation.kind.title,
     "{total(explanation.lines, :bank)}",
     "{total(explanation.lines, :books)}",

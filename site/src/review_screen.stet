@@ -7,6 +7,7 @@ import ../../src/review
 import ./bridge { Bridge }
 import ./closing_card { ClosingCard }
 import ./corrections_file
+import ./fee_totals { FeeTotals }
 import ./layout { Field, Shell }
 import ./month_header { MonthHeader }
 import ./verdict_table { VerdictTable }
@@ -22,6 +23,7 @@ view ReviewScreen(period: Period) at "/months/{period}/review" in Shell {
     <Bridge sheet={@sheet}/>
     <ClosingCard sheet={@sheet} obstacles={@obstacles}/>
   </div>
+  <FeeTotals sheet={@sheet}/>
   <div class="stack corrections">
     <div class="row">
       <h2>"Corrections to the books"</h2>

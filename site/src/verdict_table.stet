@@ -53,9 +53,9 @@ pub view VerdictTable(verdicts: List<Verdict>, label: Str, empty: Str, actions: 
   live by_id = Map.of(verdicts, verdict => (id_of(verdict), verdict))
   live columns = [
     data_table.column("subject", "What", cell_class: "wrap"),
-    data_table.column("date", "Date", width: 112),
-    data_table.column("kind", "Explanation", width: 200),
-    data_table.column("by", "Decided by", width: 200, cell_class: "wrap", also_shows: ["address"]),
+    data_table.column("date", "Date", width: 108),
+    data_table.column("kind", "Explanation", width: 128, cell_class: "wrap"),
+    data_table.column("by", "Decided by", width: 176, cell_class: "wrap", also_shows: ["address"]),
     data_table.column("bank", "Bank", width: 132, cell_class: "wide-only"),
     data_table.column("books", "Books", width: 132, cell_class: "wide-only"),
     data_table.column("correction", "Correction", width: 132),
@@ -71,7 +71,7 @@ pub view VerdictTable(verdicts: List<Verdict>, label: Str, empty: Str, actions: 
           <button class="plain row-link" on.click={@open_id = row.id}>{row.subject}</button>
           if @by_id.get(row.id) is some(verdict) { <Remarks verdict={verdict}/> }
         }
-        "date" => "{row.date}"
+        "date" => <span style.white-space="nowrap">"{row.date}"</span>
         "by" => if @by_id.get(row.id)?.signature is some(signature) {
           <Signer signature={signature}/>
         } else {
