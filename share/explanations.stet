@@ -85,6 +85,23 @@ pub fn Explanation.speaks_of_statement(self) -> Bool {
 pub fn Explanation.repeats(self, other: Explanation, is_same: fn(Line, Line) -> Bool) -> Bool {
   @kind.overlaps(other.kind)
     and @lines.size == other.lines.size
-    and @lines.all(ours => other.lines.any(theirs => is_same(ours, theirs)))
-    and other.lines.all(theirs => @lines.any(ours => is_same(ours, theirs)))
+    and are_among(@lines, other.lines, (ours, theirs) => is_same(ours, theirs))
+    and are_among(other.lines, @lines, (theirs, ours) => is_same(ours, theirs))
+}
+
+// A payout may have a month's worth of lines. Both lists are usually in much the same order, so each
+// search starts where the last one ended.
+fn are_among(lines: [Line], others: [Line], is_same: fn(Line, Line) -> Bool) -> Bool {
+  claim result == (every line in lines { any other in others { is_same(line, other) } })
+
+  var start = 0
+  for line in lines {
+    if others[start..].find_where(other => is_same(line, other)) is some(skipped) {
+      start += skipped
+    } else {
+      start = others[..start].find_where(other => is_same(line, other)) else return false
+    }
+  }
+
+  true
 }

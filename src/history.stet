@@ -5,6 +5,7 @@ part history_proofs
 
 import ../share/explanations { Explanation, Kind }
 import ../share/ledger { Line }
+import ../share/money { Money }
 import ../share/periods { Period }
 import ./access
 import ./links
@@ -51,6 +52,33 @@ pub fn History.has_rejected(self, explanation: Explanation) -> Bool {
   @was_rejected_in(@month, explanation)
     or (not explanation.speaks_of_statement()
       and @others.any(other => @was_rejected_in(other, explanation)))
+}
+
+// Of parts that have the same amount, and that no rejection tells apart, this keeps the first
+// three. That's all that a sum of up to three can use, and one rejection may rule out thousands of
+// sums.
+pub fn History.without_spares(self, whole: Line, parts: [Line]) -> List<Line> {
+  claim every part in result { parts.has(part) }
+
+  if parts.size <= 3 { return parts }
+
+  var rejected = List<Line>()
+  for rejection in @month.rejections {
+    lines = rejection.explanation.lines
+    if 2 <= lines.size <= 4 and lines.any(line => @covers(@month.period, line, whole)) {
+      rejected.extend(lines)
+    }
+  }
+
+  var kept = List<Line>(), counts = Map<(Money, List<Bool>), Int>()
+  for part in parts {
+    covered = rejected.map(line => @covers(@month.period, line, part))
+    edit count = counts.get_or_insert((part.amount, covered), 0)
+    count += 1
+    if count <= 3 { kept.push(part) }
+  }
+
+  kept
 }
 
 spec fn has_rejected_a(month: Month, kind: Kind) -> Bool {

@@ -142,7 +142,7 @@ fn Hunch.kind_of_pair(self, line: Line, entry: Line) -> Kind? {
 // ## One line, and two or three on the other side
 
 fn combination(kind: Kind, line: Line, nearest: [Line], history: History) -> Explanation? {
-  parts = nearest[..min(nearest.size, max_parts)]
+  parts = history.without_spares(line, nearest[..min(nearest.size, max_parts)])
   sum_of_two(kind, line, parts, history) else sum_of_three(kind, line, parts, history)
 }
 

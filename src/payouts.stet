@@ -84,7 +84,7 @@ fn Payer.run_of_days(
 // ## One, two or three of the nearest
 
 fn Payer.few(self, deposit: Line, days: [List<read Line>], history: History) -> Explanation? {
-  entries = nearest(days)
+  entries = history.without_spares(deposit, nearest(days))
   var choices = adding_up(entries.map(entry => @net(entry)), deposit.amount)
   choices.sort_by(choice => (choice.size, choice.map(at => entries[at].date), copy choice))
   for choice in choices {

@@ -58,6 +58,15 @@ test "a rejected split gives way to the next, and then to the older explanations
   }
 }
 
+test "a rejection of lines that read the same leaves a later one that doesn't" {
+  bank: List<Str> = List.filled(5, "02-13 GUSTO -40")
+  var month = month_of(bank + ["02-13 GUSTO TAX -40"], ["02-13 Gusto -120"])
+  for expected in ["split 1+2+3+7 0.00", "split 1+2+6+7 0.00", "unrecorded 1 -40.00"] {
+    expect offered(month)[0] == expected
+    month.reject(proposed(month)[0], decided)
+  }
+}
+
 const payroll: [Str] = ["11-13 Gusto payroll -18940.52"]
 const withdrawals: [Str] = ["11-13 GUSTO NET PAY -13610.40", "11-16 GUSTO TAX -5330.12"]
 

@@ -120,6 +120,52 @@ def check_closes_among_duplicates(period, struck):
     call("review/close", period=period, revision=call("months/sheet", period=period)["revision"])
 
 
+PROCESSORS = [f"Pay{number}" for number in range(20)]
+NET_OF_49 = 4728  # at 2.9% plus $0.30
+
+
+def fill(period, bank, books):
+    """Each line is its day, its description and its cents."""
+    call("months/start", period=period)
+    for side, lines in [("bank", bank), ("books", books)]:
+        typed = [{"date": f"{period}-{day:02}", "description": text.ljust(200, "."), "amount": cents / 100}
+                 for day, text, cents in lines]
+        call("lines/add", period=period, side=side, typed=typed)
+
+
+def of_kind(kind, period):
+    return [proposal for proposal in call("guide/proposed", period=period) if proposal["kind"] == kind]
+
+
+def check_found(kind, period, bank, books, count, after_rejecting):
+    fill(period, bank, books)
+    found = of_kind(kind, period)
+    assert len(found) == count, len(found)
+    call("guide/reject", period=period, seen=found[0])
+    assert len(of_kind(kind, period)) == after_rejecting
+    call("guide/accept", period=period, seen=call("guide/proposed", period=period)[0])
+
+
+def check_payouts_and_splits():
+    for name in PROCESSORS:
+        call("processors/add", processor={"name": name, "percent": 2.9, "fixed": 0.3})
+    side, everyone = range(LINES_A_SIDE), " ".join(PROCESSORS)
+    sales = [(1 + i % 14, f"Customer{i}, Pay0", 4900) for i in range(2 * LINES_A_SIDE - 1)]
+
+    # One payout has the whole month, and then each sale has its own.
+    check_found("payout", "1960-01", [(15, "PAY0", NET_OF_49 * len(sales))], sales, 1, 0)
+    check_found("payout", "1961-01", [(15, f"PAY0 {i}", NET_OF_49) for i in side], sales[:1000], 1000, 1000)
+
+    # Every line names every processor, and nothing adds up.
+    fill("1962-01", [(15, everyone, 9_000_001 + i) for i in side], [(1 + i % 14, everyone, 1000 + i) for i in side])
+    assert not of_kind("payout", "1962-01")
+
+    # Lines that read the same share a rejection, so one rules out every choice of them.
+    check_found("payout", "1963-01", [(2, everyone, 3 * NET_OF_49)] * 1000, [(1, everyone, 4900)] * 1000, 333, 0)
+    check_found("payout", "1964-01", [(15, "PAY0", 1000 * NET_OF_49)] * 1000, sales[:1000], 1, 0)
+    check_found("split", "1965-01", [(2, "GUSTO", -100)] * 1000, [(1, "Gusto", -300)] * 1000, 333, 0)
+
+
 with server():
     check_month("2020-01", lambda i: 500 + i, lambda i: 500 + i, unmatched=0)
 
@@ -152,3 +198,4 @@ with server():
         check_can_be_worked(f"{year}-01", *shape)
 
     check_closes_among_duplicates("1980-01", struck=200)
+    check_payouts_and_splits()
