@@ -21,7 +21,9 @@ pub table Kind     | title: Str {
 
 // Whether rejecting either kind rejects the other, for the same lines. If a payout were apart from
 // the rest, adding or removing a processor would bring a rejection back under another name.
-pub fn Kind.overlaps(self, other: Kind) -> Bool { self == other or self == :payout or other == :payout }
+pub fn Kind.overlaps(self, other: Kind) -> Bool {
+  self == other or self == :payout or other == :payout
+}
 
 // One that doesn't balance to the cent can't be made, sent or saved. Its lines are in the order of
 // their ids, so none counts twice. Nor can a payout whose correction isn't its fees.
@@ -89,10 +91,12 @@ pub fn Explanation.repeats(self, other: Explanation, is_same: fn(Line, Line) -> 
     and are_among(other.lines, @lines, (theirs, ours) => is_same(ours, theirs))
 }
 
-// A payout may have a month's worth of lines. Both lists are usually in much the same order, so each
-// search starts where the last one ended.
+// A payout may have a month's worth of lines. Both lists are usually in much the same order, so
+// each search starts where the last one ended.
 fn are_among(lines: [Line], others: [Line], is_same: fn(Line, Line) -> Bool) -> Bool {
-  claim result == (every line in lines { any other in others { is_same(line, other) } })
+  claim result == (every line in lines {
+    any other in others { is_same(line, other) }
+  })
 
   var start = 0
   for line in lines {

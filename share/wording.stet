@@ -29,8 +29,7 @@ pub fn reasoning(explanation: Explanation) -> Text {
       "The bank has {bank} and the books have {books}. The decimal point seems to have moved."
     :combined =>
       "These {lines.size - 1} entries add up to exactly {bank}, which the bank shows as one line."
-    :split =>
-      "These {lines.size - 1} statement lines add up to exactly {books}, which the books show as one entry."
+    :split => "These {lines.size - 1} statement lines add up to exactly {books}, which the books show as one entry."
     :payout => {
       entries = (lines.size - 1).with_noun("entry", "entries")
       "The books have {books} in {entries}. Less the fees, that's exactly the {bank} that came in."

@@ -132,6 +132,9 @@ fn find_months(db: State, user: User, wanted: [Period]) -> List<Month> {
 // Gives them in alphabetical order. This is the only way for an export to look inside one.
 pub fn processors(db: State, user: User) -> List<Listed> {
   claim succeeds == (user.role > Role.waiting.rank())
+  claim if succeeds {
+    every listed in result { db.has_processor(listed.processor) }
+  }
 
   permit(user, :read)
   found = db.processors.all().keys().filter_map(id => {

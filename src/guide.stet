@@ -47,6 +47,13 @@ export mutation accept(
   period: Period,
   seen: Seen<Explanation>,
 ) {
+  // A payout is only accepted while the company has a processor with just that name and terms.
+  claim if succeeds and seen.value.processor is some(shown) { (old db).has_processor(shown) }
+
+  // The proof of `State.rules` needs these.
+  claim if succeeds and (old db).is_linked() { db.is_linked() }
+  claim if succeeds and (old db).is_sound() { db.is_sound() }
+
   var month = access.month_to_change(db, user, period, :reconcile)
   check_still_proposed(db, user, month, seen.value)
   month.accept(seen.value, Decision(db, user, now))
@@ -72,6 +79,7 @@ export mutation reject(
 fn check_still_proposed(db: State, user: User, month: Month, explanation: Explanation) {
   proved require db.holds(month)
   claim if succeeds and db.is_valid() { not was_rejected(db, month.period, explanation) }
+  claim if succeeds and explanation.processor is some(shown) { db.has_processor(shown) }
 
   month.check_free(explanation.lines)
   others = access.months_around(db, user, month)

@@ -39,17 +39,16 @@ pub fn Hunch.follow(
   payers: [Payer],
   proposed: [Explanation],
 ) -> Explanation? {
+  proved require line.side == @side
   claim if result is some(found) { not history.has_rejected(found) }
   claim if result is some(found) {
     every part in found.lines {
-      part == line or (found.kind != :outstanding and part.side != line.side and free.has(part))
+      part == line or (found.kind != :outstanding and part.side != @side and free.has(part))
     }
   }
 
   claim if result?.kind == :outstanding { @side == :books }
-  claim if @takes_any_line(history.month) and line.side == @side {
-    result is some(found) and found.has(line.id)
-  }
+  claim if @takes_any_line(history.month) { result is some(found) and found.has(line.id) }
 
   match self {
     :payout => payouts.find(line, free, history, payers)
@@ -102,6 +101,8 @@ fn offer(kind: Kind, lines: [Line], history: History) -> Explanation? {
 
 // The lines on the other side that fit, with the nearest in date first.
 fn nearest_opposites(line: Line, free: [Line], fits: fn(Line) -> Bool) -> List<Line> {
+  claim every other in result { other.side != line.side and free.has(other) }
+
   free
     .filter(other => other.side != line.side and fits(other))
     .sorted_by(other => line.days_from(other))
@@ -110,6 +111,12 @@ fn nearest_opposites(line: Line, free: [Line], fits: fn(Line) -> Bool) -> List<L
 // ## One line and one entry
 
 fn Hunch.pair(self, line: Line, free: [Line], history: History, names: Names) -> Explanation? {
+  claim if result is some(found) {
+    found.kind != :outstanding
+      and not history.has_rejected(found)
+      and every part in found.lines { part == line or (part.side != line.side and free.has(part)) }
+  }
+
   needs_name = self is :named_amount | :named_slip | :named_difference
   candidates = nearest_opposites(line, free, entry => {
     @kind_of_pair(line, entry) is not none and (not needs_name or names.are_shared(line, entry))
@@ -142,8 +149,22 @@ fn Hunch.kind_of_pair(self, line: Line, entry: Line) -> Kind? {
 // ## One line, and two or three on the other side
 
 fn combination(kind: Kind, line: Line, nearest: [Line], history: History) -> Explanation? {
+  claim if result is some(found) { is_offer(found, kind, line, nearest, history) }
+
   parts = history.without_spares(line, nearest[..min(nearest.size, max_parts)])
   sum_of_two(kind, line, parts, history) else sum_of_three(kind, line, parts, history)
+}
+
+spec fn is_offer(
+  found: Explanation,
+  kind: Kind,
+  line: Line,
+  parts: [Line],
+  history: History,
+) -> Bool {
+  found.kind == kind
+    and not history.has_rejected(found)
+    and every part in found.lines { part == line or parts.has(part) }
 }
 
 fn could_be_part(part: Line, whole: Line) -> Bool {

@@ -140,8 +140,15 @@ pub fn Month.pair_obvious(edit self, others: [Month]) {
   history = History(self, others)
   undecided = @lines_by_date().filter(line => not @is_matched_by_person(line.id))
   pairs = obvious.pairs(undecided).filter(pair => not history.has_rejected(pair))
-  @matches.retain(made => made.decision is not none)
+  @drop_pairs()
   for pair in pairs { @accept(pair, none) }
+}
+
+fn Month.drop_pairs(edit self) {
+  claim identical(self, Month { ..old self, matches: @matches })
+  claim every made in @matches { made.decision is not none }
+
+  @matches.retain(made => made.decision is not none)
 }
 
 fn Month.is_matched_by_person(self, line_id: Int) -> Bool {

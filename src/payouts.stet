@@ -27,6 +27,11 @@ pub fn payers(processors: [Processor], lines: [Line]) -> List<Payer> {
 
 // Returns the best payout that hasn't been rejected. `free` is in the order of dates, and then ids.
 pub fn find(deposit: Line, free: [Line], history: History, payers: [Payer]) -> Explanation? {
+  claim if result is some(found) { found.kind == :payout and not history.has_rejected(found) }
+  claim if result is some(found) {
+    every part in found.lines { part == deposit or is_candidate(part, deposit, free) }
+  }
+
   if deposit.amount < 0 { return none }
 
   for payer in payers {
@@ -39,9 +44,19 @@ pub fn find(deposit: Line, free: [Line], history: History, payers: [Payer]) -> E
   none
 }
 
+spec fn is_candidate(entry: Line, deposit: Line, free: [Line]) -> Bool {
+  free.has(entry)
+    and entry.side == :books
+    and 0 <= time.days_between(entry.date, deposit.date) <= 14
+}
+
 // Gives the oldest day first, and leaves out those that have no candidate.
 fn Payer.candidates_by_day(self, deposit: Line, free: [Line]) -> List<List<read Line>> {
   from free
+
+  claim every day in result {
+    every entry in day { is_candidate(entry, deposit, free) }
+  }
 
   var days = List.filled_by(max_days_before + 1, _ => List<read Line>())
   for entry in free {
@@ -57,8 +72,31 @@ fn Payer.candidates_by_day(self, deposit: Line, free: [Line]) -> List<List<read 
 fn Payer.net(self, entry: Line) -> Money { entry.amount - @processor.fee(entry.amount) }
 
 fn Payer.offer(self, deposit: Line, entries: [Line], history: History) -> Explanation? {
+  claim if result is some(found) {
+    found.kind == :payout
+      and not history.has_rejected(found)
+      and every part in found.lines { part == deposit or entries.has(part) }
+  }
+
   payout = Explanation(:payout, [deposit] + entries, @processor)
   if history.has_rejected(payout) { none } else { payout }
+}
+
+spec fn is_offer(
+  found: Explanation,
+  deposit: Line,
+  days: [List<read Line>],
+  history: History,
+) -> Bool {
+  found.kind == :payout
+    and not history.has_rejected(found)
+    and every part in found.lines { part == deposit or is_among(part, days) }
+}
+
+spec fn is_among(entry: Line, days: [List<read Line>]) -> Bool {
+  any day in days {
+    any other in day { other == entry }
+  }
 }
 
 // ## All the candidates in a run of days
@@ -69,6 +107,8 @@ fn Payer.run_of_days(
   days: [List<read Line>],
   history: History,
 ) -> Explanation? {
+  claim if result is some(found) { is_offer(found, deposit, days, history) }
+
   nets = days.map(day => day.sum(entry => @net(entry)))
   for first in 0..days.size {
     for last in first..days.size {
@@ -84,6 +124,8 @@ fn Payer.run_of_days(
 // ## One, two or three of the nearest
 
 fn Payer.few(self, deposit: Line, days: [List<read Line>], history: History) -> Explanation? {
+  claim if result is some(found) { is_offer(found, deposit, days, history) }
+
   entries = history.without_spares(deposit, nearest(days))
   var choices = adding_up(entries.map(entry => @net(entry)), deposit.amount)
   choices.sort_by(choice => (choice.size, choice.map(at => entries[at].date), copy choice))
@@ -96,6 +138,8 @@ fn Payer.few(self, deposit: Line, days: [List<read Line>], history: History) -> 
 
 // Gives the oldest first. If there's only room for some of a day, they're the first to be typed.
 fn nearest(days: [List<read Line>]) -> List<Line> {
+  claim every entry in result { is_among(entry, days) }
+
   var entries = List<Line>()
   for day in reverse days {
     count = min(day.size, max_to_choose_from - entries.size)

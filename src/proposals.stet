@@ -47,6 +47,10 @@ pub fn for_month(history: History, processors: [Processor]) -> List<Explanation>
 
     spec was_free = free
     starts = on_side(free, hunch.side)
+    prove every j in 0..starts.size {
+      every i in 0..j { starts[i].id != starts[j].id }
+    }
+
     for at, line in starts {
       invariant are_free(proposals, history.month) and are_apart(proposals)
       invariant is_left(free, proposals, history.month)
@@ -59,12 +63,26 @@ pub fn for_month(history: History, processors: [Processor]) -> List<Explanation>
 
       compared = if hunch == :duplicate { own_names } else { names }
       proposal = hunch.follow(line, free, history, compared, payers, proposals) else continue
+      prove every i in at + 1..starts.size { not proposal.has(starts[i].id) } by {
+        leaves_other_start(history.month, proposal, line, starts[i])
+      }
+
       free.retain(other => not proposal.has(other.id))
       proposals.push(proposal)
     }
   }
 
   proposals
+}
+
+// A proposal has only one line on the side where its hunch starts.
+proof fn leaves_other_start(month: Month, proposal: Explanation, line: Line, other: Line) {
+  require month.lines.get(other.id) == other and other.id != line.id
+  require every part in proposal.lines {
+    part == line or (part.side != other.side and month.lines.get(part.id) == part)
+  }
+
+  claim not proposal.has(other.id)
 }
 
 // Each of the month's lines is in a match, in a proposal or in `free`.

@@ -61,6 +61,12 @@ pub spec fn State.holds(self, month: Month) -> Bool {
   @saved(month.period) is some(saved) and identical(saved, month)
 }
 
+pub spec fn State.has_processor(self, processor: Processor) -> Bool {
+  any id: Text {
+    @processors.row(id)?.read(private_rows.read_as(company))?.processor == processor
+  }
+}
+
 pub const database = saved_state.Database<State>.new()
 
 // Users sign in with an email address that they've shown is theirs. Their session is in a cookie.

@@ -22,7 +22,9 @@ pub view FeeTotals(sheet: Sheet) {
 
   if not @all.is_empty() {
     <dl class="stats fees">
-      for total in @all { <div><dt>"{total.name} fees"</dt><dd>{dollars(total.fees)}</dd></div> }
+      for total in @all {
+        <div><dt>"{total.name} fees"</dt><dd>{dollars(total.fees)}</dd></div>
+      }
     </dl>
   }
 }

@@ -19,7 +19,9 @@ pub view RecentMatches(sheet: Sheet) {
       <li>
         <div>
           {subject}
-          <small>"{explanation.date()} · {explanation.kind.title} · "<Signer signature={signature}/></small>
+          <small>
+            "{explanation.date()} · {explanation.kind.title} · "<Signer signature={signature}/>
+          </small>
         </div>
         if sheet.may_reconcile {
           <button
