@@ -1,6 +1,6 @@
 # Chasing the Last Cent
 
-A guide to reconciling a bank statement with the books. A bookkeeper types or pastes a month of each. The app pairs the obvious matches, and proposes explanations for the rest one at a time: swapped digits, a reversed sign, a slipped decimal point, up to three entries banked together, a fee, a duplicate, a missing entry, or a check that hasn't cleared. When nothing is left over, a founder reviews the corrections and closes the month.
+A guide to reconciling a bank statement with the books. A bookkeeper types or pastes a month of each. The app pairs the obvious matches, and proposes explanations for the rest one at a time: a card processor's payout less its fees, a payment that the bank split, swapped digits, a reversed sign, a slipped decimal point, up to three entries banked together, a fee, a duplicate, a missing entry, or a check that hasn't cleared. When nothing is left over, a founder reviews the corrections and closes the month.
 
 ## Starting it
 It's written in Stet. Its tests and `stet run --watch` need Node 22.15 or later, and the tests also use Chromium and Python 3.
@@ -11,6 +11,8 @@ Open http://127.0.0.1:8081 and sign in with those, as the first founder. Invite 
 
 When you disable a founder, look through the invitations under People, and withdraw any that you don't want. Those that they sent still work, even one to be a founder.
 
+Add each payment processor, such as Stripe, under Processors. The guide then explains a deposit that names it by the entries that do, less their fees. A processor has one set of terms, so payments at other rates, such as those for foreign cards, are matched by hand, along with the rest of their payout.
+
 To try the guide, start December 2026, and paste in samples/statement.csv and samples/books.csv. Don't do that on the server that has your real books, since a closed month is there for good.
 
 ## What's proved, and what's tested
@@ -19,10 +21,12 @@ To try the guide, start December 2026, and paste in samples/statement.csv and sa
 | Rule | How sure it is |
 |-|-|
 | Every match balances to the cent with its stated correction | Checked whenever one is made, received or read from disk. It's proved that a match's lines are always the month's own, as they stand |
-| No entry is in two matches | Proved for every change to a month. It's also proved that the original of a carried entry is in no match but its carry, which has no statement line. The store makes changes one at a time, and six tests race people against each other, each at 13 head starts, with about ten orders for each |
+| A payout's correction is, to the cent, the fees that the terms shown with it give | Checked whenever one is made, received or read from disk. It's proved that a fee is the percentage, rounded with halves up, plus the fixed amount, and that a refund has none. It's also proved that a payout is only accepted while the company has a processor with just that name and terms. What the page shows, and the review's totals, are only tested |
+| Changing or removing a processor never changes an accepted match or a closed month | It's proved for every mutation that one which changes a processor changes no month. A payout has its own copy of the name and terms, and that the review and the download go by it is only tested |
+| No entry is in two matches | Proved for every change to a month. It's also proved that the original of a carried entry is in no match but its carry, which has no statement line. The store makes changes one at a time, and eleven tests race people against each other, each at 13 head starts, with about ten orders for each |
 | A carried entry is never lost or doubled | Proved for every mutation: each outstanding entry has exactly one copy in the next month, with the same date, description and amount, and each copy has an outstanding original |
 | A match that a person made stays until it's undone | It's proved that editing lines, carrying them and making the obvious pairs afresh all leave it alone. Which pairs are obvious is only tested |
-| A rejected explanation is never offered again, in any month | It's proved that nothing the guide proposes or accepts, and no pair at the time that the app makes it, repeats a rejection in any saved month. That follows a line through its carries, undone carries, edits and retypings, as src/repeating.stet defines. It's proved that rejecting or sending back saves the rejection, and that no mutation forgets one, or where a line came from. The limits are below |
+| A rejected explanation is never offered again, in any month | It's proved that nothing the guide proposes or accepts, and no pair at the time that the app makes it, repeats a rejection in any saved month. That follows a line through its carries, undone carries, edits and retypings, as src/repeating.stet defines. It holds whatever the processors are, and between a payout and any other kind for the same lines. It's proved that rejecting or sending back saves the rejection, and that no mutation forgets one, or where a line came from. The limits are below |
 | The guide's proposals don't clash | It's proved that they share no line, and have only unmatched lines. Until something in a month is rejected, it's proved that each unmatched line has a proposal. After that, it's only tested that the guide holds back no more than it should |
 | A closed month never changes | Proved for every mutation |
 | Only a founder closes a month, with every line matched, in agreement with its balances and in order | Proved for every mutation. "In order" means that each earlier month is closed or has no lines at the time. It's also proved that a founder's close is accepted if it meets those and the next rule, has the latest revision, and the month has begun |
@@ -31,8 +35,8 @@ To try the guide, start December 2026, and paste in samples/statement.csv and sa
 | A founder is warned if a month doesn't open at the last one's closing balance | It's proved that the server sends a warning just when the month is open, and it and the calendar month before have balances that don't meet. Its figures, and that the page shows it, are only tested. The page looks again once the founder has confirmed, so only a change to the earlier month in the instant after that goes unwarned |
 | Nobody can make their decision show another account's address | It's proved that the one function which makes a decision gives it the account of the user that it's passed. That a saved address is the account's own is checked on every change. That each screen, the printout and the download show it is only tested. A name can be any text, even an address, so go by the address in the box |
 | Accepting shrinks the unexplained amount, which is zero only when every line is matched | Proved |
-| Only a bookkeeper or a founder changes a month | Proved for every mutation |
-| Nobody sees the books until they're let in | It's proved that the one function through which exports read a month refuses them. That no reply hints at one, even to a password reset, is only tested |
+| Only a bookkeeper or a founder changes a month or a processor | Proved for every mutation |
+| Nobody sees the books until they're let in | It's proved that the one function through which exports read a month refuses them, and so does the one for processors. That no reply hints at one, even to a password reset, is only tested |
 
 Where the proofs stop:
 - It's proved that a line which is typed again takes the place of a deleted one that last read the same in that month, going by a 64-bit hash. If several did, which one it replaces is only tested.
@@ -41,15 +45,17 @@ Where the proofs stop:
 - The proofs about carries, and about rejections across months, start from valid months, as src/state_valid.stet defines them. It's proved that an empty server's are, and that every mutation keeps them so. Months that an earlier build saved are checked when the server starts.
 - They take Stet's store and sign-in on trust.
 
-Which explanations the guide finds, reading pasted rows, and all that the page shows are only tested. Check a paste's preview and its total, since some mistakes can't be seen in the text. One is a comma in an unquoted amount, in a row that also leaves off its last cell.
+Which explanations the guide finds, the limit of 20 processors, that their names are unique, reading pasted rows, and all that the page shows are only tested. The payouts that it finds are compared with a slow model.
+
+Check a paste's preview and its total, since some mistakes can't be seen in the text. One is a comma in an unquoted amount, in a row that also leaves off its last cell.
 
 A statement's row is refused if its "Status" is Failed, Pending, Declined, Canceled or Cancelled. Any other status, such as "Returned", or a blank, is read as a real payment, and so is a row whose status is in a column with another name. Take those out yourself.
 
-The guide takes up to about a second on a full month. It's slower if hundreds of identical statement lines could each be made up of identical entries, once one such explanation is rejected. At about 1,600 of those, the server refuses to accept or reject, and they have to be matched by hand.
+The guide takes up to about a second on a full month, even of payouts. It's slower if a payout of hundreds of entries is rejected, and hundreds of identical deposits could each be that payout under several processors. With 1,000 of each and 20 processors, it takes about eight seconds, and at ten the server refuses to accept or reject.
 
 ## Reading the code
 - share/ has what the server and the page both use. Begin with ledger.stet and explanations.stet.
-- src/ is the server. month.stet is a month and its claims, state.stet has the rules for every change, access.stet says who may do what, hunches.stet is how the guide thinks, history.stet says what's been rejected, and links.stet ties each month to the next.
+- src/ is the server. month.stet is a month and its claims, state.stet has the rules for every change, access.stet says who may do what, hunches.stet and payouts.stet are how the guide thinks, history.stet says what's been rejected, and links.stet ties each month to the next.
 - site/ is the page, which starts in site/src/app.stet.
 
 The page uses Stet's look, data tables, dialogs, tabs, menus, uploads and icons. It leaves these parts out:

@@ -164,6 +164,7 @@ def check_payouts_and_splits():
     check_found("payout", "1963-01", [(2, everyone, 3 * NET_OF_49)] * 1000, [(1, everyone, 4900)] * 1000, 333, 0)
     check_found("payout", "1964-01", [(15, "PAY0", 1000 * NET_OF_49)] * 1000, sales[:1000], 1, 0)
     check_found("split", "1965-01", [(2, "GUSTO", -100)] * 1000, [(1, "Gusto", -300)] * 1000, 333, 0)
+    check_found("combined", "1966-01", [(2, "DEPOSIT", 300)] * 1900, [(1, "Sale", 100)] * 100, 33, 0)
 
 
 with server():
