@@ -22,6 +22,7 @@ pub fn save_accepted(edit db: State, user: User, month: Month, accepted: Explana
 
   claim if succeeds and (old db).is_linked() { db.is_linked() }
   claim if succeeds and (old db).is_sound() and month.is_sound() { db.is_sound() }
+  claim if succeeds and is_next_draft(old db, month) { db.only_revises(old db) }
 
   if accepted.kind != :outstanding { return db.save(month) }
 
@@ -47,6 +48,7 @@ pub fn save_undone(edit db: State, user: User, month: Month, undone: Explanation
 
   claim if succeeds and (old db).is_linked() { db.is_linked() }
   claim if succeeds and (old db).is_sound() and month.is_sound() { db.is_sound() }
+  claim if succeeds and is_next_draft(old db, month) { db.only_revises(old db) }
 
   if undone.kind != :outstanding { return db.save(month) }
 
@@ -56,6 +58,14 @@ pub fn save_undone(edit db: State, user: User, month: Month, undone: Explanation
   db.save(month)
   save_paired(edit db, user, next)
   proof carry_keeps_valid(undone, old db, db, month.period, following)
+}
+
+// The month is the saved one, with some changes that leave it open.
+spec fn is_next_draft(db: State, month: Month) -> Bool {
+  db.saved(month.period) is some(was)
+    and month.revision == was.revision
+    and state.goes_on_from(month, was)
+    and if was.is_sound() { month.is_sound() }
 }
 
 fn after(period: Period) -> Period {

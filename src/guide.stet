@@ -11,6 +11,7 @@ import ./history { History, knows_rejection }
 import ./month { Month }
 import ./proposals
 import ./repeating { has_recorded, was_rejected }
+import ./roles { Role }
 import ./state { State }
 
 export query proposed(user: User, db: State, period: Period) -> List<Explanation> {
@@ -49,10 +50,9 @@ export mutation accept(
 ) {
   // A payout is only accepted while the company has a processor with just that name and terms.
   claim if succeeds and seen.value.processor is some(shown) { (old db).has_processor(shown) }
-
-  // The proof of `State.rules` needs these.
-  claim if succeeds and (old db).is_linked() { db.is_linked() }
-  claim if succeeds and (old db).is_sound() { db.is_sound() }
+  claim if succeeds {
+    user.role >= Role.bookkeeper.rank() and db.only_revises(old db)
+  }
 
   var month = access.month_to_change(db, user, period, :reconcile)
   check_still_proposed(db, user, month, seen.value)

@@ -25,6 +25,8 @@ export mutation send_back(
     user.role >= Role.founder.rank() and has_recorded(db, period, seen)
   }
 
+  claim if succeeds { db.only_revises(old db) }
+
   var month = access.month_to_change(db, user, period, :sign_off)
   if note.is_blank() {
     fail calls.invalid("Tell the bookkeeper what's wrong.", field: "note")

@@ -17,6 +17,25 @@ spec fn State.remembers(self, earlier: State) -> Bool {
   }
 }
 
+// Nothing has changed but open months, which are still open and have forgotten nothing. A mutation
+// that claims this spares `State.rules` a long search through its code.
+pub spec fn State.only_revises(self, earlier: State) -> Bool {
+  identical(self, State { ..earlier, months: @months })
+    and (if earlier.is_linked() { @is_linked() })
+    and (if earlier.is_sound() { @is_sound() })
+    and every period: Period {
+      identical(@months.row(period), earlier.months.row(period))
+        or (@saved(period) is some(now) and now.closing is none and match earlier.saved(period) {
+          some(was) => now.revision > was.revision and goes_on_from(now, was)
+          none => earlier.months.row(period) is none
+        })
+    }
+}
+
+pub spec fn goes_on_from(now: Month, was: Month) -> Bool {
+  was.closing is none and now.closing is none and now.remembers(was) and keeps_rejections(was, now)
+}
+
 fn State.check_all_sound(self) -> Bool {
   claim result == @is_sound()
 
