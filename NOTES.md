@@ -3,7 +3,7 @@
 ## Open questions
 Each says what the app does today.
 
-1. **Should a payout be accepted if its processor's terms have changed, but happen to give the same fees?** It isn't, since the match would keep terms that nobody was shown. The guide proposes it again with the new terms, and that can be accepted. The same goes for a change of name.
+1. **If a founder sends back several entries that were carried by hand as one match, may the guide offer to carry them in one go?** It does. What was sent back is the lump, so the guide still proposes each entry singly, and the offer only accepts those proposals. The founder's note is shown above it.
 
 ## Rules that must always hold
 1. Every match balances to the cent: its statement lines add up to its entries plus its stated correction.
@@ -21,13 +21,14 @@ Each says what the app does today.
 13. A payout's correction is, to the cent, the fees that the terms shown with it give for its entries.
 14. Changing or removing a processor never changes an accepted match or a closed month.
 15. No change of processors brings back a rejected explanation.
+16. Confirming an offer to carry carries just the entries that the person was shown, all of them or none. Each gets exactly one copy, even when two people confirm at once.
 
 | Who | May |
 |-|-|
 | A visitor | Sign in, or create an account |
 | Someone who is waiting | Change their own name and password, and nothing else |
 | A viewer, such as an outside accountant | Read every month and the processors, and download a month's corrections |
-| A bookkeeper | Also start months, enter lines, accept and reject explanations, match by hand, undo matches, and add, change or remove processors |
+| A bookkeeper | Also start months, enter lines, accept and reject explanations, carry entries in one go, match by hand, undo matches, and add, change or remove processors |
 | A founder | Also send corrections back, close months, and invite, let in or disable people |
 
 ## Other rules
@@ -78,13 +79,21 @@ The guide
 - Two entries whose descriptions differ, and share only the names of processors, aren't proposed as "Entered twice". For a close, such a name still counts as shared.
 - A correction is recorded beside its entry, which stays as it was typed. The bookkeeper posts it in her own books.
 
+Carrying in one go
+- With "Not cleared yet", the guide offers to carry every entry that it proposes that for, from that entry's date on, if there are two or more. A carried entry goes by its own date.
+- So the offer leaves out an entry whose own "Not cleared yet" was rejected or sent back in that month, by rule 2.
+- The list has the oldest first, with ties in the order they were typed, and their total. It stays as it was when it was opened.
+- Each entry becomes its own "Not cleared yet" match, in the name of whoever confirmed, and is reviewed and undone by itself.
+- If a listed entry no longer reads as it's listed, has been deleted, or no longer belongs in the offer, nothing is carried, and the person is asked to look again. An entry that has been added since, or has come to belong, is left alone.
+- If the next month is closed, or hasn't room for them all, the offer is still made. Confirming carries nothing, and says why.
+
 The review
 - It totals the accepted fees for each processor, by the name that each payout kept, ignoring case.
 - Lists call a payout by its processor and its number of entries. Its row in the download also gives the terms. A payout is reviewed and downloaded even if its fees come to nothing.
 - A match or a correction is dated by its statement line, or by its entry if it has none. Of several, that's the one that was typed first.
 
 Decisions
-- An accepted payout keeps its processor's name and terms as they were then. Accepting is refused unless they're still the ones that were shown.
+- An accepted payout keeps its processor's name and terms as they were then. Accepting is refused unless they're still the ones that were shown, even if the fees would be the same. The guide then proposes it again with the new terms.
 - A deposit and entries that were rejected or sent back together, as any kind, aren't offered as a payout, and a rejected payout isn't offered as another kind. That holds whatever the processor, and follows lines as any rejection does.
 - A carried entry is still the same entry. What's rejected or sent back about it in one month stays rejected in every other, also when a carry is undone or made again. A rejection is listed only in the month where it was made.
 - "Not cleared yet" is a new explanation in each month.
