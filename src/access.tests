@@ -8,7 +8,7 @@ import ../share/ledger { Line }
 import ../share/periods { Period }
 import ./account { joined, mailed_code, signed_in }
 import ./fixtures {
-  accepting, closing, details, january, lines_of, march, proposals_for, rejecting,
+  accepting, closing, confirming, details, january, lines_of, march, proposals_for, rejecting,
   removing_processor, stripe,
 }
 import ./main { play }
@@ -89,6 +89,7 @@ fn try_every_export(outsider: TestClient) {
   _ = outsider.post_call(Server.lines.set_balances(january, Edit<Balances?>.of(none, none)))
   _ = outsider.post_call(accepting(guess, january))
   _ = outsider.post_call(rejecting(guess, january))
+  _ = outsider.post_call(confirming([line, line], january))
   _ = outsider.post_call(Server.matching.by_hand(january, Seen.of(guess), "A guess"))
   _ = outsider.post_call(Server.matching.undo(january, guess))
   _ = outsider.post_call(Server.review.send_back(january, guess, "A guess"))
@@ -159,5 +160,13 @@ fn work_through(period: Period, keeper: TestClient, admin: TestClient) {
   keeper.send(Server.matching.by_hand(period, Seen.of(rest), "Fees"))
   admin.send(Server.review.send_back(period, rest, "Which fees?"))
   keeper.send(Server.matching.by_hand(period, Seen.of(rest), "Wire fees"))
+  keeper.send(Server.lines.add(period, :books, [details("{day} Ash 70"), details("{day} Elm 500")]))
+  entries = lines_of(keeper, period).filter(entry => entry.side == :books)
+  keeper.send(confirming(entries, period))
+  for entry in entries {
+    keeper.send(Server.matching.undo(period, Explanation(:outstanding, [entry])))
+  }
+
+  keeper.send(Server.lines.remove(period, entries))
   admin.send(closing(admin, period))
 }

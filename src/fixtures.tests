@@ -3,6 +3,7 @@ import calls { ExportCall, Seen }
 import tasks
 import time
 import server/scenarios { Reply, TestClient, wait }
+import ../share/carry_offer { CarryOffer }
 import ../share/explanations { Explanation }
 import ../share/ledger { Description, Details, Line }
 import ../share/money { Amount, Money }
@@ -71,6 +72,10 @@ pub fn accepting(explanation: Explanation, period: Period = february) -> ExportC
 
 pub fn rejecting(explanation: Explanation, period: Period = february) -> ExportCall<()> {
   Server.guide.reject(period, Seen.of(explanation))
+}
+
+pub fn confirming(entries: [Line], period: Period = february) -> ExportCall<()> {
+  Server.guide.carry(period, Seen.of(CarryOffer { entries }))
 }
 
 // The call that would close the month as the person sees it now.

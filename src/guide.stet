@@ -1,6 +1,7 @@
-// Reading the guide's proposals, and accepting or rejecting one.
+// Reading the guide's proposals, accepting or rejecting one, and carrying several in one go.
 import calls { Seen }
 import server/backend { Now, User }
+import ../share/carry_offer { CarryOffer }
 import ../share/explanations { Explanation }
 import ../share/periods { Period }
 import ../share/processor { Processor }
@@ -73,6 +74,35 @@ export mutation reject(
   check_still_proposed(db, user, month, seen.value)
   month.reject(seen.value, Decision(db, user, now))
   db.save(month)
+}
+
+// Accepts "Not cleared yet" for each entry that the person was shown. It's one change to the store,
+// so a refusal partway through saves nothing.
+export mutation carry(
+  user: User,
+  now: Now,
+  edit db: State,
+  period: Period,
+  seen: Seen<CarryOffer>,
+) {
+  var month = access.month_to_change(db, user, period, :reconcile)
+  (entries, decision) = (seen.value.entries, Decision(db, user, now))
+
+  // Accepting one may change the others' proposals, so they're all judged by the guide as it was.
+  current = proposed(user, db, period)
+  for entry in entries {
+    single = Explanation(:outstanding, [entry])
+    if not current.has(single) {
+      fail calls.invalid(
+        "“{entry.description}” has changed, or no longer belongs in the offer, so nothing was carried. Have another look."
+      )
+    }
+
+    month.accept(single, decision)
+  }
+
+  // The next month gets its copies together, so that it's only paired and saved once.
+  carrying.save_accepted(edit db, user, month, Explanation(:outstanding, entries))
 }
 
 // The explanation comes from the browser, so it may be out of date, or made up.
