@@ -1,10 +1,12 @@
 // The guide, which proposes one explanation at a time.
+import ../../share/carry_offer
 import ../../share/ledger { Side, on_side }
 import ../../share/money { dollars }
 import ../../share/periods { Period }
 import ../../share/wording
 import ../../src/guide
 import ../../src/months { Sheet }
+import ./carry_rest { CarryRest }
 import ./layout { Shell }
 import ./month_header { MonthHeader }
 import ./proposal_card { ProposalCard }
@@ -16,6 +18,11 @@ view GuideScreen(period: Period) at "/months/{period}/guide" in Shell {
   live proposals = await Server.guide.proposed(period)
   var skipped = 0
   live position = if @skipped < @proposals.size { @skipped } else { 0 }
+  live offer = if @sheet.may_reconcile and @proposals.get(@position) is some(shown) {
+    carry_offer.beside(shown, @proposals)
+  } else {
+    none
+  }
 
   <MonthHeader sheet={@sheet}/>
   <div class="with-aside">
@@ -32,6 +39,7 @@ view GuideScreen(period: Period) at "/months/{period}/guide" in Shell {
       } else {
         <NothingToPropose sheet={@sheet}/>
       }
+      <CarryRest period={period} offer={@offer}/>
     </div>
     <aside>
       if @sheet.may_reconcile and not @proposals.is_empty() {
