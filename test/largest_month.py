@@ -167,6 +167,31 @@ def check_payouts_and_splits():
     check_found("combined", "1966-01", [(2, "DEPOSIT", 300)] * 1900, [(1, "Sale", 100)] * 100, 33, 0)
 
 
+def check_carried_together(year, bank, books, next_bank, paired):
+    """Carries all of January's entries in one go, and then undoes one."""
+    period, following = f"{year}-01", f"{year}-02"
+    fill(period, bank, books)
+    fill(following, next_bank, [])
+    carries = of_kind("outstanding", period)
+    assert len(carries) == len(books), len(carries)
+    call("guide/carry", period=period, seen={"entries": [carry["lines"][0] for carry in carries]})
+    assert [made["explanation"] for made in call("months/sheet", period=period)["matches"]] == carries
+    assert len(call("months/sheet", period=following)["matches"]) == paired
+    assert not of_kind("outstanding", period)
+    call("matching/undo", period=period, seen=carries[0])
+    assert len(call("months/sheet", period=following)["lines"]) == len(next_bank) + len(books) - 1
+
+
+def check_carrying_in_one_go():
+    side = range(LINES_A_SIDE)
+    sales = [(30 + i % 2, f"Customer{i}, Pay0", 100_000 + i) for i in range(2 * LINES_A_SIDE)]
+    check_carried_together(1950, [], sales, [], paired=0)
+
+    # Both months are full. The guide tries every deposit as a payout, and every copy is paired.
+    deposits = [(31, "PAY0", 900_000_001 + i) for i in side]
+    check_carried_together(1951, deposits, sales[:1000], [(1, "SALE", 100_000 + i) for i in side], paired=1000)
+
+
 with server():
     check_month("2020-01", lambda i: 500 + i, lambda i: 500 + i, unmatched=0)
 
@@ -200,3 +225,4 @@ with server():
 
     check_closes_among_duplicates("1980-01", struck=200)
     check_payouts_and_splits()
+    check_carrying_in_one_go()
