@@ -23,6 +23,9 @@ pub fn save_accepted(edit db: State, user: User, month: Month, accepted: Explana
   claim if succeeds and (old db).is_linked() { db.is_linked() }
   claim if succeeds and (old db).is_sound() and month.is_sound() { db.is_sound() }
   claim if succeeds and is_next_draft(old db, month) { db.only_revises(old db) }
+  claim if succeeds {
+    db.saved(month.period) is some(saved) and saved.is_revision_of(month)
+  }
 
   if accepted.kind != :outstanding { return db.save(month) }
 

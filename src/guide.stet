@@ -3,6 +3,7 @@ import calls { Seen }
 import server/backend { Now, User }
 import ../share/carry_offer { CarryOffer }
 import ../share/explanations { Explanation }
+import ../share/ledger { Line }
 import ../share/periods { Period }
 import ../share/processor { Processor }
 import ./access
@@ -19,6 +20,10 @@ export query proposed(user: User, db: State, period: Period) -> List<Explanation
   // A rejected explanation is never offered again, in any month.
   claim if succeeds and db.is_valid() {
     every proposal in result { not was_rejected(db, period, proposal) }
+  }
+
+  claim if succeeds {
+    every proposal in result { proposal.carries_only_entries() }
   }
 
   // Until something in the month is rejected, each unmatched line has a proposal.
@@ -85,24 +90,96 @@ export mutation carry(
   period: Period,
   seen: Seen<CarryOffer>,
 ) {
-  var month = access.month_to_change(db, user, period, :reconcile)
-  (entries, decision) = (seen.value.entries, Decision(db, user, now))
+  // Just the entries that were shown are carried, each by itself, and in this person's name.
+  claim if succeeds {
+    (old db).saved(period) is some(was)
+      and db.saved(period) is some(saved)
+      and adds_carries(was, saved, seen.value.entries, user.id)
+  }
 
-  // Accepting one may change the others' proposals, so they're all judged by the guide as it was.
+  // None had been edited, deleted or matched since, or had its carry rejected.
+  claim if succeeds {
+    (old db).saved(period) is some(was) and every entry in seen.value.entries { was.is_free(entry) }
+  }
+
+  claim if succeeds and (old db).is_valid() {
+    every entry in seen.value.entries { is_unrejected(old db, period, entry) }
+  }
+
+  claim if succeeds {
+    user.role >= Role.bookkeeper.rank() and db.only_revises(old db)
+  }
+
+  var month = access.month_to_change(db, user, period, :reconcile)
+  entries = seen.value.entries
+  check_still_offered(db, user, period, entries)
+  accept_singly(edit month, entries, Decision(db, user, now))
+
+  // The next month gets its copies together, so that it's only paired and saved once.
+  carrying.save_accepted(edit db, user, month, Explanation(:outstanding, entries))
+}
+
+// Accepting one may change the others' proposals, so they're all checked before any is accepted.
+fn check_still_offered(db: State, user: User, period: Period, entries: [Line]) {
+  claim if succeeds {
+    every entry in entries {
+      entry.side == :books and if db.is_valid() { is_unrejected(db, period, entry) }
+    }
+  }
+
   current = proposed(user, db, period)
   for entry in entries {
-    single = Explanation(:outstanding, [entry])
-    if not current.has(single) {
+    if not current.any(proposal => is_carry_of(proposal, entry)) {
       fail calls.invalid(
         "“{entry.description}” has changed, or no longer belongs in the offer, so nothing was carried. Have another look."
       )
     }
-
-    month.accept(single, decision)
   }
+}
 
-  // The next month gets its copies together, so that it's only paired and saved once.
-  carrying.save_accepted(edit db, user, month, Explanation(:outstanding, entries))
+fn is_carry_of(proposal: Explanation, entry: Line) -> Bool {
+  proposal.kind == :outstanding and proposal.lines is [only] and only == entry
+}
+
+// The entry's own "Not cleared yet" repeats no rejection.
+spec fn is_unrejected(db: State, period: Period, entry: Line) -> Bool {
+  any single: Explanation {
+    single.kind == :outstanding and single.lines == [entry] and not was_rejected(db, period, single)
+  }
+}
+
+fn accept_singly(edit month: Month, entries: [Line], decision: Decision) {
+  claim if succeeds { has_accepted(old month, month, entries, decision.user_id) }
+
+  for at, entry in entries {
+    invariant has_accepted(old month, month, entries[..at], decision.user_id)
+
+    month.accept(Explanation(:outstanding, [entry]), decision)
+  }
+}
+
+// `now` has the matches that `was` had, and then a "Not cleared yet" of this user's for each entry.
+spec fn adds_carries(was: Month, now: Month, entries: [Line], user_id: Str) -> Bool {
+  count = was.matches.size
+  now.matches.size == count + entries.size
+    and now.matches[..count] == was.matches
+    and every i, entry in entries {
+      made = now.matches[count + i]
+      made.is_carry() and made.explanation.lines == [entry] and made.decision?.user_id == user_id
+    }
+}
+
+// Nothing else has changed, and no other entry has become outstanding.
+spec fn has_accepted(was: Month, now: Month, entries: [Line], user_id: Str) -> Bool {
+  adds_carries(was, now, entries, user_id)
+    and now.is_rematch_of(was)
+    and now.revision == was.revision
+    and (if was.is_sound() { now.is_sound() })
+    and (every entry in entries { was.is_free(entry) })
+    and every id: Int {
+      is_listed = any entry in entries { entry.id == id }
+      now.outstanding(id) == if is_listed { was.lines.get(id) } else { was.outstanding(id) }
+    }
 }
 
 // The explanation comes from the browser, so it may be out of date, or made up.
