@@ -171,6 +171,10 @@ test "a viewer's confirmation is refused, and so is one that's made up" with sce
     (sale, fee) = (entry(bea, alder), entry(bea, "SERVICE FEE"))
     expect refusal(bea, confirming([sale, fee], november)) == look_again("SERVICE FEE")
     expect refusal(bea, confirming([sale, sale], november)).contains("has just been matched")
+
+    var empty = confirming_offer(bea, alder)
+    empty.body = `{"period":"2026-11","seen":{"entries":[]}}`
+    expect bea.send(empty) fails e and e.kind is :invalid
   })
 }
 
