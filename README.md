@@ -13,6 +13,8 @@ When you disable a founder, look through the invitations under People, and withd
 
 Add each payment processor, such as Stripe, under Processors. The guide then explains a deposit that names it by the entries that do, less their fees. A processor has one set of terms, so payments at other rates, such as those for foreign cards, are matched by hand, along with the rest of their payout.
 
+A month's last sales are usually still with the processor when the statement ends. Under "Not cleared yet", a button such as "Carry 3 entries from Nov 29 on" lists them, and carries them in one go once you confirm. Each can still be undone by itself.
+
 To try the guide, start December 2026, and paste in samples/statement.csv and samples/books.csv. Don't do that on the server that has your real books, since a closed month is there for good.
 
 ## What's proved, and what's tested
@@ -23,8 +25,9 @@ To try the guide, start December 2026, and paste in samples/statement.csv and sa
 | Every match balances to the cent with its stated correction | Checked whenever one is made, received or read from disk. It's proved that a match's lines are always the month's own, as they stand |
 | A payout's correction is, to the cent, the fees that the terms shown with it give | Checked whenever one is made, received or read from disk. It's proved that a fee is the percentage, rounded with halves up, plus the fixed amount, and that a refund has none. It's also proved that a payout is only accepted while the company has a processor with just that name and terms. What the page shows, and the review's totals, are only tested |
 | Changing or removing a processor never changes an accepted match or a closed month | It's proved for every mutation that one which changes a processor changes no month. A payout has its own copy of the name and terms, and that the review and the download go by it is only tested |
-| No entry is in two matches | Proved for every change to a month. It's also proved that the original of a carried entry is in no match but its carry, which has no statement line. The store makes changes one at a time, and eleven tests race people against each other, each at 13 head starts, with about ten orders for each |
+| No entry is in two matches | Proved for every change to a month. It's also proved that the original of a carried entry is in no match but its carry, which has no statement line. The store makes changes one at a time, and twelve tests race people against each other, each at 13 head starts, with about ten orders for each |
 | A carried entry is never lost or doubled | Proved for every mutation: each outstanding entry has exactly one copy in the next month, with the same date, description and amount, and each copy has an outstanding original |
+| Carrying in one go carries just the entries that were shown, all or none | It's proved that a confirmation which succeeds adds one "Not cleared yet" for each entry that was sent, under the sender's account, and no other match to that month. It's also proved that each entry still read as it was sent, was in no match, and hadn't had that carry rejected. The row above gives each its one copy, and it's proved that an offer has just the entries that the guide proposes to carry, from that day on. The rest is only tested: that a refusal or a crash saves nothing, that a good list is accepted and one that the guide now explains otherwise isn't, when the offer appears, its order and total, and that the page sends the list which it showed |
 | A match that a person made stays until it's undone | It's proved that editing lines, carrying them and making the obvious pairs afresh all leave it alone. Which pairs are obvious is only tested |
 | A rejected explanation is never offered again, in any month | It's proved that nothing the guide proposes or accepts, and no pair at the time that the app makes it, repeats a rejection in any saved month. That follows a line through its carries, undone carries, edits and retypings, as src/repeating.stet defines. It holds whatever the processors are, and between a payout and any other kind for the same lines. It's proved that rejecting or sending back saves the rejection, and that no mutation forgets one, or where a line came from. The limits are below |
 | The guide's proposals don't clash | It's proved that they share no line, and have only unmatched lines. Until something in a month is rejected, it's proved that each unmatched line has a proposal. After that, it's only tested that the guide holds back no more than it should |
@@ -51,7 +54,7 @@ Check a paste's preview and its total, since some mistakes can't be seen in the 
 
 A statement's row is refused if its "Status" is Failed, Pending, Declined, Canceled or Cancelled. Any other status, such as "Returned", or a blank, is read as a real payment, and so is a row whose status is in a column with another name. Take those out yourself.
 
-The guide takes up to about a second on a full month, even of payouts. It's slower if a payout of hundreds of entries is rejected, and hundreds of identical deposits could each be that payout under several processors. With 1,000 of each and 20 processors, it takes about eight seconds, and at ten the server refuses to accept or reject.
+The guide takes up to about a second on a full month, even of payouts. It's slower if a payout of hundreds of entries is rejected, and hundreds of identical deposits could each be that payout under several processors. With 1,000 of each and 20 processors, it takes about eight seconds, and at ten the server refuses to accept, reject or carry. Carrying 1,000 entries in one go takes about a tenth of a second more than the guide does.
 
 ## Reading the code
 - share/ has what the server and the page both use. Begin with ledger.stet and explanations.stet.
