@@ -20,35 +20,42 @@ To try the guide, start December 2026, and paste in samples/statement.csv and sa
 ## What's proved, and what's tested
 `stet prove --thorough` checks the proofs, and `stet test --thorough --scripts` runs the tests. NOTES.md has the rules in full.
 
-| Rule | How sure it is |
-|-|-|
-| Every match balances to the cent with its stated correction | Checked whenever one is made, received or read from disk. It's proved that a match's lines are always the month's own, as they stand |
-| A payout's correction is, to the cent, the fees that the terms shown with it give | Checked whenever one is made, received or read from disk. It's proved that a fee is the percentage, rounded with halves up, plus the fixed amount, and that a refund has none. It's also proved that a payout is only accepted while the company has a processor with just that name and terms. What the page shows, and the review's totals, are only tested |
-| Changing or removing a processor never changes an accepted match or a closed month | It's proved for every mutation that one which changes a processor changes no month. A payout has its own copy of the name and terms, and that the review and the download go by it is only tested |
-| No entry is in two matches | Proved for every change to a month. It's also proved that the original of a carried entry is in no match but its carry, which has no statement line. The store makes changes one at a time, and twelve tests race people against each other, each at 13 head starts, with about ten orders for each |
-| A carried entry is never lost or doubled | Proved for every mutation: each outstanding entry has exactly one copy in the next month, with the same date, description and amount, and each copy has an outstanding original |
-| Carrying in one go carries just the entries that were shown, all or none | It's proved that a confirmation which succeeds adds one "Not cleared yet" for each entry that was sent, under the sender's account, and no other match to that month. It's also proved that each entry still read as it was sent, was in no match, and hadn't had that carry rejected. The row above gives each its one copy, and it's proved that an offer has just the entries that the guide proposes to carry, from that day on. The rest is only tested: that a refusal or a crash saves nothing, that a good list is accepted and one that the guide now explains otherwise isn't, when the offer appears, its order and total, and that the page sends the list which it showed |
-| A match that a person made stays until it's undone | It's proved that editing lines, carrying them and making the obvious pairs afresh all leave it alone. Which pairs are obvious is only tested |
-| A rejected explanation is never offered again, in any month | It's proved that nothing the guide proposes or accepts, and no pair at the time that the app makes it, repeats a rejection in any saved month. That follows a line through its carries, undone carries, edits and retypings, as src/repeating.stet defines. It holds whatever the processors are, and between a payout and any other kind for the same lines. It's proved that rejecting or sending back saves the rejection, and that no mutation forgets one, or where a line came from. The limits are below |
-| The guide's proposals don't clash | It's proved that they share no line, and have only unmatched lines. Until something in a month is rejected, it's proved that each unmatched line has a proposal. After that, it's only tested that the guide holds back no more than it should |
-| A closed month never changes | Proved for every mutation |
-| Only a founder closes a month, with every line matched, in agreement with its balances and in order | Proved for every mutation. "In order" means that each earlier month is closed or has no lines at the time. It's also proved that a founder's close is accepted if it meets those and the next rule, has the latest revision, and the month has begun |
-| No month closes with an "Entered twice" that takes out the only copy | It's proved for every mutation that another entry for that amount is matched with the bank, or carried. It's also proved that a close needs one that's within five days and shares a name. Which descriptions share a name, and which entry the review names, are only tested. A month that an earlier build closed stays as it was |
-| A month closes only as the founder saw it | It's proved that a close has to name the month's latest revision, that every change raises the revision, and that closing changes nothing else. That the page sends the revision which it showed is only tested |
-| A founder is warned if a month doesn't open at the last one's closing balance | It's proved that the server sends a warning just when the month is open, and it and the calendar month before have balances that don't meet. Its figures, and that the page shows it, are only tested. The page looks again once the founder has confirmed, so only a change to the earlier month in the instant after that goes unwarned |
-| Nobody can make their decision show another account's address | It's proved that the one function which makes a decision gives it the account of the user that it's passed. That a saved address is the account's own is checked on every change. That each screen, the printout and the download show it is only tested. A name can be any text, even an address, so go by the address in the box |
-| Accepting shrinks the unexplained amount, which is zero only when every line is matched | Proved |
-| Only a bookkeeper or a founder changes a month or a processor | Proved for every mutation |
-| Nobody sees the books until they're let in | It's proved that the one function through which exports read a month refuses them, and so does the one for processors. That no reply hints at one, even to a password reset, is only tested |
+| Rule | Proved, unless it says "checked" | Only tested |
+|-|-|-|
+| Every match balances to the cent with its stated correction | A match's lines are always the month's own, as they now read. The sum is checked whenever a match is made, received or read from disk | |
+| A payout's correction is, to the cent, the fees that its terms give | Each fee is the percentage, rounded with halves up, plus the fixed amount, and a refund has none. The guide accepts a payout only while a processor has just that name and terms. The correction is checked as the sum above is | That a match by hand can't pass for a payout. The review's totals |
+| Changing or removing a processor never changes an accepted match or a closed month | A change to a processor changes no month | That the review and the download use the name and terms that the payout kept |
+| No entry is in two matches | All of it. An entry that's carried can't also be matched in the month that it left | People acting at the same moment. The store takes their changes one at a time |
+| A carried entry is never lost or doubled | Each has exactly one copy in the next month, with the same date, description and amount, and each copy has its original | |
+| Carrying in one go carries just the entries that were shown, all or none | An offer has just the entries that the guide proposes to carry, from that day on. Confirming gives each entry that the page sent its own "Not cleared yet", under your account, and adds no other match to that month. None of them had changed, been matched, or had its own carry rejected | That a refusal or a crash saves nothing. That a good list is accepted, and one that the guide now explains otherwise isn't. When the offer appears, and its order and total |
+| A match that a person made stays until it's undone | Editing lines, carrying them and making the obvious pairs afresh all leave it alone | Which pairs are obvious |
+| A rejected explanation is never offered again, in any month | Rejecting or sending back saves a rejection, which is never forgotten. The guide never proposes or accepts that kind of explanation for those lines again, and the app never makes that pair. This holds when a line is carried, taken back, edited or typed again, and whatever the processors are. **It has gaps, which are below** | That undoing an obvious pair saves a rejection. That a rejection covers another line that reads just the same |
+| The guide's proposals don't clash | They share no line, and have only unmatched lines. Until something in a month is rejected, each unmatched line has one | That after a rejection the guide holds back no more than it should |
+| A closed month never changes | All of it | |
+| Only a founder closes a month, with nothing left over, and in order | At a close, every line is matched, and each earlier month is closed or has no lines. If the statement's balances were entered, its lines agree with them. A founder can always close a month that has begun, has lines or balances, and meets this rule and the next two | |
+| No month closes with an "Entered twice" that takes out the only copy | Another entry for that amount, within five days and sharing a name, is matched with the bank or carried. **It may be a different payment, as below** | Which descriptions share a name, and which entry the review names |
+| A month closes only as the founder saw it | A close is refused if the month has changed since the version that the page names. Closing changes nothing else | |
+| A founder is warned if a month doesn't open at the last one's closing balance | The server sends a warning just when the month is open, it and the calendar month before both have balances, and those don't meet | The warning's figures |
+| Nobody can make their decision show another account's address | The one function that makes a decision gives it the account of the user that it's passed. That a saved address is the account's own is checked on every change | That each screen, the printout and the download show it |
+| Accepting shrinks the unexplained amount, which is zero only when every line is matched | All of it | |
+| Only a bookkeeper or a founder changes a month or a processor | All of it | |
+| Nobody sees the books until they're let in | The only two functions that read a month or a processor for someone refuse anyone who is waiting | That no other reply gives away what's in the books |
 
-Where the proofs stop:
-- It's proved that a line which is typed again takes the place of a deleted one that last read the same in that month, going by a 64-bit hash. If several did, which one it replaces is only tested.
-- So a rejected explanation can come back if its line is deleted, and then typed into another month, or typed as it read before the rejection. That's a new line.
-- It's only tested that a rejection covers a twin of a line that's still there, that it finds an entry whose undone carries an early build didn't record, and that undoing an obvious pair saves a rejection.
-- The proofs about carries, and about rejections across months, start from valid months, as src/state_valid.stet defines them. It's proved that an empty server's are, and that every mutation keeps them so. Months that an earlier build saved are checked when the server starts.
-- They take Stet's store and sign-in on trust.
+All that the page shows is only tested, and so is its sending the server just what it showed. So are reading pasted rows, the limit of 20 processors, their unique names, and which explanations the guide finds. Its payouts are compared with a slow model.
 
-Which explanations the guide finds, the limit of 20 processors, that their names are unique, reading pasted rows, and all that the page shows are only tested. The payouts that it finds are compared with a slow model.
+Where the rules stop:
+- **A match that's sent back can return under another name.** A rejection covers one kind of explanation, and "Matched by hand" is a kind of its own. So after a founder sends one back, the guide may propose the same lines and correction. If their amounts are equal, the app may pair them by itself, and the review doesn't list such pairs. Likewise, entries that were carried as one and sent back are still offered singly, or in one go. Only a payout's rejection covers every kind, and any kind's covers a payout.
+- **A rejection doesn't follow a new line.** A line is new if it's deleted and then typed into another month, or typed as it read before the rejection. One that's typed again in its own month, as it last read, is proved to take the deleted one's place, going by a 64-bit hash. If several read the same, which it replaces is only tested.
+- **A close can take another payment for the original of an "Entered twice".** A processor's name counts as shared, so "Birchwood, Stripe" will do for "Alder, Stripe" if both are for $49.00. So does a long dash between spaces. Check these corrections before you close.
+- "Not cleared yet" is a new explanation in each month, so rejecting it in one doesn't stop it in the next.
+- A founder isn't warned about the opening balance if the month before changes in the instant between their confirming and the close.
+- A person's name can be any text, even an address, so go by the address in the box.
+- The proofs take Stet's store and sign-in on trust.
+
+Months that an earlier build saved:
+- The proofs about carries and rejections start from months whose carries are in order. It's proved that a new server's are, and that every change keeps them so. An earlier build's are checked when the server starts.
+- It's only tested that a rejection finds an entry whose undone carries an early build didn't record.
+- A month that's already closed stays as it was, even if today's rules would refuse to close it.
 
 Check a paste's preview and its total, since some mistakes can't be seen in the text. One is a comma in an unquoted amount, in a row that also leaves off its last cell.
 
