@@ -47,3 +47,48 @@ The owner has already settled these, and they still behave so:
 - With no balances, a statement line can be deleted and the month closed, and the founder isn't told.
 - A disabled founder's invitation still makes a new founder.
 - Nothing can be carried out of a month whose next month is closed.
+
+## 2027-01-08, of e1d3b78
+The code is the same as in the review above, so I looked where that didn't: the forms, the printout, accounts, damaged data and years of use. I tried the built server over HTTP and in Chromium, and found three more bugs. One is in pasting and two are in printing. None changes a saved amount.
+
+These showed nothing wrong:
+- Typing odd amounts and a two-digit year, typing on a slow network, a German browser, and time zones at both ends of the day.
+- Two people editing one line or the balances, and going back to another month with rows ticked or a paste open.
+- A paste whose replies were all lost, and which was then sent again. Files with a byte-order mark, in other encodings, and with 30,000 rows.
+- A correction that arrives before or while a founder confirms the close. Scrolling through 302 corrections, and a formula in the download.
+- Two founders demoting each other at once, a restart with the first founder disabled, and an open tab whose account is disabled, demoted or replaced.
+- A second server on the same data, a missing folder, and a journal that was cut short or altered. The server refused to start, or logged that it had set aside a torn last line.
+- Seven years of 1,900 lines a month, with one check carried through them all. Accepting took 0.1 s, and the list of months and a restart each took 1.8 s.
+
+I couldn't try `stet deploy docker` or its backup, since this copy of Stet lacks the tool that they need.
+
+### Bugs, worst first
+**1. A paste takes an account's name for each row's description, though a plainly named column has it.**
+- Input: Stripe is at 2.9% plus $0.30, and November's statement has "STRIPE PAYOUT" 193.60 on the 6th. Paste this into the books.
+
+      Date,Account name,Memo,Amount
+      11/3/2026,Operating,"Alder, Stripe",100.00
+      11/4/2026,Operating,"Birchwood, Stripe",100.00
+
+- Right: the descriptions come from "Memo", and the guide proposes a payout with $6.40 of fees. It does so if the second column is named "Account". NOTES.md says that a plainly named column is taken first, for the date "and likewise for the other parts".
+- Seen: both entries are saved as "Operating", with no warning, though the preview shows it. The guide proposes striking out Birchwood's sale as "Entered twice", adding the deposit as "Missing from the books", and carrying Alder's sale.
+- Likewise, "Category description" is taken before "Payee", and "Account description" before "Name". A test in share/pasted.tests does want "Transaction description" before "Memo", and NOTES.md has no such exception.
+
+**2. A link in one reason cuts the amounts and the addresses off every row of the printed corrections.**
+- Input: the statement has "AWS" −1,254.18 and "ATM" −900.00, and the books have "AWS hosting" −1,245.18. Match the ATM line alone by hand. Give the reason as `Receipt: https://files.example.com/r/` followed by 128 hex digits. Accept the swapped digits, and print the review on Letter paper.
+- Right: each row has all its columns, as it does on screen. NOTES.md says that printouts show who accepted each correction, with their address.
+- Seen: the table is cut off partway through "Date". "Explanation", "Decided by", "Bank", "Books" and "Correction" are on no page, for either row. An ordinary link to a shared spreadsheet, with 92 characters before its "?", loses "Books" and "Correction". A reason can't be changed once the month is closed.
+
+**3. A large match by hand is printed over the rows that follow it.**
+- Input: the books have 110 sales of 49.00, from "Customer 0 subscription, Stripe" to "Customer 109 subscription, Stripe". The statement has "STRIPE" 5,200.00 and three fees. Match the deposit and the sales by hand, with the reason "One foreign card", as README.md says to do for such a payout. Accept the fees, and print the review.
+- Right: the match's sales, correction and reason can all be read.
+- Seen: four corrections take seven pages. The match's figures are alone on page 2, with nothing under "What", and its sales start on page 3. On page 5, "Adjust these entries by −$190.00" and the reason are printed on top of the sales, and the fees' rows hide customers 58 to 62. With 55 sales nothing is hidden, but the figures are still on a page by themselves.
+
+### More known gaps, for the owner to decide
+I saw each of these happen. NOTES.md allows them or doesn't say, but they could hurt someone.
+1. **What a founder sends back can vanish from the review.** Send back the carry of "Check 1040 Okafor" −2,750.00, and the swapped digits of "ACME" −54.00 and "Acme" −45.00. Then delete the check, and edit Acme to −54.00. The review says "Ready to close" and "There are no corrections", and the month closes. The balances were entered, but they only check the statement.
+2. **The app pairs two different checks, and the review doesn't list them.** The statement has "CHECK 1040" −500.00 on the 28th, and the books have "Check 1051 Pinyon" −500.00 on the 29th. The month closes with no corrections, though one check is missing from the books and the other hasn't cleared.
+3. **A skipped month gets no warning.** April closes at $346.00, May is never started, and June opens at $9,000.00. June closes without a word about either, and after that nothing can be carried out of May.
+4. **A closed month's review drops the warning about its opening balance.** One that opened $100.00 off the month before then says only "The statement adds up", so an accountant who reads it later isn't told.
+5. **A month that's closed early can never take the rest of its statement.** I closed January on the 8th, and a line for the 20th was then refused. The warning is one sentence, "This month hasn't ended yet."
+6. **A date counts as a shared name, and "AT&T" doesn't.** "Alder rent Dec 2026" and "Birch lease Dec 2026", both −500.00 and a day apart, are called "Entered twice". "AT&T BILL PAYMENT" −100.50 and "AT&T phone" −100.00 get "Missing from the books" and "Not cleared yet", which counts the bill twice. Whoever fixes bug 2 of the review above could settle these too.
