@@ -1,0 +1,109 @@
+// A match by hand that a founder has sent back only returns if a person makes it again.
+import calls { Edit, Seen }
+import test_tabs { css }
+import server/scenarios { TestClient }
+import ../share/explanations { Explanation, Kind }
+import ../share/ledger { Line }
+import ../share/money { Money }
+import ../share/periods { Period }
+import ./fixtures {
+  accepting, bookkeeper, december, details, enter_2026, founder, lines_of, november, proposals_for,
+}
+import ./lines
+import ./main { play }
+import ./matching
+import ./months
+import ./review
+
+fn as_read(explanation: Explanation) -> Text {
+  "{explanation.kind.title}: {explanation.lines.map(line => line.description).sorted().join(" + ")}"
+}
+
+fn offered(person: TestClient, period: Period = november) -> List<Text> {
+  proposals_for(person, period).map(as_read)
+}
+
+fn matched(person: TestClient) -> List<Text> {
+  person.send(Server.months.sheet(november)).matches.map(made => as_read(made.explanation))
+}
+
+fn unexplained(person: TestClient) -> Money {
+  person.send(Server.months.sheet(november)).summary.unexplained
+}
+
+fn line_named(person: TestClient, description: Str) -> Line {
+  lines_of(person, november).first_where(line => line.description == description)
+    else panic("November has no such line")
+}
+
+fn by_hand(person: TestClient, descriptions: [Str], kind: Kind = :by_hand) -> Explanation {
+  chosen = Explanation(kind, descriptions.map(description => line_named(person, description)))
+  person.send(Server.matching.by_hand(november, Seen.of(chosen), "I checked."))
+  chosen
+}
+
+fn send_back(made: Explanation) {
+  founder().send(Server.review.send_back(november, made, "Not the same payment."))
+}
+
+test "a check that was sent back with one entry isn't offered or paired with it again"
+    with scenarios, test_tabs {
+  play(() => {
+    bea = bookkeeper()
+    enter_2026(bea, november, ["11-05 CHECK 1040 -500"], ["11-03 Okafor -500", "11-04 Pinyon -500"])
+    send_back(by_hand(bea, ["CHECK 1040", "Okafor"]))
+    expect offered(bea) == ["Same amount: CHECK 1040 + Pinyon", "Not cleared yet: Okafor"]
+    _ = by_hand(bea, ["Pinyon"], kind: :outstanding)
+    expect offered(bea) == ["Missing from the books: CHECK 1040", "Not cleared yet: Okafor"]
+
+    enter_2026(bea, november, ["11-30 SERVICE FEE -15"], [])
+    expect matched(bea) == ["Not cleared yet: Pinyon"] and unexplained(bea) == 1015
+    bea.send(Server.lines.remove(november, [line_named(bea, "Okafor")]))
+    enter_2026(bea, november, [], ["11-03 Okafor -500"])
+    expect matched(bea) == ["Not cleared yet: Pinyon"] and unexplained(bea) == 1015
+
+    _ = by_hand(bea, ["CHECK 1040", "Okafor"])
+    expect founder().open_tab("/months/2026-11/review").texts(css(".corrections tbody tr")) == [
+      "Okafor “I checked.” 2026-11-05 Matched by hand bea bea@example.com −$500.00 −$500.00 $0.00",
+    ]
+  })
+}
+
+test "a correction by hand that was sent back doesn't return under the guide's name for it"
+    with scenarios {
+  play(() => {
+    bea = bookkeeper()
+    enter_2026(bea, november, ["11-05 ATM WITHDRAWAL -900", "11-05 ACME -54"], ["11-05 Acme -45"])
+    send_back(by_hand(bea, ["ATM WITHDRAWAL"]))
+    send_back(by_hand(bea, ["ACME", "Acme"]))
+    each_alone: List<Text> = ["Missing from the books: ACME", "Not cleared yet: Acme"]
+    expect offered(bea) == each_alone
+
+    entry = line_named(bea, "Acme")
+    mended = Edit.of(entry.details(), details("2026-11-05 Acme -54"))
+    _ = bea.send(Server.lines.change(november, entry.id, mended))
+    expect offered(bea) == each_alone
+  })
+}
+
+test "an entry that a founder put back in the books may be carried, but isn't struck out again"
+    with scenarios {
+  play(() => {
+    bea = bookkeeper()
+    enter_2026(bea, november, [], ["11-27 Okafor Law -2750", "11-28 Okafor Law retainer -2750"])
+    send_back(by_hand(bea, ["Okafor Law retainer"]))
+    waiting: List<Text> = ["Not cleared yet: Okafor Law", "Not cleared yet: Okafor Law retainer"]
+    expect offered(bea) == waiting
+    for carry in proposals_for(bea, november) { bea.send(accepting(carry, november)) }
+    expect offered(bea, december) == waiting
+  })
+}
+
+test "lines that were sent back together may still be offered with others" with scenarios {
+  play(() => {
+    bea = bookkeeper()
+    enter_2026(bea, november, ["11-05 DEPOSIT 540"], ["11-04 Acme 450", "11-04 Birch 90"])
+    send_back(by_hand(bea, ["DEPOSIT", "Acme"]))
+    expect offered(bea) == ["Banked together: Acme + Birch + DEPOSIT"]
+  })
+}
