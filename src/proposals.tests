@@ -119,12 +119,13 @@ type Step =
   | accept(Pick)
   | reject(Pick)
   | retype(Pick)
+  | send_back_by_hand(Pick)
 
 test "whatever is decided, proposals are fresh and apart, and can all be accepted" (
   steps: List<Step>,
 ) {
   var month = month_of(["02-05 Acme 33", "02-09 Birch 21"], ["02-04 Acme 12", "02-03 Birch 9"])
-  var rejected = List<Text>()
+  var rejected = List<Text>(), sent_back = List<Text>()
   for step in steps {
     proposals = proposed(month)
     match step {
@@ -139,18 +140,32 @@ test "whatever is decided, proposals are fresh and apart, and can all be accepte
         month.remove_line(line)
         month.add_line(line.side, line.details())
       }
+      :send_back_by_hand(pick) => if proposals.get(pick) is some(proposal) {
+        month.reject(Explanation(:by_hand, proposal.lines), decided)
+        sent_back.push(lines_as_read(proposal))
+      }
     }
 
     month.pair_obvious([])
     expect proposed(month).all(proposal => not rejected.has(as_read(proposal)))
+
+    // Whatever it's called, nothing but a carry has just the lines that were sent back.
+    pairs = month.matches.filter(made => made.decision is none).map(made => copy made.explanation)
+    for unasked in proposed(month) + pairs {
+      expect unasked.kind == :outstanding or not sent_back.has(lines_as_read(unasked))
+    }
   }
 
   for proposal in proposed(month) { month.accept(proposal, decided) }
-  expect month.unexplained() == 0 or not rejected.is_empty()
+  expect month.unexplained() == 0 or not month.rejections.is_empty()
 }
 
 // An explanation as a person would read it, without the ids.
 fn as_read(explanation: Explanation) -> Text {
+  "{explanation.kind.name} {lines_as_read(explanation)}"
+}
+
+fn lines_as_read(explanation: Explanation) -> Text {
   lines = explanation.lines.map(it => "{it.side.name} {it.date} {it.description} {it.amount}")
-  "{explanation.kind.name} {lines.sorted().join(", ")}"
+  lines.sorted().join(", ")
 }

@@ -35,7 +35,8 @@ pub proof fn recorded_is_rejected(db: State, period: Period, explanation: Explan
 }
 
 // "Not cleared yet" is new in each month, and a statement line never leaves its own. A payout
-// says the same as any other kind of the same lines, whatever its processor.
+// says the same as any other kind of the same lines, whatever its processor. A match by hand says
+// the same as whatever else settles those lines, which a carry doesn't.
 pub spec fn says_the_same(
   db: State,
   period: Period,
@@ -45,7 +46,10 @@ pub spec fn says_the_same(
 ) -> Bool {
   (period == when
       or (ours.kind != :outstanding and every line in ours.lines { line.side == :books }))
-    and (ours.kind == theirs.kind or ours.kind == :payout or theirs.kind == :payout)
+    and (ours.kind == theirs.kind
+      or ours.kind == :payout
+      or theirs.kind == :payout
+      or (theirs.kind == :by_hand and ours.kind != :outstanding))
     and ours.lines.size == theirs.lines.size
     and (every a in ours.lines {
       any b in theirs.lines { is_same_line(db, period, a, when, b) }
