@@ -1,9 +1,7 @@
 # Notes
 
 ## Open questions
-Each says what the app does today.
-
-1. **If a founder sends back several entries that were carried by hand as one match, may the guide offer to carry them in one go?** It does. What was sent back is the lump, so the guide still proposes each entry singly, and the offer only accepts those proposals. The founder's note is shown above it.
+There are none.
 
 ## Rules that must always hold
 1. Every match balances to the cent: its statement lines add up to its entries plus its stated correction.
@@ -22,6 +20,7 @@ Each says what the app does today.
 14. Changing or removing a processor never changes an accepted match or a closed month.
 15. No change of processors brings back a rejected explanation.
 16. Confirming an offer to carry carries just the entries that the person was shown, all of them or none. Each gets exactly one copy, even when two people confirm at once.
+17. A match by hand that was sent back returns only if a person makes it by hand again.
 
 | Who | May |
 |-|-|
@@ -95,6 +94,8 @@ The review
 Decisions
 - An accepted payout keeps its processor's name and terms as they were then. Accepting is refused unless they're still the ones that were shown, even if the fees would be the same. The guide then proposes it again with the new terms.
 - A deposit and entries that were rejected or sent back together, as any kind, aren't offered as a payout, and a rejected payout isn't offered as another kind. That holds whatever the processor, and follows lines as any rejection does.
+- Once a match by hand is sent back, the guide doesn't propose just those lines under any name, and the app doesn't pair them. They may still be offered with other lines, and an entry that was taken out of the books may still be offered as "Not cleared yet".
+- A carry by hand counts as "Not cleared yet". So if entries that were carried as one match are sent back, the guide may still offer them singly and in one go, since each is then reviewed by itself.
 - A carried entry is still the same entry. What's rejected or sent back about it in one month stays rejected in every other, also when a carry is undone or made again. A rejection is listed only in the month where it was made.
 - "Not cleared yet" is a new explanation in each month.
 - A rejection also covers the same explanation of lines that have been edited since, or deleted and typed again in their own month, or both, in any order. It covers other lines that read exactly the same if they've been in the month where it was made.

@@ -29,7 +29,7 @@ To try the guide, start December 2026, and paste in samples/statement.csv and sa
 | A carried entry is never lost or doubled | Each has exactly one copy in the next month, with the same date, description and amount, and each copy has its original | |
 | Carrying in one go carries just the entries that were shown, all or none | An offer has just the entries that the guide proposes to carry, from that day on. Confirming gives each entry that the page sent its own "Not cleared yet", under your account, and adds no other match to that month. None of them had changed, been matched, or had its own carry rejected | That a refusal or a crash saves nothing. That a good list is accepted, and one that the guide now explains otherwise isn't. When the offer appears, and its order and total |
 | A match that a person made stays until it's undone | Editing lines, carrying them and making the obvious pairs afresh all leave it alone | Which pairs are obvious |
-| A rejected explanation is never offered again, in any month | Rejecting or sending back saves a rejection, which is never forgotten. The guide never proposes or accepts that kind of explanation for those lines again, and the app never makes that pair. This holds when a line is carried, taken back, edited or typed again, and whatever the processors are. **It has gaps, which are below** | That undoing an obvious pair saves a rejection. That a rejection covers another line that reads just the same |
+| A rejected explanation is never offered again, in any month | Rejecting or sending back saves a rejection, which is never forgotten. The guide never proposes or accepts that kind of explanation for those lines again, and the app never makes that pair. A match by hand that's sent back rules out every kind but "Not cleared yet". This holds when a line is carried, taken back, edited or typed again, and whatever the processors are. **It has gaps, which are below** | That undoing an obvious pair saves a rejection. That a rejection covers another line that reads just the same |
 | The guide's proposals don't clash | They share no line, and have only unmatched lines. Until something in a month is rejected, each unmatched line has one | That after a rejection the guide holds back no more than it should |
 | A closed month never changes | All of it | |
 | Only a founder closes a month, with nothing left over, and in order | At a close, every line is matched, and each earlier month is closed or has no lines. If the statement's balances were entered, its lines agree with them. A founder can always close a month that has begun, has lines or balances, and meets this rule and the next two | |
@@ -44,7 +44,8 @@ To try the guide, start December 2026, and paste in samples/statement.csv and sa
 All that the page shows is only tested, and so is its sending the server just what it showed. So are reading pasted rows, the limit of 20 processors, their unique names, and which explanations the guide finds. Its payouts are compared with a slow model.
 
 Where the rules stop:
-- **A match that's sent back can return under another name.** A rejection covers one kind of explanation, and "Matched by hand" is a kind of its own. So after a founder sends one back, the guide may propose the same lines and correction. If their amounts are equal, the app may pair them by itself, and the review doesn't list such pairs. Likewise, entries that were carried as one and sent back are still offered singly, or in one go. Only a payout's rejection covers every kind, and any kind's covers a payout.
+- **Rejecting one of the guide's explanations covers just that kind.** So if an amount is then edited, the same lines may be offered as another kind, or paired. A payout is the exception: its rejection covers every kind, and any kind's covers a payout.
+- Entries that were carried as one match and sent back are still offered singly, or in one go.
 - **A rejection doesn't follow a new line.** A line is new if it's deleted and then typed into another month, or typed as it read before the rejection. One that's typed again in its own month, as it last read, is proved to take the deleted one's place, going by a 64-bit hash. If several read the same, which it replaces is only tested.
 - **A close can take another payment for the original of an "Entered twice".** A processor's name counts as shared, so "Birchwood, Stripe" will do for "Alder, Stripe" if both are for $49.00. So does a long dash between spaces. Check these corrections before you close.
 - "Not cleared yet" is a new explanation in each month, so rejecting it in one doesn't stop it in the next.

@@ -19,10 +19,12 @@ pub table Kind     | title: Str {
   payout           | "Payout less fees"
 }
 
-// Whether rejecting either kind rejects the other, for the same lines. If a payout were apart from
+// Whether rejecting one kind rejects this one too, for the same lines. If a payout were apart from
 // the rest, adding or removing a processor would bring a rejection back under another name.
-pub fn Kind.overlaps(self, other: Kind) -> Bool {
-  self == other or self == :payout or other == :payout
+pub fn Kind.repeats(self, rejected: Kind) -> Bool {
+  // A match by hand may be anything that the guide has a name for, except a carry.
+  if rejected == :by_hand { return self != :outstanding }
+  self == rejected or self == :payout or rejected == :payout
 }
 
 // One that doesn't balance to the cent can't be made, sent or saved. Its lines are in the order of
@@ -82,10 +84,10 @@ pub fn Explanation.speaks_of_statement(self) -> Bool {
   @kind == :outstanding or @lines.any(line => line.side == :bank)
 }
 
-// Whether the two say the same of the same lines. `is_same` is given one of this explanation's
-// lines, and then one of the other's.
+// Whether this says what the other, rejected one did, of the same lines. `is_same` is given one of
+// this explanation's lines, and then one of the other's.
 pub fn Explanation.repeats(self, other: Explanation, is_same: fn(Line, Line) -> Bool) -> Bool {
-  @kind.overlaps(other.kind)
+  @kind.repeats(other.kind)
     and @lines.size == other.lines.size
     and are_among(@lines, other.lines, (ours, theirs) => is_same(ours, theirs))
     and are_among(other.lines, @lines, (theirs, ours) => is_same(ours, theirs))

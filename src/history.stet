@@ -42,7 +42,7 @@ pub fn History.has_rejected(self, explanation: Explanation) -> Bool {
     if @strikes_out_kept(other, explanation) { result }
   }
 
-  // With no rejection of a kind that overlaps this one, nothing is held back.
+  // With no rejection of a kind that this one repeats, nothing is held back.
   claim if result {
     has_rejected_a(@month, explanation.kind)
       or (not explanation.speaks_of_statement()
@@ -82,14 +82,14 @@ pub fn History.without_spares(self, whole: Line, parts: [Line]) -> List<Line> {
 }
 
 spec fn has_rejected_a(month: Month, kind: Kind) -> Bool {
-  any rejection in month.rejections { rejection.explanation.kind.overlaps(kind) }
+  any rejection in month.rejections { kind.repeats(rejection.explanation.kind) }
 }
 
-// Whether this says "Entered twice" of an entry, though `month` rejected that of the same entry.
+// Whether this says "Entered twice" of an entry, though `month` rejected taking that entry out.
 pub spec fn History.strikes_out_kept(self, month: Month, explanation: Explanation) -> Bool {
   any rejection in month.rejections {
     explanation.kind == :duplicate
-      and rejection.explanation.kind == :duplicate
+      and rejection.explanation.kind is :duplicate | :by_hand
       and explanation.lines is [entry]
       and rejection.explanation.lines is [kept]
       and entry.side == :books

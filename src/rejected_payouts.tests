@@ -57,7 +57,8 @@ test "a rejected fee doesn't come back as a payout" with scenarios {
   })
 }
 
-test "a payout or a match by hand that's sent back isn't offered as a payout" with scenarios {
+test "a payout or a match by hand that's sent back isn't offered as a payout or a fee"
+    with scenarios {
   play(() => {
     (bea, boss) = (with_stripe(bookkeeper(), [deposit], [sale]), founder())
     payout = copy proposals_for(bea, november)[0]
@@ -71,7 +72,7 @@ test "a payout or a match by hand that's sent back isn't offered as a payout" wi
     )
 
     boss.send(Server.review.send_back(november, made, "That's another sale."))
-    expect kinds(bea) == if made.kind == :payout { each_alone } else { [:small_difference] }
+    expect kinds(bea) == each_alone
   })
 }
 
