@@ -107,3 +107,16 @@ test "lines that were sent back together may still be offered with others" with 
     expect offered(bea) == ["Banked together: Acme + Birch + DEPOSIT"]
   })
 }
+
+test "sending a match back parts the app's pair of lines that read just the same" with scenarios {
+  play(() => {
+    bea = bookkeeper()
+    (check, entry) = ("11-05 CHECK -500", "11-03 Okafor -500")
+    enter_2026(bea, november, [check, check], [entry, entry])
+    made = by_hand(bea, ["CHECK", "Okafor"])
+    enter_2026(bea, november, ["11-01 RENT -900"], ["11-01 Rent -900"])
+    expect matched(bea)[1..] == ["Same amount: RENT + Rent", "Same amount: CHECK + Okafor"]
+    send_back(made)
+    expect matched(bea) == ["Same amount: RENT + Rent"]
+  })
+}

@@ -18,8 +18,11 @@ def signer(signature):
 
 
 @contextlib.contextmanager
-def server(saved):
-    subprocess.run(["tar", "-xzof", pathlib.Path(__file__).parent / f"data/{saved}.tar.gz"], check=True)
+def server(saved=None):
+    """With no data named, this starts again on what the last server left."""
+    if saved:
+        shutil.rmtree("data", ignore_errors=True)
+        subprocess.run(["tar", "-xzof", pathlib.Path(__file__).parent / f"data/{saved}.tar.gz"], check=True)
     process = subprocess.Popen([os.environ["PROGRAM"]])
     try:
         for _ in range(300):
@@ -32,7 +35,6 @@ def server(saved):
     finally:
         process.kill()
         process.wait()
-        shutil.rmtree("data")
 
 
 # Bea called herself "Founder", accepted two corrections and was disabled. One is an "Entered twice"
@@ -57,3 +59,25 @@ assert [(proposal["kind"], [line["description"] for line in proposal["lines"]]) 
     ("unrecorded", ["STRIPE PAYOUT"]),
     ("outstanding", ["Alder, Stripe"]),
 ]
+
+
+def standing(period):
+    sheet = call("months/sheet", period=period)
+    matches = [" + ".join(line["description"] for line in made["explanation"]["lines"]) for made in sheet["matches"]]
+    return sheet["revision"], matches, sheet["summary"]["unexplained"]
+
+
+# A founder sent back "CHECK 1040" with "Okafor", that build paired them, and November was closed.
+with server("sent_back_closed"):
+    assert standing("2026-11") == (9, ["Pinyon", "Okafor + CHECK 1040", "SERVICE FEE"], 0)
+
+# Here November is open. A check was sent back in May too, and then a person accepted it. In July,
+# one was sent back with "Elm", which was then typed again in June, edited, carried and paired.
+# The revisions were 6, 8, 8 and 7. A second start changes nothing more.
+for saved in ["sent_back_open", None]:
+    with server(saved):
+        assert standing("2026-05") == (6, ["Rent + RENT", "Fir + CHECK 1001"], 0)
+        assert standing("2026-06") == (8, ["Elm Street"], 0)
+        assert standing("2026-07") == (9, ["RENT + Rent"], 140), standing("2026-07")
+        assert standing("2026-11") == (8, ["Pinyon"], 1015)
+        assert [line["description"] for line in call("months/sheet", period="2026-12")["lines"]] == ["Pinyon"]
