@@ -95,6 +95,7 @@ Decisions
 - An accepted payout keeps its processor's name and terms as they were then. Accepting is refused unless they're still the ones that were shown, even if the fees would be the same. The guide then proposes it again with the new terms.
 - A deposit and entries that were rejected or sent back together, as any kind, aren't offered as a payout, and a rejected payout isn't offered as another kind. That holds whatever the processor, and follows lines as any rejection does.
 - Once a match by hand is sent back, the guide doesn't propose just those lines under any name, and the app doesn't pair them. They may still be offered with other lines, and an entry that was taken out of the books may still be offered as "Not cleared yet".
+- An open month loses a pair that the app made, if a match by hand that was sent back covers it. That happens when the match is sent back, or when the server starts if an earlier build made the pair. Closed months, and matches that people made, stay as they are.
 - A carry by hand counts as "Not cleared yet". So if entries that were carried as one match are sent back, the guide may still offer them singly and in one go, since each is then reviewed by itself.
 - A carried entry is still the same entry. What's rejected or sent back about it in one month stays rejected in every other, also when a carry is undone or made again. A rejection is listed only in the month where it was made.
 - "Not cleared yet" is a new explanation in each month.

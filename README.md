@@ -29,7 +29,7 @@ To try the guide, start December 2026, and paste in samples/statement.csv and sa
 | A carried entry is never lost or doubled | Each has exactly one copy in the next month, with the same date, description and amount, and each copy has its original | |
 | Carrying in one go carries just the entries that were shown, all or none | An offer has just the entries that the guide proposes to carry, from that day on. Confirming gives each entry that the page sent its own "Not cleared yet", under your account, and adds no other match to that month. None of them had changed, been matched, or had its own carry rejected | That a refusal or a crash saves nothing. That a good list is accepted, and one that the guide now explains otherwise isn't. When the offer appears, and its order and total |
 | A match that a person made stays until it's undone | Editing lines, carrying them and making the obvious pairs afresh all leave it alone | Which pairs are obvious |
-| A rejected explanation is never offered again, in any month | Rejecting or sending back saves a rejection, which is never forgotten. The guide never proposes or accepts that kind of explanation for those lines again, and the app never makes that pair. A match by hand that's sent back rules out every kind but "Not cleared yet". This holds when a line is carried, taken back, edited or typed again, and whatever the processors are. **It has gaps, which are below** | That undoing an obvious pair saves a rejection. That a rejection covers another line that reads just the same |
+| A rejected explanation is never offered again, in any month | Rejecting or sending back saves a rejection, which is never forgotten. The guide never proposes or accepts that kind of explanation for those lines again, and the app never makes that pair. A match by hand that's sent back rules out every kind but "Not cleared yet". This holds when a line is carried, taken back, edited or typed again, and whatever the processors are. **It has gaps, which are below** | That undoing an obvious pair saves a rejection. That a rejection covers another line that reads just the same, and that sending a match back parts the app's pair of such lines |
 | The guide's proposals don't clash | They share no line, and have only unmatched lines. Until something in a month is rejected, each unmatched line has one | That after a rejection the guide holds back no more than it should |
 | A closed month never changes | All of it | |
 | Only a founder closes a month, with nothing left over, and in order | At a close, every line is matched, and each earlier month is closed or has no lines. If the statement's balances were entered, its lines agree with them. A founder can always close a month that has begun, has lines or balances, and meets this rule and the next two | |
@@ -38,7 +38,7 @@ To try the guide, start December 2026, and paste in samples/statement.csv and sa
 | A founder is warned if a month doesn't open at the last one's closing balance | The server sends a warning just when the month is open, it and the calendar month before both have balances, and those don't meet | The warning's figures |
 | Nobody can make their decision show another account's address | The one function that makes a decision gives it the account of the user that it's passed. That a saved address is the account's own is checked on every change | That each screen, the printout and the download show it |
 | Accepting shrinks the unexplained amount, which is zero only when every line is matched | All of it | |
-| Only a bookkeeper or a founder changes a month or a processor | All of it | |
+| Only a bookkeeper or a founder changes a month or a processor | All of it, with one exception. In a change that no account makes, as at a start, the server may take back pairs that the app made in an open month | |
 | Nobody sees the books until they're let in | The only two functions that read a month or a processor for someone refuse anyone who is waiting | That no other reply gives away what's in the books |
 
 All that the page shows is only tested, and so is its sending the server just what it showed. So are reading pasted rows, the limit of 20 processors, their unique names, and which explanations the guide finds. Its payouts are compared with a slow model.
@@ -56,6 +56,7 @@ Where the rules stop:
 Months that an earlier build saved:
 - The proofs about carries and rejections start from months whose carries are in order. It's proved that a new server's are, and that every change keeps them so. An earlier build's are checked when the server starts.
 - It's only tested that a rejection finds an entry whose undone carries an early build didn't record.
+- If an earlier build paired lines whose match by hand had been sent back, an open month loses that pair when the server starts, and they're unexplained again. It's proved that this step leaves no such pair in a month, and keeps every match that a person made. That a start runs it on every month, and that other pairs stay, is only tested.
 - A month that's already closed stays as it was, even if today's rules would refuse to close it.
 
 Check a paste's preview and its total, since some mistakes can't be seen in the text. One is a comma in an unquoted amount, in a row that also leaves off its last cell.

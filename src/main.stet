@@ -26,6 +26,7 @@ import ./state { database }
 claim never uses private_rows.read_as except [
   access.find_month,
   access.processors,
+  pairing.unpair_sent_back_in,
   state.State.rules,
   state.State.check_link,
   state.State.check_all_sound,
@@ -49,6 +50,7 @@ fn main() {
     earlier_pages.remember(edit page, database.upload_folder().path)
     people.add_first_founder()
     people.copy_addresses()
+    pairing.unpair_sent_back()
 
     // Up to four cores serve requests. They share what's provided above, and each has its own
     // copy of anything that's created inside this call (stet doc SERVICE.cores).

@@ -132,9 +132,7 @@ pub fn Month.check_free(self, seen: [Line]) {
 pub fn Month.pair_obvious(edit self, others: [Month]) {
   claim identical(self, Month { ..old self, matches: @matches })
   claim if succeeds {
-    every made in @matches {
-      made.decision is not none or not History(old self, others).has_rejected(made.explanation)
-    }
+    every made in @matches { may_stand(made, History(old self, others)) }
   }
 
   history = History(self, others)
@@ -142,6 +140,38 @@ pub fn Month.pair_obvious(edit self, others: [Month]) {
   pairs = obvious.pairs(undecided).filter(pair => not history.has_rejected(pair))
   @drop_pairs()
   for pair in pairs { @accept(pair, none) }
+}
+
+// A rejection may cover a pair that the app had already made.
+pub fn Month.drop_rejected_pairs(edit self, others: [Month]) {
+  claim identical(self, Month { ..old self, matches: @matches })
+  claim every made in @matches {
+    (old @matches).has(made) and may_stand(made, History(old self, others))
+  }
+
+  history = History(self, others)
+  kept = @matches.filter(made => may_stand(made, history))
+  proof keeps_decisions(@matches, history)
+  @matches = kept
+}
+
+proof fn keeps_decisions(matches: [Match], history: History) {
+  spec left = matches.filter(made => may_stand(made, history))
+  claim left.filter(made => made.decision is not none)
+    == matches.filter(made => made.decision is not none)
+
+  if matches.size > 0 { keeps_decisions(matches[..matches.size - 1], history) }
+}
+
+fn may_stand(made: Match, history: History) -> Bool {
+  made.decision is not none or not history.has_rejected(made.explanation)
+}
+
+// Whether this is `earlier` with nothing changed but its revision, and the loss of obvious pairs.
+pub fn Month.only_drops_pairs(self, earlier: Month) -> Bool {
+  Month { ..self, matches: [] } == Month { ..earlier, matches: [], revision: @revision }
+    and @matches.all(made => earlier.matches.has(made))
+    and earlier.matches.all(made => made.decision is none or @matches.has(made))
 }
 
 fn Month.drop_pairs(edit self) {

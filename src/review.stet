@@ -34,6 +34,7 @@ export mutation send_back(
 
   _ = month.undo(seen)
   month.reject(seen, Decision(db, user, now, note))
+  month.drop_rejected_pairs(access.months_around(db, user, month))
   carrying.save_undone(edit db, user, month, seen)
 }
 

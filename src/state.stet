@@ -105,8 +105,15 @@ pub State is saved_state.Stored {
 
     tx.guard_rule("an account's address is the one that it signs in with", true_addresses)
 
-    by_bookkeeper =
-      months.all_changes(before.months, (_, _, _) => tx.role >= Role.bookkeeper.rank())
+    // With no caller, as at a start, the app may take back pairs that it made itself.
+    reader = private_rows.read_as(company)
+    by_bookkeeper = months.all_changes(before.months, (_, was, now) => {
+      tx.role >= Role.bookkeeper.rank()
+        or (tx.user_id == ""
+          and opened(was, reader) is some(earlier)
+          and opened(now, reader)?.only_drops_pairs(earlier) == true)
+    })
+
     kept_by_bookkeeper =
       tx.keeps_rule("only a bookkeeper or a founder changes a month", by_bookkeeper)
     proved require kept_by_bookkeeper
@@ -125,7 +132,6 @@ pub State is saved_state.Stored {
     kept_leaves_months = tx.keeps_rule("a change of processors changes no month", leaves_months)
     proved require kept_leaves_months
 
-    reader = private_rows.read_as(company)
     remembers = months.all_changes(before.months, (_, was, now) => {
       keeps_rejections(opened(was, reader), opened(now, reader))
     })

@@ -73,6 +73,29 @@ fn settled_month() -> Month {
   month
 }
 
+test "with no caller, the app may take back its own pair, and do nothing else" {
+  var paired = settled_month()
+  paired.add_line(:bank, details("02-28 FEE -5"))
+  fee = Explanation(:unrecorded, [paired.line(3)])
+  paired.accept(fee, decided)
+  var parted = copy paired
+  _ = parted.undo(paired.matches[0].explanation)
+  expect may_save("", paired, parted) and not may_save("ann", paired, parted)
+
+  var undone = copy parted, longer = copy parted
+  _ = undone.undo(fee)
+  longer.add_line(:bank, details("02-28 INTEREST 2"))
+  expect not may_save("", paired, each(undone, longer)) and not may_save("", parted, paired)
+}
+
+// Whether the rules let someone who has no role put one month in another's place.
+fn may_save(user_id: Str, was: Month, now: Month) -> Bool {
+  var after = holding(was), tx = saved_state.fake_tx(user_id, Moment.epoch(), 0)
+  after.save(now)
+  saved_state.run_rules(holding(was), after, edit tx)
+  tx.broken_rule is none
+}
+
 fn closed_month() -> Month {
   var month = settled_month()
   month.close(decided)
