@@ -71,6 +71,19 @@ test "a month can't close once the original has another amount" with scenarios {
   })
 }
 
+test "a month can't close on an original that shares only a dash" with scenarios, test_tabs {
+  play(() => {
+    boss = founder()
+    enter_2026(boss, november, [], List.filled(2, "11-27 Okafor — retainer -500"))
+    _ = accept_next(boss, :duplicate)
+    boss.send(Server.lines.remove(november, lines_of(boss, november)[..1]))
+    enter_2026(boss, november, ["11-29 BIRCH -500"], ["11-28 Birch — lease -500"])
+    expect boss.send(closing(boss, november)) fails e and e.message.contains("Okafor")
+    listed = boss.open_tab("/months/2026-11/review").texts(css(".closing li"))
+    expect listed is [only] and only.starts_with("“Okafor — retainer” of 2026-11-27 no longer")
+  })
+}
+
 fn is_called_twice(first: Str, second: Str, processors: [Processor]) -> Bool {
   month = month_of([], ["02-03 {first} 49", "02-04 {second} 49"])
   proposed(month, processors).any(proposal => proposal.kind == :duplicate)

@@ -84,6 +84,20 @@ test "an entry is a duplicate of a later one that the bank has" {
   expect offered(month) == ["same_amount 1+3 0.00", "duplicate 2 87.00"]
 }
 
+test "a dash, a bullet or a currency's sign doesn't make two entries one" {
+  mark = each("—", "•", "€")
+  expect offered(month_of([], ["02-27 Alder {mark} rent -500", "02-28 Birch {mark} lease -500"]))
+    == ["outstanding 1 500.00", "outstanding 2 500.00"]
+}
+
+test "a name isn't hidden by a curly quote, a long dash or a no-break space" {
+  payroll = each("Gusto’s payroll", "Gusto—payroll", "Gusto\u{a0}payroll")
+  expect offered(month_of(["02-13 GUSTO NET -100", "02-13 GUSTO TAX -200"], ["02-13 {payroll} -300"]))
+    == ["split 1+2+3 0.00"]
+  expect offered(month_of(["02-10 CAFÉ LUZ -20.50"], ["02-10 “Café” -20"]))
+    == ["small_difference 1+2 -0.50"]
+}
+
 const sample_statement: [u8] = embed "../samples/statement.csv"
 const sample_books: [u8] = embed "../samples/books.csv"
 
