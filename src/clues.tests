@@ -63,3 +63,60 @@ test "two lines share a name if they read the same, or both have a telling word"
     }
   }
 }
+
+// ## What ends a word
+
+// Every punctuation character, symbol and space that Unicode has, and signs made of several parts.
+fn all_signs() -> List<Text> {
+  var signs: List<Text> = ["❤️", "ℹ️", "#️⃣", "👨‍👩‍👧", "👍🏽", "🏳️‍🌈", "=\u{338}", "\u{200b}", "\u{200e}"]
+  for code in 0..0x20000 {
+    c = Char.of(code) else continue
+    if unicode.is_punctuation_or_symbol(c) or c.is_space() { signs.push("{c}") }
+  }
+
+  signs
+}
+
+test "no sign is a name, or hides the one that's beside it" {
+  for sign in all_signs() {
+    run = sign.repeat(3)
+    expect (sign, share_a_name("Alder {run} rent", "Birch {run} lease")) == (sign, false)
+    expect (sign, share_a_name("my{sign}Gusto{sign}payroll", "GUSTO NET")) == (sign, true)
+    expect (sign, keys_in("Alder{sign}Stripe{sign}88").has("stripe")) == (sign, true)
+  }
+}
+
+// Some of these have the same letters, marks or endings, and none has another's name.
+const names_of_the_world: [Str] = [
+  "Café",
+  "Cafe\u{301}s",
+  "ΟΔΟΣ",
+  "Сбер",
+  "東京電力",
+  "林",
+  "삼성",
+  "שלום",
+  "किताब",
+  "किसान",
+  "น้ำ",
+  "မြန်မာ",
+  "کتاب\u{200c}ها",
+  "میز\u{200c}ها",
+  "ශ්\u{200d}රී",
+  "٢٠٤١",
+]
+
+test "a name in any script is shared with itself and no other, whatever is around it" {
+  (before, after) = each(("", ""), ("“", "”"), ("❤️", "’s"), ("—", "\u{a0}—"), ("「", "」、"))
+  for ours in names_of_the_world {
+    for theirs in names_of_the_world {
+      expect share_a_name("{before}{ours}{after} rent", "{theirs} {before}lease{after}")
+        == (ours == theirs)
+    }
+  }
+}
+
+test "descriptions with no name in them are alike only if they read exactly the same" {
+  expect share_a_name("— €", "— €") and not share_a_name("— €", "€ —")
+  expect not share_a_name("1️⃣ Alder", "1️⃣ Birch")
+}
