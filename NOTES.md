@@ -21,6 +21,7 @@ There are none.
 15. No change of processors brings back a rejected explanation.
 16. Confirming an offer to carry carries just the entries that the person was shown, all of them or none. Each gets exactly one copy, even when two people confirm at once.
 17. A match by hand that was sent back returns only if a person makes it by hand again.
+18. Different descriptions never share a name by punctuation alone, or lose one by the mark that's beside it.
 
 | Who | May |
 |-|-|
@@ -68,6 +69,8 @@ The guide
 - A pair is obvious if the amounts are equal, the dates are within five days, and neither line has another such partner. These pairs are made afresh whenever the lines change.
 - Equal amounts are proposed however far apart their dates are. Other matches have to be within 14 days, and a duplicate within five.
 - Entries that are banked together have the line's sign, and are sought among the 40 nearest in date.
+- Two descriptions share a name if they read exactly the same, or have a word or a number in common, in any script and ignoring case. A bank's usual words, such as "payment", don't count, and nor does one of just one or two English letters or digits.
+- Any punctuation, symbol or space ends a word, and is never a name itself, both in the guide and for a close.
 - For "Fee or rounding", a fee is up to 5% of the entry, and rounding is up to a dollar. Both need the descriptions to share a name.
 - "Payout less fees" explains a deposit that names a processor, by entries that come to exactly that deposit once their fees are taken off. Its correction is to record the fees, and leaves the sales as they are.
 - A payout's candidates name the same processor, are dated on the deposit's day or up to 14 days before, and are in no match or earlier proposal. Carried entries count, and earlier deposits are served first.

@@ -47,7 +47,7 @@ Where the rules stop:
 - **Rejecting one of the guide's explanations covers just that kind.** So if an amount is then edited, the same lines may be offered as another kind, or paired. A payout is the exception: its rejection covers every kind, and any kind's covers a payout.
 - Entries that were carried as one match and sent back are still offered singly, or in one go.
 - **A rejection doesn't follow a new line.** A line is new if it's deleted and then typed into another month, or typed as it read before the rejection. One that's typed again in its own month, as it last read, is proved to take the deleted one's place, going by a 64-bit hash. If several read the same, which it replaces is only tested.
-- **A close can take another payment for the original of an "Entered twice".** A processor's name counts as shared, so "Birchwood, Stripe" will do for "Alder, Stripe" if both are for $49.00. So does a long dash between spaces. Check these corrections before you close.
+- **A close can take another payment for the original of an "Entered twice".** A processor's name counts as shared, so "Birchwood, Stripe" will do for "Alder, Stripe" if both are for $49.00. Check these corrections before you close.
 - "Not cleared yet" is a new explanation in each month, so rejecting it in one doesn't stop it in the next.
 - A founder isn't warned about the opening balance if the month before changes in the instant between their confirming and the close.
 - A person's name can be any text, even an address, so go by the address in the box.

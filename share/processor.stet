@@ -2,6 +2,7 @@
 import unicode
 import ./ledger { Line }
 import ./money { Amount, Money, dollars }
+import ./words { words_in }
 
 pub type ProcessorName = Text
   where 2 <= it.char_count() <= 30 and is_one_word(it),
@@ -25,7 +26,9 @@ pub fn Processor.key(self) -> Text { unicode.name_key(@name) }
 // The words of a description, without their case. It names a processor if one of them is its key.
 pub fn keys_in(description: Str) -> List<Text> {
   key = unicode.name_key(description)
-  words_of(key).filter(word => not word.is_empty()).map(word => Text(word))
+
+  // A processor's name has no joiner, so one ends a word here too.
+  words_in(key).flat_map(words_of).filter(word => not word.is_empty()).map(word => Text(word))
 }
 
 // A negative amount is a refund, and has no fee.

@@ -4,6 +4,7 @@ import ../share/explanations { Explanation, Kind }
 import ../share/ledger { Line }
 import ../share/money { Amount }
 import ../share/processor { Processor, keys_in }
+import ../share/words { words_in }
 
 // Names the slip of the hand that would turn one amount into the other, if there is one.
 pub fn slip(bank: Amount, books: Amount) -> Kind? {
@@ -81,23 +82,18 @@ const filler: [Str] = [
 ]
 
 fn telling_words(description: Str) -> List<Text> {
-  spaced = unicode.lower(description).bytes.map(byte => if is_in_word(byte) { byte } else { ' ' })
-  words = spaced.utf8_lossy()
-  words.split(' ')
-    .list()
+  // Each is lowered by itself, since a Greek word's last letter would depend on what follows it.
+  words_in(description)
+    .map(word => unicode.lower(word))
     .filter(word => word.size >= 3 and not filler.has(word))
-    .map(word => Text(word))
 }
 
-// The telling words, but for those that only name a processor. A curly quote or a long dash counts
-// as part of a word here, so this also drops “Stripe”, and the dash in "Alder — Stripe".
+// The telling words, but for those that only name a processor.
 fn words_besides(keys: [Text], description: Str) -> List<Text> {
   words = telling_words(description)
   if keys.is_empty() or not keys_in(description).any(key => keys.has(key)) { return words }
   words.filter(word => not keys_in(word).all(key => keys.has(key)))
 }
-
-fn is_in_word(byte: u8) -> Bool { byte is 'a'..='z' | '0'..='9' or byte >= 0x80 }
 
 // ## Duplicates
 
