@@ -100,6 +100,25 @@ test "a paste is refused if either of two columns could be the amount" {
   expect lines_in("Date,Memo,Foreign amount,Local amount\n2/3/27,Acme,-100,-108") == [unclear]
 }
 
+test "a fee, a tax or a net figure isn't taken for the amount" {
+  amounts = each(
+    "Gross,Fee amount,Net",
+    "Total,Tax amount",
+    "Net amount",
+    "Transaction amount,Billing amount",
+  )
+  cells = amounts.split(',').list().map(_ => "3.20").join(",")
+  expect lines_in("Date,Description,{amounts}\n2/4/27,Alder,{cells}", :books) == [unclear]
+}
+
+test "a column that's named as the whole amount is taken" {
+  expect lines_in("Date,Description,Amount,Fee amount\n2/4/27,Alder,100.00,3.20", :books)
+    == ["2027-02-04 Alder 100.00"]
+  name = each("Amount (USD)", "Transaction amount")
+  expect lines_in("Date,Description,{name}\n2/4/27,Alder,100.00", :books)
+    == ["2027-02-04 Alder 100.00"]
+}
+
 test "a first row isn't taken for a header because of its description" {
   expect lines_in("2/3/27,Update payee amount,-5") == ["2027-02-03 Update payee amount -5.00"]
 }
