@@ -316,3 +316,35 @@ test "a pending row is to be taken out, and not mended, if it has no date or amo
   expect lines_in("Date,Memo,Amount,Status\n,Figma,,Pending")
     == ["Row 2: Its status is “Pending”, so it isn't on the statement. Take it out."]
 }
+
+// ## Generated headers
+
+// The columns of figures that a sheet may have, and whether each is the whole of what was paid.
+table Figure  | title: Str           | is_whole: Bool {
+  amount      | "Amount"             | true
+  in_dollars  | "Amount (USD)"       | true
+  transaction | "Transaction amount" | true
+  in_euros    | "Amount (EUR)"       | false
+  fee         | "Fee amount"         | false
+  due         | "Amount due"         | false
+  plural      | "Amounts"            | false
+  gross       | "Gross"              | false
+  balance     | "Balance amount"     | false
+}
+
+type Figures = List<(Figure, Spelling)> where 1 <= it.size <= 4
+
+test "an amount only comes from a column that's named as the whole, and isn't in doubt" (
+  side: Side,
+  figures: Figures,
+) {
+  header = figures.map(((figure, spelling)) => spelling.of(figure.title)).join(",")
+  cells = figures.map(((figure, _)) => if figure.is_whole { "100" } else { "3.20" }).join(",")
+  found = lines_in("Date,Memo,{header}\n2/3/27,Alder,{cells}", side)
+  rivals = figures.map(it => it.0).filter(figure => figure is not :gross | :balance)
+  if rivals is [only] and only.is_whole {
+    expect found == ["2027-02-03 Alder 100.00"]
+  } else {
+    expect found == [unclear] or (rivals.has(:amount) and found == ["2027-02-03 Alder 100.00"])
+  }
+}
