@@ -97,6 +97,9 @@ fn find_column(names: [Text], words: [Str]) -> Int? {
   words.filter_map(word => candidates(names, [word]).first()).first()
 }
 
+// A column with any other name, such as "Fee amount", may hold just a part of what was paid.
+const amount_names: [Str] = ["amount", "amount (usd)", "transaction amount"]
+
 // A debit is money out on a bank's statement, but money in on the company's own cash account.
 fn find_amount_columns(all_names: [Text], side: Side) -> AmountColumns? {
   names = all_names.map(name => if name.contains("balance") { Text("") } else { copy name })
@@ -104,7 +107,11 @@ fn find_amount_columns(all_names: [Text], side: Side) -> AmountColumns? {
   (in_words, out_words) = (["deposit", "money in", inward], ["withdrawal", "money out", outward])
   signed = candidates(names, ["amount"])
   match (candidates(names, in_words), candidates(names, out_words)) {
-    ([], []) => if signed is [at] { :signed(at) } else { none }
+    ([], []) => if signed is [at] and amount_names.has(unicode.trim(names[at])) {
+      :signed(at)
+    } else {
+      none
+    }
     ([in_at], [out_at]) if in_at != out_at => {
       // Beside an "Amount", such a name as "Debit account" isn't likely to hold money.
       is_plain = is_named(names[in_at], in_words) and is_named(names[out_at], out_words)
