@@ -89,6 +89,17 @@ test "a description is taken before a memo, however it's named" {
     == ["2027-02-03 Acme -5.00"]
 }
 
+test "a description isn't taken from a column about the account or the category" {
+  columns = each(
+    "Account name,Memo",
+    "Category description,Payee",
+    "Account description,Name",
+    "Memo,Transaction description",
+    "Account,Vendor name",
+  )
+  expect lines_in("Date,{columns},Amount\n2/3/27,Operating,Acme,-5") == ["2027-02-03 Acme -5.00"]
+}
+
 test "a balance or an account's number isn't taken for the amount" {
   expect lines_in("Date,Memo,Balance amount,Transaction amount\n2/3/27,Rent,9000,-3200")
     == ["2027-02-03 Rent -3200.00"]

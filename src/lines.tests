@@ -1,6 +1,8 @@
 import test_tabs { BrowserTab, css }
 import server/scenarios { kill, start }
-import ./fixtures { bookkeeper, details, february, lines_of, november, started, viewer }
+import ./fixtures {
+  bookkeeper, details, february, lines_of, november, proposals_for, started, viewer, with_stripe,
+}
 import ./main { play }
 import ./months
 
@@ -126,6 +128,24 @@ test "pasted rows are added once all can be read, with a warning of repeats"
     tab.click("Paste entries")
     tab.type("Rows", "2/1/27,Rent,-900\n2/3/27,Sale,150")
     expect tab.is_visible("This month already has 1 of these, which would be added again.")
+  })
+}
+
+test "pasted sales are named as their memos, and not as their account" with scenarios, test_tabs {
+  play(() => {
+    bea = with_stripe(bookkeeper(), ["11-06 STRIPE PAYOUT 193.60"], [])
+    rows = [
+      "Date,Account name,Memo,Amount",
+      `11/3/2026,Operating,"Alder, Stripe",100.00`,
+      `11/4/2026,Operating,"Birchwood, Stripe",100.00`,
+    ]
+    tab = bea.open_tab("/months/2026-11/lines")
+    tab.click("Paste entries")
+    tab.type("Rows", rows.join("\n"))
+    tab.click("Add 2 entries")
+    expect lines_of(bea, november).map(line => line.description)
+      == ["Alder, Stripe", "Birchwood, Stripe", "STRIPE PAYOUT"]
+    expect proposals_for(bea, november).map(it => (it.kind, it.correction)) == [(:payout, -6.40)]
   })
 }
 
