@@ -359,3 +359,25 @@ test "an amount only comes from a column that's named as the whole, and isn't in
     expect found == [unclear] or (rivals.has(:amount) and found == ["2027-02-03 Alder 100.00"])
   }
 }
+
+// The columns of text that a sheet may have. The first six are taken in this order. Of the rest,
+// one with "description" in its name is taken before one with "name".
+table Label   | title: Str {
+  description | "Description"
+  transaction | "Transaction description"
+  either      | "Memo/Description"
+  payee       | "Payee"
+  name        | "Name"
+  memo        | "Memo"
+  category    | "Category description"
+  account     | "Account name"
+}
+
+type Labels = List<(Label, Spelling)> where 1 <= it.size <= 4
+
+test "the description comes from the best column there is, wherever that stands" (labels: Labels) {
+  header = labels.map(((label, spelling)) => spelling.of(label.title)).join(",")
+  cells = labels.map(((label, _)) => label.title).join(",")
+  best = Label.all.first_where(label => labels.any(it => it.0 == label)) else panic("there's one")
+  expect lines_in("Date,{header},Amount\n2/3/27,{cells},-5") == ["2027-02-03 {best.title} -5.00"]
+}
