@@ -52,7 +52,8 @@ Lines
 - A line can't be edited or deleted while it's in a match that a person made, or if it was carried over.
 - Edits to statement lines, and their deletions, aren't listed for a founder. The balances are the check.
 - Pasted rows are all added, or none is. Their dates are written as 2027-02-28, or with the month first. A "Debit" column is money out on the statement, and money in on the books.
-- A pasted column that's named just "Date" is taken before a "Due date", and likewise for the other parts. Of several dates or descriptions that are named no more plainly, the first is taken. If that leaves a choice of amounts, the paste is refused.
+- A pasted column that's named just "Date" is taken before a "Due date", and likewise for the amounts. Of several dates that are named no more plainly, the first is taken. If that leaves a choice of amounts, the paste is refused.
+- A paste's descriptions come from the first of these that its header has, in any letter case: "Description", "Transaction description", "Memo/Description", "Payee", "Name", "Memo". Failing those, they come from a column whose name contains "description", or else "payee", "name" or "memo", in that order.
 - A single column of amounts is only taken if it's named "Amount", "Amount (USD)" or "Transaction amount", in any letter case. Otherwise the paste is refused as unclear.
 - A paste is refused if only some of its withdrawals are negative, or if no amount is negative though a row is marked as money out. The marks are "Withdrawal", and "Debit" or "DR" on the statement, and "Credit" or "CR" on the books.
 - A pasted row is refused if it has more cells than its header, unless every row ends in a spare comma, or if a quote in it runs on into the next row.

@@ -63,6 +63,8 @@ Check a paste's preview and its total, since some mistakes can't be seen in the 
 
 A single column of amounts has to be named "Amount", "Amount (USD)" or "Transaction amount". Any other name is refused, even a right one such as "Net amount" or "Amount (EUR)". "Amount (USD)" and "Transaction amount" aren't taken if another column has "amount" in its name, unless that's a balance. "Amount" is taken whatever it holds, even beside "Net", and a pair such as "Deposit" and "Withdrawal" is taken before it. If the column that you want is refused or passed over, rename it "Amount", and rename or delete its rivals.
 
+The description comes from the first of these that the header has: "Description", "Transaction description", "Memo/Description", "Payee", "Name", "Memo". That goes by the column's name alone, so "Name" is taken before "Memo" even if it's blank or holds the account's name, and "Memo" before "Vendor name". With none of the six, it's a column whose name contains "description", "payee", "name" or "memo", in that order, which may well be "Account name". If the column that you want is passed over, rename it "Description", and give any other of that name a new one. Letter case doesn't matter in either rule.
+
 A statement's row is refused if its "Status" is Failed, Pending, Declined, Canceled or Cancelled. Any other status, such as "Returned", or a blank, is read as a real payment, and so is a row whose status is in a column with another name. Take those out yourself.
 
 The guide takes up to about a second on a full month, even of payouts. It's slower if a payout of hundreds of entries is rejected, and hundreds of identical deposits could each be that payout under several processors. With 1,000 of each and 20 processors, it takes about eight seconds, and at ten the server refuses to accept, reject or carry. Carrying 1,000 entries in one go takes about a tenth of a second more than the guide does.

@@ -76,12 +76,29 @@ fn find_columns(row: [Text], side: Side) -> Columns? {
   names = row.map(name => name.trim().lower_ascii())
   Columns {
     date: try find_column(names, ["date"]),
-    description: try find_column(names, ["description", "payee", "name", "memo"]),
+    description: try find_description(names),
     amount: find_amount_columns(names, side) else fail Unreadable {
       why: "It isn't clear which columns have the amounts. Keep just one, named “Amount”, or two, named “Deposit” and “Withdrawal”.",
     },
     statuses: find_status_columns(names),
   }
+}
+
+// The best comes first. Any of these is taken before a name such as "Account name".
+const description_names: [Str] = [
+  "description",
+  "transaction description",
+  "memo/description",
+  "payee",
+  "name",
+  "memo",
+]
+
+fn find_description(names: [Text]) -> Int? {
+  description_names
+      .filter_map(wanted => names.find_where(name => unicode.trim(name) == wanted))
+      .first()
+    else find_column(names, ["description", "payee", "name", "memo"])
 }
 
 fn find_status_columns(names: [Text]) -> List<Int> {

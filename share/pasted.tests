@@ -84,7 +84,7 @@ test "a column that's named plainly is taken before one that only has the word" 
     == ["2027-02-03 Acme 50.00"]
 }
 
-test "a description is taken before a memo, however it's named" {
+test "a transaction's description is taken before a memo" {
   expect lines_in("Date,Memo,Transaction description,Amount\n2/3/27,,Acme,-5")
     == ["2027-02-03 Acme -5.00"]
 }
