@@ -1,14 +1,17 @@
 // Printed, each row has all of its columns. test/printed_review.py covers real sheets of paper.
-import calls { Seen }
+import calls { Edit, Seen }
 import test_tabs { BrowserTab, css }
 import server/scenarios { TestClient }
 import ../share/explanations { Explanation }
-import ./fixtures { accepting, bookkeeper, entered, february, lines_of, proposals_for }
+import ./account
+import ./fixtures { accepting, bookkeeper, entered, february, founder, lines_of, proposals_for }
 import ./main { play }
 import ./matching
+import ./review
 
 // The pixels across a sheet, inside Chromium's usual margins.
 const letter = 739
+const a4 = 717
 
 fn printed(person: TestClient, screen: Str, width: Int) -> BrowserTab {
   tab = person.open_tab("/months/2027-02/{screen}")
@@ -44,3 +47,30 @@ test "a link in a reason, or a description with no space, leaves every column on
     expect is_whole(tab, row_count: 2)
   })
 }
+
+test "every table of decisions fits the paper with each text and amount at its longest"
+    with scenarios, test_tabs {
+  set_time_limit(2m)
+  play(() => {
+    piece = each("W", "1", "/", "林", "W\u{a0}")
+    (description, note) = (longest(piece, 200), longest(piece, 300))
+    (bank, books) = ("02-04 {description} -9999999999.99", "02-04 {description} -4999999999.98")
+    handle = "w".repeat(64)
+    person = entered(bookkeeper(handle), [bank], [books, books, books])
+    _ = person.send(Server.account.rename(Edit.of(handle, longest(piece, 100))))
+    lines = lines_of(person)
+    (refused, carry) = (Explanation(:by_hand, [lines[3]]), Explanation(:outstanding, [lines[2]]))
+    for made in [Explanation(:by_hand, lines[..2]), carry, refused] {
+      person.send(Server.matching.by_hand(february, Seen.of(made), note))
+    }
+
+    founder().send(Server.review.send_back(february, refused, note))
+    for (screen, row_count) in [("review", 2), ("matches", 2), ("matches?show=rejected", 1)] {
+      tab = printed(person, screen, a4)
+      expect is_whole(tab, row_count)
+      tab.close()
+    }
+  })
+}
+
+fn longest(piece: Str, char_count: Int) -> Text { piece.repeat(char_count / piece.char_count()) }
