@@ -1,6 +1,6 @@
 #!/usr/bin/env python3
 """Has Chromium print the review on sheets of paper, and reads back the text that it drew."""
-import base64, collections, contextlib, http.cookiejar, itertools, json, os, pathlib, re, shutil
+import base64, collections, contextlib, http.cookiejar, itertools, json, math, os, pathlib, re, shutil
 import subprocess, sys, time, unicodedata, urllib.request, uuid, zlib
 
 URL = os.environ["URL"]
@@ -117,7 +117,8 @@ def check_printout(send, rows, width, height, margin):
     margins = {f"margin{side}": margin for side in ["Top", "Right", "Bottom", "Left"]}
     pdf = send("Page.printToPDF", paperWidth=width, paperHeight=height, **margins)["data"]
     runs = runs_in(base64.b64decode(pdf))
-    runs = runs[[run.text for run in runs].index("What"):]
+    header = next(run for run in runs if run.text == "What")
+    runs = [run for run in runs if (run.sheet, run.y) > (header.sheet, header.y - header.size)]
     for run in runs:
         assert run.x < 72 * (width - margin) and run.size >= 6, f"off the paper, or too small: {run}"
 
@@ -145,7 +146,7 @@ def match_by_hand(period, bank, books, reason):
         call("lines/add", period=period, side=side, typed=typed)
     sheet = call("months/sheet", period=period)
     lines = [line for line in sheet["lines"] if line["id"] in sheet["unmatched_ids"]]
-    total = round(sum(amount for _, amount in books), 2)
+    total = round(math.fsum(amount for _, amount in books), 2)
     correction = round(bank[1] - total, 2)
     call("matching/by_hand", period=period, seen={"kind": "by_hand", "lines": lines, "correction": correction}, note=reason)
     change = f"Adjust these entries by {dollars(correction, '+')}." if books else f"Add {dollars(correction)} to the books."
@@ -157,7 +158,7 @@ def match_by_hand(period, bank, books, reason):
 
 LINK = "Receipt: https://files.example.com/r/" + "0123456789abcdef" * 8
 MOST = 9_999_999_999.99
-FEES = [((f"FEE {number}", -number), [], "The bank's") for number in range(1, 30)]
+FEES = [((f"FEE {number}", -number), [], "The bank's") for number in range(1, 80)]
 MONTHS = {
     "2020-01": [(("ATM", -900), [], LINK), (("w" * 200, -5), [], "W" * 300)],
     # The first row is taller than a sheet, and others follow it.
@@ -165,6 +166,14 @@ MONTHS = {
     # This has as many lines as a month can, and so the widest sums.
     "2020-03": [(("WIRE", -MOST), [(f"Sale {i}", MOST) for i in range(1999)], LINK)],
 }
+
+# A table only draws the rows in view until it's printed, and for its first moment it doesn't hear that.
+ROWS_TO_PRINT = """{
+    dispatchEvent(new Event("beforeprint"))
+    const count = document.querySelectorAll(".row-link").length
+    dispatchEvent(new Event("afterprint"))
+    count
+}"""
 
 if not CHROMIUM:
     pathlib.Path(os.environ["SKIP_FILE"]).write_text("Chromium wasn't found.")
@@ -176,7 +185,7 @@ with server(), signed_in_tab() as send:
         rows = [match_by_hand(period, *match) for match in matches]
         send("Page.navigate", url=f"{URL}/months/{period}/review")
         for _ in range(600):
-            if send("Runtime.evaluate", expression="!!document.querySelector('.row-link')")["result"].get("value"):
+            if send("Runtime.evaluate", expression=ROWS_TO_PRINT)["result"].get("value") == len(rows):
                 break
             time.sleep(0.1)
         for (width, height), margin in itertools.product([(8.5, 11), (8.27, 11.69)], [0.4, 1]):
