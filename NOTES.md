@@ -93,6 +93,7 @@ Carrying in one go
 
 The review
 - It totals the accepted fees for each processor, by the name that each payout kept, ignoring case.
+- Printed on Letter or A4, each row has all its columns, whatever its text. Long text wraps, and a row that's taller than a sheet runs on to the next.
 - Lists call a payout by its processor and its number of entries. Its row in the download also gives the terms. A payout is reviewed and downloaded even if its fees come to nothing.
 - A match or a correction is dated by its statement line, or by its entry if it has none. Of several, that's the one that was typed first.
 

@@ -63,7 +63,27 @@ form.full-width { max-width: none }
 [role=tabpanel] { margin-top: 0; padding-top: 0 }
 dialog.roomy { width: 46rem }
 
-@media print { main button:not(.row-link, th button), .shell > header > .row { display: none } }
+@media print {
+  main button:not(.row-link, th button), .shell > header > .row { display: none }
+
+  /* Whatever people typed wraps anywhere, so that it can't push a column off the paper. */
+  .verdicts td:first-child, .lines td.wrap, .closing li { overflow-wrap: anywhere }
+
+  /* The seven columns fit on A4, and the first gets whatever room is left. */
+  .verdicts table { font-size: 0.75rem }
+  .verdicts :is(th, small, .signer .address) { font-size: inherit }
+  .verdicts :is(th, td) { padding-inline: 0.25rem }
+  .verdicts th { width: auto }
+  .verdicts th svg { display: none }
+  .verdicts td.wrap { min-width: 0 }
+  .verdicts td:first-child { min-width: 6rem }
+  .verdicts td:has(.signer) { width: 10rem; min-width: 4rem }
+
+  /* A match's lines may fill several sheets. Its figures go on the first, and a button can't be split. */
+  .verdicts tr { break-inside: avoid }
+  .verdicts td { vertical-align: top }
+  .verdicts .row-link { display: contents }
+}
 
 /* Signing in */
 .lobby { max-width: 28rem; padding-top: 10vh }

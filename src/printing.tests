@@ -74,3 +74,14 @@ test "every table of decisions fits the paper with each text and amount at its l
 }
 
 fn longest(piece: Str, char_count: Int) -> Text { piece.repeat(char_count / piece.char_count()) }
+
+test "a long description leaves its amount on the paper wherever else it's shown"
+    with scenarios, test_tabs {
+  play(() => {
+    description = "W".repeat(200)
+    bea = entered(bookkeeper(), ["02-04 {description} -54"], ["02-04 {description} -45"])
+    tab = printed(bea, each("lines", "guide", "guide/by-hand"), a4)
+    expect tab.has_text(css("main"), "−$54.00")
+    expect not tab.overflows_horizontally(css("html, main :is(.card, td)"))
+  })
+}

@@ -7,5 +7,3 @@
 .signer .address { padding: 0 0.35em; border: 1px solid var(--muted-foreground); border-radius: 0.4em; background: var(--muted); color: var(--foreground); font-size: 0.8rem }
 
 td .signer .name { display: block }
-
-@media print { td .signer .name { min-width: 9.5rem } }
