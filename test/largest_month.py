@@ -192,6 +192,28 @@ def check_carrying_in_one_go():
     check_carried_together(1951, deposits, sales[:1000], [(1, "SALE", 100_000 + i) for i in side], paired=1000)
 
 
+def send_back_by_hand(period, lines):
+    correction = sum(line["amount"] * (1 if line["side"] == "bank" else -1) for line in lines)
+    made = {"kind": "by_hand", "lines": sorted(lines, key=lambda line: line["id"]), "correction": correction}
+    call("matching/by_hand", period=period, seen=made, note="I checked.")
+    call("review/send_back", period=period, seen=made, note="No.")
+
+
+def check_sending_back():
+    # Each of the app's pairs is compared with what's sent back, and they all stay.
+    rest = range(1, LINES_A_SIDE)
+    fill("1940-01", [(20, "CHECK", 100)] + [(1, "BANK", 100 + i) for i in rest],
+         [(10, "Okafor", 100)] + [(1, "Books", 100 + i) for i in rest])
+    send_back_by_hand("1940-01", of_kind("same_amount", "1940-01")[0]["lines"])
+    assert len(call("months/sheet", period="1940-01")["matches"]) == len(rest)
+
+    # Lines that read the same share it, so the guide tries every line with every entry.
+    fill("1941-01", [(2, "CHECK", -500)] * LINES_A_SIDE, [(1, "Okafor", -500)] * LINES_A_SIDE)
+    send_back_by_hand("1941-01", of_kind("same_amount", "1941-01")[0]["lines"])
+    assert not of_kind("same_amount", "1941-01")
+    call("guide/accept", period="1941-01", seen=call("guide/proposed", period="1941-01")[0])
+
+
 with server():
     check_month("2020-01", lambda i: 500 + i, lambda i: 500 + i, unmatched=0)
 
@@ -226,3 +248,7 @@ with server():
     check_closes_among_duplicates("1980-01", struck=200)
     check_payouts_and_splits()
     check_carrying_in_one_go()
+    check_sending_back()
+
+with server():
+    assert len(call("months/sheet", period="1940-01")["matches"]) == LINES_A_SIDE - 1
