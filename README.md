@@ -41,7 +41,7 @@ To try the guide, start December 2026, and paste in samples/statement.csv and sa
 | Only a bookkeeper or a founder changes a month or a processor | All of it, with one exception. In a change that no account makes, as at a start, the server may take back pairs that the app made in an open month | |
 | Nobody sees the books until they're let in | The only two functions that read a month or a processor for someone refuse anyone who is waiting | That no other reply gives away what's in the books |
 
-All that the page shows is only tested, and so is its sending the server just what it showed. So are reading pasted rows, the limit of 20 processors, their unique names, and which explanations the guide finds. Its payouts are compared with a slow model.
+All that the page shows is only tested, and so is its sending the server just what it showed. So are printing, which is only tried in Chromium, reading pasted rows, the limit of 20 processors, their unique names, and which explanations the guide finds. Its payouts are compared with a slow model.
 
 Where the rules stop:
 - **Rejecting one of the guide's explanations covers just that kind.** So if an amount is then edited, the same lines may be offered as another kind, or paired. A payout is the exception: its rejection covers every kind, and any kind's covers a payout.

@@ -1,4 +1,5 @@
 # Reviews
+The six bugs in the two reviews of 2027-01-08 have been fixed. Their gaps remain, apart from the carried lump, which the owner has settled.
 
 ## 2027-01-08, of 42afec8
 I read the server, the page and the claims, and tried the built server over HTTP and in Chromium. I found three bugs. None is in carrying in one go, or in the arithmetic.

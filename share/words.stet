@@ -6,12 +6,15 @@ pub fn words_in(text: Str) -> List<Str> {
   from text
 
   // A mark or a joiner belongs to what comes before it, which here is a symbol.
-  unicode.split_where(text, c => not is_in_word(c))
+  unicode
+    .split_where(text, c => not is_in_word(c))
     .map(run => unicode.split_prefix_where(run, is_attached).1)
     .filter(word => not word.is_empty())
 }
 
-fn is_in_word(c: Char) -> Bool { (unicode.is_word_char(c) or is_joiner(c)) and not is_of_emoji(c) }
+fn is_in_word(c: Char) -> Bool {
+  (unicode.is_word_char(c) or is_joiner(c)) and not is_of_emoji(c)
+}
 
 fn is_attached(c: Char) -> Bool { unicode.mark_category(c) is not none or is_joiner(c) }
 

@@ -46,13 +46,14 @@ pub fn unpair_sent_back() {
 }
 
 pub fn unpair_sent_back_in(edit db: State, period: Period) {
-  claim if db.is_valid() and (old db).saved(period) is some(was) and may_be_mispaired(was) {
+  claim if db.is_valid() and (old db).saved(period) is some(was) and was.closing is none {
     pairs_nothing_rejected(db, period)
+      or every rejection in was.rejections { rejection.explanation.kind != :by_hand }
   }
 
   reader = private_rows.read_as(company)
   saved = read_month(db, period, reader) else return
-  if not may_be_mispaired(saved) { return }
+  if saved.is_closed() or saved.rejections.all(it => it.explanation.kind != :by_hand) { return }
 
   others = months_besides(db, period, reader)
   var month = saved
@@ -75,10 +76,6 @@ proof fn knows_pairs(db: State, month: Month, others: [Month], matches: [Match])
   } by {
     knows_rejection(db, History(month, others), made.explanation)
   }
-}
-
-fn may_be_mispaired(month: Month) -> Bool {
-  not month.is_closed() and month.rejections.any(sent => sent.explanation.kind == :by_hand)
 }
 
 fn months_besides(db: State, period: Period, reader: Reader) -> List<Month> {

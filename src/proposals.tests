@@ -92,8 +92,9 @@ test "a dash, a bullet or a currency's sign doesn't make two entries one" {
 
 test "a name isn't hidden by a curly quote, a long dash or a no-break space" {
   payroll = each("Gusto’s payroll", "Gusto—payroll", "Gusto\u{a0}payroll")
-  expect offered(month_of(["02-13 GUSTO NET -100", "02-13 GUSTO TAX -200"], ["02-13 {payroll} -300"]))
-    == ["split 1+2+3 0.00"]
+  expect offered(
+    month_of(["02-13 GUSTO NET -100", "02-13 GUSTO TAX -200"], ["02-13 {payroll} -300"])
+  ) == ["split 1+2+3 0.00"]
   expect offered(month_of(["02-10 CAFÉ LUZ -20.50"], ["02-10 “Café” -20"]))
     == ["small_difference 1+2 -0.50"]
 }
