@@ -110,7 +110,7 @@ Decisions
 - A line that's typed into another month, or as it read before the rejection, is a new line, which the rejection doesn't follow.
 - A line that's covered by reading as a rejected one did stays covered when it's edited, if the rejected one has been deleted and no other has replaced it.
 - If a line was deleted before the app kept track of deletions, its rejections cover the line that's typed again only if that reads, or is known to have read, exactly as the rejected one did.
-- If a carry was undone before the app kept track of undone carries, a rejection that was made beyond it covers any entry from an earlier month that reads, or is known to have read, exactly as the rejected one did.
+- If an entry was carried before something was rejected about it, and has since been deleted from the month where it was typed, the rejection also covers any entry from an earlier month that reads, or is known to have read, exactly as it did. That holds for new months too, and it's how a rejection finds an entry whose undone carries an early build didn't record.
 - Lines can still be matched by hand after any rejection.
 - A match by hand may have any number of lines, and needs a reason if it corrects the books. A founder's review lists it even if it doesn't.
 - An undone match may be offered again. Undoing an obvious pair rejects it, and so does a founder's sending a correction back, which needs a note.
