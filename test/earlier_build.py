@@ -1,45 +1,24 @@
 #!/usr/bin/env python3
 """Starts the built server on data that earlier builds saved."""
-import contextlib, http.cookiejar, json, os, pathlib, shutil, subprocess, time, urllib.request, uuid
-
-URL = os.environ["URL"]
-browser = urllib.request.build_opener(
-    urllib.request.ProxyHandler({}), urllib.request.HTTPCookieProcessor(http.cookiejar.CookieJar()))
-
-
-def call(export, **arguments):
-    headers = {"content-type": "application/json", "origin": URL, "idempotency-key": str(uuid.uuid4())}
-    request = urllib.request.Request(f"{URL}/_calls/{export}", json.dumps(arguments).encode(), headers)
-    return json.loads(browser.open(request, timeout=60).read() or "null")
+import pathlib, shutil, subprocess
+from built_server import call, server
 
 
 def signer(signature):
     return signature["name"], signature["address"]
 
 
-@contextlib.contextmanager
-def server(saved=None):
+def server_on(saved=None):
     """With no data named, this starts again on what the last server left."""
     if saved:
         shutil.rmtree("data", ignore_errors=True)
         subprocess.run(["tar", "-xzof", pathlib.Path(__file__).parent / f"data/{saved}.tar.gz"], check=True)
-    process = subprocess.Popen([os.environ["PROGRAM"]])
-    try:
-        for _ in range(300):
-            with contextlib.suppress(OSError):
-                browser.open(f"{URL}/healthz")
-                break
-            time.sleep(0.1)
-        call("account/sign_in", email="admin@example.com", password="a-long-password")
-        yield
-    finally:
-        process.kill()
-        process.wait()
+    return server(saved_login={"email": "admin@example.com", "password": "a-long-password"})
 
 
 # Bea called herself "Founder", accepted two corrections and was disabled. One is an "Entered twice"
 # whose original she then deleted, and that build let the founder close the month all the same.
-with server("before_addresses"):
+with server_on("before_addresses"):
     sheet = call("months/sheet", period="2026-11")
 
 assert signer(sheet["closed_by"]) == ("Founder", "admin@example.com")
@@ -50,7 +29,7 @@ assert [
 ] == [("duplicate", 2750, ("Founder", "bea@example.com")), ("unrecorded", -900, ("Founder", "bea@example.com"))]
 
 # Each of two sales has a Stripe payout of its own. "Fee or rounding" was rejected for the first.
-with server("before_processors"):
+with server_on("before_processors"):
     call("processors/add", processor={"name": "Stripe", "percent": 2.9, "fixed": 0.3})
     proposals = call("guide/proposed", period="2026-11")
 
@@ -68,14 +47,14 @@ def standing(period):
 
 
 # A founder sent back "CHECK 1040" with "Okafor", that build paired them, and November was closed.
-with server("sent_back_closed"):
+with server_on("sent_back_closed"):
     assert standing("2026-11") == (9, ["Pinyon", "Okafor + CHECK 1040", "SERVICE FEE"], 0)
 
 # Here November is open. A check was sent back in May too, and then a person accepted it. In July,
 # one was sent back with "Elm", which was then typed again in June, edited, carried and paired.
 # The revisions were 6, 8, 8 and 7. A second start changes nothing more.
 for saved in ["sent_back_open", None]:
-    with server(saved):
+    with server_on(saved):
         assert standing("2026-05") == (6, ["Rent + RENT", "Fir + CHECK 1001"], 0)
         assert standing("2026-06") == (8, ["Elm Street"], 0)
         assert standing("2026-07") == (9, ["RENT + Rent"], 140), standing("2026-07")

@@ -1,38 +1,9 @@
 #!/usr/bin/env python3
 """Puts months of the largest size through the built server, and then restarts it."""
-import contextlib, http.cookiejar, itertools, json, os, subprocess, time, urllib.error, urllib.request, uuid
+import itertools, urllib.error
+from built_server import call, match_by_hand, server
 
-URL = os.environ["URL"]
-LOGIN = {"email": "founder@example.com", "password": "a-long-password"}
 LINES_A_SIDE = 1000
-browser = urllib.request.build_opener(
-    urllib.request.ProxyHandler({}), urllib.request.HTTPCookieProcessor(http.cookiejar.CookieJar()))
-
-
-def call(export, **arguments):
-    headers = {"content-type": "application/json", "origin": URL, "idempotency-key": str(uuid.uuid4())}
-    request = urllib.request.Request(f"{URL}/_calls/{export}", json.dumps(arguments).encode(), headers)
-    began = time.monotonic()
-    reply = browser.open(request, timeout=60).read()
-    print(f"{export} {arguments.get('period', '')}: {time.monotonic() - began:.2f} s")
-    return json.loads(reply or "null")
-
-
-@contextlib.contextmanager
-def server():
-    settings = {"ADMIN_EMAIL": LOGIN["email"], "ADMIN_PASSWORD": LOGIN["password"]}
-    process = subprocess.Popen([os.environ["PROGRAM"]], env=os.environ | settings)
-    try:
-        for _ in range(300):
-            with contextlib.suppress(OSError):
-                browser.open(f"{URL}/healthz")
-                break
-            time.sleep(0.1)
-        call("account/sign_in", **LOGIN)
-        yield
-    finally:
-        process.kill()
-        process.wait()
 
 
 def add_lines(period, side, cents_of, count=LINES_A_SIDE):
@@ -61,9 +32,7 @@ def carry_through_year(year):
     for proposal in rejected:
         call("guide/reject", period=periods[0], seen=proposal)
     for period in periods[:-1]:
-        lines = sorted(call("months/sheet", period=period)["lines"], key=lambda line: line["id"])
-        carry = {"kind": "outstanding", "lines": lines, "correction": -round(sum(line["amount"] for line in lines), 2)}
-        call("matching/by_hand", period=period, seen=carry, note="")
+        match_by_hand(period, call("months/sheet", period=period)["lines"], kind="outstanding")
     return {proposal["lines"][0]["description"] for proposal in rejected}
 
 
@@ -114,9 +83,7 @@ def check_closes_among_duplicates(period, struck):
     assert sum("Undo" in obstacle for obstacle in call("review/obstacles", period=period)) == struck
 
     add([twin])
-    rest = call("months/sheet", period=period)["lines"][struck:]
-    carry = {"kind": "outstanding", "lines": rest, "correction": 49 * len(rest)}
-    call("matching/by_hand", period=period, seen=carry, note="")
+    match_by_hand(period, call("months/sheet", period=period)["lines"][struck:], kind="outstanding")
     call("review/close", period=period, revision=call("months/sheet", period=period)["revision"])
 
 
@@ -193,10 +160,7 @@ def check_carrying_in_one_go():
 
 
 def send_back_by_hand(period, lines):
-    correction = sum(line["amount"] * (1 if line["side"] == "bank" else -1) for line in lines)
-    made = {"kind": "by_hand", "lines": sorted(lines, key=lambda line: line["id"]), "correction": correction}
-    call("matching/by_hand", period=period, seen=made, note="I checked.")
-    call("review/send_back", period=period, seen=made, note="No.")
+    call("review/send_back", period=period, seen=match_by_hand(period, lines, "I checked."), note="No.")
 
 
 def check_sending_back():

@@ -1,36 +1,10 @@
 #!/usr/bin/env python3
 """Has Chromium print the review on sheets of paper, and reads back the text that it drew."""
-import base64, collections, contextlib, http.cookiejar, itertools, json, math, os, pathlib, re, shutil
-import subprocess, sys, time, unicodedata, urllib.request, uuid, zlib
+import base64, collections, contextlib, itertools, json, math, os, pathlib, re, shutil
+import subprocess, sys, time, unicodedata, zlib
+from built_server import FOUNDER, URL, call, cookies, match_by_hand, server
 
-URL = os.environ["URL"]
-LOGIN = {"email": "founder@example.com", "password": "a-long-password"}
 CHROMIUM = os.environ.get("CHROME_PATH") or shutil.which("chromium")
-cookies = http.cookiejar.CookieJar()
-caller = urllib.request.build_opener(urllib.request.ProxyHandler({}), urllib.request.HTTPCookieProcessor(cookies))
-
-
-def call(export, **arguments):
-    headers = {"content-type": "application/json", "origin": URL, "idempotency-key": str(uuid.uuid4())}
-    request = urllib.request.Request(f"{URL}/_calls/{export}", json.dumps(arguments).encode(), headers)
-    return json.loads(caller.open(request, timeout=60).read() or "null")
-
-
-@contextlib.contextmanager
-def server():
-    settings = {"ADMIN_EMAIL": LOGIN["email"], "ADMIN_PASSWORD": LOGIN["password"]}
-    process = subprocess.Popen([os.environ["PROGRAM"]], env=os.environ | settings)
-    try:
-        for _ in range(300):
-            with contextlib.suppress(OSError):
-                caller.open(f"{URL}/healthz")
-                break
-            time.sleep(0.1)
-        call("account/sign_in", **LOGIN)
-        yield
-    finally:
-        process.kill()
-        process.wait()
 
 
 @contextlib.contextmanager
@@ -139,7 +113,7 @@ def dollars(amount, plus=""):
     return f"{'−' if amount < 0 else plus}${abs(amount):,.2f}"
 
 
-def match_by_hand(period, bank, books, reason):
+def enter_match(period, bank, books, reason):
     """Enters a statement line and its entries, matches them, and gives the row that's expected."""
     for side, lines in [("bank", [bank]), ("books", books)]:
         typed = [{"date": f"{period}-04", "description": text, "amount": amount} for text, amount in lines]
@@ -148,11 +122,11 @@ def match_by_hand(period, bank, books, reason):
     lines = [line for line in sheet["lines"] if line["id"] in sheet["unmatched_ids"]]
     total = round(math.fsum(amount for _, amount in books), 2)
     correction = round(bank[1] - total, 2)
-    call("matching/by_hand", period=period, seen={"kind": "by_hand", "lines": lines, "correction": correction}, note=reason)
+    match_by_hand(period, lines, reason)
     change = f"Adjust these entries by {dollars(correction, '+')}." if books else f"Add {dollars(correction)} to the books."
     return (
         [" + ".join(text for text, _ in books or [bank]), change, f"“{reason}”"],
-        [f"{period}-04", "Matched by hand", "Founder", LOGIN["email"], dollars(bank[1]), dollars(total), dollars(correction, "+")],
+        [f"{period}-04", "Matched by hand", "Founder", FOUNDER["email"], dollars(bank[1]), dollars(total), dollars(correction, "+")],
     )
 
 
@@ -182,7 +156,7 @@ if not CHROMIUM:
 with server(), signed_in_tab() as send:
     for period, matches in MONTHS.items():
         call("months/start", period=period)
-        rows = [match_by_hand(period, *match) for match in matches]
+        rows = [enter_match(period, *match) for match in matches]
         send("Page.navigate", url=f"{URL}/months/{period}/review")
         for _ in range(600):
             if send("Runtime.evaluate", expression=ROWS_TO_PRINT)["result"].get("value") == len(rows):
