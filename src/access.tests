@@ -8,8 +8,8 @@ import ../share/ledger { Line }
 import ../share/periods { Period }
 import ./account { joined, mailed_code, signed_in }
 import ./fixtures {
-  accepting, closing, confirming, details, january, lines_of, march, proposals_for, rejecting,
-  removing_processor, stripe,
+  accepting, add_lines, closing, confirming, details, january, lines_of, march, proposals_for,
+  rejecting, removing_processor, stripe,
 }
 import ./main { play }
 import ./people { invited }
@@ -160,7 +160,7 @@ fn work_through(period: Period, keeper: TestClient, admin: TestClient) {
   keeper.send(Server.matching.by_hand(period, Seen.of(rest), "Fees"))
   admin.send(Server.review.send_back(period, rest, "Which fees?"))
   keeper.send(Server.matching.by_hand(period, Seen.of(rest), "Wire fees"))
-  keeper.send(Server.lines.add(period, :books, [details("{day} Ash 70"), details("{day} Elm 500")]))
+  add_lines(keeper, :books, ["{day} Ash 70", "{day} Elm 500"], period)
   entries = lines_of(keeper, period).filter(entry => entry.side == :books)
   keeper.send(confirming(entries, period))
   for entry in entries {

@@ -6,8 +6,8 @@ import ../share/explanations { Explanation, Kind }
 import ../share/ledger { Line, on_side }
 import ../share/periods { Period }
 import ./fixtures {
-  accepting, closing, december, details, founder, lines_of, november, october, proposals_for,
-  rejecting,
+  accepting, add_lines, closing, december, details, entered, founder, lines_of, november, october,
+  proposals_for, rejecting,
 }
 import ./main { play }
 import ./lines
@@ -20,12 +20,7 @@ const support = "2026-10-30 Check 1052 support contractor -2000"
 const both_waiting: List<Text> = ["Not cleared yet: 1051", "Not cleared yet: 1052"]
 
 // Gives a founder who has typed these entries into October.
-fn with_entries(books: [Str]) -> TestClient {
-  fay = founder()
-  fay.send(Server.months.start(october))
-  fay.send(Server.lines.add(october, :books, books.map(details)))
-  fay
-}
+fn with_entries(books: [Str]) -> TestClient { entered(founder(), [], books, october) }
 
 // These tests know a line by its check number, which is its second word.
 fn number_of(line: Line) -> Text { line.description.split(' ').list()[1] }
@@ -105,7 +100,7 @@ test "what October rejected isn't offered in November" with scenarios, test_tabs
 test "it isn't offered when the other check clears" with scenarios {
   play(() => {
     fay = rejected_in_closed_october()
-    fay.send(Server.lines.add(november, :bank, [details("2026-11-09 CHECK 1051 -2000")]))
+    add_lines(fay, :bank, ["11-09 CHECK 1051 -2000"], november)
     expect offered(fay, november) == ["Same amount: 1051 and 1051", "Not cleared yet: 1052"]
   })
 }
@@ -161,7 +156,7 @@ test "the app doesn't remake a rejected pair whose entry was edited between carr
   play(() => {
     fay = with_entries([design])
     carry(fay, october, ["1051"])
-    fay.send(Server.lines.add(november, :bank, [details("2026-11-02 CHECK 1049 -2000")]))
+    add_lines(fay, :bank, ["11-02 CHECK 1049 -2000"], november)
     fay.send(Server.matching.undo(november, Explanation(:same_amount, lines_of(fay, november))))
     undo_carry(fay, october, "1051")
     reword(fay, "1051")
@@ -221,7 +216,7 @@ test "wherever entries go, the guide offers just what nobody has rejected" (step
     fay = with_entries([design, support, "2026-10-30 Check 1053 legal contractor -2000"])
     for period in quarter {
       if period != october { fay.send(Server.months.start(period)) }
-      fay.send(Server.lines.add(period, :bank, [details("{period}-15 CHECK {period} -2000")]))
+      add_lines(fay, :bank, ["{period}-15 CHECK {period} -2000"], period)
     }
 
     var rejected = List<Text>()

@@ -5,7 +5,7 @@ import server/scenarios { TestClient, becomes_true, wait }
 import ./carrying_together {
   alder, at_month_end, birchwood, carries, copies, entry, look_again, okafor, pinyon,
 }
-import ./fixtures { december, details, enter_2026, founder, november, viewer }
+import ./fixtures { add_lines, december, details, entered, founder, november, viewer }
 import ./main { play }
 import ./lines
 import ./months
@@ -90,7 +90,8 @@ test "each entry that's confirmed is reviewed and undone by itself" with scenari
 test "the list leaves out what the guide explains in another way" with scenarios, test_tabs {
   play(() => {
     bea = at_month_end()
-    enter_2026(bea, november, ["11-30 STRIPE PAYOUT 96.80"], ["11-30 {pinyon} -600"])
+    add_lines(bea, :books, ["11-30 {pinyon} -600"], november)
+    add_lines(bea, :bank, ["11-30 STRIPE PAYOUT 96.80"], november)
     tab = bea.open_tab(guide_address)
     expect_no_offer(tab, alder)
     expect_no_offer(tab, pinyon)
@@ -110,7 +111,7 @@ test "a list that has gone out of date is refused, and the guide shows what's le
       change = Edit.of(sale.details(), details("2026-11-30 {birchwood} 260"))
       _ = boss.send(Server.lines.change(november, sale.id, change))
     } else {
-      enter_2026(boss, november, ["11-30 STRIPE PAYOUT 96.80"], [])
+      add_lines(boss, :bank, ["11-30 STRIPE PAYOUT 96.80"], november)
     }
 
     expect becomes_true(15s, () => unexplained(tab) != "$3,715.00")
@@ -130,7 +131,7 @@ test "an entry that's added while the list is open doesn't join it" with scenari
     bea = at_month_end()
     tab = bea.open_tab(guide_address)
     open_list(tab, alder)
-    enter_2026(founder(), november, [], ["11-30 Corvid, Stripe 80"])
+    add_lines(founder(), :books, ["11-30 Corvid, Stripe 80"], november)
     expect becomes_true(15s, () => unexplained(tab) == "$3,795.00")
     expect listed(tab) == [alder, birchwood, pinyon]
     tab.click(confirm)
@@ -142,7 +143,7 @@ test "a copy is paired in the next month, or offered again by its own date"
     with scenarios, test_tabs {
   play(() => {
     bea = at_month_end()
-    enter_2026(bea, december, ["12-02 CHECK 1051 -600"], [])
+    _ = entered(bea, ["12-02 CHECK 1051 -600"], [], december)
     tab = bea.open_tab(guide_address)
     open_list(tab, alder)
     tab.click(confirm)

@@ -1,6 +1,6 @@
 import server/scenarios
 import ./fixtures {
-  accepting, at_once, bookkeeper, details, entered, february, founder, lines_of, march,
+  accepting, add_lines, at_once, bookkeeper, details, entered, february, founder, lines_of, march,
   proposals_for,
 }
 import ./main { play }
@@ -14,7 +14,7 @@ test "an outstanding entry waits in the next month, and is matched when it clear
     for proposal in proposals_for(bea) { bea.send(accepting(proposal)) }
     expect lines_of(bea, march).map(line => line.details()) == [details("02-26 Check 1042 -700")]
 
-    bea.send(Server.lines.add(march, :bank, [details("03-02 CHECK 1042 -700")]))
+    add_lines(bea, :bank, ["03-02 CHECK 1042 -700"], march)
     expect bea.send(Server.months.sheet(march)).summary.unexplained == 0
   })
 }
@@ -37,7 +37,7 @@ test "undoing a carry takes the copy back, unless someone has matched it" with s
     bea = entered(bookkeeper(), [], ["02-25 Check 1041 -30", "02-26 Check 1042 -700"])
     carries = proposals_for(bea)
     for carry in carries { bea.send(accepting(carry)) }
-    bea.send(Server.lines.add(march, :bank, [details("03-20 CHECK 1042 -700")]))
+    add_lines(bea, :bank, ["03-20 CHECK 1042 -700"], march)
     cleared = copy proposals_for(bea, march)[0]
     bea.send(accepting(cleared, march))
     expect bea.send(Server.matching.undo(february, carries[1])) fails e
@@ -56,7 +56,7 @@ test "of undoing a carry and matching its copy at the same moment, just one happ
     (bea, boss) = (entered(bookkeeper(), [], ["02-26 Check 1042 -700"]), founder())
     carry = copy proposals_for(bea)[0]
     bea.send(accepting(carry))
-    bea.send(Server.lines.add(march, :bank, [details("03-20 CHECK 1042 -700")]))
+    add_lines(bea, :bank, ["03-20 CHECK 1042 -700"], march)
     clearing = accepting(proposals_for(bea, march)[0], march)
     replies = at_once([(copy bea, clearing), (boss, Server.matching.undo(february, carry))])
     expect replies.map(reply => reply.status()).sorted() == [200, 400]

@@ -6,8 +6,8 @@ import ../share/carry_offer
 import ../share/explanations { Explanation }
 import ../share/ledger { Line, total }
 import ./fixtures {
-  accepting, at_once, bookkeeper, closing, confirming, december, details, enter_2026, founder,
-  lines_of, november, october, proposals_for, rejecting, viewer, with_stripe,
+  accepting, add_lines, at_once, bookkeeper, closing, confirming, december, details, founder,
+  lines_of, november, proposals_for, rejecting, viewer, with_stripe,
 }
 import ./main { play }
 import ./lines
@@ -94,7 +94,8 @@ test "each entry gets its own match and copy, and is undone or sent back by itse
 test "a payout's entry and a second copy aren't offered, or carried" with scenarios {
   play(() => {
     bea = at_month_end()
-    enter_2026(bea, november, ["11-30 STRIPE PAYOUT 96.80"], ["11-30 {pinyon} -600"])
+    add_lines(bea, :books, ["11-30 {pinyon} -600"], november)
+    add_lines(bea, :bank, ["11-30 STRIPE PAYOUT 96.80"], november)
     explained = proposals_for(bea, november)[..2].map(it => copy it)
     expect explained.map(it => (it.kind, it.id())) == [(:payout, 2), (:duplicate, 6)]
 
@@ -126,9 +127,9 @@ test "nothing is carried if a listed entry has changed, or no longer belongs" wi
       :deleted | :retyped => boss.send(Server.lines.remove(november, [listed]))
       :carried => boss.send(accepting(single(boss, birchwood), november))
       :rejected => boss.send(rejecting(single(boss, birchwood), november))
-      :paired => enter_2026(boss, november, ["11-30 DEPOSIT 250"], [])
-      :paid_out => enter_2026(boss, november, ["11-30 STRIPE PAYOUT 242.45"], [])
-      :doubled => enter_2026(boss, november, [], ["11-28 {birchwood} 250"])
+      :paired => add_lines(boss, :bank, ["11-30 DEPOSIT 250"], november)
+      :paid_out => add_lines(boss, :bank, ["11-30 STRIPE PAYOUT 242.45"], november)
+      :doubled => add_lines(boss, :books, ["11-28 {birchwood} 250"], november)
     }
 
     if meddling == :retyped {
@@ -145,7 +146,7 @@ test "an entry that has been added since, or has come to belong, is left alone" 
     boss.send(accepting(single(boss, pinyon), november))
     call = confirming_offer(bea, alder)
     boss.send(Server.matching.undo(november, single(boss, pinyon)))
-    enter_2026(boss, november, [], ["11-30 Corvid, Stripe 80"])
+    add_lines(boss, :books, ["11-30 Corvid, Stripe 80"], november)
     bea.send(call)
     expect carries(bea) == [[alder], [birchwood]] and copies(bea) == [alder, birchwood]
   })

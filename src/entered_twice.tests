@@ -6,8 +6,8 @@ import ../share/explanations { Explanation, Kind }
 import ../share/ledger { Line, Side }
 import ../share/processor { Processor }
 import ./fixtures {
-  accepting, closing, december, decided, enter_2026, entered, february, month_of, details, founder,
-  lines_of, november, proposals_for, square, stripe,
+  accepting, add_lines, closing, december, decided, details, entered, february, founder, lines_of,
+  month_of, november, proposals_for, square, stripe,
 }
 import ./lines
 import ./main { play }
@@ -21,10 +21,8 @@ const refusal = "“Okafor Law retainer” of 2026-11-28 no longer doubles an en
 
 // Gives the founder, the first entry, and the correction that takes the second one out.
 fn with_second_struck() -> (TestClient, Line, Explanation) {
-  boss = founder()
-  typed = ["2026-11-27 Okafor Law -2750", "2026-11-28 Okafor Law retainer -2750"]
-  boss.send(Server.months.start(november))
-  boss.send(Server.lines.add(november, :books, typed.map(details)))
+  boss =
+    entered(founder(), [], ["11-27 Okafor Law -2750", "11-28 Okafor Law retainer -2750"], november)
   (copy boss, copy lines_of(boss, november)[0], accept_next(boss, :duplicate))
 }
 
@@ -73,11 +71,11 @@ test "a month can't close once the original has another amount" with scenarios {
 
 test "a month can't close on an original that shares only a dash" with scenarios, test_tabs {
   play(() => {
-    boss = founder()
-    enter_2026(boss, november, [], List.filled(2, "11-27 Okafor — retainer -500"))
+    boss = entered(founder(), [], List.filled(2, "11-27 Okafor — retainer -500"), november)
     _ = accept_next(boss, :duplicate)
     boss.send(Server.lines.remove(november, lines_of(boss, november)[..1]))
-    enter_2026(boss, november, ["11-29 BIRCH -500"], ["11-28 Birch — lease -500"])
+    add_lines(boss, :books, ["11-28 Birch — lease -500"], november)
+    add_lines(boss, :bank, ["11-29 BIRCH -500"], november)
     expect boss.send(closing(boss, november)) fails e and e.message.contains("Okafor")
     listed = boss.open_tab("/months/2026-11/review").texts(css(".closing li"))
     expect listed is [only] and only.starts_with("“Okafor — retainer” of 2026-11-27 no longer")
@@ -107,8 +105,8 @@ test "two entries that read the same, or share another name too, are still calle
 
 test "an original that shares only a processor's name will do for a close" with scenarios {
   play(() => {
-    boss = founder()
-    enter_2026(boss, november, [], ["11-27 Alder, Stripe 49", "11-28 Birchwood, Stripe 49"])
+    boss =
+      entered(founder(), [], ["11-27 Alder, Stripe 49", "11-28 Birchwood, Stripe 49"], november)
     _ = accept_next(boss, :duplicate)
     boss.send(Server.processors.add(stripe))
     _ = accept_next(boss, :outstanding)
@@ -142,7 +140,7 @@ test "an original that's typed again and paired with the bank will do" with scen
     (boss, first, _) = with_second_struck()
     boss.send(Server.lines.remove(november, [first]))
     boss.send(Server.lines.add(november, :books, [first.details()]))
-    boss.send(Server.lines.add(november, :bank, [details("2026-11-30 OKAFOR LAW -2750")]))
+    add_lines(boss, :bank, ["11-30 OKAFOR LAW -2750"], november)
     boss.send(closing(boss, november))
     matches = boss.send(Server.months.sheet(november)).matches
     expect matches.map(made => made.explanation.correction) == [2750, 0]

@@ -5,7 +5,7 @@ import time
 import server/scenarios { Reply, TestClient, wait }
 import ../share/carry_offer { CarryOffer }
 import ../share/explanations { Explanation }
-import ../share/ledger { Description, Details, Line }
+import ../share/ledger { Description, Details, Line, Side }
 import ../share/money { Amount, Money }
 import ../share/periods { Period }
 import ../share/processor { Processor }
@@ -40,25 +40,29 @@ pub fn started(take person: TestClient) -> TestClient {
   person
 }
 
-// Has the person start February, and enter these lines.
-pub fn entered(take person: TestClient, bank: [Str], books: [Str]) -> TestClient {
-  person.send(Server.months.start(february))
-  person.send(Server.lines.add(february, :bank, bank.map(details)))
-  person.send(Server.lines.add(february, :books, books.map(details)))
+// Has the person start a month, and enter the statement and then the books.
+pub fn entered(
+  take person: TestClient,
+  bank: [Str],
+  books: [Str],
+  period: Period = february,
+) -> TestClient {
+  person.send(Server.months.start(period))
+  add_lines(person, :bank, bank, period)
+  add_lines(person, :books, books, period)
   person
 }
 
-// Has the person start a month of 2026, and enter lines that are written without their year.
-pub fn enter_2026(person: TestClient, period: Period, bank: [Str], books: [Str]) {
-  _ = person.post_call(Server.months.start(period))  // A carry may have started it.
-  person.send(Server.lines.add(period, :books, books.map(line => details("2026-{line}"))))
-  person.send(Server.lines.add(period, :bank, bank.map(line => details("2026-{line}"))))
+// A line that's written with no year is of the month's.
+pub fn add_lines(person: TestClient, side: Side, written: [Str], period: Period = february) {
+  person.send(Server.lines.add(period, side, written.map(line => details_in(period, line))))
 }
 
-// Has the person add Stripe, and enter November.
+// Has the person add Stripe, and enter November. Here the books come first, so that a payout's
+// first line isn't its deposit.
 pub fn with_stripe(take person: TestClient, bank: [Str], books: [Str]) -> TestClient {
   person.send(Server.processors.add(stripe))
-  enter_2026(person, november, bank, books)
+  add_lines(entered(person, [], books, november), :bank, bank, november)
   person
 }
 
@@ -115,15 +119,17 @@ pub fn month_of(bank: [Str], books: [Str]) -> Month {
 }
 
 // Reads a line that's written as "02-03 Office rent -900.50". With no year, it's of 2027.
-pub fn details(written: Str) -> Details {
-  read_details(written) else panic("a test's line is wrong")
+pub fn details(written: Str) -> Details { details_in(february, written) }
+
+fn details_in(period: Period, written: Str) -> Details {
+  read_details(written, period.year) else panic("a test's line is wrong")
 }
 
-fn read_details(written: Str) -> Details? {
+fn read_details(written: Str, year: Int) -> Details? {
   (day, rest) = written.cut(' ')
   (description, amount) = (try rest).cut_last(' ')
   Details {
-    date: try (time.Date.parse(day) else time.Date.parse("2027-{day}")),
+    date: try (time.Date.parse(day) else time.Date.parse("{year}-{day}")),
     description: try Description.of(description),
     amount: try Amount.of(try Money.read(try amount)),
   }

@@ -2,8 +2,8 @@ import calls { Edit }
 import test_tabs { BrowserTab, css }
 import server/scenarios { becomes_true, kill, start, wait }
 import ./fixtures {
-  accepting, at_once, bookkeeper, details, entered, february, lines_of, proposals_for, rejecting,
-  viewer,
+  accepting, add_lines, at_once, bookkeeper, details, entered, february, lines_of, proposals_for,
+  rejecting, viewer,
 }
 import ./main { play }
 import ./matching
@@ -25,7 +25,7 @@ test "two people who were shown different matches for an entry can't both have i
   play(() => {
     bea = entered(bookkeeper(), ["02-03 AWS -1254"], ["02-02 AWS -1245"])
     older = accepting(proposals_for(bea)[0])
-    bea.send(Server.lines.add(february, :bank, [details("02-20 AWS -1245")]))
+    add_lines(bea, :bank, ["02-20 AWS -1245"])
     both = [(bookkeeper("cal"), older), (copy bea, accepting(proposals_for(bea)[0]))]
     _ = at_once(both)
     matches = bea.send(Server.months.sheet(february)).matches
@@ -54,7 +54,7 @@ test "a rejection outlasts pasting the books again and mending the same typo aga
     bea.send(rejecting(proposals_for(bea)[0]))
     _ = bea.send(Server.lines.change(february, 2, Edit.of(details(pasted), mended)))
     bea.send(Server.lines.remove(february, lines_of(bea).filter(line => line.id == 2)))
-    bea.send(Server.lines.add(february, :books, [details(pasted)]))
+    add_lines(bea, :books, [pasted])
     _ = bea.send(Server.lines.change(february, 3, Edit.of(details(pasted), mended)))
     expect proposals_for(bea).map(proposal => proposal.kind) == [:unrecorded, :outstanding]
   })
@@ -66,7 +66,7 @@ test "a rejected pair isn't remade from what's left of a line that was pasted tw
     (pasted, mended) = ("02-03 FIGMA -45", details("02-04 FIGMA -45"))
     bea = entered(bookkeeper(), [pasted], ["02-02 Notion -45"])
     bea.send(Server.matching.undo(february, Explanation(:same_amount, lines_of(bea))))
-    bea.send(Server.lines.add(february, :bank, [details(pasted)]))
+    add_lines(bea, :bank, [pasted])
     bea.send(Server.lines.remove(february, lines_of(bea).filter(line => line.id == 1)))
     _ = bea.send(Server.lines.change(february, 3, Edit.of(details(pasted), mended)))
     expect proposals_for(bea).map(proposal => proposal.kind) == [:unrecorded, :outstanding]

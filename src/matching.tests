@@ -1,11 +1,10 @@
 import test_tabs { css }
 import server/scenarios
 import ./fixtures {
-  accepting, at_once, bookkeeper, details, entered, february, lines_of, march, proposals_for,
+  accepting, add_lines, at_once, bookkeeper, entered, february, lines_of, march, proposals_for,
   rejecting, viewer,
 }
 import ./main { play }
-import ./lines
 import ./months
 
 test "an undone match is offered again, and can't be undone twice" with scenarios {
@@ -47,7 +46,7 @@ test "an obvious pair that's undone is listed as rejected, and stays apart"
     tab = bea.open_tab("/months/2027-02/matches")
     tab.click("Notion")
     tab.click("Undo this match")
-    bea.send(Server.lines.add(february, :bank, [details("02-28 INTEREST 2")]))
+    add_lines(bea, :bank, ["02-28 INTEREST 2"])
     tab.reload()
     expect tab.is_visible("Matched (1)")
     tab.click("Rejected (1)")

@@ -5,7 +5,7 @@ import server/scenarios { TestClient, becomes_true }
 import ../share/balances { Balance, Balances }
 import ../share/periods { Period }
 import ./fixtures {
-  accepting, bookkeeper, closing, january, december, details, founder, november, proposals_for,
+  accepting, add_lines, bookkeeper, closing, december, founder, january, november, proposals_for,
 }
 import ./lines
 import ./main { play }
@@ -21,7 +21,7 @@ fn set_balances(person: TestClient, period: Period, opening: Balance, closing_at
 fn after_november(has_balances: Bool, december_at: Balance) -> TestClient {
   boss = founder()
   for period in [november, december] { boss.send(Server.months.start(period)) }
-  boss.send(Server.lines.add(november, :bank, [details("2026-11-30 FEE -15")]))
+  add_lines(boss, :bank, ["11-30 FEE -15"], november)
   boss.send(accepting(proposals_for(boss, november)[0], november))
   if has_balances { set_balances(boss, november, 9015, 9000) }
   boss.send(closing(boss, november))

@@ -3,7 +3,7 @@ import csv
 import test_tabs { BrowserTab, css }
 import server/scenarios { TestClient, becomes_true }
 import ./fixtures {
-  accepting, at_once, bookkeeper, closing, enter_2026, founder, month_of, november, october,
+  accepting, at_once, bookkeeper, closing, entered, founder, month_of, november, october,
   proposals_for, removing_processor, square, stripe, with_stripe,
 }
 import ./main { play }
@@ -93,7 +93,7 @@ test "older entries go by their dates before the order in which they were typed"
 test "two like sales are both carried, and paid out in order" with scenarios {
   play(() => {
     bea = with_stripe(bookkeeper(), ["11-03 STRIPE PAYOUT 47.28", "11-02 STRIPE PAYOUT 47.28"], [])
-    enter_2026(bea, october, [], ["10-31 Birchwood, Stripe 49", "10-30 Alder, Stripe 49"])
+    _ = entered(bea, [], ["10-31 Birchwood, Stripe 49", "10-30 Alder, Stripe 49"], october)
     carries = proposals_for(bea, october)
     expect carries.map(carry => carry.kind) == [:outstanding, :outstanding]
     for carry in carries { bea.send(accepting(carry, october)) }
@@ -264,11 +264,11 @@ test "a payout whose fees come to nothing is still downloaded, and can be sent b
   play(() => {
     boss = founder()
     boss.send(Server.processors.add(Processor { ..stripe, fixed: 0 }))
-    enter_2026(
+    _ = entered(
       boss,
-      november,
       ["11-05 STRIPE 0.22"],
       ["11-03 Ash, Stripe 0.10", "11-03 Elm, Stripe 0.12"],
+      november,
     )
     boss.send(accepting(proposals_for(boss, november)[0], november))
     tab = boss.open_tab(review)

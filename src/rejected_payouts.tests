@@ -4,7 +4,7 @@ import server/scenarios { TestClient }
 import ../share/explanations { Explanation, Kind }
 import ../share/processor { Processor }
 import ./fixtures {
-  accepting, at_once, bookkeeper, details, enter_2026, founder, lines_of, november, october,
+  accepting, add_lines, at_once, bookkeeper, details, entered, founder, lines_of, november, october,
   proposals_for, rejecting, removing_processor, stripe, with_stripe,
 }
 import ./lines
@@ -49,8 +49,7 @@ test "a rejected payout doesn't come back as Stripe goes and comes, but can be m
 
 test "a rejected fee doesn't come back as a payout" with scenarios {
   play(() => {
-    bea = bookkeeper()
-    enter_2026(bea, november, [deposit], [sale])
+    bea = entered(bookkeeper(), [deposit], [sale], november)
     reject_first(bea, :small_difference)
     bea.send(Server.processors.add(stripe))
     expect kinds(bea) == each_alone
@@ -79,8 +78,12 @@ test "a payout or a match by hand that's sent back isn't offered as a payout or 
 test "an undone payout is offered again, and rejecting its lines alone doesn't stop it"
     with scenarios {
   play(() => {
-    bea = bookkeeper()
-    enter_2026(bea, november, ["11-05 STRIPE PAYOUT 339.25"], [sale, "11-03 Elm, Stripe 250"])
+    bea = entered(
+      bookkeeper(),
+      ["11-05 STRIPE PAYOUT 339.25"],
+      [sale, "11-03 Elm, Stripe 250"],
+      november,
+    )
     for kind in [Kind.unrecorded, :outstanding, :outstanding] { reject_first(bea, kind) }
     bea.send(Server.processors.add(stripe))
     payout = copy proposals_for(bea, november)[0]
@@ -95,7 +98,8 @@ test "a rejected payout follows its lines when they're edited and typed again" w
     bea = with_stripe(bookkeeper(), [deposit], [sale])
     reject_first(bea, :payout)
     bea.send(Server.lines.remove(november, lines_of(bea, november)))
-    enter_2026(bea, november, [deposit], [sale])
+    add_lines(bea, :books, [sale], november)
+    add_lines(bea, :bank, [deposit], november)
     expect kinds(bea) == each_alone
 
     // The two would now be an obvious pair.
@@ -109,7 +113,7 @@ test "a rejected payout follows its lines when they're edited and typed again" w
 test "a rejected payout follows an entry whose carry is undone and made again" with scenarios {
   play(() => {
     bea = with_stripe(bookkeeper(), [deposit], [])
-    enter_2026(bea, october, [], ["10-30 Alder, Stripe 100"])
+    _ = entered(bea, [], ["10-30 Alder, Stripe 100"], october)
     carry = copy proposals_for(bea, october)[0]
     bea.send(accepting(carry, october))
     reject_first(bea, :payout)

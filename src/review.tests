@@ -4,8 +4,8 @@ import test_tabs { css }
 import server/scenarios { TestClient, becomes_true, kill, start }
 import ../share/balances { Balances }
 import ./fixtures {
-  accepting, april, at_once, bookkeeper, closing, details, entered, february, founder, january,
-  lines_of, march, proposals_for, rejecting, started, viewer,
+  accepting, add_lines, april, at_once, bookkeeper, closing, details, entered, february, founder,
+  january, lines_of, march, proposals_for, rejecting, started, viewer,
 }
 import ./lines
 import ./main { play }
@@ -21,7 +21,7 @@ test "only a founder closes a month, and not while a cent is left" with scenario
   play(() => {
     (bea, boss) = (started(bookkeeper()), founder())
     expect boss.send(closing(boss)) fails e and e.message == "Nothing has been entered yet."
-    bea.send(Server.lines.add(february, :bank, [details("02-28 INTEREST 0.01")]))
+    add_lines(bea, :bank, ["02-28 INTEREST 0.01"])
     expect boss.send(closing(boss)) fails e and e.message == "$0.01 is still unexplained."
     interest = copy proposals_for(bea)[0]
     accept_all(bea)
@@ -69,7 +69,7 @@ test "every change to a closed month is refused, even after a restart" with scen
     expect boss.send(Server.months.start(february)) fails e and e.kind is :invalid
 
     boss.send(Server.months.start(january))
-    boss.send(Server.lines.add(january, :books, [details("01-30 Check -70")]))
+    add_lines(boss, :books, ["01-30 Check -70"], january)
     expect accept_all(boss, january) fails e and e.message == refusal
     _ = boss.send(Server.account.rename(Edit.of("Founder", "Someone else")))
     expect boss.send(Server.months.sheet(february)) == as_closed
@@ -80,7 +80,7 @@ test "a founder can't close a month that has changed since they reviewed it" wit
   play(() => {
     (bea, boss) = (entered(bookkeeper(), ["02-03 RENT -900"], ["02-03 Rent -900"]), founder())
     as_reviewed = closing(boss)
-    bea.send(Server.lines.add(february, :bank, [details("02-14 ATM -8000")]))
+    add_lines(bea, :bank, ["02-14 ATM -8000"])
     accept_all(bea)
     expect boss.send(as_reviewed) fails e and e.message.contains("changed since you reviewed it")
   })
@@ -191,7 +191,7 @@ test "a founder is stopped once by a late correction, and then closes the month"
     bea = typical_month()
     accept_all(bea)
     tab = founder().open_tab(address)
-    bea.send(Server.lines.add(february, :bank, [details("02-14 ATM -8000")]))
+    add_lines(bea, :bank, ["02-14 ATM -8000"])
     accept_all(bea)
     expect becomes_true(15s, () => tab.is_visible("3 corrections"))
     for expected in [
@@ -217,7 +217,7 @@ test "a correction that comes while the founder is confirming stops the close"
     accept_all(bea)
     tab = founder().open_tab(address)
     tab.click("Close February 2027")
-    bea.send(Server.lines.add(february, :bank, [details("02-14 ATM -8000")]))
+    add_lines(bea, :bank, ["02-14 ATM -8000"])
     accept_all(bea)
     expect becomes_true(15s, () => tab.has_text(css(".bridge"), "3 corrections"))
     tab.click("Close for good")

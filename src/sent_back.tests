@@ -7,7 +7,8 @@ import ../share/ledger { Line }
 import ../share/money { Money }
 import ../share/periods { Period }
 import ./fixtures {
-  accepting, bookkeeper, december, details, enter_2026, founder, lines_of, november, proposals_for,
+  accepting, add_lines, bookkeeper, december, details, entered, founder, lines_of, november,
+  proposals_for,
 }
 import ./lines
 import ./main { play }
@@ -49,17 +50,21 @@ fn send_back(made: Explanation) {
 test "a check that was sent back with one entry isn't offered or paired with it again"
     with scenarios, test_tabs {
   play(() => {
-    bea = bookkeeper()
-    enter_2026(bea, november, ["11-05 CHECK 1040 -500"], ["11-03 Okafor -500", "11-04 Pinyon -500"])
+    bea = entered(
+      bookkeeper(),
+      ["11-05 CHECK 1040 -500"],
+      ["11-03 Okafor -500", "11-04 Pinyon -500"],
+      november,
+    )
     send_back(by_hand(bea, ["CHECK 1040", "Okafor"]))
     expect offered(bea) == ["Same amount: CHECK 1040 + Pinyon", "Not cleared yet: Okafor"]
     _ = by_hand(bea, ["Pinyon"], kind: :outstanding)
     expect offered(bea) == ["Missing from the books: CHECK 1040", "Not cleared yet: Okafor"]
 
-    enter_2026(bea, november, ["11-30 SERVICE FEE -15"], [])
+    add_lines(bea, :bank, ["11-30 SERVICE FEE -15"], november)
     expect matched(bea) == ["Not cleared yet: Pinyon"] and unexplained(bea) == 1015
     bea.send(Server.lines.remove(november, [line_named(bea, "Okafor")]))
-    enter_2026(bea, november, [], ["11-03 Okafor -500"])
+    add_lines(bea, :books, ["11-03 Okafor -500"], november)
     expect matched(bea) == ["Not cleared yet: Pinyon"] and unexplained(bea) == 1015
 
     _ = by_hand(bea, ["CHECK 1040", "Okafor"])
@@ -72,8 +77,12 @@ test "a check that was sent back with one entry isn't offered or paired with it 
 test "a correction by hand that was sent back doesn't return under the guide's name for it"
     with scenarios {
   play(() => {
-    bea = bookkeeper()
-    enter_2026(bea, november, ["11-05 ATM WITHDRAWAL -900", "11-05 ACME -54"], ["11-05 Acme -45"])
+    bea = entered(
+      bookkeeper(),
+      ["11-05 ATM WITHDRAWAL -900", "11-05 ACME -54"],
+      ["11-05 Acme -45"],
+      november,
+    )
     send_back(by_hand(bea, ["ATM WITHDRAWAL"]))
     send_back(by_hand(bea, ["ACME", "Acme"]))
     each_alone: List<Text> = ["Missing from the books: ACME", "Not cleared yet: Acme"]
@@ -89,8 +98,12 @@ test "a correction by hand that was sent back doesn't return under the guide's n
 test "an entry that a founder put back in the books may be carried, but isn't struck out again"
     with scenarios {
   play(() => {
-    bea = bookkeeper()
-    enter_2026(bea, november, [], ["11-27 Okafor Law -2750", "11-28 Okafor Law retainer -2750"])
+    bea = entered(
+      bookkeeper(),
+      [],
+      ["11-27 Okafor Law -2750", "11-28 Okafor Law retainer -2750"],
+      november,
+    )
     send_back(by_hand(bea, ["Okafor Law retainer"]))
     waiting: List<Text> = ["Not cleared yet: Okafor Law", "Not cleared yet: Okafor Law retainer"]
     expect offered(bea) == waiting
@@ -101,8 +114,12 @@ test "an entry that a founder put back in the books may be carried, but isn't st
 
 test "lines that were sent back together may still be offered with others" with scenarios {
   play(() => {
-    bea = bookkeeper()
-    enter_2026(bea, november, ["11-05 DEPOSIT 540"], ["11-04 Acme 450", "11-04 Birch 90"])
+    bea = entered(
+      bookkeeper(),
+      ["11-05 DEPOSIT 540"],
+      ["11-04 Acme 450", "11-04 Birch 90"],
+      november,
+    )
     send_back(by_hand(bea, ["DEPOSIT", "Acme"]))
     expect offered(bea) == ["Banked together: Acme + Birch + DEPOSIT"]
   })
@@ -110,11 +127,11 @@ test "lines that were sent back together may still be offered with others" with 
 
 test "sending a match back parts the app's pair of lines that read just the same" with scenarios {
   play(() => {
-    bea = bookkeeper()
     (check, entry) = ("11-05 CHECK -500", "11-03 Okafor -500")
-    enter_2026(bea, november, [check, check], [entry, entry])
+    bea = entered(bookkeeper(), [check, check], [entry, entry], november)
     made = by_hand(bea, ["CHECK", "Okafor"])
-    enter_2026(bea, november, ["11-01 RENT -900"], ["11-01 Rent -900"])
+    add_lines(bea, :books, ["11-01 Rent -900"], november)
+    add_lines(bea, :bank, ["11-01 RENT -900"], november)
     expect matched(bea)[1..] == ["Same amount: RENT + Rent", "Same amount: CHECK + Okafor"]
     send_back(made)
     expect matched(bea) == ["Same amount: RENT + Rent"]

@@ -6,10 +6,9 @@ import server/scenarios { TestClient }
 import ../share/explanations { Explanation }
 import ./account
 import ./fixtures {
-  accepting, closing, details, entered, february, founder, lines_of, november, proposals_for,
+  accepting, add_lines, closing, entered, february, founder, lines_of, november, proposals_for,
   rejecting, viewer,
 }
-import ./lines
 import ./main { play }
 import ./matching
 import ./months
@@ -24,7 +23,7 @@ test "a bookkeeper who borrows a founder's name is known by her address" with sc
   play(() => {
     ((bea, bea_id), boss) = (invited("bea", :bookkeeper), founder())
     bea.send(Server.months.start(november))
-    bea.send(Server.lines.add(november, :bank, [details("2026-11-14 ATM WITHDRAWAL -900")]))
+    add_lines(bea, :bank, ["11-14 ATM WITHDRAWAL -900"], november)
     rename(bea, "Founder")
     bea.send(accepting(proposals_for(bea, november)[0], november))
     rename(bea, "bea")

@@ -2,7 +2,7 @@
 import test_tabs { css }
 import server/scenarios
 import ./fixtures {
-  accepting, at_once, bookkeeper, decided, enter_2026, month_of, november, proposals_for, rejecting,
+  accepting, at_once, bookkeeper, decided, entered, month_of, november, proposals_for,
 }
 import ./main { play }
 import ./months
@@ -72,8 +72,7 @@ const withdrawals: [Str] = ["11-13 GUSTO NET PAY -13610.40", "11-16 GUSTO TAX -5
 
 test "two people accept a split at once, and there's one match" with scenarios {
   play(() => {
-    bea = bookkeeper()
-    enter_2026(bea, november, withdrawals, payroll)
+    bea = entered(bookkeeper(), withdrawals, payroll, november)
     [split] = proposals_for(bea, november) else panic("there's just one proposal")
     call = accepting(split, november)
     replies = at_once([(copy bea, copy call), (bookkeeper("cal"), call)])
@@ -86,8 +85,7 @@ test "two people accept a split at once, and there's one match" with scenarios {
 
 test "a split is accepted, undone and rejected in the guide" with scenarios, test_tabs {
   play(() => {
-    bea = bookkeeper()
-    enter_2026(bea, november, withdrawals, payroll)
+    bea = entered(bookkeeper(), withdrawals, payroll, november)
     tab = bea.open_tab("/months/2026-11/guide")
     expect tab.is_visible("Split by the bank?") and tab.is_visible("No correction is needed.")
     expect tab.texts(css(".reasoning")) == [
