@@ -8,8 +8,8 @@ import ../share/ledger { Line }
 import ../share/periods { Period }
 import ./account { joined, mailed_code, signed_in }
 import ./fixtures {
-  accepting, add_lines, closing, confirming, details, january, lines_of, march, proposals_for,
-  rejecting, removing_processor, stripe,
+  accepting, add_lines, closing, confirming, details, editing, january, lines_of, march,
+  matching_by_hand, proposals_for, rejecting, removing_processor, sending_back, stripe,
 }
 import ./main { play }
 import ./people { invited }
@@ -84,15 +84,15 @@ fn try_every_export(outsider: TestClient) {
   _ = outsider.post_call(Server.review.obstacles(january))
   _ = outsider.post_call(Server.months.start(january))
   _ = outsider.post_call(Server.lines.add(january, :bank, [line.details()]))
-  _ = outsider.post_call(Server.lines.change(january, 1, Edit.of(line.details(), line.details())))
+  _ = outsider.post_call(editing(line, "01-15 PAYROLL -9000", january))
   _ = outsider.post_call(Server.lines.remove(january, [line]))
   _ = outsider.post_call(Server.lines.set_balances(january, Edit<Balances?>.of(none, none)))
   _ = outsider.post_call(accepting(guess, january))
   _ = outsider.post_call(rejecting(guess, january))
   _ = outsider.post_call(confirming([line, line], january))
-  _ = outsider.post_call(Server.matching.by_hand(january, Seen.of(guess), "A guess"))
+  _ = outsider.post_call(matching_by_hand(guess, "A guess", january))
   _ = outsider.post_call(Server.matching.undo(january, guess))
-  _ = outsider.post_call(Server.review.send_back(january, guess, "A guess"))
+  _ = outsider.post_call(sending_back(guess, "A guess", january))
   _ = outsider.post_call(Server.review.close(january, Seen.of(2)))
   _ = outsider.post_call(Server.processors.list())
   _ = outsider.post_call(Server.processors.add(stripe))
@@ -149,7 +149,7 @@ fn work_through(period: Period, keeper: TestClient, admin: TestClient) {
     Server.lines.add(period, :bank, List.filled_by(3, i => details("{day} Fee -{i + 1}")))
   )
   line = copy lines_of(keeper, period)[0]
-  _ = keeper.send(Server.lines.change(period, line.id, Edit.of(line.details(), line.details())))
+  _ = keeper.send(editing(line, "{day} Fee -1", period))
   _ = keeper.send(Server.lines.set_balances(period, Edit<Balances?>.of(none, none)))
   keeper.send(Server.lines.remove(period, [line]))
   keeper.send(rejecting(proposals_for(keeper, period)[0], period))
@@ -157,9 +157,9 @@ fn work_through(period: Period, keeper: TestClient, admin: TestClient) {
   keeper.send(accepting(proposal, period))
   keeper.send(Server.matching.undo(period, proposal))
   rest = Explanation(:by_hand, lines_of(keeper, period))
-  keeper.send(Server.matching.by_hand(period, Seen.of(rest), "Fees"))
-  admin.send(Server.review.send_back(period, rest, "Which fees?"))
-  keeper.send(Server.matching.by_hand(period, Seen.of(rest), "Wire fees"))
+  keeper.send(matching_by_hand(rest, "Fees", period))
+  admin.send(sending_back(rest, "Which fees?", period))
+  keeper.send(matching_by_hand(rest, "Wire fees", period))
   add_lines(keeper, :books, ["{day} Ash 70", "{day} Elm 500"], period)
   entries = lines_of(keeper, period).filter(entry => entry.side == :books)
   keeper.send(confirming(entries, period))

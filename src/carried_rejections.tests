@@ -6,14 +6,13 @@ import ../share/explanations { Explanation, Kind }
 import ../share/ledger { Line, on_side }
 import ../share/periods { Period }
 import ./fixtures {
-  accepting, add_lines, closing, december, details, entered, founder, lines_of, november, october,
-  proposals_for, rejecting,
+  accepting, add_lines, closing, december, editing, entered, founder, lines_of, matching_by_hand,
+  november, october, proposals_for, rejecting, sending_back,
 }
 import ./main { play }
 import ./lines
 import ./matching
 import ./months
-import ./review
 
 const design = "2026-10-30 Check 1051 design contractor -2000"
 const support = "2026-10-30 Check 1052 support contractor -2000"
@@ -33,13 +32,13 @@ fn offered(person: TestClient, period: Period) -> List<Text> {
   proposals_for(person, period).map(as_read)
 }
 
-fn entry(person: TestClient, period: Period, number: Str) -> Line {
+fn check_numbered(person: TestClient, period: Period, number: Str) -> Line {
   lines_of(person, period).last_where(line => line.side == :books and number_of(line) == number)
     else panic("the month has no such check")
 }
 
 fn about(person: TestClient, period: Period, kind: Kind, number: Str) -> Explanation {
-  Explanation(kind, [entry(person, period, number)])
+  Explanation(kind, [check_numbered(person, period, number)])
 }
 
 fn reject(person: TestClient, period: Period, kind: Kind, number: Str) {
@@ -55,7 +54,7 @@ fn carry(person: TestClient, period: Period, numbers: [Str]) {
 fn carry_by_hand(person: TestClient, period: Period, numbers: [Str]) {
   for number in numbers {
     chosen = about(person, period, :outstanding, number)
-    person.send(Server.matching.by_hand(period, Seen.of(chosen), ""))
+    person.send(matching_by_hand(chosen, "", period))
   }
 }
 
@@ -65,13 +64,12 @@ fn undo_carry(person: TestClient, period: Period, number: Str) {
 
 // Edits the entry in October, so that it no longer reads as it did.
 fn reword(person: TestClient, number: Str) {
-  line = entry(person, october, number)
-  change = Edit.of(line.details(), details("{line.date} {line.description} again {line.amount}"))
-  _ = person.send(Server.lines.change(october, line.id, change))
+  line = check_numbered(person, october, number)
+  _ = person.send(editing(line, "{line.date} {line.description} again {line.amount}", october))
 }
 
 fn retype(person: TestClient, number: Str) {
-  line = entry(person, october, number)
+  line = check_numbered(person, october, number)
   person.send(Server.lines.remove(october, [line]))
   person.send(Server.lines.add(october, :books, [line.details()]))
 }
@@ -122,7 +120,7 @@ test "what a founder sent back isn't offered in the next month" with scenarios {
     fay = with_entries([design, support])
     twice = about(fay, october, :duplicate, "1052")
     fay.send(accepting(twice, october))
-    fay.send(Server.review.send_back(october, twice, "These are two contractors."))
+    fay.send(sending_back(twice, "These are two contractors.", october))
     carry(fay, october, ["1051", "1052"])
     expect offered(fay, november) == both_waiting
   })
@@ -231,14 +229,14 @@ test "wherever entries go, the guide offers just what nobody has rejected" (step
       proposals = proposals_for(fay, period)
       expect proposals.map(it => name_of(it, period)).filter(name => rejected.has(name)) == []
 
-      id = entry(fay, period, number).id
+      id = check_numbered(fay, period, number).id
       proposal = proposals.first_where(it => it.has(id)) else continue
       match step.action {
         :reword | :retype => continue
         :reject => fay.send(rejecting(proposal, period))
         :send_back => {
           fay.send(accepting(proposal, period))
-          fay.send(Server.review.send_back(period, proposal, "That's not it."))
+          fay.send(sending_back(proposal, "That's not it.", period))
         }
       }
 

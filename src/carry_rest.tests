@@ -3,11 +3,10 @@ import calls { Edit }
 import test_tabs { BrowserTab, css }
 import server/scenarios { TestClient, becomes_true, wait }
 import ./carrying_together {
-  alder, at_month_end, birchwood, carries, copies, entry, look_again, okafor, pinyon,
+  alder, at_month_end, birchwood, carries, copies, look_again, okafor, pinyon,
 }
-import ./fixtures { add_lines, december, details, entered, founder, november, viewer }
+import ./fixtures { add_lines, december, editing, entered, founder, line_named, november, viewer }
 import ./main { play }
-import ./lines
 import ./months
 
 const guide_address = "/months/2026-11/guide"
@@ -107,9 +106,8 @@ test "a list that has gone out of date is refused, and the guide shows what's le
     tab = bea.open_tab(guide_address)
     open_list(tab, alder)
     if is_edit {
-      sale = entry(boss, birchwood)
-      change = Edit.of(sale.details(), details("2026-11-30 {birchwood} 260"))
-      _ = boss.send(Server.lines.change(november, sale.id, change))
+      sale = line_named(boss, birchwood, november)
+      _ = boss.send(editing(sale, "11-30 {birchwood} 260", november))
     } else {
       add_lines(boss, :bank, ["11-30 STRIPE PAYOUT 96.80"], november)
     }

@@ -1,7 +1,7 @@
 import server/scenarios
 import ./fixtures {
-  accepting, add_lines, at_once, bookkeeper, details, entered, february, founder, lines_of, march,
-  proposals_for,
+  accepting, add_lines, at_once, bookkeeper, details, editing, entered, february, founder, lines_of,
+  march, proposals_for,
 }
 import ./main { play }
 import ./lines
@@ -24,8 +24,7 @@ test "a carried entry can't be changed or deleted in its new month" with scenari
     bea = entered(bookkeeper(), [], ["02-26 Check 1042 -700"])
     bea.send(accepting(proposals_for(bea)[0]))
     carried = copy lines_of(bea, march)[0]
-    change = calls.Edit.of(carried.details(), details("02-26 Check 1042 -70"))
-    expect bea.send(Server.lines.change(march, carried.id, change)) fails e
+    expect bea.send(editing(carried, "02-26 Check 1042 -70", march)) fails e
       and e.message.contains("was carried")
     expect bea.send(Server.lines.remove(march, [carried])) fails e
       and e.message.contains("was carried")

@@ -6,14 +6,14 @@ import ../share/carry_offer
 import ../share/explanations { Explanation }
 import ../share/ledger { Line, total }
 import ./fixtures {
-  accepting, add_lines, at_once, bookkeeper, closing, confirming, december, details, founder,
-  lines_of, november, proposals_for, rejecting, viewer, with_stripe,
+  accepting, add_lines, at_once, bookkeeper, closing, confirming, december, details, editing,
+  founder, line_named, lines_of, matching_by_hand, november, proposals_for, rejecting, sending_back,
+  viewer, with_stripe,
 }
 import ./main { play }
 import ./lines
 import ./matching
 import ./months
-import ./review
 
 pub const okafor = "Check 1040 Okafor"
 pub const alder = "Alder, Stripe"
@@ -29,14 +29,9 @@ pub fn at_month_end() -> TestClient {
   )
 }
 
-pub fn entry(person: TestClient, description: Str) -> Line {
-  lines_of(person, november).first_where(line => line.description == description)
-    else panic("November has that entry")
-}
-
 // The entry's own "Not cleared yet".
 pub fn single(person: TestClient, description: Str) -> Explanation {
-  Explanation(:outstanding, [entry(person, description)])
+  Explanation(:outstanding, [line_named(person, description, november)])
 }
 
 fn offer_beside(person: TestClient, description: Str) -> List<Line> {
@@ -85,7 +80,7 @@ test "each entry gets its own match and copy, and is undone or sent back by itse
     expect copies(bea) == [alder, birchwood, pinyon]
 
     bea.send(Server.matching.undo(november, single(bea, birchwood)))
-    boss.send(Server.review.send_back(november, single(bea, pinyon), "That check is void"))
+    boss.send(sending_back(single(bea, pinyon), "That check is void", november))
     expect carries(bea) == [[alder]] and copies(bea) == [alder]
     expect offer_beside(bea, okafor).map(line => line.description) == [okafor, birchwood]
   })
@@ -116,14 +111,11 @@ type Meddling = edited | deleted | retyped | carried | rejected | paired | paid_
 test "nothing is carried if a listed entry has changed, or no longer belongs" with scenarios {
   play(() => {
     (bea, boss) = (at_month_end(), founder())
-    (call, listed) = (confirming_offer(bea, alder), entry(bea, birchwood))
+    (call, listed) = (confirming_offer(bea, alder), line_named(bea, birchwood, november))
     meddling: Meddling =
       each(:edited, :deleted, :retyped, :carried, :rejected, :paired, :paid_out, :doubled)
     match meddling {
-      :edited => {
-        change = Edit.of(listed.details(), details("2026-11-30 {birchwood} 260"))
-        _ = boss.send(Server.lines.change(november, listed.id, change))
-      }
+      :edited => _ = boss.send(editing(listed, "11-30 {birchwood} 260", november))
       :deleted | :retyped => boss.send(Server.lines.remove(november, [listed]))
       :carried => boss.send(accepting(single(boss, birchwood), november))
       :rejected => boss.send(rejecting(single(boss, birchwood), november))
@@ -156,8 +148,8 @@ test "entries that were carried as one and sent back are still offered singly" w
   play(() => {
     bea = at_month_end()
     lump = Explanation(:outstanding, offer_beside(bea, birchwood))
-    bea.send(Server.matching.by_hand(november, Seen.of(lump), ""))
-    founder().send(Server.review.send_back(november, lump, "One each, please"))
+    bea.send(matching_by_hand(lump, "", november))
+    founder().send(sending_back(lump, "One each, please", november))
     bea.send(confirming_offer(bea, birchwood))
     expect carries(bea) == [[birchwood], [pinyon]]
   })
@@ -169,7 +161,7 @@ test "a viewer's confirmation is refused, and so is one that's made up" with sce
     expect refusal(viewer(), confirming_offer(bea, alder))
       == "Only a bookkeeper or a founder can change the books."
 
-    (sale, fee) = (entry(bea, alder), entry(bea, "SERVICE FEE"))
+    (sale, fee) = (line_named(bea, alder, november), line_named(bea, "SERVICE FEE", november))
     expect refusal(bea, confirming([sale, fee], november)) == look_again("SERVICE FEE")
     expect refusal(bea, confirming([sale, sale], november)).contains("has just been matched")
 

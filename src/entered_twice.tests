@@ -6,8 +6,8 @@ import ../share/explanations { Explanation, Kind }
 import ../share/ledger { Line, Side }
 import ../share/processor { Processor }
 import ./fixtures {
-  accepting, add_lines, closing, december, decided, details, entered, february, founder, lines_of,
-  month_of, november, proposals_for, square, stripe,
+  accepting, add_lines, closing, december, decided, details, editing, entered, february, founder,
+  lines_of, matching_by_hand, month_of, november, proposals_for, square, stripe,
 }
 import ./lines
 import ./main { play }
@@ -34,13 +34,7 @@ fn accept_next(person: TestClient, kind: Kind) -> Explanation {
 }
 
 fn void(person: TestClient, entry: Line) {
-  person.send(Server.matching.by_hand(november, Seen.of(Explanation(:by_hand, [entry])), "Voided"))
-}
-
-fn edit_to(person: TestClient, entry: Line, written: Str) {
-  _ = person.send(
-    Server.lines.change(november, entry.id, Edit.of(entry.details(), details(written)))
-  )
+  person.send(matching_by_hand(Explanation(:by_hand, [entry]), "Voided", november))
 }
 
 test "a month can't close once the original is deleted, until the correction is undone"
@@ -63,7 +57,7 @@ test "a month can't close once the original is deleted, until the correction is 
 test "a month can't close once the original has another amount" with scenarios {
   play(() => {
     (boss, first, _) = with_second_struck()
-    edit_to(boss, first, "2026-11-27 Okafor Law -900")
+    _ = boss.send(editing(first, "11-27 Okafor Law -900", november))
     _ = accept_next(boss, :outstanding)
     expect boss.send(closing(boss, november)) fails e and e.message == refusal
   })
@@ -117,7 +111,7 @@ test "an original that shares only a processor's name will do for a close" with 
 test "an original that's reworded and carried will do" with scenarios {
   play(() => {
     (boss, first, _) = with_second_struck()
-    edit_to(boss, first, "2026-11-27 Okafor Law, check 1042 -2750")
+    _ = boss.send(editing(first, "11-27 Okafor Law, check 1042 -2750", november))
     _ = accept_next(boss, :outstanding)
     boss.send(closing(boss, november))
   })

@@ -1,5 +1,5 @@
 // What the tests share. A scene starts on March 1, 2027, so February has just ended.
-import calls { ExportCall, Seen }
+import calls { Edit, ExportCall, Seen }
 import tasks
 import time
 import server/scenarios { Reply, TestClient, wait }
@@ -11,11 +11,12 @@ import ../share/periods { Period }
 import ../share/processor { Processor }
 import ./account { signed_in }
 import ./people { invited }
-import ./decisions
+import ./decisions { Note }
 import ./month { Month }
 import ./months
 import ./lines
 import ./guide
+import ./matching
 import ./processors
 import ./review
 
@@ -78,6 +79,24 @@ pub fn rejecting(explanation: Explanation, period: Period = february) -> ExportC
   Server.guide.reject(period, Seen.of(explanation))
 }
 
+// A carry by hand is one whose kind is :outstanding.
+pub fn matching_by_hand(
+  chosen: Explanation,
+  note: Note,
+  period: Period = february,
+) -> ExportCall<()> {
+  Server.matching.by_hand(period, Seen.of(chosen), note)
+}
+
+pub fn sending_back(made: Explanation, note: Note, period: Period = february) -> ExportCall<()> {
+  Server.review.send_back(period, made, note)
+}
+
+// The call that would change the line, as the person saw it, to what's written.
+pub fn editing(seen: Line, written: Str, period: Period = february) -> ExportCall<Details> {
+  Server.lines.change(period, seen.id, Edit.of(seen.details(), details_in(period, written)))
+}
+
 pub fn confirming(entries: [Line], period: Period = february) -> ExportCall<()> {
   Server.guide.carry(period, Seen.of(CarryOffer { entries }))
 }
@@ -89,6 +108,11 @@ pub fn closing(person: TestClient, period: Period = february) -> ExportCall<()> 
 
 pub fn lines_of(person: TestClient, period: Period = february) -> List<Line> {
   person.send(Server.months.sheet(period)).lines
+}
+
+pub fn line_named(person: TestClient, description: Str, period: Period = february) -> Line {
+  lines_of(person, period).first_where(line => line.description == description)
+    else panic("the month has no such line")
 }
 
 // The call that would remove the first processor, as the person sees it now.

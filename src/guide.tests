@@ -2,8 +2,8 @@ import calls { Edit }
 import test_tabs { BrowserTab, css }
 import server/scenarios { becomes_true, kill, start, wait }
 import ./fixtures {
-  accepting, add_lines, at_once, bookkeeper, details, entered, february, lines_of, proposals_for,
-  rejecting, viewer,
+  accepting, add_lines, at_once, bookkeeper, editing, entered, february, line_named, lines_of,
+  proposals_for, rejecting, viewer,
 }
 import ./main { play }
 import ./matching
@@ -49,13 +49,13 @@ test "a rejected explanation isn't offered or accepted, even after a restart" wi
 
 test "a rejection outlasts pasting the books again and mending the same typo again" with scenarios {
   play(() => {
-    (pasted, mended) = ("02-02 AWS hsting -1245", details("02-02 AWS hosting -1245"))
+    (pasted, mended) = ("02-02 AWS hsting -1245", "02-02 AWS hosting -1245")
     bea = entered(bookkeeper(), ["02-03 AWS -1254"], [pasted])
     bea.send(rejecting(proposals_for(bea)[0]))
-    _ = bea.send(Server.lines.change(february, 2, Edit.of(details(pasted), mended)))
+    _ = bea.send(editing(line_named(bea, "AWS hsting"), mended))
     bea.send(Server.lines.remove(february, lines_of(bea).filter(line => line.id == 2)))
     add_lines(bea, :books, [pasted])
-    _ = bea.send(Server.lines.change(february, 3, Edit.of(details(pasted), mended)))
+    _ = bea.send(editing(line_named(bea, "AWS hsting"), mended))
     expect proposals_for(bea).map(proposal => proposal.kind) == [:unrecorded, :outstanding]
   })
 }
@@ -63,12 +63,12 @@ test "a rejection outlasts pasting the books again and mending the same typo aga
 test "a rejected pair isn't remade from what's left of a line that was pasted twice"
     with scenarios {
   play(() => {
-    (pasted, mended) = ("02-03 FIGMA -45", details("02-04 FIGMA -45"))
+    (pasted, mended) = ("02-03 FIGMA -45", "02-04 FIGMA -45")
     bea = entered(bookkeeper(), [pasted], ["02-02 Notion -45"])
     bea.send(Server.matching.undo(february, Explanation(:same_amount, lines_of(bea))))
     add_lines(bea, :bank, [pasted])
     bea.send(Server.lines.remove(february, lines_of(bea).filter(line => line.id == 1)))
-    _ = bea.send(Server.lines.change(february, 3, Edit.of(details(pasted), mended)))
+    _ = bea.send(editing(line_named(bea, "FIGMA"), mended))
     expect proposals_for(bea).map(proposal => proposal.kind) == [:unrecorded, :outstanding]
   })
 }

@@ -1,7 +1,8 @@
 import test_tabs { BrowserTab, css }
 import server/scenarios { kill, start }
 import ./fixtures {
-  bookkeeper, details, february, lines_of, november, proposals_for, started, viewer, with_stripe,
+  bookkeeper, details, editing, february, lines_of, november, proposals_for, started, viewer,
+  with_stripe,
 }
 import ./main { play }
 import ./months
@@ -33,13 +34,8 @@ test "a screen that's out of date can't overwrite or delete a line" with scenari
     (bea, cal) = (started(bookkeeper()), bookkeeper("cal"))
     bea.send(Server.lines.add(february, :books, [details("02-03 Rent -900")]))
     seen = copy lines_of(cal)[0]
-    _ = bea.send(
-      Server.lines.change(february, seen.id, Edit.of(seen.details(), details("02-03 Rent -950")))
-    )
-
-    late_edit = Edit.of(seen.details(), details("02-03 Lease -900"))
-    expect cal.send(Server.lines.change(february, seen.id, late_edit)) fails e
-      and e.code == "changed_elsewhere"
+    _ = bea.send(editing(seen, "02-03 Rent -950"))
+    expect cal.send(editing(seen, "02-03 Lease -900")) fails e and e.code == "changed_elsewhere"
     expect cal.send(Server.lines.remove(february, [seen])) fails e
       and e.message == "Someone has just changed or deleted “Rent”. Have another look."
     expect lines_of(cal).map(line => line.details()) == [details("02-03 Rent -950")]

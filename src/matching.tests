@@ -1,8 +1,8 @@
 import test_tabs { css }
 import server/scenarios
 import ./fixtures {
-  accepting, add_lines, at_once, bookkeeper, entered, february, lines_of, march, proposals_for,
-  rejecting, viewer,
+  accepting, add_lines, at_once, bookkeeper, entered, february, lines_of, march, matching_by_hand,
+  proposals_for, rejecting, viewer,
 }
 import ./main { play }
 import ./months
@@ -97,7 +97,7 @@ test "a match by hand can't pass for the guide's, or carry a statement line" wit
   play(() => {
     bea = entered(bookkeeper(), ["02-03 ATM -900"], ["02-02 Stamps -5"])
     disguised = Explanation(each(:swapped_digits, :outstanding), lines_of(bea))
-    expect bea.send(Server.matching.by_hand(february, Seen.of(disguised), "Trust me")) fails e
+    expect bea.send(matching_by_hand(disguised, "Trust me")) fails e
       and e.message == "That kind of match can't be made by hand."
   })
 }
@@ -108,7 +108,7 @@ test "of two people who give one entry to different lines at once, one succeeds"
     (people, seen) = ([copy bea, bookkeeper("cal")], lines_of(bea))
     replies = at_once(List.filled_by(2, i => {
       chosen = Explanation(:by_hand, [seen[i], seen[2]])
-      (copy people[i], Server.matching.by_hand(february, Seen.of(chosen), ""))
+      (copy people[i], matching_by_hand(chosen, ""))
     }))
 
     expect replies.count(reply => reply.contains("has just been matched")) == 1

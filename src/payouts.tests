@@ -3,11 +3,10 @@ import csv
 import test_tabs { BrowserTab, css }
 import server/scenarios { TestClient, becomes_true }
 import ./fixtures {
-  accepting, at_once, bookkeeper, closing, entered, founder, month_of, november, october,
-  proposals_for, removing_processor, square, stripe, with_stripe,
+  accepting, at_once, bookkeeper, closing, entered, founder, matching_by_hand, month_of, november,
+  october, proposals_for, removing_processor, square, stripe, with_stripe,
 }
 import ./main { play }
-import ./matching
 import ./months
 import ./processors
 import ./proposals { offered }
@@ -121,7 +120,7 @@ test "a payout is only accepted with the name and terms that were shown" with sc
     refusal = "Someone has just changed or removed Stripe. Have another look."
     made_up = Explanation(:payout, shown.lines, same_fee)
     expect bea.send(accepting(made_up, november)) fails e and e.message == refusal
-    expect bea.send(Server.matching.by_hand(november, calls.Seen.of(made_up), "Fees")) fails e
+    expect bea.send(matching_by_hand(made_up, "Fees", november)) fails e
       and e.message == "That kind of match can't be made by hand."
 
     _ = bea.send(changing_stripe(bea, same_fee))
@@ -134,8 +133,7 @@ test "a payout is refused if its terms don't give its correction, and no other k
     with scenarios {
   play(() => {
     bea = with_stripe(bookkeeper(), ["11-05 STRIPE PAYOUT 96.80"], ["11-03 Alder, Stripe 100"])
-    var call =
-      Server.matching.by_hand(november, calls.Seen.of(proposals_for(bea, november)[0]), "Fees")
+    var call = matching_by_hand(proposals_for(bea, november)[0], "Fees", november)
     (good, bad) = each(("2.90", "2.91"), (`"payout"`, `"by_hand"`))
     expect call.body.contains(good)
     call.body = call.body.replace(good, bad)

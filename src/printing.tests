@@ -4,10 +4,10 @@ import test_tabs { BrowserTab, css }
 import server/scenarios { TestClient }
 import ../share/explanations { Explanation }
 import ./account
-import ./fixtures { accepting, bookkeeper, entered, february, founder, lines_of, proposals_for }
+import ./fixtures {
+  accepting, bookkeeper, entered, founder, lines_of, matching_by_hand, proposals_for, sending_back,
+}
 import ./main { play }
-import ./matching
-import ./review
 
 // The pixels across a sheet, inside Chromium's usual margins.
 const letter = 739
@@ -37,7 +37,7 @@ test "a link in a reason, or a description with no space, leaves every column on
     bea.send(accepting(proposals_for(bea)[0]))
     reason = "Receipt: https://files.example.com/r/{"0123456789abcdef".repeat(8)}"
     atm = Explanation(:by_hand, [lines_of(bea)[1]])
-    bea.send(Server.matching.by_hand(february, Seen.of(atm), reason))
+    bea.send(matching_by_hand(atm, reason))
 
     tab = printed(bea, "review", letter)
     expect tab.texts(css(".corrections tbody tr")) == [
@@ -61,10 +61,10 @@ test "every table of decisions fits the paper with each text and amount at its l
     lines = lines_of(person)
     (refused, carry) = (Explanation(:by_hand, [lines[3]]), Explanation(:outstanding, [lines[2]]))
     for made in [Explanation(:by_hand, lines[..2]), carry, refused] {
-      person.send(Server.matching.by_hand(february, Seen.of(made), note))
+      person.send(matching_by_hand(made, note))
     }
 
-    founder().send(Server.review.send_back(february, refused, note))
+    founder().send(sending_back(refused, note))
     for (screen, row_count) in [("review", 2), ("matches", 2), ("matches?show=rejected", 1)] {
       tab = printed(person, screen, a4)
       expect is_whole(tab, row_count)

@@ -4,15 +4,15 @@ import server/scenarios { TestClient }
 import ../share/explanations { Explanation, Kind }
 import ../share/processor { Processor }
 import ./fixtures {
-  accepting, add_lines, at_once, bookkeeper, details, entered, founder, lines_of, november, october,
-  proposals_for, rejecting, removing_processor, stripe, with_stripe,
+  accepting, add_lines, at_once, bookkeeper, editing, entered, founder, lines_of, matching_by_hand,
+  november, october, proposals_for, rejecting, removing_processor, sending_back, stripe,
+  with_stripe,
 }
 import ./lines
 import ./main { play }
 import ./matching
 import ./months
 import ./processors
-import ./review
 
 const deposit = "11-05 STRIPE PAYOUT 96.80"
 const sale = "11-03 Alder, Stripe 100"
@@ -42,7 +42,7 @@ test "a rejected payout doesn't come back as Stripe goes and comes, but can be m
     expect kinds(bea) == each_alone
 
     both = Explanation(:by_hand, lines_of(bea, november))
-    bea.send(Server.matching.by_hand(november, Seen.of(both), "Stripe's fee"))
+    bea.send(matching_by_hand(both, "Stripe's fee", november))
     expect kinds(bea).is_empty()
   })
 }
@@ -66,11 +66,11 @@ test "a payout or a match by hand that's sent back isn't offered as a payout or 
       if made.kind == :payout {
         accepting(made, november)
       } else {
-        Server.matching.by_hand(november, Seen.of(made), "Stripe's fee")
+        matching_by_hand(made, "Stripe's fee", november)
       }
     )
 
-    boss.send(Server.review.send_back(november, made, "That's another sale."))
+    boss.send(sending_back(made, "That's another sale.", november))
     expect kinds(bea) == each_alone
   })
 }
@@ -104,8 +104,7 @@ test "a rejected payout follows its lines when they're edited and typed again" w
 
     // The two would now be an obvious pair.
     entry = copy lines_of(bea, november)[0]
-    net = details("2026-11-04 Alder, net of Stripe 96.80")
-    _ = bea.send(Server.lines.change(november, entry.id, Edit.of(entry.details(), net)))
+    _ = bea.send(editing(entry, "11-04 Alder, net of Stripe 96.80", november))
     expect kinds(bea) == each_alone
   })
 }

@@ -4,8 +4,9 @@ import test_tabs { css }
 import server/scenarios { TestClient, becomes_true, kill, start }
 import ../share/balances { Balances }
 import ./fixtures {
-  accepting, add_lines, april, at_once, bookkeeper, closing, details, entered, february, founder,
-  january, lines_of, march, proposals_for, rejecting, started, viewer,
+  accepting, add_lines, april, at_once, bookkeeper, closing, editing, entered, february, founder,
+  january, lines_of, march, matching_by_hand, proposals_for, rejecting, sending_back, started,
+  viewer,
 }
 import ./lines
 import ./main { play }
@@ -26,8 +27,7 @@ test "only a founder closes a month, and not while a cent is left" with scenario
     interest = copy proposals_for(bea)[0]
     accept_all(bea)
     expect bea.send(closing(bea)) fails e and e.kind is :forbidden
-    expect bea.send(Server.review.send_back(february, interest, "No")) fails e
-      and e.kind is :forbidden
+    expect bea.send(sending_back(interest, "No")) fails e and e.kind is :forbidden
     boss.send(closing(boss))
   })
 }
@@ -54,16 +54,14 @@ test "every change to a closed month is refused, even after a restart" with scen
       Server.lines.remove(february, [rent]),
       accepting(fee),
       rejecting(fee),
-      Server.matching.by_hand(february, Seen.of(Explanation(:by_hand, [rent])), "Why not"),
+      matching_by_hand(Explanation(:by_hand, [rent]), "Why not"),
       Server.matching.undo(february, fee),
-      Server.review.send_back(february, fee, "No"),
+      sending_back(fee, "No"),
       closing(boss),
     ]
     refusal = "February 2027 is closed, so it can't be changed."
     for change in changes { expect boss.send(change) fails e and e.message == refusal }
-    retyping = Edit.of(rent.details(), details("02-03 RENT -1"))
-    expect boss.send(Server.lines.change(february, rent.id, retyping)) fails e
-      and e.message == refusal
+    expect boss.send(editing(rent, "02-03 RENT -1")) fails e and e.message == refusal
     printed = Edit<Balances?>.of(none, Balances { opening: 905, closing: 0 })
     expect boss.send(Server.lines.set_balances(february, printed)) fails e and e.message == refusal
     expect boss.send(Server.months.start(february)) fails e and e.kind is :invalid
@@ -115,8 +113,8 @@ test "a carry that's sent back leaves the next month, and isn't offered again" w
     boss = entered(founder(), [], ["02-26 Check -700"])
     carry = copy proposals_for(boss)[0]
     accept_all(boss)
-    expect boss.send(Server.review.send_back(february, carry, " ")) fails e and e.field == "note"
-    boss.send(Server.review.send_back(february, carry, "We voided that."))
+    expect boss.send(sending_back(carry, " ")) fails e and e.field == "note"
+    boss.send(sending_back(carry, "We voided that."))
     expect proposals_for(boss).is_empty() and lines_of(boss, march).is_empty()
   })
 }
@@ -267,7 +265,7 @@ test "a match by hand is reviewed even with no correction, each time it's made"
     bea = entered(bookkeeper(), ["02-03 ATM -40", "02-20 REFUND 40"], [])
     tab = founder().open_tab(address)
     for note in ["Who took this?", "Still unclear."] {
-      bea.send(Server.matching.by_hand(february, Seen.of(Explanation(:by_hand, lines_of(bea))), ""))
+      bea.send(matching_by_hand(Explanation(:by_hand, lines_of(bea)), ""))
       tab.reload()
       tab.click("ATM + REFUND")
       tab.type("If this is wrong, say why", note)

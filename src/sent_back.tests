@@ -3,18 +3,15 @@ import calls { Edit, Seen }
 import test_tabs { css }
 import server/scenarios { TestClient }
 import ../share/explanations { Explanation, Kind }
-import ../share/ledger { Line }
 import ../share/money { Money }
 import ../share/periods { Period }
 import ./fixtures {
-  accepting, add_lines, bookkeeper, december, details, entered, founder, lines_of, november,
-  proposals_for,
+  accepting, add_lines, bookkeeper, december, editing, entered, founder, line_named,
+  matching_by_hand, november, proposals_for, sending_back,
 }
 import ./lines
 import ./main { play }
-import ./matching
 import ./months
-import ./review
 
 fn as_read(explanation: Explanation) -> Text {
   "{explanation.kind.title}: {explanation.lines.map(line => line.description).sorted().join(" + ")}"
@@ -32,19 +29,14 @@ fn unexplained(person: TestClient) -> Money {
   person.send(Server.months.sheet(november)).summary.unexplained
 }
 
-fn line_named(person: TestClient, description: Str) -> Line {
-  lines_of(person, november).first_where(line => line.description == description)
-    else panic("November has no such line")
-}
-
 fn by_hand(person: TestClient, descriptions: [Str], kind: Kind = :by_hand) -> Explanation {
-  chosen = Explanation(kind, descriptions.map(description => line_named(person, description)))
-  person.send(Server.matching.by_hand(november, Seen.of(chosen), "I checked."))
+  chosen = Explanation(kind, descriptions.map(it => line_named(person, it, november)))
+  person.send(matching_by_hand(chosen, "I checked.", november))
   chosen
 }
 
 fn send_back(made: Explanation) {
-  founder().send(Server.review.send_back(november, made, "Not the same payment."))
+  founder().send(sending_back(made, "Not the same payment.", november))
 }
 
 test "a check that was sent back with one entry isn't offered or paired with it again"
@@ -63,7 +55,7 @@ test "a check that was sent back with one entry isn't offered or paired with it 
 
     add_lines(bea, :bank, ["11-30 SERVICE FEE -15"], november)
     expect matched(bea) == ["Not cleared yet: Pinyon"] and unexplained(bea) == 1015
-    bea.send(Server.lines.remove(november, [line_named(bea, "Okafor")]))
+    bea.send(Server.lines.remove(november, [line_named(bea, "Okafor", november)]))
     add_lines(bea, :books, ["11-03 Okafor -500"], november)
     expect matched(bea) == ["Not cleared yet: Pinyon"] and unexplained(bea) == 1015
 
@@ -88,9 +80,7 @@ test "a correction by hand that was sent back doesn't return under the guide's n
     each_alone: List<Text> = ["Missing from the books: ACME", "Not cleared yet: Acme"]
     expect offered(bea) == each_alone
 
-    entry = line_named(bea, "Acme")
-    mended = Edit.of(entry.details(), details("2026-11-05 Acme -54"))
-    _ = bea.send(Server.lines.change(november, entry.id, mended))
+    _ = bea.send(editing(line_named(bea, "Acme", november), "11-05 Acme -54", november))
     expect offered(bea) == each_alone
   })
 }

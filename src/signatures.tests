@@ -6,14 +6,13 @@ import server/scenarios { TestClient }
 import ../share/explanations { Explanation }
 import ./account
 import ./fixtures {
-  accepting, add_lines, closing, entered, february, founder, lines_of, november, proposals_for,
-  rejecting, viewer,
+  accepting, add_lines, closing, entered, february, founder, lines_of, matching_by_hand, november,
+  proposals_for, rejecting, sending_back, viewer,
 }
 import ./main { play }
 import ./matching
 import ./months
 import ./people { invited }
-import ./review
 
 fn rename(person: TestClient, name: Str) {
   _ = person.send(Server.account.rename(Edit.of(person.send(Server.account.my_name()), name)))
@@ -57,12 +56,12 @@ fn decide_everything(take person: TestClient) -> TestClient {
     copy proposals_for(fay)[0],
   )
   fay.send(Server.matching.undo(february, rent))
-  fay.send(Server.matching.by_hand(february, Seen.of(Explanation(:by_hand, rent.lines)), ""))
+  fay.send(matching_by_hand(Explanation(:by_hand, rent.lines), ""))
   fay.send(rejecting(atm))
   for proposal in proposals_for(fay) { fay.send(accepting(proposal)) }
   cash = Explanation(:by_hand, atm.lines)
-  fay.send(Server.matching.by_hand(february, Seen.of(cash), "Petty cash"))
-  fay.send(Server.review.send_back(february, cash, "Whose?"))
+  fay.send(matching_by_hand(cash, "Petty cash"))
+  fay.send(sending_back(cash, "Whose?"))
   fay
 }
 
@@ -89,7 +88,7 @@ test "whatever her name, each decision on each screen has its maker's address"
     }
 
     cash = Explanation(:by_hand, lines_of(fay).filter(line => line.description == "ATM"))
-    fay.send(Server.matching.by_hand(february, Seen.of(cash), "Mine"))
+    fay.send(matching_by_hand(cash, "Mine"))
     fay.send(closing(fay))
     tab.visit("/months/2027-02/review")
     expect_signed(tab, 5)
