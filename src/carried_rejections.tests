@@ -7,7 +7,7 @@ import ../share/ledger { Line, on_side }
 import ../share/periods { Period }
 import ./fixtures {
   accepting, add_lines, closing, december, editing, entered, founder, lines_of, matching_by_hand,
-  november, october, proposals_for, rejecting, sending_back,
+  november, october, proposals_for, rejecting, sending_back, unexplained_on,
 }
 import ./main { play }
 import ./lines
@@ -24,12 +24,12 @@ fn with_entries(books: [Str]) -> TestClient { entered(founder(), [], books, octo
 // These tests know a line by its check number, which is its second word.
 fn number_of(line: Line) -> Text { line.description.split(' ').list()[1] }
 
-fn as_read(explanation: Explanation) -> Text {
+fn by_number(explanation: Explanation) -> Text {
   "{explanation.kind.title}: {explanation.lines.map(number_of).sorted().join(" and ")}"
 }
 
-fn offered(person: TestClient, period: Period) -> List<Text> {
-  proposals_for(person, period).map(as_read)
+fn offered_by_number(person: TestClient, period: Period) -> List<Text> {
+  proposals_for(person, period).map(by_number)
 }
 
 fn check_numbered(person: TestClient, period: Period, number: Str) -> Line {
@@ -85,13 +85,13 @@ fn rejected_in_closed_october() -> TestClient {
 test "what October rejected isn't offered in November" with scenarios, test_tabs {
   play(() => {
     fay = rejected_in_closed_october()
-    expect offered(fay, november) == both_waiting
+    expect offered_by_number(fay, november) == both_waiting
     expect fay.send(accepting(about(fay, november, :duplicate, "1052"), november)) fails e
       and e.message == "Someone has just rejected that explanation."
 
     tab = fay.open_tab("/months/2026-11/guide")
     expect tab.is_visible("Not cleared yet?")
-    expect tab.texts(css(".unexplained strong")) == ["$4,000.00"]
+    expect unexplained_on(tab) == "$4,000.00"
   })
 }
 
@@ -99,7 +99,8 @@ test "it isn't offered when the other check clears" with scenarios {
   play(() => {
     fay = rejected_in_closed_october()
     add_lines(fay, :bank, ["11-09 CHECK 1051 -2000"], november)
-    expect offered(fay, november) == ["Same amount: 1051 and 1051", "Not cleared yet: 1052"]
+    expect offered_by_number(fay, november)
+      == ["Same amount: 1051 and 1051", "Not cleared yet: 1052"]
   })
 }
 
@@ -110,7 +111,7 @@ test "it outlasts a second carry and a restart, and October stays as it was" wit
     carry(fay, november, ["1051", "1052"])
     kill()
     start([])
-    expect offered(fay, december) == both_waiting
+    expect offered_by_number(fay, december) == both_waiting
     expect fay.send(Server.months.sheet(october)) == closed
   })
 }
@@ -122,7 +123,7 @@ test "what a founder sent back isn't offered in the next month" with scenarios {
     fay.send(accepting(twice, october))
     fay.send(sending_back(twice, "These are two contractors.", october))
     carry(fay, october, ["1051", "1052"])
-    expect offered(fay, november) == both_waiting
+    expect offered_by_number(fay, november) == both_waiting
   })
 }
 
@@ -130,13 +131,13 @@ test "what November rejected outlasts undoing the carry and making it again" wit
   play(() => {
     fay = with_entries([design, support])
     carry_by_hand(fay, october, ["1051", "1052"])
-    expect offered(fay, november) == ["Entered twice: 1052", "Not cleared yet: 1051"]
+    expect offered_by_number(fay, november) == ["Entered twice: 1052", "Not cleared yet: 1051"]
 
     reject(fay, november, :duplicate, "1052")
     undo_carry(fay, october, "1052")
-    expect offered(fay, october) == ["Not cleared yet: 1052"]
+    expect offered_by_number(fay, october) == ["Not cleared yet: 1052"]
     carry(fay, october, ["1052"])
-    expect offered(fay, november) == both_waiting
+    expect offered_by_number(fay, november) == both_waiting
   })
 }
 
@@ -145,7 +146,7 @@ test "“Not cleared yet” is a new explanation in each month" with scenarios {
     fay = with_entries([design])
     reject(fay, october, :outstanding, "1051")
     carry_by_hand(fay, october, ["1051"])
-    expect offered(fay, november) == ["Not cleared yet: 1051"]
+    expect offered_by_number(fay, november) == ["Not cleared yet: 1051"]
   })
 }
 
@@ -159,7 +160,8 @@ test "the app doesn't remake a rejected pair whose entry was edited between carr
     undo_carry(fay, october, "1051")
     reword(fay, "1051")
     carry(fay, october, ["1051"])
-    expect offered(fay, november) == ["Missing from the books: 1049", "Not cleared yet: 1051"]
+    expect offered_by_number(fay, november)
+      == ["Missing from the books: 1049", "Not cleared yet: 1051"]
   })
 }
 
@@ -190,7 +192,7 @@ fn bring(person: TestClient, number: Str, goal: Period) {
 
 // Two explanations have the same name if a bookkeeper would call them the same.
 fn name_of(explanation: Explanation, period: Period) -> Text {
-  as_read(explanation) + if explanation.kind == :outstanding { " in {period}" } else { "" }
+  by_number(explanation) + if explanation.kind == :outstanding { " in {period}" } else { "" }
 }
 
 // All that the guide could say of the month's unmatched lines, if nothing had been rejected.

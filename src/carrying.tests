@@ -1,7 +1,7 @@
 import server/scenarios
 import ./fixtures {
-  accepting, add_lines, at_once, bookkeeper, details, editing, entered, february, founder, lines_of,
-  march, proposals_for,
+  accept_all, accepting, add_lines, at_once, bookkeeper, details, editing, entered, february,
+  founder, lines_of, march, proposals_for, unexplained_in,
 }
 import ./main { play }
 import ./lines
@@ -11,11 +11,11 @@ import ./matching
 test "an outstanding entry waits in the next month, and is matched when it clears" with scenarios {
   play(() => {
     bea = entered(bookkeeper(), ["02-28 FEE -5"], ["02-26 Check 1042 -700"])
-    for proposal in proposals_for(bea) { bea.send(accepting(proposal)) }
+    accept_all(bea)
     expect lines_of(bea, march).map(line => line.details()) == [details("02-26 Check 1042 -700")]
 
     add_lines(bea, :bank, ["03-02 CHECK 1042 -700"], march)
-    expect bea.send(Server.months.sheet(march)).summary.unexplained == 0
+    expect unexplained_in(bea, march) == 0
   })
 }
 

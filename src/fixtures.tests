@@ -1,6 +1,7 @@
 // What the tests share. A scene starts on March 1, 2027, so February has just ended.
 import calls { Edit, ExportCall, Seen }
 import tasks
+import test_tabs { BrowserTab, css }
 import time
 import server/scenarios { Reply, TestClient, wait }
 import ../share/carry_offer { CarryOffer }
@@ -71,6 +72,19 @@ pub fn proposals_for(person: TestClient, period: Period = february) -> List<Expl
   person.send(Server.guide.proposed(period))
 }
 
+// The guide's proposals, each written as "Same amount: RENT + Rent".
+pub fn offered(person: TestClient, period: Period = february) -> List<Text> {
+  proposals_for(person, period).map(by_description)
+}
+
+pub fn by_description(explanation: Explanation) -> Text {
+  "{explanation.kind.title}: {explanation.lines.map(line => line.description).sorted().join(" + ")}"
+}
+
+pub fn accept_all(person: TestClient, period: Period = february) {
+  for proposal in proposals_for(person, period) { person.send(accepting(proposal, period)) }
+}
+
 pub fn accepting(explanation: Explanation, period: Period = february) -> ExportCall<()> {
   Server.guide.accept(period, Seen.of(explanation))
 }
@@ -114,6 +128,13 @@ pub fn line_named(person: TestClient, description: Str, period: Period = februar
   lines_of(person, period).first_where(line => line.description == description)
     else panic("the month has no such line")
 }
+
+pub fn unexplained_in(person: TestClient, period: Period = february) -> Money {
+  person.send(Server.months.sheet(period)).summary.unexplained
+}
+
+// The amount that's at the top of a month's screen.
+pub fn unexplained_on(tab: BrowserTab) -> Text { tab.texts(css(".unexplained strong")).join("") }
 
 // The call that would remove the first processor, as the person sees it now.
 pub fn removing_processor(person: TestClient) -> ExportCall<()> {

@@ -3,7 +3,7 @@ import test_tabs { BrowserTab, css }
 import server/scenarios { becomes_true, kill, start, wait }
 import ./fixtures {
   accepting, add_lines, at_once, bookkeeper, editing, entered, february, line_named, lines_of,
-  proposals_for, rejecting, viewer,
+  proposals_for, rejecting, unexplained_on, viewer,
 }
 import ./main { play }
 import ./matching
@@ -102,8 +102,6 @@ test "a match is saved once, even if the server crashes or its disk fails" with 
 
 const address = "/months/2027-02/guide"
 
-fn unexplained(tab: BrowserTab) -> Text { tab.texts(css(".unexplained strong")).join("") }
-
 test "the unexplained amount shrinks with each acceptance, to nothing" with scenarios, test_tabs {
   play(() => {
     bea = entered(
@@ -112,20 +110,20 @@ test "the unexplained amount shrinks with each acceptance, to nothing" with scen
       ["02-02 AWS -1245", "02-08 Delta -60", "02-09 Ash 100", "02-09 Birch 250", "02-10 Cedar 350"],
     )
     tab = bea.open_tab(address)
-    expect unexplained(tab) == "$4,019.00" and tab.is_visible("Swapped digits?")
+    expect unexplained_on(tab) == "$4,019.00" and tab.is_visible("Swapped digits?")
     expect tab.texts(css("mark")) == ["5", "4", "4", "5"]
     expect tab.texts(css(".equation dd")) == ["−$1,254.00", "−$1,245.00", "−$9.00"]
     expect tab.texts(css(".outcome"))
       == ["Change the entry from −$1,245.00 to −$1,254.00. Accepting leaves $1,520.00 unexplained."]
 
     tab.click("Accept")
-    expect unexplained(tab) == "$1,520.00"
+    expect unexplained_on(tab) == "$1,520.00"
     expect tab.is_visible("The bank has $60.00 coming in, but the books have it going out.")
     tab.click("Accept")
-    expect unexplained(tab) == "$1,400.00"
+    expect unexplained_on(tab) == "$1,400.00"
     expect tab.texts(css(".half .amount")) == ["$700.00", "$100.00", "$250.00", "$350.00"]
     tab.click("Accept")
-    expect unexplained(tab) == "$0.00" and tab.is_visible("That was the last cent")
+    expect unexplained_on(tab) == "$0.00" and tab.is_visible("That was the last cent")
   })
 }
 
@@ -139,7 +137,7 @@ test "what's put off comes back, and what's rejected doesn't" with scenarios, te
     expect tab.is_visible("Add −$5.00 to the books.")
     tab.click("Reject")
     tab.reload()
-    expect tab.is_visible("The guide is out of ideas") and unexplained(tab) == "$705.00"
+    expect tab.is_visible("The guide is out of ideas") and unexplained_on(tab) == "$705.00"
   })
 }
 
@@ -148,7 +146,7 @@ test "a press isn't taken for a proposal that has just replaced another" with sc
     bea = entered(bookkeeper(), ["02-27 FEE -5", "02-28 INTEREST 2"], [])
     tab = bookkeeper("cal").open_tab(address)
     bea.send(accepting(proposals_for(bea)[0]))
-    expect becomes_true(15s, () => unexplained(tab) == "$2.00")
+    expect becomes_true(15s, () => unexplained_on(tab) == "$2.00")
     tab.click("Reject")
     expect tab.has_text(css("body"), "has changed since") and proposals_for(bea).size == 1
   })
@@ -175,10 +173,10 @@ test "one press accepts one proposal, whatever the network does" with scenarios,
     tab.set_network(each(:lost_request(1), :lost_reply(1), :repeat(5s)))
     tab.click("Accept")
     wait(45s)
-    expect unexplained(tab) == "$5.00"
+    expect unexplained_on(tab) == "$5.00"
     tab.double_click("Accept")
     wait(45s)
-    expect unexplained(tab) == "$2.00"
+    expect unexplained_on(tab) == "$2.00"
   })
 }
 

@@ -9,10 +9,11 @@ import ./fixtures {
 import ./main { play }
 import ./months
 import ./processors
-import ./proposals { offered }
+import ./proposals { offered_by_id }
 
 fn payouts(bank: [Str], books: [Str], processors: [Processor] = [stripe]) -> List<Text> {
-  offered(month_of(bank, books), processors).filter(proposal => proposal.starts_with("payout"))
+  offered_by_id(month_of(bank, books), processors)
+    .filter(proposal => proposal.starts_with("payout"))
 }
 
 const sales: List<Str> = [
@@ -23,7 +24,7 @@ const sales: List<Str> = [
 test "a payout's entries are from its own day or the 14 before" {
   for day in ["04", "06", "17"] {
     month = month_of(["02-{day} STRIPE PAYOUT 1468.70"], sales)
-    expect offered(month, [stripe]) == ["payout 1+2+3+4+5+6 -46.30"]
+    expect offered_by_id(month, [stripe]) == ["payout 1+2+3+4+5+6 -46.30"]
   }
 
   for day in ["03", "18"] {
@@ -48,16 +49,16 @@ test "a payout may leave some of a day's sales for later" {
     ["02-12 STRIPE PAYOUT 339.25"],
     ["02-10 Alder, Stripe 100", "02-10 Birchwood, Stripe 250", "02-10 Corvid, Stripe 80"],
   )
-  expect offered(month, [stripe]) == ["payout 1+2+3 -10.75", "outstanding 4 -80.00"]
+  expect offered_by_id(month, [stripe]) == ["payout 1+2+3 -10.75", "outstanding 4 -80.00"]
 }
 
 test "a payout comes after an equal amount that shares a name, and before a split or any other" {
   (deposit, sale) = ("02-05 STRIPE PAYOUT 96.80", "02-03 Alder, Stripe 100")
-  expect offered(month_of([deposit], [sale, "02-20 Stripe 96.80"]), [stripe])[0]
+  expect offered_by_id(month_of([deposit], [sale, "02-20 Stripe 96.80"]), [stripe])[0]
     == "same_amount 1+3 0.00"
-  expect offered(month_of([deposit], [sale, "02-20 Check 96.80"]), [stripe])[0]
+  expect offered_by_id(month_of([deposit], [sale, "02-20 Check 96.80"]), [stripe])[0]
     == "payout 1+2 -3.20"
-  expect offered(month_of([deposit, "02-04 STRIPE 3.20"], [sale]), [stripe])[0]
+  expect offered_by_id(month_of([deposit, "02-04 STRIPE 3.20"], [sale]), [stripe])[0]
     == "payout 1+3 -3.20"
 }
 
@@ -74,7 +75,7 @@ test "only the 40 nearest entries are picked from, but a run has no limit" {
   for _ in 0..nearer { books.push("02-04 Dunmore, Stripe 1200") }
   expect payouts(["02-05 STRIPE 96.80"], books).size == if nearer == 39 { 1 } else { 0 }
   everything = Money.units(33925 + 116490 * nearer)
-  expect offered(month_of(["02-05 STRIPE {everything}"], books), [stripe]).size == 1
+  expect offered_by_id(month_of(["02-05 STRIPE {everything}"], books), [stripe]).size == 1
 }
 
 test "older entries go by their dates before the order in which they were typed" {

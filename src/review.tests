@@ -4,19 +4,15 @@ import test_tabs { css }
 import server/scenarios { TestClient, becomes_true, kill, start }
 import ../share/balances { Balances }
 import ./fixtures {
-  accepting, add_lines, april, at_once, bookkeeper, closing, editing, entered, february, founder,
-  january, lines_of, march, matching_by_hand, proposals_for, rejecting, sending_back, started,
-  viewer,
+  accept_all, accepting, add_lines, april, at_once, bookkeeper, closing, editing, entered, february,
+  founder, january, lines_of, march, matching_by_hand, proposals_for, rejecting, sending_back,
+  started, viewer,
 }
 import ./lines
 import ./main { play }
 import ./matching
 import ./months
 import ./account
-
-fn accept_all(person: TestClient, period: Period = february) {
-  for proposal in proposals_for(person, period) { person.send(accepting(proposal, period)) }
-}
 
 test "only a founder closes a month, and not while a cent is left" with scenarios {
   play(() => {

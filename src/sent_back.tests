@@ -3,30 +3,16 @@ import calls { Edit, Seen }
 import test_tabs { css }
 import server/scenarios { TestClient }
 import ../share/explanations { Explanation, Kind }
-import ../share/money { Money }
-import ../share/periods { Period }
 import ./fixtures {
-  accepting, add_lines, bookkeeper, december, editing, entered, founder, line_named,
-  matching_by_hand, november, proposals_for, sending_back,
+  accept_all, add_lines, bookkeeper, by_description, december, editing, entered, founder,
+  line_named, matching_by_hand, november, offered, sending_back, unexplained_in,
 }
 import ./lines
 import ./main { play }
 import ./months
 
-fn as_read(explanation: Explanation) -> Text {
-  "{explanation.kind.title}: {explanation.lines.map(line => line.description).sorted().join(" + ")}"
-}
-
-fn offered(person: TestClient, period: Period = november) -> List<Text> {
-  proposals_for(person, period).map(as_read)
-}
-
 fn matched(person: TestClient) -> List<Text> {
-  person.send(Server.months.sheet(november)).matches.map(made => as_read(made.explanation))
-}
-
-fn unexplained(person: TestClient) -> Money {
-  person.send(Server.months.sheet(november)).summary.unexplained
+  person.send(Server.months.sheet(november)).matches.map(made => by_description(made.explanation))
 }
 
 fn by_hand(person: TestClient, descriptions: [Str], kind: Kind = :by_hand) -> Explanation {
@@ -49,15 +35,16 @@ test "a check that was sent back with one entry isn't offered or paired with it 
       november,
     )
     send_back(by_hand(bea, ["CHECK 1040", "Okafor"]))
-    expect offered(bea) == ["Same amount: CHECK 1040 + Pinyon", "Not cleared yet: Okafor"]
+    expect offered(bea, november) == ["Same amount: CHECK 1040 + Pinyon", "Not cleared yet: Okafor"]
     _ = by_hand(bea, ["Pinyon"], kind: :outstanding)
-    expect offered(bea) == ["Missing from the books: CHECK 1040", "Not cleared yet: Okafor"]
+    expect offered(bea, november)
+      == ["Missing from the books: CHECK 1040", "Not cleared yet: Okafor"]
 
     add_lines(bea, :bank, ["11-30 SERVICE FEE -15"], november)
-    expect matched(bea) == ["Not cleared yet: Pinyon"] and unexplained(bea) == 1015
+    expect matched(bea) == ["Not cleared yet: Pinyon"] and unexplained_in(bea, november) == 1015
     bea.send(Server.lines.remove(november, [line_named(bea, "Okafor", november)]))
     add_lines(bea, :books, ["11-03 Okafor -500"], november)
-    expect matched(bea) == ["Not cleared yet: Pinyon"] and unexplained(bea) == 1015
+    expect matched(bea) == ["Not cleared yet: Pinyon"] and unexplained_in(bea, november) == 1015
 
     _ = by_hand(bea, ["CHECK 1040", "Okafor"])
     expect founder().open_tab("/months/2026-11/review").texts(css(".corrections tbody tr")) == [
@@ -78,10 +65,10 @@ test "a correction by hand that was sent back doesn't return under the guide's n
     send_back(by_hand(bea, ["ATM WITHDRAWAL"]))
     send_back(by_hand(bea, ["ACME", "Acme"]))
     each_alone: List<Text> = ["Missing from the books: ACME", "Not cleared yet: Acme"]
-    expect offered(bea) == each_alone
+    expect offered(bea, november) == each_alone
 
     _ = bea.send(editing(line_named(bea, "Acme", november), "11-05 Acme -54", november))
-    expect offered(bea) == each_alone
+    expect offered(bea, november) == each_alone
   })
 }
 
@@ -96,8 +83,8 @@ test "an entry that a founder put back in the books may be carried, but isn't st
     )
     send_back(by_hand(bea, ["Okafor Law retainer"]))
     waiting: List<Text> = ["Not cleared yet: Okafor Law", "Not cleared yet: Okafor Law retainer"]
-    expect offered(bea) == waiting
-    for carry in proposals_for(bea, november) { bea.send(accepting(carry, november)) }
+    expect offered(bea, november) == waiting
+    accept_all(bea, november)
     expect offered(bea, december) == waiting
   })
 }
@@ -111,7 +98,7 @@ test "lines that were sent back together may still be offered with others" with 
       november,
     )
     send_back(by_hand(bea, ["DEPOSIT", "Acme"]))
-    expect offered(bea) == ["Banked together: Acme + Birch + DEPOSIT"]
+    expect offered(bea, november) == ["Banked together: Acme + Birch + DEPOSIT"]
   })
 }
 

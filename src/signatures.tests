@@ -6,8 +6,8 @@ import server/scenarios { TestClient }
 import ../share/explanations { Explanation }
 import ./account
 import ./fixtures {
-  accepting, add_lines, closing, entered, february, founder, lines_of, matching_by_hand, november,
-  proposals_for, rejecting, sending_back, viewer,
+  accept_all, accepting, add_lines, closing, entered, february, founder, lines_of, matching_by_hand,
+  november, proposals_for, rejecting, sending_back, viewer,
 }
 import ./main { play }
 import ./matching
@@ -58,7 +58,7 @@ fn decide_everything(take person: TestClient) -> TestClient {
   fay.send(Server.matching.undo(february, rent))
   fay.send(matching_by_hand(Explanation(:by_hand, rent.lines), ""))
   fay.send(rejecting(atm))
-  for proposal in proposals_for(fay) { fay.send(accepting(proposal)) }
+  accept_all(fay)
   cash = Explanation(:by_hand, atm.lines)
   fay.send(matching_by_hand(cash, "Petty cash"))
   fay.send(sending_back(cash, "Whose?"))

@@ -6,16 +6,16 @@ import ./fixtures {
 }
 import ./main { play }
 import ./months
-import ./proposals { offered, proposed }
+import ./proposals { offered_by_id, proposed }
 
 fn splits(bank: [Str], books: [Str]) -> List<Text> {
-  offered(month_of(bank, books)).filter(proposal => proposal.starts_with("split"))
+  offered_by_id(month_of(bank, books)).filter(proposal => proposal.starts_with("split"))
 }
 
 test "each part has the entry's sign, shares a name with it, and is within 14 days" {
   (pay, entry) = ("02-13 GUSTO NET PAY -13610.40", "02-13 Gusto payroll -18940.52")
   for tax in ["02-16 GUSTO TAX -5330.12", "02-27 GUSTO TAX -5330.12", "02-01 GUSTO -5330.12"] {
-    expect offered(month_of([pay, tax], [entry])) == ["split 1+2+3 0.00"]
+    expect offered_by_id(month_of([pay, tax], [entry])) == ["split 1+2+3 0.00"]
   }
 
   for tax in ["02-16 IRS TAX -5330.12", "02-28 GUSTO TAX -5330.12", "02-16 GUSTO TAX -5330.13"] {
@@ -42,9 +42,9 @@ test "the parts are among the 40 nearest lines that could be parts, however larg
 test "a split comes after an equal amount that shares a name, and before any other" {
   bank: List<Str> = ["02-13 GUSTO -70", "02-13 GUSTO -50"]
   entry = "02-13 Gusto -120"
-  expect offered(month_of(bank + ["02-27 GUSTO -120"], [entry]))[0] == "same_amount 3+4 0.00"
+  expect offered_by_id(month_of(bank + ["02-27 GUSTO -120"], [entry]))[0] == "same_amount 3+4 0.00"
   other = each("02-27 CHECK -120", "02-13 GUSTO -210")
-  expect offered(month_of(bank + [other], [entry]))[0] == "split 1+2+4 0.00"
+  expect offered_by_id(month_of(bank + [other], [entry]))[0] == "split 1+2+4 0.00"
 }
 
 test "a rejected split gives way to the next, and then to the older explanations" {
@@ -53,7 +53,7 @@ test "a rejected split gives way to the next, and then to the older explanations
     ["02-13 Gusto -120"],
   )
   for expected in ["split 1+2+5 0.00", "split 1+3+4+5 0.00", "unrecorded 1 -70.00"] {
-    expect offered(month)[0] == expected
+    expect offered_by_id(month)[0] == expected
     month.reject(proposed(month)[0], decided)
   }
 }
@@ -62,7 +62,7 @@ test "a rejection of lines that read the same leaves a later one that doesn't" {
   bank: List<Str> = List.filled(5, "02-13 GUSTO -40")
   var month = month_of(bank + ["02-13 GUSTO TAX -40"], ["02-13 Gusto -120"])
   for expected in ["split 1+2+3+7 0.00", "split 1+2+6+7 0.00", "unrecorded 1 -40.00"] {
-    expect offered(month)[0] == expected
+    expect offered_by_id(month)[0] == expected
     month.reject(proposed(month)[0], decided)
   }
 }

@@ -1,18 +1,18 @@
-// Carrying the rest in one go, through the page.
+// How the page shows an offer to carry several entries in one go, and sends it.
 import calls { Edit }
 import test_tabs { BrowserTab, css }
 import server/scenarios { TestClient, becomes_true, wait }
-import ./carrying_together {
+import ./carry_offer_confirming {
   alder, at_month_end, birchwood, carries, copies, look_again, okafor, pinyon,
 }
-import ./fixtures { add_lines, december, editing, entered, founder, line_named, november, viewer }
+import ./fixtures {
+  add_lines, december, editing, entered, founder, line_named, november, unexplained_on, viewer,
+}
 import ./main { play }
 import ./months
 
 const guide_address = "/months/2026-11/guide"
 const confirm = css("dialog button.primary")
-
-fn unexplained(tab: BrowserTab) -> Text { tab.texts(css(".unexplained strong")).join("") }
 
 // Puts proposals off until the one about this line is on screen.
 fn go_to(tab: BrowserTab, description: Str) {
@@ -67,10 +67,10 @@ test "each entry that's confirmed is reviewed and undone by itself" with scenari
   play(() => {
     bea = at_month_end()
     tab = bea.open_tab(guide_address)
-    expect unexplained(tab) == "$3,715.00"
+    expect unexplained_on(tab) == "$3,715.00"
     open_list(tab, alder)
     tab.click(confirm)
-    expect unexplained(tab) == "$2,765.00" and tab.count(css("dialog")) == 0
+    expect unexplained_on(tab) == "$2,765.00" and tab.count(css("dialog")) == 0
     expect copies(bea) == [alder, birchwood, pinyon]
     expect_no_offer(tab, okafor)
 
@@ -112,7 +112,7 @@ test "a list that has gone out of date is refused, and the guide shows what's le
       add_lines(boss, :bank, ["11-30 STRIPE PAYOUT 96.80"], november)
     }
 
-    expect becomes_true(15s, () => unexplained(tab) != "$3,715.00")
+    expect becomes_true(15s, () => unexplained_on(tab) != "$3,715.00")
     expect listed(tab) == [alder, birchwood, pinyon]
     tab.click(confirm)
     expect tab.is_visible(look_again(if is_edit { birchwood } else { alder }))
@@ -130,10 +130,10 @@ test "an entry that's added while the list is open doesn't join it" with scenari
     tab = bea.open_tab(guide_address)
     open_list(tab, alder)
     add_lines(founder(), :books, ["11-30 Corvid, Stripe 80"], november)
-    expect becomes_true(15s, () => unexplained(tab) == "$3,795.00")
+    expect becomes_true(15s, () => unexplained_on(tab) == "$3,795.00")
     expect listed(tab) == [alder, birchwood, pinyon]
     tab.click(confirm)
-    expect copies(bea) == [alder, birchwood, pinyon] and unexplained(tab) == "$2,845.00"
+    expect copies(bea) == [alder, birchwood, pinyon] and unexplained_on(tab) == "$2,845.00"
   })
 }
 

@@ -1,4 +1,4 @@
-// Confirming an offer to carry several entries in one go.
+// What the server does when someone confirms an offer to carry several entries in one go.
 import calls { Edit, ExportCall, Seen }
 import server/scenarios { TestClient }
 import ../share/balances { Balances }
@@ -94,13 +94,13 @@ test "a payout's entry and a second copy aren't offered, or carried" with scenar
     explained = proposals_for(bea, november)[..2].map(it => copy it)
     expect explained.map(it => (it.kind, it.id())) == [(:payout, 2), (:duplicate, 6)]
 
-    offered = offer_beside(bea, okafor)
-    expect offered.map(line => line.id) == [1, 3, 4] and total(offered, :books) == -3100
+    entries = offer_beside(bea, okafor)
+    expect entries.map(line => line.id) == [1, 3, 4] and total(entries, :books) == -3100
     for other in explained.map(it => it.lines[0]) {
-      expect refusal(bea, confirming(offered + [other], november)) == look_again(other.description)
+      expect refusal(bea, confirming(entries + [other], november)) == look_again(other.description)
     }
 
-    bea.send(confirming(offered, november))
+    bea.send(confirming(entries, november))
     expect copies(bea) == [okafor, birchwood, pinyon]
     expect proposals_for(bea, november)[..2] == explained
   })
