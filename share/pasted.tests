@@ -84,6 +84,28 @@ test "a column that's named plainly is taken before one that only has the word" 
     == ["2027-02-03 Acme 50.00"]
 }
 
+test "of two dates that are named no more plainly, the first is taken" {
+  expect lines_in(
+    "Posting date,Transaction date,Vendor name,Memo,Amount\n2/4/27,2/2/27,Okafor,Retainer,-500.00"
+  ) == ["2027-02-04 Retainer -500.00"]
+}
+
+test "a deposit and a withdrawal are taken before an amount" {
+  expect lines_in("Date,Description,Amount,Deposit,Withdrawal\n2/4/27,Rent,999.00,,900.00")
+    == ["2027-02-04 Rent -900.00"]
+}
+
+test "a name's plural is taken before a name that only has the word" {
+  expect lines_in("Date,Category description,Descriptions,Amount\n2/4/27,Office,Rent,-900.00")
+    == ["2027-02-04 Rent -900.00"]
+}
+
+test "a name that has a no-break space beside it doesn't win over a rival by being plain" {
+  expect lines_in("Due date,\u{a0}Date,Memo,Amount\n2/27/27,2/3/27,Rent,-900")
+    == ["2027-02-27 Rent -900.00"]
+  expect lines_in("Date,Memo,Amount\u{a0},Fee amount\n2/3/27,Rent,-900,5") == [unclear]
+}
+
 test "a transaction's description is taken before a memo" {
   expect lines_in("Date,Memo,Transaction description,Amount\n2/3/27,,Acme,-5")
     == ["2027-02-03 Acme -5.00"]

@@ -23,11 +23,18 @@ test "a fee is rounded to the cent with halves up, and a refund has none" {
 }
 
 test "a description has a name only as a whole word, in any case" {
-  for naming in ["STRIPE PAYOUT", "Alder, Stripe", "ACH*stripe_88", "Alder—Stripe", "“Stripe’s”"] {
+  for naming in [
+    "STRIPE PAYOUT",
+    "Alder, Stripe",
+    "ACH*stripe_88",
+    "Alder—Stripe",
+    "“Stripe’s”",
+    "Pin\u{200c}stripe",
+  ] {
     expect keys_in(naming).has("stripe")
   }
 
-  for other in ["Alder Pinstripe", "Stripes", "STRIPE88", "Stripeé", "Stri pe"] {
+  for other in ["Alder Pinstripe", "Stripes", "STRIPE88", "Stripeé", "Stri pe", "Stri\u{200d}pe"] {
     expect not keys_in(other).has("stripe")
   }
 

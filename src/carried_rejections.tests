@@ -6,8 +6,9 @@ import ../share/explanations { Explanation, Kind }
 import ../share/ledger { Line, on_side }
 import ../share/periods { Period }
 import ./fixtures {
-  accepting, add_lines, closing, december, editing, entered, founder, lines_of, matching_by_hand,
-  november, october, proposals_for, rejecting, sending_back, unexplained_on,
+  accepting, add_lines, closing, december, editing, entered, founder, line_named, lines_of,
+  matching_by_hand, november, october, offered, proposals_for, rejecting, sending_back, september,
+  unexplained_on,
 }
 import ./main { play }
 import ./lines
@@ -162,6 +163,29 @@ test "the app doesn't remake a rejected pair whose entry was edited between carr
     carry(fay, october, ["1051"])
     expect offered_by_number(fay, november)
       == ["Missing from the books: 1049", "Not cleared yet: 1051"]
+  })
+}
+
+test "once a carried entry is deleted, its rejection covers one like it from an earlier month"
+    with scenarios {
+  play(() => {
+    (first, second) = ("09-27 Okafor Law -500", "09-28 Okafor retainer -500")
+    fay = entered(founder(), [], [first, second], september)
+    for (period, written) in [(october, second), (november, first)] {
+      _ = entered(fay, [], [written], period)
+    }
+
+    carried = Explanation(:outstanding, lines_of(fay, october))
+    fay.send(accepting(carried, october))
+    twice = Explanation(:duplicate, [line_named(fay, "Okafor retainer", november)])
+    fay.send(rejecting(twice, november))
+    fay.send(Server.matching.undo(october, carried))
+    expect offered(fay, september)
+      == ["Entered twice: Okafor retainer", "Not cleared yet: Okafor Law"]
+
+    fay.send(Server.lines.remove(october, carried.lines))
+    expect offered(fay, september)
+      == ["Not cleared yet: Okafor Law", "Not cleared yet: Okafor retainer"]
   })
 }
 

@@ -6,9 +6,9 @@ import ../share/carry_offer
 import ../share/explanations { Explanation }
 import ../share/ledger { Line, total }
 import ./fixtures {
-  accepting, add_lines, at_once, bookkeeper, closing, confirming, december, details, editing,
-  founder, line_named, lines_of, matching_by_hand, november, proposals_for, rejecting, sending_back,
-  viewer, with_stripe,
+  accepting, add_lines, all_sheets, at_once, bookkeeper, closing, confirming, december, details,
+  editing, founder, line_named, lines_of, matching_by_hand, november, proposals_for, rejecting,
+  sending_back, viewer, with_stripe,
 }
 import ./main { play }
 import ./lines
@@ -66,10 +66,6 @@ fn refusal(person: TestClient, call: ExportCall<()>) -> Text {
   }
 
   panic("the call should have been refused")
-}
-
-fn all_sheets(person: TestClient) -> List<months.Sheet> {
-  person.send(Server.months.list()).map(month => person.send(Server.months.sheet(month.period)))
 }
 
 test "each entry gets its own match and copy, and is undone or sent back by itself" with scenarios {

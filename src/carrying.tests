@@ -1,7 +1,8 @@
 import server/scenarios
 import ./fixtures {
-  accept_all, accepting, add_lines, at_once, bookkeeper, details, editing, entered, february,
-  founder, lines_of, march, proposals_for, unexplained_in,
+  accept_all, accepting, add_lines, all_sheets, at_once, bookkeeper, by_description, december,
+  details, editing, entered, february, founder, lines_of, march, matching_by_hand, november,
+  proposals_for, unexplained_in,
 }
 import ./main { play }
 import ./lines
@@ -46,6 +47,28 @@ test "undoing a carry takes the copy back, unless someone has matched it" with s
     bea.send(Server.matching.undo(march, cleared))
     bea.send(Server.matching.undo(february, carries[1]))
     expect lines_of(bea, march).map(line => line.description) == ["Check 1041", "CHECK 1042"]
+  })
+}
+
+test "a carry of two entries isn't undone at all while one's copy is matched" with scenarios {
+  play(() => {
+    bea = entered(bookkeeper(), [], ["11-29 Alder 100", "11-30 Birch 250"], november)
+    both = Explanation(:outstanding, lines_of(bea, november))
+    bea.send(matching_by_hand(both, "", november))
+    add_lines(bea, :bank, ["12-20 BIRCH 250"], december)
+    cleared = copy proposals_for(bea, december)[0]
+    expect by_description(cleared) == "Same amount: BIRCH + Birch"
+    bea.send(accepting(cleared, december))
+
+    before = all_sheets(bea)
+    expect bea.send(Server.matching.undo(november, both)) fails e
+      and e.message == "“Birch” is in a match in December 2026. Undo that first."
+    expect all_sheets(bea) == before
+
+    bea.send(Server.matching.undo(december, cleared))
+    bea.send(Server.matching.undo(november, both))
+    expect lines_of(bea, december).map(line => line.description) == ["BIRCH"]
+    expect unexplained_in(bea, november) == 350
   })
 }
 

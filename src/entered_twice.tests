@@ -86,6 +86,8 @@ test "two entries that differ, and share only a processor's name, aren't called 
     ("Alder, Stripe", "Birchwood, STRIPE"),
     ("Stripe", "Stripe invoice"),
     ("Alder — “Stripe”", "Birchwood — “Stripe”"),
+    ("Alder_Stripe", "Birch—STRIPE"),
+    ("Alder, Stripe\u{200c}Square", "Birchwood, Stripe\u{200c}Square"),
     ("Alder, Stripe or Square", "Birchwood, Stripe or Square"),
   )
   expect is_called_twice(first, second, []) and not is_called_twice(first, second, [square, stripe])
@@ -95,6 +97,13 @@ test "two entries that read the same, or share another name too, are still calle
   expect is_called_twice("Stripe", "Stripe", [stripe])
   expect is_called_twice("Alder, Stripe", "Stripe sale to Alder", [stripe])
   expect is_called_twice("Alder, Square", "Birchwood, Square", [stripe])
+  expect is_called_twice("Alder Pinstripe", "Birch Pinstripe", [stripe])
+  expect is_called_twice("Alder Pin\u{200c}stripe", "Birch Pin\u{200c}stripe", [stripe])
+}
+
+test "two letters are a name if they're 東京, but not if they're HP" {
+  expect is_called_twice("東京 rent", "東京 lease", [])
+    and not is_called_twice("HP rent", "HP lease", [])
 }
 
 test "an original that shares only a processor's name will do for a close" with scenarios {

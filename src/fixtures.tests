@@ -21,6 +21,7 @@ import ./matching
 import ./processors
 import ./review
 
+pub const september = Period { year: 2026, month: 9 }
 pub const october = Period { year: 2026, month: 10 }
 pub const november = Period { year: 2026, month: 11 }
 pub const december = Period { year: 2026, month: 12 }
@@ -118,6 +119,10 @@ pub fn confirming(entries: [Line], period: Period = february) -> ExportCall<()> 
 // The call that would close the month as the person sees it now.
 pub fn closing(person: TestClient, period: Period = february) -> ExportCall<()> {
   Server.review.close(period, Seen.of(person.send(Server.months.sheet(period)).revision))
+}
+
+pub fn all_sheets(person: TestClient) -> List<months.Sheet> {
+  person.send(Server.months.list()).map(month => person.send(Server.months.sheet(month.period)))
 }
 
 pub fn lines_of(person: TestClient, period: Period = february) -> List<Line> {

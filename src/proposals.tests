@@ -1,7 +1,7 @@
 import ../share/ledger { Side }
 import ../share/pasted
 import ../share/periods { Period }
-import ./fixtures { decided, details, month_of }
+import ./fixtures { decided, details, month_of, stripe }
 import ./month { Month }
 
 pub fn proposed(month: Month, processors: [Processor] = []) -> List<Explanation> {
@@ -47,6 +47,45 @@ test "between equal amounts, a shared name counts for more than a nearer date" {
   month =
     month_of(["02-10 POS 4471 -45", "02-11 FIGMA -45"], ["02-10 Figma -45", "02-11 Notion -45"])
   expect offered_by_id(month) == ["same_amount 2+3 0.00", "same_amount 1+4 0.00"]
+}
+
+test "a slip that shares a name comes before an equal amount, and that before any other slip" {
+  (line, other) = ("02-10 AWS -54", "02-25 Pinyon -54")
+  expect offered_by_id(month_of([line], ["02-09 AWS hosting -45", other]))
+    == ["swapped_digits 1+2 -9.00", "outstanding 3 54.00"]
+  expect offered_by_id(month_of([line], ["02-09 Hosting -45", other]))
+    == ["same_amount 1+3 0.00", "outstanding 2 45.00"]
+}
+
+test "a slip is only sought within 14 days" {
+  expect offered_by_id(month_of(["02-10 AWS -54"], ["02-24 Hosting -45"]))
+    == ["swapped_digits 1+2 -9.00"]
+  expect offered_by_id(month_of(["02-10 AWS -54"], ["02-25 Hosting -45"]))
+    == ["unrecorded 1 -54.00", "outstanding 2 45.00"]
+}
+
+test "of two sums, entries that are banked together are the nearer, and a payout's the older" {
+  expect offered_by_id(
+    month_of(
+      ["02-07 DEPOSIT 100"],
+      ["02-03 Ash 30", "02-04 Birch 40", "02-05 Cedar 70", "02-06 Dogwood 60"],
+    )
+  )[0] == "combined 1+3+5 0.00"
+  by_card = month_of(
+    ["02-07 STRIPE 96.50"],
+    [
+      "02-03 Ash, Stripe 30",
+      "02-04 Birch, Stripe 40",
+      "02-05 Cedar, Stripe 70",
+      "02-06 Dogwood, Stripe 60",
+    ],
+  )
+  expect offered_by_id(by_card, [stripe])[0] == "payout 1+2+4 -3.50"
+}
+
+test "the nearer of two sums is the one whose furthest entry is nearer" {
+  books: [Str] = ["02-03 Ash 30", "02-04 Birch 40", "02-05 Cedar 60", "02-06 Dogwood 70"]
+  expect offered_by_id(month_of(["02-07 DEPOSIT 100"], books))[0] == "combined 1+3+4 0.00"
 }
 
 test "each rejection brings the next likeliest explanation, until there are none" {
@@ -100,8 +139,8 @@ test "a name isn't hidden by a curly quote, a long dash or a no-break space" {
     == ["small_difference 1+2 -0.50"]
 }
 
-const sample_statement: [u8] = embed "../samples/statement.csv"
-const sample_books: [u8] = embed "../samples/books.csv"
+pub const sample_statement: [u8] = embed "../samples/statement.csv"
+pub const sample_books: [u8] = embed "../samples/books.csv"
 
 test "the sample month has every kind of explanation but a payout or a split" {
   var month = Month(Period { year: 2026, month: 12 })
