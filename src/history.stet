@@ -108,31 +108,65 @@ fn History.was_rejected_in(self, month: Month, explanation: Explanation) -> Bool
   })
 }
 
-// Whether what was said of `rejected` in `period` goes for `line` too. Editing a line doesn't make
-// a new one, and nor does deleting the line and typing it again.
+// ## Which lines a rejection covers
+
+// A line as it stands in one month, and where it was first typed.
+data Traced { line: read Line, period: Period, origin: Place }
+
+// Whether what was said of `rejected` in `period` goes for `line` too.
 fn History.covers(self, period: Period, rejected: Line, line: Line) -> Bool {
-  (ours, theirs) = (@origin(@month.period, line), @origin(period, rejected))
-  if ours == theirs { return true }
-
-  // A line that has been edited is another line, unless it's all that's left of the rejected one.
-  was_alike =
-    line.side == rejected.side and @month_of(ours.period)?.once_read_like(ours.id, rejected) == true
-  is_alike = line.reads_like(rejected)
-    or (was_alike and @month_of(theirs.period)?.still_has(theirs.id) != true)
-  if is_alike and (ours.period == period or @visits.has((ours, period))) { return true }
-  if ours.period == theirs.period {
-    typed_in = @month_of(ours.period) else return false
-    return typed_in.first_id(ours.id) == typed_in.first_id(theirs.id)
-      or (is_alike and @is_gone(theirs))
-  }
-
-  // A month that was saved without `taken_back` breaks the trail, which then ends at a copy that's
-  // gone. Its entry was typed in an earlier month, and can only be known by how it read.
-  ours.period < theirs.period < period and @is_gone(theirs) and (is_alike or was_alike)
+  ours = Traced { line, period: @month.period, origin: @origin(@month.period, line) }
+  theirs = Traced { line: rejected, period, origin: @origin(period, rejected) }
+  @are_one_line(ours.origin, theirs.origin)
+    or @is_twin(ours, theirs)
+    or @is_earlier_twin(ours, theirs)
 }
 
+// Carrying or editing a line doesn't make a new one, and nor does typing it again in its own month.
+fn History.are_one_line(self, a: Place, b: Place) -> Bool {
+  a == b
+    or (a.period == b.period
+      and @month_of(a.period) is some(month)
+      and month.first_id(a.id) == month.first_id(b.id))
+}
+
+// Nobody can tell apart two lines that read the same, if one has been where the other was rejected,
+// or is left where the other was deleted. An edit tells them apart, unless the edited line is all
+// that's left of the two.
+fn History.is_twin(self, ours: Traced, rejected: Traced) -> Bool {
+  (ours.line.reads_like(rejected.line)
+      or (@read_like_before_edit(ours, rejected) and not @still_has(rejected.origin)))
+    and (@has_been_in(ours, rejected.period)
+      or (ours.origin.period == rejected.origin.period and @is_gone(rejected.origin)))
+}
+
+// If the rejected entry had been carried, and is gone from the month that it's traced to, this
+// covers an earlier month's entry that reads the same, or ever did. An early build didn't record
+// undone carries, so that may be the very entry. But one that was typed there and then deleted
+// looks no different, so the rule holds in new data too.
+fn History.is_earlier_twin(self, ours: Traced, rejected: Traced) -> Bool {
+  ours.origin.period < rejected.origin.period < rejected.period
+    and @is_gone(rejected.origin)
+    and (ours.line.reads_like(rejected.line) or @read_like_before_edit(ours, rejected))
+}
+
+fn History.read_like_before_edit(self, ours: Traced, rejected: Traced) -> Bool {
+  ours.line.side == rejected.line.side
+    and @month_of(ours.origin.period) is some(month)
+    and month.once_read_like(ours.origin.id, rejected.line)
+}
+
+fn History.has_been_in(self, ours: Traced, period: Period) -> Bool {
+  ours.origin.period == period or @visits.has((ours.origin, period))
+}
+
+// A line that was deleted and typed again is gone from its place, though its month still has it.
 fn History.is_gone(self, place: Place) -> Bool {
   @month_of(place.period) is some(month) and not month.lines.has(place.id)
+}
+
+fn History.still_has(self, place: Place) -> Bool {
+  @month_of(place.period) is some(month) and month.still_has(place.id)
 }
 
 fn History.month_of(self, period: Period) -> read Month? {
