@@ -2,7 +2,7 @@
 // don't test the user themselves.
 import calls
 import server/backend { User }
-import server/private_rows
+import server/private_rows { Reader }
 import ../share/periods { Period, title }
 import ./month { Month }
 import ./processors { Listed }
@@ -30,18 +30,23 @@ pub fn permit(user: User, action: Action) {
   if not may(user, action) { fail calls.forbidden(refusal(action)) }
 }
 
-// Returns none if the month hasn't been started. This is the only way for an export to look inside
-// one.
+// This is the only way for an export to look inside a month or a processor.
+fn reader_for(user: User) -> Reader {
+  claim succeeds == (user.role > Role.waiting.rank())
+
+  permit(user, :read)
+  private_rows.read_as(company)
+}
+
+// ## Months
+
+// Returns none if the month hasn't been started.
 pub fn find_month(db: State, user: User, period: Period) -> Month? {
   claim succeeds == (user.role > Role.waiting.rank())
   claim if succeeds { identical(result, db.saved(period)) }
   claim if succeeds and result is some(found) { found.period == period }
 
-  permit(user, :read)
-  stored = try db.months.get(period)
-  found = try stored.read(private_rows.read_as(company))
-  if found.period != period { panic("a month is saved under its own period") }
-  found
+  read_month(db, reader_for(user), period)
 }
 
 pub fn month(db: State, user: User, period: Period) -> Month {
@@ -71,7 +76,7 @@ pub fn months_around(db: State, user: User, month: Month) -> List<Month> {
 
   first = month.lines.map((_, line) => line.date.year_month()).min() else return []
   others = db.months.all().from(first).keys().filter(period => period != month.period)
-  find_months(db, user, others)
+  read_months(db, reader_for(user), others)
 }
 
 // Whether `others` are other saved months, and include all since this one's oldest line.
@@ -103,43 +108,51 @@ pub fn all_months(db: State, user: User) -> List<Month> {
     }
   }
 
-  permit(user, :read)
-  find_months(db, user, db.months.all().keys())
+  read_months(db, reader_for(user), db.months.all().keys())
 }
 
-fn find_months(db: State, user: User, wanted: [Period]) -> List<Month> {
-  claim if may(user, :read) { succeeds }
-  claim if succeeds {
-    every found in result { db.holds(found) and wanted.has(found.period) }
-  }
-
-  claim if succeeds {
-    every period in wanted {
-      if db.saved(period) is not none {
-        any found in result { found.period == period }
-      }
+// This and `read_month` need a Reader, and main.stet lists the few functions that may make one.
+pub fn read_months(db: State, reader: Reader, wanted: [Period]) -> List<Month> {
+  proved require reader.owner == company
+  claim every found in result { db.holds(found) and wanted.has(found.period) }
+  claim every period in wanted {
+    if db.saved(period) is not none {
+      any found in result { found.period == period }
     }
   }
 
   var months = List<Month>()
   for period in wanted {
-    if find_month(db, user, period) is some(found) { months.push(found) }
+    if read_month(db, reader, period) is some(found) { months.push(found) }
   }
 
   months
 }
 
-// Gives them in alphabetical order. This is the only way for an export to look inside one.
+pub fn read_month(db: State, reader: Reader, period: Period) -> Month? {
+  proved require reader.owner == company
+  claim identical(result, db.saved(period))
+  claim if result is some(found) { found.period == period }
+
+  stored = try db.months.get(period)
+  found = try stored.read(reader)
+  if found.period != period { panic("a month is saved under its own period") }
+  found
+}
+
+// ## Processors
+
+// Gives them in alphabetical order.
 pub fn processors(db: State, user: User) -> List<Listed> {
   claim succeeds == (user.role > Role.waiting.rank())
   claim if succeeds {
     every listed in result { db.has_processor(listed.processor) }
   }
 
-  permit(user, :read)
+  reader = reader_for(user)
   found = db.processors.all().keys().filter_map(id => {
     stored = try db.processors.get(id)
-    Listed { id, processor: (try stored.read(private_rows.read_as(company))).processor }
+    Listed { id, processor: (try stored.read(reader)).processor }
   })
 
   found.sorted_by(listed => listed.processor.key())

@@ -21,12 +21,12 @@ import ./proposals
 import ./review
 import ./routes
 import ./state { database }
+import ./upgrades
 
 // Only these can look inside a saved month or processor.
 claim never uses private_rows.read_as except [
-  access.find_month,
-  access.processors,
-  pairing.unpair_sent_back_in,
+  access.reader_for,
+  upgrades.unpair_sent_back_in,
   state.State.rules,
   state.State.check_link,
   state.State.check_all_sound,
@@ -49,8 +49,7 @@ fn main() {
     // After a deploy, a returning visitor then downloads only what has changed in the scripts.
     earlier_pages.remember(edit page, database.upload_folder().path)
     people.add_first_founder()
-    people.copy_addresses()
-    pairing.unpair_sent_back()
+    upgrades.run()
 
     // Up to four cores serve requests. They share what's provided above, and each has its own
     // copy of anything that's created inside this call (stet doc SERVICE.cores).

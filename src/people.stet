@@ -6,7 +6,6 @@
 import server/backend { After, Staff, Tx }
 import server/members
 import server/password_reset
-import server/rules
 import ./account
 import ./account { UserName }
 import ./account_mail
@@ -24,13 +23,6 @@ pub fn add_first_founder() {
     Role.founder.rank(),
     (draft, founder) => { draft.state.names.insert(founder.id, "Founder") },
   )
-}
-
-// An earlier build saved decisions without their makers' addresses.
-pub fn copy_addresses() {
-  database.change(rules.no_caller(), (db, tx) => {
-    for member in tx.members.list().items { db.copy_address(member) }
-  })
 }
 
 pub data Person {
