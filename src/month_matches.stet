@@ -151,16 +151,8 @@ pub fn Month.drop_rejected_pairs(edit self, others: [Month]) {
 
   history = History(self, others)
   kept = @matches.filter(made => may_stand(made, history))
-  proof keeps_decisions(@matches, history)
+  proof keeps_decisions(@matches, made => may_stand(made, history))
   @matches = kept
-}
-
-proof fn keeps_decisions(matches: [Match], history: History) {
-  spec left = matches.filter(made => may_stand(made, history))
-  claim left.filter(made => made.decision is not none)
-    == matches.filter(made => made.decision is not none)
-
-  if matches.size > 0 { keeps_decisions(matches[..matches.size - 1], history) }
 }
 
 fn may_stand(made: Match, history: History) -> Bool {
@@ -205,18 +197,17 @@ fn Month.unpair(edit self, line: Line) {
     fail calls.invalid("“{line.description}” is in a match in {title(@period)}. Undo that first.")
   }
 
-  proof parts_only_pairs(@matches, line.id)
+  proof keeps_decisions(@matches, made => not made.explanation.has(line.id))
   @matches.retain(made => not made.explanation.has(line.id))
 }
 
-proof fn parts_only_pairs(matches: [Match], line_id: Int) {
-  require every made in matches { made.decision is none or not made.explanation.has(line_id) }
-
-  spec left = matches.filter(made => not made.explanation.has(line_id))
-  claim left.filter(made => made.decision is not none)
+// Dropping only the app's pairs leaves the matches that people made just as they were.
+proof fn keeps_decisions(matches: [Match], stays: fn(Match) -> Bool) {
+  require every made in matches { made.decision is none or stays(made) }
+  claim matches.filter(stays).filter(made => made.decision is not none)
     == matches.filter(made => made.decision is not none)
 
-  if matches.size > 0 { parts_only_pairs(matches[..matches.size - 1], line_id) }
+  if matches.size > 0 { keeps_decisions(matches[..matches.size - 1], stays) }
 }
 
 pub proof fn is_only_match(matches: [Match], position: Int, line_id: Int) {
