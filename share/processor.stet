@@ -44,6 +44,9 @@ pub fn Processor.fee(self, amount: Amount) -> Money {
   Money.units((amount.units * @percent.units + 5_000) / 10_000) + @fixed
 }
 
+// What the processor pays out for an entry.
+pub fn Processor.net(self, amount: Amount) -> Money { amount - @fee(amount) }
+
 pub fn Processor.fees(self, lines: [Line]) -> Money {
   lines.sum(line => if line.side == :books { @fee(line.amount) } else { 0 })
 }

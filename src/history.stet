@@ -5,8 +5,8 @@ part history_proofs
 
 import ../share/explanations { Explanation, Kind }
 import ../share/ledger { Line }
-import ../share/money { Money }
 import ../share/periods { Period }
+import ../share/processor { Processor }
 import ./access
 import ./links
 import ./month { Month }
@@ -54,31 +54,32 @@ pub fn History.has_rejected(self, explanation: Explanation) -> Bool {
       and @others.any(other => @was_rejected_in(other, explanation)))
 }
 
-// Of parts that have the same amount, and that no rejection tells apart, this keeps the first
-// three. That's all that a sum of up to three can use, and one rejection may rule out thousands of
-// sums.
-pub fn History.without_spares(self, whole: Line, parts: [Line]) -> List<Line> {
-  claim every part in result { parts.has(part) }
-
-  if parts.size <= 3 { return parts }
-
-  var rejected = List<Line>()
-  for rejection in @month.rejections {
-    lines = rejection.explanation.lines
-    if 2 <= lines.size <= 4 and lines.any(line => @covers(@month.period, line, whole)) {
-      rejected.extend(lines)
-    }
+// Explains the lines in this way, unless that has been rejected. Each hunch's answer comes from
+// here.
+pub fn History.offer(
+  self,
+  kind: Kind,
+  lines: [Line],
+  processor: Processor? = none,
+) -> Explanation? {
+  claim if result is some(found) { @is_offer(found, kind, part => lines.has(part)) }
+  claim if @month.rejections.is_empty()
+      and lines is [line]
+      and (kind == :outstanding or line.side == :bank) {
+    result is some(found) and found.has(line.id)
   }
 
-  var kept = List<Line>(), counts = Map<(Money, List<Bool>), Int>()
-  for part in parts {
-    covered = rejected.map(line => @covers(@month.period, line, part))
-    edit count = counts.get_or_insert((part.amount, covered), 0)
-    count += 1
-    if count <= 3 { kept.push(part) }
-  }
+  explanation = Explanation(kind, lines, processor)
+  if @has_rejected(explanation) { none } else { explanation }
+}
 
-  kept
+pub spec fn History.is_offer(
+  self,
+  found: Explanation,
+  kind: Kind,
+  may_have: fn(Line) -> Bool,
+) -> Bool {
+  found.kind == kind and not @has_rejected(found) and every part in found.lines { may_have(part) }
 }
 
 spec fn has_rejected_a(month: Month, kind: Kind) -> Bool {
@@ -114,7 +115,7 @@ fn History.was_rejected_in(self, month: Month, explanation: Explanation) -> Bool
 data Traced { line: read Line, period: Period, origin: Place }
 
 // Whether what was said of `rejected` in `period` goes for `line` too.
-fn History.covers(self, period: Period, rejected: Line, line: Line) -> Bool {
+pub fn History.covers(self, period: Period, rejected: Line, line: Line) -> Bool {
   ours = Traced { line, period: @month.period, origin: @origin(@month.period, line) }
   theirs = Traced { line: rejected, period, origin: @origin(period, rejected) }
   @are_one_line(ours.origin, theirs.origin)

@@ -5,6 +5,7 @@ import ./clues { Names, add_struck, looks_alike }
 import ./history { History }
 import ./month { Month }
 import ./payouts { Payer }
+import ./sums { Sum }
 
 // These are in order of likelihood, and `side` is where each starts. A "named" hunch needs the two
 // descriptions to share a name.
@@ -24,9 +25,6 @@ pub table Hunch    | side: Side {
 
 // Amounts that differ are only compared within this many days. Equal ones may be any time apart.
 const max_days_apart = 14
-
-// Among more lines than this, some three would add up to almost anything by chance.
-const max_parts = 40
 
 // Returns the best explanation of this sort that hasn't been rejected. `free` has the lines that
 // are in no match, and in nothing that's been `proposed`.
@@ -57,22 +55,22 @@ pub fn Hunch.follow(
         could_be_part(entry, line) and entry.amount.abs() < line.amount.abs()
       })
 
-      combination(:combined, line, parts, history)
+      Sum.combined.find(line, parts, history)
     }
     :split => {
       parts = nearest_opposites(line, free, part => {
         could_be_part(part, line) and names.are_shared(part, line)
       })
 
-      combination(:split, line, parts, history)
+      Sum.split.find(line, parts, history)
     }
     :duplicate => if is_duplicate(line, free, history.month, names, proposed) {
-      offer(:duplicate, [line], history)
+      history.offer(:duplicate, [line])
     } else {
       none
     }
-    :unrecorded => offer(:unrecorded, [line], history)
-    :outstanding => offer(:outstanding, [line], history)
+    :unrecorded => history.offer(:unrecorded, [line])
+    :outstanding => history.offer(:outstanding, [line])
     else => @pair(line, free, history, names)
   }
 }
@@ -82,21 +80,8 @@ pub spec fn Hunch.takes_any_line(self, month: Month) -> Bool {
   self is :unrecorded | :outstanding and month.rejections.is_empty()
 }
 
-fn offer(kind: Kind, lines: [Line], history: History) -> Explanation? {
-  claim if result is some(found) {
-    not history.has_rejected(found)
-      and found.kind == kind
-      and every part in found.lines { lines.has(part) }
-  }
-
-  claim if history.month.rejections.is_empty()
-      and lines is [line]
-      and (kind == :outstanding or line.side == :bank) {
-    result is some(found) and found.has(line.id)
-  }
-
-  explanation = Explanation(kind, lines)
-  if history.has_rejected(explanation) { none } else { explanation }
+fn could_be_part(part: Line, whole: Line) -> Bool {
+  (part.amount < 0) == (whole.amount < 0) and whole.days_from(part) <= max_days_apart
 }
 
 // The lines on the other side that fit, with the nearest in date first.
@@ -124,7 +109,7 @@ fn Hunch.pair(self, line: Line, free: [Line], history: History, names: Names) ->
 
   for entry in candidates {
     kind = @kind_of_pair(line, entry) else continue
-    if offer(kind, [line, entry], history) is some(found) { return found }
+    if history.offer(kind, [line, entry]) is some(found) { return found }
   }
 
   none
@@ -144,55 +129,6 @@ fn Hunch.kind_of_pair(self, line: Line, entry: Line) -> Kind? {
   } else {
     none
   }
-}
-
-// ## One line, and two or three on the other side
-
-fn combination(kind: Kind, line: Line, nearest: [Line], history: History) -> Explanation? {
-  claim if result is some(found) { is_offer(found, kind, line, nearest, history) }
-
-  parts = history.without_spares(line, nearest[..min(nearest.size, max_parts)])
-  sum_of_two(kind, line, parts, history) else sum_of_three(kind, line, parts, history)
-}
-
-spec fn is_offer(
-  found: Explanation,
-  kind: Kind,
-  line: Line,
-  parts: [Line],
-  history: History,
-) -> Bool {
-  found.kind == kind
-    and not history.has_rejected(found)
-    and every part in found.lines { part == line or parts.has(part) }
-}
-
-fn could_be_part(part: Line, whole: Line) -> Bool {
-  (part.amount < 0) == (whole.amount < 0) and whole.days_from(part) <= max_days_apart
-}
-
-fn sum_of_two(kind: Kind, line: Line, parts: [Line], history: History) -> Explanation? {
-  for i, a in parts {
-    for b in parts[..i] {
-      if a.amount + b.amount != line.amount { continue }
-      if offer(kind, [line, a, b], history) is some(found) { return found }
-    }
-  }
-
-  none
-}
-
-fn sum_of_three(kind: Kind, line: Line, parts: [Line], history: History) -> Explanation? {
-  for i, a in parts {
-    for j, b in parts[..i] {
-      for c in parts[..j] {
-        if a.amount + b.amount + c.amount != line.amount { continue }
-        if offer(kind, [line, a, b, c], history) is some(found) { return found }
-      }
-    }
-  }
-
-  none
 }
 
 // ## An entry by itself

@@ -2,14 +2,11 @@
 import time
 import ../share/explanations { Explanation }
 import ../share/ledger { Line }
-import ../share/money { Money }
 import ../share/processor { Processor, keys_in }
 import ./history { History }
+import ./sums { Sum, max_candidates }
 
 const max_days_before = 14
-
-// Among more entries than this, some three would add up to almost anything by chance.
-const max_to_choose_from = 40
 
 // A processor, with the ids of the month's lines that name it.
 pub type Payer { pub readonly processor: Processor, named_in: Set<Int> }
@@ -37,7 +34,8 @@ pub fn find(deposit: Line, free: [Line], history: History, payers: [Payer]) -> E
   for payer in payers {
     if not payer.named_in.has(deposit.id) { continue }
     days = payer.candidates_by_day(deposit, free)
-    found = payer.run_of_days(deposit, days, history) else payer.few(deposit, days, history)
+    found = payer.run_of_days(deposit, days, history)
+      else Sum.payout.find(deposit, nearest(days), history, payer.processor)
     if found is not none { return found }
   }
 
@@ -69,99 +67,45 @@ fn Payer.candidates_by_day(self, deposit: Line, free: [Line]) -> List<List<read 
   days
 }
 
-fn Payer.net(self, entry: Line) -> Money { entry.amount - @processor.fee(entry.amount) }
-
-fn Payer.offer(self, deposit: Line, entries: [Line], history: History) -> Explanation? {
-  claim if result is some(found) {
-    found.kind == :payout
-      and not history.has_rejected(found)
-      and every part in found.lines { part == deposit or entries.has(part) }
-  }
-
-  payout = Explanation(:payout, [deposit] + entries, @processor)
-  if history.has_rejected(payout) { none } else { payout }
-}
-
-spec fn is_offer(
-  found: Explanation,
-  deposit: Line,
-  days: [List<read Line>],
-  history: History,
-) -> Bool {
-  found.kind == :payout
-    and not history.has_rejected(found)
-    and every part in found.lines { part == deposit or is_among(part, days) }
-}
-
 spec fn is_among(entry: Line, days: [List<read Line>]) -> Bool {
   any day in days {
     any other in day { other == entry }
   }
 }
 
-// ## All the candidates in a run of days
-
+// Tries all the candidates in each run of days, from the one that starts earliest, and is shortest.
 fn Payer.run_of_days(
   self,
   deposit: Line,
   days: [List<read Line>],
   history: History,
 ) -> Explanation? {
-  claim if result is some(found) { is_offer(found, deposit, days, history) }
+  claim if result is some(found) {
+    history.is_offer(found, :payout, part => part == deposit or is_among(part, days))
+  }
 
-  nets = days.map(day => day.sum(entry => @net(entry)))
+  nets = days.map(day => day.sum(entry => @processor.net(entry.amount)))
   for first in 0..days.size {
     for last in first..days.size {
       if nets[first..last + 1].sum() != deposit.amount { continue }
       entries = days[first..last + 1].flat_map(day => day.map(entry => copy entry))
-      if @offer(deposit, entries, history) is some(found) { return found }
+      if history.offer(:payout, [deposit] + entries, @processor) is some(found) { return found }
     }
   }
 
   none
 }
 
-// ## One, two or three of the nearest
-
-fn Payer.few(self, deposit: Line, days: [List<read Line>], history: History) -> Explanation? {
-  claim if result is some(found) { is_offer(found, deposit, days, history) }
-
-  entries = history.without_spares(deposit, nearest(days))
-  var choices = adding_up(entries.map(entry => @net(entry)), deposit.amount)
-  choices.sort_by(choice => (choice.size, choice.map(at => entries[at].date), copy choice))
-  for choice in choices {
-    if @offer(deposit, choice.map(at => entries[at]), history) is some(found) { return found }
-  }
-
-  none
-}
-
-// Gives the oldest first. If there's only room for some of a day, they're the first to be typed.
+// The entries that a sum may choose from, with the oldest first. If there's only room for some of a
+// day, they're the first to be typed.
 fn nearest(days: [List<read Line>]) -> List<Line> {
   claim every entry in result { is_among(entry, days) }
 
   var entries = List<Line>()
   for day in reverse days {
-    count = min(day.size, max_to_choose_from - entries.size)
+    count = min(day.size, max_candidates - entries.size)
     entries = day[..count].map(entry => copy entry) + entries
   }
 
   entries
-}
-
-// The positions of each one, two or three of the amounts that add up to the total.
-fn adding_up(amounts: [Money], total: Money) -> List<List<Int>> {
-  var found = List<List<Int>>()
-  for k, c in amounts {
-    if c == total { found.push([k]) }
-    for j, b in amounts[..k] {
-      rest = total - b - c
-      if rest == 0 { found.push([j, k]) }
-      for i, a in amounts[..j] {
-        if a == rest { found.push([i, j, k]) }
-      }
-    }
-  }
-
-  found
 }

@@ -2,6 +2,7 @@ import calls { Edit }
 import csv
 import test_tabs { BrowserTab, css }
 import server/scenarios { TestClient, becomes_true }
+import ../share/money { Money }
 import ./fixtures {
   accepting, at_once, bookkeeper, closing, entered, founder, matching_by_hand, month_of, november,
   october, proposals_for, removing_processor, square, stripe, with_stripe,
