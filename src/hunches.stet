@@ -1,6 +1,7 @@
 // The ways in which the guide tries to explain one line.
 import ../share/explanations { Explanation, Kind }
 import ../share/ledger { Line, Side }
+import ../share/processor { Processor }
 import ./clues { Names, add_struck, looks_alike }
 import ./history { History }
 import ./month { Month }
@@ -26,19 +27,28 @@ pub table Hunch    | side: Side {
 // Amounts that differ are only compared within this many days. Equal ones may be any time apart.
 const max_days_apart = 14
 
+// What the hunches go by. None of it changes as proposals are made.
+pub type Evidence {
+  pub readonly history: read History,
+  names: Names,
+  own_names: Names,  // These leave out the names of processors.
+  payers: List<Payer>,
+}
+
+pub fn Evidence.new(history: History, processors: [Processor]) -> Evidence {
+  claim identical(result.history, history)
+
+  lines = history.month.lines.values()
+  names = Names(lines)
+  own_names = if processors.is_empty() { copy names } else { Names(lines, leaving_out: processors) }
+  Evidence { history, names, own_names, payers: payouts.payers(processors, lines) }
+}
+
 // Returns the best explanation of this sort that hasn't been rejected. `free` has the lines that
 // are in no match, and in nothing that's been `proposed`.
-pub fn Hunch.follow(
-  self,
-  line: Line,
-  free: [Line],
-  history: History,
-  names: Names,
-  payers: [Payer],
-  proposed: [Explanation],
-) -> Explanation? {
+pub fn Hunch.follow(self, line: Line, free: [Line], proposed: [Explanation], evidence: Evidence) -> Explanation? {
   proved require line.side == @side
-  claim if result is some(found) { not history.has_rejected(found) }
+  claim if result is some(found) { not evidence.history.has_rejected(found) }
   claim if result is some(found) {
     every part in found.lines {
       part == line or (found.kind != :outstanding and part.side != @side and free.has(part))
@@ -46,10 +56,11 @@ pub fn Hunch.follow(
   }
 
   claim if result?.kind == :outstanding { @side == :books }
-  claim if @takes_any_line(history.month) { result is some(found) and found.has(line.id) }
+  claim if @takes_any_line(evidence.history.month) { result is some(found) and found.has(line.id) }
 
+  history = evidence.history
   match self {
-    :payout => payouts.find(line, free, history, payers)
+    :payout => payouts.find(line, free, history, evidence.payers)
     :combined => {
       parts = nearest_opposites(line, free, entry => {
         could_be_part(entry, line) and entry.amount.abs() < line.amount.abs()
@@ -59,19 +70,19 @@ pub fn Hunch.follow(
     }
     :split => {
       parts = nearest_opposites(line, free, part => {
-        could_be_part(part, line) and names.are_shared(part, line)
+        could_be_part(part, line) and evidence.names.are_shared(part, line)
       })
 
       Sum.split.find(line, parts, history)
     }
-    :duplicate => if is_duplicate(line, free, history.month, names, proposed) {
+    :duplicate => if is_duplicate(line, free, proposed, evidence) {
       history.offer(:duplicate, [line])
     } else {
       none
     }
     :unrecorded => history.offer(:unrecorded, [line])
     :outstanding => history.offer(:outstanding, [line])
-    else => @pair(line, free, history, names)
+    else => @pair(line, free, evidence)
   }
 }
 
@@ -95,21 +106,21 @@ fn nearest_opposites(line: Line, free: [Line], fits: fn(Line) -> Bool) -> List<L
 
 // ## One line and one entry
 
-fn Hunch.pair(self, line: Line, free: [Line], history: History, names: Names) -> Explanation? {
+fn Hunch.pair(self, line: Line, free: [Line], evidence: Evidence) -> Explanation? {
   claim if result is some(found) {
     found.kind != :outstanding
-      and not history.has_rejected(found)
+      and not evidence.history.has_rejected(found)
       and every part in found.lines { part == line or (part.side != line.side and free.has(part)) }
   }
 
   needs_name = self is :named_amount | :named_slip | :named_difference
   candidates = nearest_opposites(line, free, entry => {
-    @kind_of_pair(line, entry) is not none and (not needs_name or names.are_shared(line, entry))
+    @kind_of_pair(line, entry) is not none and (not needs_name or evidence.names.are_shared(line, entry))
   })
 
   for entry in candidates {
     kind = @kind_of_pair(line, entry) else continue
-    if history.offer(kind, [line, entry]) is some(found) { return found }
+    if evidence.history.offer(kind, [line, entry]) is some(found) { return found }
   }
 
   none
@@ -135,13 +146,11 @@ fn Hunch.kind_of_pair(self, line: Line, entry: Line) -> Kind? {
 
 // An entry is only a duplicate of one that stays in the books, or both might be struck out. Of two
 // that are both free, the later is taken for the copy.
-fn is_duplicate(
-  entry: Line,
-  free: [Line],
-  month: Month,
-  names: Names,
-  proposed: [Explanation],
-) -> Bool {
+fn is_duplicate(entry: Line, free: [Line], proposed: [Explanation], evidence: Evidence) -> Bool {
+  month = evidence.history.month
+
+  // Every card sale names its processor, so that's no sign that one was entered twice.
+  names = evidence.own_names
   if not month.lines.any((_, other) => looks_alike(entry, other, names)) { return false }
 
   free_ids = Set.of(free.map(line => line.id))

@@ -3,11 +3,9 @@
 import ../share/explanations { Explanation }
 import ../share/ledger { Line, on_side }
 import ../share/processor { Processor }
-import ./clues { Names }
 import ./history { History }
-import ./hunches { Hunch }
+import ./hunches { Evidence, Hunch }
 import ./month { Month }
-import ./payouts
 
 // Gives the likeliest first. No two share a line, so accepting one never spoils another.
 pub fn for_month(history: History, processors: [Processor]) -> List<Explanation> {
@@ -28,11 +26,7 @@ pub fn for_month(history: History, processors: [Processor]) -> List<Explanation>
   // A guide that proposed nothing would keep all of those.
   claim if history.month.rejections.is_empty() { account_for(history.month, result, []) }
 
-  lines = history.month.lines.values()
-  (names, payers) = (Names(lines), payouts.payers(processors, lines))
-
-  // Every card sale names its processor, so that's no sign that one was entered twice.
-  own_names = if processors.is_empty() { copy names } else { Names(lines, leaving_out: processors) }
+  evidence = Evidence(history, processors)
   var free = history.month.unmatched(), proposals = List<Explanation>()
   for followed, hunch in Hunch.all {
     invariant account_for(history.month, proposals, free)
@@ -61,8 +55,7 @@ pub fn for_month(history: History, processors: [Processor]) -> List<Explanation>
         every i in 0..at { not free.has(starts[i]) }
       }
 
-      compared = if hunch == :duplicate { own_names } else { names }
-      proposal = hunch.follow(line, free, history, compared, payers, proposals) else continue
+      proposal = hunch.follow(line, free, proposals, evidence) else continue
       prove every i in at + 1..starts.size { not proposal.has(starts[i].id) } by {
         leaves_other_start(history.month, proposal, line, starts[i])
       }
