@@ -69,95 +69,111 @@ fn filled_rows(text: Str, separator: csv.Separator) -> List<Row> {
 
 // ## The header
 
-// Returns none if the row isn't a header.
-fn find_columns(row: [Text], side: Side) -> Columns? {
-  if row.any(is_date) { return none }
+// A name that a column may have, in any letter case.
+type Name =
+  | exactly(Str)
+  | plainly(Str)     // "Date", "Dates" or "Date amount"
+  | containing(Str)  // "Due date" too
 
-  names = row.map(name => name.trim().lower_ascii())
-  Columns {
-    date: try find_column(names, ["date"]),
-    description: try find_description(names),
-    amount: find_amount_columns(names, side) else fail Unreadable {
-      why: "It isn't clear which columns have the amounts. Keep just one, named “Amount”, or two, named “Deposit” and “Withdrawal”.",
-    },
-    statuses: find_status_columns(names),
+// `heading` is in lower case. A space from outside ASCII, such as a no-break one, may be beside an
+// exact name, but makes a name less plain than its rivals.
+fn Name.fits(self, heading: Str) -> Bool {
+  match self {
+    :exactly(name) => unicode.trim(heading) == name
+    :plainly(word) =>
+      heading.trim().strip_prefix(word) is some(rest) and rest is "" | "s" | " amount"
+    :containing(word) => heading.contains(word)
   }
 }
 
-// The best comes first. Any of these is taken before a name such as "Account name".
-const description_names: [Str] = [
-  "description",
-  "transaction description",
-  "memo/description",
-  "payee",
-  "name",
-  "memo",
+// Each of these lists has the best name first.
+const date_names: [Name] = [:plainly("date"), :containing("date")]
+const status_names: [Name] = [:exactly("status")]
+
+const description_names: [Name] = [
+  :exactly("description"),
+  :exactly("transaction description"),
+  :exactly("memo/description"),
+  :exactly("payee"),
+  :exactly("name"),
+  :exactly("memo"),
+  :plainly("description"), :containing("description"),
+  :plainly("payee"), :containing("payee"),
+  :plainly("name"), :containing("name"),
+  :plainly("memo"), :containing("memo"),
 ]
 
-fn find_description(names: [Text]) -> Int? {
-  description_names
-      .filter_map(wanted => names.find_where(name => unicode.trim(name) == wanted))
-      .first()
-    else find_column(names, ["description", "payee", "name", "memo"])
-}
+// A column with any other name, such as "Fee amount", may hold just a part of what was paid.
+const whole_amount_names: [Name] = [
+  :exactly("amount"), :exactly("amount (usd)"), :exactly("transaction amount"),
+]
 
-fn find_status_columns(names: [Text]) -> List<Int> {
+// A plain "Amount" comes first, so a column that only has the word is no rival to that one.
+const rival_amount_names: [Name] = [:plainly("amount"), :containing("amount")]
+
+// The columns that have the first of the names that any has.
+fn find(headings: [Text], names: [Name]) -> List<Int> {
   var found = List<Int>()
-  for at, name in names {
-    if unicode.trim(name) == "status" { found.push(at) }
+  for name in names {
+    for at, heading in headings {
+      if name.fits(heading) { found.push(at) }
+    }
+
+    if not found.is_empty() { break }
   }
 
   found
 }
 
-fn find_column(names: [Text], words: [Str]) -> Int? {
-  words.filter_map(word => candidates(names, [word]).first()).first()
+// Returns none if the row isn't a header.
+fn find_columns(row: [Text], side: Side) -> Columns? {
+  if row.any(is_date) { return none }
+
+  headings = row.map(heading => heading.lower_ascii())
+  Columns {
+    date: try find(headings, date_names).first(),
+    description: try find(headings, description_names).first(),
+    amount: find_amounts(headings, side) else fail Unreadable {
+      why: "It isn't clear which columns have the amounts. Keep just one, named “Amount”, or two, named “Deposit” and “Withdrawal”.",
+    },
+    statuses: find(headings, status_names),
+  }
 }
 
-// A column with any other name, such as "Fee amount", may hold just a part of what was paid.
-const amount_names: [Str] = ["amount", "amount (usd)", "transaction amount"]
+// A pair of columns is taken before a single one, and a balance is never taken.
+fn find_amounts(all_headings: [Text], side: Side) -> AmountColumns? {
+  headings = all_headings.map(it => if it.contains("balance") { Text("") } else { copy it })
 
-// A debit is money out on a bank's statement, but money in on the company's own cash account.
-fn find_amount_columns(all_names: [Text], side: Side) -> AmountColumns? {
-  names = all_names.map(name => if name.contains("balance") { Text("") } else { copy name })
+  // A debit is money out on a bank's statement, but money in on the company's own cash account.
   (inward, outward) = if side == :bank { ("credit", "debit") } else { ("debit", "credit") }
   (in_words, out_words) = (["deposit", "money in", inward], ["withdrawal", "money out", outward])
-  signed = candidates(names, ["amount"])
-  match (candidates(names, in_words), candidates(names, out_words)) {
-    ([], []) => if signed is [at] and amount_names.has(unicode.trim(names[at])) {
-      :signed(at)
-    } else {
-      none
+  match (find(headings, pair_names(in_words)), find(headings, pair_names(out_words))) {
+    ([], []) => {
+      named = find(headings, whole_amount_names)
+      :signed(try named.first_where(at => not has_rival(headings, [at])))
     }
     ([in_at], [out_at]) if in_at != out_at => {
       // Beside an "Amount", such a name as "Debit account" isn't likely to hold money.
-      is_plain = is_named(names[in_at], in_words) and is_named(names[out_at], out_words)
-      has_rival = signed.any(at => at != in_at and at != out_at)
-      if has_rival and not is_plain { none } else { :apart(in_at, out_at) }
+      is_plain = in_words.any(word => Name.plainly(word).fits(headings[in_at]))
+        and out_words.any(word => Name.plainly(word).fits(headings[out_at]))
+      if is_plain or not has_rival(headings, [in_at, out_at]) {
+        :apart(in_at, out_at)
+      } else {
+        none
+      }
     }
     else => none
   }
 }
 
-// The columns that are plainly named by the first word that any is, or else those whose names have
-// the first word that any has.
-fn candidates(names: [Text], words: [Str]) -> List<Int> {
-  for must_be_plain in [true, false] {
-    for word in words {
-      var found = List<Int>()
-      for at, name in names {
-        if is_named(name, [word]) or (not must_be_plain and name.contains(word)) { found.push(at) }
-      }
-
-      if not found.is_empty() { return found }
-    }
-  }
-
-  []
+// For one of a pair, any plain name is better than any that only has one of the words.
+fn pair_names(words: [Str]) -> List<Name> {
+  words.map(word => Name.plainly(word)) + words.map(word => Name.containing(word))
 }
 
-fn is_named(name: Str, words: [Str]) -> Bool {
-  words.any(word => name == word or name == "{word}s" or name == "{word} amount")
+// Whether a column besides those that are taken could be the amount.
+fn has_rival(headings: [Text], taken: [Int]) -> Bool {
+  find(headings, rival_amount_names).any(at => not taken.has(at))
 }
 
 // The most cells that a row may have. Some banks end every row with a comma.
