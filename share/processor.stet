@@ -5,7 +5,7 @@ import ./money { Amount, Money, dollars }
 import ./words { words_in }
 
 pub type ProcessorName = Text
-  where 2 <= it.char_count() <= 30 and is_one_word(it),
+  where 2 <= it.char_count() <= 30 and is_letters_and_digits(it),
     "Enter one word of 2 to 30 letters or digits."
 
 pub type Percent = Decimal(2)
@@ -16,19 +16,27 @@ pub type FixedFee = Money where 0 <= it <= 50, "Enter an amount from 0.00 to 50.
 pub data Processor { name: ProcessorName, percent: Percent, fixed: FixedFee }
   where percent != 0 or fixed != 0, "The percentage and the fixed amount can't both be zero."
 
-fn is_one_word(text: Str) -> Bool { words_of(text).size == 1 }
+// Saved names are checked by these two. Stet can't see that a plainer form says the same, so with
+// one, an earlier build would no longer open the data.
+fn is_letters_and_digits(text: Str) -> Bool { cut_at_others(text).size == 1 }
 
-fn words_of(text: Str) -> List<Str> { unicode.split_where(text, c => not unicode.is_word_char(c)) }
+fn cut_at_others(text: Str) -> List<Str> {
+  unicode.split_where(text, c => not unicode.is_word_char(c))
+}
 
 // The name without its case.
 pub fn Processor.key(self) -> Text { unicode.name_key(@name) }
 
-// The words of a description, without their case. It names a processor if one of them is its key.
+// A description names a processor if one of these is its key. A name has no joiner, so each part of
+// a word counts by itself.
 pub fn keys_in(description: Str) -> List<Text> {
   key = unicode.name_key(description)
+  var keys = List<Text>()
+  for word in words_in(key) {
+    for part in word.parts { keys.push(part) }
+  }
 
-  // A processor's name has no joiner, so one ends a word here too.
-  words_in(key).flat_map(words_of).filter(word => not word.is_empty()).map(word => Text(word))
+  keys
 }
 
 // A negative amount is a refund, and has no fee.

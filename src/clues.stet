@@ -4,7 +4,7 @@ import ../share/explanations { Explanation, Kind }
 import ../share/ledger { Line }
 import ../share/money { Amount }
 import ../share/processor { Processor, keys_in }
-import ../share/words { words_in }
+import ../share/words { Word, words_in }
 
 // Names the slip of the hand that would turn one amount into the other, if there is one.
 pub fn slip(bank: Amount, books: Amount) -> Kind? {
@@ -53,7 +53,7 @@ pub fn Names.new(lines: [Line], leaving_out: [Processor] = []) -> Names {
   for line in lines {
     // A whole description counts too, so that "HP" shares a name with "HP". No word has a space.
     var found = List<Int>()
-    for name in words_besides(keys, line.description) + [Text(" {line.description}")] {
+    for name in telling_words(line.description, keys) + [Text(" {line.description}")] {
       found.push(numbers.get_or_insert(name, numbers.size))
     }
 
@@ -81,18 +81,26 @@ const filler: [Str] = [
   "inv", "invoice", "llc", "ltd", "online", "payment", "pos", "purchase", "the", "transfer", "wire",
 ]
 
-fn telling_words(description: Str) -> List<Text> {
-  // Each is lowered by itself, since a Greek word's last letter would depend on what follows it.
-  words_in(description)
-    .map(word => unicode.lower(word))
-    .filter(word => word.size >= 3 and not filler.has(word))
+// One or two English letters or digits, as in "to" or "12", are shared by chance, but "林" and
+// "東京" are whole names. Such a character takes three bytes, so one limit in bytes serves for
+// both.
+const min_name_bytes = 3
+
+// The words that could be names, in lower case, but for those that only name these processors.
+fn telling_words(description: Str, processor_keys: [Text]) -> List<Text> {
+  names_processor =
+    not processor_keys.is_empty() and keys_in(description).any(key => processor_keys.has(key))
+  words_in(description).filter_map(word => {
+    if names_processor and is_made_of(processor_keys, word) { return none }
+
+    // Each is lowered by itself, since a Greek word's last letter would depend on what follows it.
+    name = unicode.lower(word.text)
+    if name.size >= min_name_bytes and not filler.has(name) { some(name) } else { none }
+  })
 }
 
-// The telling words, but for those that only name a processor.
-fn words_besides(keys: [Text], description: Str) -> List<Text> {
-  words = telling_words(description)
-  if keys.is_empty() or not keys_in(description).any(key => keys.has(key)) { return words }
-  words.filter(word => not keys_in(word).all(key => keys.has(key)))
+fn is_made_of(keys: [Text], word: Word) -> Bool {
+  word.parts.all(part => keys.has(unicode.name_key(part)))
 }
 
 // ## Duplicates

@@ -48,11 +48,11 @@ test "descriptions share a name whatever its case, but not by a bank's usual wor
   expect not share_a_name("ACH PAYMENT TO ACME INC", "Payment to Birch Inc")
 }
 
-type Word = acme | birch | cedar | dogwood | inc | hp
-type Words = List<Word> where 1 <= it.size <= 4
+type Term = acme | birch | cedar | dogwood | inc | hp
+type Terms = List<Term> where 1 <= it.size <= 4
 
 test "two lines share a name if they read the same, or both have a telling word" (
-  all: List<Words>,
+  all: List<Terms>,
 ) {
   lines = lines_for(all.map(words => words.map(word => word.name).join(" ")))
   names = Names(lines)

@@ -46,7 +46,13 @@ pub fn Evidence.new(history: History, processors: [Processor]) -> Evidence {
 
 // Returns the best explanation of this sort that hasn't been rejected. `free` has the lines that
 // are in no match, and in nothing that's been `proposed`.
-pub fn Hunch.follow(self, line: Line, free: [Line], proposed: [Explanation], evidence: Evidence) -> Explanation? {
+pub fn Hunch.follow(
+  self,
+  line: Line,
+  free: [Line],
+  proposed: [Explanation],
+  evidence: Evidence,
+) -> Explanation? {
   proved require line.side == @side
   claim if result is some(found) { not evidence.history.has_rejected(found) }
   claim if result is some(found) {
@@ -115,7 +121,8 @@ fn Hunch.pair(self, line: Line, free: [Line], evidence: Evidence) -> Explanation
 
   needs_name = self is :named_amount | :named_slip | :named_difference
   candidates = nearest_opposites(line, free, entry => {
-    @kind_of_pair(line, entry) is not none and (not needs_name or evidence.names.are_shared(line, entry))
+    @kind_of_pair(line, entry) is not none
+      and (not needs_name or evidence.names.are_shared(line, entry))
   })
 
   for entry in candidates {
