@@ -37,31 +37,34 @@ pub fn Sum.find(
 
   parts = without_spares(whole, candidates[..min(candidates.size, max_candidates)], history)
   amounts = parts.map(part => processor?.net(part.amount) else part.amount)
-  for count in @min_parts..=max_parts {
-    var choices = adding_up(amounts, whole.amount, count)
-    if @prefers == :oldest {
-      choices.sort_by(choice => (choice.map(at => parts[at].date), copy choice))
-    }
+  var choices = adding_up(amounts, whole.amount)
+  choices.retain(choice => choice.size >= @min_parts)
+  match @prefers {
+    :nearest => choices.sort_by(choice => choice.size)  // Ties stay as `adding_up` gave them.
+    :oldest =>
+      choices.sort_by(choice => (choice.size, choice.map(at => parts[at].date), copy choice))
+  }
 
-    for choice in choices {
-      lines = [whole] + choice.map(at => parts[at])
-      if history.offer(@kind, lines, processor) is some(found) { return found }
-    }
+  for choice in choices {
+    lines = [whole] + choice.map(at => parts[at])
+    if history.offer(@kind, lines, processor) is some(found) { return found }
   }
 
   none
 }
 
-// The positions of each `count` of the amounts that add up to the total. Those that end earliest
-// come first, so if the amounts have the nearest first, these are in the order of `nearest`.
-fn adding_up(amounts: [Money], total: Money, count: Int) -> List<List<Int>> {
+// The positions of each one, two or three of the amounts that add up to the total. They're in the
+// order of their last positions, and then of the ones before.
+fn adding_up(amounts: [Money], total: Money) -> List<List<Int>> {
   var found = List<List<Int>>()
-  for last, amount in amounts {
-    if count == 1 {
-      if amount == total { found.push([last]) }
-    } else {
-      for others in adding_up(amounts[..last], total - amount, count - 1) {
-        found.push(others + [last])
+  for k, c in amounts {
+    if c == total { found.push([k]) }
+    for j, b in amounts[..k] {
+      rest = total - b - c
+      if rest == 0 { found.push([j, k]) }
+      if not amounts[..j].has(rest) { continue }  // It seldom does, and this is quicker.
+      for i, a in amounts[..j] {
+        if a == rest { found.push([i, j, k]) }
       }
     }
   }
