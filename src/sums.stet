@@ -8,6 +8,7 @@ import ./history { History }
 // Among more lines than this, some three would add up to almost anything by chance.
 pub const max_candidates = 40
 
+// `adding_up` has a loop for each.
 const max_parts = 3
 
 // Fewer parts always come first. This chooses between sums that have as many.
