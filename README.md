@@ -69,7 +69,10 @@ If the column that you want is refused or passed over, rename it "Date", "Descri
 - A month holds up to 2,000 lines, counting both sides. A line is never for zero, or for ten billion dollars or more.
 - A description has up to 200 characters, and a reason or a note up to 300.
 - A company has up to 20 processors, each with one set of terms. Those are 0 to 30 percent, plus $0.00 to $50.00.
-- The guide takes up to about a second on a full month, and carrying 1,000 entries in one go adds about a tenth. It's slower if a payout of hundreds of entries is rejected, and hundreds of identical deposits could each be that payout under several processors. With 1,000 of each and 20 processors it takes about eight seconds, and at ten the server refuses to accept, reject or carry.
+- The guide takes up to about a second on a full month, and carrying 1,000 entries in one go adds about a tenth. Accepting or rejecting takes about as long as the guide, and at ten seconds the server refuses to accept, reject or carry. Two kinds of month can come near that:
+  - Many pairs are rejected, and hundreds of lines read just like theirs. A full month of such lines takes about five seconds with 169 rejections, and about twelve with 400.
+  - A payout of hundreds of entries is rejected, and hundreds of identical deposits could each be that payout under several processors. With 1,000 of each and 20 processors it takes about five seconds.
+- Those times are for a release, or a plain `stet build`. `stet run`, `stet build --dev` and `stet test --scripts` use a development build, which takes three to five times as long, and so can refuse months that a release accepts.
 
 ### A paste can be misread
 Check a paste's preview and its total, since none of these gets a warning.
@@ -159,7 +162,7 @@ NOTES.md has the rules that must always hold, and the finer ones that this page 
 - share/ has what the server and the page both use. Begin with ledger.stet and explanations.stet.
 - src/ is the server. month.stet is a month and its claims, state.stet has the rules for every change, and access.stet says who may do what. The guide thinks in hunches.stet, sums.stet and payouts.stet, and history.stet says what's been rejected. links.stet ties each month to the next, and upgrades.stet mends what earlier builds saved.
 - site/ is the page, which starts in site/src/app.stet.
-- The tests are beside the code, and share the helpers in src/fixtures.tests. The scripts in test/ run the built server, through test/built_server.py.
+- The tests are beside the code, and share the helpers in src/fixtures.tests. The scripts in test/ run the built server, through test/built_server.py. slow/rejections.py times months with rejections, and is run by hand, as its top says.
 
 The page uses Stet's look, data tables, dialogs, tabs, menus, uploads and icons. It leaves these parts out:
 - shortcuts, since a rejection is for good, and one stray key shouldn't make one.
